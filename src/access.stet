@@ -1,0 +1,57 @@
+// Who is calling, and what they may change. Everyone who works on the farm may read its records.
+// A statement takes each table from one of these functions.
+
+import json { Json }
+import keys
+import sql { Row }
+import server/auth
+import server/http { Staff }
+import server/row_ids { Id }
+import server/tables
+
+// ## Callers
+
+// In order of rank, since the library knows a role by its number.
+pub type Role = hand | manager
+pub Role is Json
+pub Role is Row
+
+// The first migration adds this account, which is a manager.
+const admin_id: Str = "1"
+
+data TokenOwner is Row { id: Int, role: Role }
+
+// The admin's token is a setting. Every other is stored, as its hash.
+pub fn sign_in(request: http.SignInRequest, admin_token: keys.Key) -> auth.SignIn<Text> {
+  proof = auth.verify_key("ADMIN_TOKEN", request.bearer(), admin_token) catch e {
+    return auth.key_unavailable(e)
+  }
+
+  if proof is not none {
+    return auth.by_proof_lookup(proof, _ => :found(copy admin_id, Int(Role.manager)))
+  }
+
+  auth.by_hash(request.bearer(), hash => {
+    owner = Accounts.whole().find_by_token<TokenOwner>("token_hash", hash) else return :unknown
+    :found("{owner.id}", Int(owner.role))
+  })
+}
+
+// ## Tables
+
+pub type Accounts {}
+Accounts is tables.Shared { name = "account" }
+
+pub fn accounts_to_manage(_: Staff<Text>) -> sql.Writable<Accounts, sql.Everyone> {
+  Accounts.rows()
+}
+
+pub type Pens {}
+Pens is tables.Shared { name = "pen" }
+
+pub Pens is row_ids.Table {
+  Key = Int
+  fn column() -> row_ids.Column { Pens.whole().ids_in("id") }
+}
+
+pub fn pens_to_manage(_: Staff<Text>) -> sql.Writable<Pens, sql.Everyone> { Pens.rows() }
