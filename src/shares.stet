@@ -1,0 +1,67 @@
+// Divides a whole number, such as a count of fish, into whole shares.
+
+const phases = 1_000_000
+
+// Which shares get rounded up. Over phases that are spread evenly, each share averages its exact
+// value.
+pub type Phase = Int where 0 <= it < phases
+
+// Steps by the golden ratio, which spreads any run of phases evenly.
+pub fn next_phase(phase: Phase) -> Phase { (phase + 618_033) % phases }
+
+// Divides `amount` in proportion to `weights`, or equally if they're all zero.
+pub fn split(amount: Size, weights: [Size], phase: Phase = 500_000) -> List<Size> {
+  require weights.size > 0
+  claim result.size == weights.size and result.sum() == amount
+
+  // Each share is less than one away from its exact value.
+  claim if weights.sum() > 0 {
+    every i in 0..weights.size {
+      (result[i] * weights.sum() - amount * weights[i]).abs() < weights.sum()
+    }
+  }
+
+  if weights.sum() == 0 {
+    return in_proportion(amount, List.filled(weights.size, Size(1)), phase)
+  }
+
+  in_proportion(amount, weights, phase)
+}
+
+fn in_proportion(amount: Size, weights: [Size], phase: Phase) -> List<Size> {
+  require weights.sum() > 0
+  claim result.size == weights.size and result.sum() == amount
+  claim every i in 0..weights.size {
+    (result[i] * weights.sum() - amount * weights[i]).abs() < weights.sum()
+  }
+
+  whole = i128(weights.sum())
+  head_start = whole * phase / phases
+  var shares = List<Size>(), carry = head_start
+  for at, weight in weights {
+    invariant 0 <= carry < whole and shares.size == at
+    invariant shares.sum() * whole + carry == amount * weights[..at].sum() + head_start
+    invariant every i in 0..at { (shares[i] * whole - amount * weights[i]).abs() < whole }
+
+    due = i128(amount) * weight + carry
+    shares.push(Size(due / whole))
+    carry = due % whole
+  }
+
+  shares
+}
+
+expect split(100, [1, 1, 2]) == [25, 25, 50]
+expect split(10, [1, 1, 1]) == [3, 4, 3]
+expect split(7, [0, 5, 0]) == [0, 7, 0]
+expect split(4, [0, 0]) == [2, 2]
+
+test "single fish go to each side in proportion, and not always to the same one" {
+  var phase: Phase = 0, to_smaller = 0
+  for _ in 0..1000 {
+    to_smaller += split(1, [3000, 7000], phase)[0]
+    phase = next_phase(phase)
+  }
+
+  expect 298 <= to_smaller <= 302
+}
