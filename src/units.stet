@@ -4,3 +4,18 @@ pub type Name = Text where 1 <= it.char_count() <= 100
 
 pub type Kg = Decimal(3)
 pub type PositiveKg = Kg where 0 < it <= 1_000_000
+pub type CountedKg = Kg where 0 <= it <= 1_000_000
+
+pub type PositiveFish = Int where 1 <= it <= 10_000_000
+pub type CountedFish = Int where 0 <= it <= 10_000_000
+
+// Estimates are kept in milligrams, so that rounding doesn't show in the weight of fry.
+pub fn to_mg(kg: CountedKg) -> Size { kg.units * 1000 }
+
+// A mean weight outside 10 mg to 50 kg is a slip, such as grams that were entered as kilograms.
+pub fn could_be_trout(fish: CountedFish, kg: CountedKg) -> Bool {
+  fish * 10 <= to_mg(kg) <= fish * 50_000_000
+}
+
+expect could_be_trout(100, 25) and could_be_trout(0, 0)
+expect not could_be_trout(100, 25_000) and not could_be_trout(100, 0) and not could_be_trout(0, 1)

@@ -1,0 +1,25 @@
+// Short ways to write events in tests.
+import ./event { Deaths, Event, Harvest, Stocking }
+import ./farm { Farm }
+import ./units { CountedFish, CountedKg, PositiveFish, PositiveKg }
+
+pub fn stocking(pen_id: Int, fish: PositiveFish, kg: PositiveKg, hatchery_id: Int = 1) -> Event {
+  :stocking(Stocking { pen_id, hatchery_id, fish, kg })
+}
+
+pub fn deaths(pen_id: Int, fish: PositiveFish) -> Event { :deaths(Deaths { pen_id, fish }) }
+
+pub fn part_harvest(pen_id: Int, fish: CountedFish, kg: CountedKg) -> Event {
+  :harvest(Harvest { pen_id, fish, kg, empties_pen: false })
+}
+
+pub fn last_harvest(pen_id: Int, fish: CountedFish, kg: CountedKg) -> Event {
+  :harvest(Harvest { pen_id, fish, kg, empties_pen: true })
+}
+
+// A group's id is the position of its stocking, from 1.
+pub fn farm_after(events: [Event]) -> Farm {
+  var farm = Farm {}
+  for at, event in events { _ = farm.apply(event, at + 1) }
+  farm
+}

@@ -1,0 +1,49 @@
+import ./events { deaths, farm_after, last_harvest, part_harvest, stocking }
+
+fn Farm.fish_and_kg(self, pen_id: Int) -> (Int, Int) {
+  (@stock_of(pen_id).fish(), @stock_of(pen_id).mg() / 1_000_000)
+}
+
+fn Farm.fish_by_group(self, pen_id: Int) -> List<(Int, Int)> {
+  @stock_of(pen_id).lots.map(lot => (lot.group_id, Int(lot.fish)))
+}
+
+test "deaths and part harvests leave the rest at the same mean weight" {
+  farm = farm_after([stocking(1, 1000, 100), deaths(1, 100), part_harvest(1, 400, 55)])
+  expect farm.fish_and_kg(1) == (500, 50)
+}
+
+test "a last harvest empties the pen, however many were expected" {
+  var farm = farm_after([stocking(1, 1000, 100)])
+  counted = each(units.CountedFish(900), 1100)
+  expect farm.apply(last_harvest(1, counted, 300), 2) == [
+    Posting { kind: :harvested, group_id: 1, pen_id: 1, fish: counted, mg: 300_000_000 },
+    Posting { kind: :gone, group_id: 1, pen_id: 1 },
+  ]
+  expect farm.apply(deaths(1, 1), 3) fails :pen_is_empty(1)
+}
+
+test "a count above the estimate stands, and the pen stays in use" {
+  var farm = farm_after([stocking(1, 1000, 100)])
+  expect farm.apply(part_harvest(1, 1020, 300), 2).map(posting => posting.fish) == [1020]
+  expect farm.fish_by_group(1) == [(1, 0)]
+  expect farm.apply(last_harvest(1, 30, 9), 3)[0].fish == 30
+}
+
+test "a mixed pen's harvest is shared by number, and its weight by weight" {
+  var farm = farm_after([stocking(1, 3000, 300), stocking(1, 1000, 200)])
+  parts = farm.apply(part_harvest(1, 400, 100), 3)
+  expect parts.map(part => (part.fish, part.mg)) == [(300, 60_000_000), (100, 40_000_000)]
+  expect parts.all(part => part.is_shared)
+}
+
+test "a death a day in a mixed pen is shared fairly" {
+  var farm = farm_after([stocking(1, 6000, 600), stocking(1, 4000, 400)])
+  for _ in 0..200 { _ = farm.apply(deaths(1, 1), 0) }
+  expect farm.fish_by_group(1) == [(1, 5880), (2, 3920)]
+}
+
+test "a pen holds up to 100 groups" {
+  var farm = farm_after(List.filled(100, stocking(1, 10, 1)))
+  expect farm.apply(stocking(1, 10, 1), 101) fails :too_many_groups(1)
+}

@@ -1,0 +1,72 @@
+// The estimate of what one pen holds.
+import json { Json }
+import ./shares { Phase }
+
+// The fish of one group that are together, and their total weight.
+pub data Lot { group_id: Int, fish: Size, mg: Size }
+
+pub type Stock {
+  // There's one for each group, and none in an empty pen. If counts have used up the estimate and
+  // nobody has said that the pen is empty, its lots stay, with no fish.
+  pub readonly lots: List<Lot> = [],
+  // Moves on at each count, so that a death a day isn't always charged to the same group.
+  phase: Phase = 0,
+}
+
+pub Stock is Json { is_saved = true }
+
+pub spec fn fish_of(group_id: Int, lots: [Lot]) -> Int {
+  lots.sum(lot => if lot.group_id == group_id { lot.fish } else { 0 })
+}
+
+pub fn Stock.new() -> Stock { Stock {} }
+
+pub fn Stock.is_empty(self) -> Bool { @lots.is_empty() }
+pub fn Stock.fish(self) -> Size { @lots.sum(lot => lot.fish) }
+pub fn Stock.mg(self) -> Size { @lots.sum(lot => lot.mg) }
+pub fn Stock.has_group(self, group_id: Int) -> Bool { @lots.any(lot => lot.group_id == group_id) }
+
+pub fn Stock.add(edit self, new: Lot) {
+  claim every group_id: Int {
+    fish_of(group_id, @lots) == fish_of(group_id, old @lots) + fish_of(group_id, [new])
+  }
+
+  if @lots.find_where(lot => lot.group_id == new.group_id) is some(at) {
+    @lots[at] = Lot { ..new, fish: @lots[at].fish + new.fish, mg: @lots[at].mg + new.mg }
+  } else {
+    @lots.push(new)
+  }
+}
+
+// Takes out `fish`, from each group in proportion, and returns each group's part. A count may be
+// more than the estimate. The parts still add up to it, and they weigh what the pen had left.
+pub fn Stock.draw(edit self, fish: Size) -> List<Lot> {
+  require not @is_empty()
+  claim result.size == (old @lots).size and result.sum(lot => lot.fish) == fish
+
+  counts = shares.split(fish, @lots.map(lot => lot.fish), @phase)
+  @phase = shares.next_phase(@phase)
+  var drawn = List<Lot>()
+  for at, count in counts {
+    invariant drawn.size == at and drawn.sum(lot => lot.fish) == counts[..at].sum()
+    drawn.push(@lots[at].draw(count))
+  }
+
+  drawn
+}
+
+fn Lot.draw(edit self, fish: Size) -> Lot {
+  mg = if fish >= @fish { @mg } else { Size(i128(@mg) * fish / @fish) }
+  @fish = max(@fish - fish, 0)
+  @mg -= mg
+  Lot { group_id: @group_id, fish, mg }
+}
+
+// Forgets the groups that have no fish left here, unless they're all that says the pen is in use.
+pub fn Stock.drop_spent_lots(edit self) {
+  claim every group_id: Int { fish_of(group_id, @lots) == fish_of(group_id, old @lots) }
+
+  if @fish() > 0 { @lots.retain(lot => lot.fish > 0) }
+}
+
+pub fn Stock.clear(edit self) { @lots.clear() }
