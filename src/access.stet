@@ -55,3 +55,17 @@ pub Pens is row_ids.Table {
 }
 
 pub fn pens_to_manage(_: Staff<Text>) -> sql.Writable<Pens, sql.Everyone> { Pens.rows() }
+
+pub type Hatcheries {}
+Hatcheries is tables.Shared { name = "hatchery" }
+
+pub Hatcheries is row_ids.Table {
+  Key = Int
+  fn column() -> row_ids.Column { Hatcheries.whole().ids_in("id") }
+}
+
+pub fn hatcheries() -> sql.Rows<Hatcheries> { Hatcheries.rows().read_only() }
+
+pub fn hatcheries_to_manage(_: Staff<Text>) -> sql.Writable<Hatcheries, sql.Everyone> {
+  Hatcheries.rows()
+}

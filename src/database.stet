@@ -30,5 +30,9 @@ pub Migrations is db.Schema {
           limit_kg numeric(10, 3) not null check (limit_kg > 0))
         """,
     ),
+    db.step(
+      "create_hatchery",
+      "create table hatchery (id bigserial primary key, name text not null unique)",
+    ),
   ]
 }

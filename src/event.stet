@@ -4,7 +4,11 @@ import json { Json }
 import ./units { CountedFish, CountedKg, PositiveFish, PositiveKg, could_be_trout }
 
 pub type Event = stocking(Stocking) | deaths(Deaths) | harvest(Harvest)
-pub Event is Json { tag = :member("kind"); is_saved = true }
+
+pub Event is Json {
+  tag = :member("kind")
+  is_saved = true
+}
 
 // Each stocking starts a group.
 pub data Stocking { pen_id: Int, hatchery_id: Int, fish: PositiveFish, kg: PositiveKg }

@@ -12,10 +12,12 @@ import server/http
 import ./access { Role }
 import ./accounts
 import ./database
+import ./hatcheries
 import ./pens
 
 fn add_routes(edit router: http.Router<Text>) {
   accounts.add_routes(edit router)
+  hatcheries.add_routes(edit router)
   pens.add_routes(edit router)
   router.health("/healthz", () => true)
 }

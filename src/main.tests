@@ -32,6 +32,10 @@ fn add_pen(name: Str, limit_kg: Int = 5000) -> Int {
   manager().post("/pens", body).int_at("id")
 }
 
+fn add_hatchery(name: Str) -> Int {
+  manager().post("/hatcheries", json.object().text("name", name).finish()).int_at("id")
+}
+
 test "only a manager hands out tokens, and a new token ends the last one" {
   with_server(() => {
     ann = add_hand("ann")
@@ -49,5 +53,15 @@ test "a manager adds pens, each with its own name and a weight limit" {
     expect manager().post("/pens", body).json_at("limit_kg") == "1200.500"
     expect manager().post("/pens", body).text_at("code") == "name_taken"
     expect manager().post("/pens", `{"name":"South","limit_kg":0}`).status() == 400
+  })
+}
+
+test "a manager adds hatcheries, and a hand can list them" {
+  with_server(() => {
+    ann = add_hand("ann")
+    expect add_hatchery("Clearwater") == 1
+    expect manager().post("/hatcheries", `{"name":"Clearwater"}`).text_at("code") == "name_taken"
+    expect ann.post("/hatcheries", `{"name":"Millbrook"}`).status() == 403
+    expect ann.get("/hatcheries").json_at("items") == `[{"id":1,"name":"Clearwater"}]`
   })
 }

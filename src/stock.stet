@@ -49,6 +49,7 @@ pub fn Stock.draw(edit self, fish: Size) -> List<Lot> {
   var drawn = List<Lot>()
   for at, count in counts {
     invariant drawn.size == at and drawn.sum(lot => lot.fish) == counts[..at].sum()
+
     drawn.push(@lots[at].draw(count))
   }
 
