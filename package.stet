@@ -7,4 +7,8 @@ limits src/main.stet
 
   // One file says which rows a statement can reach.
   only src/access may use server/tables
+
+  // The code that estimates can't write an entry, and no other code can write an estimate.
+  only src/entries may use src/access.entries_to_record
+  only src/estimates may use src/access.pen_states_to_replay, src/access.postings_to_replay
   nobody may use db.unchecked

@@ -1,13 +1,15 @@
 // Who is calling, and what they may change. Everyone who works on the farm may read its records.
 // A statement takes each table from one of these functions.
 
+import error
 import json { Json }
 import keys
 import sql { Row }
 import server/auth
-import server/http { Staff }
+import server/http { MaybeStaff, SignedIn, Staff }
 import server/row_ids { Id }
 import server/tables
+import ./event { Event }
 
 // ## Callers
 
@@ -37,6 +39,10 @@ pub fn sign_in(request: http.SignInRequest, admin_token: keys.Key) -> auth.SignI
   })
 }
 
+pub fn account_id(user: SignedIn<Text>) -> Int {
+  user.id.to_int() else panic("sign_in gives an account's id")
+}
+
 // ## Tables
 
 pub type Accounts {}
@@ -54,6 +60,8 @@ pub Pens is row_ids.Table {
   fn column() -> row_ids.Column { Pens.whole().ids_in("id") }
 }
 
+pub fn pens() -> sql.Rows<Pens> { Pens.rows().read_only() }
+
 pub fn pens_to_manage(_: Staff<Text>) -> sql.Writable<Pens, sql.Everyone> { Pens.rows() }
 
 pub type Hatcheries {}
@@ -69,3 +77,46 @@ pub fn hatcheries() -> sql.Rows<Hatcheries> { Hatcheries.rows().read_only() }
 pub fn hatcheries_to_manage(_: Staff<Text>) -> sql.Writable<Hatcheries, sql.Everyone> {
   Hatcheries.rows()
 }
+
+pub type Entries {}
+Entries is tables.Shared { name = "entry" }
+
+pub Entries is row_ids.Table {
+  Key = Int
+  fn column() -> row_ids.Column { Entries.whole().ids_in("id") }
+}
+
+pub fn entries() -> sql.Rows<Entries> { Entries.rows().read_only() }
+
+// Only a manager records the firm counts.
+pub fn entries_to_record(
+  user: MaybeStaff<Text>,
+  event: Event,
+) -> sql.Writable<Entries, sql.Everyone> {
+  is_firm_count = match event {
+    :stocking(_) | :harvest(_) => true
+    :deaths(_) => false
+  }
+
+  if is_firm_count and user.staff is none { fail error.forbidden() }
+  Entries.rows()
+}
+
+// ## Estimates
+// package.stet lets only estimates.stet write these.
+
+pub type FarmLock {}
+FarmLock is tables.Shared { name = "farm_lock" }
+
+pub fn farm_lock() -> sql.Writable<FarmLock, sql.Everyone> { FarmLock.rows() }
+
+pub type PenStates {}
+PenStates is tables.Shared { name = "pen_state" }
+
+pub fn pen_states() -> sql.Rows<PenStates> { PenStates.rows().read_only() }
+pub fn pen_states_to_replay() -> sql.Writable<PenStates, sql.Everyone> { PenStates.rows() }
+
+pub type Postings {}
+Postings is tables.Shared { name = "posting" }
+
+pub fn postings_to_replay() -> sql.Writable<Postings, sql.Everyone> { Postings.rows() }

@@ -34,5 +34,43 @@ pub Migrations is db.Schema {
       "create_hatchery",
       "create table hatchery (id bigserial primary key, name text not null unique)",
     ),
+    db.step(
+      "create_entry",
+      """
+        create table entry (
+          id bigserial primary key,
+          at timestamptz not null,
+          event jsonb not null,
+          pen_ids bigint[] not null,
+          recorded_by bigint not null references account,
+          recorded_at timestamptz not null);
+        create index entry_by_time on entry (at, id)
+        """,
+    ),
+    db.step(
+      "create_estimates",
+      """
+        create table farm_lock (id bigint primary key);
+        insert into farm_lock values (1);
+        create table pen_state (
+          pen_id bigint not null references pen,
+          at timestamptz not null,
+          entry_id bigint not null references entry,
+          stock jsonb not null,
+          primary key (pen_id, at, entry_id));
+        create index pen_state_by_time on pen_state (at);
+        create table posting (
+          at timestamptz not null,
+          entry_id bigint not null references entry,
+          kind text not null,
+          group_id bigint not null references entry,
+          pen_id bigint not null references pen,
+          fish bigint not null check (fish >= 0),
+          mg bigint not null check (mg >= 0),
+          is_shared boolean not null);
+        create index posting_by_time on posting (at);
+        create index posting_by_group on posting (group_id, at, entry_id)
+        """,
+    ),
   ]
 }

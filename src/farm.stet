@@ -13,7 +13,7 @@ pub type PostingKind = stocked | died | harvested | gone
 pub PostingKind is Row
 
 // One group's part in an event.
-pub data Posting {
+pub data Posting is Row {
   kind: PostingKind,
   group_id: Int,
   pen_id: Int,

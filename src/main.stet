@@ -12,11 +12,13 @@ import server/http
 import ./access { Role }
 import ./accounts
 import ./database
+import ./entries
 import ./hatcheries
 import ./pens
 
 fn add_routes(edit router: http.Router<Text>) {
   accounts.add_routes(edit router)
+  entries.add_routes(edit router)
   hatcheries.add_routes(edit router)
   pens.add_routes(edit router)
   router.health("/healthz", () => true)
@@ -37,9 +39,9 @@ fn main() {
   // Check the settings first, since a migration can't be undone.
   http_config.validate(host)
 
-  // Transactions behave as if they ran one at a time, across all copies of the server. So what a
-  // handler has checked is still true when it commits.
-  var opened = db.open_from_settings(db.all_serializable())
+  // Writes to the journal would all conflict if they were serializable. They take turns instead,
+  // across all copies of the server, in `estimates.wait_for_turn`.
+  var opened = db.open_from_settings(db.all_read_committed())
   opened.migrate<database.Migrations>()
 
   // Up to four cores serve requests. They share what's created above, and the database's

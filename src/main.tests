@@ -1,9 +1,12 @@
 // These tests run the real server beside an empty database, on a simulated network and clock.
 import json
 import keys { FakeKeys }
+import tasks
 import server/db { Schema }
-import server/scenarios { Reply, TestClient, anonymous, as_user }
+import server/scenarios { Reply, TestClient, anonymous, as_user, kill, start }
 import server/test_db
+import ./event { Event }
+import ./events { deaths, last_harvest, part_harvest, stocking }
 
 with scenarios
 
@@ -36,6 +39,31 @@ fn add_hatchery(name: Str) -> Int {
   manager().post("/hatcheries", json.object().text("name", name).finish()).int_at("id")
 }
 
+// The hatchery is number 1, and the pens are 1 to 3, each with a limit of 5,000 kg.
+fn with_farm(scene: fn()) {
+  with_server(() => {
+    _ = add_hatchery("Clearwater")
+    for name in ["North", "Middle", "South"] { _ = add_pen(name) }
+    scene()
+  })
+}
+
+// The clock starts on 2027-03-01, so an entry's `day` has to be before that.
+fn entry(event: Event, day: Str? = none) -> Text {
+  fields = json.encode(event)
+  if day is some(date) { "\{\"at\":\"{date}T08:00:00Z\",{fields[1..]}" } else { fields }
+}
+
+fn send(event: Event, day: Str? = none) -> Reply { manager().post("/entries", entry(event, day)) }
+
+fn record(event: Event, day: Str? = none) -> Int {
+  reply = send(event, day)
+  expect reply.status() == 201
+  reply.int_at("id")
+}
+
+fn fish_in(pen_id: Int) -> Int { manager().get("/pens/{pen_id}").int_at("fish") }
+
 test "only a manager hands out tokens, and a new token ends the last one" {
   with_server(() => {
     ann = add_hand("ann")
@@ -63,5 +91,90 @@ test "a manager adds hatcheries, and a hand can list them" {
     expect manager().post("/hatcheries", `{"name":"Clearwater"}`).text_at("code") == "name_taken"
     expect ann.post("/hatcheries", `{"name":"Millbrook"}`).status() == 403
     expect ann.get("/hatcheries").json_at("items") == `[{"id":1,"name":"Clearwater"}]`
+  })
+}
+
+test "a pen's estimate follows its entries, and outlasts a restart" {
+  with_farm(() => {
+    ann = add_hand("ann")
+    expect ann.post("/entries", entry(stocking(1, 1000, 50))).status() == 403
+    group_id = record(stocking(1, 1000, 50))
+    expect ann.post("/entries", `{"kind":"deaths","pen_id":1,"fish":100}`).int_at("recorded_by")
+      == 2
+    kill()
+    start([])
+    pen = ann.get("/pens/1")
+    expect (pen.int_at("fish"), pen.json_at("kg"), pen.json_at("mean_grams"))
+      == (900, "45.000", "50.000")
+    expect pen.int_at("groups.0.group_id") == group_id
+    expect ann.get("/pens").int_at("items.1.fish") == 0
+    expect ann.get("/entries?pen_id=1").text_at("items.0.kind") == "deaths"
+    expect ann.get("/entries?pen_id=2").int_at("items.size") == 0
+  })
+}
+
+test "an entry that makes no sense is refused, and leaves nothing behind" {
+  with_farm(() => {
+    expect send(deaths(1, 1)).text_at("code") == "pen_is_empty"
+    expect send(deaths(9, 1)).text_at("code") == "no_such_pen"
+    expect send(stocking(1, 10, 1, hatchery_id: 9)).text_at("code") == "no_such_hatchery"
+    for day in ["2027-03-02", "1969-12-31"] {
+      expect send(stocking(1, 10, 1), day).text_at("code") == "bad_time"
+    }
+
+    for body in [
+      `{"kind":"deaths","pen_id":1,"fish":1.5}`,
+      `{"kind":"deaths","pen_id":1,"fish":-1}`,
+      `{"kind":"deaths","pen_id":1,"fish":1,"when":"2027-01-01T00:00:00Z"}`,
+      `{"kind":"stocking","pen_id":1,"hatchery_id":1,"fish":10,"kg":5000}`,
+      `{"kind":"harvest","pen_id":1,"fish":10,"kg":5}`,
+    ] {
+      expect manager().post("/entries", body).status() == 400
+    }
+
+    expect manager().get("/entries").int_at("items.size") == 0
+  })
+}
+
+test "a late entry takes its place in time, unless it would break a later one" {
+  with_farm(() => {
+    _ = record(stocking(1, 1000, 50), "2027-01-01")
+    _ = record(last_harvest(1, 900, 90), "2027-02-01")
+    _ = record(stocking(1, 500, 25), "2027-02-10")
+    _ = record(deaths(1, 40), "2027-01-15")
+    expect fish_in(1) == 500
+    expect send(deaths(1, 40), "2027-02-05").text_at("code") == "pen_is_empty"
+    expect send(last_harvest(1, 900, 90), "2027-01-10").text_at("error")
+      == "That would break entry 4. Pen 1 has no fish at that time."
+    expect fish_in(1) == 500
+  })
+}
+
+test "a late entry is worked through more later ones than fit in a batch" {
+  with_farm(() => {
+    _ = record(stocking(1, 1000, 50), "2027-01-01")
+    for _ in 0..120 { _ = record(deaths(1, 1)) }
+    _ = record(part_harvest(1, 300, 20), "2027-01-02")
+    expect fish_in(1) == 580
+  })
+}
+
+test "entries that are sent at once all count, and only one of them can empty a pen" {
+  with_farm(() => {
+    _ = record(stocking(1, 1000, 50))
+    _ = tasks.map_index(6, i => record(deaths(1, 10)))
+    expect fish_in(1) == 940
+    statuses = tasks.map_index(3, i => send(last_harvest(1, 900, 90)).status())
+    expect statuses.sorted() == [201, 409, 409]
+  })
+}
+
+test "a retry doesn't count deaths twice, even if a reply is lost" {
+  with_farm(() => {
+    _ = record(stocking(1, 1000, 50))
+    ann = add_hand("ann").with_header("idempotency-key", "k")
+    _ = simulate(only: [:lost_reply], () => ann.post("/entries", entry(deaths(1, 10))))
+    expect ann.post("/entries", entry(deaths(1, 10))).status() == 201
+    expect fish_in(1) == 990
   })
 }

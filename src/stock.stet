@@ -24,6 +24,11 @@ pub fn Stock.new() -> Stock { Stock {} }
 pub fn Stock.is_empty(self) -> Bool { @lots.is_empty() }
 pub fn Stock.fish(self) -> Size { @lots.sum(lot => lot.fish) }
 pub fn Stock.mg(self) -> Size { @lots.sum(lot => lot.mg) }
+
+pub fn Stock.mean_mg(self) -> Size? {
+  if @fish() == 0 { none } else { @mg() / @fish() }
+}
+
 pub fn Stock.has_group(self, group_id: Int) -> Bool { @lots.any(lot => lot.group_id == group_id) }
 
 pub fn Stock.add(edit self, new: Lot) {

@@ -6,11 +6,16 @@ pub type Kg = Decimal(3)
 pub type PositiveKg = Kg where 0 < it <= 1_000_000
 pub type CountedKg = Kg where 0 <= it <= 1_000_000
 
+pub type Grams = Decimal(3)
+
 pub type PositiveFish = Int where 1 <= it <= 10_000_000
 pub type CountedFish = Int where 0 <= it <= 10_000_000
 
 // Estimates are kept in milligrams, so that rounding doesn't show in the weight of fry.
 pub fn to_mg(kg: CountedKg) -> Size { kg.units * 1000 }
+
+// Rounds up, so that a pen that's over its limit is never shown as within it.
+pub fn to_kg(mg: Int) -> Kg { Kg.units(mg.ceil_div(1000)) }
 
 // A mean weight outside 10 mg to 50 kg is a slip, such as grams that were entered as kilograms.
 pub fn could_be_trout(fish: CountedFish, kg: CountedKg) -> Bool {

@@ -1,0 +1,83 @@
+// Keeps the estimates in the database. They're worked out from the entries, and can be thrown away
+// and worked out again: each entry leaves its postings, and the state of each pen that it touched.
+import error
+import json
+import sql { Row }
+import server/db { Tx }
+import server/row
+import ./access
+import ./event { Event }
+import ./farm { Farm, Posting, Refusal }
+import ./stock { Stock }
+
+// Shows that no other transaction can change the entries or the estimates until this one ends.
+pub check Turn {}
+
+// Every write to the entries waits here before it reads anything, so they happen one at a time.
+pub fn wait_for_turn(edit tx: Tx) -> Turn {
+  _ = row.required(tx.one<Int>("select id from {access.farm_lock()} for update"))
+  Turn {}
+}
+
+data PenState is Row { pen_id: Int, at: Moment, entry_id: Int, stock: json.AsText<Stock> }
+data SavedPosting is Row { at: Moment, entry_id: Int, posting: Posting }
+data Recorded is Row { id: Int, at: Moment, event: json.AsText<Event> }
+
+// These pens, as their latest entries left them.
+pub fn load(edit tx: Tx, pen_ids: [Int]) -> Farm {
+  states = tx.all<PenState>("""
+    select latest.* from unnest({pen_ids}::bigint[]) as wanted (id), lateral (
+      select * from {access.pen_states()} where pen_id = wanted.id
+      order by at desc, entry_id desc limit 1) latest
+    """)
+  Farm { pens: Map.of(states, state => (state.pen_id, state.stock.value)) }
+}
+
+const batch_size = 100
+
+// Works out the estimates again from `since` on, now that the entry `changed_id` has changed. Fails
+// with 409 if that entry or a later one no longer makes sense.
+pub fn replay(edit tx: Tx, _: Turn, since: Moment, changed_id: Int) {
+  tx.execute("delete from {access.pen_states_to_replay()} where at >= {since}")
+  tx.execute("delete from {access.postings_to_replay()} where at >= {since}")
+
+  var done_at = since, done_id = 0
+  loop {
+    batch = tx.all<Recorded>("""
+      select id, at, event from {access.entries()} where (at, id) > ({done_at}, {done_id})
+      order by at, id limit {batch_size}
+      """)
+    last = batch.last() else return
+    apply_batch(edit tx, batch, changed_id)
+    if batch.size < batch_size { return }
+    done_at = last.at
+    done_id = last.id
+  }
+}
+
+fn apply_batch(edit tx: Tx, batch: [Recorded], changed_id: Int) {
+  var farm = load(edit tx, Set.of(batch.flat_map(entry => entry.event.value.pen_ids())).keys())
+  var states = List<PenState>(), postings = List<SavedPosting>()
+  for Recorded { id, at, event } in batch {
+    applied = farm.apply(event.value, id) catch refusal { fail explain(refusal, id, changed_id) }
+
+    postings += applied.map(posting => SavedPosting { at, entry_id: id, posting })
+    for pen_id in event.value.pen_ids() {
+      states.push(PenState { pen_id, at, entry_id: id, stock: json.AsText(farm.stock_of(pen_id)) })
+    }
+  }
+
+  _ = tx.insert_all(access.pen_states_to_replay(), states)
+  _ = tx.insert_all(access.postings_to_replay(), postings)
+}
+
+fn explain(refusal: Refusal, entry_id: Int, changed_id: Int) -> error.Error {
+  own: (error.Sentence, error.Sentence) = match refusal {
+    :pen_is_empty(pen_id) => ("pen_is_empty", "Pen {pen_id} has no fish at that time.")
+    :too_many_groups(pen_id) => ("too_many_groups", "Pen {pen_id} would hold too many groups.")
+  }
+
+  (code, reason) = own
+  if entry_id == changed_id { return error.conflict(reason, code) }
+  error.conflict("That would break entry {entry_id}. {reason}", code: "breaks_entry")
+}
