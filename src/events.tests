@@ -1,10 +1,16 @@
 // Short ways to write events in tests.
-import ./event { Deaths, Event, Harvest, Stocking }
+import ./event { Deaths, Event, Feed, Harvest, Sample, Stocking }
 import ./farm { Farm }
 import ./units { CountedFish, CountedKg, PositiveFish, PositiveKg }
 
 pub fn stocking(pen_id: Int, fish: PositiveFish, kg: PositiveKg, hatchery_id: Int = 1) -> Event {
   :stocking(Stocking { pen_id, hatchery_id, fish, kg })
+}
+
+pub fn feed(pen_id: Int, kg: PositiveKg) -> Event { :feed(Feed { pen_id, kg }) }
+
+pub fn sample(pen_id: Int, fish: PositiveFish, kg: PositiveKg) -> Event {
+  :sample(Sample { pen_id, fish, kg })
 }
 
 pub fn deaths(pen_id: Int, fish: PositiveFish) -> Event { :deaths(Deaths { pen_id, fish }) }

@@ -1,6 +1,6 @@
 // Applies events to the estimates, and says what each did to each group.
 import sql { Row }
-import ./event { Deaths, Event, Harvest, Stocking }
+import ./event { Deaths, Event, Feed, Harvest, Sample, Stocking }
 import ./shares
 import ./stock { Lot, Stock }
 import ./units { to_mg }
@@ -9,7 +9,7 @@ import ./units { to_mg }
 pub data Farm { pens: Map<Int, Stock> = Map() }
 
 // `gone` says that the group is no longer in the pen.
-pub type PostingKind = stocked | died | harvested | gone
+pub type PostingKind = stocked | fed | died | harvested | gone
 pub PostingKind is Row
 
 // One group's part in an event.
@@ -18,7 +18,7 @@ pub data Posting is Row {
   group_id: Int,
   pen_id: Int,
   fish: Size = 0,
-  mg: Size = 0,
+  mg: Size = 0,             // The weight of those fish, or of the feed.
   is_shared: Bool = false,  // The pen had other groups too, so this part is an estimate.
 }
 
@@ -31,7 +31,9 @@ pub fn Farm.apply(edit self, event: Event, new_group_id: Int) -> List<Posting> {
   before = event.pen_ids().map(pen_id => (pen_id, @stock_of(pen_id).lots))
   var postings = match event {
     :stocking(stocking) => [stock_pen(edit @pen(stocking.pen_id), stocking, new_group_id)]
+    :feed(feed) => feed_pen(edit @pen(feed.pen_id), feed)
     :deaths(deaths) => count_deaths(edit @pen(deaths.pen_id), deaths)
+    :sample(sample) => weigh_pen(edit @pen(sample.pen_id), sample)
     :harvest(harvest) => count_harvest(edit @pen(harvest.pen_id), harvest)
   }
 
@@ -57,6 +59,19 @@ fn stock_pen(edit stock: Stock, stocking: Stocking, group_id: Int) -> Posting {
   lot = Lot { group_id, fish: stocking.fish, mg: to_mg(stocking.kg) }
   stock.add(lot)
   Posting { kind: :stocked, group_id, pen_id: stocking.pen_id, fish: lot.fish, mg: lot.mg }
+}
+
+fn feed_pen(edit stock: Stock, feed: Feed) -> List<Posting> {
+  if stock.is_empty() { fail Refusal.pen_is_empty(feed.pen_id) }
+  eaten = stock.feed(to_mg(feed.kg))
+  parts = List.filled_by(eaten.size, at => Lot { ..stock.lots[at], fish: 0, mg: eaten[at] })
+  to_postings(:fed, feed.pen_id, parts)
+}
+
+fn weigh_pen(edit stock: Stock, sample: Sample) -> List<Posting> {
+  if stock.is_empty() { fail Refusal.pen_is_empty(sample.pen_id) }
+  stock.reweigh(sample.fish, to_mg(sample.kg))
+  []
 }
 
 fn count_deaths(edit stock: Stock, deaths: Deaths) -> List<Posting> {

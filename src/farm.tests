@@ -1,4 +1,4 @@
-import ./events { deaths, farm_after, last_harvest, part_harvest, stocking }
+import ./events { deaths, farm_after, feed, last_harvest, part_harvest, sample, stocking }
 
 fn Farm.fish_and_kg(self, pen_id: Int) -> (Int, Int) {
   (@stock_of(pen_id).fish(), @stock_of(pen_id).mg() / 1_000_000)
@@ -46,4 +46,19 @@ test "a death a day in a mixed pen is shared fairly" {
 test "a pen holds up to 100 groups" {
   var farm = farm_after(List.filled(100, stocking(1, 10, 1)))
   expect farm.apply(stocking(1, 10, 1), 101) fails :too_many_groups(1)
+}
+
+test "feed adds weight, and a sample replaces the estimate" {
+  var farm = farm_after([stocking(1, 1000, 100), feed(1, 22)])
+  expect farm.fish_and_kg(1) == (1000, 120)
+  _ = farm.apply(sample(1, 50, 6.5), 3)
+  expect farm.fish_and_kg(1) == (1000, 130)
+  expect farm.apply(each(feed(2, 1), sample(2, 1, 1)), 4) fails :pen_is_empty(2)
+}
+
+test "in a mixed pen, feed goes by weight, and a sample keeps the groups' relative sizes" {
+  var farm = farm_after([stocking(1, 1000, 100), stocking(1, 1000, 300)])
+  expect farm.apply(feed(1, 44), 3).map(part => part.mg) == [11_000_000, 33_000_000]
+  _ = farm.apply(sample(1, 10, 4), 4)
+  expect farm.stock_of(1).lots.map(lot => lot.mg) == [200_000_000, 600_000_000]
 }

@@ -6,7 +6,7 @@ import server/db { Schema }
 import server/scenarios { Reply, TestClient, anonymous, as_user, kill, start }
 import server/test_db
 import ./event { Event }
-import ./events { deaths, last_harvest, part_harvest, stocking }
+import ./events { deaths, feed, last_harvest, part_harvest, sample, stocking }
 
 with scenarios
 
@@ -176,5 +176,17 @@ test "a retry doesn't count deaths twice, even if a reply is lost" {
     _ = simulate(only: [:lost_reply], () => ann.post("/entries", entry(deaths(1, 10))))
     expect ann.post("/entries", entry(deaths(1, 10))).status() == 201
     expect fish_in(1) == 990
+  })
+}
+
+test "a sample covers the feed before it, even if that's entered late" {
+  with_farm(() => {
+    ann = add_hand("ann")
+    _ = record(stocking(1, 1000, 50), "2027-01-01")
+    expect ann.post("/entries", entry(sample(1, 20, 1.6), "2027-02-01")).status() == 201
+    expect ann.post("/entries", entry(feed(1, 33), "2027-01-20")).status() == 201
+    expect ann.get("/pens/1").json_at("kg") == "80.000"
+    _ = record(feed(1, 11))
+    expect ann.get("/pens/1").json_at("kg") == "90.000"
   })
 }

@@ -1,5 +1,6 @@
 // The estimate of what one pen holds.
 import json { Json }
+import ./growth
 import ./shares { Phase }
 
 // The fish of one group that are together, and their total weight.
@@ -66,6 +67,27 @@ fn Lot.draw(edit self, fish: Size) -> Lot {
   @fish = max(@fish - fish, 0)
   @mg -= mg
   Lot { group_id: @group_id, fish, mg }
+}
+
+// Shares the feed among the groups by weight, and grows them. Returns what each one ate.
+pub fn Stock.feed(edit self, feed_mg: Size) -> List<Size> {
+  require not @is_empty()
+  claim result.size == @lots.size and result.sum() == feed_mg
+
+  eaten = shares.split(feed_mg, @lots.map(lot => lot.mg))
+  for at, mg in eaten {
+    if @lots[at].fish > 0 { @lots[at].mg += growth.gain_from(mg) }
+  }
+
+  eaten
+}
+
+// Makes the mean weight that of a sample. The groups keep their sizes relative to each other.
+pub fn Stock.reweigh(edit self, sample_fish: Size, sample_mg: Size) {
+  require not @is_empty(), sample_fish > 0
+
+  total = Size(i128(@fish()) * sample_mg / sample_fish)
+  for at, mg in shares.split(total, @lots.map(lot => lot.mg)) { @lots[at].mg = mg }
 }
 
 // Forgets the groups that have no fish left here, unless they're all that says the pen is in use.
