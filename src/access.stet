@@ -95,7 +95,7 @@ pub fn entries_to_record(
 ) -> sql.Writable<Entries, sql.Everyone> {
   is_firm_count = match event {
     :stocking(_) | :harvest(_) => true
-    :feed(_) | :deaths(_) | :sample(_) => false
+    :feed(_) | :deaths(_) | :sample(_) | :sorting(_) => false
   }
 
   if is_firm_count and user.staff is none { fail error.forbidden() }

@@ -72,5 +72,6 @@ pub Migrations is db.Schema {
         create index posting_by_group on posting (group_id, at, entry_id)
         """,
     ),
+    db.step("add_moves", "alter table posting add column to_pen_id bigint references pen"),
   ]
 }

@@ -74,6 +74,8 @@ fn apply_batch(edit tx: Tx, batch: [Recorded], changed_id: Int) {
 fn explain(refusal: Refusal, entry_id: Int, changed_id: Int) -> error.Error {
   own: (error.Sentence, error.Sentence) = match refusal {
     :pen_is_empty(pen_id) => ("pen_is_empty", "Pen {pen_id} has no fish at that time.")
+    :too_few_fish(pen_id) =>
+      ("too_few_fish", "That would leave no fish in pen {pen_id}, which isn't listed in empties.")
     :too_many_groups(pen_id) => ("too_many_groups", "Pen {pen_id} would hold too many groups.")
   }
 

@@ -8,6 +8,7 @@ pub type Event =
   | feed(Feed)
   | deaths(Deaths)
   | sample(Sample)
+  | sorting(Sorting)
   | harvest(Harvest)
 
 pub Event is Json {
@@ -27,6 +28,18 @@ pub data Deaths { pen_id: Int, fish: PositiveFish }
 pub data Sample { pen_id: Int, fish: PositiveFish, kg: PositiveKg }
   where could_be_trout(fish, kg), "must average 10 mg to 50 kg a fish"
 
+// `fish` is the crew's estimate.
+pub data Move { from_pen_id: Int, to_pen_id: Int, fish: PositiveFish }
+
+pub const max_moves = 100
+pub type Moves = List<Move> where 1 <= it.size <= max_moves
+
+// The moves happen together: all the fish come out before any go in. A pen in `empties` gives up
+// all of its fish, so its moves' numbers only say in what proportion.
+pub data Sorting { moves: Moves, empties: List<Int> = [] }
+  where empties.all(pen_id => moves.any(move => move.from_pen_id == pen_id)),
+    "can only empty a pen that fish are moved from"
+
 // A pen that's found empty is a harvest of no fish that empties it.
 pub data Harvest { pen_id: Int, fish: CountedFish, kg: CountedKg, empties_pen: Bool }
   where could_be_trout(fish, kg), "must average 10 mg to 50 kg a fish"
@@ -38,6 +51,8 @@ pub fn Event.pen_ids(self) -> List<Int> {
     :feed(feed) => [feed.pen_id]
     :deaths(deaths) => [deaths.pen_id]
     :sample(sample) => [sample.pen_id]
+    :sorting(sorting) =>
+      Set.of(sorting.moves.flat_map(move => [move.from_pen_id, move.to_pen_id])).keys()
     :harvest(harvest) => [harvest.pen_id]
   }
 }

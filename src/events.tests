@@ -1,5 +1,5 @@
 // Short ways to write events in tests.
-import ./event { Deaths, Event, Feed, Harvest, Sample, Stocking }
+import ./event { Deaths, Event, Feed, Harvest, Move, Sample, Sorting, Stocking }
 import ./farm { Farm }
 import ./units { CountedFish, CountedKg, PositiveFish, PositiveKg }
 
@@ -14,6 +14,14 @@ pub fn sample(pen_id: Int, fish: PositiveFish, kg: PositiveKg) -> Event {
 }
 
 pub fn deaths(pen_id: Int, fish: PositiveFish) -> Event { :deaths(Deaths { pen_id, fish }) }
+
+// Each move is (from, to, fish).
+pub fn sorting(moves: [(Int, Int, PositiveFish)], empties: List<Int> = []) -> Event {
+  :sorting(Sorting {
+    moves: moves.map(((from_pen_id, to_pen_id, fish)) => Move { from_pen_id, to_pen_id, fish }),
+    empties,
+  })
+}
 
 pub fn part_harvest(pen_id: Int, fish: CountedFish, kg: CountedKg) -> Event {
   :harvest(Harvest { pen_id, fish, kg, empties_pen: false })

@@ -1,15 +1,15 @@
 // Applies events to the estimates, and says what each did to each group.
 import sql { Row }
-import ./event { Deaths, Event, Feed, Harvest, Sample, Stocking }
+import ./event { Deaths, Event, Feed, Harvest, Move, Sample, Sorting, Stocking }
 import ./shares
-import ./stock { Lot, Stock }
+import ./stock { Lot, Stock, fish_of }
 import ./units { to_mg }
 
 // A pen that isn't in the map is empty.
 pub data Farm { pens: Map<Int, Stock> = Map() }
 
 // `gone` says that the group is no longer in the pen.
-pub type PostingKind = stocked | fed | died | harvested | gone
+pub type PostingKind = stocked | fed | died | moved | harvested | gone
 pub PostingKind is Row
 
 // One group's part in an event.
@@ -17,36 +17,54 @@ pub data Posting is Row {
   kind: PostingKind,
   group_id: Int,
   pen_id: Int,
+  to_pen_id: Int? = none,  // For a move.
   fish: Size = 0,
   mg: Size = 0,             // The weight of those fish, or of the feed.
   is_shared: Bool = false,  // The pen had other groups too, so this part is an estimate.
 }
 
-pub type Refusal = pen_is_empty(Int) | too_many_groups(Int)
+pub type Refusal = pen_is_empty(Int) | too_few_fish(Int) | too_many_groups(Int)
 
 const max_groups_in_pen = 100
 
+// A group's fish in all the pens.
+spec fn Farm.total(self, group_id: Int) -> Int {
+  @pens.values().sum(stock => fish_of(group_id, stock.lots))
+}
+
 // A stocking's group gets `new_group_id`. After a refusal the estimates may be half changed.
 pub fn Farm.apply(edit self, event: Event, new_group_id: Int) -> List<Posting> {
+  // Sorting never creates or loses a fish, and never moves one to another group.
+  claim every group_id: Int {
+    if succeeds and event is :sorting(_) { @total(group_id) == (old self).total(group_id) }
+  }
+
   before = event.pen_ids().map(pen_id => (pen_id, @stock_of(pen_id).lots))
   var postings = match event {
     :stocking(stocking) => [stock_pen(edit @pen(stocking.pen_id), stocking, new_group_id)]
     :feed(feed) => feed_pen(edit @pen(feed.pen_id), feed)
     :deaths(deaths) => count_deaths(edit @pen(deaths.pen_id), deaths)
     :sample(sample) => weigh_pen(edit @pen(sample.pen_id), sample)
+    :sorting(sorting) => @sort(sorting)
     :harvest(harvest) => count_harvest(edit @pen(harvest.pen_id), harvest)
   }
 
-  for (pen_id, lots) in before {
-    edit stock = @pen(pen_id)
-    stock.drop_spent_lots()
-    if stock.lots.size > max_groups_in_pen { fail Refusal.too_many_groups(pen_id) }
-    for lot in lots.filter(lot => not stock.has_group(lot.group_id)) {
-      postings.push(Posting { kind: :gone, group_id: lot.group_id, pen_id })
-    }
-  }
+  for (pen_id, lots) in before { postings += @tidy(pen_id, lots) }
 
   postings
+}
+
+// Returns a posting for each group that has left the pen since it held `lots_before`.
+fn Farm.tidy(edit self, pen_id: Int, lots_before: [Lot]) -> List<Posting> {
+  claim every group_id: Int { @total(group_id) == (old self).total(group_id) }
+
+  edit stock = @pen(pen_id)
+  seen = Set.of(lots_before.map(lot => lot.group_id) + stock.lots.map(lot => lot.group_id))
+  stock.drop_spent_lots()
+  if stock.lots.size > max_groups_in_pen { fail Refusal.too_many_groups(pen_id) }
+  seen.keys()
+    .filter(group_id => not stock.has_group(group_id))
+    .map(group_id => Posting { kind: :gone, group_id, pen_id })
 }
 
 pub fn Farm.stock_of(self, pen_id: Int) -> Stock { @pens.get(pen_id) else Stock() }
@@ -90,12 +108,83 @@ fn count_harvest(edit stock: Stock, harvest: Harvest) -> List<Posting> {
 
   if stock.is_empty() { fail Refusal.pen_is_empty(harvest.pen_id) }
   drawn = stock.draw(harvest.fish)
-  if harvest.empties_pen { stock.clear() }
+  if harvest.empties_pen { _ = stock.draw_all() }
   weighed = shares.split(to_mg(harvest.kg), drawn.map(lot => lot.mg))
   to_postings(:harvested, harvest.pen_id, List.filled_by(drawn.size, at => Lot {
     ..drawn[at],
     mg: weighed[at],
   }))
+}
+
+// Fish that are on their way to another pen.
+data Load { from_pen_id: Int, to_pen_id: Int, lots: List<Lot>, is_shared: Bool }
+
+spec fn carried(group_id: Int, loads: [Load]) -> Int {
+  loads.sum(load => fish_of(group_id, load.lots))
+}
+
+fn Farm.sort(edit self, sorting: Sorting) -> List<Posting> {
+  claim every group_id: Int {
+    if succeeds { @total(group_id) == (old self).total(group_id) }
+  }
+
+  var loads = List<Load>()
+  for at, move in sorting.moves {
+    invariant every group_id: Int {
+      @total(group_id) + carried(group_id, loads) == (old self).total(group_id)
+    }
+
+    loads.push(net_out(edit @pen(move.from_pen_id), sorting, at))
+  }
+
+  for at, load in loads {
+    invariant every group_id: Int {
+      @total(group_id) + carried(group_id, loads[at..]) == (old self).total(group_id)
+    }
+
+    @pen(load.to_pen_id).receive(load.lots)
+  }
+
+  loads.flat_map(load => load.postings())
+}
+
+// Takes the fish for the sorting's move number `at` out of their pen.
+fn net_out(edit source: Stock, sorting: Sorting, at: Size) -> Load {
+  claim every group_id: Int {
+    if succeeds {
+      fish_of(group_id, source.lots) + fish_of(group_id, result.lots)
+        == fish_of(group_id, (old source).lots)
+    }
+  }
+
+  Move { from_pen_id, to_pen_id, fish } = sorting.moves[at]
+  if source.is_empty() { fail Refusal.pen_is_empty(from_pen_id) }
+  is_shared = source.lots.size > 1
+  if not sorting.empties.has(from_pen_id) {
+    if fish >= source.fish() { fail Refusal.too_few_fish(from_pen_id) }
+    return Load { from_pen_id, to_pen_id, lots: source.draw(fish), is_shared }
+  }
+
+  later = sorting.moves[at + 1..].filter(move => move.from_pen_id == from_pen_id)
+  lots = if later.is_empty() {
+    source.draw_all()
+  } else {
+    source.draw(shares.split(source.fish(), [fish, later.sum(move => Int(move.fish))])[0])
+  }
+
+  Load { from_pen_id, to_pen_id, lots, is_shared }
+}
+
+fn Load.postings(self) -> List<Posting> {
+  @lots.map(lot => Posting {
+    kind: :moved,
+    group_id: lot.group_id,
+    pen_id: @from_pen_id,
+    to_pen_id: @to_pen_id,
+    fish: lot.fish,
+    mg: lot.mg,
+    is_shared: @is_shared,
+  })
 }
 
 fn to_postings(kind: PostingKind, pen_id: Int, parts: [Lot]) -> List<Posting> {

@@ -1,4 +1,4 @@
-import ./events { deaths, farm_after, feed, last_harvest, part_harvest, sample, stocking }
+import ./events { deaths, farm_after, feed, last_harvest, part_harvest, sample, sorting, stocking }
 
 fn Farm.fish_and_kg(self, pen_id: Int) -> (Int, Int) {
   (@stock_of(pen_id).fish(), @stock_of(pen_id).mg() / 1_000_000)
@@ -61,4 +61,47 @@ test "in a mixed pen, feed goes by weight, and a sample keeps the groups' relati
   expect farm.apply(feed(1, 44), 3).map(part => part.mg) == [11_000_000, 33_000_000]
   _ = farm.apply(sample(1, 10, 4), 4)
   expect farm.stock_of(1).lots.map(lot => lot.mg) == [200_000_000, 600_000_000]
+}
+
+test "a sorting moves fish at their pen's mean weight" {
+  farm = farm_after([stocking(1, 1000, 100), sorting([(1, 2, 300), (1, 3, 200)])])
+  expect [1, 2, 3].map(pen_id => farm.fish_and_kg(pen_id)) == [(500, 50), (300, 30), (200, 20)]
+}
+
+test "an emptied pen gives up just what it has, in the proportions of its moves" {
+  farm = farm_after([stocking(1, 1000, 100), sorting([(1, 2, 660), (1, 3, 440)], empties: [1])])
+  expect [2, 3].map(pen_id => farm.fish_and_kg(pen_id)) == [(600, 60), (400, 40)]
+  expect farm.stock_of(1).is_empty()
+}
+
+test "combined pens keep their groups apart, and a later split takes from each" {
+  farm = farm_after([
+    stocking(1, 3000, 300),
+    stocking(2, 1000, 100),
+    sorting([(2, 1, 1000)], empties: [2]),
+    sorting([(1, 3, 400)]),
+  ])
+  expect farm.fish_by_group(1) == [(1, 2700), (2, 900)]
+  expect farm.fish_by_group(3) == [(1, 300), (2, 100)]
+}
+
+test "two pens can trade fish in one sorting" {
+  farm =
+    farm_after([stocking(1, 100, 10), stocking(2, 50, 5), sorting([(1, 2, 1), (2, 1, 1)], [1, 2])])
+  expect farm.fish_by_group(1) == [(2, 50)] and farm.fish_by_group(2) == [(1, 100)]
+}
+
+test "a sorting can't take fish that aren't there" {
+  var farm = farm_after([stocking(1, 1000, 100)])
+  expect farm.apply(sorting([(2, 3, 1)]), 2) fails :pen_is_empty(2)
+  expect farm.apply(sorting([(1, 2, 600), (1, 3, 400)]), 2) fails :too_few_fish(1)
+}
+
+test "fish that outlast their estimate can still be split, and harvested from either pen" {
+  var farm = farm_after([
+    stocking(1, 1000, 100),
+    part_harvest(1, 1000, 100),
+    sorting([(1, 2, 20), (1, 1, 10)], empties: [1]),
+  ])
+  expect farm.apply(last_harvest(each(1, 2), 15, 2), 4)[0].fish == 15
 }

@@ -6,7 +6,7 @@ import server/db { Schema }
 import server/scenarios { Reply, TestClient, anonymous, as_user, kill, start }
 import server/test_db
 import ./event { Event }
-import ./events { deaths, feed, last_harvest, part_harvest, sample, stocking }
+import ./events { deaths, feed, last_harvest, part_harvest, sample, sorting, stocking }
 
 with scenarios
 
@@ -188,5 +188,26 @@ test "a sample covers the feed before it, even if that's entered late" {
     expect ann.get("/pens/1").json_at("kg") == "80.000"
     _ = record(feed(1, 11))
     expect ann.get("/pens/1").json_at("kg") == "90.000"
+  })
+}
+
+test "a hand splits a pen, and late deaths from before that reach both halves" {
+  with_farm(() => {
+    _ = record(stocking(1, 1000, 50), "2027-01-01")
+    ann = add_hand("ann")
+    expect ann.post("/entries", entry(sorting([(1, 2, 1000)]))).text_at("code") == "too_few_fish"
+    expect ann.post("/entries", entry(sorting([(1, 2, 500), (1, 3, 500)], [1]))).status() == 201
+    _ = record(deaths(1, 100), "2027-01-20")
+    expect [1, 2, 3].map(pen_id => fish_in(pen_id)) == [0, 450, 450]
+    expect ann.post("/entries", `{"kind":"sorting","moves":[]}`).status() == 400
+  })
+}
+
+test "sortings that race for the same fish neither create nor lose any" {
+  with_farm(() => {
+    _ = record(stocking(1, 1000, 50))
+    statuses = tasks.map_index(4, i => send(sorting([(1, 2 + i % 2, 400)])).status())
+    expect statuses.sorted() == [201, 201, 409, 409]
+    expect fish_in(1) == 200 and fish_in(2) + fish_in(3) == 800
   })
 }

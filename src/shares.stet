@@ -21,6 +21,10 @@ pub fn split(amount: Size, weights: [Size], phase: Phase = 500_000) -> List<Size
     }
   }
 
+  claim if amount <= weights.sum() {
+    every i in 0..weights.size { result[i] <= weights[i] }
+  }
+
   if weights.sum() == 0 {
     return in_proportion(amount, List.filled(weights.size, Size(1)), phase)
   }

@@ -44,11 +44,30 @@ pub fn Stock.add(edit self, new: Lot) {
   }
 }
 
+pub fn Stock.receive(edit self, lots: [Lot]) {
+  claim every group_id: Int {
+    fish_of(group_id, @lots) == fish_of(group_id, old @lots) + fish_of(group_id, lots)
+  }
+
+  for at, lot in lots {
+    invariant every group_id: Int {
+      fish_of(group_id, @lots) == fish_of(group_id, old @lots) + fish_of(group_id, lots[..at])
+    }
+
+    @add(lot)
+  }
+}
+
 // Takes out `fish`, from each group in proportion, and returns each group's part. A count may be
 // more than the estimate. The parts still add up to it, and they weigh what the pen had left.
 pub fn Stock.draw(edit self, fish: Size) -> List<Lot> {
   require not @is_empty()
   claim result.size == (old @lots).size and result.sum(lot => lot.fish) == fish
+  claim every group_id: Int {
+    if fish <= (old self).fish() {
+      fish_of(group_id, @lots) + fish_of(group_id, result) == fish_of(group_id, old @lots)
+    }
+  }
 
   counts = shares.split(fish, @lots.map(lot => lot.fish), @phase)
   @phase = shares.next_phase(@phase)
@@ -97,4 +116,4 @@ pub fn Stock.drop_spent_lots(edit self) {
   if @fish() > 0 { @lots.retain(lot => lot.fish > 0) }
 }
 
-pub fn Stock.clear(edit self) { @lots.clear() }
+pub fn Stock.draw_all(edit self) -> List<Lot> { replace(edit @lots, []) }
