@@ -59,7 +59,9 @@ fn apply_batch(edit tx: Tx, batch: [Recorded], changed_id: Int) {
   var farm = load(edit tx, Set.of(batch.flat_map(entry => entry.event.value.pen_ids())).keys())
   var states = List<PenState>(), postings = List<SavedPosting>()
   for Recorded { id, at, event } in batch {
-    applied = farm.apply(event.value, id) catch refusal { fail explain(refusal, id, changed_id) }
+    applied = farm.apply(event.value, at, id) catch refusal {
+      fail explain(refusal, id, changed_id)
+    }
 
     postings += applied.map(posting => SavedPosting { at, entry_id: id, posting })
     for pen_id in event.value.pen_ids() {

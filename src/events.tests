@@ -34,6 +34,6 @@ pub fn last_harvest(pen_id: Int, fish: CountedFish, kg: CountedKg) -> Event {
 // A group's id is the position of its stocking, from 1.
 pub fn farm_after(events: [Event]) -> Farm {
   var farm = Farm {}
-  for at, event in events { _ = farm.apply(event, at + 1) }
+  for at, event in events { _ = farm.apply(event, Moment.epoch(), at + 1) }
   farm
 }

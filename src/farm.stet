@@ -1,6 +1,7 @@
 // Applies events to the estimates, and says what each did to each group.
 import sql { Row }
 import ./event { Deaths, Event, Feed, Harvest, Move, Sample, Sorting, Stocking }
+import ./growth { Pace }
 import ./shares
 import ./stock { Lot, Stock, fish_of }
 import ./units { to_mg }
@@ -32,8 +33,9 @@ spec fn Farm.total(self, group_id: Int) -> Int {
   @pens.values().sum(stock => fish_of(group_id, stock.lots))
 }
 
-// A stocking's group gets `new_group_id`. After a refusal the estimates may be half changed.
-pub fn Farm.apply(edit self, event: Event, new_group_id: Int) -> List<Posting> {
+// Events have to be applied in order of time. A stocking's group gets `new_group_id`. After a
+// refusal the estimates may be half changed.
+pub fn Farm.apply(edit self, event: Event, at: Moment, new_group_id: Int) -> List<Posting> {
   // Sorting never creates or loses a fish, and never moves one to another group.
   claim every group_id: Int {
     if succeeds and event is :sorting(_) { @total(group_id) == (old self).total(group_id) }
@@ -41,8 +43,8 @@ pub fn Farm.apply(edit self, event: Event, new_group_id: Int) -> List<Posting> {
 
   before = event.pen_ids().map(pen_id => (pen_id, @stock_of(pen_id).lots))
   var postings = match event {
-    :stocking(stocking) => [stock_pen(edit @pen(stocking.pen_id), stocking, new_group_id)]
-    :feed(feed) => feed_pen(edit @pen(feed.pen_id), feed)
+    :stocking(stocking) => [stock_pen(edit @pen(stocking.pen_id), stocking, at, new_group_id)]
+    :feed(feed) => feed_pen(edit @pen(feed.pen_id), feed, at)
     :deaths(deaths) => count_deaths(edit @pen(deaths.pen_id), deaths)
     :sample(sample) => weigh_pen(edit @pen(sample.pen_id), sample)
     :sorting(sorting) => @sort(sorting)
@@ -71,17 +73,17 @@ pub fn Farm.stock_of(self, pen_id: Int) -> Stock { @pens.get(pen_id) else Stock(
 
 fn Farm.pen(edit self, pen_id: Int) -> edit Stock { @pens.get_or_insert(pen_id, Stock()) }
 
-fn stock_pen(edit stock: Stock, stocking: Stocking, group_id: Int) -> Posting {
+fn stock_pen(edit stock: Stock, stocking: Stocking, at: Moment, group_id: Int) -> Posting {
   claim result.fish == stocking.fish
 
   lot = Lot { group_id, fish: stocking.fish, mg: to_mg(stocking.kg) }
-  stock.add(lot)
+  stock.receive([lot], Pace.starting(at))
   Posting { kind: :stocked, group_id, pen_id: stocking.pen_id, fish: lot.fish, mg: lot.mg }
 }
 
-fn feed_pen(edit stock: Stock, feed: Feed) -> List<Posting> {
+fn feed_pen(edit stock: Stock, feed: Feed, fed_at: Moment) -> List<Posting> {
   if stock.is_empty() { fail Refusal.pen_is_empty(feed.pen_id) }
-  eaten = stock.feed(to_mg(feed.kg))
+  eaten = stock.feed(to_mg(feed.kg), fed_at)
   parts = List.filled_by(eaten.size, at => Lot { ..stock.lots[at], fish: 0, mg: eaten[at] })
   to_postings(:fed, feed.pen_id, parts)
 }
@@ -117,7 +119,7 @@ fn count_harvest(edit stock: Stock, harvest: Harvest) -> List<Posting> {
 }
 
 // Fish that are on their way to another pen.
-data Load { from_pen_id: Int, to_pen_id: Int, lots: List<Lot>, is_shared: Bool }
+data Load { from_pen_id: Int, to_pen_id: Int, lots: List<Lot>, pace: Pace, is_shared: Bool }
 
 spec fn carried(group_id: Int, loads: [Load]) -> Int {
   loads.sum(load => fish_of(group_id, load.lots))
@@ -142,7 +144,7 @@ fn Farm.sort(edit self, sorting: Sorting) -> List<Posting> {
       @total(group_id) + carried(group_id, loads[at..]) == (old self).total(group_id)
     }
 
-    @pen(load.to_pen_id).receive(load.lots)
+    @pen(load.to_pen_id).receive(load.lots, load.pace)
   }
 
   loads.flat_map(load => load.postings())
@@ -162,7 +164,7 @@ fn net_out(edit source: Stock, sorting: Sorting, at: Size) -> Load {
   is_shared = source.lots.size > 1
   if not sorting.empties.has(from_pen_id) {
     if fish >= source.fish() { fail Refusal.too_few_fish(from_pen_id) }
-    return Load { from_pen_id, to_pen_id, lots: source.draw(fish), is_shared }
+    return Load { from_pen_id, to_pen_id, lots: source.draw(fish), pace: source.pace, is_shared }
   }
 
   later = sorting.moves[at + 1..].filter(move => move.from_pen_id == from_pen_id)
@@ -172,7 +174,7 @@ fn net_out(edit source: Stock, sorting: Sorting, at: Size) -> Load {
     source.draw(shares.split(source.fish(), [fish, later.sum(move => Int(move.fish))])[0])
   }
 
-  Load { from_pen_id, to_pen_id, lots, is_shared }
+  Load { from_pen_id, to_pen_id, lots, pace: source.pace, is_shared }
 }
 
 fn Load.postings(self) -> List<Posting> {

@@ -1,5 +1,7 @@
 import ./events { deaths, farm_after, feed, last_harvest, part_harvest, sample, sorting, stocking }
 
+const today = Moment.epoch()
+
 fn Farm.fish_and_kg(self, pen_id: Int) -> (Int, Int) {
   (@stock_of(pen_id).fish(), @stock_of(pen_id).mg() / 1_000_000)
 }
@@ -16,50 +18,50 @@ test "deaths and part harvests leave the rest at the same mean weight" {
 test "a last harvest empties the pen, however many were expected" {
   var farm = farm_after([stocking(1, 1000, 100)])
   counted = each(units.CountedFish(900), 1100)
-  expect farm.apply(last_harvest(1, counted, 300), 2) == [
+  expect farm.apply(last_harvest(1, counted, 300), today, 2) == [
     Posting { kind: :harvested, group_id: 1, pen_id: 1, fish: counted, mg: 300_000_000 },
     Posting { kind: :gone, group_id: 1, pen_id: 1 },
   ]
-  expect farm.apply(deaths(1, 1), 3) fails :pen_is_empty(1)
+  expect farm.apply(deaths(1, 1), today, 3) fails :pen_is_empty(1)
 }
 
 test "a count above the estimate stands, and the pen stays in use" {
   var farm = farm_after([stocking(1, 1000, 100)])
-  expect farm.apply(part_harvest(1, 1020, 300), 2).map(posting => posting.fish) == [1020]
+  expect farm.apply(part_harvest(1, 1020, 300), today, 2).map(posting => posting.fish) == [1020]
   expect farm.fish_by_group(1) == [(1, 0)]
-  expect farm.apply(last_harvest(1, 30, 9), 3)[0].fish == 30
+  expect farm.apply(last_harvest(1, 30, 9), today, 3)[0].fish == 30
 }
 
 test "a mixed pen's harvest is shared by number, and its weight by weight" {
   var farm = farm_after([stocking(1, 3000, 300), stocking(1, 1000, 200)])
-  parts = farm.apply(part_harvest(1, 400, 100), 3)
+  parts = farm.apply(part_harvest(1, 400, 100), today, 3)
   expect parts.map(part => (part.fish, part.mg)) == [(300, 60_000_000), (100, 40_000_000)]
   expect parts.all(part => part.is_shared)
 }
 
 test "a death a day in a mixed pen is shared fairly" {
   var farm = farm_after([stocking(1, 6000, 600), stocking(1, 4000, 400)])
-  for _ in 0..200 { _ = farm.apply(deaths(1, 1), 0) }
+  for _ in 0..200 { _ = farm.apply(deaths(1, 1), today, 0) }
   expect farm.fish_by_group(1) == [(1, 5880), (2, 3920)]
 }
 
 test "a pen holds up to 100 groups" {
   var farm = farm_after(List.filled(100, stocking(1, 10, 1)))
-  expect farm.apply(stocking(1, 10, 1), 101) fails :too_many_groups(1)
+  expect farm.apply(stocking(1, 10, 1), today, 101) fails :too_many_groups(1)
 }
 
 test "feed adds weight, and a sample replaces the estimate" {
   var farm = farm_after([stocking(1, 1000, 100), feed(1, 22)])
   expect farm.fish_and_kg(1) == (1000, 120)
-  _ = farm.apply(sample(1, 50, 6.5), 3)
+  _ = farm.apply(sample(1, 50, 6.5), today, 3)
   expect farm.fish_and_kg(1) == (1000, 130)
-  expect farm.apply(each(feed(2, 1), sample(2, 1, 1)), 4) fails :pen_is_empty(2)
+  expect farm.apply(each(feed(2, 1), sample(2, 1, 1)), today, 4) fails :pen_is_empty(2)
 }
 
 test "in a mixed pen, feed goes by weight, and a sample keeps the groups' relative sizes" {
   var farm = farm_after([stocking(1, 1000, 100), stocking(1, 1000, 300)])
-  expect farm.apply(feed(1, 44), 3).map(part => part.mg) == [11_000_000, 33_000_000]
-  _ = farm.apply(sample(1, 10, 4), 4)
+  expect farm.apply(feed(1, 44), today, 3).map(part => part.mg) == [11_000_000, 33_000_000]
+  _ = farm.apply(sample(1, 10, 4), today, 4)
   expect farm.stock_of(1).lots.map(lot => lot.mg) == [200_000_000, 600_000_000]
 }
 
@@ -93,8 +95,8 @@ test "two pens can trade fish in one sorting" {
 
 test "a sorting can't take fish that aren't there" {
   var farm = farm_after([stocking(1, 1000, 100)])
-  expect farm.apply(sorting([(2, 3, 1)]), 2) fails :pen_is_empty(2)
-  expect farm.apply(sorting([(1, 2, 600), (1, 3, 400)]), 2) fails :too_few_fish(1)
+  expect farm.apply(sorting([(2, 3, 1)]), today, 2) fails :pen_is_empty(2)
+  expect farm.apply(sorting([(1, 2, 600), (1, 3, 400)]), today, 2) fails :too_few_fish(1)
 }
 
 test "fish that outlast their estimate can still be split, and harvested from either pen" {
@@ -103,5 +105,16 @@ test "fish that outlast their estimate can still be split, and harvested from ei
     part_harvest(1, 1000, 100),
     sorting([(1, 2, 20), (1, 1, 10)], empties: [1]),
   ])
-  expect farm.apply(last_harvest(each(1, 2), 15, 2), 4)[0].fish == 15
+  expect farm.apply(last_harvest(each(1, 2), 15, 2), today, 4)[0].fish == 15
+}
+
+test "moved fish keep their pace, and combined fish take the faster one" {
+  farm = farm_after([
+    stocking(1, 1000, 100),
+    stocking(2, 1000, 100),
+    feed(1, 2.2),
+    feed(2, 0.55),
+    sorting([(2, 3, 100), (2, 1, 100), (1, 2, 100)]),
+  ])
+  expect [1, 2, 3].map(pen_id => farm.stock_of(pen_id).pace.rate()) == [20_000, 20_000, 5000]
 }

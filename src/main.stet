@@ -11,6 +11,7 @@ import server/db { Db, Tx }
 import server/http
 import ./access { Role }
 import ./accounts
+import ./crowding
 import ./database
 import ./entries
 import ./hatcheries
@@ -18,6 +19,7 @@ import ./pens
 
 fn add_routes(edit router: http.Router<Text>) {
   accounts.add_routes(edit router)
+  crowding.add_routes(edit router)
   entries.add_routes(edit router)
   hatcheries.add_routes(edit router)
   pens.add_routes(edit router)

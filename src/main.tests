@@ -211,3 +211,21 @@ test "sortings that race for the same fish neither create nor lose any" {
     expect fish_in(1) == 200 and fish_in(2) + fish_in(3) == 800
   })
 }
+
+test "a warning says when growth will take a pen over its limit" {
+  with_farm(() => {
+    _ = record(stocking(1, 10_000, 4000), "2027-02-28")
+    _ = record(feed(1, 66), "2027-02-28")
+    _ = record(stocking(2, 10_000, 5000.001))
+    _ = record(stocking(3, 10_000, 1000))
+    expect manager().get("/pens/1").json_at("daily_growth_percent") == "1.50"
+
+    // 4,060 kg at 1.5% a day is 4,974 kg after 14 days, and 5,044 kg after 15.
+    warnings = add_hand("ann").get("/warnings")
+    expect warnings.int_at("items.size") == 2
+    expect (warnings.int_at("items.0.pen_id"), warnings.int_at("items.0.days_left")) == (2, 0)
+    expect warnings.text_at("items.1.over_limit_on") == "2027-03-16"
+    expect manager().get("/warnings?days=14").int_at("items.size") == 1
+    expect manager().get("/warnings?days=365").int_at("items.size") == 3
+  })
+}

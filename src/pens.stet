@@ -11,7 +11,7 @@ import server/verbs { Verbs }
 import ./access { Pens }
 import ./estimates
 import ./stock { Stock }
-import ./units { Grams, Kg, Name, PositiveKg, to_kg }
+import ./units { Grams, Kg, Name, Percent, PositiveKg, to_kg }
 
 pub fn add_routes(edit router: http.Router<Text>) {
   router.change("POST /pens", add_pen)
@@ -20,7 +20,7 @@ pub fn add_routes(edit router: http.Router<Text>) {
 }
 
 data NewPen is Json { name: Name, limit_kg: PositiveKg }
-data Pen is Json, Row { id: Id<Pens>, name: Text, limit_kg: PositiveKg }
+pub data Pen is Json, Row { id: Id<Pens>, name: Text, limit_kg: PositiveKg }
 
 fn add_pen(manager: Staff<Text>, edit tx: Tx, new: NewPen) -> Created<Pen> {
   Created(
@@ -39,6 +39,7 @@ data Estimate is Json {
   fish: Int,
   kg: Kg,
   mean_grams: Grams?,
+  daily_growth_percent: Percent?,
   groups: List<GroupInPen>,
 }
 
@@ -48,6 +49,11 @@ fn estimate(pen: Pen, stock: Stock) -> Estimate {
     fish: stock.fish(),
     kg: to_kg(stock.mg()),
     mean_grams: stock.mean_mg().map(mg => Grams.units(mg)),
+    daily_growth_percent: if stock.is_empty() {
+      none
+    } else {
+      Percent.units(stock.pace.rate() / 100)
+    },
     groups: stock.lots.map(lot => GroupInPen {
       group_id: lot.group_id,
       fish: lot.fish,

@@ -1,6 +1,6 @@
 // The estimate of what one pen holds.
 import json { Json }
-import ./growth
+import ./growth { Pace }
 import ./shares { Phase }
 
 // The fish of one group that are together, and their total weight.
@@ -10,6 +10,7 @@ pub type Stock {
   // There's one for each group, and none in an empty pen. If counts have used up the estimate and
   // nobody has said that the pen is empty, its lots stay, with no fish.
   pub readonly lots: List<Lot> = [],
+  pub readonly pace: Pace = Pace {},
   // Moves on at each count, so that a death a day isn't always charged to the same group.
   phase: Phase = 0,
 }
@@ -32,7 +33,7 @@ pub fn Stock.mean_mg(self) -> Size? {
 
 pub fn Stock.has_group(self, group_id: Int) -> Bool { @lots.any(lot => lot.group_id == group_id) }
 
-pub fn Stock.add(edit self, new: Lot) {
+fn Stock.add(edit self, new: Lot) {
   claim every group_id: Int {
     fish_of(group_id, @lots) == fish_of(group_id, old @lots) + fish_of(group_id, [new])
   }
@@ -44,11 +45,13 @@ pub fn Stock.add(edit self, new: Lot) {
   }
 }
 
-pub fn Stock.receive(edit self, lots: [Lot]) {
+// Combined fish are expected to grow at the faster of their two paces, so a warning isn't late.
+pub fn Stock.receive(edit self, lots: [Lot], pace: Pace) {
   claim every group_id: Int {
     fish_of(group_id, @lots) == fish_of(group_id, old @lots) + fish_of(group_id, lots)
   }
 
+  if @is_empty() or pace.rate() > @pace.rate() { @pace = pace }
   for at, lot in lots {
     invariant every group_id: Int {
       fish_of(group_id, @lots) == fish_of(group_id, old @lots) + fish_of(group_id, lots[..at])
@@ -89,10 +92,11 @@ fn Lot.draw(edit self, fish: Size) -> Lot {
 }
 
 // Shares the feed among the groups by weight, and grows them. Returns what each one ate.
-pub fn Stock.feed(edit self, feed_mg: Size) -> List<Size> {
+pub fn Stock.feed(edit self, feed_mg: Size, fed_at: Moment) -> List<Size> {
   require not @is_empty()
   claim result.size == @lots.size and result.sum() == feed_mg
 
+  if @mg() > 0 { @pace.add_feeding(fed_at, feed_mg, @mg()) }
   eaten = shares.split(feed_mg, @lots.map(lot => lot.mg))
   for at, mg in eaten {
     if @lots[at].fish > 0 { @lots[at].mg += growth.gain_from(mg) }

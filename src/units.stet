@@ -7,6 +7,7 @@ pub type PositiveKg = Kg where 0 < it <= 1_000_000
 pub type CountedKg = Kg where 0 <= it <= 1_000_000
 
 pub type Grams = Decimal(3)
+pub type Percent = Decimal(2)
 
 pub type PositiveFish = Int where 1 <= it <= 10_000_000
 pub type CountedFish = Int where 0 <= it <= 10_000_000

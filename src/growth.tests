@@ -1,0 +1,34 @@
+fn on_day(day: Int) -> Moment { Moment.from_seconds(day * 86_400 + 3600) }
+
+// At 1% a day, weight is up by 33.1% after 30 days.
+expect room_today(1331, 10_000, 30) == 1000
+expect days_until_over(1000, 1331, 10_000, 60) == some(31)
+expect days_until_over(1000, 1331, 10_000, 30) is none
+expect days_until_over(1000, 1000, 0, 365) is none
+expect days_until_over(1001, 1000, 0, 365) == some(0)
+
+test "the rate is assumed until the first feeding, and then follows the last two weeks" {
+  var pace = Pace.starting(on_day(100))
+  expect pace.rate() == 10_000
+  for day in 100..103 { pace.add_feeding(on_day(day), 2200, 100_000) }
+  expect pace.rate() == 20_000
+  for day in 103..117 {
+    for _ in 0..2 { pace.add_feeding(on_day(day), 275, 100_000) }
+  }
+
+  expect pace.rate() == 5000
+}
+
+test "feed that's recorded once a week gives the same rate as daily feed" {
+  var pace = Pace.starting(on_day(100))
+  for day in [106, 113, 120] {
+    pace.add_feeding(on_day(day), 7 * 1650, 100_000)
+    expect pace.rate() == 15_000
+  }
+}
+
+test "an absurd feeding gives the highest rate" {
+  var pace = Pace.starting(on_day(0))
+  for _ in 0..20 { pace.add_feeding(on_day(50), 1_000_000_000_000, 1) }
+  expect pace.rate() == 100_000
+}
