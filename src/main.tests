@@ -229,3 +229,14 @@ test "a warning says when growth will take a pen over its limit" {
     expect manager().get("/warnings?days=365").int_at("items.size") == 3
   })
 }
+
+test "a manager lowers a pen's limit, which brings a warning" {
+  with_farm(() => {
+    _ = record(stocking(1, 10_000, 1000))
+    body = `{"limit_kg":900}`
+    expect add_hand("ann").put("/pens/1/limit", body).status() == 403
+    expect manager().put("/pens/9/limit", body).status() == 404
+    expect manager().put("/pens/1/limit", body).status() == 200
+    expect manager().get("/warnings").int_at("items.0.days_left") == 0
+  })
+}

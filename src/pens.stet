@@ -15,6 +15,7 @@ import ./units { Grams, Kg, Name, Percent, PositiveKg, to_kg }
 
 pub fn add_routes(edit router: http.Router<Text>) {
   router.change("POST /pens", add_pen)
+  router.change("PUT /pens/:id/limit", set_limit)
   router.query("GET /pens", list_pens)
   router.query("GET /pens/:id", show_pen)
 }
@@ -30,6 +31,16 @@ fn add_pen(manager: Staff<Text>, edit tx: Tx, new: NewPen) -> Created<Pen> {
       """)
       else fail error.conflict("Another pen has that name.", code: "name_taken")
   )
+}
+
+data NewLimit is Json { limit_kg: PositiveKg }
+
+// A pen carries less when the water is warm or low.
+fn set_limit(manager: Staff<Text>, edit tx: Tx, id: Int, new: NewLimit) -> Pen {
+  error.found(tx.execute_one<Pen>("""
+    update {access.pens_to_manage(manager)} set limit_kg = {new.limit_kg} where id = {id}
+    returning *
+    """))
 }
 
 data GroupInPen is Json { group_id: Int, fish: Int, kg: Kg }
