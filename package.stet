@@ -9,6 +9,6 @@ limits src/main.stet
   only src/access may use server/tables
 
   // The code that estimates can't write an entry, and no other code can write an estimate.
-  only src/entries may use src/access.entries_to_record
+  only src/entries may use src/access.entries_to_record, src/access.entries_to_amend
   only src/estimates may use src/access.pen_states_to_replay, src/access.postings_to_replay
   nobody may use db.unchecked

@@ -6,7 +6,7 @@ import json { Json }
 import keys
 import sql { Row }
 import server/auth
-import server/http { MaybeStaff, SignedIn, Staff }
+import server/http { MaybeStaff, Staff }
 import server/row_ids { Id }
 import server/tables
 import ./event { Event }
@@ -39,8 +39,8 @@ pub fn sign_in(request: http.SignInRequest, admin_token: keys.Key) -> auth.SignI
   })
 }
 
-pub fn account_id(user: SignedIn<Text>) -> Int {
-  user.id.to_int() else panic("sign_in gives an account's id")
+pub fn account_id(caller_id: Str) -> Int {
+  caller_id.to_int() else panic("sign_in gives an account's id")
 }
 
 // ## Tables
@@ -79,7 +79,11 @@ pub fn hatcheries_to_manage(_: Staff<Text>) -> sql.Writable<Hatcheries, sql.Ever
 }
 
 pub type Entries {}
-Entries is tables.Shared { name = "entry" }
+
+Entries is tables.Shared {
+  name = "entry"
+  fixed = ["recorded_by", "recorded_at"]
+}
 
 pub Entries is row_ids.Table {
   Key = Int
@@ -100,6 +104,17 @@ pub fn entries_to_record(
 
   if is_firm_count and user.staff is none { fail error.forbidden() }
   Entries.rows()
+}
+
+pub fn entries_to_amend(_: Staff<Text>) -> sql.Writable<Entries, sql.Everyone> { Entries.rows() }
+
+pub type Revisions {}
+Revisions is tables.Shared { name = "revision" }
+
+pub fn revisions() -> sql.Rows<Revisions> { Revisions.rows().read_only() }
+
+pub fn revisions_to_add(_: Staff<Text>) -> sql.Writable<Revisions, sql.Everyone> {
+  Revisions.rows()
 }
 
 // ## Estimates

@@ -1,5 +1,6 @@
 // The tables.
 import server/db
+import server/db_rules
 import server/idempotency_sql
 
 pub type Migrations {}
@@ -73,5 +74,36 @@ pub Migrations is db.Schema {
         """,
     ),
     db.step("add_moves", "alter table posting add column to_pen_id bigint references pen"),
+    db.step(
+      "create_revision",
+      """
+        alter table entry
+          add column is_void boolean not null default false,
+          add column revisions bigint not null default 0;
+        create table revision (
+          entry_id bigint not null references entry,
+          number bigint not null,
+          at timestamptz not null,
+          event jsonb not null,
+          is_void boolean not null,
+          reason text not null,
+          changed_by bigint not null references account,
+          changed_at timestamptz not null,
+          primary key (entry_id, number))
+        """,
+    ),
+    // Nothing that was recorded can be lost.
+    db_rules.on_update(
+      "entry_keeps_what_it_said",
+      "entry",
+      """
+        new.revisions = old.revisions + 1 and exists (
+          select 1 from revision where entry_id = old.id and number = new.revisions
+            and at = old.at and event = old.event and is_void = old.is_void)
+        """,
+    ),
+    db_rules.on_delete("entry_is_kept", "entry", "false"),
+    db_rules.on_update("revision_is_final", "revision", "false"),
+    db_rules.on_delete("revision_is_kept", "revision", "false"),
   ]
 }

@@ -4,21 +4,24 @@ import format { Flat }
 import json { Json }
 import sql { Row }
 import server/db { Page, Tx }
-import server/http { Created, MaybeStaff, SignedIn }
+import server/http { Created, MaybeStaff, SignedIn, Staff }
 import server/owned
 import server/row
 import server/row_ids { Id }
 import server/verbs { Verbs }
 import ./access { Entries }
-import ./estimates
+import ./estimates { Turn }
 import ./event { Event, Stocking }
 
 pub fn add_routes(edit router: http.Router<Text>) {
   router.read("GET /entries", list_entries)
+  router.query("GET /entries/:id", show_entry)
 
-  // A late entry has all the later ones worked out again.
+  // A late or a changed entry has all the later ones worked out again.
   router.with(http.Options { cpu: 60s, time_limit: 5m }, slow => {
     slow.change("POST /entries", add_entry)
+    slow.change("PUT /entries/:id", amend_entry)
+    slow.change("POST /entries/:id/void", void_entry)
   })
 }
 
@@ -28,6 +31,8 @@ data SavedEntry is Row {
   id: Id<Entries>,
   at: Moment,
   event: json.AsText<Event>,
+  is_void: Bool,
+  revisions: Int,
   recorded_by: Int,
   recorded_at: Moment,
 }
@@ -36,6 +41,8 @@ data Entry is Json {
   id: Id<Entries>,
   at: Moment,
   event: Flat<Event>,
+  is_void: Bool,
+  revisions: Int,
   recorded_by: Int,
   recorded_at: Moment,
 }
@@ -45,6 +52,8 @@ fn SavedEntry.view(self) -> Entry {
     id: @id,
     at: @at,
     event: Flat(@event.value),
+    is_void: @is_void,
+    revisions: @revisions,
     recorded_by: @recorded_by,
     recorded_at: @recorded_at,
   }
@@ -62,11 +71,71 @@ fn add_entry(user: MaybeStaff<Text>, edit tx: Tx, new: NewEntry) -> Created<Entr
   saved = row.required(tx.execute_one<SavedEntry>("""
     insert into {entries} (at, event, pen_ids, recorded_by, recorded_at)
     values ({at}, {json.AsText(event)}, {event.pen_ids()}::bigint[],
-      {access.account_id(user.caller)}, {now})
+      {access.account_id(user.caller.id)}, {now})
     returning *
     """))
   estimates.replay(edit tx, turn, at, saved.id.value)
   Created(saved.view())
+}
+
+type Reason = Text where 1 <= it.char_count() <= 1000
+
+data Amendment is Json { reason: Reason, at: Moment?, event: Flat<Event> }
+
+// Puts right a slip in an entry, or brings back one that was voided. It keeps its id, and its time
+// unless the amendment gives another.
+fn amend_entry(manager: Staff<Text>, edit tx: Tx, id: Int, new: Amendment) -> Entry {
+  turn = estimates.wait_for_turn(edit tx)
+  before = error.found(tx.find<SavedEntry>(access.entries(), id))
+  at = new.at else before.at
+  check_entry(edit tx, at, new.event.value, Clock.now())
+  after = SavedEntry { ..copy before, at, event: json.AsText(new.event.value), is_void: false }
+  revise(edit tx, turn, manager, before, after, new.reason)
+}
+
+data Voiding is Json { reason: Reason }
+
+// A void entry stays in the journal, but counts for nothing.
+fn void_entry(manager: Staff<Text>, edit tx: Tx, id: Int, voiding: Voiding) -> Entry {
+  turn = estimates.wait_for_turn(edit tx)
+  before = error.found(tx.find<SavedEntry>(access.entries(), id))
+  if before.is_void {
+    fail error.conflict("That entry is void already.", code: "already_void")
+  }
+
+  revise(
+    edit tx,
+    turn,
+    manager,
+    before,
+    SavedEntry { ..copy before, is_void: true },
+    voiding.reason,
+  )
+}
+
+// The database refuses any change to an entry that doesn't keep what it said before.
+fn revise(
+  edit tx: Tx,
+  turn: Turn,
+  manager: Staff<Text>,
+  before: SavedEntry,
+  after: SavedEntry,
+  reason: Reason,
+) -> Entry {
+  tx.execute("""
+    insert into {access.revisions_to_add(manager)}
+      (entry_id, number, at, event, is_void, reason, changed_by, changed_at)
+    values ({before.id}, {before.revisions + 1}, {before.at}, {before.event}, {before.is_void},
+      {reason}, {access.account_id(manager.id)}, {Clock.now()})
+    """)
+  saved = row.required(tx.execute_one<SavedEntry>("""
+    update {access.entries_to_amend(manager)}
+    set at = {after.at}, event = {after.event}, pen_ids = {after.event.value.pen_ids()}::bigint[],
+      is_void = {after.is_void}, revisions = revisions + 1
+    where id = {before.id} returning *
+    """))
+  estimates.replay(edit tx, turn, min(before.at, after.at), before.id.value)
+  saved.view()
 }
 
 fn check_entry(edit tx: Tx, at: Moment, event: Event, now: Moment) {
@@ -93,4 +162,25 @@ fn list_entries(_: SignedIn<Text>, filter: Filter, paging: owned.Wanted<100>) ->
   if filter.pen_id is some(pen_id) { rows = rows.where("{pen_id} = any(pen_ids)") }
   page = db.page<SavedEntry>(rows, "at desc, id desc", paging.page())
   Page { items: page.items.map(entry => entry.view()), next: page.next }
+}
+
+// What an entry said until a manager changed it.
+data Revision is Json, Row {
+  at: Moment,
+  event: json.AsText<Event>,
+  is_void: Bool,
+  reason: Text,
+  changed_by: Int,
+  changed_at: Moment,
+}
+
+data EntryInFull is Json { entry: Flat<Entry>, earlier: List<Revision> }
+
+fn show_entry(_: SignedIn<Text>, edit tx: Tx, id: Int) -> EntryInFull {
+  EntryInFull {
+    entry: Flat(error.found(tx.find<SavedEntry>(access.entries(), id)).view()),
+    earlier: tx.all<Revision>(
+      "select * from {access.revisions()} where entry_id = {id} order by number"
+    ),
+  }
 }

@@ -44,8 +44,8 @@ pub fn replay(edit tx: Tx, _: Turn, since: Moment, changed_id: Int) {
   var done_at = since, done_id = 0
   loop {
     batch = tx.all<Recorded>("""
-      select id, at, event from {access.entries()} where (at, id) > ({done_at}, {done_id})
-      order by at, id limit {batch_size}
+      select id, at, event from {access.entries()}
+      where (at, id) > ({done_at}, {done_id}) and not is_void order by at, id limit {batch_size}
       """)
     last = batch.last() else return
     apply_batch(edit tx, batch, changed_id)

@@ -62,6 +62,14 @@ fn record(event: Event, day: Str? = none) -> Int {
   reply.int_at("id")
 }
 
+fn amend(id: Int, event: Event, day: Str? = none) -> Reply {
+  manager().put("/entries/{id}", `{"reason":"a slip",` + entry(event, day)[1..])
+}
+
+fn void(id: Int) -> Reply {
+  manager().post("/entries/{id}/void", `{"reason":"entered twice"}`)
+}
+
 fn fish_in(pen_id: Int) -> Int { manager().get("/pens/{pen_id}").int_at("fish") }
 
 test "only a manager hands out tokens, and a new token ends the last one" {
@@ -238,5 +246,53 @@ test "a manager lowers a pen's limit, which brings a warning" {
     expect manager().put("/pens/9/limit", body).status() == 404
     expect manager().put("/pens/1/limit", body).status() == 200
     expect manager().get("/warnings").int_at("items.0.days_left") == 0
+  })
+}
+
+test "a manager amends a slip, and what the entry said before is kept" {
+  with_farm(() => {
+    id = record(stocking(1, 100, 50), "2027-01-01")
+    _ = record(sorting([(1, 2, 1), (1, 3, 1)], [1]), "2027-02-01")
+    expect amend(id, stocking(1, 1000, 50)).text_at("at") == "2027-01-01T08:00:00.000Z"
+    expect fish_in(2) == 500 and fish_in(3) == 500
+
+    shown = add_hand("ann").get("/entries/{id}")
+    expect (shown.int_at("fish"), shown.int_at("earlier.0.event.fish")) == (1000, 100)
+    expect shown.text_at("earlier.0.reason") == "a slip"
+    expect amend(id, stocking(1, 1000, 50), "2027-02-02").text_at("code") == "breaks_entry"
+    expect amend(99, deaths(1, 1)).status() == 404
+  })
+}
+
+test "a void entry counts for nothing, unless later ones depend on it" {
+  with_farm(() => {
+    (stocked, died) = (record(stocking(1, 1000, 50)), record(deaths(1, 500)))
+    ann = add_hand("ann")
+    expect ann.post("/entries/{died}/void", `{"reason":"oops"}`).status() == 403
+    expect ann.put("/entries/{died}", `{"reason":"oops","kind":"feed","pen_id":1,"kg":1}`).status()
+      == 403
+    expect void(stocked).text_at("code") == "breaks_entry"
+    expect void(died).json_at("is_void") == "true" and fish_in(1) == 1000
+    expect void(died).text_at("code") == "already_void"
+    expect amend(died, deaths(1, 5)).status() == 200 and fish_in(1) == 995
+  })
+}
+
+test "the database refuses to overwrite or delete what was recorded" {
+  with_farm(() => {
+    _ = record(stocking(1, 1000, 50))
+    expect void(record(deaths(1, 5))).status() == 200
+    with db.Db = test_db.of_scene() {
+      expect db.execute(
+        "update entry set event = jsonb_set(event, '\{fish}', '7') where id = 1"
+      ) fails _
+      expect db.execute("update entry set revisions = 1 where id = 1") fails _
+      expect db.execute("update revision set reason = ''") fails _
+      expect db.execute("delete from revision") fails _
+      expect db.execute(
+        "with gone as (delete from posting), too as (delete from pen_state) delete from entry where id = 1"
+      ) fails _
+      expect db.execute("update pen set name = 'East' where id = 1") == 1
+    }
   })
 }
