@@ -134,4 +134,5 @@ pub fn pen_states_to_replay() -> sql.Writable<PenStates, sql.Everyone> { PenStat
 pub type Postings {}
 Postings is tables.Shared { name = "posting" }
 
+pub fn postings() -> sql.Rows<Postings> { Postings.rows().read_only() }
 pub fn postings_to_replay() -> sql.Writable<Postings, sql.Everyone> { Postings.rows() }

@@ -105,5 +105,9 @@ pub Migrations is db.Schema {
     db_rules.on_delete("entry_is_kept", "entry", "false"),
     db_rules.on_update("revision_is_final", "revision", "false"),
     db_rules.on_delete("revision_is_kept", "revision", "false"),
+    db.step(
+      "index_stockings",
+      "create index stocking_by_time on entry (at, id) where event ->> 'kind' = 'stocking'",
+    ),
   ]
 }

@@ -8,6 +8,7 @@ import server/row
 import ./access
 import ./event { Event }
 import ./farm { Farm, Posting, Refusal }
+import ./history { Step }
 import ./stock { Stock }
 
 // Shows that no other transaction can change the entries or the estimates until this one ends.
@@ -31,6 +32,18 @@ pub fn load(edit tx: Tx, pen_ids: [Int]) -> Farm {
       order by at desc, entry_id desc limit 1) latest
     """)
   Farm { pens: Map.of(states, state => (state.pen_id, state.stock.value)) }
+}
+
+// What each entry did to the group's count, in order of time.
+pub fn steps_of(edit tx: Tx, group_id: Int) -> List<Step> {
+  rows = tx.all<SavedPosting>("""
+    select * from {access.postings()} where group_id = {group_id} and kind <> 'fed'
+    order by at, entry_id, pen_id, to_pen_id, fish
+    """)
+  rows.chunks_by(saved => saved.entry_id).map(same_entry => Step {
+    at: same_entry[0].at,
+    postings: same_entry.map(saved => saved.posting),
+  })
 }
 
 const batch_size = 100

@@ -1,6 +1,7 @@
 // Short ways to write events in tests.
 import ./event { Deaths, Event, Feed, Harvest, Move, Sample, Sorting, Stocking }
 import ./farm { Farm }
+import ./history { Stay, Step }
 import ./units { CountedFish, CountedKg, PositiveFish, PositiveKg }
 
 pub fn stocking(pen_id: Int, fish: PositiveFish, kg: PositiveKg, hatchery_id: Int = 1) -> Event {
@@ -36,4 +37,16 @@ pub fn farm_after(events: [Event]) -> Farm {
   var farm = Farm {}
   for at, event in events { _ = farm.apply(event, Moment.epoch(), at + 1) }
   farm
+}
+
+// Each event comes with the number of its day.
+pub fn stays_after(group_id: Int, events: [(Int, Event)]) -> List<Stay> {
+  var farm = Farm {}, steps = List<Step>()
+  for index, (day, event) in events {
+    at = Moment.from_seconds(day * 86_400)
+    postings = farm.apply(event, at, index + 1).filter(posting => posting.group_id == group_id)
+    steps.push(Step { at, postings })
+  }
+
+  history.trace_stays(steps)
 }

@@ -14,6 +14,7 @@ import ./accounts
 import ./crowding
 import ./database
 import ./entries
+import ./groups
 import ./hatcheries
 import ./pens
 
@@ -21,6 +22,7 @@ fn add_routes(edit router: http.Router<Text>) {
   accounts.add_routes(edit router)
   crowding.add_routes(edit router)
   entries.add_routes(edit router)
+  groups.add_routes(edit router)
   hatcheries.add_routes(edit router)
   pens.add_routes(edit router)
   router.health("/healthz", () => true)

@@ -296,3 +296,19 @@ test "the database refuses to overwrite or delete what was recorded" {
     }
   })
 }
+
+test "a group's history follows it through a sorting" {
+  with_farm(() => {
+    id = record(stocking(1, 1000, 50), "2027-01-01")
+    died = record(deaths(1, 100), "2027-01-11")
+    _ = record(sorting([(1, 2, 300)]), "2027-01-21")
+    expect void(record(stocking(3, 10, 1))).status() == 200
+    expect manager().get("/groups").int_at("items.size") == 1
+    expect manager().get("/groups/{died}").status() == 404
+
+    group = add_hand("ann").get("/groups/{id}")
+    expect group.int_at("died") == 100 and group.json_at("is_fully_harvested") == "false"
+    expect group.json_at("history.2.estimated")
+      == `{"came_from":[{"pen_id":1,"fish":300}],"opening":300,"closing":300}`
+  })
+}

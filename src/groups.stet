@@ -1,0 +1,87 @@
+// The routes for groups. A group is the fish of one stocking, wherever they've gone since, and its
+// id is that of the stocking's entry.
+import error
+import format { Flat }
+import json { Json }
+import sql { Row }
+import server/db { Page, Tx }
+import server/http { SignedIn }
+import server/owned
+import server/verbs { Verbs }
+import ./access
+import ./estimates
+import ./history { Stay }
+import ./units { Kg }
+
+pub fn add_routes(edit router: http.Router<Text>) {
+  router.query("GET /groups", list_groups)
+  router.with(http.Options { cpu: 10s }, slow => slow.query("GET /groups/:id", show_group))
+}
+
+data Group is Json, Row {
+  id: Int,
+  hatchery_id: Int,
+  stocked_at: Moment,
+  stocked: Int,
+  stocked_kg: Kg,
+}
+
+fn groups() -> sql.Rows<Group> {
+  """
+    select id, (event ->> 'hatchery_id')::bigint as hatchery_id, at as stocked_at,
+      (event ->> 'fish')::bigint as stocked, (event ->> 'kg')::numeric as stocked_kg
+    from {access.entries()} where event ->> 'kind' = 'stocking' and not is_void
+    """
+}
+
+// The newest come first.
+fn list_groups(_: SignedIn<Text>, edit tx: Tx, paging: owned.Wanted<100>) -> Page<Group> {
+  tx.page<Group>(groups(), "stocked_at desc, id desc", paging.page())
+}
+
+data Arrival is Json { pen_id: Int, fish: Int }
+data Counts is Json { came_from: List<Arrival>, opening: Int, closing: Int }
+
+data StayShown is Json {
+  pen_id: Int,
+  from: Moment,
+  until: Moment?,
+  died: Int,
+  harvested: Int,
+  estimated: Counts,
+}
+
+data GroupInFull is Json {
+  group: Flat<Group>,
+  died: Int,
+  harvested: Int,
+  is_fully_harvested: Bool,
+  history: List<StayShown>,
+}
+
+fn show_group(_: SignedIn<Text>, edit tx: Tx, id: Int) -> GroupInFull {
+  group = error.found(tx.find<Group>(groups(), id))
+  stays = history.trace_stays(estimates.steps_of(edit tx, id))
+  GroupInFull {
+    group: Flat(group),
+    died: stays.sum(stay => stay.died),
+    harvested: stays.sum(stay => stay.harvested),
+    is_fully_harvested: stays.all(stay => stay.is_over),
+    history: stays.map(stay => StayShown {
+      pen_id: stay.pen_id,
+      from: stay.from,
+      until: if stay.is_over { stay.until } else { none },
+      died: stay.died,
+      harvested: stay.harvested,
+      estimated: Counts {
+        came_from: arrivals(stays, stay.sources),
+        opening: stay.opening,
+        closing: stay.closing,
+      },
+    }),
+  }
+}
+
+fn arrivals(stays: [Stay], sources: [history.Source]) -> List<Arrival> {
+  sources.map(source => Arrival { pen_id: stays[source.stay].pen_id, fish: source.fish })
+}
