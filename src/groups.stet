@@ -9,8 +9,9 @@ import server/http { SignedIn }
 import server/owned
 import server/verbs { Verbs }
 import ./access
+import ./corrections { Corrected }
 import ./estimates
-import ./history { Stay }
+import ./history { Source, Stay }
 import ./units { Kg }
 
 pub fn add_routes(edit router: http.Router<Text>) {
@@ -49,6 +50,8 @@ data StayShown is Json {
   died: Int,
   harvested: Int,
   estimated: Counts,
+  correction: Int?,
+  corrected: Counts?,
 }
 
 data GroupInFull is Json {
@@ -56,32 +59,40 @@ data GroupInFull is Json {
   died: Int,
   harvested: Int,
   is_fully_harvested: Bool,
+  difference: Int?,
   history: List<StayShown>,
 }
 
 fn show_group(_: SignedIn<Text>, edit tx: Tx, id: Int) -> GroupInFull {
   group = error.found(tx.find<Group>(groups(), id))
   stays = history.trace_stays(estimates.steps_of(edit tx, id))
+  is_fully_harvested = stays.all(stay => stay.is_over)
+  corrected: List<Corrected> = if is_fully_harvested { corrections.correct(stays) } else { [] }
   GroupInFull {
     group: Flat(group),
     died: stays.sum(stay => stay.died),
     harvested: stays.sum(stay => stay.harvested),
-    is_fully_harvested: stays.all(stay => stay.is_over),
-    history: stays.map(stay => StayShown {
-      pen_id: stay.pen_id,
-      from: stay.from,
-      until: if stay.is_over { stay.until } else { none },
-      died: stay.died,
-      harvested: stay.harvested,
-      estimated: Counts {
-        came_from: arrivals(stays, stay.sources),
-        opening: stay.opening,
-        closing: stay.closing,
-      },
-    }),
+    is_fully_harvested,
+    difference: if is_fully_harvested { corrections.difference(stays) } else { none },
+    history: List.filled_by(stays.size, at => show_stay(stays, stays[at], corrected.get(at))),
   }
 }
 
-fn arrivals(stays: [Stay], sources: [history.Source]) -> List<Arrival> {
-  sources.map(source => Arrival { pen_id: stays[source.stay].pen_id, fish: source.fish })
+fn show_stay(stays: [Stay], stay: Stay, corrected: Corrected?) -> StayShown {
+  StayShown {
+    pen_id: stay.pen_id,
+    from: stay.from,
+    until: if stay.is_over { stay.until } else { none },
+    died: stay.died,
+    harvested: stay.harvested,
+    estimated: counts(stays, stay.sources, stay.opening, stay.closing),
+    correction: corrected?.correction,
+    corrected: corrected.map(fixed => counts(stays, fixed.sources, fixed.opening, fixed.closing)),
+  }
+}
+
+fn counts(stays: [Stay], sources: [Source], opening: Int, closing: Int) -> Counts {
+  came_from =
+    sources.map(source => Arrival { pen_id: stays[source.stay].pen_id, fish: source.fish })
+  Counts { came_from, opening, closing }
 }

@@ -1,0 +1,120 @@
+// Works a group's harvest counts backward through its sortings.
+import ./history { Source, Stay }
+import ./shares
+
+// A stay's counts, once they agree with the stocking and the harvests.
+pub data Corrected {
+  correction: Int,  // It's negative for fish that went missing.
+  sources: List<Source>,
+  opening: Int,
+  closing: Int,
+}
+
+// The fish that were counted out, dead or harvested, less those that were stocked.
+pub fn difference(stays: [Stay]) -> Int {
+  stays.sum(stay => stay.died + stay.harvested) - stays[0].opening
+}
+
+// All the fish come from the first stay, by way of earlier ones.
+fn is_traced(stays: [Stay]) -> Bool {
+  stays.size > 0 and stays[0].sources.is_empty() and every at in 1..stays.size {
+    not stays[at].sources.is_empty() and stays[at].sources.all(source => source.stay < at)
+  }
+}
+
+spec fn taken_from(stay: Int, sources: [Source]) -> Int {
+  sources.sum(source => if source.stay == stay { source.fish } else { 0 })
+}
+
+// Corrects each stay of a group that's fully harvested. The estimates only decide proportions, so a
+// sorting that was misjudged is put right by the harvests that came after it.
+pub fn correct(stays: [Stay]) -> List<Corrected> {
+  require is_traced(stays)
+  claim result.size == stays.size
+
+  // The corrections add up to the harvest difference.
+  claim result.sum(stay => stay.correction)
+    == stays.sum(stay => stay.harvested + stay.died) - stays[0].opening
+
+  // The history starts from the count at stocking, and has every death and harvest as it was
+  // counted.
+  claim result[0].opening == stays[0].opening
+  claim every at, stay in result {
+    stay.opening - stays[at].died - stays[at].harvested + stay.correction == stay.closing
+  }
+
+  // Each sorting puts in just the fish that it takes out, and none are left at the end.
+  claim every at, stay in result {
+    stay.closing == result.sum(later => taken_from(at, later.sources))
+  }
+
+  claim every at in 1..result.size {
+    result[at].opening == result[at].sources.sum(source => source.fish)
+  }
+
+  claim every stay in result { stay.opening >= 0 and stay.closing >= 0 }
+
+  fixes = spread(stays)
+
+  // `done` has the stays from `at` on, and `closings` has what they took from each stay.
+  var done = List<Corrected>(), closings = List.filled(stays.size, Size(0))
+  for at in reverse 1..stays.size {
+    invariant closings.size == stays.size and done.size == stays.size - at
+    invariant done.sum(stay => stay.correction) == fixes[at..].sum()
+    invariant closings[..at].sum()
+      == stays[at..].sum(stay => stay.died + stay.harvested) - fixes[at..].sum()
+    invariant every i in 0..stays.size {
+      closings[i] == done.sum(later => taken_from(i, later.sources))
+    }
+
+    invariant every i, stay in done {
+      stay.closing == closings[at + i]
+        and stay.opening - stays[at + i].died - stays[at + i].harvested + stay.correction
+          == stay.closing
+        and stay.opening == stay.sources.sum(source => source.fish)
+        and stay.opening >= 0
+    }
+
+    closing = closings[at]
+    opening = closing + stays[at].died + stays[at].harvested - fixes[at]
+    sources = rescale(stays[at].sources, opening)
+    hand_back(edit closings, sources, at)
+    done.insert(0, Corrected { correction: fixes[at], sources, opening, closing })
+  }
+
+  [Corrected { correction: fixes[0], sources: [], opening: stays[0].opening, closing: closings[0] }]
+    + done
+}
+
+// Adds each source's fish to the closing count of its stay, which is before the stay `at`.
+fn hand_back(edit closings: List<Size>, sources: [Source], at: Size) {
+  require at <= closings.size, sources.all(source => source.stay < at)
+  claim closings.size == (old closings).size
+  claim closings[..at].sum() == (old closings)[..at].sum() + sources.sum(source => source.fish)
+  claim every i in 0..closings.size { closings[i] == (old closings)[i] + taken_from(i, sources) }
+  claim every i in at..closings.size { closings[i] == (old closings)[i] }
+
+  for source in sources { closings[source.stay] += source.fish }
+}
+
+// Missing fish are charged to each stay by how many it held, and for how long. Fish can't appear
+// along the way, so a surplus has to have been there from the first stay.
+fn spread(stays: [Stay]) -> List<Int> {
+  require stays.size > 0
+  claim result.size == stays.size and result.sum() == difference(stays)
+  claim every at in 1..result.size { result[at] <= 0 }
+
+  surplus = difference(stays)
+  if surplus > 0 { return [surplus] + List.filled(stays.size - 1, 0) }
+  shares.split(-surplus, stays.map(stay => stay.fish_seconds)).map(lost => -lost)
+}
+
+// The same sources in the same proportions, but adding up to `fish`.
+fn rescale(sources: [Source], fish: Size) -> List<Source> {
+  require sources.size > 0
+  claim result.size == sources.size and result.sum(source => source.fish) == fish
+  claim every at, source in result { source.stay == sources[at].stay }
+
+  parts = shares.split(fish, sources.map(source => source.fish))
+  List.filled_by(sources.size, at => Source { stay: sources[at].stay, fish: parts[at] })
+}

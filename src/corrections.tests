@@ -1,0 +1,139 @@
+import sim
+import ./events { deaths, last_harvest, part_harvest, sorting, stays_after, stocking }
+import ./event
+
+fn outline(stays: [Stay]) -> List<(Int, Int, Int)> {
+  correct(stays).map(stay => (stay.opening, stay.correction, stay.closing))
+}
+
+test "a misjudged split is put right, and not taken for a loss in one pen and a gain in the other" {
+  stays = stays_after(1, [
+    (0, stocking(1, 10_000, 100)),
+    (100, sorting([(1, 2, 5000), (1, 3, 5000)], empties: [1])),
+    (200, last_harvest(2, 5300, 2000)),
+    (200, last_harvest(3, 4500, 2000)),
+  ])
+  expect outline(stays) == [(10_000, -100, 9900), (5350, -50, 0), (4550, -50, 0)]
+}
+
+test "a pen that held its fish longer takes more of the loss" {
+  stays = stays_after(1, [
+    (0, stocking(1, 2000, 100)),
+    (0, sorting([(1, 2, 1000)])),
+    (100, last_harvest(1, 950, 400)),
+    (300, last_harvest(2, 850, 400)),
+  ])
+  expect outline(stays) == [(2000, 0, 2000), (1000, -50, 0), (1000, -150, 0)]
+}
+
+test "where pens were combined, the harvest goes back to each by its estimate" {
+  stays = stays_after(1, [
+    (0, stocking(1, 1000, 100)),
+    (0, sorting([(1, 2, 250)])),
+    (0, sorting([(2, 1, 250)], empties: [2])),
+    (50, deaths(1, 20)),
+    (100, last_harvest(1, 900, 400)),
+  ])
+  expect outline(stays) == [(1000, 0, 1000), (750, 0, 750), (250, 0, 250), (1000, -80, 0)]
+}
+
+test "a surplus was there from the start, and the stocking's count stands" {
+  stays = stays_after(1, [
+    (0, stocking(1, 1000, 100)),
+    (10, sorting([(1, 2, 500)])),
+    (20, part_harvest(2, 520, 200)),
+    (30, last_harvest(2, 10, 4)),
+    (30, last_harvest(1, 505, 200)),
+  ])
+  expect outline(stays) == [(1000, 35, 1035), (505, 0, 0), (530, 0, 0)]
+}
+
+test "a group can be lost whole, even in no time at all" {
+  stays = stays_after(1, [
+    (0, stocking(1, 7, 1)),
+    (0, sorting([(1, 2, 3)])),
+    (0, last_harvest(1, 0, 0)),
+    (0, last_harvest(2, 0, 0)),
+  ])
+  expect outline(stays) == [(7, -2, 5), (3, -3, 0), (2, -2, 0)]
+}
+
+// ## Any farm
+
+type PenId = Int where 1 <= it <= 3
+type Few = Int where 1 <= it <= 40
+
+type Job =
+  | stock(PenId, Few)
+  | feed(PenId)
+  | weigh(PenId, Few)
+  | bury(PenId, Few)
+  | harvest(PenId, Few, Bool)
+  | sort(PenId, PenId, PenId, Few, Few, Bool)
+  | trade(PenId, PenId, Few, Bool)
+
+fn Job.event(self) -> event.Event {
+  match self {
+    :stock(pen, fish) => stocking(pen, fish * 3, 1)
+    :feed(pen) => events.feed(pen, 1)
+    :weigh(pen, fish) => events.sample(pen, fish, 1)
+    :bury(pen, fish) => deaths(pen, fish)
+    :harvest(pen, fish, is_last) => if is_last {
+      last_harvest(pen, fish, 1)
+    } else {
+      part_harvest(pen, fish, 1)
+    }
+    :sort(from, left, right, few, more, empties) =>
+      sorting([(from, left, few), (from, right, more)], if empties { [from] } else { [] })
+    :trade(one, other, fish, empties) =>
+      sorting([(one, other, fish), (other, one, 1)], if empties { [one] } else { [] })
+  }
+}
+
+// The jobs that the farm accepts, a day apart, and then a last harvest of each pen that has fish.
+fn season(jobs: [Job]) -> List<(Int, event.Event)> {
+  var accepted = List<event.Event>()
+  planned = [stocking(1, 100, 1), stocking(2, 60, 1)] + jobs.map(job => job.event())
+  for next in planned + [1, 2, 3].map(pen => last_harvest(pen, 25, 1)) {
+    _ = events.farm_after(accepted + [next]) catch _ { continue }
+    accepted.push(next)
+  }
+
+  List.filled_by(accepted.size, day => (day, accepted[day]))
+}
+
+test "after any season, the corrected histories hold just what was counted" (jobs: List<Job>) {
+  days = season(jobs)
+  var stocked = 0, died = 0, harvested = 0, corrections = 0, stays = List<Stay>()
+  for (day, happened) in days {
+    match happened {
+      :stocking(new) => {
+        stocked += new.fish
+        own = stays_after(day + 1, days)
+        expect correct(own)[0].opening == new.fish
+        corrections += correct(own).sum(stay => stay.correction)
+        stays += own
+      }
+      :deaths(dead) => died += dead.fish
+      :harvest(taken) => harvested += taken.fish
+      :feed(_) | :sample(_) | :sorting(_) => {}
+    }
+  }
+
+  expect stays.all(stay => stay.is_over)
+  expect stays.sum(stay => stay.died) == died and stays.sum(stay => stay.harvested) == harvested
+  expect stocked + corrections == died + harvested
+}
+
+test "at any point in a season, the histories agree with the pens" (jobs: List<Job>) {
+  days = season(jobs)
+  so_far = days[..Sim.below(days.size) + 1]
+  farm = events.farm_after(so_far.map(((_, happened)) => happened))
+  for group_id in 1..=so_far.size {
+    traced = stays_after(group_id, so_far).filter(stay => not stay.is_over)
+    for pen_id in 1..=3 {
+      expect traced.filter(stay => stay.pen_id == pen_id).map(stay => stay.closing)
+        == farm.stock_of(pen_id).lots.filter(lot => lot.group_id == group_id).map(lot => lot.fish)
+    }
+  }
+}
