@@ -71,6 +71,11 @@ fn Farm.tidy(edit self, pen_id: Int, lots_before: [Lot]) -> List<Posting> {
 
 pub fn Farm.stock_of(self, pen_id: Int) -> Stock { @pens.get(pen_id) else Stock() }
 
+// The groups that aren't fully harvested.
+pub fn Farm.group_ids(self) -> List<Int> {
+  Set.of(@pens.values().flat_map(stock => stock.lots.map(lot => lot.group_id))).keys()
+}
+
 fn Farm.pen(edit self, pen_id: Int) -> edit Stock { @pens.get_or_insert(pen_id, Stock()) }
 
 fn stock_pen(edit stock: Stock, stocking: Stocking, at: Moment, group_id: Int) -> Posting {

@@ -19,7 +19,7 @@ pub fn add_routes(edit router: http.Router<Text>) {
   router.with(http.Options { cpu: 10s }, slow => slow.query("GET /groups/:id", show_group))
 }
 
-data Group is Json, Row {
+pub data Group is Json, Row {
   id: Int,
   hatchery_id: Int,
   stocked_at: Moment,
@@ -27,7 +27,7 @@ data Group is Json, Row {
   stocked_kg: Kg,
 }
 
-fn groups() -> sql.Rows<Group> {
+pub fn all() -> sql.Rows<Group> {
   """
     select id, (event ->> 'hatchery_id')::bigint as hatchery_id, at as stocked_at,
       (event ->> 'fish')::bigint as stocked, (event ->> 'kg')::numeric as stocked_kg
@@ -37,7 +37,7 @@ fn groups() -> sql.Rows<Group> {
 
 // The newest come first.
 fn list_groups(_: SignedIn<Text>, edit tx: Tx, paging: owned.Wanted<100>) -> Page<Group> {
-  tx.page<Group>(groups(), "stocked_at desc, id desc", paging.page())
+  tx.page<Group>(all(), "stocked_at desc, id desc", paging.page())
 }
 
 data Arrival is Json { pen_id: Int, fish: Int }
@@ -64,7 +64,7 @@ data GroupInFull is Json {
 }
 
 fn show_group(_: SignedIn<Text>, edit tx: Tx, id: Int) -> GroupInFull {
-  group = error.found(tx.find<Group>(groups(), id))
+  group = error.found(tx.find<Group>(all(), id))
   stays = history.trace_stays(estimates.steps_of(edit tx, id))
   is_fully_harvested = stays.all(stay => stay.is_over)
   corrected: List<Corrected> = if is_fully_harvested { corrections.correct(stays) } else { [] }

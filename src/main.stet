@@ -11,6 +11,7 @@ import server/db { Db, Tx }
 import server/http
 import ./access { Role }
 import ./accounts
+import ./comparison
 import ./crowding
 import ./database
 import ./entries
@@ -20,6 +21,7 @@ import ./pens
 
 fn add_routes(edit router: http.Router<Text>) {
   accounts.add_routes(edit router)
+  comparison.add_routes(edit router)
   crowding.add_routes(edit router)
   entries.add_routes(edit router)
   groups.add_routes(edit router)

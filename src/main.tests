@@ -332,3 +332,44 @@ test "a group is corrected once its last pen is harvested, and again if that cou
     expect manager().get("/groups/{id}").int_at("difference") == -100
   })
 }
+
+test "hatcheries are compared by their fully harvested groups, even after mixing" {
+  with_farm(() => {
+    other = add_hatchery("Millbrook")
+    for event in [
+      stocking(1, 1000, 100),
+      stocking(2, 1000, 100, other),
+      feed(1, 110),
+      feed(2, 110),
+      deaths(1, 200),
+      sorting([(2, 1, 1000)], [2]),
+      feed(1, 360),
+    ] {
+      _ = record(event)
+    }
+
+    expect manager().get("/hatcheries/comparison").int_at("items.size") == 0
+
+    // The mixed pen had 800 and 1,000 fish of one size, and a tenth of them have gone missing.
+    _ = record(last_harvest(1, 1620, 720))
+    _ = record(stocking(1, 5000, 100))
+    compared = add_hand("ann").get("/hatcheries/comparison")
+    expect compared.json_at("items.0")
+      == `{"hatchery_id":2,"name":"Millbrook","groups":1,`
+        + `"mixed_groups":1,"stocked":1000,"died":0,"harvested":900,"difference":-100,`
+        + `"survival_percent":90.00,"feed_kg":310.000,"gain_kg":300.000,"feed_conversion":1.03}`
+    expect compared.json_at("items.1")
+      == `{"hatchery_id":1,"name":"Clearwater","groups":1,`
+        + `"mixed_groups":1,"stocked":1000,"died":200,"harvested":720,"difference":-80,`
+        + `"survival_percent":72.00,"feed_kg":270.000,"gain_kg":220.000,"feed_conversion":1.23}`
+  })
+}
+
+test "a group that's lost whole counts against its hatchery, with no feed conversion" {
+  with_farm(() => {
+    for event in [stocking(1, 1000, 100), feed(1, 5), last_harvest(1, 0, 0)] { _ = record(event) }
+    compared = manager().get("/hatcheries/comparison")
+    expect compared.json_at("items.0.survival_percent") == "0.00"
+    expect compared.int_at("items.0.mixed_groups") == 0 and not compared.contains("feed_conversion")
+  })
+}
