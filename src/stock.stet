@@ -21,6 +21,12 @@ pub spec fn fish_of(group_id: Int, lots: [Lot]) -> Int {
   lots.sum(lot => if lot.group_id == group_id { lot.fish } else { 0 })
 }
 
+spec fn averages_at_most(lots: [Lot], each_mg: Int) -> Bool {
+  every lot in lots { lot.averages_at_most(each_mg) }
+}
+
+spec fn Lot.averages_at_most(self, each_mg: Int) -> Bool { @fish == 0 or @mg <= @fish * each_mg }
+
 pub fn Stock.new() -> Stock { Stock {} }
 
 pub fn Stock.is_empty(self) -> Bool { @lots.is_empty() }
@@ -30,6 +36,24 @@ pub fn Stock.mg(self) -> Size { @lots.sum(lot => lot.mg) }
 pub fn Stock.mean_mg(self) -> Size? {
   if @fish() == 0 { none } else { @mg() / @fish() }
 }
+
+// Counts have used up the estimate, but the pen hasn't been emptied.
+pub fn Stock.has_uncounted_fish(self) -> Bool { not @is_empty() and @fish() == 0 }
+
+// The mean weight of the heaviest group, rounded up. Fish that are drawn never average more.
+pub fn Stock.heaviest_mg(self) -> Size {
+  claim result >= 1
+  claim averages_at_most(@lots, result)
+
+  var heaviest = Size(1)
+  for lot in @lots {
+    if lot.fish > 0 { heaviest = max(heaviest, lot.mg.ceil_div(lot.fish)) }
+  }
+
+  heaviest
+}
+
+pub fn Stock.group_ids(self) -> Set<Int> { Set.of(@lots.map(lot => lot.group_id)) }
 
 pub fn Stock.has_group(self, group_id: Int) -> Bool { @lots.any(lot => lot.group_id == group_id) }
 
@@ -72,11 +96,25 @@ pub fn Stock.draw(edit self, fish: Size) -> List<Lot> {
     }
   }
 
+  // If no group averages more than `each_mg`, nor do the fish that are drawn.
+  claim every each_mg: Int {
+    if fish <= (old self).fish() and averages_at_most(old @lots, each_mg) {
+      result.sum(lot => lot.mg) <= fish * each_mg and averages_at_most(@lots, each_mg)
+    }
+  }
+
   counts = shares.split(fish, @lots.map(lot => lot.fish), @phase)
   @phase = shares.next_phase(@phase)
   var drawn = List<Lot>()
   for at, count in counts {
     invariant drawn.size == at and drawn.sum(lot => lot.fish) == counts[..at].sum()
+    invariant @lots.size == counts.size and @lots[at..] == (old @lots)[at..]
+    invariant every each_mg: Int {
+      if fish <= (old self).fish() and averages_at_most(old @lots, each_mg) {
+        drawn.sum(lot => lot.mg) <= counts[..at].sum() * each_mg
+          and averages_at_most(@lots, each_mg)
+      }
+    }
 
     drawn.push(@lots[at].draw(count))
   }
@@ -85,7 +123,15 @@ pub fn Stock.draw(edit self, fish: Size) -> List<Lot> {
 }
 
 fn Lot.draw(edit self, fish: Size) -> Lot {
-  mg = if fish >= @fish { @mg } else { Size(i128(@mg) * fish / @fish) }
+  claim result.fish == fish and result.group_id == @group_id and @group_id == old @group_id
+  claim if fish <= old @fish { @fish == old @fish - fish }
+  claim every each_mg: Int {
+    if fish <= old @fish and (old self).averages_at_most(each_mg) {
+      result.mg <= fish * each_mg and @averages_at_most(each_mg)
+    }
+  }
+
+  mg = if @fish == 0 { 0 } else { Size(i128(@mg) * min(fish, @fish) / @fish) }
   @fish = max(@fish - fish, 0)
   @mg -= mg
   Lot { group_id: @group_id, fish, mg }

@@ -1,0 +1,178 @@
+// Proposes moves that relieve the pens which growth would overcrowd.
+import ./event { max_moves }
+import ./growth { Days, Rate, room_today }
+import ./stock { Stock }
+
+pub data PenNow { stock: Stock, limit_mg: Size }
+
+// `from` and `to` are positions in the list of pens.
+pub data Proposal { from: Size, to: Size, fish: Size }
+
+pub data Plan { moves: List<Proposal> = [], still_crowded: List<Size> = [] }
+
+// What a pen will hold after the moves so far. Its weight is an upper bound.
+data Space {
+  may_receive: Bool,
+  mg: Size,
+  limit_mg: Size,
+  rate: Rate,
+  mean_mg: Size?,
+  group_ids: Set<Int>,
+}
+
+// What a crowded pen's fish are like.
+data Cargo { mean_mg: Size, heaviest_mg: Size, rate: Rate, group_ids: Set<Int> }
+
+// The pen at this position has room for this many fish.
+data Offer { to: Size, room: Size }
+
+// The most that these moves can add to a pen's weight.
+spec fn added_mg(pens: [PenNow], moves: [Proposal], to: Int) -> Int {
+  moves.sum(move => if move.to == to and move.from < pens.size {
+    move.fish * pens[move.from].stock.heaviest_mg()
+  } else {
+    0
+  })
+}
+
+// The most urgent pens get the first choice of room. The moves fit in one sorting, and it's safe to
+// make only some of them.
+pub fn plan(pens: [PenNow], horizon: Days) -> Plan {
+  // A proposed move never takes the receiving pen over its limit, even with all the other moves.
+  claim every move in result.moves {
+    move.to < pens.size
+      and move.from < pens.size
+      and pens[move.to].stock.mg() + added_mg(pens, result.moves, move.to) <= pens[move.to].limit_mg
+  }
+
+  var spaces = pens.map(pen => space_in(pen, horizon)), made = Plan {}
+  for from in by_urgency(pens, horizon) {
+    invariant is_within_limits(pens, spaces, made.moves)
+
+    cargo = cargo_of(pens[from].stock)
+    may_stay = fish_that_may_stay(pens[from], horizon)
+    var left = pens[from].stock.fish()
+    while left > may_stay and made.moves.size < max_moves {
+      invariant is_within_limits(pens, spaces, made.moves)
+
+      Offer { to, room } = best_receiver(spaces, cargo, horizon) else break
+      fish = min(room, fish_to_even_out(left, may_stay, room, spaces[to].mg / cargo.heaviest_mg))
+      if fish == 0 { break }
+      spaces[to].receive(cargo, fish)
+      made.moves.push(Proposal { from, to, fish })
+      left -= fish
+    }
+
+    if left > may_stay { made.still_crowded.push(from) }
+  }
+
+  made
+}
+
+spec fn is_within_limits(pens: [PenNow], spaces: [Space], moves: [Proposal]) -> Bool {
+  spaces.size == pens.size
+    and every at, space in spaces {
+      space.limit_mg == pens[at].limit_mg
+        and space.mg == pens[at].stock.mg() + added_mg(pens, moves, at)
+    }
+    and every move in moves {
+      move.to < pens.size
+        and move.from < pens.size
+        and spaces[move.to].mg <= spaces[move.to].limit_mg
+    }
+}
+
+fn PenNow.days_left(self, horizon: Days) -> Days? {
+  growth.days_until_over(@stock.mg(), @limit_mg, @stock.pace.rate(), horizon)
+}
+
+// The positions of the pens that have a warning.
+fn by_urgency(pens: [PenNow], horizon: Days) -> List<Size> {
+  var warned = List<(Int, Size)>()
+  for at, pen in pens {
+    if pen.days_left(horizon) is some(days) { warned.push((days, at)) }
+  }
+
+  warned.sorted().map(((_, at)) => at)
+}
+
+fn space_in(pen: PenNow, horizon: Days) -> Space {
+  stock = pen.stock
+  Space {
+    may_receive: pen.days_left(horizon) is none and not stock.has_uncounted_fish(),
+    mg: stock.mg(),
+    limit_mg: pen.limit_mg,
+    rate: if stock.is_empty() { 0 } else { stock.pace.rate() },
+    mean_mg: stock.mean_mg(),
+    group_ids: stock.group_ids(),
+  }
+}
+
+fn cargo_of(stock: Stock) -> Cargo {
+  Cargo {
+    mean_mg: stock.mean_mg() else panic("a pen that has weight has fish"),
+    heaviest_mg: stock.heaviest_mg(),
+    rate: stock.pace.rate(),
+    group_ids: stock.group_ids(),
+  }
+}
+
+// In a mixed pen, whole fish don't leave in exact proportion, so this allows one for each other
+// group.
+fn fish_that_may_stay(pen: PenNow, horizon: Days) -> Size {
+  stock = pen.stock
+  rounding_mg = (stock.lots.size - 1) * stock.heaviest_mg()
+  room_mg = max(room_today(pen.limit_mg, stock.pace.rate(), horizon) - rounding_mg, 0)
+  Size(i128(stock.fish()) * room_mg / stock.mg())
+}
+
+// A pen that takes the fish without mixing groups comes first, and then the one with the most room.
+fn best_receiver(spaces: [Space], cargo: Cargo, horizon: Days) -> Offer? {
+  claim if result is some(Offer { to, room }) {
+    to < spaces.size
+      and room > 0
+      and spaces[to].mg + room * cargo.heaviest_mg <= spaces[to].limit_mg
+  }
+
+  List
+    .filled_by(spaces.size, to => Offer { to, room: spaces[to].room_for(cargo, horizon) })
+    .filter(offer => offer.room > 0)
+    .max_by(offer => (not spaces[offer.to].would_mix(cargo), offer.room))
+}
+
+// How many of these fish the pen can take, and still be within its limit at the horizon.
+fn Space.room_for(self, cargo: Cargo, horizon: Days) -> Size {
+  claim result == 0 or @mg + result * cargo.heaviest_mg <= @limit_mg
+
+  if not @may_receive or not @suits(cargo) { return 0 }
+  spare_mg = room_today(@limit_mg, max(@rate, cargo.rate), horizon) - @mg
+  if spare_mg <= 0 { 0 } else { spare_mg / cargo.heaviest_mg }
+}
+
+// Big trout crowd small ones away from the feed, so neither may be over a quarter heavier.
+fn Space.suits(self, cargo: Cargo) -> Bool {
+  mean_mg = @mean_mg else return true
+  max(mean_mg, cargo.mean_mg) * 4 <= min(mean_mg, cargo.mean_mg) * 5
+}
+
+fn Space.would_mix(self, cargo: Cargo) -> Bool {
+  not @group_ids.is_empty() and @group_ids != cargo.group_ids
+}
+
+fn Space.receive(edit self, cargo: Cargo, fish: Size) {
+  @mg += fish * cargo.heaviest_mg
+  @rate = max(@rate, cargo.rate)
+  @mean_mg = @mean_mg else cargo.mean_mg
+  @group_ids.add_all(cargo.group_ids)
+}
+
+// Moving only the excess would bring the warning back tomorrow, so this many leaves both pens
+// about equally full. It's at least the excess, apart from one fish, which always stays behind.
+// `held` is what the receiver has already, counted in fish of this size.
+fn fish_to_even_out(left: Size, may_stay: Size, room: Size, held: Size) -> Size {
+  require left > may_stay, room > 0
+  claim result < left
+
+  stay = Int(i128(left + held) * may_stay / (may_stay + held + room))
+  left - max(min(stay, may_stay), 1)
+}

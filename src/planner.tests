@@ -1,0 +1,99 @@
+import ./event { Event }
+import ./events { farm_after, feed, part_harvest, sorting, stocking }
+import ./farm { Farm }
+import ./units { PositiveFish, PositiveKg }
+
+const kg = 1_000_000
+
+// Pens are numbered from 0 here, so that their ids are their positions.
+fn pens_of(farm: Farm, limits_kg: [Int]) -> List<PenNow> {
+  List.filled_by(limits_kg.size, at => PenNow {
+    stock: farm.stock_of(at),
+    limit_mg: limits_kg[at] * kg,
+  })
+}
+
+fn planned(
+  events: [Event],
+  limits_kg: [Int],
+  horizon: Days = 0,
+) -> (List<(Int, Int, Int)>, List<Size>) {
+  made = plan(pens_of(farm_after(events), limits_kg), horizon)
+  (made.moves.map(move => (Int(move.from), Int(move.to), Int(move.fish))), made.still_crowded)
+}
+
+test "a crowded pen is evened out with an empty one, and one within its limit is left alone" {
+  expect planned([stocking(0, 1200, 1200)], [1000, 1000]) == ([(0, 1, 600)], [])
+  expect planned([stocking(0, 1200, 1200)], [1000, 2000]) == ([(0, 1, 800)], [])
+  expect planned([stocking(0, 1000, 1000)], [1000, 1000]) == ([], [])
+}
+
+test "two crowded pens can't both have the same room" {
+  expect planned([stocking(0, 1200, 1200), stocking(1, 1200, 1200)], [1000, 1000, 300])
+    == ([(0, 2, 277), (1, 2, 23)], [1])
+}
+
+test "a receiver keeps room for the fish to grow" {
+  // At 1% a day, 1,000 kg becomes 1,331 kg in 30 days.
+  expect planned([stocking(0, 5000, 5000)], [1331, 1331], 30) == ([(0, 1, 1000)], [0])
+}
+
+test "the most urgent pen chooses first" {
+  events = [stocking(0, 900, 900), stocking(1, 2000, 2000)]
+  expect planned(events, [1000, 1000, 1331], 30) == ([(1, 2, 1000)], [1, 0])
+}
+
+test "groups are only mixed when there's no other room" {
+  events = [stocking(0, 1100, 1100), stocking(1, 100, 100)]
+  expect planned(events, [1000, 9000, 1000]).0 == [(0, 2, 550)]
+  expect planned(events, [1000, 1000]).0 == [(0, 1, 500)]
+}
+
+test "nothing goes to fish of another size, or to a pen whose fish are uncounted" {
+  crowded = stocking(0, 1100, 1100)
+  expect planned([crowded, stocking(1, 100, 79)], [1000, 9000]) == ([], [0])
+  expect planned([crowded, stocking(1, 100, 100), part_harvest(1, 100, 100)], [1000, 9000])
+    == ([], [0])
+}
+
+test "a plan has no more moves than a sorting can" {
+  (moves, still_crowded) = planned([stocking(0, 5000, 5000)], List.filled(150, 10))
+  expect moves.size == 100 and still_crowded == [0]
+}
+
+type PenId = Int where 0 <= it <= 3
+type Few = Int where 1 <= it <= 300
+type Limit = Int where 1 <= it <= 400
+type Weight = Int where 700 <= it <= 1300
+
+// This checks the plan against the farm's own estimates, once the moves have been recorded.
+test "any of a plan's moves can be made, and each receiver stays within its limit" (
+  stockings: List<(PenId, Few, Weight, Bool)>,
+  limits: [Limit; 5],
+  horizon: Days,
+  skipped: List<PenId>,
+) {
+  var farm = Farm {}
+  for at, (pen_id, fish, grams, is_fed) in stockings.first_items(100) {
+    _ = farm.apply(stocking(pen_id, fish, units.Kg.units(fish * grams + 1)), Moment.epoch(), at)
+    if is_fed { _ = farm.apply(feed(pen_id, 0.5), Moment.epoch(), 0) }
+  }
+
+  limits_kg = limits.map(limit => Int(limit))
+  made = plan(pens_of(farm, limits_kg), horizon)
+  moves = made.moves.filter(move => not skipped.any(pen_id => pen_id == move.to)).reversed()
+  if moves.is_empty() { return }
+  _ = farm.apply(
+    sorting(moves.map(move => (Int(move.from), Int(move.to), PositiveFish(move.fish)))),
+    Moment.epoch(),
+    0,
+  )
+  after = pens_of(farm, limits_kg)
+  for move in moves {
+    expect after[move.to].stock.mg() <= limits_kg[move.to] * kg
+    expect after[move.to].days_left(horizon) is none
+    if moves.size == made.moves.size and not made.still_crowded.has(move.from) {
+      expect after[move.from].days_left(horizon) is none
+    }
+  }
+}
