@@ -373,3 +373,36 @@ test "a group that's lost whole counts against its hatchery, with no feed conver
     expect compared.int_at("items.0.mixed_groups") == 0 and not compared.contains("feed_conversion")
   })
 }
+
+test "a proposal can be recorded as it is, and that ends the warning" {
+  with_farm(() => {
+    for event in [stocking(2, 10_000, 4500), stocking(1, 100, 45), part_harvest(1, 100, 45)] {
+      _ = record(event)
+    }
+
+    ann = add_hand("ann")
+    expect ann.get("/pens/1").json_at("has_uncounted_fish") == "true"
+    expect ann.get("/proposal?days=5").body == `{"moves":[],"still_crowded":[]}`
+    expect ann.get("/proposal?days=100").json_at("still_crowded") == "[2]"
+
+    moves = ann.get("/proposal").json_at("moves")
+    expect moves == `[{"from_pen_id":2,"to_pen_id":3,"fish":5000}]`
+    expect ann.post("/entries", `{"kind":"sorting","moves":` + moves + "}").status() == 201
+    expect ann.get("/warnings").int_at("items.size") == 0
+  })
+}
+
+test "a stranger can neither read nor write anything" {
+  with_farm(() => {
+    _ = record(stocking(1, 1000, 50))
+    stranger = each(anonymous(), with_token("eve", "a token that was never issued"))
+    for path in [
+      "/pens", "/pens/1", "/hatcheries", "/hatcheries/comparison", "/entries", "/entries/1",
+      "/groups", "/groups/1", "/warnings", "/proposal",
+    ] {
+      expect stranger.get(path).status() == 401
+    }
+
+    expect stranger.post("/entries", entry(deaths(1, 1))).status() == 401
+  })
+}

@@ -51,6 +51,7 @@ data Estimate is Json {
   kg: Kg,
   mean_grams: Grams?,
   daily_growth_percent: Percent?,
+  has_uncounted_fish: Bool,
   groups: List<GroupInPen>,
 }
 
@@ -65,6 +66,7 @@ fn estimate(pen: Pen, stock: Stock) -> Estimate {
     } else {
       Percent.units(stock.pace.rate() / 100)
     },
+    has_uncounted_fish: stock.has_uncounted_fish(),
     groups: stock.lots.map(lot => GroupInPen {
       group_id: lot.group_id,
       fish: lot.fish,

@@ -2,11 +2,12 @@
 import ./event { max_moves }
 import ./growth { Days, Rate, room_today }
 import ./stock { Stock }
+import ./units { PositiveFish, max_fish }
 
 pub data PenNow { stock: Stock, limit_mg: Size }
 
 // `from` and `to` are positions in the list of pens.
-pub data Proposal { from: Size, to: Size, fish: Size }
+pub data Proposal { from: Size, to: Size, fish: PositiveFish }
 
 pub data Plan { moves: List<Proposal> = [], still_crowded: List<Size> = [] }
 
@@ -140,13 +141,14 @@ fn best_receiver(spaces: [Space], cargo: Cargo, horizon: Days) -> Offer? {
     .max_by(offer => (not spaces[offer.to].would_mix(cargo), offer.room))
 }
 
-// How many of these fish the pen can take, and still be within its limit at the horizon.
+// How many of these fish the pen can take in one move, and still be within its limit at the
+// horizon.
 fn Space.room_for(self, cargo: Cargo, horizon: Days) -> Size {
   claim result == 0 or @mg + result * cargo.heaviest_mg <= @limit_mg
 
   if not @may_receive or not @suits(cargo) { return 0 }
   spare_mg = room_today(@limit_mg, max(@rate, cargo.rate), horizon) - @mg
-  if spare_mg <= 0 { 0 } else { spare_mg / cargo.heaviest_mg }
+  if spare_mg <= 0 { 0 } else { min(spare_mg / cargo.heaviest_mg, max_fish) }
 }
 
 // Big trout crowd small ones away from the feed, so neither may be over a quarter heavier.

@@ -1,7 +1,7 @@
 import ./event { Event }
 import ./events { farm_after, feed, part_harvest, sorting, stocking }
 import ./farm { Farm }
-import ./units { PositiveFish, PositiveKg }
+import ./units
 
 const kg = 1_000_000
 
@@ -84,7 +84,7 @@ test "any of a plan's moves can be made, and each receiver stays within its limi
   moves = made.moves.filter(move => not skipped.any(pen_id => pen_id == move.to)).reversed()
   if moves.is_empty() { return }
   _ = farm.apply(
-    sorting(moves.map(move => (Int(move.from), Int(move.to), PositiveFish(move.fish)))),
+    sorting(moves.map(move => (Int(move.from), Int(move.to), move.fish))),
     Moment.epoch(),
     0,
   )
@@ -96,4 +96,10 @@ test "any of a plan's moves can be made, and each receiver stays within its limi
       expect after[move.from].days_left(horizon) is none
     }
   }
+}
+
+test "no move has more fish than a sorting can record" {
+  events = List.filled(5, stocking(0, 10_000_000, 10_000))
+  (moves, still_crowded) = planned(events, [20_000, 1_000_000])
+  expect moves.all(((_, _, fish)) => fish <= 10_000_000) and still_crowded.is_empty()
 }

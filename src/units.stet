@@ -9,8 +9,9 @@ pub type CountedKg = Kg where 0 <= it <= 1_000_000
 pub type Grams = Decimal(3)
 pub type Percent = Decimal(2)
 
-pub type PositiveFish = Int where 1 <= it <= 10_000_000
-pub type CountedFish = Int where 0 <= it <= 10_000_000
+pub const max_fish = 10_000_000
+pub type PositiveFish = Int where 1 <= it <= max_fish
+pub type CountedFish = Int where 0 <= it <= max_fish
 
 // Estimates are kept in milligrams, so that rounding doesn't show in the weight of fry.
 pub fn to_mg(kg: CountedKg) -> Size { kg.units * 1000 }
