@@ -406,3 +406,32 @@ test "a stranger can neither read nor write anything" {
     expect stranger.post("/entries", entry(deaths(1, 1))).status() == 401
   })
 }
+
+test "entries that come late and backward give the same figures as entries on time" {
+  firm: List<(Text, Event)> = [
+    ("2026-01-01", stocking(1, 1000, 50)),
+    ("2026-01-02", stocking(2, 701, 40)),
+    ("2026-03-01", sorting([(1, 2, 333), (1, 3, 600)], [1])),
+    ("2026-06-01", last_harvest(2, 950, 300)),
+  ]
+  daily: List<(Text, Event)> = [
+    ("2026-01-10", feed(1, 30)),
+    ("2026-02-10", deaths(1, 7)),
+    ("2026-02-11", sample(2, 30, 2.5)),
+    ("2026-04-01", deaths(2, 1)),
+    ("2026-04-02", feed(2, 41)),
+    ("2026-04-03", deaths(2, 1)),
+    ("2026-04-04", feed(3, 9)),
+  ]
+
+  var figures = List<Text>()
+  for order in [(firm + daily).sorted_by(((day, _)) => day), firm + daily.reversed()] {
+    with_farm(() => {
+      for (day, event) in order { _ = record(event, day) }
+      paths = ["/pens", "/groups/1", "/groups/2", "/hatcheries/comparison"]
+      figures.push(paths.map(path => manager().get(path).body).join("\n"))
+    })
+  }
+
+  expect figures[0] == figures[1] and figures[0].contains("correction")
+}

@@ -1,0 +1,103 @@
+#!/usr/bin/env python3
+"""Races two copies of the built server on one database, and sends them the largest entries."""
+import json
+import os
+import subprocess
+import time
+import urllib.request
+from concurrent.futures import ThreadPoolExecutor
+
+TOKEN = "a token that's only for this test"
+PORTS = [int(os.environ["PORT"]) + i for i in range(2)]
+
+
+def call(path, body=None, copy=0):
+    request = urllib.request.Request(
+        f"http://127.0.0.1:{PORTS[copy]}{path}",
+        data=None if body is None else json.dumps(body).encode(),
+        headers={"authorization": f"Bearer {TOKEN}", "content-type": "application/json"},
+    )
+    with urllib.request.urlopen(request, timeout=120) as reply:
+        return json.load(reply)
+
+
+def record(kind, copy=0, **fields):
+    return call("/entries", {"kind": kind, **fields}, copy)["id"]
+
+
+def add_pens(prefix, count, limit_kg):
+    return [call("/pens", {"name": f"{prefix} {i}", "limit_kg": limit_kg})["id"] for i in range(count)]
+
+
+def move(source, target, fish):
+    return {"from_pen_id": source, "to_pen_id": target, "fish": fish}
+
+
+def fish_in(pens):
+    return sum(call(f"/pens/{pen}")["fish"] for pen in pens)
+
+
+def wait_until_up(copy):
+    for _ in range(600):
+        try:
+            return call("/pens", copy=copy)
+        except OSError:
+            time.sleep(0.1)
+    raise SystemExit("the server didn't start")
+
+
+def racing_copies_lose_no_fish(hatchery):
+    pens = add_pens("race", 2, 5000)
+    groups = [record("stocking", pen_id=pen, hatchery_id=hatchery, fish=10_000, kg=500) for pen in pens]
+
+    def work(i):
+        here, there = pens if i % 3 else reversed(pens)
+        record("sorting", i % 2, moves=[move(here, there, 17)])
+        record("deaths", 1 - i % 2, pen_id=there, fish=3)
+
+    with ThreadPoolExecutor(8) as pool:
+        list(pool.map(work, range(100)))
+    assert fish_in(pens) == 19_700
+
+    for pen in pens:
+        record("harvest", pen_id=pen, fish=9500, kg=4000, empties_pen=True)
+    stays = [stay for group in groups for stay in call(f"/groups/{group}")["history"]]
+    assert sum(stay["correction"] for stay in stays) == -700
+
+
+def the_largest_entries_add_up(hatchery):
+    most = 10_000_000
+    [full] = add_pens("full", 1, 1_000_000)
+    others = add_pens("spare", 100, 1_000_000)
+    groups = [
+        record("stocking", pen_id=full, hatchery_id=hatchery, fish=most, kg=1_000_000) for _ in range(100)
+    ]
+    record("sample", pen_id=full, fish=1, kg=50)
+    record("feed", pen_id=full, kg=1_000_000)
+    proposal = call("/proposal?days=365")
+    assert len(proposal["moves"]) == 100 and proposal["still_crowded"] == [full]
+
+    record("sorting", moves=[move(full, pen, most) for pen in others], empties=[full])
+    assert fish_in(others) == 100 * most
+    assert len(call("/warnings?days=365")["items"]) == 100
+
+    for pen in others:
+        record("harvest", pen_id=pen, fish=most - 100_000, kg=1_000_000, empties_pen=True)
+    assert sum(call(f"/groups/{group}")["difference"] for group in groups) == -100 * 100_000
+    [outcome] = [item for item in call("/hatcheries/comparison")["items"] if item["hatchery_id"] == hatchery]
+    assert outcome["survival_percent"] == 99 and outcome["feed_kg"] == 1_000_000
+
+
+servers = [
+    subprocess.Popen([os.environ["PROGRAM"]], env={**os.environ, "PORT": str(port), "ADMIN_TOKEN": TOKEN})
+    for port in PORTS
+]
+try:
+    for copy in range(2):
+        wait_until_up(copy)
+    for check in [racing_copies_lose_no_fish, the_largest_entries_add_up]:
+        check(call("/hatcheries", {"name": check.__name__})["id"])
+finally:
+    for server in servers:
+        server.terminate()
+        server.wait()
