@@ -435,3 +435,10 @@ test "entries that come late and backward give the same figures as entries on ti
 
   expect figures[0] == figures[1] and figures[0].contains("correction")
 }
+
+test "only a manager lists the accounts" {
+  with_server(() => {
+    expect add_hand("ann").get("/accounts").status() == 403
+    expect manager().get("/accounts").json_at("items.1") == `{"id":2,"name":"ann","role":"hand"}`
+  })
+}
