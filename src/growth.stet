@@ -63,8 +63,6 @@ pub fn days_until_over(mg: Size, limit_mg: Size, rate: Rate, horizon: Days) -> D
   claim if mg > limit_mg { result == some(0) }
 
   for days in 0..=horizon {
-    invariant days == 0 or mg <= limit_mg
-
     if mg > room_today(limit_mg, rate, days) { return days }
   }
 

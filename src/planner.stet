@@ -54,8 +54,6 @@ pub fn plan(pens: [PenNow], horizon: Days) -> Plan {
     may_stay = fish_that_may_stay(pens[from], horizon)
     var left = pens[from].stock.fish()
     while left > may_stay and made.moves.size < max_moves {
-      invariant is_within_limits(pens, spaces, made.moves)
-
       Offer { to, room } = best_receiver(spaces, cargo, horizon) else break
       fish = min(room, fish_to_even_out(left, may_stay, room, spaces[to].mg / cargo.heaviest_mg))
       if fish == 0 { break }

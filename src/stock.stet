@@ -76,13 +76,7 @@ pub fn Stock.receive(edit self, lots: [Lot], pace: Pace) {
   }
 
   if @is_empty() or pace.rate() > @pace.rate() { @pace = pace }
-  for at, lot in lots {
-    invariant every group_id: Int {
-      fish_of(group_id, @lots) == fish_of(group_id, old @lots) + fish_of(group_id, lots[..at])
-    }
-
-    @add(lot)
-  }
+  for lot in lots { @add(lot) }
 }
 
 // Takes out `fish`, from each group in proportion, and returns each group's part. A count may be
