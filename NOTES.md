@@ -10,6 +10,8 @@ SPEC.md is silent on these. Each has the answer that the program gives today.
   along the way, so a surplus is booked just after the stocking, whose own count stays as it was.
 - **Is a sorting's count a measurement?** No. SPEC.md calls only stockings and harvests firm, so a
   sorting's numbers are estimates that get corrected. Recorded deaths are kept as they are.
+- **How fast do the fish grow?** They gain 1 kg for each 1.1 kg of feed, until a sample says
+  otherwise. A farm whose feed does better will be warned late unless it samples.
 
 ## Rules that must always hold
 1. Sorting never creates or loses a fish.
@@ -18,3 +20,46 @@ SPEC.md is silent on these. Each has the answer that the program gives today.
 4. A proposed move never takes the receiving pen over its weight limit.
 5. No pen ever holds fewer than zero fish, in the estimates or in the corrected history.
 6. An entry counts once, and a late one gives the same figures as if it had been on time.
+
+## Other rules
+### Entries
+- Entries count in order of `at`, and then in the order that they were first recorded. `at` is from
+  1970 to now. Days are in UTC.
+- A late, amended or voided entry is refused with 409 if a later one would no longer make sense. The
+  error names that entry, for a manager to amend first.
+- An entry has up to 10 million fish and 1 million kg, at 10 mg to 50 kg a fish. A sorting has up to
+  100 moves, and a pen up to 100 groups.
+- A harvest of no fish that empties its pen records a pen that was found empty.
+- Deaths or a harvest may exceed the estimate. Until the pen is emptied or gets more fish, it then
+  shows no fish and `has_uncounted_fish`.
+
+### Sortings
+- All of a sorting's fish come out before any go in, so pens can trade, and a move may return fish
+  to their own pen.
+- A pen in `empties` gives up its whole estimate, in the proportions of its moves. Any other has to
+  keep at least one fish.
+- Fish move at their pen's mean weight, so sample each pen after grading by size.
+- A sorting that overfills a pen is still recorded, since it has happened, and brings a warning.
+
+### Estimates
+- Weight grows only by recorded feed, and not by time passing. A sample sets the pen's mean weight.
+  A part harvest's weight doesn't.
+- In a mixed pen, counts are shared by number, and feed and harvest weight by weight.
+- A forecast starts today, at the average growth of the 14 days up to the last feeding, or since
+  the stocking. That's 1% a day before the first feeding, and never over 10%. Weight then goes by
+  the cube of a steadily growing length. Combined fish take the faster of their two rates.
+
+### Proposals
+- The most urgent pen chooses first. It prefers a pen where groups wouldn't be mixed, and then the
+  one with the most room. A move leaves both about equally full, where there's room for that.
+- A receiver has to stay within its limit for all the days that were asked for. It can't have a
+  warning, uncounted fish, or fish whose mean weight differs by over a quarter.
+- A proposal reserves nothing, so ask again after any new entry.
+
+### Corrections
+- A group is fully harvested when no pen holds it. In a mixed pen, that's when the pen is emptied or
+  the group's estimate there runs out.
+- The difference is harvested plus dead, less stocked. Missing fish are charged to each stay by its
+  estimated fish times its length.
+- Survival is harvested over stocked, and can be over 100%. Feed conversion is feed over the weight
+  harvested less the weight stocked, so feed that went to fish that died counts against it.

@@ -1,3 +1,89 @@
 # Fish Nobody Can Count
 
-An HTTP service, on Postgres, that estimates the fish in a trout farm's pens. SPEC.md describes it.
+An HTTP service for one trout farm, on Postgres 14 or later. It estimates the number and weight of
+the fish in each pen, warns when growth will overcrowd one, and proposes moves. Once a group (the
+fish of one stocking) is fully harvested, it works the counts backward through the sortings to
+correct the group's history, and compares survival and feed use by hatchery.
+
+## Running it
+
+    stet build
+    export ADMIN_TOKEN=$(openssl rand -hex 16)
+    kit/bin/with-database tmp/main &
+
+That serves http://127.0.0.1:8080 on a development database. For your own database, set
+`DATABASE_URL` and run the program by itself. `HOST` and `PORT` say where it listens, and `HOSTS`
+lists the names that it answers to. Several copies can share a database.
+
+    farm() { curl -s "127.0.0.1:8080$1" -H "Authorization: Bearer $ADMIN_TOKEN" ${2:+--json "$2"}; echo; }
+    farm /hatcheries '{"name": "Clearwater"}'
+    farm /pens '{"name": "North", "limit_kg": 3000}'
+    farm /pens '{"name": "South", "limit_kg": 3000}'
+    farm /entries '{"kind": "stocking", "at": "2026-03-01T08:00:00Z", "pen_id": 1, "hatchery_id": 1, "fish": 10000, "kg": 500}'
+    farm /entries '{"kind": "sample", "at": "2026-06-09T07:00:00Z", "pen_id": 1, "fish": 50, "kg": 12.5}'
+    farm /warnings     # North will be over its limit in 19 days.
+    farm /proposal     # Move 5,000 fish to South.
+    farm /entries '{"kind": "sorting", "at": "2026-06-09T08:00:00Z", "moves": [{"from_pen_id": 1, "to_pen_id": 2, "fish": 5000}]}'
+    farm /entries '{"kind": "harvest", "at": "2026-09-17T08:00:00Z", "pen_id": 1, "fish": 5300, "kg": 2650, "empties_pen": true}'
+    farm /entries '{"kind": "harvest", "at": "2026-09-17T08:00:00Z", "pen_id": 2, "fish": 4500, "kg": 2250, "empties_pen": true}'
+    farm /groups/1     # 200 fish went missing, and the sorting really moved 4,550.
+    farm /hatcheries/comparison
+
+## Routes
+Every route but `/healthz` needs a bearer token. `ADMIN_TOKEN` is a manager's, and routes marked
+(M) are for managers. Send an `idempotency-key` header to make a write safe to retry. Plain lists
+come in pages, by `?limit=` and `?after=`.
+
+| Route | What it does |
+|-|-|
+| `POST /accounts`, `GET /accounts` (M) | Adds `{name, role}`, where the role is `hand` or `manager`, or lists them |
+| `POST /accounts/:id/token` (M) | Gives the account a new token, and ends its last one |
+| `POST /hatcheries` (M), `GET /hatcheries` | Adds `{name}`, or lists them |
+| `POST /pens`, `PUT /pens/:id/limit` (M) | Adds `{name, limit_kg}`, or sets `{limit_kg}` |
+| `GET /pens`, `GET /pens/:id` | The estimated number, weight and growth, and each group's part |
+| `POST /entries` | Records one of the entries below |
+| `GET /entries?pen_id=`, `GET /entries/:id` | The journal, or one entry with all that it said before |
+| `PUT /entries/:id`, `POST /entries/:id/void` (M) | Replaces an entry with another that also has a `reason`, or voids it with `{reason}` |
+| `GET /warnings?days=30` | The pens that will be over their limits within that time, up to 365 days |
+| `GET /proposal?days=30` | `moves` that relieve them, ready to record as a sorting, and the pens that are `still_crowded` |
+| `GET /groups`, `GET /groups/:id` | The groups, or one with each stay in a pen, as estimated and as corrected |
+| `GET /hatcheries/comparison` | Survival and feed conversion of each hatchery's fully harvested groups |
+
+An entry has a `kind`, and may have an `at`, which is now if it's left out.
+
+| `kind` | Fields |
+|-|-|
+| `stocking` (M) | `pen_id`, `hatchery_id`, `fish`, `kg`. The entry's id is the new group's |
+| `feed` | `pen_id`, `kg` |
+| `deaths` | `pen_id`, `fish` |
+| `sample` | `pen_id`, and the `fish` that were weighed, with their total `kg` |
+| `sorting` | `moves`, each `{from_pen_id, to_pen_id, fish}`, and `empties`, the pens that it leaves none behind in |
+| `harvest` (M) | `pen_id`, `fish`, `kg`, `empties_pen` |
+
+An entry in the past has every later one worked out again, while other entries wait. On a farm of
+50 pens that took 5 seconds for one that was 11 months late, so enter old records oldest first.
+NOTES.md says how the estimates and corrections are made.
+
+## What's proved
+These are about the calculations, whenever they return. Saving, loading and showing their results
+is only tested.
+- **Sorting never creates or loses a fish.** Each group's total over all the pens stays the same.
+  That the right numbers reach the right pens is only tested.
+- **Corrections are whole fish that add up to the harvest difference.** The corrected history
+  starts from the stocking's count, keeps each stay's deaths and harvests, never has a negative
+  count, and puts into each sorting just what comes out. Tracing the stays from the entries, and
+  how much of the difference each one gets, are only tested.
+- **A count of deaths or of a harvest is taken in full, whatever the estimate was.** The groups'
+  shares add up to it.
+- **A proposal never takes a receiving pen over its limit,** at today's estimates, counting each
+  moved fish as one of its pen's heaviest group. It's also proved that the fish taken from a pen
+  never weigh more than that. That the two meet once the moves are recorded, that there's room for
+  growth as well, and that a proposal relieves anything, are only tested.
+
+## What's checked at run time, or only tested
+- **Measured counts are never overwritten by estimates.** The database refuses to delete an entry,
+  or to change one without keeping what it said. The code that estimates has no way to write one,
+  which is checked when the program is built.
+- An estimate can't be negative: its type is checked at run time.
+- Growth, warnings, the hatchery comparison, roles, late entries, retries and racing writes are only
+  tested. The growth model hasn't been checked against a real farm's records.
