@@ -62,4 +62,5 @@ SPEC.md is silent on these. Each has the answer that the program gives today.
 - The difference is harvested plus dead, less stocked. Missing fish are charged to each stay by its
   estimated fish times its length.
 - Survival is harvested over stocked, and can be over 100%. Feed conversion is feed over the weight
-  harvested less the weight stocked, so feed that went to fish that died counts against it.
+  harvested less the weight stocked, so feed that went to fish that died counts against it. It's left
+  out if no feed was recorded, or nothing was gained.

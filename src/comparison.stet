@@ -35,7 +35,7 @@ data Outcome is Json {
   survival_percent: Percent,
   feed_kg: Kg,
   gain_kg: Kg,
-  feed_conversion: Ratio?,  // Feed for each kg gained. It's none if nothing was gained.
+  feed_conversion: Ratio?,  // Feed for each kg gained. It's none unless there was some of both.
 }
 
 fn outcome(totals: Totals) -> Outcome {
@@ -48,7 +48,7 @@ fn outcome(totals: Totals) -> Outcome {
       else panic("a stocking has fish"),
     feed_kg: to_kg(feed_mg),
     gain_kg: to_kg(gain_mg),
-    feed_conversion: if gain_mg > 0 {
+    feed_conversion: if feed_mg > 0 and gain_mg > 0 {
       Ratio.from_ratio(feed_mg, gain_mg, :half_even)
     } else {
       none

@@ -374,6 +374,15 @@ test "a group that's lost whole counts against its hatchery, with no feed conver
   })
 }
 
+test "a hatchery with no recorded feed has no feed conversion, and not a perfect one" {
+  with_farm(() => {
+    for event in [stocking(1, 1000, 100), last_harvest(1, 900, 400)] { _ = record(event) }
+    compared = manager().get("/hatcheries/comparison")
+    expect compared.json_at("items.0.gain_kg") == "300.000"
+      and not compared.contains("feed_conversion")
+  })
+}
+
 test "a proposal can be recorded as it is, and that ends the warning" {
   with_farm(() => {
     for event in [stocking(2, 10_000, 4500), stocking(1, 100, 45), part_harvest(1, 100, 45)] {
