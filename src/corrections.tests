@@ -1,6 +1,6 @@
 import sim
 import ./events { deaths, last_harvest, part_harvest, sorting, stays_after, stocking }
-import ./event
+import ./seasons { Job, season }
 
 fn outline(stays: [Stay]) -> List<(Int, Int, Int)> {
   correct(stays).map(stay => (stay.opening, stay.correction, stay.closing))
@@ -59,48 +59,6 @@ test "a group can be lost whole, even in no time at all" {
 }
 
 // ## Any farm
-
-type PenId = Int where 1 <= it <= 3
-type Few = Int where 1 <= it <= 40
-
-type Job =
-  | stock(PenId, Few)
-  | feed(PenId)
-  | weigh(PenId, Few)
-  | bury(PenId, Few)
-  | harvest(PenId, Few, Bool)
-  | sort(PenId, PenId, PenId, Few, Few, Bool)
-  | trade(PenId, PenId, Few, Bool)
-
-fn Job.event(self) -> event.Event {
-  match self {
-    :stock(pen, fish) => stocking(pen, fish * 3, 1)
-    :feed(pen) => events.feed(pen, 1)
-    :weigh(pen, fish) => events.sample(pen, fish, 1)
-    :bury(pen, fish) => deaths(pen, fish)
-    :harvest(pen, fish, is_last) => if is_last {
-      last_harvest(pen, fish, 1)
-    } else {
-      part_harvest(pen, fish, 1)
-    }
-    :sort(from, left, right, few, more, empties) =>
-      sorting([(from, left, few), (from, right, more)], if empties { [from] } else { [] })
-    :trade(one, other, fish, empties) =>
-      sorting([(one, other, fish), (other, one, 1)], if empties { [one] } else { [] })
-  }
-}
-
-// The jobs that the farm accepts, a day apart, and then a last harvest of each pen that has fish.
-fn season(jobs: [Job]) -> List<(Int, event.Event)> {
-  var accepted = List<event.Event>()
-  planned = [stocking(1, 100, 1), stocking(2, 60, 1)] + jobs.map(job => job.event())
-  for next in planned + [1, 2, 3].map(pen => last_harvest(pen, 25, 1)) {
-    _ = events.farm_after(accepted + [next]) catch _ { continue }
-    accepted.push(next)
-  }
-
-  List.filled_by(accepted.size, day => (day, accepted[day]))
-}
 
 test "after any season, the corrected histories hold just what was counted" (jobs: List<Job>) {
   days = season(jobs)

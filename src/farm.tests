@@ -1,4 +1,5 @@
 import ./events { deaths, farm_after, feed, last_harvest, part_harvest, sample, sorting, stocking }
+import ./seasons { Job }
 
 const today = Moment.epoch()
 
@@ -117,4 +118,76 @@ test "moved fish keep their pace, and combined fish take the faster one" {
     sorting([(2, 3, 100), (2, 1, 100), (1, 2, 100)]),
   ])
   expect [1, 2, 3].map(pen_id => farm.stock_of(pen_id).pace.rate()) == [20_000, 20_000, 5000]
+}
+
+// ## Against a head count
+
+// The rules of NOTES.md for a pen's number alone, with no groups or weights. A pen that isn't in
+// the map is empty.
+data HeadCount { pens: Map<Int, Int> = Map() }
+
+fn HeadCount.fish_in(self, pen_id: Int) -> Int {
+  @pens.get(pen_id) else fail Refusal.pen_is_empty(pen_id)
+}
+
+fn HeadCount.take_out(edit self, pen_id: Int, fish: Int) {
+  @pens[pen_id] = max(@fish_in(pen_id) - fish, 0)
+}
+
+fn HeadCount.apply(edit self, event: Event) {
+  match event {
+    :stocking(new) => @pens.get_or_insert(new.pen_id, 0) += new.fish
+    :feed(Feed { pen_id, .. }) | :sample(Sample { pen_id, .. }) => @take_out(pen_id, 0)
+    :deaths(dead) => @take_out(dead.pen_id, dead.fish)
+    :harvest(taken) => {
+      @take_out(taken.pen_id, taken.fish)
+      if taken.empties_pen { _ = @pens.swap_remove(taken.pen_id) }
+    }
+    :sorting(sorted) => @sort(sorted)
+  }
+}
+
+fn HeadCount.sort(edit self, sorted: Sorting) {
+  var arrivals = List<(Int, Int)>()
+  for at, move in sorted.moves {
+    left = @fish_in(move.from_pen_id)
+    var fish = Int(move.fish)
+    if sorted.empties.has(move.from_pen_id) {
+      rest = sorted.moves[at..].filter(other => other.from_pen_id == move.from_pen_id)
+      fish = left.mul_div(fish, rest.sum(other => Int(other.fish)), :half_up) else panic("small")
+    } else if fish >= left {
+      fail Refusal.too_few_fish(move.from_pen_id)
+    }
+
+    @take_out(move.from_pen_id, fish)
+    arrivals.push((move.to_pen_id, fish))
+  }
+
+  for pen_id in sorted.empties { _ = @pens.swap_remove(pen_id) }
+  for (pen_id, fish) in arrivals { @pens.get_or_insert(pen_id, 0) += fish }
+}
+
+test "after any jobs, each pen has the fish of a head count, and refuses just what that does" (
+  jobs: List<Job>,
+) {
+  var farm = Farm {}, counted = HeadCount {}
+  for at, event in seasons.planned(jobs) {
+    var next = copy counted
+    next.apply(event) catch expected {
+      var refused = copy farm
+      _ = refused.apply(event, today, at) catch refusal {
+        expect refusal == expected
+        continue
+      }
+
+      panic("the farm should have refused that")
+    }
+
+    counted = next
+    _ = farm.apply(event, today, at)
+    for pen_id in 1..=3 {
+      stock = farm.stock_of(pen_id)
+      expect counted.pens.get(pen_id) == if stock.is_empty() { none } else { Int(stock.fish()) }
+    }
+  }
 }

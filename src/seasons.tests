@@ -1,0 +1,66 @@
+// Work on a small farm, for tests to draw. There are few pens and few fish, so that groups mix,
+// estimates run out and many jobs are refused.
+import ./event { Event }
+import ./events { deaths, feed, last_harvest, part_harvest, sample, sorting, stocking }
+import ./farm { Farm }
+import ./units
+
+pub type PenId = Int where 1 <= it <= 3
+pub type Few = Int where 1 <= it <= 40
+pub type Grading = List<(PenId, PenId, Few)> where 1 <= it.size <= 5
+
+pub type Job =
+  | stock(PenId, Few)
+  | feed(PenId)
+  | weigh(PenId, Few)
+  | bury(PenId, Few)
+  | harvest(PenId, Few, Bool)
+  | sort(PenId, PenId, PenId, Few, Few, Bool)
+  | trade(PenId, PenId, Few, Bool)
+  | grade(Grading, List<PenId>)
+
+pub fn Job.event(self) -> Event {
+  match self {
+    :stock(pen, fish) => stocking(pen, fish * 3, 1)
+    :feed(pen) => feed(pen, 1)
+    :weigh(pen, fish) => sample(pen, fish, 1)
+    :bury(pen, fish) => deaths(pen, fish)
+    :harvest(pen, fish, is_last) => if is_last {
+      last_harvest(pen, fish, 1)
+    } else {
+      part_harvest(pen, fish, 1)
+    }
+    :sort(from, left, right, few, more, empties) =>
+      sorting([(from, left, few), (from, right, more)], if empties { [from] } else { [] })
+    :trade(one, other, fish, empties) =>
+      sorting([(one, other, fish), (other, one, 1)], if empties { [one] } else { [] })
+    :grade(moves, empties) => sorting(
+      moves.map(((from, to, fish)) => (Int(from), Int(to), units.PositiveFish(fish))),
+      empties.filter(pen => moves.any(move => move.0 == pen)).map(pen => Int(pen)),
+    )
+  }
+}
+
+// Two pens are stocked first, so that most jobs have fish to work on.
+pub fn planned(jobs: [Job]) -> List<Event> {
+  [stocking(1, 100, 1), stocking(2, 60, 1)] + jobs.map(job => job.event())
+}
+
+// Leaves out the events that the farm refuses.
+pub fn accepted(wanted: [Event]) -> List<Event> {
+  var farm = Farm {}, kept = List<Event>()
+  for event in wanted {
+    var next = copy farm
+    _ = next.apply(event, Moment.epoch(), kept.size + 1) catch _ { continue }
+    farm = next
+    kept.push(event)
+  }
+
+  kept
+}
+
+// The jobs that the farm accepts, a day apart, and then a last harvest of each pen that has fish.
+pub fn season(jobs: [Job]) -> List<(Int, Event)> {
+  done = accepted(planned(jobs) + [1, 2, 3].map(pen => last_harvest(pen, 25, 1)))
+  List.filled_by(done.size, day => (day, done[day]))
+}
