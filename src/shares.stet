@@ -9,6 +9,11 @@ pub type Phase = Int where 0 <= it < phases
 // Steps by the golden ratio, which spreads any run of phases evenly.
 pub fn next_phase(phase: Phase) -> Phase { (phase + 618_033) % phases }
 
+// The whole number that's nearest to a fraction.
+pub spec fn nearest(top: Int, bottom: Int) -> Int {
+  if bottom <= 0 { 0 } else { (top + bottom / 2).floor_div(bottom) }
+}
+
 // Divides `amount` in proportion to `weights`, or equally if they're all zero.
 pub fn split(amount: Size, weights: [Size], phase: Phase = 500_000) -> List<Size> {
   require weights.size > 0
@@ -25,6 +30,11 @@ pub fn split(amount: Size, weights: [Size], phase: Phase = 500_000) -> List<Size
     every i in 0..weights.size { result[i] <= weights[i] }
   }
 
+  // At the middle phase, the first share is rounded to the nearest.
+  claim if phase == 500_000 and weights.sum() > 0 {
+    result[0] == nearest(amount * weights[0], weights.sum())
+  }
+
   if weights.sum() == 0 {
     return in_proportion(amount, List.filled(weights.size, Size(1)), phase)
   }
@@ -39,6 +49,8 @@ fn in_proportion(amount: Size, weights: [Size], phase: Phase) -> List<Size> {
     (result[i] * weights.sum() - amount * weights[i]).abs() < weights.sum()
   }
 
+  claim if phase == 500_000 { result[0] == nearest(amount * weights[0], weights.sum()) }
+
   whole = i128(weights.sum())
   head_start = whole * phase / phases
   var shares = List<Size>(), carry = head_start
@@ -46,6 +58,7 @@ fn in_proportion(amount: Size, weights: [Size], phase: Phase) -> List<Size> {
     invariant 0 <= carry < whole and shares.size == at
     invariant shares.sum() * whole + carry == amount * weights[..at].sum() + head_start
     invariant every i in 0..at { (shares[i] * whole - amount * weights[i]).abs() < whole }
+    invariant if phase == 500_000 and at > 0 { shares[0] == nearest(amount * weights[0], whole) }
 
     due = i128(amount) * weight + carry
     shares.push(Size(due / whole))

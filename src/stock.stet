@@ -21,6 +21,8 @@ pub spec fn fish_of(group_id: Int, lots: [Lot]) -> Int {
   lots.sum(lot => if lot.group_id == group_id { lot.fish } else { 0 })
 }
 
+pub spec fn total_fish(lots: [Lot]) -> Int { lots.sum(lot => lot.fish) }
+
 spec fn averages_at_most(lots: [Lot], each_mg: Int) -> Bool {
   every lot in lots { lot.averages_at_most(each_mg) }
 }
@@ -62,6 +64,8 @@ fn Stock.add(edit self, new: Lot) {
     fish_of(group_id, @lots) == fish_of(group_id, old @lots) + fish_of(group_id, [new])
   }
 
+  claim total_fish(@lots) == total_fish(old @lots) + new.fish
+
   if @lots.find_where(lot => lot.group_id == new.group_id) is some(at) {
     @lots[at] = Lot { ..new, fish: @lots[at].fish + new.fish, mg: @lots[at].mg + new.mg }
   } else {
@@ -75,6 +79,8 @@ pub fn Stock.receive(edit self, lots: [Lot], pace: Pace) {
     fish_of(group_id, @lots) == fish_of(group_id, old @lots) + fish_of(group_id, lots)
   }
 
+  claim total_fish(@lots) == total_fish(old @lots) + total_fish(lots)
+
   if @is_empty() or pace.rate() > @pace.rate() { @pace = pace }
   for lot in lots { @add(lot) }
 }
@@ -84,15 +90,16 @@ pub fn Stock.receive(edit self, lots: [Lot], pace: Pace) {
 pub fn Stock.draw(edit self, fish: Size) -> List<Lot> {
   require not @is_empty()
   claim result.size == (old @lots).size and result.sum(lot => lot.fish) == fish
+  claim if fish <= total_fish(old @lots) { total_fish(@lots) == total_fish(old @lots) - fish }
   claim every group_id: Int {
-    if fish <= (old self).fish() {
+    if fish <= total_fish(old @lots) {
       fish_of(group_id, @lots) + fish_of(group_id, result) == fish_of(group_id, old @lots)
     }
   }
 
   // If no group averages more than `each_mg`, nor do the fish that are drawn.
   claim every each_mg: Int {
-    if fish <= (old self).fish() and averages_at_most(old @lots, each_mg) {
+    if fish <= total_fish(old @lots) and averages_at_most(old @lots, each_mg) {
       result.sum(lot => lot.mg) <= fish * each_mg and averages_at_most(@lots, each_mg)
     }
   }
@@ -104,7 +111,7 @@ pub fn Stock.draw(edit self, fish: Size) -> List<Lot> {
     invariant drawn.size == at and drawn.sum(lot => lot.fish) == counts[..at].sum()
     invariant @lots.size == counts.size and @lots[at..] == (old @lots)[at..]
     invariant every each_mg: Int {
-      if fish <= (old self).fish() and averages_at_most(old @lots, each_mg) {
+      if fish <= total_fish(old @lots) and averages_at_most(old @lots, each_mg) {
         drawn.sum(lot => lot.mg) <= counts[..at].sum() * each_mg
           and averages_at_most(@lots, each_mg)
       }
@@ -156,6 +163,7 @@ pub fn Stock.reweigh(edit self, sample_fish: Size, sample_mg: Size) {
 // Forgets the groups that have no fish left here, unless they're all that says the pen is in use.
 pub fn Stock.drop_spent_lots(edit self) {
   claim every group_id: Int { fish_of(group_id, @lots) == fish_of(group_id, old @lots) }
+  claim total_fish(@lots) == total_fish(old @lots)
 
   if @fish() > 0 { @lots.retain(lot => lot.fish > 0) }
 }
