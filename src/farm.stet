@@ -6,6 +6,8 @@ import ./shares
 import ./stock { Lot, Stock, fish_of, total_fish }
 import ./units { to_mg }
 
+part sortings, sorting_rules
+
 // A pen that isn't in the map is empty.
 pub data Farm { pens: Map<Int, Stock> = Map() }
 
@@ -142,199 +144,6 @@ fn count_harvest(edit stock: Stock, harvest: Harvest) -> List<Posting> {
     ..drawn[at],
     mg: weighed[at],
   }))
-}
-
-// Fish that are on their way to another pen.
-data Load { from_pen_id: Int, to_pen_id: Int, lots: List<Lot>, pace: Pace, is_shared: Bool }
-
-spec fn carried(group_id: Int, loads: [Load]) -> Int {
-  loads.sum(load => fish_of(group_id, load.lots))
-}
-
-// The number that these moves say they take from a pen.
-spec fn asked_of(pen_id: Int, moves: [Move]) -> Int {
-  moves.sum(move => if move.from_pen_id == pen_id { move.fish } else { 0 })
-}
-
-spec fn kept(before: Farm, sorting: Sorting, pen_id: Int) -> Int {
-  if sorting.empties.has(pen_id) {
-    0
-  } else {
-    before.fish_in(pen_id) - asked_of(pen_id, sorting.moves)
-  }
-}
-
-// Each pen that fish are moved from is in use, and is either emptied or keeps at least one.
-spec fn has_the_fish(before: Farm, sorting: Sorting) -> Bool {
-  every move in sorting.moves {
-    before.lots_in(move.from_pen_id).size > 0
-      and (sorting.empties.has(move.from_pen_id) or kept(before, sorting, move.from_pen_id) > 0)
-  }
-}
-
-// What the move number `at` takes from a pen that has `left` fish by then.
-spec fn taken(sorting: Sorting, at: Int, left: Int) -> Int {
-  Move { from_pen_id, fish, .. } = sorting.moves.get(at) else return 0
-  if not sorting.empties.has(from_pen_id) { return fish }
-  shares.nearest(left * fish, fish + asked_of(from_pen_id, sorting.moves[at + 1..]))
-}
-
-// The fish in a pen once the first `done` moves have been netted out.
-spec fn left_in(before: Farm, sorting: Sorting, pen_id: Int, done: Int) -> Int {
-  if not (0 < done <= sorting.moves.size) { return before.fish_in(pen_id) }
-  left = left_in(before, sorting, pen_id, done - 1)
-  if sorting.moves[done - 1].from_pen_id == pen_id {
-    left - taken(sorting, done - 1, left)
-  } else {
-    left
-  }
-}
-
-// The fish that the first `done` moves bring to a pen.
-spec fn arrived(before: Farm, sorting: Sorting, pen_id: Int, done: Int) -> Int {
-  if not (0 < done <= sorting.moves.size) { return 0 }
-  Move { from_pen_id, to_pen_id, .. } = sorting.moves[done - 1]
-  fish = taken(sorting, done - 1, left_in(before, sorting, from_pen_id, done - 1))
-  arrived(before, sorting, pen_id, done - 1) + if to_pen_id == pen_id { fish } else { 0 }
-}
-
-spec fn bound_for(pen_id: Int, loads: [Load]) -> Int {
-  loads.sum(load => if load.to_pen_id == pen_id { total_fish(load.lots) } else { 0 })
-}
-
-proof fn left_is_kept(before: Farm, sorting: Sorting, pen_id: Int, done: Int) {
-  require 0 <= done <= sorting.moves.size
-  claim if not sorting.empties.has(pen_id) {
-    left_in(before, sorting, pen_id, done)
-      == before.fish_in(pen_id) - asked_of(pen_id, sorting.moves[..done])
-  }
-
-  claim if sorting.empties.has(pen_id) and asked_of(pen_id, sorting.moves[done..]) == 0 {
-    left_in(before, sorting, pen_id, done) == 0
-      or every move in sorting.moves[..done] { move.from_pen_id != pen_id }
-  }
-
-  if done == 0 { return }
-  left_is_kept(before, sorting, pen_id, done - 1)
-  last = sorting.moves[done - 1]
-  left = left_in(before, sorting, pen_id, done - 1)
-  prove shares.nearest(left * last.fish, last.fish) == left
-  prove sorting.moves[done - 1..] == [last] + sorting.moves[done..]
-}
-
-fn Farm.sort(edit self, sorting: Sorting) -> List<Posting> {
-  claim succeeds == has_the_fish(old self, sorting)
-  claim every pen_id: Int {
-    if succeeds {
-      @fish_in(pen_id)
-        == kept(old self, sorting, pen_id) + arrived(old self, sorting, pen_id, sorting.moves.size)
-    }
-  }
-
-  claim every group_id: Int {
-    if succeeds { @total(group_id) == (old self).total(group_id) }
-  }
-
-  var loads = List<Load>()
-  for at, move in sorting.moves {
-    invariant every group_id: Int {
-      @total(group_id) + carried(group_id, loads) == (old self).total(group_id)
-    }
-
-    invariant every pen_id: Int { @fish_in(pen_id) == left_in(old self, sorting, pen_id, at) }
-    invariant every pen_id: Int {
-      bound_for(pen_id, loads) == arrived(old self, sorting, pen_id, at)
-    }
-
-    invariant every pen_id: Int {
-      if not sorting.empties.has(pen_id) {
-        @fish_in(pen_id) == (old self).fish_in(pen_id) - asked_of(pen_id, sorting.moves[..at])
-      }
-    }
-
-    invariant every later in sorting.moves[at..] {
-      @lots_in(later.from_pen_id).size == (old self).lots_in(later.from_pen_id).size
-    }
-
-    invariant every made in sorting.moves[..at] {
-      (old self).lots_in(made.from_pen_id).size > 0
-        and (sorting.empties.has(made.from_pen_id) or @fish_in(made.from_pen_id) > 0)
-    }
-
-    loads.push(net_out(edit @pen(move.from_pen_id), sorting, at))
-  }
-
-  prove every pen_id: Int { @fish_in(pen_id) == kept(old self, sorting, pen_id) } by {
-    left_is_kept(old self, sorting, pen_id, sorting.moves.size)
-  }
-
-  for at, load in loads {
-    invariant every pen_id: Int {
-      @fish_in(pen_id) == kept(old self, sorting, pen_id) + bound_for(pen_id, loads[..at])
-    }
-
-    invariant every group_id: Int {
-      @total(group_id) + carried(group_id, loads[at..]) == (old self).total(group_id)
-    }
-
-    @pen(load.to_pen_id).receive(load.lots, load.pace)
-  }
-
-  loads.flat_map(load => load.postings())
-}
-
-// Takes the fish for the sorting's move number `at` out of their pen.
-fn net_out(edit source: Stock, sorting: Sorting, at: Size) -> Load {
-  claim every group_id: Int {
-    if succeeds {
-      fish_of(group_id, source.lots) + fish_of(group_id, result.lots)
-        == fish_of(group_id, (old source).lots)
-    }
-  }
-
-  claim if succeeds {
-    result.to_pen_id == sorting.moves[at].to_pen_id
-      and total_fish(result.lots) == taken(sorting, at, total_fish((old source).lots))
-      and total_fish(source.lots) + total_fish(result.lots) == total_fish((old source).lots)
-  }
-
-  claim succeeds
-    == ((old source).lots.size > 0
-      and (sorting.empties.has(sorting.moves[at].from_pen_id)
-        or sorting.moves[at].fish < total_fish((old source).lots)))
-  claim if succeeds
-      and sorting.moves[at + 1..].any(later => later.from_pen_id == sorting.moves[at].from_pen_id) {
-    source.lots.size == (old source).lots.size
-  }
-
-  Move { from_pen_id, to_pen_id, fish } = sorting.moves[at]
-  if source.is_empty() { fail Refusal.pen_is_empty(from_pen_id) }
-  is_shared = source.lots.size > 1
-  if not sorting.empties.has(from_pen_id) {
-    if fish >= source.fish() { fail Refusal.too_few_fish(from_pen_id) }
-    return Load { from_pen_id, to_pen_id, lots: source.draw(fish), pace: source.pace, is_shared }
-  }
-
-  later = sorting.moves[at + 1..].filter(move => move.from_pen_id == from_pen_id)
-  lots = if later.is_empty() {
-    source.draw_all()
-  } else {
-    source.draw(shares.split(source.fish(), [fish, later.sum(move => Int(move.fish))])[0])
-  }
-
-  Load { from_pen_id, to_pen_id, lots, pace: source.pace, is_shared }
-}
-
-fn Load.postings(self) -> List<Posting> {
-  @lots.map(lot => Posting {
-    kind: :moved,
-    group_id: lot.group_id,
-    pen_id: @from_pen_id,
-    to_pen_id: @to_pen_id,
-    fish: lot.fish,
-    mg: lot.mg,
-    is_shared: @is_shared,
-  })
 }
 
 fn to_postings(kind: PostingKind, pen_id: Int, parts: [Lot]) -> List<Posting> {

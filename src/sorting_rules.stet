@@ -1,0 +1,69 @@
+// What a sorting has to do, for the claims to check the code against. None of this runs.
+part of farm
+
+// The number that these moves say they take from a pen.
+spec fn asked_of(pen_id: Int, moves: [Move]) -> Int {
+  moves.sum(move => if move.from_pen_id == pen_id { move.fish } else { 0 })
+}
+
+spec fn kept(before: Farm, sorting: Sorting, pen_id: Int) -> Int {
+  if sorting.empties.has(pen_id) {
+    0
+  } else {
+    before.fish_in(pen_id) - asked_of(pen_id, sorting.moves)
+  }
+}
+
+// Each pen that fish are moved from is in use, and is either emptied or keeps at least one.
+spec fn has_the_fish(before: Farm, sorting: Sorting) -> Bool {
+  every move in sorting.moves {
+    before.lots_in(move.from_pen_id).size > 0
+      and (sorting.empties.has(move.from_pen_id) or kept(before, sorting, move.from_pen_id) > 0)
+  }
+}
+
+// What the move number `at` takes from a pen that has `left` fish by then.
+spec fn taken(sorting: Sorting, at: Int, left: Int) -> Int {
+  Move { from_pen_id, fish, .. } = sorting.moves.get(at) else return 0
+  if not sorting.empties.has(from_pen_id) { return fish }
+  shares.nearest(left * fish, fish + asked_of(from_pen_id, sorting.moves[at + 1..]))
+}
+
+// The fish in a pen once the first `done` moves have been netted out.
+spec fn left_in(before: Farm, sorting: Sorting, pen_id: Int, done: Int) -> Int {
+  if not (0 < done <= sorting.moves.size) { return before.fish_in(pen_id) }
+  left = left_in(before, sorting, pen_id, done - 1)
+  if sorting.moves[done - 1].from_pen_id == pen_id {
+    left - taken(sorting, done - 1, left)
+  } else {
+    left
+  }
+}
+
+// The fish that the first `done` moves bring to a pen.
+spec fn arrived(before: Farm, sorting: Sorting, pen_id: Int, done: Int) -> Int {
+  if not (0 < done <= sorting.moves.size) { return 0 }
+  Move { from_pen_id, to_pen_id, .. } = sorting.moves[done - 1]
+  fish = taken(sorting, done - 1, left_in(before, sorting, from_pen_id, done - 1))
+  arrived(before, sorting, pen_id, done - 1) + if to_pen_id == pen_id { fish } else { 0 }
+}
+
+proof fn left_is_kept(before: Farm, sorting: Sorting, pen_id: Int, done: Int) {
+  require 0 <= done <= sorting.moves.size
+  claim if not sorting.empties.has(pen_id) {
+    left_in(before, sorting, pen_id, done)
+      == before.fish_in(pen_id) - asked_of(pen_id, sorting.moves[..done])
+  }
+
+  claim if sorting.empties.has(pen_id) and asked_of(pen_id, sorting.moves[done..]) == 0 {
+    left_in(before, sorting, pen_id, done) == 0
+      or every move in sorting.moves[..done] { move.from_pen_id != pen_id }
+  }
+
+  if done == 0 { return }
+  left_is_kept(before, sorting, pen_id, done - 1)
+  last = sorting.moves[done - 1]
+  left = left_in(before, sorting, pen_id, done - 1)
+  prove shares.nearest(left * last.fish, last.fish) == left
+  prove sorting.moves[done - 1..] == [last] + sorting.moves[done..]
+}
