@@ -44,8 +44,22 @@ pub data Sorting { moves: Moves, empties: List<Int> = [] }
 pub data Harvest { pen_id: Int, fish: CountedFish, kg: CountedKg, empties_pen: Bool }
   where could_be_trout(fish, kg), "must average 10 mg to 50 kg a fish"
 
+pub spec fn Event.names(self, pen_id: Int) -> Bool {
+  match self {
+    :stocking(Stocking { pen_id: own, .. })
+      | :feed(Feed { pen_id: own, .. })
+      | :deaths(Deaths { pen_id: own, .. })
+      | :sample(Sample { pen_id: own, .. })
+      | :harvest(Harvest { pen_id: own, .. }) => own == pen_id
+    :sorting(sorting) =>
+      sorting.moves.any(move => move.from_pen_id == pen_id or move.to_pen_id == pen_id)
+  }
+}
+
 // The pens that it's about, each listed once.
 pub fn Event.pen_ids(self) -> List<Int> {
+  claim every pen_id: Int { result.has(pen_id) == @names(pen_id) }
+
   match self {
     :stocking(stocking) => [stocking.pen_id]
     :feed(feed) => [feed.pen_id]

@@ -41,6 +41,43 @@ spec fn Farm.lots_in(self, pen_id: Int) -> [Lot] {
 
 spec fn Farm.fish_in(self, pen_id: Int) -> Int { total_fish(@lots_in(pen_id)) }
 
+spec fn fish_posted(kind: PostingKind, postings: [Posting]) -> Int {
+  postings.sum(posting => if posting.kind == kind { posting.fish } else { 0 })
+}
+
+spec fn mg_posted(kind: PostingKind, postings: [Posting]) -> Int {
+  postings.sum(posting => if posting.kind == kind { posting.mg } else { 0 })
+}
+
+// The groups' parts add up to just what the event says was counted or weighed.
+spec fn posts_in_full(event: Event, postings: [Posting]) -> Bool {
+  fish_posted(:stocked, postings) == (if event is :stocking(new) { new.fish } else { 0 })
+    and fish_posted(:died, postings) == (if event is :deaths(dead) { dead.fish } else { 0 })
+    and fish_posted(:harvested, postings) == (if event is :harvest(taken) { taken.fish } else { 0 })
+    and mg_posted(:stocked, postings)
+      == (if event is :stocking(new) { new.kg.units * 1000 } else { 0 })
+    and mg_posted(:fed, postings) == (if event is :feed(feed) { feed.kg.units * 1000 } else { 0 })
+    and mg_posted(:harvested, postings)
+      == (if event is :harvest(taken) { taken.kg.units * 1000 } else { 0 })
+}
+
+// The number that a pen should have once the event has happened.
+spec fn fish_after(before: Farm, event: Event, pen_id: Int) -> Int {
+  fish = before.fish_in(pen_id)
+  match event {
+    :stocking(new) if new.pen_id == pen_id => fish + new.fish
+    :deaths(dead) if dead.pen_id == pen_id => max(fish - dead.fish, 0)
+    :harvest(out) if out.pen_id == pen_id => if out.empties_pen {
+      0
+    } else {
+      max(fish - out.fish, 0)
+    }
+    :sorting(sorting) =>
+      kept(before, sorting, pen_id) + arrived(before, sorting, pen_id, sorting.moves.size)
+    else => fish
+  }
+}
+
 // Events have to be applied in order of time. A stocking's group gets `new_group_id`. After a
 // refusal the estimates may be half changed.
 pub fn Farm.apply(edit self, event: Event, at: Moment, new_group_id: Int) -> List<Posting> {
@@ -49,12 +86,16 @@ pub fn Farm.apply(edit self, event: Event, at: Moment, new_group_id: Int) -> Lis
     if succeeds and event is :sorting(_) { @total(group_id) == (old self).total(group_id) }
   }
 
-  // Each pen ends with the fish that it keeps, and those that are moved to it.
   claim every pen_id: Int {
-    if succeeds and event is :sorting(sorting) {
-      @fish_in(pen_id)
-        == kept(old self, sorting, pen_id) + arrived(old self, sorting, pen_id, sorting.moves.size)
-    }
+    if succeeds { @fish_in(pen_id) == fish_after(old self, event, pen_id) }
+  }
+
+  // What was counted or weighed stands, whatever the estimate was.
+  claim if succeeds { posts_in_full(event, result) }
+
+  // A replay only saves the pens that its events name.
+  claim every pen_id: Int {
+    if not event.names(pen_id) { identical(@pens.get(pen_id), (old @pens).get(pen_id)) }
   }
 
   // A sorting is refused if it takes fish that aren't there, and otherwise only for a pen's groups.
@@ -81,6 +122,14 @@ pub fn Farm.apply(edit self, event: Event, at: Moment, new_group_id: Int) -> Lis
 fn Farm.tidy(edit self, pen_id: Int, lots_before: [Lot]) -> List<Posting> {
   claim every group_id: Int { @total(group_id) == (old self).total(group_id) }
   claim succeeds or fails :too_many_groups(_)
+  claim if succeeds {
+    every posting in result { posting.kind is :gone }
+  }
+
+  claim every other: Int {
+    if other != pen_id { identical(@pens.get(other), (old @pens).get(other)) }
+  }
+
   claim every other: Int { @fish_in(other) == (old self).fish_in(other) }
 
   edit stock = @pen(pen_id)
@@ -102,7 +151,7 @@ pub fn Farm.group_ids(self) -> List<Int> {
 fn Farm.pen(edit self, pen_id: Int) -> edit Stock { @pens.get_or_insert(pen_id, Stock()) }
 
 fn stock_pen(edit stock: Stock, stocking: Stocking, at: Moment, group_id: Int) -> Posting {
-  claim result.fish == stocking.fish
+  claim posts_in_full(:stocking(stocking), [result])
 
   lot = Lot { group_id, fish: stocking.fish, mg: to_mg(stocking.kg) }
   stock.receive([lot], Pace.starting(at))
@@ -110,6 +159,8 @@ fn stock_pen(edit stock: Stock, stocking: Stocking, at: Moment, group_id: Int) -
 }
 
 fn feed_pen(edit stock: Stock, feed: Feed, fed_at: Moment) -> List<Posting> {
+  claim if succeeds { posts_in_full(:feed(feed), result) }
+
   if stock.is_empty() { fail Refusal.pen_is_empty(feed.pen_id) }
   eaten = stock.feed(to_mg(feed.kg), fed_at)
   parts = List.filled_by(eaten.size, at => Lot { ..stock.lots[at], fish: 0, mg: eaten[at] })
@@ -125,7 +176,7 @@ fn weigh_pen(edit stock: Stock, sample: Sample) -> List<Posting> {
 fn count_deaths(edit stock: Stock, deaths: Deaths) -> List<Posting> {
   // The count stands, whatever the estimate was.
   claim fails == (old stock).is_empty()
-  claim if succeeds { result.sum(posting => posting.fish) == deaths.fish }
+  claim if succeeds { posts_in_full(:deaths(deaths), result) }
 
   if stock.is_empty() { fail Refusal.pen_is_empty(deaths.pen_id) }
   to_postings(:died, deaths.pen_id, stock.draw(deaths.fish))
@@ -134,7 +185,7 @@ fn count_deaths(edit stock: Stock, deaths: Deaths) -> List<Posting> {
 fn count_harvest(edit stock: Stock, harvest: Harvest) -> List<Posting> {
   // The count stands, whatever the estimate was.
   claim fails == (old stock).is_empty()
-  claim if succeeds { result.sum(posting => posting.fish) == harvest.fish }
+  claim if succeeds { posts_in_full(:harvest(harvest), result) }
 
   if stock.is_empty() { fail Refusal.pen_is_empty(harvest.pen_id) }
   drawn = stock.draw(harvest.fish)
@@ -147,6 +198,11 @@ fn count_harvest(edit stock: Stock, harvest: Harvest) -> List<Posting> {
 }
 
 fn to_postings(kind: PostingKind, pen_id: Int, parts: [Lot]) -> List<Posting> {
+  claim every other: PostingKind {
+    fish_posted(other, result) == (if other == kind { total_fish(parts) } else { 0 })
+      and mg_posted(other, result) == (if other == kind { parts.sum(part => part.mg) } else { 0 })
+  }
+
   is_shared = parts.size > 1
   parts.map(part => Posting {
     kind,

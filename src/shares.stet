@@ -9,6 +9,12 @@ pub type Phase = Int where 0 <= it < phases
 // Steps by the golden ratio, which spreads any run of phases evenly.
 pub fn next_phase(phase: Phase) -> Phase { (phase + 618_033) % phases }
 
+// `part` is less than one away from what `weight` out of `whole` earns of `amount`. With no
+// weights at all, any part will do.
+pub spec fn is_share(part: Int, amount: Int, weight: Int, whole: Int) -> Bool {
+  whole == 0 or (part * whole - amount * weight).abs() < whole
+}
+
 // The whole number that's nearest to a fraction.
 pub spec fn nearest(top: Int, bottom: Int) -> Int {
   if bottom <= 0 { 0 } else { (top + bottom / 2).floor_div(bottom) }
@@ -28,6 +34,10 @@ pub fn split(amount: Size, weights: [Size], phase: Phase = 500_000) -> List<Size
 
   claim if amount <= weights.sum() {
     every i in 0..weights.size { result[i] <= weights[i] }
+  }
+
+  claim if amount >= weights.sum() {
+    every i in 0..weights.size { result[i] >= weights[i] }
   }
 
   // At the middle phase, the first share is rounded to the nearest.

@@ -14,6 +14,16 @@ spec fn bound_for(pen_id: Int, loads: [Load]) -> Int {
 
 fn Farm.sort(edit self, sorting: Sorting) -> List<Posting> {
   claim succeeds == has_the_fish(old self, sorting)
+  claim if succeeds {
+    every posting in result { posting.kind is :moved }
+  }
+
+  claim every pen_id: Int {
+    if not Event.sorting(sorting).names(pen_id) {
+      identical(@pens.get(pen_id), (old @pens).get(pen_id))
+    }
+  }
+
   claim every pen_id: Int {
     if succeeds {
       @fish_in(pen_id)
@@ -51,6 +61,12 @@ fn Farm.sort(edit self, sorting: Sorting) -> List<Posting> {
         and (sorting.empties.has(made.from_pen_id) or @fish_in(made.from_pen_id) > 0)
     }
 
+    invariant every pen_id: Int {
+      Event.sorting(sorting).names(pen_id) or identical(@pens.get(pen_id), (old @pens).get(pen_id))
+    }
+
+    invariant every load in loads { Event.sorting(sorting).names(load.to_pen_id) }
+
     loads.push(net_out(edit @pen(move.from_pen_id), sorting, at))
   }
 
@@ -65,6 +81,10 @@ fn Farm.sort(edit self, sorting: Sorting) -> List<Posting> {
 
     invariant every group_id: Int {
       @total(group_id) + carried(group_id, loads[at..]) == (old self).total(group_id)
+    }
+
+    invariant every pen_id: Int {
+      Event.sorting(sorting).names(pen_id) or identical(@pens.get(pen_id), (old @pens).get(pen_id))
     }
 
     @pen(load.to_pen_id).receive(load.lots, load.pace)

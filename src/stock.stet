@@ -1,7 +1,7 @@
 // The estimate of what one pen holds.
 import json { Json }
 import ./growth { Pace }
-import ./shares { Phase }
+import ./shares { Phase, is_share }
 
 // The fish of one group that are together, and their total weight.
 pub data Lot { group_id: Int, fish: Size, mg: Size }
@@ -90,7 +90,14 @@ pub fn Stock.receive(edit self, lots: [Lot], pace: Pace) {
 pub fn Stock.draw(edit self, fish: Size) -> List<Lot> {
   require not @is_empty()
   claim result.size == (old @lots).size and result.sum(lot => lot.fish) == fish
-  claim if fish <= total_fish(old @lots) { total_fish(@lots) == total_fish(old @lots) - fish }
+  claim total_fish(@lots) == max(total_fish(old @lots) - fish, 0)
+
+  // Each group gives its share, to within one fish.
+  claim every at, lot in old @lots {
+    result[at].group_id == lot.group_id
+      and is_share(result[at].fish, fish, lot.fish, total_fish(old @lots))
+  }
+
   claim every group_id: Int {
     if fish <= total_fish(old @lots) {
       fish_of(group_id, @lots) + fish_of(group_id, result) == fish_of(group_id, old @lots)
@@ -125,7 +132,7 @@ pub fn Stock.draw(edit self, fish: Size) -> List<Lot> {
 
 fn Lot.draw(edit self, fish: Size) -> Lot {
   claim result.fish == fish and result.group_id == @group_id and @group_id == old @group_id
-  claim if fish <= old @fish { @fish == old @fish - fish }
+  claim @fish == max(old @fish - fish, 0)
   claim every each_mg: Int {
     if fish <= old @fish and (old self).averages_at_most(each_mg) {
       result.mg <= fish * each_mg and @averages_at_most(each_mg)
@@ -142,6 +149,7 @@ fn Lot.draw(edit self, fish: Size) -> Lot {
 pub fn Stock.feed(edit self, feed_mg: Size, fed_at: Moment) -> List<Size> {
   require not @is_empty()
   claim result.size == @lots.size and result.sum() == feed_mg
+  claim total_fish(@lots) == total_fish(old @lots)
 
   if @mg() > 0 { @pace.add_feeding(fed_at, feed_mg, @mg()) }
   eaten = shares.split(feed_mg, @lots.map(lot => lot.mg))
@@ -155,6 +163,7 @@ pub fn Stock.feed(edit self, feed_mg: Size, fed_at: Moment) -> List<Size> {
 // Makes the mean weight that of a sample. The groups keep their sizes relative to each other.
 pub fn Stock.reweigh(edit self, sample_fish: Size, sample_mg: Size) {
   require not @is_empty(), sample_fish > 0
+  claim total_fish(@lots) == total_fish(old @lots)
 
   total = Size(i128(@fish()) * sample_mg / sample_fish)
   for at, mg in shares.split(total, @lots.map(lot => lot.mg)) { @lots[at].mg = mg }
