@@ -6,11 +6,10 @@ import server/http { SignedIn }
 import server/verbs { Verbs }
 import ./access
 import ./estimates
-import ./event { Move }
 import ./farm { Farm }
 import ./growth { Days }
 import ./pens { Pen }
-import ./planner { PenNow }
+import ./planner { Plan }
 import ./units { Kg, to_kg, to_mg }
 
 pub fn add_routes(edit router: http.Router<Text>) {
@@ -60,23 +59,7 @@ fn list_warnings(_: SignedIn<Text>, edit tx: Tx, horizon: Horizon) -> Warnings {
   Warnings { items: warnings.sorted_by(warning => warning.days_left) }
 }
 
-// `moves` can be sent back as a sorting's.
-data Proposal is Json { moves: List<Move>, still_crowded: List<Int> }
-
-fn propose(_: SignedIn<Text>, edit tx: Tx, horizon: Horizon) -> Proposal {
+fn propose(_: SignedIn<Text>, edit tx: Tx, horizon: Horizon) -> Plan {
   (pens, farm) = load_farm(edit tx)
-  now = pens.map(pen => PenNow {
-    stock: farm.stock_of(pen.id.value),
-    limit_mg: to_mg(pen.limit_kg),
-  })
-
-  plan = planner.plan(now, horizon.days)
-  Proposal {
-    moves: plan.moves.map(move => Move {
-      from_pen_id: pens[move.from].id.value,
-      to_pen_id: pens[move.to].id.value,
-      fish: move.fish,
-    }),
-    still_crowded: plan.still_crowded.map(at => pens[at].id.value),
-  }
+  planner.plan(farm, Map.of(pens, pen => (pen.id.value, to_mg(pen.limit_kg))), horizon.days)
 }

@@ -41,6 +41,8 @@ spec fn Farm.lots_in(self, pen_id: Int) -> [Lot] {
 
 spec fn Farm.fish_in(self, pen_id: Int) -> Int { total_fish(@lots_in(pen_id)) }
 
+pub spec fn Farm.mg_in(self, pen_id: Int) -> Int { @lots_in(pen_id).sum(lot => lot.mg) }
+
 spec fn fish_posted(kind: PostingKind, postings: [Posting]) -> Int {
   postings.sum(posting => if posting.kind == kind { posting.fish } else { 0 })
 }

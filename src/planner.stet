@@ -1,15 +1,18 @@
 // Proposes moves that relieve the pens which growth would overcrowd.
-import ./event { max_moves }
+import json { Json }
+import ./event { Move, max_moves }
+import ./farm { Farm }
 import ./growth { Days, Rate, room_today }
 import ./stock { Stock }
-import ./units { PositiveFish, max_fish }
+import ./units { max_fish }
 
-pub data PenNow { stock: Stock, limit_mg: Size }
+// Each pen's weight limit, by its id.
+pub type Limits = Map<Int, Size>
 
-// `from` and `to` are positions in the list of pens.
-pub data Proposal { from: Size, to: Size, fish: PositiveFish }
+// `moves` can be sent back as a sorting's.
+pub data Plan is Json { moves: List<Move> = [], still_crowded: List<Int> = [] }
 
-pub data Plan { moves: List<Proposal> = [], still_crowded: List<Size> = [] }
+data PenNow { stock: Stock, limit_mg: Size }
 
 // What a pen will hold after the moves so far. Its weight is an upper bound.
 data Space {
@@ -24,13 +27,13 @@ data Space {
 // What a crowded pen's fish are like.
 data Cargo { mean_mg: Size, heaviest_mg: Size, rate: Rate, group_ids: Set<Int> }
 
-// The pen at this position has room for this many fish.
-data Offer { to: Size, room: Size }
+// The pen with this id has room for this many fish.
+data Offer { to: Int, room: Size }
 
 // The most that these moves can add to a pen's weight.
-spec fn added_mg(pens: [PenNow], moves: [Proposal], to: Int) -> Int {
-  moves.sum(move => if move.to == to and move.from < pens.size {
-    move.fish * pens[move.from].stock.heaviest_mg()
+spec fn added_mg(farm: Farm, moves: [Move], pen_id: Int) -> Int {
+  moves.sum(move => if move.to_pen_id == pen_id and farm.pens.get(move.from_pen_id) is some(stock) {
+    move.fish * stock.heaviest_mg()
   } else {
     0
   })
@@ -38,27 +41,33 @@ spec fn added_mg(pens: [PenNow], moves: [Proposal], to: Int) -> Int {
 
 // The most urgent pens get the first choice of room. The moves fit in one sorting, and it's safe to
 // make only some of them.
-pub fn plan(pens: [PenNow], horizon: Days) -> Plan {
+pub fn plan(farm: Farm, limits_mg: Limits, horizon: Days) -> Plan {
   // A proposed move never takes the receiving pen over its limit, even with all the other moves.
   claim every move in result.moves {
-    move.to < pens.size
-      and move.from < pens.size
-      and pens[move.to].stock.mg() + added_mg(pens, result.moves, move.to) <= pens[move.to].limit_mg
+    limits_mg.get(move.to_pen_id) is some(limit_mg)
+      and farm.mg_in(move.to_pen_id) + added_mg(farm, result.moves, move.to_pen_id) <= limit_mg
   }
 
-  var spaces = pens.map(pen => space_in(pen, horizon)), made = Plan {}
-  for from in by_urgency(pens, horizon) {
-    invariant is_within_limits(pens, spaces, made.moves)
+  var spaces = Map<Int, Space>(), made = Plan {}
+  for pen_id, limit_mg in limits_mg {
+    invariant is_within_limits(farm, limits_mg, spaces, [])
 
-    cargo = cargo_of(pens[from].stock)
-    may_stay = fish_that_may_stay(pens[from], horizon)
-    var left = pens[from].stock.fish()
+    spaces[pen_id] = space_in(PenNow { stock: farm.stock_of(pen_id), limit_mg }, horizon)
+  }
+
+  for from in by_urgency(farm, limits_mg, horizon) {
+    invariant is_within_limits(farm, limits_mg, spaces, made.moves)
+
+    pen = PenNow { stock: farm.stock_of(from), limit_mg: limits_mg[from] }
+    cargo = cargo_of(pen.stock)
+    may_stay = fish_that_may_stay(pen, horizon)
+    var left = pen.stock.fish()
     while left > may_stay and made.moves.size < max_moves {
       Offer { to, room } = best_receiver(spaces, cargo, horizon) else break
       fish = min(room, fish_to_even_out(left, may_stay, room, spaces[to].mg / cargo.heaviest_mg))
       if fish == 0 { break }
       spaces[to].receive(cargo, fish)
-      made.moves.push(Proposal { from, to, fish })
+      made.moves.push(Move { from_pen_id: from, to_pen_id: to, fish })
       left -= fish
     }
 
@@ -68,31 +77,32 @@ pub fn plan(pens: [PenNow], horizon: Days) -> Plan {
   made
 }
 
-spec fn is_within_limits(pens: [PenNow], spaces: [Space], moves: [Proposal]) -> Bool {
-  spaces.size == pens.size
-    and every at, space in spaces {
-      space.limit_mg == pens[at].limit_mg
-        and space.mg == pens[at].stock.mg() + added_mg(pens, moves, at)
-    }
+spec fn is_within_limits(
+  farm: Farm,
+  limits_mg: Limits,
+  spaces: Map<Int, Space>,
+  moves: [Move],
+) -> Bool {
+  every pen_id, space in spaces {
+    limits_mg.get(pen_id) == some(space.limit_mg)
+      and space.mg == farm.mg_in(pen_id) + added_mg(farm, moves, pen_id)
+  }
     and every move in moves {
-      move.to < pens.size
-        and move.from < pens.size
-        and spaces[move.to].mg <= spaces[move.to].limit_mg
+      spaces.get(move.to_pen_id) is some(space) and space.mg <= space.limit_mg
     }
+}
+
+// The pens that have a warning.
+fn by_urgency(farm: Farm, limits_mg: Limits, horizon: Days) -> List<Int> {
+  warned = limits_mg.filter_map((pen_id, limit_mg) => {
+    (try PenNow { stock: farm.stock_of(pen_id), limit_mg }.days_left(horizon), pen_id)
+  })
+
+  warned.sorted().map(((_, pen_id)) => pen_id)
 }
 
 fn PenNow.days_left(self, horizon: Days) -> Days? {
   growth.days_until_over(@stock.mg(), @limit_mg, @stock.pace.rate(), horizon)
-}
-
-// The positions of the pens that have a warning.
-fn by_urgency(pens: [PenNow], horizon: Days) -> List<Size> {
-  var warned = List<(Int, Size)>()
-  for at, pen in pens {
-    if pen.days_left(horizon) is some(days) { warned.push((days, at)) }
-  }
-
-  warned.sorted().map(((_, at)) => at)
 }
 
 fn space_in(pen: PenNow, horizon: Days) -> Space {
@@ -126,15 +136,13 @@ fn fish_that_may_stay(pen: PenNow, horizon: Days) -> Size {
 }
 
 // A pen that takes the fish without mixing groups comes first, and then the one with the most room.
-fn best_receiver(spaces: [Space], cargo: Cargo, horizon: Days) -> Offer? {
+fn best_receiver(spaces: Map<Int, Space>, cargo: Cargo, horizon: Days) -> Offer? {
   claim if result is some(Offer { to, room }) {
-    to < spaces.size
-      and room > 0
-      and spaces[to].mg + room * cargo.heaviest_mg <= spaces[to].limit_mg
+    spaces.has(to) and room > 0 and spaces[to].mg + room * cargo.heaviest_mg <= spaces[to].limit_mg
   }
 
-  List
-    .filled_by(spaces.size, to => Offer { to, room: spaces[to].room_for(cargo, horizon) })
+  spaces
+    .map((to, space) => Offer { to, room: space.room_for(cargo, horizon) })
     .filter(offer => offer.room > 0)
     .max_by(offer => (not spaces[offer.to].would_mix(cargo), offer.room))
 }

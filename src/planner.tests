@@ -5,21 +5,22 @@ import ./units
 
 const kg = 1_000_000
 
-// Pens are numbered from 0 here, so that their ids are their positions.
-fn pens_of(farm: Farm, limits_kg: [Int]) -> List<PenNow> {
-  List.filled_by(limits_kg.size, at => PenNow {
-    stock: farm.stock_of(at),
-    limit_mg: limits_kg[at] * kg,
-  })
+// Pens are numbered from 0 here.
+fn limits_of(limits_kg: [Int]) -> Limits {
+  Map.of_pairs(List.filled_by(limits_kg.size, at => (Int(at), Size(limits_kg[at] * kg))))
+}
+
+fn pen_of(farm: Farm, limits_mg: Limits, pen_id: Int) -> PenNow {
+  PenNow { stock: farm.stock_of(pen_id), limit_mg: limits_mg[pen_id] }
 }
 
 fn planned(
   events: [Event],
   limits_kg: [Int],
   horizon: Days = 0,
-) -> (List<(Int, Int, Int)>, List<Size>) {
-  made = plan(pens_of(farm_after(events), limits_kg), horizon)
-  (made.moves.map(move => (Int(move.from), Int(move.to), Int(move.fish))), made.still_crowded)
+) -> (List<(Int, Int, Int)>, List<Int>) {
+  made = plan(farm_after(events), limits_of(limits_kg), horizon)
+  (made.moves.map(move => (move.from_pen_id, move.to_pen_id, Int(move.fish))), made.still_crowded)
 }
 
 test "a crowded pen is evened out with an empty one, and one within its limit is left alone" {
@@ -79,21 +80,21 @@ test "any of a plan's moves can be made, and each receiver stays within its limi
     if is_fed { _ = farm.apply(feed(pen_id, 0.5), Moment.epoch(), 0) }
   }
 
-  limits_kg = limits.map(limit => Int(limit))
-  made = plan(pens_of(farm, limits_kg), horizon)
-  moves = made.moves.filter(move => not skipped.any(pen_id => pen_id == move.to)).reversed()
+  limits_mg = limits_of(limits.map(limit => Int(limit)))
+  made = plan(farm, limits_mg, horizon)
+  moves = made.moves.filter(move => not skipped.any(pen_id => pen_id == move.to_pen_id)).reversed()
   if moves.is_empty() { return }
   _ = farm.apply(
-    sorting(moves.map(move => (Int(move.from), Int(move.to), move.fish))),
+    sorting(moves.map(move => (move.from_pen_id, move.to_pen_id, move.fish))),
     Moment.epoch(),
     0,
   )
-  after = pens_of(farm, limits_kg)
   for move in moves {
-    expect after[move.to].stock.mg() <= limits_kg[move.to] * kg
-    expect after[move.to].days_left(horizon) is none
-    if moves.size == made.moves.size and not made.still_crowded.has(move.from) {
-      expect after[move.from].days_left(horizon) is none
+    receiver = pen_of(farm, limits_mg, move.to_pen_id)
+    expect receiver.stock.mg() <= receiver.limit_mg
+    expect receiver.days_left(horizon) is none
+    if moves.size == made.moves.size and not made.still_crowded.has(move.from_pen_id) {
+      expect pen_of(farm, limits_mg, move.from_pen_id).days_left(horizon) is none
     }
   }
 }
