@@ -3,7 +3,7 @@ import sql { Row }
 import ./event { Deaths, Event, Feed, Harvest, Move, Sample, Sorting, Stocking }
 import ./growth { Pace }
 import ./shares
-import ./stock { Lot, Stock, fish_of, total_fish }
+import ./stock { Lot, Stock, fish_of, total_fish, total_mg, averages_at_most }
 import ./units { to_mg }
 
 part sortings, sorting_rules
@@ -41,7 +41,7 @@ spec fn Farm.lots_in(self, pen_id: Int) -> [Lot] {
 
 spec fn Farm.fish_in(self, pen_id: Int) -> Int { total_fish(@lots_in(pen_id)) }
 
-pub spec fn Farm.mg_in(self, pen_id: Int) -> Int { @lots_in(pen_id).sum(lot => lot.mg) }
+pub spec fn Farm.mg_in(self, pen_id: Int) -> Int { total_mg(@lots_in(pen_id)) }
 
 spec fn fish_posted(kind: PostingKind, postings: [Posting]) -> Int {
   postings.sum(posting => if posting.kind == kind { posting.fish } else { 0 })
@@ -105,6 +105,13 @@ pub fn Farm.apply(edit self, event: Event, at: Moment, new_group_id: Int) -> Lis
     if has_the_fish(old self, sorting) { succeeds or fails :too_many_groups(_) } else { fails }
   }
 
+  // A pen gains no more than if each fish that it's sent were one of the heaviest in its last pen.
+  claim every pen_id: Int {
+    if succeeds and event is :sorting(sorting) and sorting.empties.is_empty() {
+      @mg_in(pen_id) <= (old self).mg_in(pen_id) + added_mg(old self, sorting.moves, pen_id)
+    }
+  }
+
   before = event.pen_ids().map(pen_id => (pen_id, @stock_of(pen_id).lots))
   var postings = match event {
     :stocking(stocking) => [stock_pen(edit @pen(stocking.pen_id), stocking, at, new_group_id)]
@@ -133,6 +140,7 @@ fn Farm.tidy(edit self, pen_id: Int, lots_before: [Lot]) -> List<Posting> {
   }
 
   claim every other: Int { @fish_in(other) == (old self).fish_in(other) }
+  claim every other: Int { @mg_in(other) <= (old self).mg_in(other) }
 
   edit stock = @pen(pen_id)
   seen = Set.of(lots_before.map(lot => lot.group_id) + stock.lots.map(lot => lot.group_id))
@@ -202,7 +210,7 @@ fn count_harvest(edit stock: Stock, harvest: Harvest) -> List<Posting> {
 fn to_postings(kind: PostingKind, pen_id: Int, parts: [Lot]) -> List<Posting> {
   claim every other: PostingKind {
     fish_posted(other, result) == (if other == kind { total_fish(parts) } else { 0 })
-      and mg_posted(other, result) == (if other == kind { parts.sum(part => part.mg) } else { 0 })
+      and mg_posted(other, result) == (if other == kind { total_mg(parts) } else { 0 })
   }
 
   is_shared = parts.size > 1

@@ -1,7 +1,7 @@
 // Proposes moves that relieve the pens which growth would overcrowd.
 import json { Json }
-import ./event { Move, max_moves }
-import ./farm { Farm }
+import ./event { Move, Moves, Sorting, max_moves }
+import ./farm { Farm, added_mg }
 import ./growth { Days, Rate, room_today }
 import ./stock { Stock }
 import ./units { max_fish }
@@ -30,23 +30,11 @@ data Cargo { mean_mg: Size, heaviest_mg: Size, rate: Rate, group_ids: Set<Int> }
 // The pen with this id has room for this many fish.
 data Offer { to: Int, room: Size }
 
-// The most that these moves can add to a pen's weight.
-spec fn added_mg(farm: Farm, moves: [Move], pen_id: Int) -> Int {
-  moves.sum(move => if move.to_pen_id == pen_id and farm.pens.get(move.from_pen_id) is some(stock) {
-    move.fish * stock.heaviest_mg()
-  } else {
-    0
-  })
-}
-
 // The most urgent pens get the first choice of room. The moves fit in one sorting, and it's safe to
 // make only some of them.
 pub fn plan(farm: Farm, limits_mg: Limits, horizon: Days) -> Plan {
   // A proposed move never takes the receiving pen over its limit, even with all the other moves.
-  claim every move in result.moves {
-    limits_mg.get(move.to_pen_id) is some(limit_mg)
-      and farm.mg_in(move.to_pen_id) + added_mg(farm, result.moves, move.to_pen_id) <= limit_mg
-  }
+  claim is_safe(farm, limits_mg, result.moves)
 
   var spaces = Map<Int, Space>(), made = Plan {}
   for pen_id, limit_mg in limits_mg {
@@ -75,6 +63,63 @@ pub fn plan(farm: Farm, limits_mg: Limits, horizon: Days) -> Plan {
   }
 
   made
+}
+
+// This is here for its claim, which joins a plan to the farm's own estimates. It makes a plan, and
+// records `made` as a sorting.
+pub fn plan_and_record(
+  edit farm: Farm,
+  limits_mg: Limits,
+  horizon: Days,
+  made: Moves,
+  at: Moment,
+) -> Plan {
+  // If those are some or all of the plan's moves, in any order, each pen that's sent fish ends
+  // within its limit.
+  claim every skipped: List<Move> {
+    if succeeds and is_permutation(made + skipped, result.moves) {
+      every move in made {
+        limits_mg.get(move.to_pen_id) is some(limit_mg) and farm.mg_in(move.to_pen_id) <= limit_mg
+      }
+    }
+  }
+
+  proposed = plan(farm, limits_mg, horizon)
+  prove every skipped: List<Move> {
+    if is_permutation(made + skipped, proposed.moves) { is_safe(farm, limits_mg, made) }
+  } by {
+    fewer_moves_are_safe(farm, limits_mg, proposed.moves, made, skipped)
+  }
+
+  _ = farm.apply(:sorting(Sorting { moves: made }), at, 0)
+  proposed
+}
+
+spec fn is_safe(farm: Farm, limits_mg: Limits, moves: [Move]) -> Bool {
+  every move in moves {
+    limits_mg.get(move.to_pen_id) is some(limit_mg)
+      and farm.mg_in(move.to_pen_id) + added_mg(farm, moves, move.to_pen_id) <= limit_mg
+  }
+}
+
+proof fn fewer_moves_are_safe(
+  farm: Farm,
+  limits_mg: Limits,
+  all: [Move],
+  made: [Move],
+  skipped: [Move],
+) {
+  claim if is_permutation(made + skipped, all) and is_safe(farm, limits_mg, all) {
+    is_safe(farm, limits_mg, made)
+  }
+
+  if not is_permutation(made + skipped, all) { return }
+  prove every move in made { all.has(move) }
+  prove every pen_id: Int {
+    added_mg(farm, made, pen_id) + added_mg(farm, skipped, pen_id) == added_mg(farm, all, pen_id)
+  }
+
+  prove every pen_id: Int { added_mg(farm, skipped, pen_id) >= 0 }
 }
 
 spec fn is_within_limits(

@@ -67,3 +67,17 @@ proof fn left_is_kept(before: Farm, sorting: Sorting, pen_id: Int, done: Int) {
   prove shares.nearest(left * last.fish, last.fish) == left
   prove sorting.moves[done - 1..] == [last] + sorting.moves[done..]
 }
+
+// The weight that no fish from this pen averages more than.
+spec fn Farm.heaviest_in(self, pen_id: Int) -> Int {
+  if @pens.get(pen_id) is some(stock) { stock.heaviest_mg() } else { 0 }
+}
+
+// The most that these moves can add to a pen's weight.
+pub spec fn added_mg(before: Farm, moves: [Move], pen_id: Int) -> Int {
+  moves.sum(move => if move.to_pen_id == pen_id {
+    move.fish * before.heaviest_in(move.from_pen_id)
+  } else {
+    0
+  })
+}

@@ -8,8 +8,12 @@ spec fn carried(group_id: Int, loads: [Load]) -> Int {
   loads.sum(load => fish_of(group_id, load.lots))
 }
 
-spec fn bound_for(pen_id: Int, loads: [Load]) -> Int {
+spec fn fish_bound_for(pen_id: Int, loads: [Load]) -> Int {
   loads.sum(load => if load.to_pen_id == pen_id { total_fish(load.lots) } else { 0 })
+}
+
+spec fn mg_bound_for(pen_id: Int, loads: [Load]) -> Int {
+  loads.sum(load => if load.to_pen_id == pen_id { total_mg(load.lots) } else { 0 })
 }
 
 fn Farm.sort(edit self, sorting: Sorting) -> List<Posting> {
@@ -35,6 +39,12 @@ fn Farm.sort(edit self, sorting: Sorting) -> List<Posting> {
     if succeeds { @total(group_id) == (old self).total(group_id) }
   }
 
+  claim every pen_id: Int {
+    if succeeds and sorting.empties.is_empty() {
+      @mg_in(pen_id) <= (old self).mg_in(pen_id) + added_mg(old self, sorting.moves, pen_id)
+    }
+  }
+
   var loads = List<Load>()
   for at, move in sorting.moves {
     invariant every group_id: Int {
@@ -43,7 +53,7 @@ fn Farm.sort(edit self, sorting: Sorting) -> List<Posting> {
 
     invariant every pen_id: Int { @fish_in(pen_id) == left_in(old self, sorting, pen_id, at) }
     invariant every pen_id: Int {
-      bound_for(pen_id, loads) == arrived(old self, sorting, pen_id, at)
+      fish_bound_for(pen_id, loads) == arrived(old self, sorting, pen_id, at)
     }
 
     invariant every pen_id: Int {
@@ -67,6 +77,14 @@ fn Farm.sort(edit self, sorting: Sorting) -> List<Posting> {
 
     invariant every load in loads { Event.sorting(sorting).names(load.to_pen_id) }
 
+    invariant every pen_id: Int {
+      if sorting.empties.is_empty() {
+        averages_at_most(@lots_in(pen_id), (old self).heaviest_in(pen_id))
+          and @mg_in(pen_id) <= (old self).mg_in(pen_id)
+          and mg_bound_for(pen_id, loads) <= added_mg(old self, sorting.moves[..at], pen_id)
+      }
+    }
+
     loads.push(net_out(edit @pen(move.from_pen_id), sorting, at))
   }
 
@@ -76,7 +94,7 @@ fn Farm.sort(edit self, sorting: Sorting) -> List<Posting> {
 
   for at, load in loads {
     invariant every pen_id: Int {
-      @fish_in(pen_id) == kept(old self, sorting, pen_id) + bound_for(pen_id, loads[..at])
+      @fish_in(pen_id) == kept(old self, sorting, pen_id) + fish_bound_for(pen_id, loads[..at])
     }
 
     invariant every group_id: Int {
@@ -85,6 +103,12 @@ fn Farm.sort(edit self, sorting: Sorting) -> List<Posting> {
 
     invariant every pen_id: Int {
       Event.sorting(sorting).names(pen_id) or identical(@pens.get(pen_id), (old @pens).get(pen_id))
+    }
+
+    invariant every pen_id: Int {
+      if sorting.empties.is_empty() {
+        @mg_in(pen_id) <= (old self).mg_in(pen_id) + mg_bound_for(pen_id, loads[..at])
+      }
     }
 
     @pen(load.to_pen_id).receive(load.lots, load.pace)
@@ -117,6 +141,14 @@ fn net_out(edit source: Stock, sorting: Sorting, at: Size) -> Load {
     source.lots.size == (old source).lots.size
   }
 
+  claim total_mg(source.lots) <= total_mg((old source).lots)
+  claim every each_mg: Int {
+    if succeeds and sorting.empties.is_empty() and averages_at_most((old source).lots, each_mg) {
+      total_mg(result.lots) <= sorting.moves[at].fish * each_mg
+        and averages_at_most(source.lots, each_mg)
+    }
+  }
+
   Move { from_pen_id, to_pen_id, fish } = sorting.moves[at]
   if source.is_empty() { fail Refusal.pen_is_empty(from_pen_id) }
   is_shared = source.lots.size > 1
@@ -125,14 +157,33 @@ fn net_out(edit source: Stock, sorting: Sorting, at: Size) -> Load {
     return Load { from_pen_id, to_pen_id, lots: source.draw(fish), pace: source.pace, is_shared }
   }
 
-  later = sorting.moves[at + 1..].filter(move => move.from_pen_id == from_pen_id)
-  lots = if later.is_empty() {
-    source.draw_all()
+  lots = if share_of(source.fish(), sorting, at) is some(share) {
+    source.draw(share)
   } else {
-    source.draw(shares.split(source.fish(), [fish, later.sum(move => Int(move.fish))])[0])
+    source.draw_all()
   }
 
   Load { from_pen_id, to_pen_id, lots, pace: source.pace, is_shared }
+}
+
+// What the move number `at` gets of the fish that are left in a pen that's being emptied. It's none
+// for the pen's last move, which takes all that's there.
+fn share_of(left: Size, sorting: Sorting, at: Size) -> Size? {
+  require at < sorting.moves.size
+  claim (result is none) == (asked_of(sorting.moves[at].from_pen_id, sorting.moves[at + 1..]) == 0)
+  claim (result else left) <= left
+  claim if sorting.empties.has(sorting.moves[at].from_pen_id) {
+    (result else left) == taken(sorting, at, left)
+  }
+
+  Move { from_pen_id, fish, .. } = sorting.moves[at]
+  later = sorting.moves[at + 1..].sum(move => if move.from_pen_id == from_pen_id {
+    Int(move.fish)
+  } else {
+    0
+  })
+
+  if later == 0 { none } else { shares.split(left, [fish, later])[0] }
 }
 
 fn Load.postings(self) -> List<Posting> {

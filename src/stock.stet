@@ -22,8 +22,9 @@ pub spec fn fish_of(group_id: Int, lots: [Lot]) -> Int {
 }
 
 pub spec fn total_fish(lots: [Lot]) -> Int { lots.sum(lot => lot.fish) }
+pub spec fn total_mg(lots: [Lot]) -> Int { lots.sum(lot => lot.mg) }
 
-spec fn averages_at_most(lots: [Lot], each_mg: Int) -> Bool {
+pub spec fn averages_at_most(lots: [Lot], each_mg: Int) -> Bool {
   every lot in lots { lot.averages_at_most(each_mg) }
 }
 
@@ -65,6 +66,7 @@ fn Stock.add(edit self, new: Lot) {
   }
 
   claim total_fish(@lots) == total_fish(old @lots) + new.fish
+  claim total_mg(@lots) == total_mg(old @lots) + new.mg
 
   if @lots.find_where(lot => lot.group_id == new.group_id) is some(at) {
     @lots[at] = Lot { ..new, fish: @lots[at].fish + new.fish, mg: @lots[at].mg + new.mg }
@@ -80,6 +82,7 @@ pub fn Stock.receive(edit self, lots: [Lot], pace: Pace) {
   }
 
   claim total_fish(@lots) == total_fish(old @lots) + total_fish(lots)
+  claim total_mg(@lots) == total_mg(old @lots) + total_mg(lots)
 
   if @is_empty() or pace.rate() > @pace.rate() { @pace = pace }
   for lot in lots { @add(lot) }
@@ -91,6 +94,7 @@ pub fn Stock.draw(edit self, fish: Size) -> List<Lot> {
   require not @is_empty()
   claim result.size == (old @lots).size and result.sum(lot => lot.fish) == fish
   claim total_fish(@lots) == max(total_fish(old @lots) - fish, 0)
+  claim total_mg(@lots) + total_mg(result) == total_mg(old @lots)
 
   // Each group gives its share, to within one fish.
   claim every at, lot in old @lots {
@@ -132,7 +136,7 @@ pub fn Stock.draw(edit self, fish: Size) -> List<Lot> {
 
 fn Lot.draw(edit self, fish: Size) -> Lot {
   claim result.fish == fish and result.group_id == @group_id and @group_id == old @group_id
-  claim @fish == max(old @fish - fish, 0)
+  claim @fish == max(old @fish - fish, 0) and @mg + result.mg == old @mg
   claim every each_mg: Int {
     if fish <= old @fish and (old self).averages_at_most(each_mg) {
       result.mg <= fish * each_mg and @averages_at_most(each_mg)
@@ -173,6 +177,7 @@ pub fn Stock.reweigh(edit self, sample_fish: Size, sample_mg: Size) {
 pub fn Stock.drop_spent_lots(edit self) {
   claim every group_id: Int { fish_of(group_id, @lots) == fish_of(group_id, old @lots) }
   claim total_fish(@lots) == total_fish(old @lots)
+  claim total_mg(@lots) <= total_mg(old @lots)
 
   if @fish() > 0 { @lots.retain(lot => lot.fish > 0) }
 }
