@@ -28,7 +28,7 @@ pub data Posting is Row {
 
 pub type Refusal = pen_is_empty(Int) | too_few_fish(Int) | too_many_groups(Int)
 
-const max_groups_in_pen = 100
+pub const max_groups_in_pen = 100
 
 // A group's fish in all the pens.
 spec fn Farm.total(self, group_id: Int) -> Int {

@@ -1,7 +1,7 @@
 // Proposes moves that relieve the pens which growth would overcrowd.
 import json { Json }
 import ./event { Move, Moves, Sorting, max_moves }
-import ./farm { Farm, added_mg }
+import ./farm { Farm, added_mg, max_groups_in_pen }
 import ./growth { Days, Rate, room_today }
 import ./stock { Stock }
 import ./units { max_fish }
@@ -198,6 +198,7 @@ fn Space.room_for(self, cargo: Cargo, horizon: Days) -> Size {
   claim result == 0 or @mg + result * cargo.heaviest_mg <= @limit_mg
 
   if not @may_receive or not @suits(cargo) { return 0 }
+  if @group_ids.union(cargo.group_ids).size > max_groups_in_pen { return 0 }
   spare_mg = room_today(@limit_mg, max(@rate, cargo.rate), horizon) - @mg
   if spare_mg <= 0 { 0 } else { min(spare_mg / cargo.heaviest_mg, max_fish) }
 }

@@ -104,3 +104,11 @@ test "no move has more fish than a sorting can record" {
   (moves, still_crowded) = planned(events, [20_000, 1_000_000])
   expect moves.all(((_, _, fish)) => fish <= 10_000_000) and still_crowded.is_empty()
 }
+
+test "no move gives a pen more groups than it can hold" {
+  crowded = [stocking(0, 600, 600), stocking(0, 600, 600)]
+  for (groups, expected) in [(98, 1), (99, 0)] {
+    (moves, _) = planned(crowded + List.filled(groups, stocking(1, 1, 1)), [1000, 1000])
+    expect moves.size == expected
+  }
+}
