@@ -1,76 +1,15 @@
 // These tests run the real server beside an empty database, on a simulated network and clock.
-import json
-import keys { FakeKeys }
 import tasks
-import server/db { Schema }
-import server/scenarios { Reply, TestClient, anonymous, as_user, kill, start }
+import server/scenarios { anonymous, kill, start }
 import server/test_db
 import ./event { Event }
 import ./events { deaths, feed, last_harvest, part_harvest, sample, sorting, stocking }
-
-with scenarios
-
-const admin_token: Str = "the admin's token for tests"
-
-// The test database accepts any client, so its password is empty.
-with Keys, KeyChecks =
-  FakeKeys.with_keys([("DATABASE_URL", "".bytes), ("ADMIN_TOKEN", admin_token.bytes)])
-
-fn with_server(scene: fn()) { test_db.run(main, database.Migrations.steps, scene) }
-
-fn with_token(name: Str, token: Str) -> TestClient {
-  as_user(name).with_header("authorization", "Bearer {token}")
+import ./scenes {
+  add_hand, add_hatchery, amend, entry, fish_in, manager, record, send, void, with_farm,
+  with_server, with_token,
 }
 
-fn manager() -> TestClient { with_token("admin", admin_token) }
-
-fn add_hand(name: Str) -> TestClient {
-  body = json.object().text("name", name).text("role", "hand").finish()
-  id = manager().post("/accounts", body).int_at("id")
-  with_token(name, manager().post("/accounts/{id}/token", "").text_at("token"))
-}
-
-fn add_pen(name: Str, limit_kg: Int = 5000) -> Int {
-  body = json.object().text("name", name).int("limit_kg", limit_kg).finish()
-  manager().post("/pens", body).int_at("id")
-}
-
-fn add_hatchery(name: Str) -> Int {
-  manager().post("/hatcheries", json.object().text("name", name).finish()).int_at("id")
-}
-
-// The hatchery is number 1, and the pens are 1 to 3, each with a limit of 5,000 kg.
-fn with_farm(scene: fn()) {
-  with_server(() => {
-    _ = add_hatchery("Clearwater")
-    for name in ["North", "Middle", "South"] { _ = add_pen(name) }
-    scene()
-  })
-}
-
-// The clock starts on 2027-03-01, so an entry's `day` has to be before that.
-fn entry(event: Event, day: Str? = none) -> Text {
-  fields = json.encode(event)
-  if day is some(date) { "\{\"at\":\"{date}T08:00:00Z\",{fields[1..]}" } else { fields }
-}
-
-fn send(event: Event, day: Str? = none) -> Reply { manager().post("/entries", entry(event, day)) }
-
-fn record(event: Event, day: Str? = none) -> Int {
-  reply = send(event, day)
-  expect reply.status() == 201
-  reply.int_at("id")
-}
-
-fn amend(id: Int, event: Event, day: Str? = none) -> Reply {
-  manager().put("/entries/{id}", `{"reason":"a slip",` + entry(event, day)[1..])
-}
-
-fn void(id: Int) -> Reply {
-  manager().post("/entries/{id}/void", `{"reason":"entered twice"}`)
-}
-
-fn fish_in(pen_id: Int) -> Int { manager().get("/pens/{pen_id}").int_at("fish") }
+with scenarios, Keys, KeyChecks = scenes.fake_keys()
 
 test "only a manager hands out tokens, and a new token ends the last one" {
   with_server(() => {

@@ -1,0 +1,75 @@
+// Helpers for tests that run the real server beside an empty database, on a simulated network and
+// clock.
+import json
+import keys { FakeKeys }
+import server/db { Schema }
+import server/scenarios { Reply, TestClient, as_user }
+import server/test_db
+import ./event { Event }
+import ./main
+import ./database
+
+const admin_token: Str = "the admin's token for tests"
+
+// The test database accepts any client, so its password is empty.
+pub fn fake_keys() -> FakeKeys {
+  FakeKeys.with_keys([("DATABASE_URL", "".bytes), ("ADMIN_TOKEN", admin_token.bytes)])
+}
+
+pub fn with_server(scene: fn()) { test_db.run(main.main, database.Migrations.steps, scene) }
+
+pub fn with_token(name: Str, token: Str) -> TestClient {
+  as_user(name).with_header("authorization", "Bearer {token}")
+}
+
+pub fn manager() -> TestClient { with_token("admin", admin_token) }
+
+pub fn add_hand(name: Str) -> TestClient {
+  body = json.object().text("name", name).text("role", "hand").finish()
+  id = manager().post("/accounts", body).int_at("id")
+  with_token(name, manager().post("/accounts/{id}/token", "").text_at("token"))
+}
+
+pub fn add_pen(name: Str, limit_kg: Int = 5000) -> Int {
+  body = json.object().text("name", name).int("limit_kg", limit_kg).finish()
+  manager().post("/pens", body).int_at("id")
+}
+
+pub fn add_hatchery(name: Str) -> Int {
+  manager().post("/hatcheries", json.object().text("name", name).finish()).int_at("id")
+}
+
+// The hatchery is number 1, and the pens are 1 to 3, each with a limit of 5,000 kg.
+pub fn with_farm(scene: fn()) {
+  with_server(() => {
+    _ = add_hatchery("Clearwater")
+    for name in ["North", "Middle", "South"] { _ = add_pen(name) }
+    scene()
+  })
+}
+
+// The clock starts on 2027-03-01, so an entry's `day` has to be before that.
+pub fn entry(event: Event, day: Str? = none) -> Text {
+  fields = json.encode(event)
+  if day is some(date) { "\{\"at\":\"{date}T08:00:00Z\",{fields[1..]}" } else { fields }
+}
+
+pub fn send(event: Event, day: Str? = none) -> Reply {
+  manager().post("/entries", entry(event, day))
+}
+
+pub fn record(event: Event, day: Str? = none) -> Int {
+  reply = send(event, day)
+  expect reply.status() == 201
+  reply.int_at("id")
+}
+
+pub fn amend(id: Int, event: Event, day: Str? = none) -> Reply {
+  manager().put("/entries/{id}", `{"reason":"a slip",` + entry(event, day)[1..])
+}
+
+pub fn void(id: Int) -> Reply {
+  manager().post("/entries/{id}/void", `{"reason":"entered twice"}`)
+}
+
+pub fn fish_in(pen_id: Int) -> Int { manager().get("/pens/{pen_id}").int_at("fish") }
