@@ -46,10 +46,9 @@ pub fn plan(farm: Farm, limits_mg: Limits, horizon: Days) -> Plan {
   for from in by_urgency(farm, limits_mg, horizon) {
     invariant is_within_limits(farm, limits_mg, spaces, made.moves)
 
-    pen = PenNow { stock: farm.stock_of(from), limit_mg: limits_mg[from] }
+    var pen = PenNow { stock: farm.stock_of(from), limit_mg: limits_mg[from] }
     cargo = cargo_of(pen.stock)
-    may_stay = fish_that_may_stay(pen, horizon)
-    var left = pen.stock.fish()
+    var may_stay = fish_that_may_stay(pen, horizon), left = pen.stock.fish()
     while left > may_stay and made.moves.size < max_moves {
       Offer { to, room } = best_receiver(spaces, cargo, horizon) else break
       fish = min(room, fish_to_even_out(left, may_stay, room, spaces[to].mg / cargo.heaviest_mg))
@@ -57,6 +56,12 @@ pub fn plan(farm: Farm, limits_mg: Limits, horizon: Days) -> Plan {
       spaces[to].receive(cargo, fish)
       made.moves.push(Move { from_pen_id: from, to_pen_id: to, fish })
       left -= fish
+
+      // Each move is rounded, so the fish that stay can be a little heavier than was reckoned.
+      _ = pen.stock.draw(fish)
+      if left <= may_stay and pen.days_left(horizon) is not none {
+        may_stay = fish_that_may_stay(pen, horizon)
+      }
     }
 
     if left > may_stay { made.still_crowded.push(from) }

@@ -1,6 +1,7 @@
 import ./event { Event }
 import ./events { farm_after, feed, part_harvest, sorting, stocking }
 import ./farm { Farm }
+import ./seasons { Headroom, Job }
 import ./units
 
 const kg = 1_000_000
@@ -99,6 +100,31 @@ test "any of a plan's moves can be made, and each receiver stays within its limi
   }
 }
 
+test "after any jobs, a plan can be recorded, and only the pens that it gives up on are crowded" (
+  jobs: List<Job>,
+  sampled: List<seasons.PenId>,
+  headroom: [Headroom; 5],
+  horizon: Days,
+) {
+  var farm = farm_after(seasons.accepted(seasons.planned(jobs) + seasons.evened(sampled)))
+  limits_mg = Map.of(
+    [0, 1, 2, 3, 4],
+    pen_id => (pen_id, seasons.limit_mg(farm.stock_of(pen_id).mg(), headroom[pen_id])),
+  )
+
+  made = plan(farm, limits_mg, horizon)
+  if not made.moves.is_empty() {
+    expect plan_and_record(edit farm, limits_mg, horizon, made.moves, Moment.epoch()) == made
+  }
+
+  for pen_id, _ in limits_mg {
+    is_receiver = made.moves.any(move => move.to_pen_id == pen_id)
+    if is_receiver or not made.still_crowded.has(pen_id) {
+      expect pen_of(farm, limits_mg, pen_id).days_left(horizon) is none
+    }
+  }
+}
+
 test "no move has more fish than a sorting can record" {
   events = List.filled(5, stocking(0, 10_000_000, 10_000))
   (moves, still_crowded) = planned(events, [20_000, 1_000_000])
@@ -111,4 +137,13 @@ test "no move gives a pen more groups than it can hold" {
     (moves, _) = planned(crowded + List.filled(groups, stocking(1, 1, 1)), [1000, 1000])
     expect moves.size == expected
   }
+}
+
+test "a pen isn't taken as relieved while rounding leaves it over its limit" {
+  // Three of these fish weigh 500 g, but two moves each take a fraction of a mg too little.
+  var farm = farm_after([stocking(0, 6, 1)])
+  limits_mg = Map.of_pairs([(0, Size(500_000)), (1, 340_000), (2, 300_000), (3, 200_000)])
+  made = plan(farm, limits_mg, 0)
+  _ = plan_and_record(edit farm, limits_mg, 0, made.moves, Moment.epoch())
+  expect made.still_crowded.is_empty() and farm.stock_of(0).mg() <= 500_000
 }

@@ -7,7 +7,7 @@ import ./units
 
 pub type PenId = Int where 1 <= it <= 3
 pub type Few = Int where 1 <= it <= 40
-pub type Grading = List<(PenId, PenId, Few)> where 1 <= it.size <= 5
+pub type Haul = (PenId, PenId, Few)
 
 pub type Job =
   | stock(PenId, Few)
@@ -17,7 +17,7 @@ pub type Job =
   | harvest(PenId, Few, Bool)
   | sort(PenId, PenId, PenId, Few, Few, Bool)
   | trade(PenId, PenId, Few, Bool)
-  | grade(Grading, List<PenId>)
+  | grade(Haul, List<Haul>, List<PenId>)
 
 pub fn Job.event(self) -> Event {
   match self {
@@ -34,10 +34,13 @@ pub fn Job.event(self) -> Event {
       sorting([(from, left, few), (from, right, more)], if empties { [from] } else { [] })
     :trade(one, other, fish, empties) =>
       sorting([(one, other, fish), (other, one, 1)], if empties { [one] } else { [] })
-    :grade(moves, empties) => sorting(
-      moves.map(((from, to, fish)) => (Int(from), Int(to), units.PositiveFish(fish))),
-      empties.filter(pen => moves.any(move => move.0 == pen)).map(pen => Int(pen)),
-    )
+    :grade(first, more, empties) => {
+      moves = [first] + copy more.first_items(4)
+      sorting(
+        moves.map(((from, to, fish)) => (Int(from), Int(to), units.PositiveFish(fish))),
+        empties.filter(pen => moves.any(move => move.0 == pen)).map(pen => Int(pen)),
+      )
+    }
   }
 }
 
@@ -63,4 +66,17 @@ pub fn accepted(wanted: [Event]) -> List<Event> {
 pub fn season(jobs: [Job]) -> List<(Int, Event)> {
   done = accepted(planned(jobs) + [1, 2, 3].map(pen => last_harvest(pen, 25, 1)))
   List.filled_by(done.size, day => (day, done[day]))
+}
+
+// How much a pen may hold, as a percentage of its weight, or of 1 kg if it has none.
+pub type Headroom = Int where 30 <= it <= 400
+
+pub fn limit_mg(mg: Size, headroom: Headroom) -> Size {
+  ((if mg == 0 { 1_000_000 } else { mg }) * headroom / 100).round_up(1000)
+}
+
+// A pen only receives fish of about its own size, so this samples some pens at nearly one weight.
+// Their groups keep their different sizes.
+pub fn evened(pen_ids: [PenId]) -> List<Event> {
+  pen_ids.map(pen_id => sample(pen_id, 50 + pen_id, 1))
 }
