@@ -8,6 +8,9 @@ SPEC.md is silent on these. Each has the answer that the program gives today.
   says how many groups were mixed.
 - **Where does a surplus go?** Missing fish are spread over the whole history. Fish can't appear
   along the way, so a surplus is booked just after the stocking, whose own count stays as it was.
+- **Can a stay lose more fish than it was thought to hold?** Yes. A loss goes by fish times time,
+  with no cap. Say that 100 of 10,000 fish are set aside for 300 days and all survive, while the rest
+  are harvested after 10 days and 5,000 are missing. The history then says that 1,263 were set aside.
 - **Is a sorting's count a measurement?** No. SPEC.md calls only stockings and harvests firm, so a
   sorting's numbers are estimates that get corrected. Recorded deaths are kept as they are.
 - **How fast do the fish grow?** They gain 1 kg for each 1.1 kg of feed, until a sample says
@@ -61,7 +64,7 @@ SPEC.md is silent on these. Each has the answer that the program gives today.
 - A group is fully harvested when no pen holds it. In a mixed pen, that's when the pen is emptied or
   the group's estimate there runs out.
 - The difference is harvested plus dead, less stocked. Missing fish are charged to each stay by its
-  estimated fish times its length.
+  estimated fish times its length, or equally if the whole history took no time.
 - Survival is harvested over stocked, and can be over 100%. Feed conversion is feed over the weight
   harvested less the weight stocked, so feed that went to fish that died counts against it. It's left
   out if no feed was recorded, or nothing was gained.

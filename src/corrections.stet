@@ -1,6 +1,6 @@
 // Works a group's harvest counts backward through its sortings.
 import ./history { Source, Stay }
-import ./shares
+import ./shares { is_share }
 
 // A stay's counts, once they agree with the stocking and the harvests.
 pub data Corrected {
@@ -24,6 +24,29 @@ fn is_traced(stays: [Stay]) -> Bool {
 
 spec fn taken_from(stay: Int, sources: [Source]) -> Int {
   sources.sum(source => if source.stay == stay { source.fish } else { 0 })
+}
+
+// A surplus is all in the first stay. Each stay gets its share of a loss, to within one fish, by
+// the fish that it held times how long it held them, or equally if no time passed at all.
+spec fn is_spread_fairly(stays: [Stay], corrections: [Int]) -> Bool {
+  lost = stays[0].opening - stays.sum(stay => stay.harvested + stay.died)
+  at_risk = stays.sum(stay => stay.fish_seconds)
+  corrections.size == stays.size and every at, correction in corrections {
+    if lost < 0 {
+      correction == if at == 0 { -lost } else { 0 }
+    } else if at_risk == 0 {
+      is_share(-correction, lost, 1, stays.size)
+    } else {
+      is_share(-correction, lost, stays[at].fish_seconds, at_risk)
+    }
+  }
+}
+
+spec fn is_rescaled(estimated: [Source], corrected: [Source], fish: Int) -> Bool {
+  corrected.size == estimated.size and every at, source in corrected {
+    source.stay == estimated[at].stay
+      and is_share(source.fish, fish, estimated[at].fish, estimated.sum(other => other.fish))
+  }
 }
 
 // Corrects each stay of a group that's fully harvested. The estimates only decide proportions, so a
@@ -54,6 +77,18 @@ pub fn correct(stays: [Stay]) -> List<Corrected> {
 
   claim every stay in result { stay.opening >= 0 and stay.closing >= 0 }
 
+  // No fish appear along the way, so no stay ever holds fewer than were later counted out of it.
+  claim every at in 1..result.size {
+    result[at].opening >= stays[at].died + stays[at].harvested + result[at].closing
+  }
+
+  claim is_spread_fairly(stays, result.map(stay => stay.correction))
+
+  // A stay's fish still come from the same stays, in the proportions that were estimated.
+  claim every at in 1..result.size {
+    is_rescaled(stays[at].sources, result[at].sources, result[at].opening)
+  }
+
   fixes = spread(stays)
 
   // `done` has the stays from `at` on, and `closings` has what they took from each stay.
@@ -73,6 +108,8 @@ pub fn correct(stays: [Stay]) -> List<Corrected> {
           == stay.closing
         and stay.opening == stay.sources.sum(source => source.fish)
         and stay.opening >= 0
+        and stay.correction == fixes[at + i]
+        and is_rescaled(stays[at + i].sources, stay.sources, stay.opening)
     }
 
     closing = closings[at]
@@ -103,6 +140,7 @@ fn spread(stays: [Stay]) -> List<Int> {
   require stays.size > 0
   claim result.size == stays.size and result.sum() == difference(stays)
   claim every at in 1..result.size { result[at] <= 0 }
+  claim is_spread_fairly(stays, result)
 
   surplus = difference(stays)
   if surplus > 0 { return [surplus] + List.filled(stays.size - 1, 0) }
@@ -113,7 +151,7 @@ fn spread(stays: [Stay]) -> List<Int> {
 fn rescale(sources: [Source], fish: Size) -> List<Source> {
   require sources.size > 0
   claim result.size == sources.size and result.sum(source => source.fish) == fish
-  claim every at, source in result { source.stay == sources[at].stay }
+  claim is_rescaled(sources, result, fish)
 
   parts = shares.split(fish, sources.map(source => source.fish))
   List.filled_by(sources.size, at => Source { stay: sources[at].stay, fish: parts[at] })

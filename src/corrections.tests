@@ -1,5 +1,6 @@
 import sim
 import ./events { deaths, last_harvest, part_harvest, sorting, stays_after, stocking }
+import ./farm { Farm }
 import ./seasons { Job, season }
 
 fn outline(stays: [Stay]) -> List<(Int, Int, Int)> {
@@ -58,6 +59,17 @@ test "a group can be lost whole, even in no time at all" {
   expect outline(stays) == [(7, -2, 5), (3, -3, 0), (2, -2, 0)]
 }
 
+// NOTES.md asks the owner whether this is wanted.
+test "a few fish that are kept long can be charged more than their estimate" {
+  stays = stays_after(1, [
+    (0, stocking(1, 10_000, 100)),
+    (0, sorting([(1, 2, 100)])),
+    (10, last_harvest(1, 4900, 60)),
+    (300, last_harvest(2, 100, 40)),
+  ])
+  expect outline(stays) == [(10_000, 0, 10_000), (8737, -3837, 0), (1263, -1163, 0)]
+}
+
 // ## Any farm
 
 test "after any season, the corrected histories hold just what was counted" (jobs: List<Job>) {
@@ -92,6 +104,31 @@ test "at any point in a season, the histories agree with the pens" (jobs: List<J
     for pen_id in 1..=3 {
       expect traced.filter(stay => stay.pen_id == pen_id).map(stay => stay.closing)
         == farm.stock_of(pen_id).lots.filter(lot => lot.group_id == group_id).map(lot => lot.fish)
+    }
+  }
+}
+
+test "after any season, a stay is at risk for just the fish that its pen held each day" (
+  jobs: List<Job>,
+) {
+  days = season(jobs)
+  var farm = Farm {}, fish_days = List<(Int, Int, Int, Int)>()
+  for (day, happened) in days {
+    _ = farm.apply(happened, Moment.from_seconds(day * 86_400), day + 1)
+    for pen_id, stock in farm.pens {
+      for lot in stock.lots { fish_days.push((lot.group_id, pen_id, day, lot.fish)) }
+    }
+  }
+
+  for group_id in 1..=days.size {
+    for stay in stays_after(group_id, days) {
+      held = fish_days.filter(((group, pen_id, day, _)) => {
+        group == group_id
+          and pen_id == stay.pen_id
+          and stay.from <= Moment.from_seconds(day * 86_400) < stay.until
+      })
+
+      expect stay.fish_seconds == held.sum(((_, _, _, fish)) => fish) * 86_400
     }
   }
 }

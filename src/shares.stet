@@ -32,6 +32,10 @@ pub fn split(amount: Size, weights: [Size], phase: Phase = 500_000) -> List<Size
     }
   }
 
+  claim if weights.sum() == 0 {
+    every share in result { is_share(share, amount, 1, weights.size) }
+  }
+
   claim if amount <= weights.sum() {
     every i in 0..weights.size { result[i] <= weights[i] }
   }
