@@ -1,5 +1,5 @@
 // Works a group's harvest counts backward through its sortings.
-import ./history { Source, Stay }
+import ./history { Source, Stay, is_traced }
 import ./shares { is_share }
 
 // A stay's counts, once they agree with the stocking and the harvests.
@@ -13,13 +13,6 @@ pub data Corrected {
 // The fish that were counted out, dead or harvested, less those that were stocked.
 pub fn difference(stays: [Stay]) -> Int {
   stays.sum(stay => stay.died + stay.harvested) - stays[0].opening
-}
-
-// All the fish come from the first stay, by way of earlier ones.
-fn is_traced(stays: [Stay]) -> Bool {
-  stays.size > 0 and stays[0].sources.is_empty() and every at in 1..stays.size {
-    not stays[at].sources.is_empty() and stays[at].sources.all(source => source.stay < at)
-  }
 }
 
 spec fn taken_from(stay: Int, sources: [Source]) -> Int {
@@ -52,7 +45,7 @@ spec fn is_rescaled(estimated: [Source], corrected: [Source], fish: Int) -> Bool
 // Corrects each stay of a group that's fully harvested. The estimates only decide proportions, so a
 // sorting that was misjudged is put right by the harvests that came after it.
 pub fn correct(stays: [Stay]) -> List<Corrected> {
-  require is_traced(stays)
+  proved require is_traced(stays)
   claim result.size == stays.size
 
   // The corrections add up to the harvest difference.

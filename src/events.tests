@@ -1,7 +1,7 @@
 // Short ways to write events in tests.
 import ./event { Deaths, Event, Feed, Harvest, Move, Sample, Sorting, Stocking }
 import ./farm { Farm }
-import ./history { Stay, Step }
+import ./history { Origin, Stay, Step }
 import ./units { CountedFish, CountedKg, PositiveFish, PositiveKg }
 
 pub fn stocking(pen_id: Int, fish: PositiveFish, kg: PositiveKg, hatchery_id: Int = 1) -> Event {
@@ -39,8 +39,10 @@ pub fn farm_after(events: [Event]) -> Farm {
   farm
 }
 
-// Each event comes with the number of its day.
+// Each event comes with the number of its day. There are no stays if that id isn't a stocking's.
 pub fn stays_after(group_id: Int, events: [(Int, Event)]) -> List<Stay> {
+  (first_day, first) = events[group_id - 1]
+  :stocking(Stocking { pen_id, fish, .. }) = first else return []
   var farm = Farm {}, steps = List<Step>()
   for index, (day, event) in events {
     at = Moment.from_seconds(day * 86_400)
@@ -48,5 +50,5 @@ pub fn stays_after(group_id: Int, events: [(Int, Event)]) -> List<Stay> {
     steps.push(Step { at, postings })
   }
 
-  history.trace_stays(steps)
+  history.trace_stays(Origin { pen_id, at: Moment.from_seconds(first_day * 86_400), fish }, steps)
 }

@@ -43,7 +43,7 @@ spec fn Farm.fish_in(self, pen_id: Int) -> Int { total_fish(@lots_in(pen_id)) }
 
 pub spec fn Farm.mg_in(self, pen_id: Int) -> Int { total_mg(@lots_in(pen_id)) }
 
-spec fn fish_posted(kind: PostingKind, postings: [Posting]) -> Int {
+pub spec fn fish_posted(kind: PostingKind, postings: [Posting]) -> Int {
   postings.sum(posting => if posting.kind == kind { posting.fish } else { 0 })
 }
 

@@ -11,7 +11,7 @@ import server/verbs { Verbs }
 import ./access
 import ./corrections { Corrected }
 import ./estimates
-import ./history { Source, Stay }
+import ./history { Origin, Source, Stay }
 import ./units { Kg }
 
 pub fn add_routes(edit router: http.Router<Text>) {
@@ -27,10 +27,13 @@ pub data Group is Json, Row {
   stocked_kg: Kg,
 }
 
-pub fn all() -> sql.Rows<Group> {
+pub data Stocked is Row { group: Group, pen_id: Int }
+
+pub fn all() -> sql.Rows<Stocked> {
   """
     select id, (event ->> 'hatchery_id')::bigint as hatchery_id, at as stocked_at,
-      (event ->> 'fish')::bigint as stocked, (event ->> 'kg')::numeric as stocked_kg
+      (event ->> 'fish')::bigint as stocked, (event ->> 'kg')::numeric as stocked_kg,
+      (event ->> 'pen_id')::bigint as pen_id
     from {access.entries()} where event ->> 'kind' = 'stocking' and not is_void
     """
 }
@@ -64,8 +67,9 @@ data GroupInFull is Json {
 }
 
 fn show_group(_: SignedIn<Text>, edit tx: Tx, id: Int) -> GroupInFull {
-  group = error.found(tx.find<Group>(all(), id))
-  stays = history.trace_stays(estimates.steps_of(edit tx, id))
+  Stocked { group, pen_id } = error.found(tx.find<Stocked>(all(), id))
+  origin = Origin { pen_id, at: group.stocked_at, fish: group.stocked }
+  stays = history.trace_stays(origin, estimates.steps_of(edit tx, id))
   is_fully_harvested = stays.all(stay => stay.is_over)
   corrected: List<Corrected> = if is_fully_harvested { corrections.correct(stays) } else { [] }
   GroupInFull {

@@ -1,5 +1,5 @@
 // Traces one group through the pens, from its postings.
-import ./farm { Posting }
+import ./farm { Posting, PostingKind, fish_posted }
 
 // Fish that came to a stay at a sorting, from the earlier stay with this index.
 pub data Source { stay: Size, fish: Size }
@@ -21,40 +21,75 @@ pub data Stay {
 // What one entry did to the group.
 pub data Step { at: Moment, postings: List<Posting> }
 
+// The stocking that started the group.
+pub data Origin { pen_id: Int, at: Moment, fish: Size }
+
+// All the fish come from the first stay, by way of earlier ones.
+pub spec fn is_traced(stays: [Stay]) -> Bool {
+  stays.size > 0
+    and stays[0].sources.is_empty()
+    and every at in 1..stays.size { come_from(stays[at].sources, at) }
+}
+
+// There's a source, and each is among the first `count` stays.
+spec fn come_from(sources: [Source], count: Int) -> Bool {
+  sources.size > 0 and every source in sources { source.stay < count }
+}
+
+spec fn posted_in(kind: PostingKind, steps: [Step]) -> Int {
+  steps.sum(step => fish_posted(kind, step.postings))
+}
+
 // `current` has the index of the stay in each pen that the group is in.
-type Tracer { stays: List<Stay> = [], current: Map<Int, Size> = Map() }
+type Tracer { stays: List<Stay>, current: Map<Int, Size> }
+  claim is_traced(@stays)
+  claim every _, at in @current { at < @stays.size }
+
+spec fn Tracer.died(self) -> Int { @stays.sum(stay => stay.died) }
+spec fn Tracer.harvested(self) -> Int { @stays.sum(stay => stay.harvested) }
 
 // The steps are in order of time, and so are the stays, whose counts are the running estimates.
-pub fn trace_stays(steps: [Step]) -> List<Stay> {
-  var tracer = Tracer {}
-  for step in steps {
-    for posting in step.postings { tracer.count(step.at, posting) }
+pub fn trace_stays(origin: Origin, steps: [Step]) -> List<Stay> {
+  claim is_traced(result)
+
+  // The history has the count at stocking, and each death and harvest once.
+  claim result[0].opening == origin.fish
+  claim result.sum(stay => stay.died) == posted_in(:died, steps)
+  claim result.sum(stay => stay.harvested) == posted_in(:harvested, steps)
+
+  var tracer = Tracer {
+    stays: [Stay.new(origin.pen_id, origin.at, [], origin.fish)],
+    current: Map.of_pairs([(origin.pen_id, Size(0))]),
+  }
+
+  for done, step in steps {
+    invariant tracer.died() == posted_in(:died, steps[..done])
+    invariant tracer.harvested() == posted_in(:harvested, steps[..done])
+
+    tracer.count(step)
     tracer.regroup(step)
   }
 
   tracer.stays
 }
 
-fn Tracer.count(edit self, at: Moment, posting: Posting) {
-  match posting.kind {
-    :stocked => @begin(posting.pen_id, at, [], posting.fish)
-    :died => @take_out(posting, at).died += posting.fish
-    :harvested => @take_out(posting, at).harvested += posting.fish
-    :fed | :moved | :gone => {}
+fn Tracer.count(edit self, step: Step) {
+  claim @died() == (old self).died() + fish_posted(:died, step.postings)
+  claim @harvested() == (old self).harvested() + fish_posted(:harvested, step.postings)
+
+  for Posting { kind, pen_id, fish, .. } in step.postings {
+    match kind {
+      :died => @stays[@index_in(pen_id)].take_out(step.at, died: fish)
+      :harvested => @stays[@index_in(pen_id)].take_out(step.at, harvested: fish)
+      :stocked | :fed | :moved | :gone => {}
+    }
   }
-}
-
-fn Tracer.take_out(edit self, posting: Posting, at: Moment) -> edit Stay {
-  edit stay = @stays[@index_in(posting.pen_id)]
-  stay.advance(at)
-
-  // A count may be more than the estimate.
-  stay.closing = max(stay.closing - posting.fish, 0)
-  stay
 }
 
 // Ends the stays in the pens that the step moved the group from, to or out of, and begins new ones.
 fn Tracer.regroup(edit self, step: Step) {
+  claim @died() == (old self).died() and @harvested() == (old self).harvested()
+
   moves = step.postings.filter(posting => posting.kind is :moved)
   gone = step.postings.filter(posting => posting.kind is :gone).map(posting => posting.pen_id)
   pen_ids =
@@ -68,28 +103,40 @@ fn Tracer.regroup(edit self, step: Step) {
   }
 
   for (pen_id, sources) in next {
-    @begin(pen_id, step.at, sources, sources.sum(source => source.fish))
+    @stays.push(Stay.new(pen_id, step.at, sources, sources.sum(source => source.fish)))
+    @current[pen_id] = @stays.size - 1
   }
 }
 
 // Where the group's fish in a pen come from, once these moves are made.
 fn Tracer.sources(self, pen_id: Int, moves: [Posting]) -> List<Source> {
+  claim come_from(result, @stays.size)
+
   var sources = moves
     .filter(move => move.to_pen_id == some(pen_id))
     .map(move => Source { stay: @index_in(move.pen_id), fish: move.fish })
-  stay = @current.get(pen_id) else return sources
+  if not sources.is_empty() and not @current.has(pen_id) { return sources }
+  stay = @index_in(pen_id)
   stayed = @stays[stay].closing - moves.filter(move => move.pen_id == pen_id).sum(move => move.fish)
   if stayed > 0 or sources.is_empty() { sources.push(Source { stay, fish: stayed }) }
   sources
 }
 
-fn Tracer.begin(edit self, pen_id: Int, at: Moment, take sources: List<Source>, fish: Size) {
-  @current[pen_id] = @stays.size
-  @stays.push(Stay { pen_id, from: at, until: at, sources, opening: fish, closing: fish })
-}
-
 fn Tracer.index_in(self, pen_id: Int) -> Size {
   @current.get(pen_id) else panic("a group only has postings for pens that it's in")
+}
+
+fn Stay.new(pen_id: Int, at: Moment, take sources: List<Source>, fish: Size) -> Stay {
+  Stay { pen_id, from: at, until: at, sources, opening: fish, closing: fish }
+}
+
+fn Stay.take_out(edit self, at: Moment, died: Size = 0, harvested: Size = 0) {
+  @advance(at)
+  @died += died
+  @harvested += harvested
+
+  // A count may be more than the estimate.
+  @closing = max(@closing - died - harvested, 0)
 }
 
 fn Stay.advance(edit self, to: Moment) {
