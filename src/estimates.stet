@@ -46,7 +46,7 @@ pub fn steps_of(edit tx: Tx, group_id: Int) -> List<Step> {
   })
 }
 
-const batch_size = 100
+pub const batch_size = 100
 
 // Works out the estimates again from `since` on, now that the entry `changed_id` has changed. Fails
 // with 409 if that entry or a later one no longer makes sense.
