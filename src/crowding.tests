@@ -2,7 +2,7 @@ import json
 import keys
 import server/scenarios
 import ./event { Sorting }
-import ./scenes { add_pen, manager, record, with_farm }
+import ./scenes { add_pen, manager, record, with_two_hatcheries }
 import ./seasons { Headroom, Job, PenId }
 
 with scenarios, Keys, keys.KeyChecks = scenes.fake_keys()
@@ -24,7 +24,7 @@ test "after any jobs, recording a proposal leaves each receiver within its limit
   headroom: [Headroom; 5],
   days: Days,
 ) {
-  with_farm(() => {
+  with_two_hatcheries(() => {
     // A refused name uses up an id, so the pens' ids don't follow from their positions.
     expect manager().post("/pens", `{"name":"North","limit_kg":1}`).status() == 409
     pen_ids = [1, 2, 3, add_pen("East"), add_pen("West")]

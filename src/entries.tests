@@ -9,7 +9,7 @@ import server/scenarios { Reply }
 import server/test_db
 import ./events { deaths, last_harvest, sorting, stocking }
 import ./farm { Farm, Refusal }
-import ./scenes { add_pen, amend, fish_in, manager, record, send, void, with_farm }
+import ./scenes { add_pen, amend, fish_in, manager, record, send, void, with_two_hatcheries }
 import ./seasons { Job }
 import ./units { to_kg }
 
@@ -180,7 +180,7 @@ test "any mix of late, amended and voided entries gives the figures of that jour
   shortfall: Shortfall?,
 ) {
   var journal = Journal {}, out_of_order = List<Text>()
-  with_farm(() => {
+  with_two_hatcheries(() => {
     _ = add_pen("Padding")
     if shortfall is some(count) { journal.pad(count) }
     for event in seasons.planned([]) { journal.add(1, event) }
@@ -195,7 +195,7 @@ test "any mix of late, amended and voided entries gives the figures of that jour
     out_of_order = figures(journal.lines)
   })
 
-  with_farm(() => {
+  with_two_hatcheries(() => {
     for line in in_order(journal.lines).filter(line => not line.is_padding()) {
       // The figures name groups by id, so each entry gets the one that it had.
       with db.Db = test_db.of_scene() {
@@ -210,7 +210,7 @@ test "any mix of late, amended and voided entries gives the figures of that jour
 }
 
 test "entries of one time count in the order recorded, wherever the edge of a batch falls" {
-  with_farm(() => {
+  with_two_hatcheries(() => {
     _ = add_pen("Padding")
     var journal = Journal {}
     journal.pad(each(0..=5))
@@ -230,7 +230,7 @@ test "entries of one time count in the order recorded, wherever the edge of a ba
 }
 
 test "late entries and changes that race all count, and a reader never sees half a replay" {
-  with_farm(() => {
+  with_two_hatcheries(() => {
     stocked = record(stocking(1, 1000, 50), date(1))
     slip = record(deaths(1, 200), date(1))
     _ = record(sorting([(1, 2, 1), (1, 3, 1)], [1]), date(3))

@@ -48,6 +48,14 @@ pub fn with_farm(scene: fn()) {
   })
 }
 
+// Drawn jobs stock fish from a second hatchery too.
+pub fn with_two_hatcheries(scene: fn()) {
+  with_farm(() => {
+    _ = add_hatchery("Millbrook")
+    scene()
+  })
+}
+
 // The clock starts on 2027-03-01, so an entry's `day` has to be before that.
 pub fn entry(event: Event, day: Str? = none) -> Text {
   fields = json.encode(event)

@@ -21,7 +21,7 @@ pub type Job =
 
 pub fn Job.event(self) -> Event {
   match self {
-    :stock(pen, fish) => stocking(pen, fish * 3, 1)
+    :stock(pen, fish) => stocking(pen, fish * 3, 1, hatchery_id: 1 + fish % 2)
     :feed(pen) => feed(pen, 1)
     :weigh(pen, fish) => sample(pen, fish, 1)
     :bury(pen, fish) => deaths(pen, fish)
@@ -46,7 +46,7 @@ pub fn Job.event(self) -> Event {
 
 // Two pens are stocked first, so that most jobs have fish to work on.
 pub fn planned(jobs: [Job]) -> List<Event> {
-  [stocking(1, 100, 1), stocking(2, 60, 1)] + jobs.map(job => job.event())
+  [stocking(1, 100, 1), stocking(2, 60, 1, hatchery_id: 2)] + jobs.map(job => job.event())
 }
 
 // Leaves out the events that the farm refuses.

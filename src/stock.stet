@@ -153,6 +153,7 @@ fn Lot.draw(edit self, fish: Size) -> Lot {
 pub fn Stock.feed(edit self, feed_mg: Size, fed_at: Moment) -> List<Size> {
   require not @is_empty()
   claim result.size == @lots.size and result.sum() == feed_mg
+  claim every at, lot in old @lots { is_share(result[at], feed_mg, lot.mg, total_mg(old @lots)) }
   claim total_fish(@lots) == total_fish(old @lots)
 
   if @mg() > 0 { @pace.add_feeding(fed_at, feed_mg, @mg()) }

@@ -1,0 +1,130 @@
+// The comparison adds up its own counts in SQL, so this checks it against the groups' histories and
+// against the entries.
+import json
+import keys
+import server/scenarios
+import ./event { Event }
+import ./events { feed, last_harvest, stocking }
+import ./farm { Farm, Posting }
+import ./scenes { manager, record, void, with_two_hatcheries }
+import ./seasons { Job }
+import ./units { to_mg }
+
+with scenarios, Keys, KeyChecks = scenes.fake_keys()
+
+// What the farm's own rules made of the entries, with no database.
+data Books { farm: Farm = Farm {}, entries: List<Event> = [], postings: List<Posting> = [] }
+
+// Records the event, unless the farm would refuse it.
+fn Books.record(edit self, event: Event) {
+  var trial = copy @farm
+  _ = trial.apply(event, Moment.epoch(), 0) catch _ { return }
+  @postings += @farm.apply(event, Moment.epoch(), record(event))
+  @entries.push(event)
+}
+
+fn Books.mg(self, kind: farm.PostingKind, group_ids: [Int]) -> Int {
+  @postings.filter(part => part.kind == kind and group_ids.has(part.group_id)).sum(part => part.mg)
+}
+
+data StayRead is Json { died: Int, harvested: Int, correction: Int = 0 }
+
+data GroupRead is Json {
+  id: Int,
+  hatchery_id: Int,
+  stocked: Int,
+  is_fully_harvested: Bool,
+  history: List<StayRead>,
+}
+
+fn histories() -> List<GroupRead> {
+  listed = manager().get("/groups")
+  List.filled_by(listed.int_at("items.size"), at => {
+    json.decode<GroupRead>(manager().get("/groups/{listed.int_at("items.{at}.id")}").body)
+  })
+}
+
+fn compared() -> List<Outcome> {
+  json.decode<Comparison>(manager().get("/hatcheries/comparison").body).items
+}
+
+fn Books.expect_comparison(self) {
+  finished = histories().filter(group => group.is_fully_harvested)
+  outcomes = compared()
+  expect outcomes.map(item => item.counts.value.hatchery_id).sorted()
+    == Set.of(finished.map(group => group.hatchery_id)).keys().sorted()
+  expect outcomes.map(item => -item.survival_percent.units).is_sorted()
+
+  for item in outcomes {
+    counts = item.counts.value
+    own = finished.filter(group => group.hatchery_id == counts.hatchery_id)
+    stays = own.flat_map(group => group.history)
+    expect (counts.groups, counts.stocked) == (own.size, own.sum(group => group.stocked))
+    expect counts.died == stays.sum(stay => stay.died)
+    expect counts.harvested == stays.sum(stay => stay.harvested)
+    expect item.difference == stays.sum(stay => stay.correction)
+    expect 2 * (item.survival_percent.units * counts.stocked - counts.harvested * 10_000).abs()
+      <= counts.stocked
+
+    ids = own.map(group => group.id)
+    expect counts.mixed_groups
+      == ids.count(id => @postings.any(part => part.group_id == id and part.is_shared))
+    expect item.feed_kg == to_kg(@mg(:fed, ids))
+    expect item.gain_kg == to_kg(@mg(:harvested, ids) - @mg(:stocked, ids))
+  }
+}
+
+// Once every pen is empty, the hatcheries have all that was recorded between them.
+fn expect_everything_once(entries: [Event]) {
+  var stocked = 0, died = 0, harvested = 0, feed_mg = 0, gain_mg = 0
+  for event in entries {
+    match event {
+      :stocking(new) => {
+        stocked += new.fish
+        gain_mg -= to_mg(new.kg)
+      }
+      :harvest(taken) => {
+        harvested += taken.fish
+        gain_mg += to_mg(taken.kg)
+      }
+      :deaths(dead) => died += dead.fish
+      :feed(given) => feed_mg += to_mg(given.kg)
+      :sample(_) | :sorting(_) => {}
+    }
+  }
+
+  outcomes = compared()
+  expect outcomes.sum(item => item.counts.value.stocked) == stocked
+  expect outcomes.sum(item => item.counts.value.died) == died
+  expect outcomes.sum(item => item.counts.value.harvested) == harvested
+
+  // Each of the two hatcheries' weights is rounded up to a gram.
+  expect outcomes.sum(item => item.feed_kg.units) * 1000 - feed_mg is 0 | 1000
+  expect outcomes.sum(item => item.gain_kg.units) * 1000 - gain_mg is 0 | 1000
+}
+
+type SomeJobs = List<Job> where it.size <= 14
+
+test "after any jobs, the comparison agrees with the histories, and counts everything once" (
+  jobs: SomeJobs,
+) {
+  with_two_hatcheries(() => {
+    var books = Books {}
+    for event in seasons.planned(jobs) + [1, 2, 3].map(pen_id => feed(pen_id, 0.7)) {
+      books.record(event)
+    }
+
+    // Entries that were voided count for nothing.
+    slips = [record(stocking(3, 10, 1)), record(feed(3, 5))]
+    for id in slips.reversed() { expect void(id).status() == 200 }
+
+    // Groups join the comparison as their last pens are harvested.
+    for pen_id in 1..=3 {
+      books.expect_comparison()
+      books.record(last_harvest(pen_id, 25, 3))
+    }
+
+    books.expect_comparison()
+    expect_everything_once(books.entries)
+  })
+}
