@@ -60,6 +60,11 @@ fn SavedEntry.view(self) -> Entry {
 }
 
 fn add_entry(user: MaybeStaff<Text>, edit tx: Tx, new: NewEntry) -> Created<Entry> {
+  // The estimates are worked out again, from the entry's own time if it's late.
+  claim if succeeds {
+    any estimates.replay(_, _, since, _) returned _ { new.at is none or new.at == some(since) }
+  }
+
   event = new.event.value
   entries = access.entries_to_record(user, event)
   turn = estimates.wait_for_turn(edit tx)
@@ -122,6 +127,11 @@ fn revise(
   after: SavedEntry,
   reason: Reason,
 ) -> Entry {
+  // The estimates are worked out again from both where the entry was and where it now is.
+  claim if succeeds {
+    any estimates.replay(_, _, since, _) returned _ { since <= before.at and since <= after.at }
+  }
+
   tx.execute("""
     insert into {access.revisions_to_add(manager)}
       (entry_id, number, at, event, is_void, reason, changed_by, changed_at)

@@ -19,6 +19,11 @@ import ./groups
 import ./hatcheries
 import ./pens
 
+// Each of these claims that it has the estimates worked out again. Any other write to the entries
+// would leave them stale.
+claim never uses access.entries_to_record except [entries.add_entry]
+claim never uses access.entries_to_amend except [entries.revise]
+
 fn add_routes(edit router: http.Router<Text>) {
   accounts.add_routes(edit router)
   comparison.add_routes(edit router)

@@ -184,3 +184,6 @@ pub fn Stock.drop_spent_lots(edit self) {
 }
 
 pub fn Stock.draw_all(edit self) -> List<Lot> { replace(edit @lots, []) }
+
+// A replay goes on from a pen's saved state, so saving it mustn't lose anything.
+pub proof fn reads_back(stock: Stock) { claim json.try_decode<Stock>(json.encode(stock)) == stock }
