@@ -390,3 +390,15 @@ test "only a manager lists the accounts" {
     expect manager().get("/accounts").json_at("items.1") == `{"id":2,"name":"ann","role":"hand"}`
   })
 }
+
+test "a hand can't record a harvest, which is a firm count" {
+  with_farm(() => {
+    _ = record(stocking(1, 1000, 50))
+    ann = add_hand("ann")
+    for event in [part_harvest(1, 100, 5), last_harvest(1, 0, 0)] {
+      expect ann.post("/entries", entry(event)).status() == 403
+    }
+
+    expect fish_in(1) == 1000
+  })
+}

@@ -4,6 +4,7 @@ import json
 import os
 import subprocess
 import time
+import urllib.error
 import urllib.request
 from concurrent.futures import ThreadPoolExecutor
 
@@ -72,6 +73,12 @@ def the_largest_entries_add_up(hatchery):
     groups = [
         record("stocking", pen_id=full, hatchery_id=hatchery, fish=most, kg=1_000_000) for _ in range(100)
     ]
+    try:
+        record("stocking", pen_id=full, hatchery_id=hatchery, fish=1, kg=1)
+        raise SystemExit("a pen took one group too many")
+    except urllib.error.HTTPError as refusal:
+        assert json.load(refusal)["code"] == "too_many_groups"
+
     record("sample", pen_id=full, fish=1, kg=50)
     record("feed", pen_id=full, kg=1_000_000)
     proposal = call("/proposal?days=365")
