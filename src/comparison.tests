@@ -4,7 +4,7 @@ import json
 import keys
 import server/scenarios
 import ./event { Event }
-import ./events { feed, last_harvest, stocking }
+import ./events { feed, last_harvest, sorting, stocking }
 import ./farm { Farm, Posting }
 import ./scenes { manager, record, void, with_two_hatcheries }
 import ./seasons { Job }
@@ -126,5 +126,13 @@ test "after any jobs, the comparison agrees with the histories, and counts every
 
     books.expect_comparison()
     expect_everything_once(books.entries)
+  })
+}
+
+test "groups count as mixed even if a sorting has parted them again" {
+  with_two_hatcheries(() => {
+    parted = [stocking(1, 1, 1), stocking(1, 1, 1), sorting([(1, 2, 1)])]
+    for event in parted[..] + [last_harvest(1, 1, 2), last_harvest(2, 1, 2)] { _ = record(event) }
+    expect compared().map(item => item.counts.value.mixed_groups) == [2]
   })
 }
