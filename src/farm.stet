@@ -88,6 +88,7 @@ pub fn Farm.apply(edit self, event: Event, at: Moment, new_group_id: Int) -> Lis
     if succeeds and event is :sorting(_) { @total(group_id) == (old self).total(group_id) }
   }
 
+  // Only a stocking, a count or a sorting changes a pen's number, and by just that much.
   claim every pen_id: Int {
     if succeeds { @fish_in(pen_id) == fish_after(old self, event, pen_id) }
   }
@@ -122,7 +123,19 @@ pub fn Farm.apply(edit self, event: Event, at: Moment, new_group_id: Int) -> Lis
     :harvest(harvest) => count_harvest(edit @pen(harvest.pen_id), harvest)
   }
 
-  for (pen_id, lots) in before { postings += @tidy(pen_id, lots) }
+  // Tidying changes no pen's number.
+  prove every pen_id: Int { @fish_in(pen_id) == fish_after(old self, event, pen_id) }
+
+  // Only the event's own pens are tidied.
+  prove every i in 0..before.size { event.names(before[i].0) }
+  for (pen_id, lots) in before {
+    // So the others are still as they were.
+    invariant every other: Int {
+      event.names(other) or identical(@pens.get(other), (old @pens).get(other))
+    }
+
+    postings += @tidy(pen_id, lots)
+  }
 
   postings
 }
@@ -162,6 +175,7 @@ fn Farm.pen(edit self, pen_id: Int) -> edit Stock { @pens.get_or_insert(pen_id, 
 
 fn stock_pen(edit stock: Stock, stocking: Stocking, at: Moment, group_id: Int) -> Posting {
   claim posts_in_full(:stocking(stocking), [result])
+  claim total_fish(stock.lots) == total_fish((old stock).lots) + stocking.fish
 
   lot = Lot { group_id, fish: stocking.fish, mg: to_mg(stocking.kg) }
   stock.receive([lot], Pace.starting(at))
@@ -170,6 +184,7 @@ fn stock_pen(edit stock: Stock, stocking: Stocking, at: Moment, group_id: Int) -
 
 fn feed_pen(edit stock: Stock, feed: Feed, fed_at: Moment) -> List<Posting> {
   claim if succeeds { posts_in_full(:feed(feed), result) }
+  claim total_fish(stock.lots) == total_fish((old stock).lots)
 
   if stock.is_empty() { fail Refusal.pen_is_empty(feed.pen_id) }
   eaten = stock.feed(to_mg(feed.kg), fed_at)
@@ -178,6 +193,9 @@ fn feed_pen(edit stock: Stock, feed: Feed, fed_at: Moment) -> List<Posting> {
 }
 
 fn weigh_pen(edit stock: Stock, sample: Sample) -> List<Posting> {
+  claim if succeeds { result.is_empty() }
+  claim total_fish(stock.lots) == total_fish((old stock).lots)
+
   if stock.is_empty() { fail Refusal.pen_is_empty(sample.pen_id) }
   stock.reweigh(sample.fish, to_mg(sample.kg))
   []
@@ -187,6 +205,7 @@ fn count_deaths(edit stock: Stock, deaths: Deaths) -> List<Posting> {
   // The count stands, whatever the estimate was.
   claim fails == (old stock).is_empty()
   claim if succeeds { posts_in_full(:deaths(deaths), result) }
+  claim total_fish(stock.lots) == max(total_fish((old stock).lots) - deaths.fish, 0)
 
   if stock.is_empty() { fail Refusal.pen_is_empty(deaths.pen_id) }
   to_postings(:died, deaths.pen_id, stock.draw(deaths.fish))
@@ -196,15 +215,18 @@ fn count_harvest(edit stock: Stock, harvest: Harvest) -> List<Posting> {
   // The count stands, whatever the estimate was.
   claim fails == (old stock).is_empty()
   claim if succeeds { posts_in_full(:harvest(harvest), result) }
+  claim total_fish(stock.lots)
+    == if harvest.empties_pen { 0 } else { max(total_fish((old stock).lots) - harvest.fish, 0) }
 
   if stock.is_empty() { fail Refusal.pen_is_empty(harvest.pen_id) }
   drawn = stock.draw(harvest.fish)
   if harvest.empties_pen { _ = stock.draw_all() }
   weighed = shares.split(to_mg(harvest.kg), drawn.map(lot => lot.mg))
-  to_postings(:harvested, harvest.pen_id, List.filled_by(drawn.size, at => Lot {
-    ..drawn[at],
-    mg: weighed[at],
-  }))
+  parts = List.filled_by(drawn.size, at => Lot { ..drawn[at], mg: weighed[at] })
+
+  // The parts have the drawn fish, and the harvest's weight.
+  prove total_fish(parts) == total_fish(drawn) and total_mg(parts) == weighed.sum()
+  to_postings(:harvested, harvest.pen_id, parts)
 }
 
 fn to_postings(kind: PostingKind, pen_id: Int, parts: [Lot]) -> List<Posting> {

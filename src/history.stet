@@ -63,8 +63,9 @@ pub fn trace_stays(origin: Origin, steps: [Step]) -> List<Stay> {
   }
 
   for done, step in steps {
+    // The stays so far have each count of the steps so far.
     invariant tracer.died() == posted_in(:died, steps[..done])
-    invariant tracer.harvested() == posted_in(:harvested, steps[..done])
+      and tracer.harvested() == posted_in(:harvested, steps[..done])
 
     tracer.count(step)
     tracer.regroup(step)

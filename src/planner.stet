@@ -90,10 +90,10 @@ pub fn plan_and_record(
   }
 
   proposed = plan(farm, limits_mg, horizon)
+
+  // Fewer moves add less weight.
   prove every skipped: List<Move> {
     if is_permutation(made + skipped, proposed.moves) { is_safe(farm, limits_mg, made) }
-  } by {
-    fewer_moves_are_safe(farm, limits_mg, proposed.moves, made, skipped)
   }
 
   _ = farm.apply(:sorting(Sorting { moves: made }), at, 0)
@@ -105,26 +105,6 @@ spec fn is_safe(farm: Farm, limits_mg: Limits, moves: [Move]) -> Bool {
     limits_mg.get(move.to_pen_id) is some(limit_mg)
       and farm.mg_in(move.to_pen_id) + added_mg(farm, moves, move.to_pen_id) <= limit_mg
   }
-}
-
-proof fn fewer_moves_are_safe(
-  farm: Farm,
-  limits_mg: Limits,
-  all: [Move],
-  made: [Move],
-  skipped: [Move],
-) {
-  claim if is_permutation(made + skipped, all) and is_safe(farm, limits_mg, all) {
-    is_safe(farm, limits_mg, made)
-  }
-
-  if not is_permutation(made + skipped, all) { return }
-  prove every move in made { all.has(move) }
-  prove every pen_id: Int {
-    added_mg(farm, made, pen_id) + added_mg(farm, skipped, pen_id) == added_mg(farm, all, pen_id)
-  }
-
-  prove every pen_id: Int { added_mg(farm, skipped, pen_id) >= 0 }
 }
 
 spec fn is_within_limits(

@@ -65,7 +65,6 @@ proof fn left_is_kept(before: Farm, sorting: Sorting, pen_id: Int, done: Int) {
   last = sorting.moves[done - 1]
   left = left_in(before, sorting, pen_id, done - 1)
   prove shares.nearest(left * last.fish, last.fish) == left
-  prove sorting.moves[done - 1..] == [last] + sorting.moves[done..]
 }
 
 // The weight that no fish from this pen averages more than.
