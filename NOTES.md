@@ -39,8 +39,8 @@ SPEC.md is silent on these. Each has the answer that the program gives today.
 ### Sortings
 - All of a sorting's fish come out before any go in, so pens can trade, and a move may return fish
   to their own pen.
-- A pen in `empties` gives up its whole estimate, in the proportions of its moves. Any other has to
-  keep at least one fish.
+- A pen in `empties` gives up its whole estimate, in the proportions of its moves. Each move in turn
+  takes its share of what's left, to the nearest fish. Any other pen has to keep at least one fish.
 - Fish move at their pen's mean weight, so sample each pen after grading by size.
 - A sorting that overfills a pen is still recorded, since it has happened, and brings a warning.
 
@@ -58,6 +58,8 @@ SPEC.md is silent on these. Each has the answer that the program gives today.
 - A receiver has to stay within its limit for all the days that were asked for. It can't have a
   warning, uncounted fish, or fish whose mean weight differs by over a quarter, and it can't end
   with over 100 groups.
+- A crowded pen that isn't in `still_crowded` has no warning once all the moves are recorded, in
+  their order. A mixed pen may be listed although it just fits, by a few fish.
 - A proposal reserves nothing, so ask again after any new entry.
 
 ### Corrections

@@ -65,25 +65,40 @@ An entry in the past has every later one worked out again, while other entries w
 NOTES.md says how the estimates and corrections are made.
 
 ## What's proved
-These are about the calculations, whenever they return. Saving, loading and showing their results
-is only tested.
-- **Sorting never creates or loses a fish.** Each group's total over all the pens stays the same.
-  That the right numbers reach the right pens is only tested.
-- **Corrections are whole fish that add up to the harvest difference.** The corrected history
-  starts from the stocking's count, keeps each stay's deaths and harvests, never has a negative
-  count, and puts into each sorting just what comes out. Tracing the stays from the entries, and
-  how much of the difference each one gets, are only tested.
-- **A count of deaths or of a harvest is taken in full, whatever the estimate was.** The groups'
-  shares add up to it.
-- **A proposal never takes a receiving pen over its limit,** at today's estimates, counting each
-  moved fish as one of its pen's heaviest group. It's also proved that the fish taken from a pen
-  never weigh more than that. That the two meet once the moves are recorded, that there's room for
-  growth as well, and that a proposal relieves anything, are only tested.
+These are about the calculations, whenever they return. The SQL that saves and loads their results,
+and the replies that show them, are only tested.
+- **Sorting never creates or loses a fish.** Each group's total over all the pens stays the same,
+  and each pen ends with the number that it keeps plus the number that's moved to it. A sorting is
+  refused if it takes fish that aren't there, and otherwise only for too many groups in a pen. The
+  limit on groups, and how a pen's new number and weight divide among its groups, are only tested.
+- **What was counted or weighed is taken in full, whatever the estimate was.** The groups' parts add
+  up to each stocking, feeding, count of deaths and harvest. A pen's number changes by just that
+  count, but stops at zero, and goes to zero if a harvest empties the pen. Feed and samples never
+  change it.
+- **Corrections are whole fish that add up to the harvest difference.** Each stay gets its share of
+  a loss to within one fish, and a surplus goes to the first. The corrected history starts from the
+  stocking's count, has each death and harvest once, never has a negative count, and puts into each
+  sorting just what comes out. Which stay a count belongs to, each stay's estimate and time at risk,
+  and when a group is fully harvested, are only tested.
+- **A proposal never takes a receiving pen over its limit.** If some or all of its moves are
+  recorded as the next entry, in any order and with no `empties`, each pen that's sent fish has an
+  estimated weight within its limit. That there's room for growth as well, that the sorting is
+  accepted, and that a proposal relieves anything, are only tested.
+- **Three things that a late entry relies on.** A late, amended or voided entry starts a replay from
+  no later than its own time, old or new. An entry changes only the pens that it names. A pen's
+  state reads back from its JSON unchanged. The replay itself is only tested.
 
 ## What's checked at run time, or only tested
 - **Measured counts are never overwritten by estimates.** The database refuses to delete an entry,
   or to change one without keeping what it said. The code that estimates has no way to write one,
   which is checked when the program is built.
-- An estimate can't be negative: its type is checked at run time.
-- Growth, warnings, the hatchery comparison, roles, late entries, retries and racing writes are only
-  tested. The growth model hasn't been checked against a real farm's records.
+- An estimate can't be negative: its type is checked at run time. So is the assumption that a
+  group's saved counts are only for pens that it's in, each time its history is traced.
+- **A late entry gives the same figures as one on time.** Tests draw mixes of late, amended and
+  voided entries, with many at one time and across the edge of a replay's batch. They compare the
+  server with a plain journal, and with a second server that gets the same entries in order.
+- **The hatchery comparison** is tested on drawn entries. It has to agree with the groups'
+  histories, and to count all the fish and all the feed once.
+- Proposals are tested through the routes, on pens that have had every kind of entry.
+- Growth, warnings, roles, retries and racing writes are only tested. The growth model hasn't been
+  checked against a real farm's records.
