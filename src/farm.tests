@@ -167,9 +167,13 @@ fn HeadCount.sort(edit self, sorted: Sorting) {
   for (pen_id, fish) in arrivals { @pens.get_or_insert(pen_id, 0) += fish }
 }
 
-test "after any jobs, each pen has the fish of a head count, and refuses just what that does" (
-  jobs: List<Job>,
-) {
+// How many groups the event could bring together.
+fn groups_met(farm: Farm, event: Event) -> Int {
+  held = event.pen_ids().flat_map(pen_id => farm.stock_of(pen_id).group_ids().keys())
+  Set.of(held).size + if event is :stocking(_) { 1 } else { 0 }
+}
+
+fn expect_head_count(jobs: [Job]) {
   var farm = Farm {}, counted = HeadCount {}
   for at, event in seasons.planned(jobs) {
     var next = copy counted
@@ -183,11 +187,28 @@ test "after any jobs, each pen has the fish of a head count, and refuses just wh
       panic("the farm should have refused that")
     }
 
+    // A head count knows nothing of groups, so it can't foresee that a pen would have too many.
+    var after = copy farm
+    _ = after.apply(event, today, at) catch refusal {
+      expect refusal is :too_many_groups(_) and groups_met(farm, event) > 100
+      continue
+    }
+
     counted = next
-    _ = farm.apply(event, today, at)
+    farm = after
     for pen_id in 1..=3 {
       stock = farm.stock_of(pen_id)
       expect counted.pens.get(pen_id) == if stock.is_empty() { none } else { Int(stock.fish()) }
     }
   }
+}
+
+test "after any jobs, each pen has the fish of a head count, and refuses just what that does" (
+  jobs: List<Job>,
+) {
+  expect_head_count(jobs)
+}
+
+test "a head count goes on after a pen has refused one group too many" {
+  expect_head_count(List.filled(100, Job.stock(1, 1)) + [Job.bury(1, 7)])
 }
