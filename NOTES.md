@@ -9,8 +9,9 @@ SPEC.md is silent on these. Each has the answer that the program gives today.
 - **Where does a surplus go?** Missing fish are spread over the whole history. Fish can't appear
   along the way, so a surplus is booked just after the stocking, whose own count stays as it was.
 - **Can a stay lose more fish than it was thought to hold?** Yes. A loss goes by fish times time,
-  with no cap. Say that 100 of 10,000 fish are set aside for 300 days and all survive, while the rest
-  are harvested after 10 days and 5,000 are missing. The history then says that 1,263 were set aside.
+  with no cap. Say that 100 of 10,000 fish are set aside for 300 days and all survive, while the
+  rest are harvested after 10 days and 5,000 are missing. The history then says that 1,263 were set
+  aside.
 - **Is a sorting's count a measurement?** No. SPEC.md calls only stockings and harvests firm, so a
   sorting's numbers are estimates that get corrected. Recorded deaths are kept as they are.
 - **How fast do the fish grow?** They gain 1 kg for each 1.1 kg of feed, until a sample says
