@@ -40,6 +40,20 @@ test "a mixed pen's harvest is shared by number, and its weight by weight" {
   expect parts.all(part => part.is_shared)
 }
 
+test "a mixed pen's last load is shared like its first, though the estimate has run out" {
+  var farm =
+    farm_after([stocking(1, 9900, 980), stocking(1, 100, 20), part_harvest(1, 10_000, 1000)])
+  expect farm.apply(feed(1, 1), today, 4).map(part => part.mg) == [980_000, 20_000]
+  expect farm.apply(last_harvest(1, 400, 40), today, 5)[..2].map(part => (part.fish, part.mg))
+    == [(396, 39_200_000), (4, 800_000)]
+}
+
+test "a surplus doesn't all go to the group that has the estimate's last fish" {
+  var farm =
+    farm_after([stocking(1, 5000, 500), stocking(1, 5000, 500), part_harvest(1, 9999, 1000)])
+  expect farm.apply(last_harvest(1, 401, 40), today, 4).map(part => part.fish) == [201, 200, 0, 0]
+}
+
 test "a death a day in a mixed pen is shared fairly" {
   var farm = farm_after([stocking(1, 6000, 600), stocking(1, 4000, 400)])
   for _ in 0..200 { _ = farm.apply(deaths(1, 1), today, 0) }
