@@ -1,5 +1,5 @@
 import ./events { deaths, farm_after, feed, last_harvest, part_harvest, sample, sorting, stocking }
-import ./seasons { Job }
+import ./seasons { Few, Job }
 
 const today = Moment.epoch()
 
@@ -132,6 +132,44 @@ test "moved fish keep their pace, and combined fish take the faster one" {
     sorting([(2, 3, 100), (2, 1, 100), (1, 2, 100)]),
   ])
   expect [1, 2, 3].map(pen_id => farm.stock_of(pen_id).pace.rate()) == [20_000, 20_000, 5000]
+}
+
+// ## However the fish come out
+
+type Groups = List<Few> where 1 <= it.size <= 5
+type Way = buried | harvested | moved
+type Remnant = Int where 0 <= it <= 3
+
+fn Way.event(self, fish: units.PositiveFish) -> Event {
+  match self {
+    :buried => deaths(1, fish)
+    :harvested => part_harvest(1, fish, units.Kg.units(fish))
+    :moved => sorting([(1, 2, fish)])
+  }
+}
+
+// Each fish weighs a gram. The first load takes all of the estimate but `left`.
+test "each group gets its part of what comes out of a pen, to within a fish for each load" (
+  groups: Groups,
+  first: Way,
+  left: Remnant,
+  later: List<(Way, Few)>,
+) {
+  stocked = groups.map(few => few * 10)
+  var farm = farm_after(stocked.map(fish => stocking(1, fish, units.Kg.units(fish))))
+  loads = [first.event(stocked.sum() - left)] + later.map(((way, fish)) => way.event(fish))
+  var out = List<Posting>()
+  for load in loads {
+    out += farm.apply(load, today, 0) catch :too_few_fish(_) { continue }
+  }
+
+  whole = stocked.sum()
+  (fish_out, mg_out) = (out.sum(part => part.fish), out.sum(part => part.mg))
+  for at, fish in stocked {
+    own = out.filter(part => part.group_id == at + 1)
+    expect (own.sum(part => part.fish) * whole - fish_out * fish).abs() <= loads.size * whole
+    expect (own.sum(part => part.mg) * whole - mg_out * fish).abs() <= loads.size * whole * 1000
+  }
 }
 
 // ## Against a head count
