@@ -48,7 +48,8 @@ SPEC.md is silent on these. Each has the answer that the program gives today.
 ### Estimates
 - Weight grows only by recorded feed, and not by time passing. A sample sets the pen's mean weight.
   A part harvest's weight doesn't.
-- In a mixed pen, counts are shared by number, and feed and harvest weight by weight.
+- In a mixed pen, counts are shared by number, and feed and harvest weight by weight. Beyond the
+  estimate, they go by the parts that the groups had when the pen last got fish.
 - A forecast starts today, at the average growth of the 14 days up to the last feeding, or since
   the stocking. That's 1% a day before the first feeding, and never over 10%. Weight then goes by
   the cube of a steadily growing length. Combined fish take the faster of their two rates.
@@ -64,8 +65,8 @@ SPEC.md is silent on these. Each has the answer that the program gives today.
 - A proposal reserves nothing, so ask again after any new entry.
 
 ### Corrections
-- A group is fully harvested when no pen holds it. In a mixed pen, that's when the pen is emptied or
-  the group's estimate there runs out.
+- A group is fully harvested when no pen holds it. It leaves a pen when that's emptied, or when the
+  pen gets more fish after the group's estimate there has run out.
 - The difference is harvested plus dead, less stocked. Missing fish are charged to each stay by its
   estimated fish times its length, or equally if the whole history took no time.
 - Survival is harvested over stocked, and can be over 100%. Feed conversion is feed over the weight

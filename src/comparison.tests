@@ -131,7 +131,8 @@ test "after any jobs, the comparison agrees with the histories, and counts every
 
 test "groups count as mixed even if a sorting has parted them again" {
   with_two_hatcheries(() => {
-    parted = [stocking(1, 1, 1), stocking(1, 1, 1), sorting([(1, 2, 1)])]
+    split = each(sorting([(1, 2, 1)]), sorting([(1, 2, 1), (1, 1, 1)], empties: [1]))
+    parted = [stocking(1, 1, 1), stocking(1, 1, 1), split]
     for event in parted[..] + [last_harvest(1, 1, 2), last_harvest(2, 1, 2)] { _ = record(event) }
     expect compared().map(item => item.counts.value.mixed_groups) == [2]
   })

@@ -70,3 +70,11 @@ pub fn Event.pen_ids(self) -> List<Int> {
     :harvest(harvest) => [harvest.pen_id]
   }
 }
+
+pub fn Event.brings_fish_to(self, pen_id: Int) -> Bool {
+  match self {
+    :stocking(stocking) => stocking.pen_id == pen_id
+    :sorting(sorting) => sorting.moves.any(move => move.to_pen_id == pen_id)
+    :feed(_) | :deaths(_) | :sample(_) | :harvest(_) => false
+  }
+}

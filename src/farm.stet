@@ -134,14 +134,14 @@ pub fn Farm.apply(edit self, event: Event, at: Moment, new_group_id: Int) -> Lis
       event.names(other) or identical(@pens.get(other), (old @pens).get(other))
     }
 
-    postings += @tidy(pen_id, lots)
+    postings += @tidy(pen_id, lots, event.brings_fish_to(pen_id))
   }
 
   postings
 }
 
 // Returns a posting for each group that has left the pen since it held `lots_before`.
-fn Farm.tidy(edit self, pen_id: Int, lots_before: [Lot]) -> List<Posting> {
+fn Farm.tidy(edit self, pen_id: Int, lots_before: [Lot], got_fish: Bool) -> List<Posting> {
   claim every group_id: Int { @total(group_id) == (old self).total(group_id) }
   claim succeeds or fails :too_many_groups(_)
   claim if succeeds {
@@ -157,7 +157,7 @@ fn Farm.tidy(edit self, pen_id: Int, lots_before: [Lot]) -> List<Posting> {
 
   edit stock = @pen(pen_id)
   seen = Set.of(lots_before.map(lot => lot.group_id) + stock.lots.map(lot => lot.group_id))
-  stock.drop_spent_lots()
+  if got_fish { stock.remix() }
   if stock.lots.size > max_groups_in_pen { fail Refusal.too_many_groups(pen_id) }
   seen.keys()
     .filter(group_id => not stock.has_group(group_id))
@@ -219,9 +219,11 @@ fn count_harvest(edit stock: Stock, harvest: Harvest) -> List<Posting> {
     == if harvest.empties_pen { 0 } else { max(total_fish((old stock).lots) - harvest.fish, 0) }
 
   if stock.is_empty() { fail Refusal.pen_is_empty(harvest.pen_id) }
+  is_over_estimate = harvest.fish > stock.fish()
   drawn = stock.draw(harvest.fish)
   if harvest.empties_pen { _ = stock.draw_all() }
-  weighed = shares.split(to_mg(harvest.kg), drawn.map(lot => lot.mg))
+  weights = drawn.map(lot => if is_over_estimate { lot.part().mg } else { lot.mg })
+  weighed = shares.split(to_mg(harvest.kg), weights)
   parts = List.filled_by(drawn.size, at => Lot { ..drawn[at], mg: weighed[at] })
 
   // The parts have the drawn fish, and the harvest's weight.

@@ -54,6 +54,14 @@ test "a surplus doesn't all go to the group that has the estimate's last fish" {
   expect farm.apply(last_harvest(1, 401, 40), today, 4).map(part => part.fish) == [201, 200, 0, 0]
 }
 
+test "a group whose estimate has run out stays in its pen until that gets more fish" {
+  var farm = farm_after([stocking(1, 99, 99), stocking(1, 1, 1), deaths(1, 90)])
+  expect farm.fish_by_group(1) == [(1, 10), (2, 0)]
+  expect farm.apply(stocking(1, 10, 10), today, 4)
+    .has(Posting { kind: :gone, group_id: 2, pen_id: 1 })
+  expect farm.apply(part_harvest(1, 40, 40), today, 5).map(part => part.fish) == [20, 20]
+}
+
 test "a death a day in a mixed pen is shared fairly" {
   var farm = farm_after([stocking(1, 6000, 600), stocking(1, 4000, 400)])
   for _ in 0..200 { _ = farm.apply(deaths(1, 1), today, 0) }

@@ -3,12 +3,18 @@ import json { Json }
 import ./growth { Pace }
 import ./shares { Phase, is_share }
 
-// The fish of one group that are together, and their total weight.
-pub data Lot { group_id: Int, fish: Size, mg: Size }
+pub data Amount { fish: Size, mg: Size }
+
+// The fish of one group that are together, and their total weight. `undrawn` is what it had before
+// any were taken out, since the pen last got fish. It's none until then.
+pub data Lot { group_id: Int, fish: Size, mg: Size, undrawn: Amount? = none }
+
+// Fish leave a pen in proportion, so this is still the group's part when the estimate has run out.
+pub fn Lot.part(self) -> Amount { @undrawn else Amount { fish: @fish, mg: @mg } }
 
 pub type Stock {
-  // There's one for each group, and none in an empty pen. If counts have used up the estimate and
-  // nobody has said that the pen is empty, its lots stay, with no fish.
+  // There's one for each group, and none in an empty pen. A lot whose estimate is used up stays,
+  // with no fish, until the pen is emptied or gets more.
   pub readonly lots: List<Lot> = [],
   pub readonly pace: Pace = Pace {},
   // Moves on at each count, so that a death a day isn't always charged to the same group.
@@ -88,6 +94,30 @@ pub fn Stock.receive(edit self, lots: [Lot], pace: Pace) {
   for lot in lots { @add(lot) }
 }
 
+// A lot gives its share of a count, to within one fish. If the count is over the estimate, it gives
+// all that it has, and its share of the rest.
+spec fn is_due(given: Int, fish: Int, lot: Lot, lots: [Lot]) -> Bool {
+  extra = fish - total_fish(lots)
+  if extra <= 0 {
+    is_share(given, fish, lot.fish, total_fish(lots)) and given <= lot.fish
+  } else {
+    is_share(given - lot.fish, extra, lot.part().fish, lots.sum(other => other.part().fish))
+      and given >= lot.fish
+  }
+}
+
+fn Stock.share_out(self, fish: Size) -> List<Size> {
+  claim result.size == @lots.size and result.sum() == fish
+  claim every at, lot in @lots { is_due(result[at], fish, lot, @lots) }
+
+  if fish <= @fish() {
+    return shares.split(fish, @lots.map(lot => lot.fish), @phase)
+  }
+
+  extra = shares.split(fish - @fish(), @lots.map(lot => lot.part().fish), @phase)
+  List.filled_by(@lots.size, at => @lots[at].fish + extra[at])
+}
+
 // Takes out `fish`, from each group in proportion, and returns each group's part. A count may be
 // more than the estimate. The parts still add up to it, and they weigh what the pen had left.
 pub fn Stock.draw(edit self, fish: Size) -> List<Lot> {
@@ -96,10 +126,8 @@ pub fn Stock.draw(edit self, fish: Size) -> List<Lot> {
   claim total_fish(@lots) == max(total_fish(old @lots) - fish, 0)
   claim total_mg(@lots) + total_mg(result) == total_mg(old @lots)
 
-  // Each group gives its share, to within one fish.
   claim every at, lot in old @lots {
-    result[at].group_id == lot.group_id
-      and is_share(result[at].fish, fish, lot.fish, total_fish(old @lots))
+    result[at].group_id == lot.group_id and is_due(result[at].fish, fish, lot, old @lots)
   }
 
   claim every group_id: Int {
@@ -115,7 +143,7 @@ pub fn Stock.draw(edit self, fish: Size) -> List<Lot> {
     }
   }
 
-  counts = shares.split(fish, @lots.map(lot => lot.fish), @phase)
+  counts = @share_out(fish)
   @phase = shares.next_phase(@phase)
   var drawn = List<Lot>()
   for at, count in counts {
@@ -144,9 +172,10 @@ fn Lot.draw(edit self, fish: Size) -> Lot {
   }
 
   mg = if @fish == 0 { 0 } else { Size(i128(@mg) * min(fish, @fish) / @fish) }
+  @undrawn = @part()
   @fish = max(@fish - fish, 0)
   @mg -= mg
-  Lot { group_id: @group_id, fish, mg }
+  Lot { ..self, fish, mg }
 }
 
 // Shares the feed among the groups by weight, and grows them. Returns what each one ate.
@@ -156,7 +185,11 @@ pub fn Stock.feed(edit self, feed_mg: Size, fed_at: Moment) -> List<Size> {
   claim every at, lot in old @lots { is_share(result[at], feed_mg, lot.mg, total_mg(old @lots)) }
   claim total_fish(@lots) == total_fish(old @lots)
 
-  if @mg() > 0 { @pace.add_feeding(fed_at, feed_mg, @mg()) }
+  if @mg() == 0 {
+    return shares.split(feed_mg, @lots.map(lot => lot.part().mg))
+  }
+
+  @pace.add_feeding(fed_at, feed_mg, @mg())
   eaten = shares.split(feed_mg, @lots.map(lot => lot.mg))
   for at, mg in eaten {
     if @lots[at].fish > 0 { @lots[at].mg += growth.gain_from(mg) }
@@ -171,16 +204,19 @@ pub fn Stock.reweigh(edit self, sample_fish: Size, sample_mg: Size) {
   claim total_fish(@lots) == total_fish(old @lots)
 
   total = Size(i128(@fish()) * sample_mg / sample_fish)
-  for at, mg in shares.split(total, @lots.map(lot => lot.mg)) { @lots[at].mg = mg }
+  weights = if @mg() > 0 { @lots.map(lot => lot.mg) } else { @lots.map(lot => lot.fish) }
+  for at, mg in shares.split(total, weights) { @lots[at].mg = mg }
 }
 
-// Forgets the groups that have no fish left here, unless they're all that says the pen is in use.
-pub fn Stock.drop_spent_lots(edit self) {
+// Once fish have come in, each group's part is what it now has, and groups with none are forgotten.
+// If there's still no estimate, the old parts are all there is to go by.
+pub fn Stock.remix(edit self) {
   claim every group_id: Int { fish_of(group_id, @lots) == fish_of(group_id, old @lots) }
   claim total_fish(@lots) == total_fish(old @lots)
   claim total_mg(@lots) <= total_mg(old @lots)
 
-  if @fish() > 0 { @lots.retain(lot => lot.fish > 0) }
+  if @fish() == 0 { return }
+  @lots = @lots.filter(lot => lot.fish > 0).map(lot => Lot { ..lot, undrawn: none })
 }
 
 pub fn Stock.draw_all(edit self) -> List<Lot> { replace(edit @lots, []) }
