@@ -142,6 +142,13 @@ test "moved fish keep their pace, and combined fish take the faster one" {
   expect [1, 2, 3].map(pen_id => farm.stock_of(pen_id).pace.rate()) == [20_000, 20_000, 5000]
 }
 
+test "ten fish from a pen with no recorded feed don't wipe out a fed pen's growth" {
+  var farm = farm_after([stocking(1, 10_000, 3500), stocking(2, 100, 35)])
+  for day in 1..=20 { _ = farm.apply(feed(1, 38), today + 24h * day, 0) }
+  for event in [sorting([(2, 1, 10)]), feed(1, 38)] { _ = farm.apply(event, today + 24h * 21, 0) }
+  expect farm.stock_of(1).pace.rate() / 100 == 87
+}
+
 // ## However the fish come out
 
 type Groups = List<Few> where 1 <= it.size <= 5
