@@ -149,6 +149,41 @@ test "ten fish from a pen with no recorded feed don't wipe out a fed pen's growt
   expect farm.stock_of(1).pace.rate() / 100 == 87
 }
 
+// ## Whatever fish join a pen
+
+type Pause = Int where 0 <= it <= 16
+type Chore = feed_many(Few) | feed_few(Few) | restock | bring_one | join_one
+type Chores = List<(Pause, Chore)> where it.size <= 30
+
+// A million fish are in pen 1 or 3, and a hundred in pen 2. `alone` has only the million.
+test "a few fish that join many never slow their forecast, however each were fed" (chores: Chores) {
+  var alone = farm_after([stocking(1, 1_000_000, 100_000)]), home = 1, at = today
+  var farm = farm_after([stocking(1, 1_000_000, 100_000), stocking(2, 100, 10)])
+  for id, (pause, chore) in chores {
+    at += 24h * pause
+    match chore {
+      :feed_many(few) => {
+        _ = farm.apply(feed(home, units.Kg.units(few * 100_000)), at, 0)
+        _ = alone.apply(feed(1, units.Kg.units(few * 100_000)), at, 0)
+      }
+      :feed_few(few) => _ = farm.apply(feed(2, units.Kg.units(few * 10)), at, 0)
+      :restock => _ = farm.apply(stocking(home, 1, 0.1), at, id + 3)
+      :bring_one => {
+        faster = max(farm.stock_of(2).pace.rate(), farm.stock_of(home).pace.rate())
+        _ = farm.apply(sorting([(2, home, 1)]), at, 0)
+        expect farm.stock_of(home).pace.rate() == faster
+      }
+      :join_one => {
+        _ = farm.apply(sorting([(2, 4 - home, 1), (home, 4 - home, 1)], [home]), at, 0)
+        home = 4 - home
+      }
+    }
+
+    // The few eat up to 100 millionths of the feed, which is 10 millionths of the highest rate.
+    expect farm.stock_of(home).pace.rate() >= alone.stock_of(1).pace.rate() - 10
+  }
+}
+
 // ## However the fish come out
 
 type Groups = List<Few> where 1 <= it.size <= 5
