@@ -52,7 +52,8 @@ SPEC.md is silent on these. Each has the answer that the program gives today.
   estimate, they go by the parts that the groups had when the pen last got fish.
 - A forecast starts today, at the average growth of the 14 days up to the last feeding, or since
   the stocking. That's 1% a day before the first feeding, and never over 10%. Weight then goes by
-  the cube of a steadily growing length. Combined fish take the faster of their two rates.
+  the cube of a steadily growing length. Combined fish take the faster of their two rates, and
+  never fall below what the heavier side's own feedings give.
 
 ### Proposals
 - The most urgent pen chooses first. It prefers a pen where groups wouldn't be mixed, and then the

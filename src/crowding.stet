@@ -45,7 +45,7 @@ fn list_warnings(_: SignedIn<Text>, edit tx: Tx, horizon: Horizon) -> Warnings {
   warnings = pens.filter_map(pen => {
     stock = farm.stock_of(pen.id.value)
     days_left =
-      try growth.days_until_over(stock.mg(), to_mg(pen.limit_kg), stock.pace.rate(), horizon.days)
+      try growth.days_until_over(stock.mg(), to_mg(pen.limit_kg), stock.rate(), horizon.days)
     Warning {
       pen_id: pen.id.value,
       name: pen.name,

@@ -139,14 +139,17 @@ test "moved fish keep their pace, and combined fish take the faster one" {
     feed(2, 0.55),
     sorting([(2, 3, 100), (2, 1, 100), (1, 2, 100)]),
   ])
-  expect [1, 2, 3].map(pen_id => farm.stock_of(pen_id).pace.rate()) == [20_000, 20_000, 5000]
+  expect [1, 2, 3].map(pen_id => farm.stock_of(pen_id).rate()) == [20_000, 20_000, 5000]
 }
 
 test "ten fish from a pen with no recorded feed don't wipe out a fed pen's growth" {
   var farm = farm_after([stocking(1, 10_000, 3500), stocking(2, 100, 35)])
   for day in 1..=20 { _ = farm.apply(feed(1, 38), today + 24h * day, 0) }
   for event in [sorting([(2, 1, 10)]), feed(1, 38)] { _ = farm.apply(event, today + 24h * 21, 0) }
-  expect farm.stock_of(1).pace.rate() / 100 == 87
+  expect farm.stock_of(1).rate() / 100 == 87
+
+  for day in 22..=35 { _ = farm.apply(feed(1, 38), today + 24h * day, 0) }
+  expect farm.stock_of(1).other_pace is none
 }
 
 // ## Whatever fish join a pen
@@ -169,9 +172,9 @@ test "a few fish that join many never slow their forecast, however each were fed
       :feed_few(few) => _ = farm.apply(feed(2, units.Kg.units(few * 10)), at, 0)
       :restock => _ = farm.apply(stocking(home, 1, 0.1), at, id + 3)
       :bring_one => {
-        faster = max(farm.stock_of(2).pace.rate(), farm.stock_of(home).pace.rate())
+        faster = max(farm.stock_of(2).rate(), farm.stock_of(home).rate())
         _ = farm.apply(sorting([(2, home, 1)]), at, 0)
-        expect farm.stock_of(home).pace.rate() == faster
+        expect farm.stock_of(home).rate() == faster
       }
       :join_one => {
         _ = farm.apply(sorting([(2, 4 - home, 1), (home, 4 - home, 1)], [home]), at, 0)
@@ -180,7 +183,7 @@ test "a few fish that join many never slow their forecast, however each were fed
     }
 
     // The few eat up to 100 millionths of the feed, which is 10 millionths of the highest rate.
-    expect farm.stock_of(home).pace.rate() >= alone.stock_of(1).pace.rate() - 10
+    expect farm.stock_of(home).rate() >= alone.stock_of(1).rate() - 10
   }
 }
 

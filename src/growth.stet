@@ -46,6 +46,17 @@ pub fn Pace.rate(self) -> Rate {
   min(@gains.sum(gain => gain.millionths) / days, max_rate)
 }
 
+pub fn Pace.or_faster(self, other: Pace?) -> Pace {
+  if other is some(pace) and pace.rate() > @rate() { pace } else { self }
+}
+
+// Any two are alike once they've had the same feedings for two weeks.
+pub fn Pace.is_like(self, other: Pace) -> Bool {
+  if self == other { return true }
+  last = @gains.last() else return false
+  @gains == other.gains and max(@stocked_on, other.stocked_on) <= last.day - window_days
+}
+
 // The most that fish may weigh today, and still be within `limit_mg` after `days`. A trout gains
 // the same length each day, and its weight goes by the cube of that.
 pub fn room_today(limit_mg: Size, rate: Rate, days: Days) -> Size {

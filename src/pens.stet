@@ -61,11 +61,7 @@ fn estimate(pen: Pen, stock: Stock) -> Estimate {
     fish: stock.fish(),
     kg: to_kg(stock.mg()),
     mean_grams: stock.mean_mg().map(mg => Grams.units(mg)),
-    daily_growth_percent: if stock.is_empty() {
-      none
-    } else {
-      Percent.units(stock.pace.rate() / 100)
-    },
+    daily_growth_percent: if stock.is_empty() { none } else { Percent.units(stock.rate() / 100) },
     has_uncounted_fish: stock.has_uncounted_fish(),
     groups: stock.lots.map(lot => GroupInPen {
       group_id: lot.group_id,

@@ -132,7 +132,7 @@ fn by_urgency(farm: Farm, limits_mg: Limits, horizon: Days) -> List<Int> {
 }
 
 fn PenNow.days_left(self, horizon: Days) -> Days? {
-  growth.days_until_over(@stock.mg(), @limit_mg, @stock.pace.rate(), horizon)
+  growth.days_until_over(@stock.mg(), @limit_mg, @stock.rate(), horizon)
 }
 
 fn space_in(pen: PenNow, horizon: Days) -> Space {
@@ -141,7 +141,7 @@ fn space_in(pen: PenNow, horizon: Days) -> Space {
     may_receive: pen.days_left(horizon) is none and not stock.has_uncounted_fish(),
     mg: stock.mg(),
     limit_mg: pen.limit_mg,
-    rate: if stock.is_empty() { 0 } else { stock.pace.rate() },
+    rate: if stock.is_empty() { 0 } else { stock.rate() },
     mean_mg: stock.mean_mg(),
     group_ids: stock.group_ids(),
   }
@@ -151,7 +151,7 @@ fn cargo_of(stock: Stock) -> Cargo {
   Cargo {
     mean_mg: stock.mean_mg() else panic("a pen that has weight has fish"),
     heaviest_mg: stock.heaviest_mg(),
-    rate: stock.pace.rate(),
+    rate: stock.rate(),
     group_ids: stock.group_ids(),
   }
 }
@@ -161,7 +161,7 @@ fn cargo_of(stock: Stock) -> Cargo {
 fn fish_that_may_stay(pen: PenNow, horizon: Days) -> Size {
   stock = pen.stock
   rounding_mg = (stock.lots.size - 1) * stock.heaviest_mg()
-  room_mg = max(room_today(pen.limit_mg, stock.pace.rate(), horizon) - rounding_mg, 0)
+  room_mg = max(room_today(pen.limit_mg, stock.rate(), horizon) - rounding_mg, 0)
   Size(i128(stock.fish()) * room_mg / stock.mg())
 }
 

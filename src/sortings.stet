@@ -2,7 +2,14 @@
 part of farm
 
 // Fish that are on their way to another pen.
-data Load { from_pen_id: Int, to_pen_id: Int, lots: List<Lot>, pace: Pace, is_shared: Bool }
+data Load {
+  from_pen_id: Int,
+  to_pen_id: Int,
+  lots: List<Lot>,
+  pace: Pace,
+  other_pace: Pace?,
+  is_shared: Bool,
+}
 
 spec fn carried(group_id: Int, loads: [Load]) -> Int {
   loads.sum(load => fish_of(group_id, load.lots))
@@ -111,7 +118,7 @@ fn Farm.sort(edit self, sorting: Sorting) -> List<Posting> {
       }
     }
 
-    @pen(load.to_pen_id).receive(load.lots, load.pace)
+    @pen(load.to_pen_id).receive(load.lots, load.pace, load.other_pace)
   }
 
   loads.flat_map(load => load.postings())
@@ -151,10 +158,11 @@ fn net_out(edit source: Stock, sorting: Sorting, at: Size) -> Load {
 
   Move { from_pen_id, to_pen_id, fish } = sorting.moves[at]
   if source.is_empty() { fail Refusal.pen_is_empty(from_pen_id) }
+  (pace, other_pace) = (source.pace, source.other_pace)
   is_shared = source.lots.size > 1
   if not sorting.empties.has(from_pen_id) {
     if fish >= source.fish() { fail Refusal.too_few_fish(from_pen_id) }
-    return Load { from_pen_id, to_pen_id, lots: source.draw(fish), pace: source.pace, is_shared }
+    return Load { from_pen_id, to_pen_id, lots: source.draw(fish), pace, other_pace, is_shared }
   }
 
   lots = if share_of(source.fish(), sorting, at) is some(share) {
@@ -163,7 +171,7 @@ fn net_out(edit source: Stock, sorting: Sorting, at: Size) -> Load {
     source.draw_all()
   }
 
-  Load { from_pen_id, to_pen_id, lots, pace: source.pace, is_shared }
+  Load { from_pen_id, to_pen_id, lots, pace, other_pace, is_shared }
 }
 
 // What the move number `at` gets of the fish that are left in a pen that's being emptied. It's none

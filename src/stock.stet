@@ -1,6 +1,6 @@
 // The estimate of what one pen holds.
 import json { Json }
-import ./growth { Pace }
+import ./growth { Pace, Rate }
 import ./shares { Phase, is_share }
 
 pub data Amount { fish: Size, mg: Size }
@@ -16,7 +16,10 @@ pub type Stock {
   // There's one for each group, and none in an empty pen. A lot whose estimate is used up stays,
   // with no fish, until the pen is emptied or gets more.
   pub readonly lots: List<Lot> = [],
+  // How most of the weight has been fed, and the fastest of the other fish that have joined it.
+  // That one may be out of date, so it can't stand in for the first.
   pub readonly pace: Pace = Pace {},
+  pub readonly other_pace: Pace? = none,
   // Moves on at each count, so that a death a day isn't always charged to the same group.
   phase: Phase = 0,
 }
@@ -45,6 +48,9 @@ pub fn Stock.mg(self) -> Size { @lots.sum(lot => lot.mg) }
 pub fn Stock.mean_mg(self) -> Size? {
   if @fish() == 0 { none } else { @mg() / @fish() }
 }
+
+// Combined fish are expected to grow at the faster of their paces, so a warning isn't late.
+pub fn Stock.rate(self) -> Rate { max(@pace.rate(), (@other_pace else @pace).rate()) }
 
 // Counts have used up the estimate, but the pen hasn't been emptied.
 pub fn Stock.has_uncounted_fish(self) -> Bool { not @is_empty() and @fish() == 0 }
@@ -81,8 +87,7 @@ fn Stock.add(edit self, new: Lot) {
   }
 }
 
-// Combined fish are expected to grow at the faster of their two paces, so a warning isn't late.
-pub fn Stock.receive(edit self, lots: [Lot], pace: Pace) {
+pub fn Stock.receive(edit self, lots: [Lot], pace: Pace, other_pace: Pace? = none) {
   claim every group_id: Int {
     fish_of(group_id, @lots) == fish_of(group_id, old @lots) + fish_of(group_id, lots)
   }
@@ -90,7 +95,10 @@ pub fn Stock.receive(edit self, lots: [Lot], pace: Pace) {
   claim total_fish(@lots) == total_fish(old @lots) + total_fish(lots)
   claim total_mg(@lots) == total_mg(old @lots) + total_mg(lots)
 
-  if @is_empty() or pace.rate() > @pace.rate() { @pace = pace }
+  var fastest = pace.or_faster(other_pace)
+  if not @is_empty() { fastest = @pace.or_faster(@other_pace).or_faster(fastest) }
+  if @is_empty() or lots.sum(lot => lot.mg) > @lots.sum(lot => lot.mg) { @pace = pace }
+  @other_pace = if fastest.is_like(@pace) { none } else { fastest }
   for lot in lots { @add(lot) }
 }
 
@@ -189,13 +197,20 @@ pub fn Stock.feed(edit self, feed_mg: Size, fed_at: Moment) -> List<Size> {
     return shares.split(feed_mg, @lots.map(lot => lot.part().mg))
   }
 
-  @pace.add_feeding(fed_at, feed_mg, @mg())
+  @add_to_paces(feed_mg, fed_at)
   eaten = shares.split(feed_mg, @lots.map(lot => lot.mg))
   for at, mg in eaten {
     if @lots[at].fish > 0 { @lots[at].mg += growth.gain_from(mg) }
   }
 
   eaten
+}
+
+fn Stock.add_to_paces(edit self, feed_mg: Size, fed_at: Moment) {
+  @pace.add_feeding(fed_at, feed_mg, @mg())
+  var other = @other_pace.take() else return
+  other.add_feeding(fed_at, feed_mg, @mg())
+  if not other.is_like(@pace) { @other_pace = other }
 }
 
 // Makes the mean weight that of a sample. The groups keep their sizes relative to each other.
