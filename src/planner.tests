@@ -147,3 +147,9 @@ test "a pen isn't taken as relieved while rounding leaves it over its limit" {
   _ = plan_and_record(edit farm, limits_mg, 0, made.moves, Moment.epoch())
   expect made.still_crowded.is_empty() and farm.stock_of(0).mg() <= 500_000
 }
+
+test "a pen isn't sent both bigger and smaller fish that don't suit each other" {
+  events = [stocking(0, 1000, 1250), stocking(1, 1500, 1200), stocking(2, 10, 10)]
+  (moves, still_crowded) = planned(events, [1000, 1000, 9000])
+  expect moves.map(((from, _, _)) => from) == [0] and still_crowded == [1]
+}
