@@ -153,3 +153,16 @@ test "a pen isn't sent both bigger and smaller fish that don't suit each other" 
   (moves, still_crowded) = planned(events, [1000, 1000, 9000])
   expect moves.map(((from, _, _)) => from) == [0] and still_crowded == [1]
 }
+
+test "of all the fish that a plan brings together, none are over a quarter heavier than others" (
+  grams: [Weight; 5],
+) {
+  // The first four pens are crowded, the next has room, and the last has a little and is empty.
+  events = List.filled_by(5, at => stocking(at, 1000, units.Kg.units(1000 * grams[at])))
+  (moves, _) = planned(events, [600, 600, 600, 600, 9000, each(1, 2000)])
+  for pen_id in 4..=5 {
+    met = moves.filter(((_, to, _)) => to == pen_id).map(((from, _, _)) => from) + [pen_id]
+    sizes = met.filter_map(at => grams.get(at))
+    expect sizes.all(one => sizes.all(other => one * 4 <= other * 5))
+  }
+}
