@@ -59,8 +59,8 @@ SPEC.md is silent on these. Each has the answer that the program gives today.
 - The most urgent pen chooses first. It prefers a pen where groups wouldn't be mixed, and then the
   one with the most room. A move leaves both about equally full, where there's room for that.
 - A receiver has to stay within its limit for all the days that were asked for. It can't have a
-  warning, uncounted fish, or fish whose mean weight differs by over a quarter, and it can't end
-  with over 100 groups.
+  warning, uncounted fish, or fish whose mean weight differs by over a quarter, counting those that
+  the same proposal sends it. It can't end with over 100 groups.
 - A crowded pen that isn't in `still_crowded` has no warning once all the moves are recorded, in
   their order. A mixed pen may be listed although it just fits, by a few fish.
 - A proposal reserves nothing, so ask again after any new entry.

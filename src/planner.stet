@@ -20,7 +20,7 @@ data Space {
   mg: Size,
   limit_mg: Size,
   rate: Rate,
-  mean_mg: Size?,
+  means_mg: List<Size>,  // Of its own fish, and of each load that it's been sent.
   group_ids: Set<Int>,
 }
 
@@ -142,7 +142,7 @@ fn space_in(pen: PenNow, horizon: Days) -> Space {
     mg: stock.mg(),
     limit_mg: pen.limit_mg,
     rate: if stock.is_empty() { 0 } else { stock.rate() },
-    mean_mg: stock.mean_mg(),
+    means_mg: if stock.mean_mg() is some(mg) { [mg] } else { [] },
     group_ids: stock.group_ids(),
   }
 }
@@ -190,8 +190,7 @@ fn Space.room_for(self, cargo: Cargo, horizon: Days) -> Size {
 
 // Big trout crowd small ones away from the feed, so neither may be over a quarter heavier.
 fn Space.suits(self, cargo: Cargo) -> Bool {
-  mean_mg = @mean_mg else return true
-  max(mean_mg, cargo.mean_mg) * 4 <= min(mean_mg, cargo.mean_mg) * 5
+  @means_mg.all(mg => max(mg, cargo.mean_mg) * 4 <= min(mg, cargo.mean_mg) * 5)
 }
 
 fn Space.would_mix(self, cargo: Cargo) -> Bool {
@@ -201,7 +200,7 @@ fn Space.would_mix(self, cargo: Cargo) -> Bool {
 fn Space.receive(edit self, cargo: Cargo, fish: Size) {
   @mg += fish * cargo.heaviest_mg
   @rate = max(@rate, cargo.rate)
-  @mean_mg = @mean_mg else cargo.mean_mg
+  @means_mg.push(cargo.mean_mg)
   @group_ids.add_all(cargo.group_ids)
 }
 
