@@ -20,6 +20,12 @@ test "only a manager hands out tokens, and a new token ends the last one" {
   })
 }
 
+test "the admin's token is a setting, so a request can't give it another" {
+  with_server(() => {
+    expect manager().post("/accounts/1/token", "").status() == 409
+  })
+}
+
 test "a manager adds pens, each with its own name and a weight limit" {
   with_server(() => {
     body = `{"name":"North","limit_kg":1200.5}`
