@@ -1,6 +1,6 @@
 // These tests run the real server beside an empty database, on a simulated network and clock.
 import tasks
-import server/scenarios { anonymous, kill, start }
+import server/scenarios { TestClient, anonymous, kill, start }
 import server/test_db
 import ./event { Event }
 import ./events { deaths, feed, last_harvest, part_harvest, sample, sorting, stocking }
@@ -23,6 +23,27 @@ test "only a manager hands out tokens, and a new token ends the last one" {
 test "the admin's token is a setting, so a request can't give it another" {
   with_server(() => {
     expect manager().post("/accounts/1/token", "").status() == 409
+  })
+}
+
+type AccountId = Int where 1 <= it <= 3
+type Requests = List<AccountId> where it.size <= 6
+
+test "only the latest token of each account signs in, whatever its role" (requests: Requests) {
+  with_server(() => {
+    var issued: List<(Int, TestClient)> = [(1, manager()), (2, add_hand("ann"))]
+    expect manager().post("/accounts", `{"name":"max","role":"manager"}`).int_at("id") == 3
+    for id in requests {
+      reply = manager().post("/accounts/{id}/token", "")
+      if reply.status() == 201 {
+        issued.push((id, with_token("holder", reply.text_at("token"))))
+      }
+    }
+
+    for at, (id, holder) in issued {
+      is_replaced = issued[at + 1..].any(later => later.0 == id)
+      expect holder.get("/pens").status() == if is_replaced { 401 } else { 200 }
+    }
   })
 }
 
