@@ -37,7 +37,7 @@ come in pages, by `?limit=` and `?after=`.
 | Route | What it does |
 |-|-|
 | `POST /accounts`, `GET /accounts` (M) | Adds `{name, role}`, where the role is `hand` or `manager`, or lists them |
-| `POST /accounts/:id/token` (M) | Gives the account a new token, and ends its last one |
+| `POST /accounts/:id/token` (M) | Gives the account a new token, and ends its last one. The admin's only changes with `ADMIN_TOKEN` |
 | `POST /hatcheries` (M), `GET /hatcheries` | Adds `{name}`, or lists them |
 | `POST /pens`, `PUT /pens/:id/limit` (M) | Adds `{name, limit_kg}`, or sets `{limit_kg}` |
 | `GET /pens`, `GET /pens/:id` | The estimated number, weight and growth, and each group's part |

@@ -1,4 +1,5 @@
 // Managers add accounts, and hand out their tokens.
+import error
 import json { Json }
 import sql { Row }
 import server/auth
@@ -36,6 +37,10 @@ fn list_accounts(staff: Staff<Text>, paging: owned.Wanted<100>) -> Page<Account>
 
 // The account's last token stops working. `must_change` fails with 404 if no row matches.
 fn replace_token(staff: Staff<Text>, edit tx: Tx, id: Int) -> http.Response {
+  if id == access.admin_id {
+    fail error.conflict("The admin's token is the setting ADMIN_TOKEN.", code: "admin_token")
+  }
+
   token = auth.new_token()
   tx.must_change(
     "update {access.accounts_to_manage(staff)} set token_hash = {token.hash} where id = {id}"

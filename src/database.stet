@@ -109,5 +109,12 @@ pub Migrations is db.Schema {
       "index_stockings",
       "create index stocking_by_time on entry (at, id) where event ->> 'kind' = 'stocking'",
     ),
+    db.step(
+      "admin_has_no_stored_token",
+      """
+        update account set token_hash = null where id = 1;
+        alter table account add check (id <> 1 or token_hash is null)
+        """,
+    ),
   ]
 }

@@ -1,4 +1,5 @@
 // These tests run the real server beside an empty database, on a simulated network and clock.
+import sql
 import tasks
 import server/scenarios { TestClient, anonymous, kill, start }
 import server/test_db
@@ -23,6 +24,14 @@ test "only a manager hands out tokens, and a new token ends the last one" {
 test "the admin's token is a setting, so a request can't give it another" {
   with_server(() => {
     expect manager().post("/accounts/1/token", "").status() == 409
+  })
+}
+
+test "a token that an earlier build stored for the admin is ended" {
+  steps = database.Migrations.steps
+  stored: Sql = "update account set token_hash = 'a hash' where id = 1"
+  test_db.run(main, steps[..14], inserts: [stored], () => {
+    expect test_db.rows("select id from account where token_hash is not null").is_empty()
   })
 }
 
