@@ -1,4 +1,5 @@
 import sim
+import tasks
 import ./events { deaths, last_harvest, part_harvest, sorting, stays_after, stocking }
 import ./farm { Farm }
 import ./seasons { Job, season }
@@ -68,6 +69,15 @@ test "a few fish that are kept long can be charged more than their estimate" {
     (300, last_harvest(2, 100, 40)),
   ])
   expect outline(stays) == [(10_000, 0, 10_000), (8737, -3837, 0), (1263, -1163, 0)]
+}
+
+test "a history of 200,000 stays is corrected in a fraction of a request's time" {
+  first = stays_after(1, [(0, stocking(1, 1000, 1)), (1, last_harvest(1, 0, 0))])[0]
+  later =
+    List.filled_by(200_000, at => Stay { ..first, sources: [Source { stay: at, fish: 1000 }] })
+  stays = [first] + later
+  expect tasks.isolated(limits: tasks.Limits { cpu: :total(3s) }, () => correct(stays).size)
+    == 200_001
 }
 
 // ## Any farm
