@@ -3,6 +3,7 @@ import tasks
 import ./events { deaths, last_harvest, part_harvest, sorting, stays_after, stocking }
 import ./farm { Farm }
 import ./seasons { Job, season }
+import ./units
 
 fn outline(stays: [Stay]) -> List<(Int, Int, Int)> {
   correct(stays).map(stay => (stay.opening, stay.correction, stay.closing))
@@ -78,6 +79,23 @@ test "a history of 200,000 stays is corrected in a fraction of a request's time"
   stays = [first] + later
   expect tasks.isolated(limits: tasks.Limits { cpu: :total(3s) }, () => correct(stays).size)
     == 200_001
+}
+
+test "tracing and correcting keep up with a group, however its 50,000 moves are spread" {
+  set_time_limit(120s)
+  pens = each(1, 10, 100)
+  pen_ids = List.filled_by(pens, at => Int(at))
+  round = sorting(pen_ids.map(pen_id => (pen_id, (pen_id + 1) % pens, units.PositiveFish(1))))
+  split = sorting(pen_ids.map(pen_id => (0, pen_id, units.PositiveFish(1))), [0])
+  work = [stocking(0, 10_000, 100), split]
+    + List.filled(50_000 / pens, round)
+    + pen_ids.map(pen_id => last_harvest(pen_id, 90, 9))
+
+  corrected = tasks.isolated(limits: tasks.Limits { cpu: :total(3s) }, () => {
+    correct(stays_after(1, work.map(happened => (0, happened)))).sum(stay => stay.correction)
+  })
+
+  expect corrected == pens * 90 - 10_000
 }
 
 // ## Any farm
