@@ -84,7 +84,8 @@ pub fn correct(stays: [Stay]) -> List<Corrected> {
 
   fixes = spread(stays)
 
-  // `done` has the stays from `at` on, and `closings` has what they took from each stay.
+  // `done` has the stays from `at` on, last first, and `closings` has what they took from each
+  // stay.
   var done = List<Corrected>(), closings = List.filled(stays.size, Size(0))
   for at in reverse 1..stays.size {
     invariant closings.size == stays.size and done.size == stays.size - at
@@ -95,25 +96,25 @@ pub fn correct(stays: [Stay]) -> List<Corrected> {
       closings[i] == done.sum(later => taken_from(i, later.sources))
     }
 
-    invariant every i, stay in done {
-      stay.closing == closings[at + i]
-        and stay.opening - stays[at + i].died - stays[at + i].harvested + stay.correction
-          == stay.closing
+    invariant every back, stay in done {
+      i = stays.size - 1 - back
+      stay.closing == closings[i]
+        and stay.opening - stays[i].died - stays[i].harvested + stay.correction == stay.closing
         and stay.opening == stay.sources.sum(source => source.fish)
         and stay.opening >= 0
-        and stay.correction == fixes[at + i]
-        and is_rescaled(stays[at + i].sources, stay.sources, stay.opening)
+        and stay.correction == fixes[i]
+        and is_rescaled(stays[i].sources, stay.sources, stay.opening)
     }
 
     closing = closings[at]
     opening = closing + stays[at].died + stays[at].harvested - fixes[at]
     sources = rescale(stays[at].sources, opening)
     hand_back(edit closings, sources, at)
-    done.insert(0, Corrected { correction: fixes[at], sources, opening, closing })
+    done.push(Corrected { correction: fixes[at], sources, opening, closing })
   }
 
   [Corrected { correction: fixes[0], sources: [], opening: stays[0].opening, closing: closings[0] }]
-    + done
+    + done.reversed()
 }
 
 // Adds each source's fish to the closing count of its stay, which is before the stay `at`.
