@@ -51,6 +51,9 @@ pub const batch_size = 100
 // Works out the estimates again from `since` on, now that the entry `changed_id` has changed. Fails
 // with 409 if that entry or a later one no longer makes sense.
 pub fn replay(edit tx: Tx, _: Turn, since: Moment, changed_id: Int) {
+  // A load has to step over every state that's been deleted, so it mustn't be repeated.
+  claim load.calls.size <= 1
+
   tx.execute("delete from {access.pen_states_to_replay()} where at >= {since}")
   tx.execute("delete from {access.postings_to_replay()} where at >= {since}")
 
