@@ -61,7 +61,7 @@ An entry has a `kind`, and may have an `at`, which is now if it's left out.
 | `harvest` (M) | `pen_id`, `fish`, `kg`, `empties_pen` |
 
 An entry in the past has every later one worked out again, while other entries wait. On a farm of
-50 pens that took 5 seconds for one that was 11 months late, so enter old records oldest first.
+50 pens that took 2 seconds for one that was 11 months late, so enter old records oldest first.
 NOTES.md says how the estimates and corrections are made.
 
 ## What's proved

@@ -57,22 +57,24 @@ pub fn replay(edit tx: Tx, _: Turn, since: Moment, changed_id: Int) {
   tx.execute("delete from {access.pen_states_to_replay()} where at >= {since}")
   tx.execute("delete from {access.postings_to_replay()} where at >= {since}")
 
-  var done_at = since, done_id = 0
+  pen_ids = tx.all<Int>("""
+    select distinct unnest(pen_ids) from {access.entries()} where at >= {since} and not is_void
+    """)
+  var farm = load(edit tx, pen_ids), done_at = since, done_id = 0
   loop {
     batch = tx.all<Recorded>("""
       select id, at, event from {access.entries()}
       where (at, id) > ({done_at}, {done_id}) and not is_void order by at, id limit {batch_size}
       """)
     last = batch.last() else return
-    apply_batch(edit tx, batch, changed_id)
+    apply_batch(edit tx, edit farm, batch, changed_id)
     if batch.size < batch_size { return }
     done_at = last.at
     done_id = last.id
   }
 }
 
-fn apply_batch(edit tx: Tx, batch: [Recorded], changed_id: Int) {
-  var farm = load(edit tx, Set.of(batch.flat_map(entry => entry.event.value.pen_ids())).keys())
+fn apply_batch(edit tx: Tx, edit farm: Farm, batch: [Recorded], changed_id: Int) {
   var states = List<PenState>(), postings = List<SavedPosting>()
   for Recorded { id, at, event } in batch {
     applied = farm.apply(event.value, at, id) catch refusal {
