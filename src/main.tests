@@ -1,7 +1,7 @@
 // These tests run the real server beside an empty database, on a simulated network and clock.
 import sql
 import tasks
-import server/scenarios { TestClient, anonymous, kill, start }
+import server/scenarios { Reply, TestClient, anonymous, kill, start }
 import server/test_db
 import ./event { Event }
 import ./events { deaths, feed, last_harvest, part_harvest, sample, sorting, stocking }
@@ -9,6 +9,7 @@ import ./scenes {
   add_hand, add_hatchery, amend, entry, fish_in, manager, record, send, void, with_farm,
   with_server, with_token,
 }
+import ./estimates
 
 with scenarios, Keys, KeyChecks = scenes.fake_keys()
 
@@ -436,5 +437,42 @@ test "a hand can't record a harvest, which is a firm count" {
     }
 
     expect fish_in(1) == 1000
+  })
+}
+
+// Holds the journal's turn, as a long replay would, and runs `meanwhile` once 30 writes are
+// waiting. Returns their statuses.
+fn behind_a_replay(write: concurrent fn(Int) -> Reply, meanwhile: concurrent fn()) -> List<Int> {
+  var own = test_db.of_scene()
+  own.idle_transaction_timeout = none
+  with db.Pool = db.new_pool(), db.Db = own {
+    (_, statuses, _) = tasks.all(
+      () => db.transaction_no_retry(tx => {
+        _ = estimates.wait_for_turn(edit tx)
+        scenarios.wait(1m)
+      }),
+      () => {
+        scenarios.wait(1s)
+        tasks.map_index(30, i => Int(write(i).status()))
+      },
+      () => {
+        scenarios.wait(2s)
+        meanwhile()
+      },
+    )
+
+    statuses
+  }
+}
+
+test "warnings can be read while entries wait behind a long replay" {
+  with_farm(() => {
+    _ = record(stocking(1, 1000, 50))
+    statuses = behind_a_replay(
+      _ => send(deaths(1, 1)),
+      () => { expect manager().get("/warnings").status() == 200 },
+    )
+
+    expect statuses == List.filled(30, 201) and fish_in(1) == 970
   })
 }
