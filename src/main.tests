@@ -377,16 +377,16 @@ test "a proposal can be recorded as it is, and that ends the warning" {
   })
 }
 
+const readable_paths: List<Text> = [
+  "/pens", "/pens/1", "/hatcheries", "/hatcheries/comparison", "/entries", "/entries/1",
+  "/groups", "/groups/1", "/warnings", "/proposal",
+]
+
 test "a stranger can neither read nor write anything" {
   with_farm(() => {
     _ = record(stocking(1, 1000, 50))
     stranger = each(anonymous(), with_token("eve", "a token that was never issued"))
-    for path in [
-      "/pens", "/pens/1", "/hatcheries", "/hatcheries/comparison", "/entries", "/entries/1",
-      "/groups", "/groups/1", "/warnings", "/proposal",
-    ] {
-      expect stranger.get(path).status() == 401
-    }
+    for path in readable_paths { expect stranger.get(path).status() == 401 }
 
     expect stranger.post("/entries", entry(deaths(1, 1))).status() == 401
   })
@@ -474,5 +474,30 @@ test "warnings can be read while entries wait behind a long replay" {
     )
 
     expect statuses == List.filled(30, 201) and fish_in(1) == 970
+  })
+}
+
+test "whichever writes to the journal are waiting, every other route answers at once" {
+  with_farm(() => {
+    ann = add_hand("ann")
+    _ = record(stocking(1, 1000, 50))
+    ids = List.filled_by(30, _ => record(deaths(1, 1)))
+    kind = each(0..3)
+    statuses = behind_a_replay(
+      i => match kind {
+        0 => send(deaths(1, 1))
+        1 => amend(ids[i], deaths(1, 2))
+        else => void(ids[i])
+      },
+      () => {
+        for path in readable_paths { expect ann.with_timeout(1s).get(path).status() == 200 }
+        hurried = manager().with_timeout(1s)
+        expect hurried.put("/pens/1/limit", `{"limit_kg":900}`).status() == 200
+        expect hurried.post("/accounts/2/token", "").status() == 201
+        expect ann.with_timeout(1s).post("/entries", entry(deaths(1, 1))).status() == 401
+      },
+    )
+
+    expect statuses == List.filled(30, if kind == 0 { 201 } else { 200 })
   })
 }
