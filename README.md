@@ -60,8 +60,9 @@ An entry has a `kind`, and may have an `at`, which is now if it's left out.
 | `sorting` | `moves`, each `{from_pen_id, to_pen_id, fish}`, and `empties`, the pens that it leaves none behind in |
 | `harvest` (M) | `pen_id`, `fish`, `kg`, `empties_pen` |
 
-An entry in the past has every later one worked out again, while other entries wait. On a farm of
-50 pens that took 2 seconds for one that was 11 months late, so enter old records oldest first.
+An entry in the past has every later one worked out again. On a farm of 50 pens that took 2 seconds
+for one that was 11 months late, so enter old records oldest first. Other entries wait meanwhile,
+and get 503 after five minutes, but the other routes don't wait.
 NOTES.md says how the estimates and corrections are made.
 
 ## What's proved

@@ -12,6 +12,7 @@ import server/verbs { Verbs }
 import ./access { Entries }
 import ./estimates { Turn }
 import ./event { Event, Stocking }
+import ./queueing
 
 pub fn add_routes(edit router: http.Router<Text>) {
   router.read("GET /entries", list_entries)
@@ -19,9 +20,9 @@ pub fn add_routes(edit router: http.Router<Text>) {
 
   // A late or a changed entry has all the later ones worked out again.
   router.with(http.Options { cpu: 60s, time_limit: 5m }, slow => {
-    slow.change("POST /entries", add_entry)
-    slow.change("PUT /entries/:id", amend_entry)
-    slow.change("POST /entries/:id/void", void_entry)
+    queueing.change(edit slow, "POST /entries", add_entry)
+    queueing.change(edit slow, "PUT /entries/:id", amend_entry)
+    queueing.change(edit slow, "POST /entries/:id/void", void_entry)
   })
 }
 

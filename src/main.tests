@@ -501,3 +501,26 @@ test "whichever writes to the journal are waiting, every other route answers at 
     expect statuses == List.filled(30, if kind == 0 { 201 } else { 200 })
   })
 }
+
+test "entries that are slow to arrive don't hold up the others" {
+  with_farm(() => {
+    _ = record(stocking(1, 1000, 50))
+    statuses = tasks.map_index(9, i => {
+      scenarios.wait(1s * i)
+      sender = if i < 8 { manager().with_slow_body(30s) } else { manager().with_timeout(1s) }
+      Int(sender.post("/entries", entry(deaths(1, 1))).status())
+    })
+
+    expect statuses == List.filled(9, 201)
+  })
+}
+
+test "retries that pile up behind a long replay count once" {
+  with_farm(() => {
+    _ = record(stocking(1, 1000, 50))
+    ann = add_hand("ann").with_header("idempotency-key", "k")
+    _ = behind_a_replay(_ => ann.post("/entries", entry(deaths(1, 10))), () => {})
+    expect ann.post("/entries", entry(deaths(1, 10))).int_at("id") == 2 and fish_in(1) == 990
+    expect ann.post("/entries", entry(deaths(1, 11))).text_at("code") == "key_reused"
+  })
+}
