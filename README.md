@@ -75,7 +75,7 @@ and the replies that show them, are only tested.
 - **What was counted or weighed is taken in full, whatever the estimate was.** The groups' parts add
   up to each stocking, feeding, count of deaths and harvest. A pen's number changes by just that
   count, but stops at zero, and goes to zero if a harvest empties the pen. Feed and samples never
-  change it.
+  change it, and a sample sets the mean weight of the fish that are estimated to be there.
 - **Corrections are whole fish that add up to the harvest difference.** Each stay gets its share of
   a loss to within one fish, and a surplus goes to the first. The corrected history starts from the
   stocking's count, has each death and harvest once, never has a negative count, and puts into each

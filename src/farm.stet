@@ -96,6 +96,11 @@ pub fn Farm.apply(edit self, event: Event, at: Moment, new_group_id: Int) -> Lis
   // What was counted or weighed stands, whatever the estimate was.
   claim if succeeds { posts_in_full(event, result) }
 
+  // A sample sets its pen's mean weight, whatever the estimate was.
+  claim if succeeds and event is :sample(Sample { pen_id, fish, kg }) {
+    @mg_in(pen_id) == @fish_in(pen_id) * (kg.units * 1000) / fish
+  }
+
   // A replay only saves the pens that its events name.
   claim every pen_id: Int {
     if not event.names(pen_id) { identical(@pens.get(pen_id), (old @pens).get(pen_id)) }
@@ -154,6 +159,7 @@ fn Farm.tidy(edit self, pen_id: Int, lots_before: [Lot], got_fish: Bool) -> List
 
   claim every other: Int { @fish_in(other) == (old self).fish_in(other) }
   claim every other: Int { @mg_in(other) <= (old self).mg_in(other) }
+  claim every other: Int { got_fish or @mg_in(other) == (old self).mg_in(other) }
 
   edit stock = @pen(pen_id)
   seen = Set.of(lots_before.map(lot => lot.group_id) + stock.lots.map(lot => lot.group_id))
@@ -194,6 +200,7 @@ fn feed_pen(edit stock: Stock, feed: Feed, fed_at: Moment) -> List<Posting> {
 
 fn weigh_pen(edit stock: Stock, sample: Sample) -> List<Posting> {
   claim if succeeds { result.is_empty() }
+  claim total_mg(stock.lots) == total_fish(stock.lots) * (sample.kg.units * 1000) / sample.fish
   claim total_fish(stock.lots) == total_fish((old stock).lots)
 
   if stock.is_empty() { fail Refusal.pen_is_empty(sample.pen_id) }

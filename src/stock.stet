@@ -217,6 +217,7 @@ fn Stock.add_to_paces(edit self, feed_mg: Size, fed_at: Moment) {
 pub fn Stock.reweigh(edit self, sample_fish: Size, sample_mg: Size) {
   require not @is_empty(), sample_fish > 0
   claim total_fish(@lots) == total_fish(old @lots)
+  claim total_mg(@lots) == total_fish(@lots) * sample_mg / sample_fish
 
   total = Size(i128(@fish()) * sample_mg / sample_fish)
   weights = if @mg() > 0 { @lots.map(lot => lot.mg) } else { @lots.map(lot => lot.fish) }
