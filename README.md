@@ -71,7 +71,8 @@ and the replies that show them, are only tested.
 - **Sorting never creates or loses a fish.** Each group's total over all the pens stays the same,
   and each pen ends with the number that it keeps plus the number that's moved to it. A sorting is
   refused if it takes fish that aren't there, and otherwise only for too many groups in a pen. The
-  limit on groups, and how a pen's new number and weight divide among its groups, are only tested.
+  limit on groups, how a pen's new number divides among its groups, and that no weight is lost, are
+  only tested.
 - **What was counted or weighed is taken in full, whatever the estimate was.** The groups' parts add
   up to each stocking, feeding, count of deaths and harvest. A pen's number changes by just that
   count, but stops at zero, and goes to zero if a harvest empties the pen. Feed and samples never

@@ -152,6 +152,38 @@ test "ten fish from a pen with no recorded feed don't wipe out a fed pen's growt
   expect farm.stock_of(1).other_pace is none
 }
 
+fn Farm.mg_of(self, group_id: Int) -> Int {
+  @pens.values()
+    .flat_map(stock => stock.lots)
+    .filter(lot => lot.group_id == group_id)
+    .sum(lot => lot.mg)
+}
+
+// A proposal's claim only says that a pen isn't too heavy, which losing weight would satisfy.
+test "after any jobs, a sorting keeps each group's weight, and its fish keep their pace" (
+  jobs: List<Job>,
+) {
+  var farm = Farm {}
+  for day, event in seasons.accepted(seasons.planned(jobs)) {
+    before = copy farm
+    _ = farm.apply(event, today + 24h * day, day)
+    :sorting(sorted) = event else continue
+    for group_id in before.group_ids() { expect farm.mg_of(group_id) == before.mg_of(group_id) }
+    for move in sorted.moves {
+      receiver = farm.stock_of(move.to_pen_id)
+      expect receiver.rate() >= before.stock_of(move.from_pen_id).rate()
+      expect receiver.has_uncounted_fish() or receiver.lots.all(lot => lot.fish > 0)
+    }
+  }
+}
+
+test "a sample gives no weight to a group that has no fish, even if the others weigh nothing" {
+  var stock = Stock()
+  stock.receive([Lot { group_id: 1, fish: 0, mg: 0 }, Lot { group_id: 2, fish: 1, mg: 0 }], Pace {})
+  stock.reweigh(1, 1000)
+  expect stock.lots.map(lot => lot.mg) == [0, 1000]
+}
+
 // ## Whatever fish join a pen
 
 type Pause = Int where 0 <= it <= 16
