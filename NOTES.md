@@ -11,11 +11,24 @@ SPEC.md is silent on these. Each has the answer that the program gives today.
 - **Can a stay lose more fish than it was thought to hold?** Yes. A loss goes by fish times time,
   with no cap. Say that 100 of 10,000 fish are set aside for 300 days and all survive, while the
   rest are harvested after 10 days and 5,000 are missing. The history then says that 1,263 were set
-  aside.
+  aside. A cap at each stay's estimate would trust the sorting more than the harvests.
+- **Should fish that outlast their estimate be counted when they're moved?** They aren't. Say that a
+  pen's estimate is used up, and the crew then moves the last 200 in with 1,000 of another group.
+  That pen still shows 1,000, so a proposal sees room that isn't there, and the other group's
+  hatchery gets 120% survival. Taking the crew's number would have a sorting add to the estimate.
 - **Is a sorting's count a measurement?** No. SPEC.md calls only stockings and harvests firm, so a
-  sorting's numbers are estimates that get corrected. Recorded deaths are kept as they are.
+  sorting's numbers are estimates that get corrected. Recorded deaths are kept as they are. Yet a
+  sorting can block a late count: once 950 of 1,000 fish are moved, 60 deaths from before that are
+  refused until a manager amends the sorting. The move could be cut down to fit instead.
 - **How fast do the fish grow?** They gain 1 kg for each 1.1 kg of feed, until a sample says
-  otherwise. A farm whose feed does better will be warned late unless it samples.
+  otherwise. A farm whose feed does better will be warned late unless it samples. A pen whose feed isn't
+  recorded never grows, even in 100 days. It could grow with time instead.
+- **Should a part harvest's weight count as a sample?** It doesn't, since the biggest fish may have
+  been picked. So a pen that's estimated at 50 g a fish stays there after 1,000 are harvested at
+  540 g, and warnings and proposals go by the 50 g.
+- **Should a day that's only partly fed count toward the growth rate?** It counts in full. That
+  matters in a pen's first days: on the second, a quarter of the ration takes the rate from 1% to
+  0.62%, which can hide a warning until the rest is recorded. Today could be left out instead.
 
 ## Rules that must always hold
 1. Sorting never creates or loses a fish.

@@ -63,7 +63,9 @@ An entry has a `kind`, and may have an `at`, which is now if it's left out.
 An entry in the past has every later one worked out again. On a farm of 50 pens that took 2 seconds
 for one that was 11 months late, so enter old records oldest first. Other entries wait meanwhile,
 and get 503 after five minutes, but the other routes don't wait.
-NOTES.md says how the estimates and corrections are made.
+
+NOTES.md says how the estimates and corrections are made. A new build doesn't redo those that are
+saved. To have them all worked out again, amend the oldest entry without changing it.
 
 ## What's proved
 These are about the calculations, whenever they return. The SQL that saves and loads their results,
@@ -101,6 +103,8 @@ and the replies that show them, are only tested.
   server with a plain journal, and with a second server that gets the same entries in order.
 - **The hatchery comparison** is tested on drawn entries. It has to agree with the groups'
   histories, and to count all the fish and all the feed once.
+- That a mixed pen's groups get the same parts however many loads come out, and that fish which join
+  a pen don't slow its forecast, are tested on drawn entries.
 - Proposals are tested through the routes, on pens that have had every kind of entry.
-- Growth, warnings, roles, retries and racing writes are only tested. The growth model hasn't been
-  checked against a real farm's records.
+- Growth, warnings, roles, retries, and writes that race or wait are only tested. The growth model
+  hasn't been checked against a real farm's records.
