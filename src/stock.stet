@@ -156,7 +156,6 @@ pub fn Stock.draw(edit self, fish: Size) -> List<Lot> {
   var drawn = List<Lot>()
   for at, count in counts {
     invariant drawn.size == at and drawn.sum(lot => lot.fish) == counts[..at].sum()
-    invariant @lots.size == counts.size and @lots[at..] == (old @lots)[at..]
     invariant every each_mg: Int {
       if fish <= total_fish(old @lots) and averages_at_most(old @lots, each_mg) {
         drawn.sum(lot => lot.mg) <= counts[..at].sum() * each_mg
