@@ -65,7 +65,7 @@ for one that was 11 months late, so enter old records oldest first. Other entrie
 and get 503 after five minutes, but the other routes don't wait.
 
 NOTES.md says how the estimates and corrections are made. A new build doesn't redo those that are
-saved. To have them all worked out again, amend the oldest entry without changing it.
+saved. To redo them all, amend the oldest entry that isn't void, and change nothing in it.
 
 ## What's proved
 These are about the calculations, whenever they return. The SQL that saves and loads their results,
