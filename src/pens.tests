@@ -1,0 +1,100 @@
+// What the routes show of fish that outlast their pen's estimate.
+import keys
+import server/scenarios
+import ./events { last_harvest, part_harvest, sorting, stocking }
+import ./scenes { manager, record, with_two_hatcheries }
+
+with scenarios, Keys, keys.KeyChecks = scenes.fake_keys()
+
+// Pen 1 has the last fish of group 1, but no estimate left. Pen 2 has 1,000 fish from the other
+// hatchery, and pen 3 is empty.
+fn with_used_up_pen(scene: fn()) {
+  with_two_hatcheries(() => {
+    for event in [
+      stocking(1, 2000, 800),
+      stocking(2, 1000, 400, hatchery_id: 2),
+      sorting([(1, 3, 1000)]),
+      last_harvest(3, 800, 400),
+      part_harvest(1, 1000, 500),
+    ] {
+      _ = record(event)
+    }
+
+    scene()
+  })
+}
+
+// A pen's number and weight, and whether it has uncounted fish.
+fn shown(pen_id: Int) -> (Int, Kg, Bool) {
+  pen = manager().get("/pens/{pen_id}")
+  kg = json.decode<Kg>(pen.json_at("kg"))
+  (pen.int_at("fish"), kg, pen.json_at("has_uncounted_fish") == "true")
+}
+
+// A field of the comparison, in order of the hatcheries' ids.
+fn compared(field: Str) -> List<Text> {
+  reply = manager().get("/hatcheries/comparison")
+  items = List.filled_by(reply.int_at("items.size"), at => {
+    (reply.int_at("items.{at}.hatchery_id"), reply.json_at("items.{at}.{field}"))
+  })
+
+  items.sorted().map(((_, value)) => value)
+}
+
+test "fish that outlast their estimate keep their group when they're moved in with another" {
+  with_used_up_pen(() => {
+    _ = record(sorting([(1, 2, 200)], empties: [1]))
+    expect shown(2) == (1000, 400, true)
+    expect manager().get("/pens/2").json_at("groups.1") == `{"group_id":1,"fish":0,"kg":0.000}`
+    expect manager().get("/groups/1").json_at("is_fully_harvested") == "false"
+    expect compared("groups").is_empty()
+
+    _ = record(last_harvest(2, 1200, 600))
+    expect compared("survival_percent") == ["100.00", "100.00"]
+    expect compared("gain_kg") == ["200.000", "100.000"]
+    expect compared("mixed_groups") == ["1", "1"]
+    group = manager().get("/groups/1")
+    expect [2, 3].map(at => group.int_at("history.{at}.pen_id")) == [3, 2]
+    expect group.json_at("history.2.corrected.came_from") == `[{"pen_id":1,"fish":800}]`
+    expect group.json_at("history.3.corrected.came_from") == `[{"pen_id":1,"fish":200}]`
+  })
+}
+
+test "uncounted fish make up for their pen-mates' losses before their group gets any credit" {
+  with_used_up_pen(() => {
+    _ = record(sorting([(1, 2, 200)], empties: [1]))
+    _ = record(last_harvest(2, 950, 475))
+    expect compared("survival_percent") == ["90.00", "95.00"]
+  })
+}
+
+test "fish that outlast their estimate keep their group when another is moved in with them" {
+  with_used_up_pen(() => {
+    _ = record(sorting([(2, 1, 1000)], empties: [2]))
+    expect shown(1) == (1000, 400, true)
+    _ = record(last_harvest(1, 1200, 600))
+    expect compared("survival_percent") == ["100.00", "100.00"]
+  })
+}
+
+test "no proposal sends fish to a pen that uncounted ones were moved to" {
+  with_used_up_pen(() => {
+    _ = record(sorting([(1, 2, 200)], empties: [1]))
+    for pen_id in [1, 3] {
+      expect manager().put("/pens/{pen_id}/limit", `{"limit_kg":0.001}`).status() == 200
+    }
+
+    _ = record(stocking(scenes.add_pen("East", 300), 1000, 400))
+    expect manager().get("/proposal").body == `{"moves":[],"still_crowded":[4]}`
+  })
+}
+
+test "uncounted fish stay behind when part of their pen is moved, and leave when it's emptied" {
+  with_used_up_pen(() => {
+    _ = record(sorting([(1, 2, 200)], empties: [1]))
+    _ = record(sorting([(2, 3, 400)]))
+    _ = record(sorting([(2, 1, 800)], empties: [2]))
+    expect shown(3) == (400, 160, false) and shown(1) == (600, 240, true)
+    expect shown(2) == (0, 0, false) and manager().get("/pens/2").json_at("groups") == "[]"
+  })
+}
