@@ -12,10 +12,11 @@ SPEC.md is silent on these. Each has the answer that the program gives today.
   with no cap. Say that 100 of 10,000 fish are set aside for 300 days and all survive, while the
   rest are harvested after 10 days and 5,000 are missing. The history then says that 1,263 were set
   aside. A cap at each stay's estimate would trust the sorting more than the harvests.
-- **Should fish that outlast their estimate be counted when they're moved?** They aren't. Say that a
-  pen's estimate is used up, and the crew then moves the last 200 in with 1,000 of another group.
-  That pen still shows 1,000, so a proposal sees room that isn't there, and the other group's
-  hatchery gets 120% survival. Taking the crew's number would have a sorting add to the estimate.
+- **Who is charged the feed of uncounted fish?** While their pen has an estimate, their pen-mates
+  are, since feed goes by weight. Once it has none, the uncounted groups are charged all of it, as
+  they get all the fish.
+- **Can part of a pen with no estimate be moved?** Only by listing it in `empties`, with one move
+  back to itself. Otherwise it's refused as `too_few_fish`, like any move of more than the estimate.
 - **Is a sorting's count a measurement?** No. SPEC.md calls only stockings and harvests firm, so a
   sorting's numbers are estimates that get corrected. Recorded deaths are kept as they are. Yet a
   sorting can block a late count: once 950 of 1,000 fish are moved, 60 deaths from before that are
@@ -31,7 +32,7 @@ SPEC.md is silent on these. Each has the answer that the program gives today.
   0.62%, which can hide a warning until the rest is recorded. Today could be left out instead.
 
 ## Rules that must always hold
-1. Sorting never creates or loses a fish.
+1. Sorting never creates or loses a fish, and uncounted fish keep their group through it.
 2. Corrections are whole fish, and they add up to the harvest difference.
 3. What we counted is never overwritten by an estimate.
 4. A proposed move never takes the receiving pen over its weight limit.
@@ -45,10 +46,10 @@ SPEC.md is silent on these. Each has the answer that the program gives today.
 - A late, amended or voided entry is refused with 409 if a later one would no longer make sense. The
   error names that entry, for a manager to amend first.
 - An entry has up to 10 million fish and 1 million kg, at 10 mg to 50 kg a fish. A sorting has up to
-  100 moves, and a pen up to 100 groups.
+  100 moves, and a pen up to 100 groups, including uncounted ones.
 - A harvest of no fish that empties its pen records a pen that was found empty.
-- Deaths or a harvest may exceed the estimate. Until the pen is emptied or gets more fish, it then
-  shows no fish and `has_uncounted_fish`.
+- Deaths or a harvest may exceed the estimate. Once they've used it up, it has *run out*, and the
+  pen shows no fish and `has_uncounted_fish`.
 
 ### Sortings
 - All of a sorting's fish come out before any go in, so pens can trade, and a move may return fish
@@ -57,6 +58,19 @@ SPEC.md is silent on these. Each has the answer that the program gives today.
   takes its share of what's left, to the nearest fish. Any other pen has to keep at least one fish.
 - Fish move at their pen's mean weight, so sample each pen after grading by size.
 - A sorting that overfills a pen is still recorded, since it has happened, and brings a warning.
+
+### Uncounted fish
+- When a sorting takes fish from, or brings fish to, a pen whose estimate has run out, that pen's
+  groups become *uncounted* in each pen where they end up. A group can be uncounted in a pen where it
+  also has an estimate.
+- They add nothing to a pen's number or weight. It lists their group and shows `has_uncounted_fish`.
+- They stay behind when part of their pen is moved. A sorting that empties it sends them with each
+  of its moves out of that pen.
+- They end when a harvest empties their pen, or when it's stocked while it has no estimate left.
+- Deaths and harvests beyond the pen's estimate all go to its uncounted groups, in proportion to the
+  parts that they had where their estimates ran out. Such fish get the harvest's mean weight.
+- That part is the number that the group had when that pen last got fish. A group that ran out more
+  than once has the sum of its parts, each counted once, however many moves have brought it.
 
 ### Estimates
 - Weight grows only by recorded feed, and not by time passing. A sample sets the pen's mean weight.
@@ -80,7 +94,9 @@ SPEC.md is silent on these. Each has the answer that the program gives today.
 
 ### Corrections
 - A group is fully harvested when no pen holds it. It leaves a pen when that's emptied, or when the
-  pen gets more fish after the group's estimate there has run out.
+  pen gets more fish after the group's estimate there has run out, unless it's uncounted there.
+- A stay's fish are traced back to where they came from by their estimates, or equally among the
+  moves if none had one. So uncounted fish that meet more of their own group may be traced as none.
 - The difference is harvested plus dead, less stocked. Missing fish are charged to each stay by its
   estimated fish times its length, or equally if the whole history took no time.
 - Survival is harvested over stocked, and can be over 100%. Feed conversion is feed over the weight

@@ -64,6 +64,10 @@ An entry in the past has every later one worked out again. On a farm of 50 pens 
 for one that was 11 months late, so enter old records oldest first. Other entries wait meanwhile,
 and get 503 after five minutes, but the other routes don't wait.
 
+## Limits of the figures
+- Nobody knows how many fish outlast a pen's estimate, so a sorting carries them as *uncounted*.
+  Uncounted fish make up for their pen-mates' unseen losses before their own group gets any credit.
+
 NOTES.md says how the estimates and corrections are made. A new build doesn't redo those that are
 saved. To redo them all, amend the oldest entry that isn't void, and change nothing in it.
 
@@ -75,6 +79,10 @@ and the replies that show them, are only tested.
   refused if it takes fish that aren't there, and otherwise only for too many groups in a pen. The
   limit on groups, how a pen's new number divides among its groups, and that no weight is lost, are
   only tested.
+- **Uncounted fish keep their group through a sorting.** If it names a pen where a group is
+  uncounted, or whose estimate has run out, the group is then uncounted there, or in each pen that
+  this one was emptied into. That they go nowhere else, when they end, and how much of a count or
+  its weight they get, are only tested.
 - **What was counted or weighed is taken in full, whatever the estimate was.** The groups' parts add
   up to each stocking, feeding, count of deaths and harvest. A pen's number changes by just that
   count, but stops at zero, and goes to zero if a harvest empties the pen. Feed and samples never

@@ -3,7 +3,7 @@ import sql { Row }
 import ./event { Deaths, Event, Feed, Harvest, Move, Sample, Sorting, Stocking }
 import ./growth { Pace }
 import ./shares
-import ./stock { Lot, Stock, fish_of, total_fish, total_mg, averages_at_most }
+import ./stock { Lot, Stock, fish_of, total_fish, total_mg, averages_at_most, is_uncounted }
 import ./units { to_mg }
 
 part sortings, sorting_rules
@@ -80,12 +80,23 @@ spec fn fish_after(before: Farm, event: Event, pen_id: Int) -> Int {
   }
 }
 
-// Events have to be applied in order of time. A stocking's group gets `new_group_id`. After a
+// Events have to be applied in order of time. A stocking's group gets its `entry_id`. After a
 // refusal the estimates may be half changed.
-pub fn Farm.apply(edit self, event: Event, at: Moment, new_group_id: Int) -> List<Posting> {
+pub fn Farm.apply(edit self, event: Event, at: Moment, entry_id: Int) -> List<Posting> {
   // Sorting never creates or loses a fish, and never moves one to another group.
   claim every group_id: Int {
     if succeeds and event is :sorting(_) { @total(group_id) == (old self).total(group_id) }
+  }
+
+  // Fish that have outlasted an estimate keep their group, wherever a sorting leaves them.
+  claim every group_id: Int {
+    every pen_id: Int {
+      if succeeds
+          and event is :sorting(sorting)
+          and ends_uncounted(old self, sorting, group_id, pen_id) {
+        is_uncounted(group_id, @lots_in(pen_id))
+      }
+    }
   }
 
   // Only a stocking, a count or a sorting changes a pen's number, and by just that much.
@@ -120,11 +131,11 @@ pub fn Farm.apply(edit self, event: Event, at: Moment, new_group_id: Int) -> Lis
 
   before = event.pen_ids().map(pen_id => (pen_id, @stock_of(pen_id).lots))
   var postings = match event {
-    :stocking(stocking) => [stock_pen(edit @pen(stocking.pen_id), stocking, at, new_group_id)]
+    :stocking(stocking) => [stock_pen(edit @pen(stocking.pen_id), stocking, at, entry_id)]
     :feed(feed) => feed_pen(edit @pen(feed.pen_id), feed, at)
     :deaths(deaths) => count_deaths(edit @pen(deaths.pen_id), deaths)
     :sample(sample) => weigh_pen(edit @pen(sample.pen_id), sample)
-    :sorting(sorting) => @sort(sorting)
+    :sorting(sorting) => @sort(sorting, entry_id)
     :harvest(harvest) => count_harvest(edit @pen(harvest.pen_id), harvest)
   }
 
@@ -157,6 +168,10 @@ fn Farm.tidy(edit self, pen_id: Int, lots_before: [Lot], got_fish: Bool) -> List
     if other != pen_id { identical(@pens.get(other), (old @pens).get(other)) }
   }
 
+  claim every group_id: Int {
+    is_uncounted(group_id, @lots_in(pen_id)) == is_uncounted(group_id, (old self).lots_in(pen_id))
+  }
+
   claim every other: Int { @fish_in(other) == (old self).fish_in(other) }
   claim every other: Int { @mg_in(other) <= (old self).mg_in(other) }
   claim every other: Int { got_fish or @mg_in(other) == (old self).mg_in(other) }
@@ -183,6 +198,8 @@ fn stock_pen(edit stock: Stock, stocking: Stocking, at: Moment, group_id: Int) -
   claim posts_in_full(:stocking(stocking), [result])
   claim total_fish(stock.lots) == total_fish((old stock).lots) + stocking.fish
 
+  // A stocking ends any fish that have outlasted the whole estimate.
+  if stock.has_run_out() { stock.end_uncounted() }
   lot = Lot { group_id, fish: stocking.fish, mg: to_mg(stocking.kg) }
   stock.receive([lot], Pace.starting(at))
   Posting { kind: :stocked, group_id, pen_id: stocking.pen_id, fish: lot.fish, mg: lot.mg }
@@ -226,16 +243,32 @@ fn count_harvest(edit stock: Stock, harvest: Harvest) -> List<Posting> {
     == if harvest.empties_pen { 0 } else { max(total_fish((old stock).lots) - harvest.fish, 0) }
 
   if stock.is_empty() { fail Refusal.pen_is_empty(harvest.pen_id) }
-  is_over_estimate = harvest.fish > stock.fish()
+  before = copy stock
   drawn = stock.draw(harvest.fish)
   if harvest.empties_pen { _ = stock.draw_all() }
-  weights = drawn.map(lot => if is_over_estimate { lot.part().mg } else { lot.mg })
-  weighed = shares.split(to_mg(harvest.kg), weights)
+  weighed = share_weight(harvest, before, drawn)
   parts = List.filled_by(drawn.size, at => Lot { ..drawn[at], mg: weighed[at] })
 
   // The parts have the drawn fish, and the harvest's weight.
   prove total_fish(parts) == total_fish(drawn) and total_mg(parts) == weighed.sum()
   to_postings(:harvested, harvest.pen_id, parts)
+}
+
+// Each group's part of the harvest's weight. `drawn` is what the harvest took out of `before`.
+fn share_weight(harvest: Harvest, before: Stock, drawn: [Lot]) -> List<Size> {
+  claim result.size == drawn.size and result.sum() == harvest.kg.units * 1000
+
+  mg = to_mg(harvest.kg)
+  beyond = harvest.fish - before.fish()
+  if beyond <= 0 { return shares.split(mg, drawn.map(lot => lot.mg)) }
+  if not before.has_uncounted_group() { return shares.split(mg, drawn.map(lot => lot.part().mg)) }
+
+  // Uncounted fish get the harvest's mean weight.
+  beyond_mg = Size(i128(mg) * beyond / harvest.fish)
+  extra = List.filled_by(drawn.size, at => Size(drawn[at].fish - before.lots[at].fish))
+  uncounted = shares.split(beyond_mg, extra)
+  estimated = shares.split(mg - beyond_mg, drawn.map(lot => lot.mg))
+  List.filled_by(drawn.size, at => estimated[at] + uncounted[at])
 }
 
 fn to_postings(kind: PostingKind, pen_id: Int, parts: [Lot]) -> List<Posting> {

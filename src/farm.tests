@@ -184,6 +184,73 @@ test "a sample gives no weight to a group that has no fish, even if the others w
   expect stock.lots.map(lot => lot.mg) == [0, 1000]
 }
 
+// ## Uncounted fish
+
+// Pen 2 has 1,000 fish of group 2, and group 1 is uncounted there.
+fn with_uncounted(later: [Event]) -> Farm {
+  first = [stocking(1, 300, 30), stocking(2, 1000, 100), deaths(1, 300), sorting([(1, 2, 9)], [1])]
+  farm_after(first[..] + later)
+}
+
+test "a stocking ends uncounted fish only if their pen has no estimate left" {
+  expect with_uncounted([deaths(2, 999), stocking(2, 50, 5)]).fish_by_group(2)
+    == [(2, 1), (1, 0), (6, 50)]
+
+  var farm = with_uncounted([deaths(2, 1000)])
+  expect farm.apply(stocking(2, 50, 5), today, 6)
+    .has(Posting { kind: :gone, group_id: 1, pen_id: 2 })
+  expect farm.fish_by_group(2) == [(6, 50)] and not farm.stock_of(2).has_uncounted_fish()
+}
+
+test "a move of part of a pen isn't in the history of its uncounted group" {
+  var farm = with_uncounted([])
+  expect farm.apply(sorting([(2, 3, 400)]), today, 5).map(part => part.group_id) == [2]
+}
+
+test "uncounted fish are charged feed only once their pen has no estimate" {
+  var farm = with_uncounted([])
+  expect farm.apply(feed(2, 1), today, 5).map(part => part.mg) == [1_000_000, 0]
+  _ = farm.apply(deaths(2, 1000), today, 6)
+  expect farm.apply(feed(2, 1), today, 7).map(part => part.mg) == [0, 1_000_000]
+}
+
+test "a group has a part for each estimate that ran out, however often it's split and rejoined" {
+  gathered = [
+    stocking(1, 300, 30),
+    stocking(3, 100, 90),
+    sorting([(1, 2, 100)]),
+    deaths(1, 200),
+    deaths(2, 100),
+    deaths(3, 100),
+    sorting([(1, 4, 5), (2, 4, 5)], [1, 2]),
+  ]
+  round = [sorting([(4, 1, 5), (4, 2, 5)], [4]), sorting([(1, 4, 5), (2, 4, 5)], [1, 2])]
+  rounds = List.filled_by(each(0, 200), at => round[at % 2])
+  var farm = farm_after(gathered[..] + rounds + [sorting([(3, 4, 5)], [3])])
+
+  // A part is what the group had when its pen last got fish, so these are 300 + 100 against 100.
+  expect farm.apply(part_harvest(4, 40, 20), today, 0).map(part => (part.fish, part.mg))
+    == [(32, 16_000_000), (8, 4_000_000)]
+}
+
+test "a group that's both estimated and uncounted in a pen gets its share and all that's beyond" {
+  var farm = farm_after([
+    stocking(1, 400, 40),
+    stocking(2, 100, 30),
+    sorting([(1, 2, 100)]),
+    deaths(1, 300),
+    sorting([(1, 2, 9)], [1]),
+  ])
+  expect farm.fish_by_group(2) == [(2, 100), (1, 100)]
+  expect farm.apply(part_harvest(2, 250, 50), today, 6).map(part => (part.fish, part.mg))
+    == [(100, 30_000_000), (150, 20_000_000)]
+}
+
+test "an uncounted group is one of a pen's 100" {
+  var farm = with_uncounted(List.filled(98, stocking(2, 10, 1)))
+  expect farm.apply(stocking(2, 10, 1), today, 103) fails :too_many_groups(2)
+}
+
 // ## Whatever fish join a pen
 
 type Pause = Int where 0 <= it <= 16

@@ -152,15 +152,20 @@ fn cargo_of(stock: Stock) -> Cargo {
     mean_mg: stock.mean_mg() else panic("a pen that has weight has fish"),
     heaviest_mg: stock.heaviest_mg(),
     rate: stock.rate(),
-    group_ids: stock.group_ids(),
+    group_ids: Set.of(groups_that_move(stock)),
   }
+}
+
+// A proposal never empties a pen, so its uncounted fish stay behind.
+fn groups_that_move(stock: Stock) -> List<Int> {
+  stock.lots.filter_map(lot => if lot.is_all_uncounted() { none } else { lot.group_id })
 }
 
 // In a mixed pen, whole fish don't leave in exact proportion, so this allows one for each other
 // group.
 fn fish_that_may_stay(pen: PenNow, horizon: Days) -> Size {
   stock = pen.stock
-  rounding_mg = (stock.lots.size - 1) * stock.heaviest_mg()
+  rounding_mg = (groups_that_move(stock).size - 1) * stock.heaviest_mg()
   room_mg = max(room_today(pen.limit_mg, stock.rate(), horizon) - rounding_mg, 0)
   Size(i128(stock.fish()) * room_mg / stock.mg())
 }

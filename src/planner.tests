@@ -58,6 +58,13 @@ test "nothing goes to fish of another size, or to a pen whose fish are uncounted
     == ([], [0])
 }
 
+test "a crowded pen's uncounted fish stay behind, so they don't change its moves" {
+  events = [stocking(0, 1200, 1200), sorting([(0, 1, 100)]), stocking(3, 10, 10)]
+  uncounted = events[..] + [part_harvest(3, 10, 10), sorting([(3, 0, 5)], [3])]
+  expect planned(uncounted, [1000, 9000, 2000]) == ([(0, 1, 980)], [])
+  expect planned(events, [1000, 9000, 2000]) == ([(0, 1, 980)], [])
+}
+
 test "a plan has no more moves than a sorting can" {
   (moves, still_crowded) = planned([stocking(0, 5000, 5000)], List.filled(150, 10))
   expect moves.size == 100 and still_crowded == [0]

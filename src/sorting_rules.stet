@@ -67,6 +67,39 @@ proof fn left_is_kept(before: Farm, sorting: Sorting, pen_id: Int, done: Int) {
   prove shares.nearest(left * last.fish, last.fish) == left
 }
 
+// The group is uncounted in the pen already, or is there with no estimate left in the pen.
+spec fn Farm.has_outlasted(self, group_id: Int, pen_id: Int) -> Bool {
+  stock.has_outlasted(group_id, @lots_in(pen_id))
+}
+
+// One of the first `done` moves empties a pen that has such fish, into the pen `pen_id`.
+spec fn brings_uncounted(
+  before: Farm,
+  sorting: Sorting,
+  done: Int,
+  group_id: Int,
+  pen_id: Int,
+) -> Bool {
+  any at in 0..min(done, sorting.moves.size) {
+    move = sorting.moves[at]
+    move.to_pen_id == pen_id
+      and sorting.empties.has(move.from_pen_id)
+      and before.has_outlasted(group_id, move.from_pen_id)
+  }
+}
+
+// The sorting names the pen, but doesn't empty it of such fish.
+spec fn keeps_uncounted(before: Farm, sorting: Sorting, group_id: Int, pen_id: Int) -> Bool {
+  Event.sorting(sorting).names(pen_id)
+    and not sorting.empties.has(pen_id)
+    and before.has_outlasted(group_id, pen_id)
+}
+
+spec fn ends_uncounted(before: Farm, sorting: Sorting, group_id: Int, pen_id: Int) -> Bool {
+  keeps_uncounted(before, sorting, group_id, pen_id)
+    or brings_uncounted(before, sorting, sorting.moves.size, group_id, pen_id)
+}
+
 // The weight that no fish from this pen averages more than.
 spec fn Farm.heaviest_in(self, pen_id: Int) -> Int {
   if @pens.get(pen_id) is some(stock) { stock.heaviest_mg() } else { 0 }

@@ -23,7 +23,41 @@ spec fn mg_bound_for(pen_id: Int, loads: [Load]) -> Int {
   loads.sum(load => if load.to_pen_id == pen_id { total_mg(load.lots) } else { 0 })
 }
 
-fn Farm.sort(edit self, sorting: Sorting) -> List<Posting> {
+fn Farm.mark_uncounted(edit self, pen_ids: [Int], entry_id: Int) {
+  claim every group_id: Int { @total(group_id) == (old self).total(group_id) }
+  claim every pen_id: Int {
+    stock.is_same_estimate(@lots_in(pen_id), (old self).lots_in(pen_id))
+  }
+
+  claim every pen_id: Int {
+    @fish_in(pen_id) == (old self).fish_in(pen_id) and @mg_in(pen_id) == (old self).mg_in(pen_id)
+  }
+
+  claim every pen_id: Int {
+    pen_ids.has(pen_id) or identical(@pens.get(pen_id), (old @pens).get(pen_id))
+  }
+
+  claim every group_id: Int {
+    every pen_id in pen_ids {
+      if (old self).has_outlasted(group_id, pen_id) { is_uncounted(group_id, @lots_in(pen_id)) }
+    }
+  }
+
+  for at, pen_id in pen_ids {
+    invariant every group_id: Int {
+      every other: Int {
+        if (old self).has_outlasted(group_id, other) {
+          @has_outlasted(group_id, other)
+            and (is_uncounted(group_id, @lots_in(other)) or not pen_ids[..at].has(other))
+        }
+      }
+    }
+
+    if edit @pens.get(pen_id) is some(pen) { pen.mark_uncounted(entry_id, pen_id) }
+  }
+}
+
+fn Farm.sort(edit self, sorting: Sorting, entry_id: Int) -> List<Posting> {
   claim succeeds == has_the_fish(old self, sorting)
   claim if succeeds {
     every posting in result { posting.kind is :moved }
@@ -52,8 +86,44 @@ fn Farm.sort(edit self, sorting: Sorting) -> List<Posting> {
     }
   }
 
+  claim every group_id: Int {
+    every pen_id: Int {
+      if succeeds and ends_uncounted(old self, sorting, group_id, pen_id) {
+        is_uncounted(group_id, @lots_in(pen_id))
+      }
+    }
+  }
+
+  @mark_uncounted(Event.sorting(sorting).pen_ids(), entry_id)
   var loads = List<Load>()
   for at, move in sorting.moves {
+    invariant loads.size == at
+    invariant every group_id: Int {
+      every pen_id: Int {
+        if keeps_uncounted(old self, sorting, group_id, pen_id) {
+          is_uncounted(group_id, @lots_in(pen_id))
+        }
+      }
+    }
+
+    invariant every group_id: Int {
+      every later in sorting.moves[at..] {
+        if (old self).has_outlasted(group_id, later.from_pen_id) {
+          is_uncounted(group_id, @lots_in(later.from_pen_id))
+        }
+      }
+    }
+
+    invariant every i in 0..at { loads[i].to_pen_id == sorting.moves[i].to_pen_id }
+    invariant every group_id: Int {
+      every i in 0..at {
+        from = sorting.moves[i].from_pen_id
+        if sorting.empties.has(from) and (old self).has_outlasted(group_id, from) {
+          is_uncounted(group_id, loads[i].lots)
+        }
+      }
+    }
+
     invariant every group_id: Int {
       @total(group_id) + carried(group_id, loads) == (old self).total(group_id)
     }
@@ -100,6 +170,15 @@ fn Farm.sort(edit self, sorting: Sorting) -> List<Posting> {
   }
 
   for at, load in loads {
+    invariant every group_id: Int {
+      every pen_id: Int {
+        if keeps_uncounted(old self, sorting, group_id, pen_id)
+            or brings_uncounted(old self, sorting, at, group_id, pen_id) {
+          is_uncounted(group_id, @lots_in(pen_id))
+        }
+      }
+    }
+
     invariant every pen_id: Int {
       @fish_in(pen_id) == kept(old self, sorting, pen_id) + fish_bound_for(pen_id, loads[..at])
     }
@@ -148,6 +227,15 @@ fn net_out(edit source: Stock, sorting: Sorting, at: Size) -> Load {
     source.lots.size == (old source).lots.size
   }
 
+  claim every group_id: Int {
+    from = sorting.moves[at].from_pen_id
+    if succeeds and is_uncounted(group_id, (old source).lots) {
+      is_uncounted(group_id, result.lots) == sorting.empties.has(from)
+        and (is_uncounted(group_id, source.lots)
+          or (source.lots.is_empty() and sorting.empties.has(from)))
+    }
+  }
+
   claim total_mg(source.lots) <= total_mg((old source).lots)
   claim every each_mg: Int {
     if succeeds and sorting.empties.is_empty() and averages_at_most((old source).lots, each_mg) {
@@ -162,9 +250,11 @@ fn net_out(edit source: Stock, sorting: Sorting, at: Size) -> Load {
   is_shared = source.lots.size > 1
   if not sorting.empties.has(from_pen_id) {
     if fish >= source.fish() { fail Refusal.too_few_fish(from_pen_id) }
-    return Load { from_pen_id, to_pen_id, lots: source.draw(fish), pace, other_pace, is_shared }
+    lots = only_counted(source.draw(fish))
+    return Load { from_pen_id, to_pen_id, lots, pace, other_pace, is_shared }
   }
 
+  // Any move out of an emptied pen may have its uncounted fish, so they go with each.
   lots = if share_of(source.fish(), sorting, at) is some(share) {
     source.draw(share)
   } else {
@@ -172,6 +262,15 @@ fn net_out(edit source: Stock, sorting: Sorting, at: Size) -> Load {
   }
 
   Load { from_pen_id, to_pen_id, lots, pace, other_pace, is_shared }
+}
+
+// Uncounted fish stay behind when part of their pen is moved.
+fn only_counted(lots: [Lot]) -> List<Lot> {
+  claim every group_id: Int { fish_of(group_id, result) == fish_of(group_id, lots) }
+  claim total_fish(result) == total_fish(lots) and total_mg(result) <= total_mg(lots)
+  claim every lot in result { not lot.has_uncounted() }
+
+  lots.filter(lot => not lot.is_all_uncounted()).map(lot => lot.without_uncounted())
 }
 
 // What the move number `at` gets of the fish that are left in a pen that's being emptied. It's none

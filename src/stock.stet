@@ -5,16 +5,39 @@ import ./shares { Phase, is_share }
 
 pub data Amount { fish: Size, mg: Size }
 
+// Fish that outlasted the estimate of the pen `pen_id`, as the sorting `entry_id` found them.
+// Nobody knows how many they are, so counts go by the `part` that their group had in that pen. They
+// can be sent to several pens at once, and the ids show that they're the same fish if they meet
+// again.
+pub data Remnant { entry_id: Int, pen_id: Int, part: Amount }
+
 // The fish of one group that are together, and their total weight. `undrawn` is what it had before
 // any were taken out, since the pen last got fish. It's none until then.
-pub data Lot { group_id: Int, fish: Size, mg: Size, undrawn: Amount? = none }
+pub data Lot {
+  group_id: Int,
+  fish: Size,
+  mg: Size,
+  undrawn: Amount? = none,
+  uncounted: Set<Remnant> = Set(),  // These add nothing to the number or the weight.
+}
 
 // Fish leave a pen in proportion, so this is still the group's part when the estimate has run out.
 pub fn Lot.part(self) -> Amount { @undrawn else Amount { fish: @fish, mg: @mg } }
 
+pub fn Lot.has_uncounted(self) -> Bool { not @uncounted.is_empty() }
+
+pub fn Lot.is_all_uncounted(self) -> Bool { @fish == 0 and @has_uncounted() }
+
+pub fn Lot.without_uncounted(self) -> Lot { Lot { ..self, uncounted: Set() } }
+
+fn Lot.uncounted_part(self) -> Amount {
+  parts = @uncounted.map(remnant => remnant.part)
+  Amount { fish: parts.sum(part => part.fish), mg: parts.sum(part => part.mg) }
+}
+
 pub type Stock {
   // There's one for each group, and none in an empty pen. A lot whose estimate is used up stays,
-  // with no fish, until the pen is emptied or gets more.
+  // with no fish, until the pen is emptied or gets more. Getting more doesn't end uncounted fish.
   pub readonly lots: List<Lot> = [],
   // How most of the weight has been fed, and the fastest of the other fish that have joined it.
   // That one may be out of date, so it can't stand in for the first.
@@ -33,11 +56,25 @@ pub spec fn fish_of(group_id: Int, lots: [Lot]) -> Int {
 pub spec fn total_fish(lots: [Lot]) -> Int { lots.sum(lot => lot.fish) }
 pub spec fn total_mg(lots: [Lot]) -> Int { lots.sum(lot => lot.mg) }
 
+pub spec fn is_uncounted(group_id: Int, lots: [Lot]) -> Bool {
+  lots.any(lot => lot.group_id == group_id and lot.has_uncounted())
+}
+
+pub spec fn has_outlasted(group_id: Int, lots: [Lot]) -> Bool {
+  lots.any(lot => lot.group_id == group_id and (lot.has_uncounted() or total_fish(lots) == 0))
+}
+
 pub spec fn averages_at_most(lots: [Lot], each_mg: Int) -> Bool {
   every lot in lots { lot.averages_at_most(each_mg) }
 }
 
 spec fn Lot.averages_at_most(self, each_mg: Int) -> Bool { @fish == 0 or @mg <= @fish * each_mg }
+
+pub spec fn is_same_estimate(lots: [Lot], others: [Lot]) -> Bool {
+  lots.size == others.size and every at, lot in lots {
+    lot.group_id == others[at].group_id and lot.fish == others[at].fish and lot.mg == others[at].mg
+  }
+}
 
 pub fn Stock.new() -> Stock { Stock {} }
 
@@ -53,7 +90,42 @@ pub fn Stock.mean_mg(self) -> Size? {
 pub fn Stock.rate(self) -> Rate { max(@pace.rate(), (@other_pace else @pace).rate()) }
 
 // Counts have used up the estimate, but the pen hasn't been emptied.
-pub fn Stock.has_uncounted_fish(self) -> Bool { not @is_empty() and @fish() == 0 }
+pub fn Stock.has_run_out(self) -> Bool { not @is_empty() and @fish() == 0 }
+
+pub fn Stock.has_uncounted_group(self) -> Bool { @lots.any(lot => lot.has_uncounted()) }
+
+pub fn Stock.has_uncounted_fish(self) -> Bool { @has_run_out() or @has_uncounted_group() }
+
+// Each lot's part of whatever is beyond the estimate. If some groups are uncounted, it's all
+// theirs.
+fn Stock.parts_beyond(self) -> List<Amount> {
+  if @has_uncounted_group() {
+    @lots.map(lot => lot.uncounted_part())
+  } else {
+    @lots.map(lot => lot.part())
+  }
+}
+
+// If the estimate has run out, the pen's groups become uncounted, so that a sorting keeps them.
+pub fn Stock.mark_uncounted(edit self, entry_id: Int, pen_id: Int) {
+  claim every group_id: Int {
+    is_uncounted(group_id, @lots) == has_outlasted(group_id, old @lots)
+  }
+
+  claim is_same_estimate(@lots, old @lots)
+
+  if not @has_run_out() { return }
+  @lots = @lots.map(lot => lot.as_uncounted(entry_id, pen_id))
+}
+
+fn Lot.as_uncounted(self, entry_id: Int, pen_id: Int) -> Lot {
+  // A group that was only ever uncounted here has no new part.
+  if @has_uncounted() and @part().fish == 0 { return self }
+  remnant = Remnant { entry_id, pen_id, part: @part() }
+  Lot { ..self, undrawn: none, uncounted: @uncounted.union(Set.of([remnant])) }
+}
+
+pub fn Stock.end_uncounted(edit self) { @lots = @lots.map(lot => lot.without_uncounted()) }
 
 // The mean weight of the heaviest group, rounded up. Fish that are drawn never average more.
 pub fn Stock.heaviest_mg(self) -> Size {
@@ -77,11 +149,20 @@ fn Stock.add(edit self, new: Lot) {
     fish_of(group_id, @lots) == fish_of(group_id, old @lots) + fish_of(group_id, [new])
   }
 
+  claim every group_id: Int {
+    is_uncounted(group_id, @lots)
+      == (is_uncounted(group_id, old @lots) or is_uncounted(group_id, [new]))
+  }
+
   claim total_fish(@lots) == total_fish(old @lots) + new.fish
   claim total_mg(@lots) == total_mg(old @lots) + new.mg
 
   if @lots.find_where(lot => lot.group_id == new.group_id) is some(at) {
-    @lots[at] = Lot { ..new, fish: @lots[at].fish + new.fish, mg: @lots[at].mg + new.mg }
+    edit lot = @lots[at]
+    lot.fish += new.fish
+    lot.mg += new.mg
+    lot.undrawn = new.undrawn
+    lot.uncounted.add_all(new.uncounted)
   } else {
     @lots.push(new)
   }
@@ -90,6 +171,11 @@ fn Stock.add(edit self, new: Lot) {
 pub fn Stock.receive(edit self, lots: [Lot], pace: Pace, other_pace: Pace? = none) {
   claim every group_id: Int {
     fish_of(group_id, @lots) == fish_of(group_id, old @lots) + fish_of(group_id, lots)
+  }
+
+  claim every group_id: Int {
+    is_uncounted(group_id, @lots)
+      == (is_uncounted(group_id, old @lots) or is_uncounted(group_id, lots))
   }
 
   claim total_fish(@lots) == total_fish(old @lots) + total_fish(lots)
@@ -103,11 +189,15 @@ pub fn Stock.receive(edit self, lots: [Lot], pace: Pace, other_pace: Pace? = non
 }
 
 // A lot gives its share of a count, to within one fish. If the count is over the estimate, it gives
-// all that it has, and its share of the rest.
+// all that it has, and its share of the rest. Where there are uncounted groups, only they share
+// that.
 spec fn is_due(given: Int, fish: Int, lot: Lot, lots: [Lot]) -> Bool {
   extra = fish - total_fish(lots)
   if extra <= 0 {
     is_share(given, fish, lot.fish, total_fish(lots)) and given <= lot.fish
+  } else if lots.any(other => other.has_uncounted()) {
+    whole = lots.sum(other => other.uncounted_part().fish)
+    is_share(given - lot.fish, extra, lot.uncounted_part().fish, whole) and given >= lot.fish
   } else {
     is_share(given - lot.fish, extra, lot.part().fish, lots.sum(other => other.part().fish))
       and given >= lot.fish
@@ -122,7 +212,14 @@ fn Stock.share_out(self, fish: Size) -> List<Size> {
     return shares.split(fish, @lots.map(lot => lot.fish), @phase)
   }
 
-  extra = shares.split(fish - @fish(), @lots.map(lot => lot.part().fish), @phase)
+  parts = @parts_beyond().map(part => part.fish)
+  prove if @has_uncounted_group() {
+    parts.sum() == @lots.sum(other => other.uncounted_part().fish)
+  } else {
+    parts.sum() == @lots.sum(other => other.part().fish)
+  }
+
+  extra = shares.split(fish - @fish(), parts, @phase)
   List.filled_by(@lots.size, at => @lots[at].fish + extra[at])
 }
 
@@ -144,6 +241,12 @@ pub fn Stock.draw(edit self, fish: Size) -> List<Lot> {
     }
   }
 
+  // Uncounted fish may be among those that are drawn, and among those that are left.
+  claim every group_id: Int {
+    is_uncounted(group_id, result) == is_uncounted(group_id, old @lots)
+      and is_uncounted(group_id, @lots) == is_uncounted(group_id, old @lots)
+  }
+
   // If no group averages more than `each_mg`, nor do the fish that are drawn.
   claim every each_mg: Int {
     if fish <= total_fish(old @lots) and averages_at_most(old @lots, each_mg) {
@@ -156,6 +259,11 @@ pub fn Stock.draw(edit self, fish: Size) -> List<Lot> {
   var drawn = List<Lot>()
   for at, count in counts {
     invariant drawn.size == at and drawn.sum(lot => lot.fish) == counts[..at].sum()
+    invariant every i, lot in drawn {
+      lot.group_id == (old @lots)[i].group_id
+        and lot.has_uncounted() == (old @lots)[i].has_uncounted()
+    }
+
     invariant every each_mg: Int {
       if fish <= total_fish(old @lots) and averages_at_most(old @lots, each_mg) {
         drawn.sum(lot => lot.mg) <= counts[..at].sum() * each_mg
@@ -193,7 +301,7 @@ pub fn Stock.feed(edit self, feed_mg: Size, fed_at: Moment) -> List<Size> {
   claim total_fish(@lots) == total_fish(old @lots)
 
   if @mg() == 0 {
-    return shares.split(feed_mg, @lots.map(lot => lot.part().mg))
+    return shares.split(feed_mg, @parts_beyond().map(part => part.mg))
   }
 
   @add_to_paces(feed_mg, fed_at)
@@ -223,15 +331,20 @@ pub fn Stock.reweigh(edit self, sample_fish: Size, sample_mg: Size) {
   for at, mg in shares.split(total, weights) { @lots[at].mg = mg }
 }
 
-// Once fish have come in, each group's part is what it now has, and groups with none are forgotten.
-// If there's still no estimate, the old parts are all there is to go by.
+// Once fish have come in, each group's part is what it now has, and groups with none are forgotten,
+// unless they're uncounted. If there's still no estimate, the old parts are all there is to go by.
 pub fn Stock.remix(edit self) {
   claim every group_id: Int { fish_of(group_id, @lots) == fish_of(group_id, old @lots) }
   claim total_fish(@lots) == total_fish(old @lots)
   claim total_mg(@lots) <= total_mg(old @lots)
+  claim every group_id: Int {
+    is_uncounted(group_id, @lots) == is_uncounted(group_id, old @lots)
+  }
 
   if @fish() == 0 { return }
-  @lots = @lots.filter(lot => lot.fish > 0).map(lot => Lot { ..lot, undrawn: none })
+  @lots = @lots
+    .filter(lot => lot.fish > 0 or lot.has_uncounted())
+    .map(lot => Lot { ..lot, undrawn: none })
 }
 
 pub fn Stock.draw_all(edit self) -> List<Lot> { replace(edit @lots, []) }

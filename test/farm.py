@@ -95,6 +95,30 @@ def the_largest_entries_add_up(hatchery):
     assert outcome["survival_percent"] == 99 and outcome["feed_kg"] == 1_000_000
 
 
+def uncounted_fish_from_every_pen_reach_every_pen(hatchery):
+    [hub] = add_pens("hub", 1, 1000)
+    others = add_pens("spoke", 100, 1000)
+    for _ in range(100):
+        record("stocking", pen_id=hub, hatchery_id=hatchery, fish=10_000, kg=10)
+
+    def split():
+        record("sorting", moves=[move(hub, pen, 1) for pen in others], empties=[hub])
+
+    split()
+    for pen in others:
+        record("deaths", pen_id=pen, fish=10_000)
+    record("sorting", moves=[move(pen, hub, 1) for pen in others], empties=others)
+    split()
+    last = call(f"/pens/{others[-1]}")
+    assert (last["fish"], last["has_uncounted_fish"], len(last["groups"])) == (0, True, 100)
+    assert call("/warnings")["items"] == []
+
+    for pen in others:
+        record("harvest", pen_id=pen, fish=100, kg=1, empties_pen=True)
+    [outcome] = [item for item in call("/hatcheries/comparison")["items"] if item["hatchery_id"] == hatchery]
+    assert (outcome["groups"], outcome["difference"]) == (100, 10_000)
+
+
 servers = [
     subprocess.Popen([os.environ["PROGRAM"]], env={**os.environ, "PORT": str(port), "ADMIN_TOKEN": TOKEN})
     for port in PORTS
@@ -102,7 +126,11 @@ servers = [
 try:
     for copy in range(2):
         wait_until_up(copy)
-    for check in [racing_copies_lose_no_fish, the_largest_entries_add_up]:
+    for check in [
+        racing_copies_lose_no_fish,
+        the_largest_entries_add_up,
+        uncounted_fish_from_every_pen_reach_every_pen,
+    ]:
         check(call("/hatcheries", {"name": check.__name__})["id"])
 finally:
     for server in servers:
