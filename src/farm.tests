@@ -286,6 +286,56 @@ test "a few fish that join many never slow their forecast, however each were fed
   }
 }
 
+// ## However little the latest day was fed
+
+type PenOfTwo = Int where 1 <= it <= 2
+type Task = feed(PenOfTwo, Few) | restock(PenOfTwo) | send(PenOfTwo, Few) | trade
+type Workdays = List<(Pause, List<Task>)> where it.size <= 20
+
+fn Task.event(self) -> Event {
+  match self {
+    :feed(pen_id, few) => feed(pen_id, units.Kg.units(few * 1000))
+    :restock(pen_id) => stocking(pen_id, 1000, 100)
+    :send(pen_id, few) => sorting([(pen_id, 3 - pen_id, few), (pen_id, pen_id, 10)], [pen_id])
+    :trade => sorting([(1, 2, 1), (2, 1, 1)], [1, 2])
+  }
+}
+
+fn farm_on(journal: [(Int, Event)]) -> Farm {
+  var farm = farm_after([stocking(1, 10_000, 1000), stocking(2, 5000, 500)])
+  for at, (day, event) in journal { _ = farm.apply(event, today + 24h * day, at + 3) }
+  farm
+}
+
+// The rate with every recorded feeding counted.
+fn plain_rate(stock: Stock) -> Int { stock.pace.or_faster(stock.other_pace).rate() }
+
+test "a rate is the higher of those with and without the feedings of the latest fed day" (
+  workdays: Workdays,
+) {
+  var journal = List<(Int, Event)>(), day = 0, fed_on = 0, sorted_on = -1
+  for (pause, tasks) in workdays {
+    day += pause
+    for task in tasks.first_items(4) {
+      journal.push((day, task.event()))
+      if task is :feed(_, _) { fed_on = day }
+      if task.event() is :sorting(_) { sorted_on = day }
+      farm = farm_on(journal)
+      unfed = farm_on(journal.filter(((on, event)) => not (on == fed_on and event is :feed(_))))
+      for pen_id in 1..=2 {
+        stock = farm.stock_of(pen_id)
+        higher = max(plain_rate(stock), plain_rate(unfed.stock_of(pen_id)))
+        expect stock.rate() >= higher
+
+        // Fish that came today may have brought a faster rate with them.
+        if task is :feed(fed, _) and fed == pen_id and sorted_on < day {
+          expect stock.rate() == higher
+        }
+      }
+    }
+  }
+}
+
 // ## However the fish come out
 
 type Groups = List<Few> where 1 <= it.size <= 5
