@@ -27,9 +27,6 @@ SPEC.md is silent on these. Each has the answer that the program gives today.
 - **Should a part harvest's weight count as a sample?** It doesn't, since the biggest fish may have
   been picked. So a pen that's estimated at 50 g a fish stays there after 1,000 are harvested at
   540 g, and warnings and proposals go by the 50 g.
-- **Should a day that's only partly fed count toward the growth rate?** It counts in full. That
-  matters in a pen's first days: on the second, a quarter of the ration takes the rate from 1% to
-  0.62%, which can hide a warning until the rest is recorded. Today could be left out instead.
 
 ## Rules that must always hold
 1. Sorting never creates or loses a fish, and uncounted fish keep their group through it.
@@ -38,6 +35,7 @@ SPEC.md is silent on these. Each has the answer that the program gives today.
 4. A proposed move never takes the receiving pen over its weight limit.
 5. No pen ever holds fewer than zero fish, in the estimates or in the corrected history.
 6. An entry counts once, and a late one gives the same figures as if it had been on time.
+7. The latest fed day never pulls a growth rate below what the earlier days give.
 
 ## Other rules
 ### Entries
@@ -81,6 +79,8 @@ SPEC.md is silent on these. Each has the answer that the program gives today.
   the stocking. That's 1% a day before the first feeding, and never over 10%. Weight then goes by
   the cube of a steadily growing length. Combined fish take the faster of their two rates, and
   never fall below what the heavier side's own feedings give.
+- The rate is also worked out as if the latest fed day's feedings hadn't been recorded. Pens,
+  warnings and proposals use the higher of the two, so it's at least 1% until a second day is fed.
 
 ### Proposals
 - The most urgent pen chooses first. It prefers a pen where groups wouldn't be mixed, and then the

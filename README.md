@@ -113,6 +113,8 @@ and the replies that show them, are only tested.
   histories, and to count all the fish and all the feed once.
 - That a mixed pen's groups get the same parts however many loads come out, and that fish which join
   a pen don't slow its forecast, are tested on drawn entries.
+- **The latest fed day never pulls a growth rate below what the earlier days give.** That's
+  tested on drawn entries, against the same journal without that day's feedings.
 - Proposals are tested through the routes, on pens that have had every kind of entry.
 - Growth, warnings, roles, retries, and writes that race or wait are only tested. The growth model
   hasn't been checked against a real farm's records.

@@ -1,7 +1,7 @@
 // Applies events to the estimates, and says what each did to each group.
 import sql { Row }
 import ./event { Deaths, Event, Feed, Harvest, Move, Sample, Sorting, Stocking }
-import ./growth { Pace }
+import ./growth { Floor, Pace }
 import ./shares
 import ./stock { Lot, Stock, fish_of, total_fish, total_mg, averages_at_most, is_uncounted }
 import ./units { to_mg }

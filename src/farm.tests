@@ -132,23 +132,38 @@ test "fish that outlast their estimate can still be split, and harvested from ei
 }
 
 test "moved fish keep their pace, and combined fish take the faster one" {
-  farm = farm_after([
-    stocking(1, 1000, 100),
-    stocking(2, 1000, 100),
-    feed(1, 2.2),
-    feed(2, 0.55),
-    sorting([(2, 3, 100), (2, 1, 100), (1, 2, 100)]),
-  ])
+  var farm =
+    farm_after([stocking(1, 1000, 100), stocking(2, 1000, 100), feed(1, 2.2), feed(2, 0.55)])
+  for event in [feed(2, 0.55), sorting([(2, 3, 100), (2, 1, 100), (1, 2, 100)])] {
+    _ = farm.apply(event, today + 24h, 0)
+  }
+
   expect [1, 2, 3].map(pen_id => farm.stock_of(pen_id).rate()) == [20_000, 20_000, 5000]
+}
+
+test "a first fed day can't take a rate below the assumed one, and no rate outlasts its fish" {
+  var farm = farm_after([stocking(1, 1000, 100), feed(1, 0.55)])
+  expect farm.stock_of(1).rate() == 10_000
+  _ = farm.apply(feed(1, 5), today, 3)
+  for event in [feed(1, 1), last_harvest(1, 1000, 100), stocking(1, 1000, 100)] {
+    _ = farm.apply(event, today + 24h, 4)
+  }
+
+  expect farm.stock_of(1).rate() == 10_000
 }
 
 test "ten fish from a pen with no recorded feed don't wipe out a fed pen's growth" {
   var farm = farm_after([stocking(1, 10_000, 3500), stocking(2, 100, 35)])
   for day in 1..=20 { _ = farm.apply(feed(1, 38), today + 24h * day, 0) }
   for event in [sorting([(2, 1, 10)]), feed(1, 38)] { _ = farm.apply(event, today + 24h * 21, 0) }
+  expect plain_rate(farm.stock_of(1)) / 100 == 87
+
+  // Without that day's feed, the ten have the assumed rate.
+  expect farm.stock_of(1).rate() == 10_000
+  _ = farm.apply(feed(1, 38), today + 24h * 22, 0)
   expect farm.stock_of(1).rate() / 100 == 87
 
-  for day in 22..=35 { _ = farm.apply(feed(1, 38), today + 24h * day, 0) }
+  for day in 23..=35 { _ = farm.apply(feed(1, 38), today + 24h * day, 0) }
   expect farm.stock_of(1).other_pace is none
 }
 

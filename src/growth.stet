@@ -57,6 +57,21 @@ pub fn Pace.is_like(self, other: Pace) -> Bool {
   @gains == other.gains and max(@stocked_on, other.stocked_on) <= last.day - window_days
 }
 
+// The rate that fish had without the feedings of `day`, their latest fed day. That day may be only
+// partly fed, so their forecast doesn't go below this.
+pub data Floor { day: Int = 0, rate: Rate = 0 }
+
+// Call this before a feeding is added to `pace`.
+pub fn Floor.hold(edit self, pace: Pace, fed_at: Moment) {
+  day = day_of(fed_at)
+  if day != @day { self = Floor { day } }
+  if not pace.gains.any(gain => gain.day == day) { @rate = max(@rate, pace.rate()) }
+}
+
+pub fn Floor.combined(self, other: Floor) -> Floor {
+  Floor { day: max(@day, other.day), rate: max(@rate, other.rate) }
+}
+
 // The most that fish may weigh today, and still be within `limit_mg` after `days`. A trout gains
 // the same length each day, and its weight goes by the cube of that.
 pub fn room_today(limit_mg: Size, rate: Rate, days: Days) -> Size {

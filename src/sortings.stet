@@ -8,6 +8,7 @@ data Load {
   lots: List<Lot>,
   pace: Pace,
   other_pace: Pace?,
+  floor: Floor,
   is_shared: Bool,
 }
 
@@ -197,7 +198,7 @@ fn Farm.sort(edit self, sorting: Sorting, entry_id: Int) -> List<Posting> {
       }
     }
 
-    @pen(load.to_pen_id).receive(load.lots, load.pace, load.other_pace)
+    @pen(load.to_pen_id).receive(load.lots, load.pace, load.other_pace, load.floor)
   }
 
   loads.flat_map(load => load.postings())
@@ -246,12 +247,12 @@ fn net_out(edit source: Stock, sorting: Sorting, at: Size) -> Load {
 
   Move { from_pen_id, to_pen_id, fish } = sorting.moves[at]
   if source.is_empty() { fail Refusal.pen_is_empty(from_pen_id) }
-  (pace, other_pace) = (source.pace, source.other_pace)
+  (pace, other_pace, floor) = (source.pace, source.other_pace, source.floor)
   is_shared = source.lots.size > 1
   if not sorting.empties.has(from_pen_id) {
     if fish >= source.fish() { fail Refusal.too_few_fish(from_pen_id) }
     lots = only_counted(source.draw(fish))
-    return Load { from_pen_id, to_pen_id, lots, pace, other_pace, is_shared }
+    return Load { from_pen_id, to_pen_id, lots, pace, other_pace, floor, is_shared }
   }
 
   // Any move out of an emptied pen may have its uncounted fish, so they go with each.
@@ -261,7 +262,7 @@ fn net_out(edit source: Stock, sorting: Sorting, at: Size) -> Load {
     source.draw_all()
   }
 
-  Load { from_pen_id, to_pen_id, lots, pace, other_pace, is_shared }
+  Load { from_pen_id, to_pen_id, lots, pace, other_pace, floor, is_shared }
 }
 
 // Uncounted fish stay behind when part of their pen is moved.

@@ -1,6 +1,6 @@
 // The estimate of what one pen holds.
 import json { Json }
-import ./growth { Pace, Rate }
+import ./growth { Floor, Pace, Rate }
 import ./shares { Phase, is_share }
 
 pub data Amount { fish: Size, mg: Size }
@@ -43,6 +43,7 @@ pub type Stock {
   // That one may be out of date, so it can't stand in for the first.
   pub readonly pace: Pace = Pace {},
   pub readonly other_pace: Pace? = none,
+  pub readonly floor: Floor = Floor {},
   // Moves on at each count, so that a death a day isn't always charged to the same group.
   phase: Phase = 0,
 }
@@ -87,7 +88,7 @@ pub fn Stock.mean_mg(self) -> Size? {
 }
 
 // Combined fish are expected to grow at the faster of their paces, so a warning isn't late.
-pub fn Stock.rate(self) -> Rate { max(@pace.rate(), (@other_pace else @pace).rate()) }
+pub fn Stock.rate(self) -> Rate { max(@pace.or_faster(@other_pace).rate(), @floor.rate) }
 
 // Counts have used up the estimate, but the pen hasn't been emptied.
 pub fn Stock.has_run_out(self) -> Bool { not @is_empty() and @fish() == 0 }
@@ -168,7 +169,13 @@ fn Stock.add(edit self, new: Lot) {
   }
 }
 
-pub fn Stock.receive(edit self, lots: [Lot], pace: Pace, other_pace: Pace? = none) {
+pub fn Stock.receive(
+  edit self,
+  lots: [Lot],
+  pace: Pace,
+  other_pace: Pace? = none,
+  floor: Floor = Floor {},
+) {
   claim every group_id: Int {
     fish_of(group_id, @lots) == fish_of(group_id, old @lots) + fish_of(group_id, lots)
   }
@@ -185,6 +192,7 @@ pub fn Stock.receive(edit self, lots: [Lot], pace: Pace, other_pace: Pace? = non
   if not @is_empty() { fastest = @pace.or_faster(@other_pace).or_faster(fastest) }
   if @is_empty() or lots.sum(lot => lot.mg) > @lots.sum(lot => lot.mg) { @pace = pace }
   @other_pace = if fastest.is_like(@pace) { none } else { fastest }
+  @floor = if @is_empty() { floor } else { @floor.combined(floor) }
   for lot in lots { @add(lot) }
 }
 
@@ -314,8 +322,10 @@ pub fn Stock.feed(edit self, feed_mg: Size, fed_at: Moment) -> List<Size> {
 }
 
 fn Stock.add_to_paces(edit self, feed_mg: Size, fed_at: Moment) {
+  @floor.hold(@pace, fed_at)
   @pace.add_feeding(fed_at, feed_mg, @mg())
   var other = @other_pace.take() else return
+  @floor.hold(other, fed_at)
   other.add_feeding(fed_at, feed_mg, @mg())
   if not other.is_like(@pace) { @other_pace = other }
 }

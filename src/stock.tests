@@ -1,9 +1,22 @@
-// Uncounted fish, against a plain record of where NOTES.md says that they are.
 import ./event { Event, Sorting }
-import ./events { deaths, stocking }
+import ./events { deaths, feed }
 import ./farm { Farm, Posting }
 import ./seasons { Job, PenId }
 import ./units { to_mg }
+
+test "a pen that an earlier build saved keeps its figures, and goes on from them" {
+  saved = json.decode<Stock>(
+    `{"lots":[{"group_id":1,"fish":10000,"mg":1012500000}],"phase":0,"pace":{"stocked_on":0,`
+      + `"gains":[{"day":0,"millionths":10000},{"day":1,"millionths":2475}]}}`
+  )
+  expect (saved.fish(), saved.rate(), saved.has_uncounted_fish()) == (10_000, 6237, false)
+
+  var farm = Farm { pens: Map.of_pairs([(1, saved)]) }
+  _ = farm.apply(feed(1, 1), Moment.epoch() + 48h, 4)
+  expect farm.stock_of(1).rate() == 6237
+}
+
+// ## Uncounted fish, against a plain record of where NOTES.md says that they are
 
 // The fish of one group that outlasted one estimate, and the pens that they may now be in.
 data Stragglers { group_id: Int, part: Int, pen_ids: List<Int> }
