@@ -61,15 +61,14 @@ test "a group can be lost whole, even in no time at all" {
   expect outline(stays) == [(7, -2, 5), (3, -3, 0), (2, -2, 0)]
 }
 
-// NOTES.md asks the owner whether this is wanted.
-test "a few fish that are kept long can be charged more than their estimate" {
+test "a few fish that are kept long are charged no more than their estimate" {
   stays = stays_after(1, [
     (0, stocking(1, 10_000, 100)),
     (0, sorting([(1, 2, 100)])),
     (10, last_harvest(1, 4900, 60)),
     (300, last_harvest(2, 100, 40)),
   ])
-  expect outline(stays) == [(10_000, 0, 10_000), (8737, -3837, 0), (1263, -1163, 0)]
+  expect outline(stays) == [(10_000, -1063, 8937), (8737, -3837, 0), (200, -100, 0)]
 }
 
 test "a history of 200,000 stays is corrected in a fraction of a request's time" {
