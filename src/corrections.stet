@@ -52,6 +52,9 @@ pub fn correct(stays: [Stay]) -> List<Corrected> {
   claim result.sum(stay => stay.correction)
     == stays.sum(stay => stay.harvested + stay.died) - stays[0].opening
 
+  // No stay loses more than it was estimated to start with.
+  claim every at, stay in result { -stay.correction <= stays[at].opening }
+
   // The history starts from the count at stocking, and has every death and harvest as it was
   // counted.
   claim result[0].opening == stays[0].opening
