@@ -8,10 +8,6 @@ SPEC.md is silent on these. Each has the answer that the program gives today.
   says how many groups were mixed.
 - **Where does a surplus go?** Missing fish are spread over the whole history. Fish can't appear
   along the way, so a surplus is booked just after the stocking, whose own count stays as it was.
-- **Can a stay lose more fish than it was thought to hold?** Yes. A loss goes by fish times time,
-  with no cap. Say that 100 of 10,000 fish are set aside for 300 days and all survive, while the
-  rest are harvested after 10 days and 5,000 are missing. The history then says that 1,263 were set
-  aside. A cap at each stay's estimate would trust the sorting more than the harvests.
 - **Who is charged the feed of uncounted fish?** While their pen has an estimate, their pen-mates
   are, since feed goes by weight. Once it has none, the uncounted groups are charged all of it, as
   they get all the fish.
@@ -30,7 +26,8 @@ SPEC.md is silent on these. Each has the answer that the program gives today.
 
 ## Rules that must always hold
 1. Sorting never creates or loses a fish, and uncounted fish keep their group through it.
-2. Corrections are whole fish, and they add up to the harvest difference.
+2. Corrections are whole fish, and they add up to the harvest difference. No stay loses more than it
+   was estimated to start with.
 3. What we counted is never overwritten by an estimate.
 4. A proposed move never takes the receiving pen over its weight limit.
 5. No pen ever holds fewer than zero fish, in the estimates or in the corrected history.
@@ -98,7 +95,8 @@ SPEC.md is silent on these. Each has the answer that the program gives today.
 - A stay's fish are traced back to where they came from by their estimates, or equally among the
   moves if none had one. So uncounted fish that meet more of their own group may be traced as none.
 - The difference is harvested plus dead, less stocked. Missing fish are charged to each stay by its
-  estimated fish times its length, or equally if the whole history took no time.
+  estimated fish times its length, or equally if the whole history took no time. None is charged more
+  than its estimated opening number, and whatever is over goes to the first stay.
 - Survival is harvested over stocked, and can be over 100%. Feed conversion is feed over the weight
   harvested less the weight stocked, so feed that went to fish that died counts against it. It's left
   out if no feed was recorded, or nothing was gained.

@@ -67,6 +67,7 @@ and get 503 after five minutes, but the other routes don't wait.
 ## Limits of the figures
 - Nobody knows how many fish outlast a pen's estimate, so a sorting carries them as *uncounted*.
   Uncounted fish make up for their pen-mates' unseen losses before their own group gets any credit.
+- The harvests show how many fish went missing, but where a loss happened is still a guess.
 
 NOTES.md says how the estimates and corrections are made. A new build doesn't redo those that are
 saved. To redo them all, amend the oldest entry that isn't void, and change nothing in it.
@@ -87,8 +88,9 @@ and the replies that show them, are only tested.
   up to each stocking, feeding, count of deaths and harvest. A pen's number changes by just that
   count, but stops at zero, and goes to zero if a harvest empties the pen. Feed and samples never
   change it, and a sample sets the mean weight of the fish that are estimated to be there.
-- **Corrections are whole fish that add up to the harvest difference.** Each stay gets its share of
-  a loss to within one fish, and a surplus goes to the first. The corrected history starts from the
+- **Corrections are whole fish that add up to the harvest difference.** No stay loses more than it
+  was estimated to start with. Up to that, each later stay gets its share of a loss to within one
+  fish, and the first gets the rest, or any surplus. The corrected history starts from the
   stocking's count, has each death and harvest once, never has a negative count, and puts into each
   sorting just what comes out. Which stay a count belongs to, each stay's estimate and time at risk,
   and when a group is fully harvested, are only tested.

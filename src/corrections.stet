@@ -20,19 +20,26 @@ spec fn taken_from(stay: Int, sources: [Source]) -> Int {
 }
 
 // A surplus is all in the first stay. Each stay gets its share of a loss, to within one fish, by
-// the fish that it held times how long it held them, or equally if no time passed at all.
+// the fish that it held times how long it held them, or equally if no time passed at all. But one
+// whose share is over its opening number loses just that number, and the first stay gets the rest.
 spec fn is_spread_fairly(stays: [Stay], corrections: [Int]) -> Bool {
   lost = stays[0].opening - stays.sum(stay => stay.harvested + stay.died)
   at_risk = stays.sum(stay => stay.fish_seconds)
+  whole = if at_risk == 0 { stays.size } else { at_risk }
   corrections.size == stays.size and every at, correction in corrections {
     if lost < 0 {
       correction == if at == 0 { -lost } else { 0 }
-    } else if at_risk == 0 {
-      is_share(-correction, lost, 1, stays.size)
+    } else if at > 0 and lost * risk(stays[at], at_risk) > stays[at].opening * whole {
+      -correction == stays[at].opening
     } else {
-      is_share(-correction, lost, stays[at].fish_seconds, at_risk)
+      is_share(-correction, lost, risk(stays[at], at_risk), whole)
+        or (at == 0 and stays.any(stay => lost * risk(stay, at_risk) > stay.opening * whole))
     }
   }
+}
+
+spec fn risk(stay: Stay, at_risk: Int) -> Int {
+  if at_risk == 0 { 1 } else { stay.fish_seconds }
 }
 
 spec fn is_rescaled(estimated: [Source], corrected: [Source], fish: Int) -> Bool {
@@ -131,17 +138,36 @@ fn hand_back(edit closings: List<Size>, sources: [Source], at: Size) {
   for source in sources { closings[source.stay] += source.fish }
 }
 
-// Missing fish are charged to each stay by how many it held, and for how long. Fish can't appear
-// along the way, so a surplus has to have been there from the first stay.
+// Missing fish are charged to each stay by how many it held, and for how long, up to the number
+// that it began with. The first stay held them all, so it takes the rest. Fish can't appear along
+// the way, so a surplus has to have been there from the first stay too.
 fn spread(stays: [Stay]) -> List<Int> {
   require stays.size > 0
   claim result.size == stays.size and result.sum() == difference(stays)
   claim every at in 1..result.size { result[at] <= 0 }
+  claim every at, correction in result { -correction <= stays[at].opening }
   claim is_spread_fairly(stays, result)
 
   surplus = difference(stays)
   if surplus > 0 { return [surplus] + List.filled(stays.size - 1, 0) }
-  shares.split(-surplus, stays.map(stay => stay.fish_seconds)).map(lost => -lost)
+  due = shares.split(-surplus, stays.map(stay => stay.fish_seconds))
+
+  // Rounding never takes a share across a whole number.
+  spec at_risk = stays.sum(stay => stay.fish_seconds)
+  spec whole = if at_risk == 0 { stays.size } else { at_risk }
+  prove every at, stay in stays { is_share(due[at], -surplus, risk(stay, at_risk), whole) }
+  prove every at, stay in stays {
+    if -surplus * risk(stay, at_risk) > stay.opening * whole {
+      due[at] >= stay.opening
+    } else {
+      due[at] <= stay.opening
+    }
+  }
+
+  var fixes = List.filled_by(stays.size, at => -min(due[at], stays[at].opening))
+  prove if (every at, stay in stays { due[at] <= stay.opening }) { fixes.sum() == -due.sum() }
+  fixes[0] += surplus - fixes.sum()
+  fixes
 }
 
 // The same sources in the same proportions, but adding up to `fish`.

@@ -71,6 +71,18 @@ test "a few fish that are kept long are charged no more than their estimate" {
   expect outline(stays) == [(10_000, -1063, 8937), (8737, -3837, 0), (200, -100, 0)]
 }
 
+test "uncounted fish are charged no loss, even where it's shared equally" {
+  stays = stays_after(1, [
+    (0, stocking(1, 2000, 800)),
+    (0, sorting([(1, 2, 1000)])),
+    (0, last_harvest(2, 400, 200)),
+    (0, part_harvest(1, 1000, 500)),
+    (0, sorting([(1, 3, 200)], empties: [1])),
+    (0, last_harvest(3, 200, 100)),
+  ])
+  expect outline(stays) == [(2000, -200, 1800), (1300, -100, 200), (500, -100, 0), (200, 0, 0)]
+}
+
 test "a history of 200,000 stays is corrected in a fraction of a request's time" {
   first = stays_after(1, [(0, stocking(1, 1000, 1)), (1, last_harvest(1, 0, 0))])[0]
   later =
