@@ -35,6 +35,10 @@ SPEC.md is silent on these. Each has the answer that the program gives today.
 7. The latest fed day never pulls a growth rate below what the earlier days give.
 
 ## Other rules
+### Names
+- A pen's, a hatchery's or an account's name has up to 100 characters, and can't be empty or all
+  white space. A blank one that's already stored still shows.
+
 ### Entries
 - Entries count in order of `at`, and then in the order that they were first recorded. `at` is from
   1970 to now. Days are in UTC.

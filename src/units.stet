@@ -1,6 +1,7 @@
 // The names and amounts that callers send. Their limits are far beyond any farm's.
 
-pub type Name = Text where 1 <= it.char_count() <= 100
+pub type Name = Text
+  where not it.is_blank() and it.char_count() <= 100, "must have 1 to 100 characters"
 
 pub type Kg = Decimal(3)
 pub type PositiveKg = Kg where 0 < it <= 1_000_000
