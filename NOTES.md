@@ -3,26 +3,11 @@
 ## Open questions
 SPEC.md is silent on these. Each has the answer that the program gives today.
 
-- **What is a group once pens are combined?** It's still one stocking. A mixed pen's deaths,
-  harvests and feed are shared among its groups by their estimated parts, so the hatchery comparison
-  says how many groups were mixed.
-- **Where does a surplus go?** Missing fish are spread over the whole history. Fish can't appear
-  along the way, so a surplus is booked just after the stocking, whose own count stays as it was.
 - **Who is charged the feed of uncounted fish?** While their pen has an estimate, their pen-mates
   are, since feed goes by weight. Once it has none, the uncounted groups are charged all of it, as
   they get all the fish.
 - **Can part of a pen with no estimate be moved?** Only by listing it in `empties`, with one move
   back to itself. Otherwise it's refused as `too_few_fish`, like any move of more than the estimate.
-- **Is a sorting's count a measurement?** No. SPEC.md calls only stockings and harvests firm, so a
-  sorting's numbers are estimates that get corrected. Recorded deaths are kept as they are. Yet a
-  sorting can block a late count: once 950 of 1,000 fish are moved, 60 deaths from before that are
-  refused until a manager amends the sorting. The move could be cut down to fit instead.
-- **How fast do the fish grow?** They gain 1 kg for each 1.1 kg of feed, until a sample says
-  otherwise. A farm whose feed does better will be warned late unless it samples. A pen whose feed isn't
-  recorded never grows, even in 100 days. It could grow with time instead.
-- **Should a part harvest's weight count as a sample?** It doesn't, since the biggest fish may have
-  been picked. So a pen that's estimated at 50 g a fish stays there after 1,000 are harvested at
-  540 g, and warnings and proposals go by the 50 g.
 
 ## Rules that must always hold
 1. Sorting never creates or loses a fish, and uncounted fish keep their group through it.
@@ -51,6 +36,8 @@ SPEC.md is silent on these. Each has the answer that the program gives today.
   pen shows no fish and `has_uncounted_fish`.
 
 ### Sortings
+- A sorting's numbers are estimates, which get corrected. One that blocks a late count is amended by
+  a manager, and never cut down to fit. Recorded deaths are kept as they are.
 - All of a sorting's fish come out before any go in, so pens can trade, and a move may return fish
   to their own pen.
 - A pen in `empties` gives up its whole estimate, in the proportions of its moves. Each move in turn
@@ -60,8 +47,8 @@ SPEC.md is silent on these. Each has the answer that the program gives today.
 
 ### Uncounted fish
 - When a sorting takes fish from, or brings fish to, a pen whose estimate has run out, that pen's
-  groups become *uncounted* in each pen where they end up. A group can be uncounted in a pen where it
-  also has an estimate.
+  groups become *uncounted* in each pen where they end up. A group can be uncounted in a pen where
+  it also has an estimate.
 - They add nothing to a pen's number or weight. It lists their group and shows `has_uncounted_fish`.
 - They stay behind when part of their pen is moved. A sorting that empties it sends them with each
   of its moves out of that pen.
@@ -72,10 +59,13 @@ SPEC.md is silent on these. Each has the answer that the program gives today.
   than once has the sum of its parts, each counted once, however many moves have brought it.
 
 ### Estimates
-- Weight grows only by recorded feed, and not by time passing. A sample sets the pen's mean weight.
-  A part harvest's weight doesn't.
+- A group is one stocking, even once pens are combined. The hatchery comparison says how many groups
+  were mixed.
+- Weight grows only by recorded feed, at 1.1 kg for each kg gained, and not by time passing. A
+  sample sets the pen's mean weight. A part harvest isn't a sample.
 - In a mixed pen, counts are shared by number, and feed and harvest weight by weight. Beyond the
-  estimate, they go by the parts that the groups had when the pen last got fish.
+  estimate, they go by the parts that the groups had when the pen last got fish, unless some are
+  uncounted.
 - A forecast starts today, at the average growth of the 14 days up to the last feeding, or since
   the stocking. That's 1% a day before the first feeding, and never over 10%. Weight then goes by
   the cube of a steadily growing length. Combined fish take the faster of their two rates, and
@@ -96,11 +86,12 @@ SPEC.md is silent on these. Each has the answer that the program gives today.
 ### Corrections
 - A group is fully harvested when no pen holds it. It leaves a pen when that's emptied, or when the
   pen gets more fish after the group's estimate there has run out, unless it's uncounted there.
+- A surplus goes to the group's first stay, and the stocking's own count stays as it was.
 - A stay's fish are traced back to where they came from by their estimates, or equally among the
   moves if none had one. So uncounted fish that meet more of their own group may be traced as none.
 - The difference is harvested plus dead, less stocked. Missing fish are charged to each stay by its
-  estimated fish times its length, or equally if the whole history took no time. None is charged more
-  than its estimated opening number, and whatever is over goes to the first stay.
+  estimated fish times its length, or equally if the whole history took no time. None is charged
+  more than its estimated opening number, and whatever is over goes to the first stay.
 - Survival is harvested over stocked, and can be over 100%. Feed conversion is feed over the weight
-  harvested less the weight stocked, so feed that went to fish that died counts against it. It's left
-  out if no feed was recorded, or nothing was gained.
+  harvested less the weight stocked, so feed that went to fish that died counts against it. It's
+  left out if no feed was recorded, or nothing was gained.

@@ -68,9 +68,12 @@ and get 503 after five minutes, but the other routes don't wait.
 - Nobody knows how many fish outlast a pen's estimate, so a sorting carries them as *uncounted*.
   Uncounted fish make up for their pen-mates' unseen losses before their own group gets any credit.
 - The harvests show how many fish went missing, but where a loss happened is still a guess.
+- **If a pen's feed isn't recorded and it isn't sampled, warnings and proposals go by an old
+  weight.** Its fish don't grow in the estimate, and a part harvest's weight isn't used.
 
-NOTES.md says how the estimates and corrections are made. A new build doesn't redo those that are
-saved. To redo them all, amend the oldest entry that isn't void, and change nothing in it.
+NOTES.md says how the estimates and corrections are made. A new build doesn't redo saved
+estimates. To redo them all, amend the oldest entry that isn't void, and change nothing in it.
+Corrections aren't saved, so they always follow the current rules.
 
 ## What's proved
 These are about the calculations, whenever they return. The SQL that saves and loads their results,
