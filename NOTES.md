@@ -1,19 +1,19 @@
 # Notes
 
 ## Open questions
-SPEC.md is silent on these. Each has the answer that the program gives today.
+The tickets are silent on this. It has the answer that the program gives today.
 
-- **Who is charged the feed of uncounted fish?** While their pen has an estimate, their pen-mates
-  are, since feed goes by weight. Once it has none, the uncounted groups are charged all of it, as
-  they get all the fish.
-- **Can part of a pen with no estimate be moved?** Only by listing it in `empties`, with one move
-  back to itself. Otherwise it's refused as `too_few_fish`, like any move of more than the estimate.
+- **Do uncounted fish that stay put join two stretches, when counted fish of their own group come
+  in?** No. They're traced as none, as when estimated fish come in. So if they turn up later, they
+  show as a gain in the new stay, and as a loss before it. The group's totals aren't affected.
 
 ## Rules that must always hold
-1. Sorting never creates or loses a fish, and uncounted fish keep their group through it.
+1. Sorting never creates or loses a fish, and uncounted fish keep their group through it. Only a
+   count changes the estimated total, and by just what it showed the estimate to be out.
 2. Corrections are whole fish, and they add up to the harvest difference. No stay loses more than it
    was estimated to start with.
-3. What we counted is never overwritten by an estimate.
+3. What we counted is never overwritten by an estimate. A counted move is never changed, in the
+   estimates or in the corrected history.
 4. A proposed move never takes the receiving pen over its weight limit.
 5. No pen ever holds fewer than zero fish, in the estimates or in the corrected history.
 6. An entry counts once, and a late one gives the same figures as if it had been on time.
@@ -29,34 +29,57 @@ SPEC.md is silent on these. Each has the answer that the program gives today.
   1970 to now. Days are in UTC.
 - A late, amended or voided entry is refused with 409 if a later one would no longer make sense. The
   error names that entry, for a manager to amend first.
-- An entry has up to 10 million fish and 1 million kg, at 10 mg to 50 kg a fish. A sorting has up to
-  100 moves, and a pen up to 100 groups, including uncounted ones.
+- An entry or a move has up to 10 million fish and 1 million kg, at 10 mg to 50 kg a fish. A sorting
+  has up to 100 moves, and a pen up to 100 groups, including uncounted ones.
 - A harvest of no fish that empties its pen records a pen that was found empty.
 - Deaths or a harvest may exceed the estimate. Once they've used it up, it has *run out*, and the
   pen shows no fish and `has_uncounted_fish`.
 
 ### Sortings
-- A sorting's numbers are estimates, which get corrected. One that blocks a late count is amended by
-  a manager, and never cut down to fit. Recorded deaths are kept as they are.
+- Unless it's `counted`, a sorting's numbers are estimates, which get corrected. One that blocks a
+  late count is amended by a manager, and never cut down to fit. Recorded deaths are kept as they
+  are.
 - All of a sorting's fish come out before any go in, so pens can trade, and a move may return fish
   to their own pen.
-- A pen in `empties` gives up its whole estimate, in the proportions of its moves. Each move in turn
-  takes its share of what's left, to the nearest fish. Any other pen has to keep at least one fish.
-- Fish move at their pen's mean weight, so sample each pen after grading by size.
+- If it isn't counted, a pen in `empties` gives up its whole estimate, in the proportions of its
+  moves. Each move in turn takes its share of what's left, to the nearest fish. Any other pen has to
+  keep at least one fish, or it's refused as `too_few_fish`. So to move part of a pen that has no
+  estimate, count the fish, or list the pen in `empties` with one move back to itself.
 - A sorting that overfills a pen is still recorded, since it has happened, and brings a warning.
+- Fish keep their growth rates, whether or not they're weighed or counted.
+
+### Weighed moves
+- A move with `kg` brings its fish at that mean weight, even where `empties` changes their number.
+  Its groups share the weight as they would a harvest's, but one with no fish in the move gets none.
+- The pen's other fish, moved or left behind, share the rest of its weight by number. Their mean
+  stays within half to twice the pen's mean before.
+- If none of a pen's moves is weighed, its fish move at its mean weight.
+
+### Counted sortings
+- Each move needs `kg`, and brings exactly its `fish`. It's never refused for too few fish, even
+  from a pen with no estimate. An empty pen is still refused.
+- A pen's moves are shared among its groups as one harvest of their total would be, uncounted groups
+  included. Each move gets the same mix, to within one fish of each group. No fish arrive uncounted.
+- A pen in `empties` has no fish left, and its uncounted ones end. Any other pen's number falls by
+  the count. If that uses up its estimate, its groups stay there, uncounted.
+- A counted move isn't a harvest in the hatchery comparison.
 
 ### Uncounted fish
 - When a sorting takes fish from, or brings fish to, a pen whose estimate has run out, that pen's
-  groups become *uncounted* in each pen where they end up. A group can be uncounted in a pen where
-  it also has an estimate.
+  groups become *uncounted* in each pen where they end up, apart from fish that it counts. A group
+  can be uncounted in a pen where it also has an estimate.
 - They add nothing to a pen's number or weight. It lists their group and shows `has_uncounted_fish`.
-- They stay behind when part of their pen is moved. A sorting that empties it sends them with each
-  of its moves out of that pen.
-- They end when a harvest empties their pen, or when it's stocked while it has no estimate left.
-- Deaths and harvests beyond the pen's estimate all go to its uncounted groups, in proportion to the
-  parts that they had where their estimates ran out. Such fish get the harvest's mean weight.
+- They stay behind when part of their pen is moved. A sorting that empties it without counting sends
+  them with each of its moves out of that pen.
+- They end when a harvest or a counted sorting empties their pen, or when it's stocked while it has
+  no estimate left.
+- Deaths, harvests and counted moves beyond the pen's estimate all go to its uncounted groups, in
+  proportion to the parts that they had where their estimates ran out. Such fish get the mean weight
+  of the harvest or the move.
 - That part is the number that the group had when that pen last got fish. A group that ran out more
   than once has the sum of its parts, each counted once, however many moves have brought it.
+- While their pen has an estimate, their pen-mates are charged their feed, since feed goes by
+  weight. Once it has none, the uncounted groups are charged all of it.
 
 ### Estimates
 - A group is one stocking, even once pens are combined. The hatchery comparison says how many groups
@@ -81,17 +104,25 @@ SPEC.md is silent on these. Each has the answer that the program gives today.
   the same proposal sends it. It can't end with over 100 groups.
 - A crowded pen that isn't in `still_crowded` has no warning once all the moves are recorded, in
   their order. A mixed pen may be listed although it just fits, by a few fish.
-- A proposal reserves nothing, so ask again after any new entry.
+- A proposal is neither weighed nor counted. It reserves nothing, so ask again after any new entry.
 
 ### Corrections
 - A group is fully harvested when no pen holds it. It leaves a pen when that's emptied, or when the
   pen gets more fish after the group's estimate there has run out, unless it's uncounted there.
-- A surplus goes to the group's first stay, and the stocking's own count stays as it was.
+- Counted moves cut a group's history into *stretches*. Stays that are linked by an estimated move,
+  or by fish staying put, are in one stretch.
+- A stretch's difference is what was counted out of its stays (dead, harvested or moved), less what
+  was counted in (stocked or moved). The group's is harvested plus dead, less stocked.
+- A stretch's missing fish are charged to each of its stays by its estimated fish times its length,
+  or equally if the whole stretch took no time. None is charged more than its estimated opening
+  number.
+- Working backward, a counted move and the stocking keep their numbers. Only a stay's estimated
+  arrivals, including fish that stayed put, are rescaled, and never below zero.
+- A stay with no estimated arrivals, such as the first, or whose counted ones alone are too many,
+  takes whatever correction makes it add up. So that's where a surplus goes, and any loss that the
+  other stays couldn't be charged.
 - A stay's fish are traced back to where they came from by their estimates, or equally among the
   moves if none had one. So uncounted fish that meet more of their own group may be traced as none.
-- The difference is harvested plus dead, less stocked. Missing fish are charged to each stay by its
-  estimated fish times its length, or equally if the whole history took no time. None is charged
-  more than its estimated opening number, and whatever is over goes to the first stay.
 - Survival is harvested over stocked, and can be over 100%. Feed conversion is feed over the weight
   harvested less the weight stocked, so feed that went to fish that died counts against it. It's
   left out if no feed was recorded, or nothing was gained.
