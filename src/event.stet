@@ -28,8 +28,10 @@ pub data Deaths { pen_id: Int, fish: PositiveFish }
 pub data Sample { pen_id: Int, fish: PositiveFish, kg: PositiveKg }
   where could_be_trout(fish, kg), "must average 10 mg to 50 kg a fish"
 
-// `fish` is the crew's estimate.
-pub data Move { from_pen_id: Int, to_pen_id: Int, fish: PositiveFish }
+// `fish` is the crew's estimate, and `kg` is the weight of that many.
+pub data Move { from_pen_id: Int, to_pen_id: Int, fish: PositiveFish, kg: PositiveKg? = none }
+  where kg.map(weight => could_be_trout(fish, weight)) else true,
+    "must average 10 mg to 50 kg a fish"
 
 pub const max_moves = 100
 pub type Moves = List<Move> where 1 <= it.size <= max_moves

@@ -24,6 +24,14 @@ pub fn sorting(moves: [(Int, Int, PositiveFish)], empties: List<Int> = []) -> Ev
   })
 }
 
+pub fn haul(from_pen_id: Int, to_pen_id: Int, fish: PositiveFish, kg: PositiveKg? = none) -> Move {
+  Move { from_pen_id, to_pen_id, fish, kg }
+}
+
+pub fn grading(moves: List<Move>, empties: List<Int> = []) -> Event {
+  :sorting(Sorting { moves, empties })
+}
+
 pub fn part_harvest(pen_id: Int, fish: CountedFish, kg: CountedKg) -> Event {
   :harvest(Harvest { pen_id, fish, kg, empties_pen: false })
 }

@@ -3,10 +3,12 @@ import sql { Row }
 import ./event { Deaths, Event, Feed, Harvest, Move, Sample, Sorting, Stocking }
 import ./growth { Floor, Pace }
 import ./shares
-import ./stock { Lot, Stock, fish_of, total_fish, total_mg, averages_at_most, is_uncounted }
+import ./stock {
+  Amount, Lot, Stock, fish_of, total_fish, total_mg, averages_at_most, is_uncounted, reweigh_lots,
+}
 import ./units { to_mg }
 
-part sortings, sorting_rules
+part sortings, weighing, sorting_rules
 
 // A pen that isn't in the map is empty.
 pub data Farm { pens: Map<Int, Stock> = Map() }
@@ -122,9 +124,10 @@ pub fn Farm.apply(edit self, event: Event, at: Moment, entry_id: Int) -> List<Po
     if has_the_fish(old self, sorting) { succeeds or fails :too_many_groups(_) } else { fails }
   }
 
-  // A pen gains no more than if each fish that it's sent were one of the heaviest in its last pen.
+  // If nothing was weighed, a pen gains no more than if each fish that it's sent were one of the
+  // heaviest in its last pen.
   claim every pen_id: Int {
-    if succeeds and event is :sorting(sorting) and sorting.empties.is_empty() {
+    if succeeds and event is :sorting(sorting) and is_plain(sorting) {
       @mg_in(pen_id) <= (old self).mg_in(pen_id) + added_mg(old self, sorting.moves, pen_id)
     }
   }

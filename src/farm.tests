@@ -1,4 +1,6 @@
-import ./events { deaths, farm_after, feed, last_harvest, part_harvest, sample, sorting, stocking }
+import ./events {
+  deaths, farm_after, feed, grading, haul, last_harvest, part_harvest, sample, sorting, stocking,
+}
 import ./seasons { Few, Job }
 
 const today = Moment.epoch()
@@ -197,6 +199,41 @@ test "a sample gives no weight to a group that has no fish, even if the others w
   stock.receive([Lot { group_id: 1, fish: 0, mg: 0 }, Lot { group_id: 2, fish: 1, mg: 0 }], Pace {})
   stock.reweigh(1, 1000)
   expect stock.lots.map(lot => lot.mg) == [0, 1000]
+}
+
+// ## Weighed moves
+
+fn Farm.grams_by_group(self, pen_id: Int) -> List<Int> {
+  @stock_of(pen_id).lots.map(lot => units.to_kg(lot.mg).units)
+}
+
+test "a weighed move's groups share its weight as they would a harvest's" {
+  farm =
+    farm_after([stocking(1, 3000, 300), stocking(1, 1000, 200), grading([haul(1, 2, 400, 100)])])
+  expect farm.fish_by_group(2) == [(1, 300), (2, 100)]
+  expect farm.grams_by_group(2) == [60_000, 40_000]
+  expect farm.grams_by_group(1) == [240_000, 160_000]
+}
+
+test "a weighed move changes no other pen's fish, even those that are sent to its own pen" {
+  moves = [haul(2, 1, 100), haul(1, 3, 500, 60), haul(2, 3, 100)]
+  farm = farm_after([stocking(1, 1000, 100), stocking(2, 1000, 300), grading(moves)])
+  expect [1, 2, 3].map(pen_id => farm.fish_and_kg(pen_id)) == [(600, 70), (800, 240), (600, 90)]
+}
+
+test "an emptied pen's other moves share what its weighed ones leave, whichever comes first" {
+  moves = [haul(1, 2, 100), haul(1, 3, 200, 28), haul(1, 4, 200)]
+  farm = farm_after([stocking(1, 1000, 110), grading(each(copy moves, moves.reversed()), [1])])
+  expect [2, 3, 4].map(pen_id => farm.fish_and_kg(pen_id)) == [(200, 18), (400, 56), (400, 36)]
+}
+
+test "a weighed move of fish that have no estimate brings no weight" {
+  farm = farm_after([
+    stocking(1, 100, 10),
+    deaths(1, 100),
+    grading([haul(1, 2, 20, 3), haul(1, 3, 5)], [1]),
+  ])
+  expect farm.fish_and_kg(2) == (0, 0) and farm.stock_of(2).has_uncounted_fish()
 }
 
 // ## Uncounted fish

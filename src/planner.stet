@@ -35,6 +35,7 @@ data Offer { to: Int, room: Size }
 pub fn plan(farm: Farm, limits_mg: Limits, horizon: Days) -> Plan {
   // A proposed move never takes the receiving pen over its limit, even with all the other moves.
   claim is_safe(farm, limits_mg, result.moves)
+  claim every move in result.moves { move.kg is none }
 
   var spaces = Map<Int, Space>(), made = Plan {}
   for pen_id, limit_mg in limits_mg {

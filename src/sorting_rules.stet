@@ -100,6 +100,11 @@ spec fn ends_uncounted(before: Farm, sorting: Sorting, group_id: Int, pen_id: In
     or brings_uncounted(before, sorting, sorting.moves.size, group_id, pen_id)
 }
 
+// It's like a proposal, which empties no pen and weighs no fish.
+spec fn is_plain(sorting: Sorting) -> Bool {
+  sorting.empties.is_empty() and every move in sorting.moves { move.kg is none }
+}
+
 // The weight that no fish from this pen averages more than.
 spec fn Farm.heaviest_in(self, pen_id: Int) -> Int {
   if @pens.get(pen_id) is some(stock) { stock.heaviest_mg() } else { 0 }

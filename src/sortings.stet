@@ -10,6 +10,21 @@ data Load {
   other_pace: Pace?,
   floor: Floor,
   is_shared: Bool,
+  weighed: Amount?,
+}
+
+// A load of no fish yet, which grows as the fish in `source` do.
+fn Load.new(move: Move, source: Stock) -> Load {
+  Load {
+    from_pen_id: move.from_pen_id,
+    to_pen_id: move.to_pen_id,
+    lots: [],
+    pace: source.pace,
+    other_pace: source.other_pace,
+    floor: source.floor,
+    is_shared: source.lots.size > 1,
+    weighed: weight_of(move),
+  }
 }
 
 spec fn carried(group_id: Int, loads: [Load]) -> Int {
@@ -82,7 +97,7 @@ fn Farm.sort(edit self, sorting: Sorting, entry_id: Int) -> List<Posting> {
   }
 
   claim every pen_id: Int {
-    if succeeds and sorting.empties.is_empty() {
+    if succeeds and is_plain(sorting) {
       @mg_in(pen_id) <= (old self).mg_in(pen_id) + added_mg(old self, sorting.moves, pen_id)
     }
   }
@@ -95,6 +110,7 @@ fn Farm.sort(edit self, sorting: Sorting, entry_id: Int) -> List<Posting> {
     }
   }
 
+  weighed_pens = @weighed_pens(sorting.moves)
   @mark_uncounted(Event.sorting(sorting).pen_ids(), entry_id)
   var loads = List<Load>()
   for at, move in sorting.moves {
@@ -170,6 +186,7 @@ fn Farm.sort(edit self, sorting: Sorting, entry_id: Int) -> List<Posting> {
     left_is_kept(old self, sorting, pen_id, sorting.moves.size)
   }
 
+  for pen_id, before in weighed_pens { weigh_out(edit @pen(pen_id), edit loads, pen_id, before) }
   for at, load in loads {
     invariant every group_id: Int {
       every pen_id: Int {
@@ -193,7 +210,7 @@ fn Farm.sort(edit self, sorting: Sorting, entry_id: Int) -> List<Posting> {
     }
 
     invariant every pen_id: Int {
-      if sorting.empties.is_empty() {
+      if is_plain(sorting) {
         @mg_in(pen_id) <= (old self).mg_in(pen_id) + mg_bound_for(pen_id, loads[..at])
       }
     }
@@ -245,14 +262,12 @@ fn net_out(edit source: Stock, sorting: Sorting, at: Size) -> Load {
     }
   }
 
-  Move { from_pen_id, to_pen_id, fish } = sorting.moves[at]
+  Move { from_pen_id, fish, .. } = sorting.moves[at]
   if source.is_empty() { fail Refusal.pen_is_empty(from_pen_id) }
-  (pace, other_pace, floor) = (source.pace, source.other_pace, source.floor)
-  is_shared = source.lots.size > 1
+  load = Load(sorting.moves[at], source)
   if not sorting.empties.has(from_pen_id) {
     if fish >= source.fish() { fail Refusal.too_few_fish(from_pen_id) }
-    lots = only_counted(source.draw(fish))
-    return Load { from_pen_id, to_pen_id, lots, pace, other_pace, floor, is_shared }
+    return Load { ..load, lots: only_counted(source.draw(fish)) }
   }
 
   // Any move out of an emptied pen may have its uncounted fish, so they go with each.
@@ -262,7 +277,7 @@ fn net_out(edit source: Stock, sorting: Sorting, at: Size) -> Load {
     source.draw_all()
   }
 
-  Load { from_pen_id, to_pen_id, lots, pace, other_pace, floor, is_shared }
+  Load { ..load, lots }
 }
 
 // Uncounted fish stay behind when part of their pen is moved.

@@ -83,6 +83,8 @@ pub fn Stock.is_empty(self) -> Bool { @lots.is_empty() }
 pub fn Stock.fish(self) -> Size { @lots.sum(lot => lot.fish) }
 pub fn Stock.mg(self) -> Size { @lots.sum(lot => lot.mg) }
 
+pub fn Stock.amount(self) -> Amount { Amount { fish: @fish(), mg: @mg() } }
+
 pub fn Stock.mean_mg(self) -> Size? {
   if @fish() == 0 { none } else { @mg() / @fish() }
 }
@@ -336,9 +338,23 @@ pub fn Stock.reweigh(edit self, sample_fish: Size, sample_mg: Size) {
   claim total_fish(@lots) == total_fish(old @lots)
   claim total_mg(@lots) == total_fish(@lots) * sample_mg / sample_fish
 
-  total = Size(i128(@fish()) * sample_mg / sample_fish)
-  weights = if @mg() > 0 { @lots.map(lot => lot.mg) } else { @lots.map(lot => lot.fish) }
-  for at, mg in shares.split(total, weights) { @lots[at].mg = mg }
+  reweigh_lots(edit @lots, sample_fish, sample_mg)
+}
+
+// The same, for fish that aren't in a pen.
+pub fn reweigh_lots(edit lots: List<Lot>, sample_fish: Size, sample_mg: Size) {
+  require not lots.is_empty(), sample_fish > 0
+  claim total_fish(lots) == total_fish(old lots)
+  claim total_mg(lots) == total_fish(lots) * sample_mg / sample_fish
+
+  total = Size(i128(lots.sum(lot => lot.fish)) * sample_mg / sample_fish)
+  weights = if lots.any(lot => lot.mg > 0) {
+    lots.map(lot => lot.mg)
+  } else {
+    lots.map(lot => lot.fish)
+  }
+
+  for at, mg in shares.split(total, weights) { lots[at].mg = mg }
 }
 
 // Once fish have come in, each group's part is what it now has, and groups with none are forgotten,
