@@ -96,3 +96,64 @@ test "single fish go to each side in proportion, and not always to the same one"
 
   expect 298 <= to_smaller <= 302
 }
+
+// ## Dealing
+
+// Deals out things of several kinds, `counts` of each, into hands of these `sizes`. Each hand gets
+// its exact share of each kind, to within one.
+pub fn deal(counts: [Size], sizes: [Size]) -> List<List<Size>> {
+  require counts.sum() == sizes.sum(), counts.sum() > 0
+  claim result.size == sizes.size
+  claim every at, hand in result { hand.size == counts.size and hand.sum() == sizes[at] }
+  claim every kind, count in counts { result.sum(hand => hand.get(kind) else 0) == count }
+
+  // Every share is rounded down first, which leaves a few of each kind spare.
+  whole = counts.sum()
+  var hands = List<List<Size>>(), spare = copy counts
+  for size in sizes {
+    hand = counts.map(count => Size(i128(count) * size / whole))
+    for kind, count in hand { spare[kind] -= count }
+    hands.push(hand)
+  }
+
+  // A hand that's short takes one each of the kinds with the most to spare. By the Gale-Ryser
+  // theorem, that leaves enough different kinds for the later hands.
+  for at, size in sizes {
+    kinds = List
+      .filled_by(counts.size, kind => kind)
+      .sorted_by(kind => (-spare[kind], -(i128(counts[kind]) * size % whole)))
+    for kind in kinds[..size - hands[at].sum()] {
+      spare[kind] -= 1
+      hands[at][kind] += 1
+    }
+  }
+
+  hands
+}
+
+expect deal([600, 0, 400], [250, 750]) == [[150, 0, 100], [450, 0, 300]]
+expect deal([1, 9999], [1, 9999]) == [[0, 1], [1, 9998]]
+
+test "the rounding of many small hands doesn't pile up in the last" {
+  hands = deal([6000, 4000], List.filled(99, Size(1)) + [9901])
+  expect hands[99] == [5940, 3961]  // Its exact shares are 5,940.6 and 3,960.4.
+}
+
+type Handful = Int where 0 <= it <= 30
+
+test "any counts can be dealt into any hands, and each has the same mix to within one" (
+  first: List<Handful>,
+  cuts: List<Handful>,
+) {
+  counts = first.map(count => Size(count)) + [1]
+  whole = counts.sum()
+  sizes = split(whole, cuts.map(cut => Size(cut)) + [1])
+  hands = deal(counts, sizes)
+  expect hands.map(hand => Size(hand.sum())) == sizes
+  for kind, count in counts {
+    expect hands.sum(hand => hand[kind]) == count
+    for at, hand in hands {
+      expect (hand[kind] * whole - count * sizes[at]).abs() <= whole
+    }
+  }
+}
