@@ -177,5 +177,5 @@ fn rescale(sources: [Source], fish: Size) -> List<Source> {
   claim is_rescaled(sources, result, fish)
 
   parts = shares.split(fish, sources.map(source => source.fish))
-  List.filled_by(sources.size, at => Source { stay: sources[at].stay, fish: parts[at] })
+  List.filled_by(sources.size, at => Source { ..sources[at], fish: parts[at] })
 }

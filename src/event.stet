@@ -28,7 +28,7 @@ pub data Deaths { pen_id: Int, fish: PositiveFish }
 pub data Sample { pen_id: Int, fish: PositiveFish, kg: PositiveKg }
   where could_be_trout(fish, kg), "must average 10 mg to 50 kg a fish"
 
-// `fish` is the crew's estimate, and `kg` is the weight of that many.
+// `fish` is the crew's estimate, unless the sorting is counted. `kg` is the weight of that many.
 pub data Move { from_pen_id: Int, to_pen_id: Int, fish: PositiveFish, kg: PositiveKg? = none }
   where kg.map(weight => could_be_trout(fish, weight)) else true,
     "must average 10 mg to 50 kg a fish"
@@ -37,10 +37,16 @@ pub const max_moves = 100
 pub type Moves = List<Move> where 1 <= it.size <= max_moves
 
 // The moves happen together: all the fish come out before any go in. A pen in `empties` gives up
-// all of its fish, so its moves' numbers only say in what proportion.
-pub data Sorting { moves: Moves, empties: List<Int> = [] }
+// all of its fish, so unless they're counted, its moves' numbers only say in what proportion.
+// `counted` is optional so that an older entry is written back just as it's stored, which the
+// database insists on when it's amended.
+pub data Sorting { moves: Moves, empties: List<Int> = [], counted: Bool? = none }
   where empties.all(pen_id => moves.any(move => move.from_pen_id == pen_id)),
-    "can only empty a pen that fish are moved from"
+    "can only empty a pen that fish are moved from",
+    counted != some(true) or moves.all(move => move.kg is not none),
+    "needs kg for each move if it's counted"
+
+pub fn Sorting.is_counted(self) -> Bool { @counted == some(true) }
 
 // A pen that's found empty is a harvest of no fish that empties it.
 pub data Harvest { pen_id: Int, fish: CountedFish, kg: CountedKg, empties_pen: Bool }

@@ -32,6 +32,12 @@ pub fn grading(moves: List<Move>, empties: List<Int> = []) -> Event {
   :sorting(Sorting { moves, empties })
 }
 
+// Each move is (from, to, fish, kg).
+pub fn counting(moves: [(Int, Int, PositiveFish, PositiveKg)], empties: List<Int> = []) -> Event {
+  hauls = moves.map(((from, to, fish, kg)) => haul(from, to, fish, kg))
+  :sorting(Sorting { moves: hauls, empties, counted: true })
+}
+
 pub fn part_harvest(pen_id: Int, fish: CountedFish, kg: CountedKg) -> Event {
   :harvest(Harvest { pen_id, fish, kg, empties_pen: false })
 }

@@ -8,13 +8,14 @@ import ./stock {
 }
 import ./units { to_mg }
 
-part sortings, weighing, sorting_rules
+part sortings, counting, weighing, sorting_rules
 
 // A pen that isn't in the map is empty.
 pub data Farm { pens: Map<Int, Stock> = Map() }
 
-// `gone` says that the group is no longer in the pen.
-pub type PostingKind = stocked | fed | died | moved | harvested | gone
+// A move is `moved` if its number is an estimate, and otherwise `counted`. `emptied` says that a
+// counted sorting left none of the group behind, and `gone` that the group is no longer in the pen.
+pub type PostingKind = stocked | fed | died | moved | counted | emptied | harvested | gone
 pub PostingKind is Row
 
 // One group's part in an event.
@@ -76,6 +77,8 @@ spec fn fish_after(before: Farm, event: Event, pen_id: Int) -> Int {
     } else {
       max(fish - out.fish, 0)
     }
+    :sorting(sorting) if sorting.is_counted() =>
+      kept(before, sorting, pen_id) + sent_to(pen_id, sorting.moves)
     :sorting(sorting) =>
       kept(before, sorting, pen_id) + arrived(before, sorting, pen_id, sorting.moves.size)
     else => fish
@@ -85,9 +88,12 @@ spec fn fish_after(before: Farm, event: Event, pen_id: Int) -> Int {
 // Events have to be applied in order of time. A stocking's group gets its `entry_id`. After a
 // refusal the estimates may be half changed.
 pub fn Farm.apply(edit self, event: Event, at: Moment, entry_id: Int) -> List<Posting> {
-  // Sorting never creates or loses a fish, and never moves one to another group.
+  // Sorting never creates or loses a fish, and never moves one to another group. Only a count that
+  // shows an estimate to be out changes a group's total.
   claim every group_id: Int {
-    if succeeds and event is :sorting(_) { @total(group_id) == (old self).total(group_id) }
+    if succeeds and event is :sorting(sorting) and bears_out(old self, sorting) {
+      @total(group_id) == (old self).total(group_id)
+    }
   }
 
   // Fish that have outlasted an estimate keep their group, wherever a sorting leaves them.
@@ -249,7 +255,7 @@ fn count_harvest(edit stock: Stock, harvest: Harvest) -> List<Posting> {
   before = copy stock
   drawn = stock.draw(harvest.fish)
   if harvest.empties_pen { _ = stock.draw_all() }
-  weighed = share_weight(harvest, before, drawn)
+  weighed = share_weight(Amount { fish: harvest.fish, mg: to_mg(harvest.kg) }, before, drawn)
   parts = List.filled_by(drawn.size, at => Lot { ..drawn[at], mg: weighed[at] })
 
   // The parts have the drawn fish, and the harvest's weight.
@@ -257,11 +263,11 @@ fn count_harvest(edit stock: Stock, harvest: Harvest) -> List<Posting> {
   to_postings(:harvested, harvest.pen_id, parts)
 }
 
-// Each group's part of the harvest's weight. `drawn` is what the harvest took out of `before`.
-fn share_weight(harvest: Harvest, before: Stock, drawn: [Lot]) -> List<Size> {
-  claim result.size == drawn.size and result.sum() == harvest.kg.units * 1000
+// Each group's part of a harvest's weight. `drawn` is what the harvest took out of `before`.
+fn share_weight(harvest: Amount, before: Stock, drawn: [Lot]) -> List<Size> {
+  claim result.size == drawn.size and result.sum() == harvest.mg
 
-  mg = to_mg(harvest.kg)
+  mg = harvest.mg
   beyond = harvest.fish - before.fish()
   if beyond <= 0 { return shares.split(mg, drawn.map(lot => lot.mg)) }
   if not before.has_uncounted_group() { return shares.split(mg, drawn.map(lot => lot.part().mg)) }

@@ -1,5 +1,6 @@
 import ./events {
-  deaths, farm_after, feed, grading, haul, last_harvest, part_harvest, sample, sorting, stocking,
+  counting, deaths, farm_after, feed, grading, haul, last_harvest, part_harvest, sample, sorting,
+  stocking,
 }
 import ./seasons { Few, Job }
 
@@ -301,6 +302,57 @@ test "a group that's both estimated and uncounted in a pen gets its share and al
 test "an uncounted group is one of a pen's 100" {
   var farm = with_uncounted(List.filled(98, stocking(2, 10, 1)))
   expect farm.apply(stocking(2, 10, 1), today, 103) fails :too_many_groups(2)
+}
+
+// ## Counted sortings
+
+test "each counted move gets the same mix, at its own weight" {
+  farm = farm_after([
+    stocking(1, 1000, 100),
+    stocking(1, 1000, 200),
+    counting([(1, 2, 1000, 300), (1, 3, 600, 60)]),
+  ])
+  expect farm.fish_by_group(2) == [(1, 500), (2, 500)]
+  expect farm.fish_by_group(3) == [(1, 300), (2, 300)]
+  expect [1, 2, 3].map(pen_id => farm.grams_by_group(pen_id))
+    == [[10_000, 20_000], [100_000, 200_000], [20_000, 40_000]]
+}
+
+test "what's counted beyond an estimate is spread over all the moves, and not just the last" {
+  farm = with_uncounted([counting([(2, 1, 600, 60), (2, 3, 600, 120)], [2])])
+  expect farm.fish_by_group(each(1, 3)) == [(2, 500), (1, 100)]
+  expect farm.grams_by_group(3) == [100_000, 20_000]
+}
+
+test "a count within the estimate leaves uncounted fish behind, or ends them if it empties the pen" {
+  expect with_uncounted([counting([(2, 3, 900, 90)])]).fish_by_group(2) == [(2, 100), (1, 0)]
+  var farm = with_uncounted([])
+  expect farm.apply(counting([(2, 2, 900, 90)], [2]), today, 5)
+    .has(Posting { kind: :gone, group_id: 1, pen_id: 2 })
+  expect farm.fish_by_group(2) == [(2, 900)]
+}
+
+test "groups whose estimate a count uses up stay, even if the same sorting brings other fish" {
+  moves = counting([(1, 3, each(units.PositiveFish(100), 120), 10), (2, 1, 50, 5)])
+  farm = farm_after([stocking(1, 100, 10), stocking(2, 100, 10), moves])
+  expect farm.fish_by_group(1) == [(1, 0), (2, 50)] and farm.stock_of(1).has_uncounted_fish()
+}
+
+test "part of a pen with no estimate can be counted out, and weighs as a harvest would" {
+  farm = farm_after([
+    stocking(1, 300, 30),
+    stocking(1, 100, 30),
+    deaths(1, 400),
+    counting([(1, 2, 40, 8)]),
+  ])
+  expect farm.fish_by_group(2) == [(1, 30), (2, 10)] and farm.grams_by_group(2) == [4000, 4000]
+  expect farm.stock_of(1).has_uncounted_fish() and not farm.stock_of(2).has_uncounted_fish()
+}
+
+test "a group that gets no fish of a count gets none of its weight" {
+  farm =
+    farm_after([stocking(1, 99, 1), stocking(1, 1, 9), deaths(1, 100), counting([(1, 2, 1, 2)])])
+  expect farm.fish_and_kg(2) == (1, 2)
 }
 
 // ## Whatever fish join a pen

@@ -1,9 +1,12 @@
 // What the routes show of sortings that were weighed or counted.
 import json
 import keys
+import time
+import server/db
 import server/scenarios
-import ./events { grading, haul, stocking }
-import ./scenes { add_hand, entry, manager, record, with_two_hatcheries }
+import server/test_db
+import ./events { counting, deaths, grading, haul, last_harvest, sorting, stocking }
+import ./scenes { add_hand, amend, entry, manager, record, send, void, with_two_hatcheries }
 import ./units { Kg }
 
 with scenarios, Keys, keys.KeyChecks = scenes.fake_keys()
@@ -72,5 +75,91 @@ test "a move's weight has a stocking's limits" {
       expect manager().post("/entries", `{"kind":"sorting","moves":[` + move + "]}").status()
         == status
     }
+  })
+}
+
+// ## Counted sortings
+
+fn day(number: Int) -> Text {
+  "{time.date(Moment.from_seconds(1_767_225_600) + 24h * number)}"
+}
+
+fn has_uncounted_fish(pen_id: Int) -> Bool {
+  manager().get("/pens/{pen_id}").json_at("has_uncounted_fish") == "true"
+}
+
+// Each hatchery's id and survival, best first.
+fn survivals() -> List<(Int, Text)> {
+  reply = manager().get("/hatcheries/comparison")
+  List.filled_by(reply.int_at("items.size"), at => {
+    (reply.int_at("items.{at}.hatchery_id"), reply.json_at("items.{at}.survival_percent"))
+  })
+}
+
+test "each move of a counted sorting needs a weight" {
+  with_two_hatcheries(() => {
+    _ = record(stocking(1, 10_000, 2500))
+    moves =
+      `[{"from_pen_id":1,"to_pen_id":2,"fish":10,"kg":5},{"from_pen_id":1,"to_pen_id":3,"fish":9}]`
+    for (counted, status) in [(true, 400), (false, 201)] {
+      body = "\{\"kind\":\"sorting\",\"counted\":{counted},\"moves\":{moves}}"
+      expect manager().post("/entries", body).status() == status
+    }
+  })
+}
+
+test "groups that are counted as they're combined keep their own survival" {
+  with_two_hatcheries(() => {
+    _ = record(stocking(1, 10_000, 5000), day(0))
+    _ = record(stocking(2, 10_000, 5000, hatchery_id: 2), day(0))
+    combined = counting([(1, 1, 9500, 4750), (2, 1, 8000, 4000)], [1, 2])
+    expect add_hand("ann").post("/entries", entry(combined, day(290))).status() == 201
+    expect shown(1) == (17_500, 8750)
+    _ = record(deaths(2, 300), day(200))
+    expect shown(1) == (17_500, 8750)
+
+    _ = record(last_harvest(1, 17_500, 8750), day(300))
+    expect survivals() == [(1, "95.00"), (2, "80.00")]
+  })
+}
+
+test "a count may be over the estimate, and a recount finds the fish that were uncounted" {
+  with_two_hatcheries(() => {
+    for event in [stocking(1, 1000, 400), stocking(2, 1000, 400, hatchery_id: 2)] {
+      _ = record(event)
+    }
+
+    expect send(grading([haul(1, 3, 1100, 550)])).status() == 409
+    expect send(counting([(3, 1, 10, 5)])).text_at("code") == "pen_is_empty"
+    _ = record(counting([(1, 3, 1100, 550)]))
+    expect shown(3) == (1100, 550) and not has_uncounted_fish(3)
+    expect shown(1) == (0, 0) and has_uncounted_fish(1)
+
+    _ = record(sorting([(1, 2, 50)], [1]))
+    _ = record(counting([(2, 2, 1060, 530)], [2]))
+    expect manager().get("/pens/2").json_at("groups")
+      == `[{"group_id":2,"fish":1000,"kg":500.000},{"group_id":1,"fish":60,"kg":30.000}]`
+    expect not has_uncounted_fish(2)
+  })
+}
+
+test "a sorting that an earlier build stored reads as it did, and can be amended or voided" {
+  with_two_hatcheries(() => {
+    _ = record(stocking(1, 1000, 500), day(0))
+    stored = `{"kind":"sorting","moves":[{"from_pen_id":1,"to_pen_id":2,"fish":300}],"empties":[]}`
+    with db.Db = test_db.of_scene() {
+      _ = db.execute("""
+        insert into entry (at, event, pen_ids, recorded_by, recorded_at)
+        values ('2026-02-01', {stored}::text::jsonb, array[1, 2], 1, now())
+        """)
+    }
+
+    read = manager().get("/entries/2")
+    expect stored.contains(read.json_at("moves")) and not read.contains("counted")
+    if each(false, true) {
+      expect amend(2, counting([(1, 2, 280, 150)])).status() == 200 and shown(2) == (280, 150)
+    }
+
+    expect void(2).status() == 200 and shown(1) == (1000, 500)
   })
 }

@@ -43,7 +43,7 @@ fn list_groups(_: SignedIn<Text>, edit tx: Tx, paging: owned.Wanted<100>) -> Pag
   tx.page<Group>(all(), "stocked_at desc, id desc", paging.page())
 }
 
-data Arrival is Json { pen_id: Int, fish: Int }
+data Arrival is Json { pen_id: Int, fish: Int, counted: Bool }
 data Counts is Json { came_from: List<Arrival>, opening: Int, closing: Int }
 
 data StayShown is Json {
@@ -96,7 +96,11 @@ fn show_stay(stays: [Stay], stay: Stay, corrected: Corrected?) -> StayShown {
 }
 
 fn counts(stays: [Stay], sources: [Source], opening: Int, closing: Int) -> Counts {
-  came_from =
-    sources.map(source => Arrival { pen_id: stays[source.stay].pen_id, fish: source.fish })
+  came_from = sources.map(source => Arrival {
+    pen_id: stays[source.stay].pen_id,
+    fish: source.fish,
+    counted: source.is_counted,
+  })
+
   Counts { came_from, opening, closing }
 }

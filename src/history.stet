@@ -2,7 +2,7 @@
 import ./farm { Posting, PostingKind, fish_posted }
 
 // Fish that came to a stay at a sorting, from the earlier stay with this index.
-pub data Source { stay: Size, fish: Size }
+pub data Source { stay: Size, fish: Size, is_counted: Bool = false }
 
 // The group's time in one pen, from its stocking or a sorting to the next sorting or the end.
 pub data Stay {
@@ -20,6 +20,10 @@ pub data Stay {
 
 // What one entry did to the group.
 pub data Step { at: Moment, postings: List<Posting> }
+
+fn Step.pen_ids(self, kind: PostingKind) -> List<Int> {
+  @postings.filter(posting => posting.kind == kind).map(posting => posting.pen_id)
+}
 
 // The stocking that started the group.
 pub data Origin { pen_id: Int, at: Moment, fish: Size }
@@ -82,7 +86,7 @@ fn Tracer.count(edit self, step: Step) {
     match kind {
       :died => @stays[@index_in(pen_id)].take_out(step.at, died: fish)
       :harvested => @stays[@index_in(pen_id)].take_out(step.at, harvested: fish)
-      :stocked | :fed | :moved | :gone => {}
+      :stocked | :fed | :moved | :counted | :emptied | :gone => {}
     }
   }
 }
@@ -91,12 +95,13 @@ fn Tracer.count(edit self, step: Step) {
 fn Tracer.regroup(edit self, step: Step) {
   claim @died() == (old self).died() and @harvested() == (old self).harvested()
 
-  moves = step.postings.filter(posting => posting.kind is :moved)
-  gone = step.postings.filter(posting => posting.kind is :gone).map(posting => posting.pen_id)
+  moves = step.postings.filter(posting => posting.kind is :moved | :counted)
+  (gone, emptied) = (step.pen_ids(:gone), step.pen_ids(:emptied))
   pen_ids =
     Set.of(gone + moves.map(move => move.pen_id) + moves.filter_map(move => move.to_pen_id)).keys()
-  next =
-    pen_ids.filter(pen_id => not gone.has(pen_id)).map(pen_id => (pen_id, @sources(pen_id, moves)))
+  next = pen_ids
+    .filter(pen_id => not gone.has(pen_id))
+    .map(pen_id => (pen_id, @sources(pen_id, moves, emptied.has(pen_id))))
   for pen_id in pen_ids {
     edit stay = @stays[@current.swap_remove(pen_id) else continue]
     stay.advance(step.at)
@@ -110,15 +115,21 @@ fn Tracer.regroup(edit self, step: Step) {
 }
 
 // Where the group's fish in a pen come from, once these moves are made.
-fn Tracer.sources(self, pen_id: Int, moves: [Posting]) -> List<Source> {
+fn Tracer.sources(self, pen_id: Int, moves: [Posting], is_emptied: Bool) -> List<Source> {
   claim come_from(result, @stays.size)
 
-  var sources = moves
-    .filter(move => move.to_pen_id == some(pen_id))
-    .map(move => Source { stay: @index_in(move.pen_id), fish: move.fish })
-  if not sources.is_empty() and not @current.has(pen_id) { return sources }
+  var sources = moves.filter(move => move.to_pen_id == some(pen_id)).map(move => Source {
+    stay: @index_in(move.pen_id),
+    fish: move.fish,
+    is_counted: move.kind is :counted,
+  })
+
+  if not sources.is_empty() and (is_emptied or not @current.has(pen_id)) { return sources }
   stay = @index_in(pen_id)
-  stayed = @stays[stay].closing - moves.filter(move => move.pen_id == pen_id).sum(move => move.fish)
+
+  // A counted move may be more than the estimate.
+  moved = moves.filter(move => move.pen_id == pen_id).sum(move => move.fish)
+  stayed = max(@stays[stay].closing - moved, 0)
   if stayed > 0 or sources.is_empty() { sources.push(Source { stay, fish: stayed }) }
   sources
 }

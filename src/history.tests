@@ -1,4 +1,4 @@
-import ./events { deaths, last_harvest, sorting, stays_after, stocking }
+import ./events { counting, deaths, last_harvest, sorting, stays_after, stocking }
 
 fn Stay.outline(self) -> (Int, Int, Int, Bool) { (@pen_id, @opening, @closing, @is_over) }
 
@@ -25,4 +25,20 @@ test "a pen that's used again after its harvest inherits nothing" {
   expect stays[2].outline() == (2, 400, 50, true)
   expect stays[4].outline() == (2, 100, 100, false)
   expect stays[4].sources == [Source { stay: 1, fish: 100 }]
+}
+
+test "a counted sorting leaves the rest of an estimate behind, unless it empties the pen" {
+  is_emptied = each(false, true)
+  stays = stays_after(1, [
+    (0, stocking(1, 1000, 10)),
+    (1, counting([(1, 1, 700, 7)], if is_emptied { [1] } else { [] })),
+  ])
+  stayed: List<Source> = if is_emptied { [] } else { [Source { stay: 0, fish: 300 }] }
+  expect stays[1].sources == [Source { stay: 0, fish: 700, is_counted: true }] + stayed
+}
+
+test "a count that's over the estimate leaves a stay with no estimated fish" {
+  stays = stays_after(1, [(0, stocking(1, 1000, 10)), (1, counting([(1, 2, 1100, 11)]))])
+  expect stays.map(stay => stay.outline())
+    == [(1, 1000, 1000, true), (1, 0, 0, false), (2, 1100, 1100, false)]
 }

@@ -346,7 +346,7 @@ test "a group's history follows it through a sorting" {
     group = add_hand("ann").get("/groups/{id}")
     expect group.int_at("died") == 100 and group.json_at("is_fully_harvested") == "false"
     expect group.json_at("history.2.estimated")
-      == `{"came_from":[{"pen_id":1,"fish":300}],"opening":300,"closing":300}`
+      == `{"came_from":[{"pen_id":1,"fish":300,"counted":false}],"opening":300,"closing":300}`
   })
 }
 

@@ -55,8 +55,10 @@ test "fish that outlast their estimate keep their group when they're moved in wi
     expect compared("mixed_groups") == ["1", "1"]
     group = manager().get("/groups/1")
     expect [2, 3].map(at => group.int_at("history.{at}.pen_id")) == [3, 2]
-    expect group.json_at("history.2.corrected.came_from") == `[{"pen_id":1,"fish":800}]`
-    expect group.json_at("history.3.corrected.came_from") == `[{"pen_id":1,"fish":200}]`
+    expect group.json_at("history.2.corrected.came_from")
+      == `[{"pen_id":1,"fish":800,"counted":false}]`
+    expect group.json_at("history.3.corrected.came_from")
+      == `[{"pen_id":1,"fish":200,"counted":false}]`
   })
 }
 

@@ -6,19 +6,37 @@ spec fn asked_of(pen_id: Int, moves: [Move]) -> Int {
   moves.sum(move => if move.from_pen_id == pen_id { move.fish } else { 0 })
 }
 
+// The number that they say they bring to it.
+spec fn sent_to(pen_id: Int, moves: [Move]) -> Int {
+  moves.sum(move => if move.to_pen_id == pen_id { move.fish } else { 0 })
+}
+
 spec fn kept(before: Farm, sorting: Sorting, pen_id: Int) -> Int {
   if sorting.empties.has(pen_id) {
     0
+  } else if sorting.is_counted() {
+    max(before.fish_in(pen_id) - asked_of(pen_id, sorting.moves), 0)
   } else {
     before.fish_in(pen_id) - asked_of(pen_id, sorting.moves)
   }
 }
 
-// Each pen that fish are moved from is in use, and is either emptied or keeps at least one.
+// No count shows a pen to have had more fish than its estimate, or fewer.
+spec fn bears_out(before: Farm, sorting: Sorting) -> Bool {
+  not sorting.is_counted() or every move in sorting.moves {
+    before.fish_in(move.from_pen_id)
+      == asked_of(move.from_pen_id, sorting.moves) + kept(before, sorting, move.from_pen_id)
+  }
+}
+
+// Each pen that fish are moved from is in use. Unless they're counted, it's either emptied or keeps
+// at least one.
 spec fn has_the_fish(before: Farm, sorting: Sorting) -> Bool {
   every move in sorting.moves {
     before.lots_in(move.from_pen_id).size > 0
-      and (sorting.empties.has(move.from_pen_id) or kept(before, sorting, move.from_pen_id) > 0)
+      and (sorting.is_counted()
+        or sorting.empties.has(move.from_pen_id)
+        or kept(before, sorting, move.from_pen_id) > 0)
   }
 }
 
@@ -97,12 +115,15 @@ spec fn keeps_uncounted(before: Farm, sorting: Sorting, group_id: Int, pen_id: I
 
 spec fn ends_uncounted(before: Farm, sorting: Sorting, group_id: Int, pen_id: Int) -> Bool {
   keeps_uncounted(before, sorting, group_id, pen_id)
-    or brings_uncounted(before, sorting, sorting.moves.size, group_id, pen_id)
+    or (not sorting.is_counted()
+      and brings_uncounted(before, sorting, sorting.moves.size, group_id, pen_id))
 }
 
-// It's like a proposal, which empties no pen and weighs no fish.
+// It's like a proposal, which empties no pen and neither counts nor weighs its fish.
 spec fn is_plain(sorting: Sorting) -> Bool {
-  sorting.empties.is_empty() and every move in sorting.moves { move.kg is none }
+  not sorting.is_counted()
+    and sorting.empties.is_empty()
+    and every move in sorting.moves { move.kg is none }
 }
 
 // The weight that no fish from this pen averages more than.

@@ -76,7 +76,7 @@ fn Farm.mark_uncounted(edit self, pen_ids: [Int], entry_id: Int) {
 fn Farm.sort(edit self, sorting: Sorting, entry_id: Int) -> List<Posting> {
   claim succeeds == has_the_fish(old self, sorting)
   claim if succeeds {
-    every posting in result { posting.kind is :moved }
+    every posting in result { posting.kind is :moved | :counted | :emptied }
   }
 
   claim every pen_id: Int {
@@ -87,13 +87,12 @@ fn Farm.sort(edit self, sorting: Sorting, entry_id: Int) -> List<Posting> {
 
   claim every pen_id: Int {
     if succeeds {
-      @fish_in(pen_id)
-        == kept(old self, sorting, pen_id) + arrived(old self, sorting, pen_id, sorting.moves.size)
+      @fish_in(pen_id) == fish_after(old self, :sorting(sorting), pen_id)
     }
   }
 
   claim every group_id: Int {
-    if succeeds { @total(group_id) == (old self).total(group_id) }
+    if succeeds and bears_out(old self, sorting) { @total(group_id) == (old self).total(group_id) }
   }
 
   claim every pen_id: Int {
@@ -110,7 +109,24 @@ fn Farm.sort(edit self, sorting: Sorting, entry_id: Int) -> List<Posting> {
     }
   }
 
-  weighed_pens = @weighed_pens(sorting.moves)
+  (weighed_pens, emptied) = (@weighed_pens(sorting.moves), @emptied_by(sorting))
+  var loads = if sorting.is_counted() {
+    @count_out(sorting, entry_id)
+  } else {
+    @net_all(sorting, entry_id)
+  }
+
+  for pen_id, before in weighed_pens { weigh_out(edit @pen(pen_id), edit loads, pen_id, before) }
+  for load in loads {
+    @pen(load.to_pen_id).receive(load.lots, load.pace, load.other_pace, load.floor)
+  }
+
+  kind: PostingKind = if sorting.is_counted() { :counted } else { :moved }
+  emptied + loads.flat_map(load => load.postings(kind))
+}
+
+// Takes fish out of their pens for a sorting that isn't counted.
+fn Farm.net_all(edit self, sorting: Sorting, entry_id: Int) -> List<Load> {
   @mark_uncounted(Event.sorting(sorting).pen_ids(), entry_id)
   var loads = List<Load>()
   for at, move in sorting.moves {
@@ -186,39 +202,7 @@ fn Farm.sort(edit self, sorting: Sorting, entry_id: Int) -> List<Posting> {
     left_is_kept(old self, sorting, pen_id, sorting.moves.size)
   }
 
-  for pen_id, before in weighed_pens { weigh_out(edit @pen(pen_id), edit loads, pen_id, before) }
-  for at, load in loads {
-    invariant every group_id: Int {
-      every pen_id: Int {
-        if keeps_uncounted(old self, sorting, group_id, pen_id)
-            or brings_uncounted(old self, sorting, at, group_id, pen_id) {
-          is_uncounted(group_id, @lots_in(pen_id))
-        }
-      }
-    }
-
-    invariant every pen_id: Int {
-      @fish_in(pen_id) == kept(old self, sorting, pen_id) + fish_bound_for(pen_id, loads[..at])
-    }
-
-    invariant every group_id: Int {
-      @total(group_id) + carried(group_id, loads[at..]) == (old self).total(group_id)
-    }
-
-    invariant every pen_id: Int {
-      Event.sorting(sorting).names(pen_id) or identical(@pens.get(pen_id), (old @pens).get(pen_id))
-    }
-
-    invariant every pen_id: Int {
-      if is_plain(sorting) {
-        @mg_in(pen_id) <= (old self).mg_in(pen_id) + mg_bound_for(pen_id, loads[..at])
-      }
-    }
-
-    @pen(load.to_pen_id).receive(load.lots, load.pace, load.other_pace, load.floor)
-  }
-
-  loads.flat_map(load => load.postings())
+  loads
 }
 
 // Takes the fish for the sorting's move number `at` out of their pen.
@@ -280,7 +264,7 @@ fn net_out(edit source: Stock, sorting: Sorting, at: Size) -> Load {
   Load { ..load, lots }
 }
 
-// Uncounted fish stay behind when part of their pen is moved.
+// Uncounted fish stay behind when part of their pen is moved, and none come through a count.
 fn only_counted(lots: [Lot]) -> List<Lot> {
   claim every group_id: Int { fish_of(group_id, result) == fish_of(group_id, lots) }
   claim total_fish(result) == total_fish(lots) and total_mg(result) <= total_mg(lots)
@@ -309,9 +293,9 @@ fn share_of(left: Size, sorting: Sorting, at: Size) -> Size? {
   if later == 0 { none } else { shares.split(left, [fish, later])[0] }
 }
 
-fn Load.postings(self) -> List<Posting> {
+fn Load.postings(self, kind: PostingKind) -> List<Posting> {
   @lots.map(lot => Posting {
-    kind: :moved,
+    kind,
     group_id: lot.group_id,
     pen_id: @from_pen_id,
     to_pen_id: @to_pen_id,
