@@ -1,6 +1,7 @@
 // Works a group's harvest counts backward through its sortings.
 import ./history { Source, Stay, is_traced }
 import ./shares { is_share }
+import ./stretches
 
 // A stay's counts, once they agree with the stocking and the harvests.
 pub data Corrected {
@@ -19,6 +20,7 @@ spec fn taken_from(stay: Int, sources: [Source]) -> Int {
   sources.sum(source => if source.stay == stay { source.fish } else { 0 })
 }
 
+// This is for a history with no counted moves, which is one stretch.
 // A surplus is all in the first stay. Each stay gets its share of a loss, to within one fish, by
 // the fish that it held times how long it held them, or equally if no time passed at all. But one
 // whose share is over its opening number loses just that number, and the first stay gets the rest.
@@ -42,10 +44,24 @@ spec fn risk(stay: Stay, at_risk: Int) -> Int {
   if at_risk == 0 { 1 } else { stay.fish_seconds }
 }
 
-spec fn is_rescaled(estimated: [Source], corrected: [Source], fish: Int) -> Bool {
-  corrected.size == estimated.size and every at, source in corrected {
-    source.stay == estimated[at].stay
-      and is_share(source.fish, fish, estimated[at].fish, estimated.sum(other => other.fish))
+spec fn counted_fish(sources: [Source]) -> Int {
+  sources.sum(source => if source.is_counted { source.fish } else { 0 })
+}
+
+spec fn estimated_fish(sources: [Source]) -> Int {
+  sources.sum(source => if source.is_counted { 0 } else { source.fish })
+}
+
+// Counted moves are as they were, and the others keep their proportions.
+spec fn is_rescaled(traced: [Source], corrected: [Source]) -> Bool {
+  corrected.size == traced.size and every at, source in corrected {
+    source.stay == traced[at].stay
+      and source.is_counted == traced[at].is_counted
+      and if source.is_counted {
+        source.fish == traced[at].fish
+      } else {
+        is_share(source.fish, estimated_fish(corrected), traced[at].fish, estimated_fish(traced))
+      }
   }
 }
 
@@ -80,51 +96,46 @@ pub fn correct(stays: [Stay]) -> List<Corrected> {
 
   claim every stay in result { stay.opening >= 0 and stay.closing >= 0 }
 
-  // No fish appear along the way, so no stay ever holds fewer than were later counted out of it.
-  claim every at in 1..result.size {
-    result[at].opening >= stays[at].died + stays[at].harvested + result[at].closing
+  // No fish appear in a stay that has estimated arrivals.
+  claim every at, stay in result {
+    if stays[at].sources.any(source => not source.is_counted) {
+      stay.opening >= stays[at].died + stays[at].harvested + stay.closing
+    }
   }
 
-  claim is_spread_fairly(stays, result.map(stay => stay.correction))
-
-  // A stay's fish still come from the same stays, in the proportions that were estimated.
-  claim every at in 1..result.size {
-    is_rescaled(stays[at].sources, result[at].sources, result[at].opening)
+  // Such a stay loses what its stretch charges it, unless its counted arrivals alone are too many.
+  claim every at, stay in result {
+    if stays[at].sources.any(source => not source.is_counted) {
+      out = stays[at].died + stays[at].harvested + stay.closing
+      stay.opening == max(out + stretches.charges(stays)[at], counted_fish(stays[at].sources))
+    }
   }
 
-  fixes = spread(stays)
+  claim if history.is_all_estimated(stays) {
+    is_spread_fairly(stays, result.map(stay => stay.correction))
+  }
+
+  // A counted move is never changed. A stay's other fish still come from the same stays, in the
+  // proportions that were estimated.
+  claim every at in 1..result.size { is_rescaled(stays[at].sources, result[at].sources) }
+
+  charges = stretches.charges(stays)
 
   // `done` has the stays from `at` on, last first, and `closings` has what they took from each
   // stay.
   var done = List<Corrected>(), closings = List.filled(stays.size, Size(0))
   for at in reverse 1..stays.size {
-    invariant closings.size == stays.size and done.size == stays.size - at
-    invariant done.sum(stay => stay.correction) == fixes[at..].sum()
-    invariant closings[..at].sum()
-      == stays[at..].sum(stay => stay.died + stay.harvested) - fixes[at..].sum()
-    invariant every i in 0..stays.size {
-      closings[i] == done.sum(later => taken_from(i, later.sources))
-    }
-
-    invariant every back, stay in done {
-      i = stays.size - 1 - back
-      stay.closing == closings[i]
-        and stay.opening - stays[i].died - stays[i].harvested + stay.correction == stay.closing
-        and stay.opening == stay.sources.sum(source => source.fish)
-        and stay.opening >= 0
-        and stay.correction == fixes[i]
-        and is_rescaled(stays[i].sources, stay.sources, stay.opening)
-    }
-
     closing = closings[at]
-    opening = closing + stays[at].died + stays[at].harvested - fixes[at]
-    sources = rescale(stays[at].sources, opening)
+    out = closing + stays[at].died + stays[at].harvested
+    sources = rescale(stays[at].sources, out + charges[at])
+    opening = sources.sum(source => source.fish)
     hand_back(edit closings, sources, at)
-    done.push(Corrected { correction: fixes[at], sources, opening, closing })
+    done.push(Corrected { correction: out - opening, sources, opening, closing })
   }
 
-  [Corrected { correction: fixes[0], sources: [], opening: stays[0].opening, closing: closings[0] }]
-    + done.reversed()
+  Stay { opening, died, harvested, .. } = stays[0]
+  correction = closings[0] + died + harvested - opening
+  [Corrected { correction, sources: [], opening, closing: closings[0] }] + done.reversed()
 }
 
 // Adds each source's fish to the closing count of its stay, which is before the stay `at`.
@@ -138,44 +149,20 @@ fn hand_back(edit closings: List<Size>, sources: [Source], at: Size) {
   for source in sources { closings[source.stay] += source.fish }
 }
 
-// Missing fish are charged to each stay by how many it held, and for how long, up to the number
-// that it began with. The first stay held them all, so it takes the rest. Fish can't appear along
-// the way, so a surplus has to have been there from the first stay too.
-fn spread(stays: [Stay]) -> List<Int> {
-  require stays.size > 0
-  claim result.size == stays.size and result.sum() == difference(stays)
-  claim every at in 1..result.size { result[at] <= 0 }
-  claim every at, correction in result { -correction <= stays[at].opening }
-  claim is_spread_fairly(stays, result)
-
-  surplus = difference(stays)
-  if surplus > 0 { return [surplus] + List.filled(stays.size - 1, 0) }
-  due = shares.split(-surplus, stays.map(stay => stay.fish_seconds))
-
-  // Rounding never takes a share across a whole number.
-  spec at_risk = stays.sum(stay => stay.fish_seconds)
-  spec whole = if at_risk == 0 { stays.size } else { at_risk }
-  prove every at, stay in stays { is_share(due[at], -surplus, risk(stay, at_risk), whole) }
-  prove every at, stay in stays {
-    if -surplus * risk(stay, at_risk) > stay.opening * whole {
-      due[at] >= stay.opening
-    } else {
-      due[at] <= stay.opening
-    }
-  }
-
-  var fixes = List.filled_by(stays.size, at => -min(due[at], stays[at].opening))
-  prove if (every at, stay in stays { due[at] <= stay.opening }) { fixes.sum() == -due.sum() }
-  fixes[0] += surplus - fixes.sum()
-  fixes
-}
-
-// The same sources in the same proportions, but adding up to `fish`.
+// The same sources, but adding up to `fish`, if changing the estimated ones can do that. Those keep
+// their proportions, or share equally if they're all zero.
 fn rescale(sources: [Source], fish: Size) -> List<Source> {
-  require sources.size > 0
-  claim result.size == sources.size and result.sum(source => source.fish) == fish
-  claim is_rescaled(sources, result, fish)
+  claim is_rescaled(sources, result)
 
-  parts = shares.split(fish, sources.map(source => source.fish))
-  List.filled_by(sources.size, at => Source { ..sources[at], fish: parts[at] })
+  if sources.all(source => source.is_counted) { return sources }
+  counted = sources.sum(source => if source.is_counted { source.fish } else { 0 })
+  estimated = sources.sum(source => if source.is_counted { 0 } else { source.fish })
+  weights = sources.map(source => {
+    if source.is_counted { Size(0) } else if estimated == 0 { 1 } else { source.fish }
+  })
+
+  parts = shares.split(max(fish - counted, 0), weights)
+  List.filled_by(sources.size, at => {
+    if sources[at].is_counted { sources[at] } else { Source { ..sources[at], fish: parts[at] } }
+  })
 }

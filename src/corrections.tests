@@ -1,6 +1,6 @@
 import sim
 import tasks
-import ./events { deaths, last_harvest, part_harvest, sorting, stays_after, stocking }
+import ./events { counting, deaths, last_harvest, part_harvest, sorting, stays_after, stocking }
 import ./farm { Farm }
 import ./seasons { Job, season }
 import ./units
@@ -81,6 +81,37 @@ test "uncounted fish are charged no loss, even where it's shared equally" {
     (0, last_harvest(3, 200, 100)),
   ])
   expect outline(stays) == [(2000, -200, 1800), (1300, -100, 200), (500, -100, 0), (200, 0, 0)]
+}
+
+test "a stay whose counted arrivals alone are too many loses what it has to" {
+  stays = stays_after(1, [
+    (0, stocking(1, 1000, 100)),
+    (0, sorting([(1, 2, 100)])),
+    (100, counting([(1, 2, 900, 90)], [1])),
+    (100, last_harvest(2, 500, 50)),
+  ])
+  expect outline(stays) == [(1000, 400, 1400), (1350, -450, 900), (50, -50, 0), (900, -400, 0)]
+}
+
+test "a stretch that took no time shares its loss equally, whatever the others took" {
+  stays = stays_after(1, [
+    (0, stocking(1, 1000, 100)),
+    (50, counting([(1, 1, 900, 90)], [1])),
+    (50, sorting([(1, 2, 400)])),
+    (50, last_harvest(1, 500, 50)),
+    (50, last_harvest(2, 370, 37)),
+  ])
+  expect outline(stays) == [(1000, -100, 900), (900, -10, 890), (510, -10, 0), (380, -10, 0)]
+}
+
+test "stays that were counted apart are one stretch once an estimated move joins them" {
+  stays = stays_after(1, [
+    (0, stocking(1, 1000, 100)),
+    (0, counting([(1, 2, 600, 60), (1, 3, 400, 40)], [1])),
+    (100, sorting([(3, 2, 1)], [3])),
+    (200, last_harvest(2, 800, 80)),
+  ])
+  expect outline(stays) == [(1000, 0, 1000), (600, -60, 540), (400, -40, 360), (900, -100, 0)]
 }
 
 test "a history of 200,000 stays is corrected in a fraction of a request's time" {

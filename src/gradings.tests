@@ -3,7 +3,7 @@ import json
 import keys
 import time
 import server/db
-import server/scenarios
+import server/scenarios { Reply }
 import server/test_db
 import ./events { counting, deaths, grading, haul, last_harvest, sorting, stocking }
 import ./scenes { add_hand, amend, entry, manager, record, send, void, with_two_hatcheries }
@@ -140,6 +140,74 @@ test "a count may be over the estimate, and a recount finds the fish that were u
     expect manager().get("/pens/2").json_at("groups")
       == `[{"group_id":2,"fish":1000,"kg":500.000},{"group_id":1,"fish":60,"kg":30.000}]`
     expect not has_uncounted_fish(2)
+  })
+}
+
+fn corrections(group: Reply) -> List<Int> {
+  List.filled_by(group.int_at("history.size"), at => group.int_at("history.{at}.correction"))
+}
+
+test "fish that were counted into two pens are charged each pen's own loss" {
+  with_two_hatcheries(() => {
+    _ = record(stocking(1, 10_000, 5000), day(0))
+    _ = record(stocking(3, 5000, 2500, hatchery_id: 2), day(0))
+    _ = record(counting([(1, 2, 6000, 3000), (1, 3, 4000, 2000)], [1]), day(100))
+    _ = record(last_harvest(2, 5700, 2850), day(300))
+    expect not manager().get("/groups/1").contains("correct")
+
+    _ = record(last_harvest(3, 8550, 4275), day(300))
+    expect survivals() == [(1, "95.00"), (2, "95.00")]
+    group = manager().get("/groups/1")
+    expect corrections(group) == [0, -300, -200] and group.int_at("history.1.pen_id") == 2
+  })
+}
+
+test "fish that stay put are in the stretch that the counted ones have left" {
+  with_two_hatcheries(() => {
+    _ = record(stocking(1, 10_000, 5000), day(0))
+    _ = record(counting([(1, 2, 6000, 3000)]), day(100))
+    expect shown(1) == (4000, 2000)
+    _ = record(last_harvest(1, 3820, 1910), day(300))
+    _ = record(last_harvest(2, 5000, 2500), day(300))
+
+    group = manager().get("/groups/1")
+    expect corrections(group) == [-100, -80, -1000]
+    expect group.int_at("history.1.corrected.opening") == 3900
+    expect group.json_at("history.2.{each("estimated", "corrected")}.came_from")
+      == `[{"pen_id":1,"fish":6000,"counted":true}]`
+  })
+}
+
+test "a recount keeps the losses before it apart from the loss or the surplus after it" {
+  with_two_hatcheries(() => {
+    _ = record(stocking(1, 10_000, 5000), day(0))
+    _ = record(counting([(1, 1, 8000, 4000)], [1]), day(100))
+    _ = record(sorting([(1, 2, 4000)]), day(200))
+    _ = record(last_harvest(1, 4900, 2450), day(300))
+    last = record(last_harvest(2, 2700, 1350), day(300))
+    group = manager().get("/groups/1")
+    expect corrections(group) == [-2000, -200, -100, -100]
+    expect group.json_at("history.3.corrected.came_from")
+      == `[{"pen_id":1,"fish":2800,"counted":false}]`
+
+    expect amend(last, last_harvest(2, 3200, 1600)).status() == 200
+    expect corrections(manager().get("/groups/1")) == [-2000, 100, 0, 0]
+  })
+}
+
+test "where counted and estimated fish meet, only the estimated ones are rescaled" {
+  with_two_hatcheries(() => {
+    _ = record(stocking(1, 10_000, 5000), day(0))
+    _ = record(sorting([(1, 2, 5000)]), day(0))
+    _ = record(counting([(1, 2, 6000, 3000)], [1]), day(100))
+    expect shown(2) == (11_000, 5500)
+    _ = record(last_harvest(2, 9580, 4790), day(200))
+
+    group = manager().get("/groups/1")
+    expect corrections(group) == [0, -100, -100, -220]
+    expect group.json_at("history.3.corrected.came_from")
+      == `[{"pen_id":1,"fish":6000,"counted":true},{"pen_id":2,"fish":3800,"counted":false}]`
+    expect group.int_at("history.2.corrected.came_from.0.fish") == 3900
   })
 }
 
