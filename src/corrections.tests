@@ -202,3 +202,81 @@ test "after any season, a stay is at risk for just the fish that its pen held ea
     }
   }
 }
+
+// ## Against a plain version of the rules in NOTES.md
+
+fn is_linked(earlier: Int, later: Stay) -> Bool {
+  later.sources.any(source => source.stay == earlier and not source.is_counted)
+}
+
+fn stretch_around(stays: [Stay], first: Int) -> List<Int> {
+  var found = [first] + List<Int>()
+  for _ in stays {
+    for at, stay in stays {
+      if found.any(other => is_linked(other, stay) or is_linked(at, stays[other])) {
+        found.push_unique(at)
+      }
+    }
+  }
+
+  found.sorted()
+}
+
+fn plain_charge(stays: [Stay], at: Int) -> Int {
+  own = stretch_around(stays, at)
+  counted = stays.flat_map(stay => stay.sources).filter(source => source.is_counted)
+  out = own.sum(i => stays[i].died + stays[i].harvested)
+    + counted.filter(source => own.has(source.stay)).sum(source => source.fish)
+  put_in = (if own.has(0) { stays[0].opening } else { 0 })
+    + own
+      .flat_map(i => stays[i].sources)
+      .filter(source => source.is_counted)
+      .sum(source => source.fish)
+  if out >= put_in { return 0 }
+  due = shares.split(put_in - out, own.map(i => stays[i].fish_seconds))
+  min(due[own.find(at) else panic("it's in its stretch")], stays[at].opening)
+}
+
+fn expect_plain_rules(stays: [Stay]) {
+  corrected = correct(stays)
+  for at, stay in stays {
+    fixed = corrected[at]
+    left = corrected.flat_map(later => later.sources).filter(source => source.stay == at)
+    out = stay.died + stay.harvested + left.sum(source => source.fish)
+    counted = stay.sources.filter(source => source.is_counted)
+    least = if at == 0 { stay.opening } else { counted.sum(source => source.fish) }
+    expect fixed.sources.filter(source => source.is_counted) == counted
+    expect fixed.opening
+      == if counted == stay.sources { least } else { max(out + plain_charge(stays, at), least) }
+    expect fixed.correction == out - fixed.opening and -fixed.correction <= stay.opening
+  }
+}
+
+type SomeJobs = List<Job> where it.size <= 30
+
+test "after any season, each stretch is corrected by the rules, and every counted move stands" (
+  jobs: SomeJobs,
+) {
+  days = season(jobs)
+  var arrivals = List<(Moment, Int, Int, Int)>()
+  for (day, _) in days.filter(((_, happened)) => happened is :stocking(_)) {
+    stays = stays_after(day + 1, days)
+    expect_plain_rules(stays)
+    for at, stay in correct(stays) {
+      for source in stay.sources.filter(source => source.is_counted) {
+        arrivals.push((stays[at].from, stays[source.stay].pen_id, stays[at].pen_id, source.fish))
+      }
+    }
+  }
+
+  for (day, happened) in days {
+    :sorting(sorted) = happened else continue
+    for move in sorted.moves {
+      route = (Moment.from_seconds(day * 86_400), move.from_pen_id, move.to_pen_id)
+      same =
+        sorted.moves.filter(other => (other.from_pen_id, other.to_pen_id) == (route.1, route.2))
+      expect arrivals.filter(((at, from, to, _)) => (at, from, to) == route).sum(came => came.3)
+        == if sorted.is_counted() { same.sum(other => Int(other.fish)) } else { 0 }
+    }
+  }
+}

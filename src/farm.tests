@@ -178,7 +178,7 @@ fn Farm.mg_of(self, group_id: Int) -> Int {
 }
 
 // A proposal's claim only says that a pen isn't too heavy, which losing weight would satisfy.
-test "after any jobs, a sorting keeps each group's weight, and its fish keep their pace" (
+test "after any jobs, an unweighed sorting keeps each group's weight, and any keeps their pace" (
   jobs: List<Job>,
 ) {
   var farm = Farm {}
@@ -186,7 +186,10 @@ test "after any jobs, a sorting keeps each group's weight, and its fish keep the
     before = copy farm
     _ = farm.apply(event, today + 24h * day, day)
     :sorting(sorted) = event else continue
-    for group_id in before.group_ids() { expect farm.mg_of(group_id) == before.mg_of(group_id) }
+    if sorted.moves.all(move => move.kg is none) {
+      for group_id in before.group_ids() { expect farm.mg_of(group_id) == before.mg_of(group_id) }
+    }
+
     for move in sorted.moves {
       receiver = farm.stock_of(move.to_pen_id)
       expect receiver.rate() >= before.stock_of(move.from_pen_id).rate()
@@ -355,6 +358,93 @@ test "a group that gets no fish of a count gets none of its weight" {
   expect farm.fish_and_kg(2) == (1, 2)
 }
 
+// Each pen's weight after a sorting, in floats. `brought` is the number that each move brought.
+fn expected_mg(before: Farm, sorted: Sorting, brought: [Int]) -> Map<Int, F64> {
+  var mg = Map<Int, F64>()
+  for pen_id in 1..=3 {
+    stock = before.stock_of(pen_id)
+    own = List
+      .filled_by(brought.size, at => (sorted.moves[at], F64(brought[at])))
+      .filter(((move, _)) => move.from_pen_id == pen_id)
+    var others = F64(stock.fish()), rest = F64(stock.mg())
+    for (move, fish) in own {
+      weight = fish * F64(to_mg(move.kg else continue)) / F64(move.fish)
+      mg.get_or_insert(move.to_pen_id, 0.0) += weight
+      others -= fish
+      rest -= weight
+    }
+
+    if others <= 0.0 { continue }
+    was = F64(stock.mg()) / F64(stock.fish())
+    mean = (rest / others).clamp(was / 2.0, was * 2.0)
+    for (move, fish) in own.filter(((move, _)) => move.kg is none) {
+      mg.get_or_insert(move.to_pen_id, 0.0) += fish * mean
+      others -= fish
+    }
+
+    if not sorted.empties.has(pen_id) { mg.get_or_insert(pen_id, 0.0) += others * mean }
+  }
+
+  mg
+}
+
+test "after any jobs, weighed fish have their own mean, and a pen's others share the rest" (
+  jobs: List<Job>,
+) {
+  var farm = Farm {}
+  for at, event in seasons.accepted(seasons.planned(jobs)) {
+    before = copy farm
+    _ = farm.apply(event, today, at)
+    :sorting(sorted) = event else continue
+
+    // A pen that has no weighed move sends whole fish of each group, at their own weights.
+    weighed = sorted.moves.filter(move => move.kg is not none).map(move => move.from_pen_id)
+    if not sorted.moves.all(move => weighed.has(move.from_pen_id)) { continue }
+
+    var heads = HeadCount { pens: Map.of([1, 2, 3], id => (id, Int(before.stock_of(id).fish()))) }
+    expected = expected_mg(before, sorted, heads.sort(sorted))
+
+    // Each of the five moves, and each pen's rest, is rounded to the milligram.
+    for pen_id in 1..=3 {
+      expect (F64(farm.stock_of(pen_id).mg()) - (expected.get(pen_id) else 0.0)).abs() < 8.0
+    }
+  }
+}
+
+test "after any jobs, a pen's counted moves are shared among its groups as one harvest would be" (
+  jobs: List<Job>,
+  pen_id: seasons.PenId,
+  first: Few,
+  more: List<Few>,
+) {
+  var farm = farm_after(seasons.accepted(seasons.planned(jobs))), harvested = copy farm
+  if farm.stock_of(pen_id).is_empty() { return }
+
+  // Each move goes to a new pen, with fish of 20 g.
+  sizes = ([first] + copy more.first_items(20)).map(fish => units.PositiveFish(fish))
+  whole = sizes.sum()
+  parts = harvested.apply(part_harvest(pen_id, whole, units.Kg.units(20 * whole)), today, 0)
+  moves = List.filled_by(sizes.size, at => {
+    (Int(pen_id), 4 + at, sizes[at], units.PositiveKg(units.Kg.units(20 * sizes[at])))
+  })
+
+  _ = farm.apply(counting(moves), today, 0)
+  expect farm.fish_by_group(pen_id) == harvested.fish_by_group(pen_id)
+  for part in parts {
+    got = moves.map(move => farm.stock_of(move.1).lots.filter(lot => lot.group_id == part.group_id))
+    expect got.sum(lots => lots.sum(lot => lot.fish)) == part.fish
+    for at, lots in got {
+      expect (lots.sum(lot => lot.fish) * whole - part.fish * sizes[at]).abs() <= whole
+      expect lots.all(lot => not lot.has_uncounted())
+    }
+
+    // A harvest gives weight even to a group with no fish in it, and rounds twice.
+    if more.is_empty() and parts.all(other => other.fish > 0 or other.mg == 0) {
+      expect (got[0].sum(lot => lot.mg) - part.mg).abs() <= 3
+    }
+  }
+}
+
 // ## Whatever fish join a pen
 
 type Pause = Int where 0 <= it <= 16
@@ -501,16 +591,19 @@ fn HeadCount.apply(edit self, event: Event) {
       @take_out(taken.pen_id, taken.fish)
       if taken.empties_pen { _ = @pens.swap_remove(taken.pen_id) }
     }
-    :sorting(sorted) => @sort(sorted)
+    :sorting(sorted) => _ = @sort(sorted)
   }
 }
 
-fn HeadCount.sort(edit self, sorted: Sorting) {
+// Returns the number that each move brought.
+fn HeadCount.sort(edit self, sorted: Sorting) -> List<Int> {
   var arrivals = List<(Int, Int)>()
   for at, move in sorted.moves {
     left = @fish_in(move.from_pen_id)
     var fish = Int(move.fish)
-    if sorted.empties.has(move.from_pen_id) {
+    if sorted.is_counted() {
+      // A count stands, whatever the estimate was.
+    } else if sorted.empties.has(move.from_pen_id) {
       rest = sorted.moves[at..].filter(other => other.from_pen_id == move.from_pen_id)
       fish = left.mul_div(fish, rest.sum(other => Int(other.fish)), :half_up) else panic("small")
     } else if fish >= left {
@@ -523,6 +616,7 @@ fn HeadCount.sort(edit self, sorted: Sorting) {
 
   for pen_id in sorted.empties { _ = @pens.swap_remove(pen_id) }
   for (pen_id, fish) in arrivals { @pens.get_or_insert(pen_id, 0) += fish }
+  arrivals.map(((_, fish)) => fish)
 }
 
 // How many groups the event could bring together.

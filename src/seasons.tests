@@ -1,7 +1,9 @@
 // Work on a small farm, for tests to draw. There are few pens and few fish, so that groups mix,
 // estimates run out and many jobs are refused.
-import ./event { Event }
-import ./events { deaths, feed, last_harvest, part_harvest, sample, sorting, stocking }
+import ./event { Event, Move, Sorting }
+import ./events {
+  deaths, feed, grading, haul, last_harvest, part_harvest, sample, sorting, stocking,
+}
 import ./farm { Farm }
 import ./units
 
@@ -18,6 +20,20 @@ pub type Job =
   | sort(PenId, PenId, PenId, Few, Few, Bool)
   | trade(PenId, PenId, Few, Bool)
   | grade(Haul, List<Haul>, List<PenId>)
+  | weigh_moves(Weighed, List<(Haul, Few?)>, List<PenId>)
+  | count(Weighed, List<Weighed>, List<PenId>)
+
+// The fish weigh this many grams each.
+pub type Weighed = (Haul, Few)
+
+fn to_move(drawn: Haul, grams: Few?) -> Move {
+  (from, to, fish) = drawn
+  haul(from, to, fish, grams.map(each => units.PositiveKg(units.Kg.units(fish * each))))
+}
+
+fn moved_from(pen_ids: [PenId], moves: [Move]) -> List<Int> {
+  pen_ids.map(pen => Int(pen)).filter(pen => moves.any(move => move.from_pen_id == pen))
+}
 
 pub fn Job.event(self) -> Event {
   match self {
@@ -35,11 +51,17 @@ pub fn Job.event(self) -> Event {
     :trade(one, other, fish, empties) =>
       sorting([(one, other, fish), (other, one, 1)], if empties { [one] } else { [] })
     :grade(first, more, empties) => {
-      moves = [first] + copy more.first_items(4)
-      sorting(
-        moves.map(((from, to, fish)) => (Int(from), Int(to), units.PositiveFish(fish))),
-        empties.filter(pen => moves.any(move => move.0 == pen)).map(pen => Int(pen)),
-      )
+      moves = ([first] + copy more.first_items(4)).map(drawn => to_move(drawn, none))
+      grading(moves, moved_from(empties, moves))
+    }
+    :weigh_moves(first, more, empties) => {
+      moves = [to_move(first.0, first.1)]
+        + more.first_items(4).map(((drawn, grams)) => to_move(drawn, grams))
+      grading(moves, moved_from(empties, moves))
+    }
+    :count(first, more, empties) => {
+      moves = ([first] + copy more.first_items(4)).map(((drawn, grams)) => to_move(drawn, grams))
+      :sorting(Sorting { moves, empties: moved_from(empties, moves), counted: true })
     }
   }
 }

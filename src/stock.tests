@@ -36,7 +36,8 @@ fn Watch.follow(edit self, before: Farm, event: Event) {
     :stocking(new) => if before.stock_of(new.pen_id).fish() == 0 { @end_in(new.pen_id) }
     :harvest(taken) => if taken.empties_pen { @end_in(taken.pen_id) }
     :sorting(sorted) => {
-      for pen_id in event.pen_ids().filter(id => before.stock_of(id).fish() == 0) {
+      for pen_id in event.pen_ids()
+          .filter(id => before.stock_of(id).fish() <= counted(sorted, id)) {
         for lot in before.stock_of(pen_id).lots {
           @all.push(Stragglers { group_id: lot.group_id, part: lot.part().fish, pen_ids: [pen_id] })
         }
@@ -50,8 +51,15 @@ fn Watch.follow(edit self, before: Farm, event: Event) {
   }
 }
 
+fn counted(sorted: Sorting, pen_id: Int) -> Int {
+  sorted.moves
+    .filter(move => sorted.is_counted() and move.from_pen_id == pen_id)
+    .sum(move => Int(move.fish))
+}
+
 fn ends_of(sorted: Sorting, pen_id: Int) -> List<Int> {
   if not sorted.empties.has(pen_id) { return [pen_id] }
+  if sorted.is_counted() { return [] }
   sorted.moves.filter(move => move.from_pen_id == pen_id).map(move => move.to_pen_id)
 }
 
@@ -95,6 +103,14 @@ test "after any jobs, fish that outlast an estimate are where they were put, and
       if event is :deaths(dead) { expect_credit(stock, stragglers, dead.fish, none, postings) }
       if event is :harvest(taken) {
         expect_credit(stock, stragglers, taken.fish, to_mg(taken.kg), postings)
+      }
+
+      if event is :sorting(sorted) {
+        for pen_id in event.pen_ids() {
+          moved = postings.filter(posting => posting.pen_id == pen_id)
+          fish = counted(sorted, pen_id)
+          expect_credit(farm.stock_of(pen_id), watch.in_pen(pen_id), fish, none, moved)
+        }
       }
 
       watch.follow(farm, event)
