@@ -114,6 +114,17 @@ test "stays that were counted apart are one stretch once an estimated move joins
   expect outline(stays) == [(1000, 0, 1000), (600, -60, 540), (400, -40, 360), (900, -100, 0)]
 }
 
+test "the most fish that a sorting can count may be kept for as long as an entry can be dated" {
+  most: (Int, Int, units.PositiveFish, units.PositiveKg) = (1, 1, 10_000_000, 1000)
+  stays = stays_after(1, [
+    (0, stocking(1, 1000, 1)),
+    (0, counting(List.filled(100, most), [1])),
+    (15_000, sorting([(1, 1, 1)], [1])),
+    (20_000, last_harvest(1, 0, 0)),
+  ])
+  expect correct(stays).map(stay => stay.correction) == [999_999_000, -750_000_000, -250_000_000]
+}
+
 test "a history of 200,000 stays is corrected in a fraction of a request's time" {
   first = stays_after(1, [(0, stocking(1, 1000, 1)), (1, last_harvest(1, 0, 0))])[0]
   later =
@@ -233,7 +244,7 @@ fn plain_charge(stays: [Stay], at: Int) -> Int {
       .filter(source => source.is_counted)
       .sum(source => source.fish)
   if out >= put_in { return 0 }
-  due = shares.split(put_in - out, own.map(i => stays[i].fish_seconds))
+  due = shares.split_wide(put_in - out, own.map(i => stays[i].fish_seconds))
   min(due[own.find(at) else panic("it's in its stretch")], stays[at].opening)
 }
 

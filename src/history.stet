@@ -1,5 +1,6 @@
 // Traces one group through the pens, from its postings.
 import ./farm { Posting, PostingKind, fish_posted }
+import ./shares { Weight }
 
 // Fish that came to a stay at a sorting, from the earlier stay with this index.
 pub data Source { stay: Size, fish: Size, is_counted: Bool = false }
@@ -15,7 +16,7 @@ pub data Stay {
   closing: Size,
   died: Size = 0,
   harvested: Size = 0,
-  fish_seconds: Size = 0,  // How many fish were at risk, and for how long.
+  fish_seconds: Weight = 0,  // How many fish were at risk, and for how long.
 }
 
 // What one entry did to the group.
@@ -158,6 +159,6 @@ fn Stay.take_out(edit self, at: Moment, died: Size = 0, harvested: Size = 0) {
 }
 
 fn Stay.advance(edit self, to: Moment) {
-  @fish_seconds += @closing * (to.seconds() - @until.seconds())
+  @fish_seconds += i128(@closing) * (to.seconds() - @until.seconds())
   @until = to
 }

@@ -49,14 +49,24 @@ pub fn split(amount: Size, weights: [Size], phase: Phase = 500_000) -> List<Size
     result[0] == nearest(amount * weights[0], weights.sum())
   }
 
+  split_wide(amount, weights.map(weight => Weight(weight)), phase)
+}
+
+pub type Weight = i128 where it >= 0
+
+// The same, for weights that may not fit in a Size.
+pub fn split_wide(amount: Size, weights: [Weight], phase: Phase = 500_000) -> List<Size> {
+  require weights.size > 0
+  claim result.size == weights.size and result.sum() == amount
+
   if weights.sum() == 0 {
-    return in_proportion(amount, List.filled(weights.size, Size(1)), phase)
+    return in_proportion(amount, List.filled(weights.size, Weight(1)), phase)
   }
 
   in_proportion(amount, weights, phase)
 }
 
-fn in_proportion(amount: Size, weights: [Size], phase: Phase) -> List<Size> {
+fn in_proportion(amount: Size, weights: [Weight], phase: Phase) -> List<Size> {
   require weights.sum() > 0
   claim result.size == weights.size and result.sum() == amount
   claim every i in 0..weights.size {
@@ -65,7 +75,7 @@ fn in_proportion(amount: Size, weights: [Size], phase: Phase) -> List<Size> {
 
   claim if phase == 500_000 { result[0] == nearest(amount * weights[0], weights.sum()) }
 
-  whole = i128(weights.sum())
+  whole = weights.sum()
   head_start = whole * phase / phases
   var shares = List<Size>(), carry = head_start
   for at, weight in weights {

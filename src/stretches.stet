@@ -14,7 +14,7 @@ pub fn charges(stays: [Stay]) -> List<Size> {
   var charged = List.filled(stays.size, Size(0))
   for _, stretch in List.filled_by(stays.size, at => at).group_by(at => firsts[at]) {
     lost = max(stretch.sum(at => balances[at]), 0)
-    due = shares.split(lost, stretch.map(at => stays[at].fish_seconds))
+    due = shares.split_wide(lost, stretch.map(at => stays[at].fish_seconds))
     for place, at in stretch { charged[at] = min(due[place], stays[at].opening) }
   }
 
