@@ -30,8 +30,8 @@ def add_pens(prefix, count, limit_kg):
     return [call("/pens", {"name": f"{prefix} {i}", "limit_kg": limit_kg})["id"] for i in range(count)]
 
 
-def move(source, target, fish):
-    return {"from_pen_id": source, "to_pen_id": target, "fish": fish}
+def move(source, target, fish, **weight):
+    return {"from_pen_id": source, "to_pen_id": target, "fish": fish, **weight}
 
 
 def fish_in(pens):
@@ -119,6 +119,31 @@ def uncounted_fish_from_every_pen_reach_every_pen(hatchery):
     assert (outcome["groups"], outcome["difference"]) == (100, 10_000)
 
 
+def the_largest_counts_stand(hatchery):
+    most, long_ago = 10_000_000, "1970-01-01T00:00:00Z"
+    [hub] = add_pens("counter", 1, 1000)
+    others = add_pens("grade", 100, 1000)
+    groups = [
+        record("stocking", at=long_ago, pen_id=hub, hatchery_id=hatchery, fish=1000, kg=1 + i) for i in range(100)
+    ]
+    record("sorting", at=long_ago, counted=True, moves=[move(hub, pen, most, kg=1_000_000) for pen in others])
+    last = call(f"/pens/{others[-1]}")
+    assert (last["fish"], last["kg"], len(last["groups"])) == (most, 1_000_000, 100)
+
+    record("sorting", moves=[move(pen, hub, 1, kg=50) for pen in others], empties=others)
+    assert call(f"/pens/{hub}")["kg"] == 100 * most * 50
+
+    record("sorting", counted=True, moves=[move(hub, pen, most - 100, kg=100) for pen in others], empties=[hub])
+    assert fish_in(others) == 100 * (most - 100) and call(f"/pens/{hub}")["groups"] == []
+
+    for pen in others:
+        record("harvest", pen_id=pen, fish=most - 200, kg=1_000_000, empties_pen=True)
+    stays = [stay for group in groups for stay in call(f"/groups/{group}")["history"]]
+    assert sum(stay["correction"] for stay in stays) == 100 * (most - 200) - 100 * 1000
+    counted = [came["fish"] for stay in stays for came in stay["corrected"]["came_from"] if came["counted"]]
+    assert sum(counted) == 100 * most + 100 * (most - 100)
+
+
 servers = [
     subprocess.Popen([os.environ["PROGRAM"]], env={**os.environ, "PORT": str(port), "ADMIN_TOKEN": TOKEN})
     for port in PORTS
@@ -127,6 +152,7 @@ try:
     for copy in range(2):
         wait_until_up(copy)
     for check in [
+        the_largest_counts_stand,
         racing_copies_lose_no_fish,
         the_largest_entries_add_up,
         uncounted_fish_from_every_pen_reach_every_pen,
