@@ -1,7 +1,7 @@
 // Works a group's harvest counts backward through its sortings.
 import ./history { Source, Stay, is_traced }
 import ./shares { is_share }
-import ./stretches
+import ./stretches { counted_fish }
 
 // A stay's counts, once they agree with the stocking and the harvests.
 pub data Corrected {
@@ -44,12 +44,17 @@ spec fn risk(stay: Stay, at_risk: Int) -> Int {
   if at_risk == 0 { 1 } else { stay.fish_seconds }
 }
 
-spec fn counted_fish(sources: [Source]) -> Int {
-  sources.sum(source => if source.is_counted { source.fish } else { 0 })
-}
-
 spec fn estimated_fish(sources: [Source]) -> Int {
   sources.sum(source => if source.is_counted { 0 } else { source.fish })
+}
+
+// The nearest to `fish` that the sources can add up to, if only the estimated ones may change.
+spec fn rescaled_total(sources: [Source], fish: Int) -> Int {
+  if sources.all(source => source.is_counted) {
+    counted_fish(sources)
+  } else {
+    max(fish, counted_fish(sources))
+  }
 }
 
 // Counted moves are as they were, and the others keep their proportions.
@@ -104,11 +109,10 @@ pub fn correct(stays: [Stay]) -> List<Corrected> {
   }
 
   // Such a stay loses what its stretch charges it, unless its counted arrivals alone are too many.
-  claim every at, stay in result {
-    if stays[at].sources.any(source => not source.is_counted) {
-      out = stays[at].died + stays[at].harvested + stay.closing
-      stay.opening == max(out + stretches.charges(stays)[at], counted_fish(stays[at].sources))
-    }
+  // Any other opens with just what was counted in.
+  claim every at in 1..result.size {
+    out = stays[at].died + stays[at].harvested + result[at].closing
+    result[at].opening == rescaled_total(stays[at].sources, out + stretches.charges(stays)[at])
   }
 
   claim if history.is_all_estimated(stays) {
@@ -125,6 +129,23 @@ pub fn correct(stays: [Stay]) -> List<Corrected> {
   // stay.
   var done = List<Corrected>(), closings = List.filled(stays.size, Size(0))
   for at in reverse 1..stays.size {
+    invariant closings.size == stays.size and done.size == stays.size - at
+    invariant closings[..at].sum() + done.sum(stay => stay.correction)
+      == stays[at..].sum(stay => stay.died + stay.harvested)
+    invariant every i in 0..stays.size {
+      closings[i] == done.sum(later => taken_from(i, later.sources))
+    }
+
+    invariant every back, stay in done {
+      i = stays.size - 1 - back
+      out = stays[i].died + stays[i].harvested + stay.closing
+      stay.closing == closings[i]
+        and stay.correction == out - stay.opening
+        and stay.opening == stay.sources.sum(source => source.fish)
+        and stay.opening == rescaled_total(stays[i].sources, out + charges[i])
+        and is_rescaled(stays[i].sources, stay.sources)
+    }
+
     closing = closings[at]
     out = closing + stays[at].died + stays[at].harvested
     sources = rescale(stays[at].sources, out + charges[at])
@@ -135,7 +156,41 @@ pub fn correct(stays: [Stay]) -> List<Corrected> {
 
   Stay { opening, died, harvested, .. } = stays[0]
   correction = closings[0] + died + harvested - opening
-  [Corrected { correction, sources: [], opening, closing: closings[0] }] + done.reversed()
+  corrected =
+    [Corrected { correction, sources: [], opening, closing: closings[0] }] + done.reversed()
+
+  spec fixes = corrected.map(stay => stay.correction)
+  prove fixes.sum() == stays.sum(stay => stay.harvested + stay.died) - opening
+  prove if history.is_all_estimated(stays) {
+    every at in 1..stays.size {
+      counted_fish(stays[at].sources) == 0 and fixes[at] == -charges[at]
+    }
+  }
+
+  prove if history.is_all_estimated(stays) { is_spread_fairly(stays, fixes) } by {
+    first_takes_the_rest(stays, charges, fixes)
+  }
+
+  corrected
+}
+
+proof fn first_takes_the_rest(stays: [Stay], charges: [Size], fixes: [Int]) {
+  spec whole = stretches.whole_loss(stays)
+
+  require stays.size > 0, charges.size == stays.size, fixes.size == stays.size
+  require every at, stay in stays { whole.is_charged(stay, charges[at]) }
+  require charges.sum() == whole.fish or stays.any(stay => whole.is_beyond(stay))
+  require every at in 1..stays.size { fixes[at] == -charges[at] }
+  require fixes.sum() == stays.sum(stay => stay.harvested + stay.died) - stays[0].opening
+
+  claim is_spread_fairly(stays, fixes)
+
+  prove fixes[1..].sum() == -charges[1..].sum()
+  prove fixes.sum() == fixes[0] + fixes[1..].sum()
+    and charges.sum() == charges[0] + charges[1..].sum()
+  prove if whole.fish == 0 {
+    every at, stay in stays { not whole.is_beyond(stay) and charges[at] == 0 }
+  }
 }
 
 // Adds each source's fish to the closing count of its stay, which is before the stay `at`.
@@ -153,6 +208,7 @@ fn hand_back(edit closings: List<Size>, sources: [Source], at: Size) {
 // their proportions, or share equally if they're all zero.
 fn rescale(sources: [Source], fish: Size) -> List<Source> {
   claim is_rescaled(sources, result)
+  claim result.sum(source => source.fish) == rescaled_total(sources, fish)
 
   if sources.all(source => source.is_counted) { return sources }
   counted = sources.sum(source => if source.is_counted { source.fish } else { 0 })
@@ -162,7 +218,15 @@ fn rescale(sources: [Source], fish: Size) -> List<Source> {
   })
 
   parts = shares.split(max(fish - counted, 0), weights)
-  List.filled_by(sources.size, at => {
+  prove weights.sum() > 0 and (estimated == 0 or weights.sum() == estimated)
+  prove every at, source in sources {
+    if source.is_counted { parts[at] == 0 }
+  }
+
+  rescaled = List.filled_by(sources.size, at => {
     if sources[at].is_counted { sources[at] } else { Source { ..sources[at], fish: parts[at] } }
   })
+
+  prove estimated_fish(rescaled) == parts.sum() and counted_fish(rescaled) == counted
+  rescaled
 }

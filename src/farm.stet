@@ -4,7 +4,8 @@ import ./event { Deaths, Event, Feed, Harvest, Move, Sample, Sorting, Stocking }
 import ./growth { Floor, Pace }
 import ./shares
 import ./stock {
-  Amount, Lot, Stock, fish_of, total_fish, total_mg, averages_at_most, is_uncounted, reweigh_lots,
+  Amount, Lot, Stock, fish_of, total_fish, total_mg, averages_at_most, is_same_fish, is_uncounted,
+  reweigh_lots,
 }
 import ./units { to_mg }
 

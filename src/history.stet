@@ -31,9 +31,10 @@ pub data Origin { pen_id: Int, at: Moment, fish: Size }
 
 // All the fish come from the first stay, by way of earlier ones.
 pub spec fn is_traced(stays: [Stay]) -> Bool {
-  stays.size > 0
-    and stays[0].sources.is_empty()
-    and every at in 1..stays.size { come_from(stays[at].sources, at) }
+  stays.size > 0 and stays[0].sources.is_empty() and every at in 1..stays.size {
+    come_from(stays[at].sources, at)
+      and stays[at].opening == stays[at].sources.sum(source => source.fish)
+  }
 }
 
 pub spec fn is_all_estimated(stays: [Stay]) -> Bool {

@@ -58,6 +58,10 @@ pub type Weight = i128 where it >= 0
 pub fn split_wide(amount: Size, weights: [Weight], phase: Phase = 500_000) -> List<Size> {
   require weights.size > 0
   claim result.size == weights.size and result.sum() == amount
+  claim every i in 0..weights.size { is_share(result[i], amount, weights[i], weights.sum()) }
+  claim if weights.sum() == 0 {
+    every share in result { is_share(share, amount, 1, weights.size) }
+  }
 
   if weights.sum() == 0 {
     return in_proportion(amount, List.filled(weights.size, Weight(1)), phase)
@@ -120,25 +124,56 @@ pub fn deal(counts: [Size], sizes: [Size]) -> List<List<Size>> {
   // Every share is rounded down first, which leaves a few of each kind spare.
   whole = counts.sum()
   var hands = List<List<Size>>(), spare = copy counts
-  for size in sizes {
+  for at, size in sizes {
+    invariant hands.size == at and is_dealt(counts, hands, spare)
+
     hand = counts.map(count => Size(i128(count) * size / whole))
-    for kind, count in hand { spare[kind] -= count }
+    spec had = spare
+    for kind, count in hand {
+      invariant spare.size == had.size and spare.sum() + hand[..kind].sum() == had.sum()
+      invariant every i in 0..had.size {
+        spare[i] == had[i] - if i < kind { hand[i] } else { 0 }
+      }
+
+      spare[kind] -= count
+    }
+
     hands.push(hand)
   }
 
   // A hand that's short takes one each of the kinds with the most to spare. By the Gale-Ryser
   // theorem, that leaves enough different kinds for the later hands.
   for at, size in sizes {
+    invariant hands.size == sizes.size and is_dealt(counts, hands, spare)
+    invariant every i in 0..at { hands[i].sum() == sizes[i] }
+
     kinds = List
       .filled_by(counts.size, kind => kind)
       .sorted_by(kind => (-spare[kind], -(i128(counts[kind]) * size % whole)))
-    for kind in kinds[..size - hands[at].sum()] {
+    short = size - hands[at].sum()
+    for given, kind in kinds[..short] {
+      invariant hands.size == sizes.size and is_dealt(counts, hands, spare)
+      invariant every i in 0..at { hands[i].sum() == sizes[i] }
+      invariant hands[at].sum() == size - short + given
+
       spare[kind] -= 1
       hands[at][kind] += 1
     }
   }
 
+  prove hands.sum(hand => hand.sum()) == sizes.sum()
+  prove spare.sum() == 0
   hands
+}
+
+// Each thing is in a hand, or else is spare.
+spec fn is_dealt(counts: [Size], hands: [List<Size>], spare: [Size]) -> Bool {
+  spare.size == counts.size
+    and (every hand in hands { hand.size == counts.size })
+    and hands.sum(hand => hand.sum()) + spare.sum() == counts.sum()
+    and every kind, count in counts {
+      hands.sum(hand => hand.get(kind) else 0) + spare[kind] == count
+    }
 }
 
 expect deal([600, 0, 400], [250, 750]) == [[150, 0, 100], [450, 0, 300]]

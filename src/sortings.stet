@@ -116,17 +116,90 @@ fn Farm.sort(edit self, sorting: Sorting, entry_id: Int) -> List<Posting> {
     @net_all(sorting, entry_id)
   }
 
-  for pen_id, before in weighed_pens { weigh_out(edit @pen(pen_id), edit loads, pen_id, before) }
-  for load in loads {
-    @pen(load.to_pen_id).receive(load.lots, load.pace, load.other_pace, load.floor)
+  spec netted = loads
+  @weigh(edit loads, weighed_pens)
+  prove every pen_id: Int {
+    fish_bound_for(pen_id, loads) == fish_bound_for(pen_id, netted)
   }
 
+  prove every group_id: Int { carried(group_id, loads) == carried(group_id, netted) }
+  prove if is_plain(sorting) { weighed_pens.is_empty() }
+  @deliver(loads)
   kind: PostingKind = if sorting.is_counted() { :counted } else { :moved }
   emptied + loads.flat_map(load => load.postings(kind))
 }
 
+fn Farm.deliver(edit self, loads: [Load]) {
+  claim every pen_id: Int {
+    @fish_in(pen_id) == (old self).fish_in(pen_id) + fish_bound_for(pen_id, loads)
+      and @mg_in(pen_id) == (old self).mg_in(pen_id) + mg_bound_for(pen_id, loads)
+  }
+
+  claim every group_id: Int {
+    @total(group_id) == (old self).total(group_id) + carried(group_id, loads)
+  }
+
+  claim every group_id: Int {
+    every pen_id: Int {
+      if (old self).will_be_uncounted(loads, group_id, pen_id) {
+        is_uncounted(group_id, @lots_in(pen_id))
+      }
+    }
+  }
+
+  claim every pen_id: Int {
+    loads.any(load => load.to_pen_id == pen_id)
+      or identical(@pens.get(pen_id), (old @pens).get(pen_id))
+  }
+
+  for load in loads {
+    @pen(load.to_pen_id).receive(load.lots, load.pace, load.other_pace, load.floor)
+  }
+}
+
+// The group is uncounted in the pen, or in a load that's bound for it.
+spec fn Farm.will_be_uncounted(self, loads: [Load], group_id: Int, pen_id: Int) -> Bool {
+  is_uncounted(group_id, @lots_in(pen_id))
+    or loads.any(load => load.to_pen_id == pen_id and is_uncounted(group_id, load.lots))
+}
+
+// Delivering the loads would finish the sorting, which began with the farm `before`.
+spec fn Farm.is_midway(self, loads: [Load], before: Farm, sorting: Sorting) -> Bool {
+  (every load in loads { Event.sorting(sorting).names(load.to_pen_id) })
+    and (every pen_id: Int {
+      @fish_in(pen_id) + fish_bound_for(pen_id, loads)
+        == fish_after(before, :sorting(sorting), pen_id)
+    })
+    and (every group_id: Int {
+      if bears_out(before, sorting) {
+        @total(group_id) + carried(group_id, loads) == before.total(group_id)
+      }
+    })
+    and every group_id: Int {
+      every pen_id: Int {
+        if ends_uncounted(before, sorting, group_id, pen_id) {
+          @will_be_uncounted(loads, group_id, pen_id)
+        }
+      }
+    }
+}
+
 // Takes fish out of their pens for a sorting that isn't counted.
 fn Farm.net_all(edit self, sorting: Sorting, entry_id: Int) -> List<Load> {
+  require not sorting.is_counted()
+  claim succeeds == has_the_fish(old self, sorting)
+  claim if succeeds { @is_midway(result, old self, sorting) }
+  claim every pen_id: Int {
+    Event.sorting(sorting).names(pen_id) or identical(@pens.get(pen_id), (old @pens).get(pen_id))
+  }
+
+  claim every pen_id: Int {
+    if succeeds and sorting.empties.is_empty() {
+      @mg_in(pen_id) <= (old self).mg_in(pen_id)
+        and mg_bound_for(pen_id, result) <= added_mg(old self, sorting.moves, pen_id)
+    }
+  }
+
   @mark_uncounted(Event.sorting(sorting).pen_ids(), entry_id)
   var loads = List<Load>()
   for at, move in sorting.moves {

@@ -77,6 +77,14 @@ pub spec fn is_same_estimate(lots: [Lot], others: [Lot]) -> Bool {
   }
 }
 
+// They may differ in weight.
+pub spec fn is_same_fish(lots: [Lot], others: [Lot]) -> Bool {
+  total_fish(lots) == total_fish(others) and every group_id: Int {
+    fish_of(group_id, lots) == fish_of(group_id, others)
+      and is_uncounted(group_id, lots) == is_uncounted(group_id, others)
+  }
+}
+
 pub fn Stock.new() -> Stock { Stock {} }
 
 pub fn Stock.is_empty(self) -> Bool { @lots.is_empty() }
@@ -257,6 +265,9 @@ pub fn Stock.draw(edit self, fish: Size) -> List<Lot> {
       and is_uncounted(group_id, @lots) == is_uncounted(group_id, old @lots)
   }
 
+  claim @lots.size == (old @lots).size
+    and every at, lot in old @lots { @lots[at].group_id == lot.group_id }
+
   // If no group averages more than `each_mg`, nor do the fish that are drawn.
   claim every each_mg: Int {
     if fish <= total_fish(old @lots) and averages_at_most(old @lots, each_mg) {
@@ -337,6 +348,7 @@ pub fn Stock.reweigh(edit self, sample_fish: Size, sample_mg: Size) {
   require not @is_empty(), sample_fish > 0
   claim total_fish(@lots) == total_fish(old @lots)
   claim total_mg(@lots) == total_fish(@lots) * sample_mg / sample_fish
+  claim is_same_fish(@lots, old @lots)
 
   reweigh_lots(edit @lots, sample_fish, sample_mg)
 }
@@ -346,6 +358,7 @@ pub fn reweigh_lots(edit lots: List<Lot>, sample_fish: Size, sample_mg: Size) {
   require not lots.is_empty(), sample_fish > 0
   claim total_fish(lots) == total_fish(old lots)
   claim total_mg(lots) == total_fish(lots) * sample_mg / sample_fish
+  claim is_same_fish(lots, old lots)
 
   total = Size(i128(lots.sum(lot => lot.fish)) * sample_mg / sample_fish)
   weights = if lots.any(lot => lot.mg > 0) {

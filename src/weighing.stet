@@ -6,15 +6,41 @@ fn weight_of(move: Move) -> Amount? { move.kg.map(kg => Amount { fish: move.fish
 
 // What each pen holds that a weighed move is about to leave.
 fn Farm.weighed_pens(self, moves: [Move]) -> Map<Int, Amount> {
+  claim every pen_id: Int {
+    result.has(pen_id) == moves.any(move => move.from_pen_id == pen_id and move.kg is not none)
+  }
+
   Map.of(
     moves.filter(move => move.kg is not none),
     move => (move.from_pen_id, @stock_of(move.from_pen_id).amount()),
   )
 }
 
+// `pens` is what `weighed_pens` gave before the loads came out.
+fn Farm.weigh(edit self, edit loads: List<Load>, pens: Map<Int, Amount>) {
+  claim if pens.is_empty() { identical(self, old self) and identical(loads, old loads) }
+  claim is_same_cargo(loads, old loads)
+  claim every pen_id: Int { is_same_fish(@lots_in(pen_id), (old self).lots_in(pen_id)) }
+  claim every group_id: Int { @total(group_id) == (old self).total(group_id) }
+  claim every pen_id: Int {
+    pens.has(pen_id) or identical(@pens.get(pen_id), (old @pens).get(pen_id))
+  }
+
+  for pen_id, before in pens { weigh_out(edit @pen(pen_id), edit loads, pen_id, before) }
+}
+
+// The same fish are bound for the same pens.
+spec fn is_same_cargo(loads: [Load], others: [Load]) -> Bool {
+  loads.size == others.size and every at, load in loads {
+    load.to_pen_id == others[at].to_pen_id and is_same_fish(load.lots, others[at].lots)
+  }
+}
+
 // The loads have come out of a pen that held `before`, or out of others. Those of its own that were
 // weighed get that mean weight, and its other fish share the rest.
 fn weigh_out(edit source: Stock, edit loads: List<Load>, pen_id: Int, before: Amount) {
+  claim is_same_cargo(loads, old loads) and is_same_fish(source.lots, (old source).lots)
+
   var fish_out = Size(0), mg_out = Size(0)
   for edit load in loads {
     if load.from_pen_id == pen_id and load.weighed is some(weighed) {
@@ -39,6 +65,17 @@ fn weigh_out(edit source: Stock, edit loads: List<Load>, pen_id: Int, before: Am
 // of its error falls on these fish, so their mean is kept within half to twice what it was.
 fn rest_of(before: Amount, weighed: Amount) -> Amount {
   require weighed.fish < before.fish
+  claim result.fish == before.fish - weighed.fish
+
+  // To the milligram, their mean is at least half of what it was, and at most twice.
+  claim 2 * (result.mg + 1) * before.fish > before.mg * result.fish
+  claim result.mg * before.fish <= 2 * before.mg * result.fish
+
+  // Within those limits, they have all the rest of the weight.
+  spec rest = before.mg - weighed.mg
+  claim if before.mg * result.fish <= 2 * rest * before.fish <= 4 * before.mg * result.fish {
+    result.mg == rest
+  }
 
   fish = before.fish - weighed.fish
   least = i128(before.mg) * fish / before.fish / 2
