@@ -186,8 +186,6 @@ proof fn first_takes_the_rest(stays: [Stay], charges: [Size], fixes: [Int]) {
   claim is_spread_fairly(stays, fixes)
 
   prove fixes[1..].sum() == -charges[1..].sum()
-  prove fixes.sum() == fixes[0] + fixes[1..].sum()
-    and charges.sum() == charges[0] + charges[1..].sum()
   prove if whole.fish == 0 {
     every at, stay in stays { not whole.is_beyond(stay) and charges[at] == 0 }
   }

@@ -135,11 +135,6 @@ fn part_of(drawn: [Lot], weights: [Size], counts: [Size]) -> List<Lot> {
 
   var parts = List<Lot>()
   for at, fish in counts {
-    invariant parts.size == at and total_fish(parts) == counts[..at].sum()
-    invariant every group_id: Int {
-      fish_of(group_id, parts) == in_hand(group_id, drawn[..at], counts)
-    }
-
     mg = if fish == 0 { 0 } else { Size(i128(weights[at]) * fish / drawn[at].fish) }
     parts.push(Lot { ..drawn[at], fish, mg })
   }

@@ -142,7 +142,6 @@ fn gather(firsts: [Size]) -> List<List<Size>> {
 
   var stretches = List.filled(firsts.size, List<Size>())
   for at, own in firsts {
-    invariant stretches.size == firsts.size and every first in firsts[..at] { first < firsts.size }
     invariant every first, stretch in stretches { stretch == members(firsts, first, at) }
 
     stretches[own].push(at)
@@ -229,7 +228,6 @@ fn balances_of(stays: [Stay]) -> List<Int> {
   balances[0] += stays[0].opening
   spec start = balances
   for at, stay in stays {
-    invariant balances.size == stays.size and balances.sum() == start.sum()
     invariant every i, own in balances {
       own
         == start[i]
