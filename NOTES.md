@@ -8,8 +8,9 @@ The tickets are silent on this. It has the answer that the program gives today.
   show as a gain in the new stay, and as a loss before it. The group's totals aren't affected.
 
 ## Rules that must always hold
-1. Sorting never creates or loses a fish, and uncounted fish keep their group through it. Only a
-   count changes the estimated total, and by just what it showed the estimate to be out.
+1. Sorting never creates or loses a fish, and uncounted fish keep their group through it, unless it
+   counts their whole pen. Only a count changes the estimated total, and by just what it showed the
+   estimate to be out.
 2. Corrections are whole fish, and they add up to the harvest difference. No stay loses more than it
    was estimated to start with.
 3. What we counted is never overwritten by an estimate. A counted move is never changed, in the

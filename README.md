@@ -29,6 +29,14 @@ lists the names that it answers to. Several copies can share a database.
     farm /groups/1     # 200 fish went missing, and the sorting really moved 4,550.
     farm /hatcheries/comparison
 
+A grading that goes through a fish counter is a `counted` sorting, with each move's weight:
+
+    farm /entries '{"kind": "stocking", "at": "2026-09-18T08:00:00Z", "pen_id": 1, "hatchery_id": 1, "fish": 10000, "kg": 2500}'
+    farm /entries '{"kind": "sorting", "at": "2026-10-01T08:00:00Z", "counted": true, "empties": [1], "moves": [
+      {"from_pen_id": 1, "to_pen_id": 2, "fish": 3800, "kg": 1480},
+      {"from_pen_id": 1, "to_pen_id": 1, "fish": 5900, "kg": 1020}]}'
+    farm /pens         # North has 5,900 fish of 1,020 kg, and South has 3,800 of 1,480 kg.
+
 ## Routes
 Every route but `/healthz` needs a bearer token. `ADMIN_TOKEN` is a manager's, and routes marked
 (M) are for managers. Send an `idempotency-key` header to make a write safe to retry. Plain lists
@@ -46,7 +54,7 @@ come in pages, by `?limit=` and `?after=`.
 | `PUT /entries/:id`, `POST /entries/:id/void` (M) | Replaces an entry with another that also has a `reason`, or voids it with `{reason}` |
 | `GET /warnings?days=30` | The pens that will be over their limits within that time, up to 365 days |
 | `GET /proposal?days=30` | `moves` that relieve them, ready to record as a sorting, and the pens that are `still_crowded` |
-| `GET /groups`, `GET /groups/:id` | The groups, or one with each stay in a pen, as estimated and as corrected |
+| `GET /groups`, `GET /groups/:id` | The groups, or one with each stay in a pen, as estimated and as corrected. Each item of `came_from` says whether it was `counted` |
 | `GET /hatcheries/comparison` | Survival and feed conversion of each hatchery's fully harvested groups |
 
 An entry has a `kind`, and may have an `at`, which is now if it's left out.
@@ -57,7 +65,7 @@ An entry has a `kind`, and may have an `at`, which is now if it's left out.
 | `feed` | `pen_id`, `kg` |
 | `deaths` | `pen_id`, `fish` |
 | `sample` | `pen_id`, and the `fish` that were weighed, with their total `kg` |
-| `sorting` | `moves`, each `{from_pen_id, to_pen_id, fish}`, and `empties`, the pens that it leaves none behind in |
+| `sorting` | `moves`, each `{from_pen_id, to_pen_id, fish}` with `kg` if those fish were weighed, and `empties`, the pens that it leaves none behind in. With `counted: true` the numbers are exact, and each move needs `kg` |
 | `harvest` (M) | `pen_id`, `fish`, `kg`, `empties_pen` |
 
 An entry in the past has every later one worked out again. On a farm of 50 pens that took 2 seconds
@@ -68,6 +76,9 @@ and get 503 after five minutes, but the other routes don't wait.
 - Nobody knows how many fish outlast a pen's estimate, so a sorting carries them as *uncounted*.
   Uncounted fish make up for their pen-mates' unseen losses before their own group gets any credit.
 - The harvests show how many fish went missing, but where a loss happened is still a guess.
+- A count doesn't adjust the pens that the same fish were split from earlier.
+- Where counted and estimated fish of one group meet again, one stay may show a gain and another too
+  large a loss.
 - **If a pen's feed isn't recorded and it isn't sampled, warnings and proposals go by an old
   weight.** Its fish don't grow in the estimate, and a part harvest's weight isn't used.
 
@@ -78,29 +89,37 @@ Corrections aren't saved, so they always follow the current rules.
 ## What's proved
 These are about the calculations, whenever they return. The SQL that saves and loads their results,
 and the replies that show them, are only tested.
-- **Sorting never creates or loses a fish.** Each group's total over all the pens stays the same,
-  and each pen ends with the number that it keeps plus the number that's moved to it. A sorting is
-  refused if it takes fish that aren't there, and otherwise only for too many groups in a pen. The
-  limit on groups, how a pen's new number divides among its groups, and that no weight is lost, are
+- **Sorting never creates or loses a fish.** Each pen ends with the number that it keeps plus the
+  number that's moved to it. Each group's total over all the pens stays the same, unless a count
+  shows an estimate to be out. A sorting is refused if it takes fish from an empty pen, or too many
+  without counting them, and otherwise only for too many groups in a pen. The limit on groups, how
+  a pen's new number divides among its groups, and that an unweighed sorting loses no weight, are
   only tested.
+- **A counted move brings exactly its fish.** The pen that they leave keeps its estimate less the
+  count, but stops at zero, and keeps none if it's emptied. That each move gets the mix of one
+  harvest, to within one fish, and the weights after any weighed move, are only tested.
 - **Uncounted fish keep their group through a sorting.** If it names a pen where a group is
   uncounted, or whose estimate has run out, the group is then uncounted there, or in each pen that
-  this one was emptied into. That they go nowhere else, when they end, and how much of a count or
-  its weight they get, are only tested.
+  this one was emptied into. That leaves out a pen that a counted sorting empties. That they go
+  nowhere else, when they end, that a count which uses up an estimate leaves them, and how much of
+  a count or its weight they get, are only tested.
 - **What was counted or weighed is taken in full, whatever the estimate was.** The groups' parts add
   up to each stocking, feeding, count of deaths and harvest. A pen's number changes by just that
   count, but stops at zero, and goes to zero if a harvest empties the pen. Feed and samples never
   change it, and a sample sets the mean weight of the fish that are estimated to be there.
 - **Corrections are whole fish that add up to the harvest difference.** No stay loses more than it
-  was estimated to start with. Up to that, each later stay gets its share of a loss to within one
-  fish, and the first gets the rest, or any surplus. The corrected history starts from the
-  stocking's count, has each death and harvest once, never has a negative count, and puts into each
-  sorting just what comes out. Which stay a count belongs to, each stay's estimate and time at risk,
-  and when a group is fully harvested, are only tested.
+  was estimated to start with. Up to that, a stay with estimated arrivals gets its share of its
+  stretch's loss to within one fish, and never a gain. It loses more only if its counted arrivals
+  alone are too many. Any other stay takes whatever makes it add up. The corrected history starts
+  from the stocking's count, has each death and harvest once, never has a negative count, and puts
+  into each sorting just what comes out. Which stay a count belongs to, each stay's estimate and
+  time at risk, and when a group is fully harvested, are only tested.
+- **Correcting never changes a counted move.** Stays that an estimate links are in one stretch. That
+  no others are, and that a history has each counted move as it was recorded, are only tested.
 - **A proposal never takes a receiving pen over its limit.** If some or all of its moves are
-  recorded as the next entry, in any order and with no `empties`, each pen that's sent fish has an
-  estimated weight within its limit. That there's room for growth as well, that the sorting is
-  accepted, and that a proposal relieves anything, are only tested.
+  recorded as the next entry, in any order and with no `empties` or `kg`, each pen that's sent fish
+  has an estimated weight within its limit. That there's room for growth as well, that the sorting
+  is accepted, and that a proposal relieves anything, are only tested.
 - **Three things that a late entry relies on.** A late, amended or voided entry starts a replay from
   no later than its own time, old or new. An entry changes only the pens that it names. A pen's
   state reads back from its JSON unchanged. The replay itself is only tested.
@@ -110,12 +129,15 @@ and the replies that show them, are only tested.
   or to change one without keeping what it said. The code that estimates has no way to write one,
   which is checked when the program is built.
 - An estimate can't be negative: its type is checked at run time. So is the assumption that a
-  group's saved counts are only for pens that it's in, each time its history is traced.
+  group's saved counts are only for pens that it's in, each time its history is traced, and that
+  sharing a count among its moves never runs short of a group's fish.
 - **A late entry gives the same figures as one on time.** Tests draw mixes of late, amended and
   voided entries, with many at one time and across the edge of a replay's batch. They compare the
   server with a plain journal, and with a second server that gets the same entries in order.
 - **The hatchery comparison** is tested on drawn entries. It has to agree with the groups'
   histories, and to count all the fish and all the feed once.
+- **Weighed moves, counted sortings and stretches** are tested on drawn entries, against plain
+  versions of the rules in NOTES.md.
 - That a mixed pen's groups get the same parts however many loads come out, and that fish which join
   a pen don't slow its forecast, are tested on drawn entries.
 - **The latest fed day never pulls a growth rate below what the earlier days give.** That's
