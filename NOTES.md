@@ -3,9 +3,10 @@
 ## Open questions
 The tickets are silent on this. It has the answer that the program gives today.
 
-- **Do uncounted fish that stay put join two stretches, when counted fish of their own group come
-  in?** No. They're traced as none, as when estimated fish come in. So if they turn up later, they
-  show as a gain in the new stay, and as a loss before it. The group's totals aren't affected.
+- **What if a move that's rounded up to whole loads doesn't fit the receiving pen?** It's rounded
+  down, to keep rule 4. The room is reckoned as for any move: over all the days that were asked for,
+  and at the weight of the crowded pen's heaviest group. A pen without room for one load is passed
+  over for the next choice, even if that mixes groups.
 
 ## Rules that must always hold
 1. Sorting never creates or loses a fish, and uncounted fish keep their group through it, unless it
@@ -19,6 +20,8 @@ The tickets are silent on this. It has the answer that the program gives today.
 5. No pen ever holds fewer than zero fish, in the estimates or in the corrected history.
 6. An entry counts once, and a late one gives the same figures as if it had been on time.
 7. The latest fed day never pulls a growth rate below what the earlier days give.
+8. Every proposed move is a whole number of loads.
+9. With no `load`, or a `load` of 1, a proposal is just what it was before there were loads.
 
 ## Other rules
 ### Names
@@ -100,18 +103,26 @@ The tickets are silent on this. It has the answer that the program gives today.
 ### Proposals
 - The most urgent pen chooses first. It prefers a pen where groups wouldn't be mixed, and then the
   one with the most room. A move leaves both about equally full, where there's room for that.
+- Each move is then rounded up to whole loads. It's rounded down instead if that would leave no fish
+  in the crowded pen, or be more than the receiver has room for or than a move may have. A move that
+  comes to no fish is left out, and several loads to one pen are one move.
+- Later moves, and `still_crowded`, are worked out from the rounded moves before them.
 - A receiver has to stay within its limit for all the days that were asked for. It can't have a
   warning, uncounted fish, or fish whose mean weight differs by over a quarter, counting those that
   the same proposal sends it. It can't end with over 100 groups.
 - A crowded pen that isn't in `still_crowded` has no warning once all the moves are recorded, in
   their order. A mixed pen may be listed although it just fits, by a few fish.
 - A proposal is neither weighed nor counted. It reserves nothing, so ask again after any new entry.
+  Its `load` isn't saved.
 
 ### Corrections
 - A group is fully harvested when no pen holds it. It leaves a pen when that's emptied, or when the
   pen gets more fish after the group's estimate there has run out, unless it's uncounted there.
 - Counted moves cut a group's history into *stretches*. Stays that are linked by an estimated move,
   or by fish staying put, are in one stretch.
+- Uncounted fish that stay put don't join two stretches when counted fish of their own group come
+  in. They're traced as none, as when estimated fish come in. So if they turn up later, they show as
+  a gain in the new stay, and as a loss before it. The group's totals aren't affected.
 - A stretch's difference is what was counted out of its stays (dead, harvested or moved), less what
   was counted in (stocked or moved). The group's is harvested plus dead, less stocked.
 - A stretch's missing fish are charged to each of its stays by its estimated fish times its length,
