@@ -114,6 +114,19 @@ test "stays that were counted apart are one stretch once an estimated move joins
   expect outline(stays) == [(1000, 0, 1000), (600, -60, 540), (400, -40, 360), (900, -100, 0)]
 }
 
+test "uncounted fish that stay put don't join two stretches when counted fish come in" {
+  stays = stays_after(1, [
+    (0, stocking(1, 1000, 100)),
+    (100, sorting([(1, 2, 400)])),
+    (100, deaths(2, 400)),
+    (100, counting([(1, 2, 550, 55)], empties: [1])),
+    (200, last_harvest(2, 600, 200)),
+  ])
+
+  // The 50 that outlasted pen 2's estimate show as a loss before the count, and a gain after it.
+  expect outline(stays) == [(1000, -50, 950), (550, 0, 550), (400, 0, 0), (550, 50, 0)]
+}
+
 test "the most fish that a sorting can count may be kept for as long as an entry can be dated" {
   most: (Int, Int, units.PositiveFish, units.PositiveKg) = (1, 1, 10_000_000, 1000)
   stays = stays_after(1, [
