@@ -9,7 +9,7 @@ import ./estimates
 import ./farm { Farm }
 import ./growth { Days }
 import ./pens { Pen }
-import ./planner { Plan }
+import ./planner { Plan, TankLoad }
 import ./units { Kg, to_kg, to_mg }
 
 pub fn add_routes(edit router: http.Router<Text>) {
@@ -19,7 +19,10 @@ pub fn add_routes(edit router: http.Router<Text>) {
   })
 }
 
-data Horizon is http.Query { days: Days = 30 }
+const default_days = 30
+
+data Horizon is http.Query { days: Days = default_days }
+data ProposalQuery is http.Query { days: Days = default_days, load: TankLoad = 1 }
 
 fn load_farm(edit tx: Tx) -> (List<Pen>, Farm) {
   pens = tx.all<Pen>("select * from {access.pens()} order by id")
@@ -59,7 +62,8 @@ fn list_warnings(_: SignedIn<Text>, edit tx: Tx, horizon: Horizon) -> Warnings {
   Warnings { items: warnings.sorted_by(warning => warning.days_left) }
 }
 
-fn propose(_: SignedIn<Text>, edit tx: Tx, horizon: Horizon) -> Plan {
+fn propose(_: SignedIn<Text>, edit tx: Tx, query: ProposalQuery) -> Plan {
   (pens, farm) = load_farm(edit tx)
-  planner.plan(farm, Map.of(pens, pen => (pen.id.value, to_mg(pen.limit_kg))), horizon.days)
+  limits_mg = Map.of(pens, pen => (pen.id.value, to_mg(pen.limit_kg)))
+  planner.plan(farm, limits_mg, query.days, query.load)
 }

@@ -2,7 +2,10 @@ import json
 import keys
 import server/scenarios
 import ./event { Sorting }
-import ./scenes { add_pen, manager, record, with_two_hatcheries }
+import ./events { stocking }
+import ./scenes {
+  add_hand, add_hatchery, add_pen, manager, record, with_server, with_two_hatcheries,
+}
 import ./seasons { Headroom, Job, PenId }
 
 with scenarios, Keys, keys.KeyChecks = scenes.fake_keys()
@@ -51,6 +54,88 @@ test "after any jobs, recording a proposal leaves each receiver within its limit
     for move in proposed.moves {
       expect crowded.has(move.from_pen_id) and not still_warned.has(move.to_pen_id)
       expect kg_in(move.to_pen_id) <= limits_kg[move.to_pen_id]
+    }
+  })
+}
+
+// ## Tank loads
+
+// Pen 1 is stocked with 10,000 fish that weigh `kg`, and pen 2 is empty.
+fn with_two_pens(limits_kg: (Int, Int), kg: units.PositiveKg, scene: fn()) {
+  with_server(() => {
+    _ = add_hatchery("Clearwater")
+    _ = record(stocking(add_pen("P", limits_kg.0), 10_000, kg))
+    _ = add_pen("Q", limits_kg.1)
+    scene()
+  })
+}
+
+// The moves as (from, to, fish), and the pens that are still crowded.
+fn proposal(query: Str) -> (List<(Int, Int, Int)>, List<Int>) {
+  made = json.decode_strict<Plan>(manager().get("/proposal?{query}").body)
+  (made.moves.map(move => (move.from_pen_id, move.to_pen_id, Int(move.fish))), made.still_crowded)
+}
+
+test "a move is rounded up to whole loads, unless it's whole loads already" {
+  with_two_pens((3000, 2000), 3200, () => {
+    for query in ["days=0", "days=0&load=1", "days=0&load=500"] {
+      expect proposal(query) == ([(1, 2, 4000)], [])
+    }
+
+    expect proposal("days=0&load=1300") == ([(1, 2, 5200)], [])
+  })
+}
+
+test "a hand asks for whole loads, and records the moves as they are" {
+  with_two_pens((3000, 2000), 3200, () => {
+    ann = add_hand("ann")
+    reply = ann.get("/proposal?days=0&load=300")
+    expect reply.body
+      == `{"moves":[{"from_pen_id":1,"to_pen_id":2,"fish":4200}],"still_crowded":[]}`
+
+    body = `{"kind":"sorting","moves":` + reply.json_at("moves") + "}"
+    expect ann.post("/entries", body).status() == 201
+    expect scenes.fish_in(1) == 5800 and kg_in(1) == 1856
+    expect scenes.fish_in(2) == 4200 and kg_in(2) == 1344
+  })
+}
+
+test "a move is rounded down if it would leave no fish, and left out if it then has none" {
+  with_two_pens((3000, 10_000), 3200, () => {
+    expect proposal("days=0") == ([(1, 2, 7693)], [])
+    expect proposal("days=0&load=500") == ([(1, 2, 8000)], [])
+    expect proposal("days=0&load=5000") == ([(1, 2, 5000)], [])
+    expect proposal("days=0&load=10000") == ([], [1])
+  })
+}
+
+test "a pen is still crowded if its move was rounded down to too few" {
+  with_two_pens((1000, 10_000), 3200, () => {
+    expect proposal("days=0") == ([(1, 2, 9091)], [])
+    expect proposal("days=0&load=6000") == ([(1, 2, 6000)], [1])
+  })
+}
+
+test "a later move is worked out from the rounded one before it" {
+  with_two_pens((3000, 10_000), 3200, () => {
+    _ = record(stocking(add_pen("S", 3000), 10_000, 3200))
+    expect proposal("days=0") == ([(1, 2, 7693), (3, 2, 5917)], [])
+    expect proposal("days=0&load=450") == ([(1, 2, 8100), (3, 2, 5850)], [])
+  })
+}
+
+test "a load works with any days" {
+  with_two_pens((3000, 3000), 2500, () => {
+    expect proposal("load=400") == ([(1, 2, 5200)], [])
+    expect proposal("days=7&load=400") == ([], [])
+  })
+}
+
+test "a load has to be a whole number from 1 to 10,000, and only a proposal reads it" {
+  with_two_pens((3000, 2000), 3200, () => {
+    for load in ["0", "-1", "2.5", "many", "10001", ""] {
+      expect manager().get("/proposal?days=0&load={load}").status() == 400
+      expect manager().get("/warnings?load={load}").status() == 200
     }
   })
 }

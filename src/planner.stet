@@ -9,6 +9,9 @@ import ./units { max_fish }
 // Each pen's weight limit, by its id.
 pub type Limits = Map<Int, Size>
 
+// The number of fish that the tank carries in one trip.
+pub type TankLoad = Int where 1 <= it <= 10_000
+
 // `moves` can be sent back as a sorting's.
 pub data Plan is Json { moves: List<Move> = [], still_crowded: List<Int> = [] }
 
@@ -20,7 +23,7 @@ data Space {
   mg: Size,
   limit_mg: Size,
   rate: Rate,
-  means_mg: List<Size>,  // Of its own fish, and of each load that it's been sent.
+  means_mg: List<Size>,  // Of its own fish, and of each move that it's been sent.
   group_ids: Set<Int>,
 }
 
@@ -32,7 +35,7 @@ data Offer { to: Int, room: Size }
 
 // The most urgent pens get the first choice of room. The moves fit in one sorting, and it's safe to
 // make only some of them.
-pub fn plan(farm: Farm, limits_mg: Limits, horizon: Days) -> Plan {
+pub fn plan(farm: Farm, limits_mg: Limits, horizon: Days, load: TankLoad) -> Plan {
   // A proposed move never takes the receiving pen over its limit, even with all the other moves.
   claim is_safe(farm, limits_mg, result.moves)
   claim every move in result.moves { move.kg is none }
@@ -51,8 +54,9 @@ pub fn plan(farm: Farm, limits_mg: Limits, horizon: Days) -> Plan {
     cargo = cargo_of(pen.stock)
     var may_stay = fish_that_may_stay(pen, horizon), left = pen.stock.fish()
     while left > may_stay and made.moves.size < max_moves {
-      Offer { to, room } = best_receiver(spaces, cargo, horizon) else break
-      fish = min(room, fish_to_even_out(left, may_stay, room, spaces[to].mg / cargo.heaviest_mg))
+      Offer { to, room } = best_receiver(spaces, cargo, horizon, load) else break
+      wanted = min(room, fish_to_even_out(left, may_stay, room, spaces[to].mg / cargo.heaviest_mg))
+      fish = in_whole_loads(wanted, load, most: min(room, left - 1))
       if fish == 0 { break }
       spaces[to].receive(cargo, fish)
       made.moves.push(Move { from_pen_id: from, to_pen_id: to, fish })
@@ -77,6 +81,7 @@ pub fn plan_and_record(
   edit farm: Farm,
   limits_mg: Limits,
   horizon: Days,
+  load: TankLoad,
   made: Moves,
   at: Moment,
 ) -> Plan {
@@ -90,7 +95,7 @@ pub fn plan_and_record(
     }
   }
 
-  proposed = plan(farm, limits_mg, horizon)
+  proposed = plan(farm, limits_mg, horizon, load)
 
   // Fewer moves add less weight.
   prove every skipped: List<Move> {
@@ -172,14 +177,15 @@ fn fish_that_may_stay(pen: PenNow, horizon: Days) -> Size {
 }
 
 // A pen that takes the fish without mixing groups comes first, and then the one with the most room.
-fn best_receiver(spaces: Map<Int, Space>, cargo: Cargo, horizon: Days) -> Offer? {
+// One without room for a whole load is passed over, so that it doesn't keep fish from the others.
+fn best_receiver(spaces: Map<Int, Space>, cargo: Cargo, horizon: Days, load: TankLoad) -> Offer? {
   claim if result is some(Offer { to, room }) {
     spaces.has(to) and room > 0 and spaces[to].mg + room * cargo.heaviest_mg <= spaces[to].limit_mg
   }
 
   spaces
     .map((to, space) => Offer { to, room: space.room_for(cargo, horizon) })
-    .filter(offer => offer.room > 0)
+    .filter(offer => offer.room >= load)
     .max_by(offer => (not spaces[offer.to].would_mix(cargo), offer.room))
 }
 
@@ -219,4 +225,14 @@ fn fish_to_even_out(left: Size, may_stay: Size, room: Size, held: Size) -> Size 
 
   stay = Int(i128(left + held) * may_stay / (may_stay + held + room))
   left - max(min(stay, may_stay), 1)
+}
+
+// It's better to thin a crowded pen too much than too little, so this rounds up, unless that would
+// be over `most`.
+fn in_whole_loads(fish: Size, load: TankLoad, most: Size) -> Size {
+  require fish <= most
+  claim result <= most
+
+  rounded_up = fish.round_up(load)
+  if rounded_up <= most { rounded_up } else { rounded_up - load }
 }

@@ -19,8 +19,9 @@ fn planned(
   events: [Event],
   limits_kg: [Int],
   horizon: Days = 0,
+  load: TankLoad = 1,
 ) -> (List<(Int, Int, Int)>, List<Int>) {
-  made = plan(farm_after(events), limits_of(limits_kg), horizon)
+  made = plan(farm_after(events), limits_of(limits_kg), horizon, load)
   (made.moves.map(move => (move.from_pen_id, move.to_pen_id, Int(move.fish))), made.still_crowded)
 }
 
@@ -89,7 +90,7 @@ test "any of a plan's moves can be made, and each receiver stays within its limi
   }
 
   limits_mg = limits_of(limits.map(limit => Int(limit)))
-  made = plan(farm, limits_mg, horizon)
+  made = plan(farm, limits_mg, horizon, 1)
   moves = made.moves.filter(move => not skipped.any(pen_id => pen_id == move.to_pen_id)).reversed()
   if moves.is_empty() { return }
   _ = farm.apply(
@@ -119,9 +120,9 @@ test "after any jobs, a plan can be recorded, and only the pens that it gives up
     pen_id => (pen_id, seasons.limit_mg(farm.stock_of(pen_id).mg(), headroom[pen_id])),
   )
 
-  made = plan(farm, limits_mg, horizon)
+  made = plan(farm, limits_mg, horizon, 1)
   if not made.moves.is_empty() {
-    expect plan_and_record(edit farm, limits_mg, horizon, made.moves, Moment.epoch()) == made
+    expect plan_and_record(edit farm, limits_mg, horizon, 1, made.moves, Moment.epoch()) == made
   }
 
   for pen_id, _ in limits_mg {
@@ -150,8 +151,8 @@ test "a pen isn't taken as relieved while rounding leaves it over its limit" {
   // Three of these fish weigh 500 g, but two moves each take a fraction of a mg too little.
   var farm = farm_after([stocking(0, 6, 1)])
   limits_mg = Map.of_pairs([(0, Size(500_000)), (1, 340_000), (2, 300_000), (3, 200_000)])
-  made = plan(farm, limits_mg, 0)
-  _ = plan_and_record(edit farm, limits_mg, 0, made.moves, Moment.epoch())
+  made = plan(farm, limits_mg, 0, 1)
+  _ = plan_and_record(edit farm, limits_mg, 0, 1, made.moves, Moment.epoch())
   expect made.still_crowded.is_empty() and farm.stock_of(0).mg() <= 500_000
 }
 
@@ -172,4 +173,38 @@ test "of all the fish that a plan brings together, none are over a quarter heavi
     sizes = met.filter_map(at => grams.get(at))
     expect sizes.all(one => sizes.all(other => one * 4 <= other * 5))
   }
+}
+
+// ## Tank loads
+
+test "a move is rounded down if rounding up would take the receiver over its limit" {
+  // Without loads, each of these moves would be 277 fish.
+  crowded = [stocking(0, 1200, 1200)]
+  expect planned(crowded, [1000, 300], load: 100) == ([(0, 1, 300)], [])
+  expect planned(crowded, [1000, 299], load: 100) == ([(0, 1, 200)], [])
+  expect planned(crowded, [1000, 299], load: 150) == ([(0, 1, 150)], [0])
+  expect planned(crowded, [1000, 300], load: 300) == ([(0, 1, 300)], [])
+  expect planned(crowded, [1000, 299], load: 300) == ([], [0])
+}
+
+test "rounding up doesn't use the room that a receiver needs for growth" {
+  expect planned([stocking(0, 5000, 5000)], [1331, 1331], 30, load: 300) == ([(0, 1, 900)], [0])
+}
+
+test "rounding up may leave one fish in the crowded pen, but never none" {
+  expect planned([stocking(0, 1001, 1001)], [300, 9000], load: 500) == ([(0, 1, 1000)], [])
+  expect planned([stocking(0, 1000, 1000)], [300, 9000], load: 500) == ([(0, 1, 500)], [0])
+}
+
+test "a pen without room for a load is passed over, even for one where groups are mixed" {
+  events = [stocking(0, 2000, 2000), stocking(1, 100, 100)]
+  expect planned(events, [1000, 2000, 299], load: 300) == ([(0, 1, 1500)], [])
+  expect planned(events, [1000, 2000, 500], load: 300) == ([(0, 2, 300), (0, 1, 1200)], [])
+}
+
+test "no move is rounded up to more fish than a sorting can record" {
+  events = List.filled(2, stocking(0, 10_000_000, 10_000))
+  expect planned(events, [10_000, 1_000_000]) == ([(0, 1, 10_000_000), (0, 1, 3_333_334)], [])
+  expect planned(events, [10_000, 1_000_000], load: 3000)
+    == ([(0, 1, 9_999_000), (0, 1, 3_336_000)], [])
 }
