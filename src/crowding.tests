@@ -6,7 +6,7 @@ import ./events { stocking }
 import ./scenes {
   add_hand, add_hatchery, add_pen, manager, record, with_server, with_two_hatcheries,
 }
-import ./seasons { Headroom, Job, PenId }
+import ./seasons { Headroom, Job, PenId, SmallLoad }
 
 with scenarios, Keys, keys.KeyChecks = scenes.fake_keys()
 
@@ -26,7 +26,9 @@ test "after any jobs, recording a proposal leaves each receiver within its limit
   sampled: [PenId; 2],
   headroom: [Headroom; 5],
   days: Days,
+  load: SmallLoad,
 ) {
+  query = each("days={days}", "days={days}&load={load}")
   with_two_hatcheries(() => {
     // A refused name uses up an id, so the pens' ids don't follow from their positions.
     expect manager().post("/pens", `{"name":"North","limit_kg":1}`).status() == 409
@@ -45,7 +47,7 @@ test "after any jobs, recording a proposal leaves each receiver within its limit
     }
 
     crowded = warned_pens(days)
-    proposed = json.decode<Plan>(manager().get("/proposal?days={days}").body)
+    proposed = json.decode<Plan>(manager().get("/proposal?{query}").body)
     if not proposed.moves.is_empty() { _ = record(:sorting(Sorting { moves: proposed.moves })) }
 
     still_warned = warned_pens(days)

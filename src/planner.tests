@@ -1,7 +1,7 @@
 import ./event { Event }
 import ./events { farm_after, feed, part_harvest, sorting, stocking }
 import ./farm { Farm }
-import ./seasons { Headroom, Job }
+import ./seasons { Headroom, Job, SmallLoad }
 import ./units
 
 const kg = 1_000_000
@@ -82,6 +82,7 @@ test "any of a plan's moves can be made, and each receiver stays within its limi
   limits: [Limit; 5],
   horizon: Days,
   skipped: List<PenId>,
+  drawn_load: SmallLoad,
 ) {
   var farm = Farm {}
   for at, (pen_id, fish, grams, is_fed) in stockings.first_items(100) {
@@ -90,7 +91,7 @@ test "any of a plan's moves can be made, and each receiver stays within its limi
   }
 
   limits_mg = limits_of(limits.map(limit => Int(limit)))
-  made = plan(farm, limits_mg, horizon, 1)
+  made = plan(farm, limits_mg, horizon, each(1, drawn_load))
   moves = made.moves.filter(move => not skipped.any(pen_id => pen_id == move.to_pen_id)).reversed()
   if moves.is_empty() { return }
   _ = farm.apply(
@@ -113,6 +114,7 @@ test "after any jobs, a plan can be recorded, and only the pens that it gives up
   sampled: List<seasons.PenId>,
   headroom: [Headroom; 5],
   horizon: Days,
+  drawn_load: SmallLoad,
 ) {
   var farm = farm_after(seasons.accepted(seasons.planned(jobs) + seasons.evened(sampled)))
   limits_mg = Map.of(
@@ -120,9 +122,10 @@ test "after any jobs, a plan can be recorded, and only the pens that it gives up
     pen_id => (pen_id, seasons.limit_mg(farm.stock_of(pen_id).mg(), headroom[pen_id])),
   )
 
-  made = plan(farm, limits_mg, horizon, 1)
+  load: TankLoad = each(1, drawn_load)
+  made = plan(farm, limits_mg, horizon, load)
   if not made.moves.is_empty() {
-    expect plan_and_record(edit farm, limits_mg, horizon, 1, made.moves, Moment.epoch()) == made
+    expect plan_and_record(edit farm, limits_mg, horizon, load, made.moves, Moment.epoch()) == made
   }
 
   for pen_id, _ in limits_mg {
@@ -207,4 +210,69 @@ test "no move is rounded up to more fish than a sorting can record" {
   expect planned(events, [10_000, 1_000_000]) == ([(0, 1, 10_000_000), (0, 1, 3_333_334)], [])
   expect planned(events, [10_000, 1_000_000], load: 3000)
     == ([(0, 1, 9_999_000), (0, 1, 3_336_000)], [])
+}
+
+// ## Against a plain version of the rules for loads
+
+fn plain_rounding(wanted: Size, load: TankLoad, left: Size, room: Size) -> Size {
+  var fish = 0
+  while fish < wanted { fish += load }
+  if fish >= left or fish > room { fish -= load }
+  fish
+}
+
+// With no `load` nothing is rounded, as before there were loads. This shares the planner's
+// reckoning of urgency, room and evening out, which knows nothing of loads.
+fn plain_plan(farm: Farm, limits_mg: Limits, horizon: Days, load: TankLoad?) -> Plan {
+  var spaces = limits_mg.map((pen_id, _) => space_in(pen_of(farm, limits_mg, pen_id), horizon))
+  var made = Plan {}
+  for from in by_urgency(farm, limits_mg, horizon) {
+    var pen = pen_of(farm, limits_mg, from), may_stay = fish_that_may_stay(pen, horizon)
+    cargo = cargo_of(pen.stock)
+    while pen.stock.fish() > may_stay and made.moves.size < 100 {
+      left = pen.stock.fish()
+      var choices = List<(Int, Size)>()
+      for to, space in spaces {
+        room = space.room_for(cargo, horizon)
+        if room == 0 { continue }
+        var fish = min(room, fish_to_even_out(left, may_stay, room, space.mg / cargo.heaviest_mg))
+        if load is some(in_tank) { fish = plain_rounding(fish, in_tank, left, room) }
+        if fish > 0 { choices.push((to, fish)) }
+      }
+
+      (to, fish) = choices.max_by(((at, _)) => {
+        (not spaces[at].would_mix(cargo), spaces[at].room_for(cargo, horizon))
+      }) else break
+
+      spaces[to].receive(cargo, fish)
+      made.moves.push(Move { from_pen_id: from, to_pen_id: to, fish })
+      _ = pen.stock.draw(fish)
+      if pen.stock.fish() <= may_stay and pen.days_left(horizon) is not none {
+        may_stay = fish_that_may_stay(pen, horizon)
+      }
+    }
+
+    if pen.stock.fish() > may_stay { made.still_crowded.push(from) }
+  }
+
+  made
+}
+
+type SomeStockings = List<(PenId, Few, Weight)> where 1 <= it.size <= 6
+
+test "a plan follows the plain rules for loads, and a load of 1 rounds nothing" (
+  stockings: SomeStockings,
+  limits: [Limit; 6],
+  drawn_horizon: Days,
+  load: SmallLoad,
+) {
+  farm = farm_after(stockings.map(((pen_id, fish, grams)) => {
+    stocking(pen_id, fish, units.Kg.units(fish * grams + 1))
+  }))
+
+  limits_mg = limits_of(limits.map(limit => Int(limit)))
+  for horizon in [0, drawn_horizon] {
+    expect plan(farm, limits_mg, horizon, load) == plain_plan(farm, limits_mg, horizon, load)
+    expect plan(farm, limits_mg, horizon, 1) == plain_plan(farm, limits_mg, horizon, none)
+  }
 }

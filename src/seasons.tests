@@ -97,6 +97,9 @@ pub fn limit_mg(mg: Size, headroom: Headroom) -> Size {
   ((if mg == 0 { 1_000_000 } else { mg }) * headroom / 100).round_up(1000)
 }
 
+// These pens have few fish, so most of a larger tank's moves would come to none.
+pub type SmallLoad = Int where 2 <= it <= 60
+
 // A pen only receives fish of about its own size, so this samples some pens at nearly one weight.
 // Their groups keep their different sizes.
 pub fn evened(pen_ids: [PenId]) -> List<Event> {
