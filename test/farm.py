@@ -83,6 +83,11 @@ def the_largest_entries_add_up(hatchery):
     record("feed", pen_id=full, kg=1_000_000)
     proposal = call("/proposal?days=365")
     assert len(proposal["moves"]) == 100 and proposal["still_crowded"] == [full]
+    assert call("/proposal?days=365&load=1") == proposal
+
+    # Each spare pen has room for just under two of the largest loads.
+    in_loads = call("/proposal?days=0&load=10000")
+    assert in_loads == {"moves": [move(full, pen, 10_000) for pen in others], "still_crowded": [full]}
 
     record("sorting", moves=[move(full, pen, most) for pen in others], empties=[full])
     assert fish_in(others) == 100 * most
