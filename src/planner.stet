@@ -39,6 +39,7 @@ pub fn plan(farm: Farm, limits_mg: Limits, horizon: Days, load: TankLoad) -> Pla
   // A proposed move never takes the receiving pen over its limit, even with all the other moves.
   claim is_safe(farm, limits_mg, result.moves)
   claim every move in result.moves { move.kg is none }
+  claim is_in_loads(result.moves, load)
 
   var spaces = Map<Int, Space>(), made = Plan {}
   for pen_id, limit_mg in limits_mg {
@@ -49,6 +50,7 @@ pub fn plan(farm: Farm, limits_mg: Limits, horizon: Days, load: TankLoad) -> Pla
 
   for from in by_urgency(farm, limits_mg, horizon) {
     invariant is_within_limits(farm, limits_mg, spaces, made.moves)
+    invariant is_in_loads(made.moves, load)
 
     var pen = PenNow { stock: farm.stock_of(from), limit_mg: limits_mg[from] }
     cargo = cargo_of(pen.stock)
@@ -111,6 +113,10 @@ spec fn is_safe(farm: Farm, limits_mg: Limits, moves: [Move]) -> Bool {
     limits_mg.get(move.to_pen_id) is some(limit_mg)
       and farm.mg_in(move.to_pen_id) + added_mg(farm, moves, move.to_pen_id) <= limit_mg
   }
+}
+
+spec fn is_in_loads(moves: [Move], load: TankLoad) -> Bool {
+  every move in moves { move.fish % load == 0 }
 }
 
 spec fn is_within_limits(
@@ -183,6 +189,13 @@ fn best_receiver(spaces: Map<Int, Space>, cargo: Cargo, horizon: Days, load: Tan
     spaces.has(to) and room > 0 and spaces[to].mg + room * cargo.heaviest_mg <= spaces[to].limit_mg
   }
 
+  // A pen is offered just when there's one with room for a load.
+  claim if result is some(offer) {
+    offer.room >= load
+  } else {
+    every _, space in spaces { space.room_for(cargo, horizon) < load }
+  }
+
   spaces
     .map((to, space) => Offer { to, room: space.room_for(cargo, horizon) })
     .filter(offer => offer.room >= load)
@@ -232,6 +245,11 @@ fn fish_to_even_out(left: Size, may_stay: Size, room: Size, held: Size) -> Size 
 fn in_whole_loads(fish: Size, load: TankLoad, most: Size) -> Size {
   require fish <= most
   claim result <= most
+  claim result % load == 0 and fish - load < result < fish + load
+  claim if fish % load == 0 { result == fish }
+
+  // It only rounds down if one more load would be too many.
+  claim result >= fish or result + load > most
 
   rounded_up = fish.round_up(load)
   if rounded_up <= most { rounded_up } else { rounded_up - load }
