@@ -105,7 +105,7 @@ The tickets are silent on this. It has the answer that the program gives today.
   one with the most room. A move leaves both about equally full, where there's room for that.
 - Each move is then rounded up to whole loads. It's rounded down instead if that would leave no fish
   in the crowded pen, or be more than the receiver has room for or than a move may have. A move that
-  comes to no fish is left out, and several loads to one pen are one move.
+  comes to no fish is left out, and one of several loads is still one move.
 - Later moves, and `still_crowded`, are worked out from the rounded moves before them.
 - A receiver has to stay within its limit for all the days that were asked for. It can't have a
   warning, uncounted fish, or fish whose mean weight differs by over a quarter, counting those that

@@ -23,6 +23,7 @@ lists the names that it answers to. Several copies can share a database.
     farm /entries '{"kind": "sample", "at": "2026-06-09T07:00:00Z", "pen_id": 1, "fish": 50, "kg": 12.5}'
     farm /warnings     # North will be over its limit in 19 days.
     farm /proposal     # Move 5,000 fish to South.
+    farm '/proposal?load=400'   # With a tank that takes 400, move 5,200 fish, which is 13 loads.
     farm /entries '{"kind": "sorting", "at": "2026-06-09T08:00:00Z", "moves": [{"from_pen_id": 1, "to_pen_id": 2, "fish": 5000}]}'
     farm /entries '{"kind": "harvest", "at": "2026-09-17T08:00:00Z", "pen_id": 1, "fish": 5300, "kg": 2650, "empties_pen": true}'
     farm /entries '{"kind": "harvest", "at": "2026-09-17T08:00:00Z", "pen_id": 2, "fish": 4500, "kg": 2250, "empties_pen": true}'
@@ -53,7 +54,7 @@ come in pages, by `?limit=` and `?after=`.
 | `GET /entries?pen_id=`, `GET /entries/:id` | The journal, or one entry with all that it said before |
 | `PUT /entries/:id`, `POST /entries/:id/void` (M) | Replaces an entry with another that also has a `reason`, or voids it with `{reason}` |
 | `GET /warnings?days=30` | The pens that will be over their limits within that time, up to 365 days |
-| `GET /proposal?days=30` | `moves` that relieve them, ready to record as a sorting, and the pens that are `still_crowded` |
+| `GET /proposal?days=30&load=1` | `moves` that relieve them, ready to record as a sorting, and the pens that are `still_crowded`. `load` is the number of fish in one tank load, from 1 to 10,000. Each move is rounded up to whole loads, or down if that would empty its pen or not fit the receiver |
 | `GET /groups`, `GET /groups/:id` | The groups, or one with each stay in a pen, as estimated and as corrected. Each item of `came_from` says whether it was `counted` |
 | `GET /hatcheries/comparison` | Survival and feed conversion of each hatchery's fully harvested groups |
 
@@ -120,6 +121,9 @@ and the replies that show them, are only tested.
   recorded as the next entry, in any order and with no `empties` or `kg`, each pen that's sent fish
   has an estimated weight within its limit. That there's room for growth as well, that the sorting
   is accepted, and that a proposal relieves anything, are only tested.
+- **Every proposed move is a whole number of loads,** and the rule above holds for any `load`. Which
+  way a move is rounded, that it leaves a fish behind, and that a proposal with no `load`, or a
+  `load` of 1, is the same as one made without rounding, are only tested.
 - **Three things that a late entry relies on.** A late, amended or voided entry starts a replay from
   no later than its own time, old or new. An entry changes only the pens that it names. A pen's
   state reads back from its JSON unchanged. The replay itself is only tested.
@@ -142,6 +146,7 @@ and the replies that show them, are only tested.
   a pen don't slow its forecast, are tested on drawn entries.
 - **The latest fed day never pulls a growth rate below what the earlier days give.** That's
   tested on drawn entries, against the same journal without that day's feedings.
-- Proposals are tested through the routes, on pens that have had every kind of entry.
+- Proposals are tested through the routes, with and without a `load`, on pens that have had every
+  kind of entry. Their rounding is tested on drawn farms, against a plain version of its rules.
 - Growth, warnings, roles, retries, and writes that race or wait are only tested. The growth model
   hasn't been checked against a real farm's records.
