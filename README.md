@@ -88,45 +88,67 @@ estimates. To redo them all, amend the oldest entry that isn't void, and change 
 Corrections aren't saved, so they always follow the current rules.
 
 ## What's proved
-These are about the calculations, whenever they return. The SQL that saves and loads their results,
-and the replies that show them, are only tested.
-- **Sorting never creates or loses a fish.** Each pen ends with the number that it keeps plus the
-  number that's moved to it. Each group's total over all the pens stays the same, unless a count
-  shows an estimate to be out. A sorting is refused if it takes fish from an empty pen, or too many
-  without counting them, and otherwise only for too many groups in a pen. The limit on groups, how
-  a pen's new number divides among its groups, and that an unweighed sorting loses no weight, are
-  only tested.
-- **A counted move brings exactly its fish.** The pen that they leave keeps its estimate less the
-  count, but stops at zero, and keeps none if it's emptied. That each move gets the mix of one
-  harvest, to within one fish, and the weights after any weighed move, are only tested.
-- **Uncounted fish keep their group through a sorting.** If it names a pen where a group is
-  uncounted, or whose estimate has run out, the group is then uncounted there, or in each pen that
-  this one was emptied into. That leaves out a pen that a counted sorting empties. That they go
-  nowhere else, when they end, that a count which uses up an estimate leaves them, and how much of
-  a count or its weight they get, are only tested.
-- **What was counted or weighed is taken in full, whatever the estimate was.** The groups' parts add
-  up to each stocking, feeding, count of deaths and harvest. A pen's number changes by just that
-  count, but stops at zero, and goes to zero if a harvest empties the pen. Feed and samples never
-  change it, and a sample sets the mean weight of the fish that are estimated to be there.
-- **Corrections are whole fish that add up to the harvest difference.** No stay loses more than it
-  was estimated to start with. Up to that, a stay with estimated arrivals gets its share of its
-  stretch's loss to within one fish, and never a gain. It loses more only if its counted arrivals
-  alone are too many. Any other stay takes whatever makes it add up. The corrected history starts
-  from the stocking's count, has each death and harvest once, never has a negative count, and puts
-  into each sorting just what comes out. Which stay a count belongs to, each stay's estimate and
-  time at risk, and when a group is fully harvested, are only tested.
-- **Correcting never changes a counted move.** Stays that an estimate links are in one stretch. That
-  no others are, and that a history has each counted move as it was recorded, are only tested.
-- **A proposal never takes a receiving pen over its limit.** If some or all of its moves are
-  recorded as the next entry, in any order and with no `empties` or `kg`, each pen that's sent fish
-  has an estimated weight within its limit. That there's room for growth as well, that the sorting
-  is accepted, and that a proposal relieves anything, are only tested.
-- **Every proposed move is a whole number of loads,** and the rule above holds for any `load`. Which
-  way a move is rounded, that it leaves a fish behind, and that a proposal with no `load`, or a
-  `load` of 1, is the same as one made without rounding, are only tested.
-- **Three things that a late entry relies on.** A late, amended or voided entry starts a replay from
-  no later than its own time, old or new. An entry changes only the pens that it names. A pen's
-  state reads back from its JSON unchanged. The replay itself is only tested.
+The proofs cover the calculations, and the numbers and weights in them are the service's estimates.
+Reading a request, saving and loading the figures, and writing the reply are only tested. So is that
+a calculation finishes without a crash, and that an entry other than a sorting is accepted.
+
+### Entries
+- **Stockings, feed, deaths and harvests are booked in full, whatever the estimate was.** The
+  groups' parts add up to the fish and the weight that were recorded.
+- **A pen's number changes by just what was stocked, died or was harvested,** apart from sortings.
+  It stops at zero, and goes to zero if a harvest empties the pen. Feed and samples never change it.
+- **A sample sets the mean weight** of the fish that are estimated to be in its pen.
+- **An entry changes only the pens that it names.**
+- **A late, amended or voided entry has the estimates redone from early enough:** from its old time
+  or its new one, whichever is first. A pen's estimate also survives being written as JSON and read
+  back. That the redone figures are right is only tested.
+
+### Sortings
+- **Sorting never creates or loses a fish.** Each pen ends with the fish that it keeps plus those
+  that are moved to it. Each group's total stays the same, unless the sorting is counted and shows
+  a pen's estimate to be wrong.
+- **A counted move brings exactly its fish.** The pen that they leave falls by that many, but not
+  below zero, and keeps none if it's emptied.
+- **A sorting is refused if it takes fish that aren't there:** from an empty pen, or, unless it's
+  counted, so many that a pen not in `empties` keeps none. The only other refusal by the estimates
+  is for too many groups in a pen.
+- **Uncounted fish keep their group through a sorting,** as do fish whose pen's estimate has run
+  out. They stay in their pen, or go to each pen that it's emptied into. This leaves out a pen that
+  a counted sorting empties.
+
+Only tested: the weights after a sorting, which groups each move takes, and the limit on groups. So
+is all else about uncounted fish, such as when they start and end, and their part of a count.
+
+A move's `kg` isn't always booked in full. If a sorting empties a pen without counting, the moves
+are scaled to the pen's estimate, and so are their weights.
+
+### Corrections
+A *stay* is a group's time in one pen, up to its next sorting or its end there. Counted moves cut a
+group's stays into *stretches*, and each stretch has its own missing fish.
+
+- **Corrections are whole fish that add up to the harvest difference.**
+- **The corrected history adds up.** It starts from the count at stocking, has each death and
+  harvest once, has no negative count, and puts into each sorting just what comes out.
+- **Correcting never changes a counted move.**
+- **No stay loses more than it was estimated to start with.**
+- **Up to that limit, a stay gets its share of its stretch's missing fish,** by its number and its
+  length, to within one fish. That holds if some of its fish came or stayed put by estimate. Such a
+  stay never shows a gain, and loses more only if the fish counted into it are too many by
+  themselves. Any other stay, such as the first, takes whatever loss or gain makes it add up.
+
+Only tested: tracing the history that's then corrected. That's which stay each count and move
+belongs to, each stay's estimate and length, that counted moves are as they were recorded and do
+cut it into stretches, and when a group is fully harvested.
+
+### Proposals
+- **A proposal never takes a receiving pen's estimated weight over its limit,** with any `load`.
+  That holds if some or all of its moves are the next entry, in any order, with nothing changed or
+  added.
+- **Every proposed move is a whole number of loads.**
+
+Only tested: that there's room for growth as well, that the moves are accepted as a sorting, and
+that they relieve anything. So is which way a move is rounded, that it leaves a fish behind, and
+that no `load`, or a `load` of 1, rounds nothing.
 
 ## What's checked at run time, or only tested
 - **Measured counts are never overwritten by estimates.** The database refuses to delete an entry,
