@@ -1,0 +1,63 @@
+// What the routes show of growth rates and warnings, once fish have been brought together.
+import keys
+import time
+import server/scenarios
+import ./event { Event }
+import ./events { feed, sorting, stocking }
+import ./scenes { add_hatchery, add_pen, manager, record, with_server }
+import ./units { PositiveKg }
+
+with scenarios, Keys, keys.KeyChecks = scenes.fake_keys()
+
+// The pens are numbered from 1.
+fn with_pens(limits_kg: [Int], scene: fn()) {
+  with_server(() => {
+    _ = add_hatchery("Clearwater")
+    for at, limit_kg in limits_kg { _ = add_pen("Pen {at + 1}", limit_kg) }
+    scene()
+  })
+}
+
+// Days are written as "03-01", and are in 2026.
+fn record_on(day: Str, event: Event) { _ = record(event, "2026-{day}") }
+
+fn feed_daily(pen_id: Int, kg: PositiveKg, first: Str, last: Str) {
+  var at = time.parse("2026-{first}T08:00:00Z") else panic("it's a day")
+  while "{time.date(at)}" <= "2026-{last}" {
+    _ = record(feed(pen_id, kg), "{time.date(at)}")
+    at += 24h
+  }
+}
+
+// The pen's growth in percent, and the days left in its warning.
+fn forecast(pen_id: Int) -> (Text, Int?) {
+  warnings = manager().get("/warnings")
+  own = List
+    .filled_by(warnings.int_at("items.size"), at => "items.{at}")
+    .first_where(item => warnings.int_at("{item}.pen_id") == pen_id)
+  (
+    manager().get("/pens/{pen_id}").json_at("daily_growth_percent"),
+    own.map(item => warnings.int_at("{item}.days_left")),
+  )
+}
+
+test "a pen keeps its warning, however many tank loads brought its fish" {
+  sortings: List<Event> = each(
+    [sorting([(1, 2, 10_000)], [1])],
+    [sorting(List.filled(5, (1, 2, units.PositiveFish(2000))), [1])],
+    List.filled(4, sorting([(1, 2, 2000)])) + [sorting([(1, 2, 2000)], [1])],
+  )
+
+  with_pens([5000, 5000], () => {
+    record_on("03-01", stocking(1, 10_000, 2500))
+    record_on("03-01", stocking(2, 3000, 800))
+    feed_daily(2, 10, "03-01", "03-20")
+    feed_daily(1, 28, "03-01", "03-30")
+    for event in sortings { record_on("03-30", event) }
+
+    feed_daily(2, 40, "03-31", "04-01")
+    expect forecast(2) == ("0.82", 19)
+    feed_daily(2, 40, "04-02", "04-06")
+    expect forecast(2) == ("0.82", 14)
+  })
+}
