@@ -22,6 +22,8 @@ The tickets are silent on this. It has the answer that the program gives today.
 7. The latest fed day never pulls a growth rate below what the earlier days give.
 8. Every proposed move is a whole number of loads.
 9. With no `load`, or a `load` of 1, a proposal is just what it was before there were loads.
+10. Combined fish never get a lower rate than the feedings of any side with an estimate give, however
+    many moves brought them.
 
 ## Other rules
 ### Names
@@ -95,10 +97,13 @@ The tickets are silent on this. It has the answer that the program gives today.
   uncounted.
 - A forecast starts today, at the average growth of the 14 days up to the last feeding, or since
   the stocking. That's 1% a day before the first feeding, and never over 10%. Weight then goes by
-  the cube of a steadily growing length. Combined fish take the faster of their two rates, and
-  never fall below what the heavier side's own feedings give.
+  the cube of a steadily growing length.
+- Each stocking or move that joins a pen is a *side*. Its own feedings are carried on with the pen's
+  later ones, and the pen has the highest of those rates, whatever each side weighs. A move takes
+  all of its pen's sides with it.
 - The rate is also worked out as if the latest fed day's feedings hadn't been recorded. Pens,
   warnings and proposals use the higher of the two, so it's at least 1% until a second day is fed.
+  A side that joins a pen keeps at least the rate that it came with until a new day is fed there.
 
 ### Proposals
 - The most urgent pen chooses first. It prefers a pen where groups wouldn't be mixed, and then the

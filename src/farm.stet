@@ -1,7 +1,7 @@
 // Applies events to the estimates, and says what each did to each group.
 import sql { Row }
 import ./event { Deaths, Event, Feed, Harvest, Move, Sample, Sorting, Stocking }
-import ./growth { Floor, Pace }
+import ./growth { Growth }
 import ./shares
 import ./stock {
   Amount, Lot, Stock, fish_of, total_fish, total_mg, averages_at_most, is_same_fish, is_uncounted,
@@ -211,7 +211,7 @@ fn stock_pen(edit stock: Stock, stocking: Stocking, at: Moment, group_id: Int) -
   // A stocking ends any fish that have outlasted the whole estimate.
   if stock.has_run_out() { stock.end_uncounted() }
   lot = Lot { group_id, fish: stocking.fish, mg: to_mg(stocking.kg) }
-  stock.receive([lot], Pace.starting(at))
+  stock.receive([lot], Growth.starting(at))
   Posting { kind: :stocked, group_id, pen_id: stocking.pen_id, fish: lot.fish, mg: lot.mg }
 }
 

@@ -1,3 +1,4 @@
+import json
 import ./events {
   counting, deaths, farm_after, feed, grading, haul, last_harvest, part_harvest, sample, sorting,
   stocking,
@@ -167,7 +168,7 @@ test "ten fish from a pen with no recorded feed don't wipe out a fed pen's growt
   expect farm.stock_of(1).rate() / 100 == 87
 
   for day in 23..=35 { _ = farm.apply(feed(1, 38), today + 24h * day, 0) }
-  expect farm.stock_of(1).other_pace is none
+  expect json.encode(farm.stock_of(1)).count("totals") == 1  // Only one pace is left to save.
 }
 
 fn Farm.mg_of(self, group_id: Int) -> Int {
@@ -200,7 +201,10 @@ test "after any jobs, an unweighed sorting keeps each group's weight, and any ke
 
 test "a sample gives no weight to a group that has no fish, even if the others weigh nothing" {
   var stock = Stock()
-  stock.receive([Lot { group_id: 1, fish: 0, mg: 0 }, Lot { group_id: 2, fish: 1, mg: 0 }], Pace {})
+  stock.receive(
+    [Lot { group_id: 1, fish: 0, mg: 0 }, Lot { group_id: 2, fish: 1, mg: 0 }],
+    Growth(),
+  )
   stock.reweigh(1, 1000)
   expect stock.lots.map(lot => lot.mg) == [0, 1000]
 }
@@ -502,7 +506,7 @@ fn farm_on(journal: [(Int, Event)]) -> Farm {
 }
 
 // The rate with every recorded feeding counted.
-fn plain_rate(stock: Stock) -> Int { stock.pace.or_faster(stock.other_pace).rate() }
+fn plain_rate(stock: Stock) -> Int { stock.growth.fastest }
 
 test "a rate is the higher of those with and without the feedings of the latest fed day" (
   workdays: Workdays,

@@ -1,4 +1,7 @@
 // How fast fish grow, and how much room that will take.
+import json { Json }
+
+part growth_v1
 
 // The weight that fish put on from this much feed. It takes 1.1 kg of feed to grow 1 kg of trout.
 pub fn gain_from(feed_mg: Size) -> Size { feed_mg * 10 / 11 }
@@ -13,63 +16,110 @@ const rate_until_fed = 10_000
 
 pub type Days = Int where 0 <= it <= 365
 
-// What a day's feed added to the weight, in millionths. Days are numbered in UTC.
-pub data Gain { day: Int, millionths: Int }
-
-// The recent growth of a pen's fish. It's relative to their weight, so it still holds for any
-// number of them that are moved.
-pub data Pace { stocked_on: Int = 0, gains: List<Gain> = [] }
-
+// Days are numbered in UTC.
 fn day_of(at: Moment) -> Int { at.seconds().floor_div(86_400) }
 
-pub fn Pace.starting(at: Moment) -> Pace { Pace { stocked_on: day_of(at) } }
+// What feed added to the weight, in millionths. More than this couldn't raise a rate any further.
+type Gain = Int where 0 <= it <= max_gain
+const max_gain = max_rate * window_days
+
+type Totals = List<Gain> where 1 <= it.size <= window_days
+
+// How one side has been fed in the last two weeks, or since its stocking if that's later.
+// `totals[n]` is its gain over today and the `n` days before.
+data Pace { totals: Totals }
+
+fn Pace.average(self) -> Rate { min(@totals[@totals.size - 1] / @totals.size, max_rate) }
+
+fn Pace.next_day(self) -> Pace {
+  Pace { totals: [Gain(0)] + copy @totals.first_items(window_days - 1) }
+}
+
+fn Pace.fed(self, gain: Gain) -> Pace {
+  Pace { totals: @totals.map(total => Gain(min(total + gain, max_gain))) }
+}
+
+// Sides that are together get the same feedings from now on. So for those with as many days, only
+// the highest total over each span can ever set the rate, and one pace stands for them all. That
+// keeps the list short, however many sides there have been.
+fn merged(paces: [Pace]) -> List<Pace> {
+  var kept = List<Pace>()
+  for pace in paces {
+    if edit kept.first_where(other => other.totals.size == pace.totals.size) is some(alike) {
+      for span, total in pace.totals { alike.totals[span] = max(alike.totals[span], total) }
+    } else {
+      kept.push(pace)
+    }
+  }
+
+  kept
+}
+
+// The recent growth of fish that are together. Each side that has joined them goes on from its own
+// feedings. It's relative to their weight, so it still holds for any number of them that are moved.
+pub type Growth {
+  paces: List<Pace> = [],
+  day: Int = 0,  // The day that is today for the paces.
+  fed_on: Int? = none,
+  // The highest of the sides' averages, each up to its own last feeding.
+  pub readonly fastest: Rate = rate_until_fed,
+  // The same without the feedings of `fed_on`. That day may be only partly fed.
+  floor: Rate = 0,
+}
+
+pub Growth is Json
+
+pub fn Growth.new() -> Growth { Growth {} }
+
+pub fn Growth.starting(at: Moment) -> Growth { Growth.starting_on(day_of(at)) }
+
+fn Growth.starting_on(day: Int) -> Growth { Growth { paces: [Pace { totals: [0] }], day } }
+
+// It's the highest that any side has, so that a warning isn't late.
+pub fn Growth.rate(self) -> Rate { max(@fastest, @floor) }
 
 // Feedings have to be added in order of time.
-pub fn Pace.add_feeding(edit self, at: Moment, feed_mg: Size, fish_mg: Size) {
+pub fn Growth.add_feeding(edit self, at: Moment, feed_mg: Size, fish_mg: Size) {
   require fish_mg > 0
 
-  day = day_of(at)
-  millionths = Int(i128(gain_from(feed_mg)) * million / fish_mg)
-  @gains.retain(gain => gain.day > day - window_days)
-  if @gains.find_where(gain => gain.day == day) is some(today) {
-    // More than this couldn't raise the rate any further.
-    @gains[today].millionths = min(@gains[today].millionths + millionths, max_rate * window_days)
-  } else {
-    @gains.push(Gain { day, millionths: min(millionths, max_rate * window_days) })
+  @add_gain(day_of(at), Gain(min(i128(gain_from(feed_mg)) * million / fish_mg, max_gain)))
+}
+
+fn Growth.add_gain(edit self, day: Int, gain: Gain) {
+  @pass_to(day)
+  if @fed_on != some(day) { @floor = @fastest }
+  @fed_on = day
+  @paces = merged(@paces.map(pace => pace.fed(gain)))
+  @fastest = 0
+  for pace in @paces { @fastest = max(@fastest, pace.average()) }
+}
+
+fn Growth.pass_to(edit self, day: Int) {
+  for _ in 0..min(day.saturating_sub(@day), window_days) {
+    @paces = @paces.map(pace => pace.next_day())
+  }
+
+  @day = day
+}
+
+// The growth of these fish and the `other` ones, once they're together.
+pub fn Growth.joined(take self, take other: Growth) -> Growth {
+  day = max(@day, other.day)
+  @pass_to(day)
+  other.pass_to(day)
+  fed_on = [@fed_on, other.fed_on].filter_map(last => last).max()
+  Growth {
+    paces: merged(@paces + other.paces),
+    day,
+    fed_on,
+    fastest: max(@fastest, other.fastest),
+    floor: max(@rate_without(fed_on), other.rate_without(fed_on)),
   }
 }
 
-// The average over the two weeks up to the last feeding, or since the stocking if that's later.
-pub fn Pace.rate(self) -> Rate {
-  last = @gains.last() else return rate_until_fed
-  days = min(last.day - @stocked_on + 1, window_days)
-  min(@gains.sum(gain => gain.millionths) / days, max_rate)
-}
-
-pub fn Pace.or_faster(self, other: Pace?) -> Pace {
-  if other is some(pace) and pace.rate() > @rate() { pace } else { self }
-}
-
-// Any two are alike once they've had the same feedings for two weeks.
-pub fn Pace.is_like(self, other: Pace) -> Bool {
-  if self == other { return true }
-  last = @gains.last() else return false
-  @gains == other.gains and max(@stocked_on, other.stocked_on) <= last.day - window_days
-}
-
-// The rate that fish had without the feedings of `day`, their latest fed day. That day may be only
-// partly fed, so their forecast doesn't go below this.
-pub data Floor { day: Int = 0, rate: Rate = 0 }
-
-// Call this before a feeding is added to `pace`.
-pub fn Floor.hold(edit self, pace: Pace, fed_at: Moment) {
-  day = day_of(fed_at)
-  if day != @day { self = Floor { day } }
-  if not pace.gains.any(gain => gain.day == day) { @rate = max(@rate, pace.rate()) }
-}
-
-pub fn Floor.combined(self, other: Floor) -> Floor {
-  Floor { day: max(@day, other.day), rate: max(@rate, other.rate) }
+// Their rate without the feedings of `day`, which is no earlier than their last.
+fn Growth.rate_without(self, day: Int?) -> Rate {
+  if day == @fed_on { @floor } else { @rate() }
 }
 
 // The most that fish may weigh today, and still be within `limit_mg` after `days`. A trout gains

@@ -1,3 +1,5 @@
+import random
+
 fn on_day(day: Int) -> Moment { Moment.from_seconds(day * 86_400 + 3600) }
 
 // At 1% a day, weight is up by 33.1% after 30 days.
@@ -8,27 +10,39 @@ expect days_until_over(1000, 1000, 0, 365) is none
 expect days_until_over(1001, 1000, 0, 365) == some(0)
 
 test "the rate is assumed until the first feeding, and then follows the last two weeks" {
-  var pace = Pace.starting(on_day(100))
-  expect pace.rate() == 10_000
-  for day in 100..103 { pace.add_feeding(on_day(day), 2200, 100_000) }
-  expect pace.rate() == 20_000
+  var growth = Growth.starting(on_day(100))
+  expect growth.fastest == 10_000
+  for day in 100..103 { growth.add_feeding(on_day(day), 2200, 100_000) }
+  expect growth.fastest == 20_000
   for day in 103..117 {
-    for _ in 0..2 { pace.add_feeding(on_day(day), 275, 100_000) }
+    for _ in 0..2 { growth.add_feeding(on_day(day), 275, 100_000) }
   }
 
-  expect pace.rate() == 5000
+  expect growth.fastest == 5000
 }
 
 test "feed that's recorded once a week gives the same rate as daily feed" {
-  var pace = Pace.starting(on_day(100))
+  var growth = Growth.starting(on_day(100))
   for day in [106, 113, 120] {
-    pace.add_feeding(on_day(day), 7 * 1650, 100_000)
-    expect pace.rate() == 15_000
+    growth.add_feeding(on_day(day), 7 * 1650, 100_000)
+    expect growth.fastest == 15_000
   }
 }
 
 test "an absurd feeding gives the highest rate" {
-  var pace = Pace.starting(on_day(0))
-  for _ in 0..20 { pace.add_feeding(on_day(50), 1_000_000_000_000, 1) }
-  expect pace.rate() == 100_000
+  var growth = Growth.starting(on_day(0))
+  for _ in 0..20 { growth.add_feeding(on_day(50), 1_000_000_000_000, 1) }
+  expect growth.fastest == 100_000
+}
+
+// Each pen is saved after every entry, and these have up to 2^60 sides.
+test "pens that are mixed every day keep at most one pace for each age" (seed: u32) {
+  var rng = random.new(seed), pens = List.filled_by(8, _ => Growth.starting(on_day(0)))
+  for day in 0..60 {
+    for at in 0..pens.size {
+      pens[at].add_feeding(on_day(day), 100 * rng.below(40), 100_000)
+      pens[at] = pens[at].joined(pens[rng.below(pens.size)]).joined(Growth.starting(on_day(day)))
+      expect pens[at].paces.size <= window_days
+    }
+  }
 }

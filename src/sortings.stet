@@ -6,9 +6,7 @@ data Load {
   from_pen_id: Int,
   to_pen_id: Int,
   lots: List<Lot>,
-  pace: Pace,
-  other_pace: Pace?,
-  floor: Floor,
+  growth: Growth,
   is_shared: Bool,
   weighed: Amount?,
 }
@@ -19,9 +17,7 @@ fn Load.new(move: Move, source: Stock) -> Load {
     from_pen_id: move.from_pen_id,
     to_pen_id: move.to_pen_id,
     lots: [],
-    pace: source.pace,
-    other_pace: source.other_pace,
-    floor: source.floor,
+    growth: source.growth,
     is_shared: source.lots.size > 1,
     weighed: weight_of(move),
   }
@@ -152,9 +148,7 @@ fn Farm.deliver(edit self, loads: [Load]) {
       or identical(@pens.get(pen_id), (old @pens).get(pen_id))
   }
 
-  for load in loads {
-    @pen(load.to_pen_id).receive(load.lots, load.pace, load.other_pace, load.floor)
-  }
+  for load in loads { @pen(load.to_pen_id).receive(load.lots, load.growth) }
 }
 
 // The group is uncounted in the pen, or in a load that's bound for it.

@@ -1,6 +1,6 @@
 // The estimate of what one pen holds.
 import json { Json }
-import ./growth { Floor, Pace, Rate }
+import ./growth { FloorV1, Growth, PaceV1, Rate }
 import ./shares { Phase, is_share }
 
 pub data Amount { fish: Size, mg: Size }
@@ -39,16 +39,29 @@ pub type Stock {
   // There's one for each group, and none in an empty pen. A lot whose estimate is used up stays,
   // with no fish, until the pen is emptied or gets more. Getting more doesn't end uncounted fish.
   pub readonly lots: List<Lot> = [],
-  // How most of the weight has been fed, and the fastest of the other fish that have joined it.
-  // That one may be out of date, so it can't stand in for the first.
-  pub readonly pace: Pace = Pace {},
-  pub readonly other_pace: Pace? = none,
-  pub readonly floor: Floor = Floor {},
+  pub readonly growth: Growth = Growth(),
   // Moves on at each count, so that a death a day isn't always charged to the same group.
   phase: Phase = 0,
 }
 
-pub Stock is Json { is_saved = true }
+pub Stock is Json {
+  is_saved = true
+  version = 2
+  fn upgrade(take old: StockV1) -> Stock {
+    growth = Growth.from_v1(old.pace, old.other_pace, old.floor)
+    Stock { lots: old.lots, growth, phase: old.phase }
+  }
+}
+
+data StockV1 {
+  lots: List<Lot> = [],
+  pace: PaceV1 = PaceV1 {},
+  other_pace: PaceV1? = none,
+  floor: FloorV1 = FloorV1 {},
+  phase: Phase = 0,
+} where pace.is_in_range(), other_pace.map(other => other.is_in_range()) else true
+
+pub StockV1 is Json
 
 pub spec fn fish_of(group_id: Int, lots: [Lot]) -> Int {
   lots.sum(lot => if lot.group_id == group_id { lot.fish } else { 0 })
@@ -97,8 +110,7 @@ pub fn Stock.mean_mg(self) -> Size? {
   if @fish() == 0 { none } else { @mg() / @fish() }
 }
 
-// Combined fish are expected to grow at the faster of their paces, so a warning isn't late.
-pub fn Stock.rate(self) -> Rate { max(@pace.or_faster(@other_pace).rate(), @floor.rate) }
+pub fn Stock.rate(self) -> Rate { @growth.rate() }
 
 // Counts have used up the estimate, but the pen hasn't been emptied.
 pub fn Stock.has_run_out(self) -> Bool { not @is_empty() and @fish() == 0 }
@@ -179,13 +191,7 @@ fn Stock.add(edit self, new: Lot) {
   }
 }
 
-pub fn Stock.receive(
-  edit self,
-  lots: [Lot],
-  pace: Pace,
-  other_pace: Pace? = none,
-  floor: Floor = Floor {},
-) {
+pub fn Stock.receive(edit self, lots: [Lot], growth: Growth) {
   claim every group_id: Int {
     fish_of(group_id, @lots) == fish_of(group_id, old @lots) + fish_of(group_id, lots)
   }
@@ -198,11 +204,7 @@ pub fn Stock.receive(
   claim total_fish(@lots) == total_fish(old @lots) + total_fish(lots)
   claim total_mg(@lots) == total_mg(old @lots) + total_mg(lots)
 
-  var fastest = pace.or_faster(other_pace)
-  if not @is_empty() { fastest = @pace.or_faster(@other_pace).or_faster(fastest) }
-  if @is_empty() or lots.sum(lot => lot.mg) > @lots.sum(lot => lot.mg) { @pace = pace }
-  @other_pace = if fastest.is_like(@pace) { none } else { fastest }
-  @floor = if @is_empty() { floor } else { @floor.combined(floor) }
+  @growth = if @is_empty() { growth } else { @growth.joined(growth) }
   for lot in lots { @add(lot) }
 }
 
@@ -325,22 +327,13 @@ pub fn Stock.feed(edit self, feed_mg: Size, fed_at: Moment) -> List<Size> {
     return shares.split(feed_mg, @parts_beyond().map(part => part.mg))
   }
 
-  @add_to_paces(feed_mg, fed_at)
+  @growth.add_feeding(fed_at, feed_mg, @mg())
   eaten = shares.split(feed_mg, @lots.map(lot => lot.mg))
   for at, mg in eaten {
     if @lots[at].fish > 0 { @lots[at].mg += growth.gain_from(mg) }
   }
 
   eaten
-}
-
-fn Stock.add_to_paces(edit self, feed_mg: Size, fed_at: Moment) {
-  @floor.hold(@pace, fed_at)
-  @pace.add_feeding(fed_at, feed_mg, @mg())
-  var other = @other_pace.take() else return
-  @floor.hold(other, fed_at)
-  other.add_feeding(fed_at, feed_mg, @mg())
-  if not other.is_like(@pace) { @other_pace = other }
 }
 
 // Makes the mean weight that of a sample. The groups keep their sizes relative to each other.

@@ -16,6 +16,23 @@ test "a pen that an earlier build saved keeps its figures, and goes on from them
   expect farm.stock_of(1).rate() == 6237
 }
 
+test "both paces and the floor that an earlier build saved still count" {
+  saved = json.decode<Stock>(
+    `{"lots":[{"group_id":1,"fish":10000,"mg":1000000000}],"phase":0,`
+      + `"pace":{"stocked_on":0,"gains":[{"day":9,"millionths":20000},{"day":20,"millionths":8000}]},`
+      + `"other_pace":{"stocked_on":18,"gains":[{"day":19,"millionths":30000}]},`
+      + `"floor":{"day":20,"rate":17000}}`
+  )
+  expect saved.rate() == 17_000
+
+  // Without the latest day's 1%, the other side has 3% in two days, and then 4% in four.
+  var farm = Farm { pens: Map.of_pairs([(1, saved)]) }
+  for (day, rate) in [(21, 15_000), (22, 10_000)] {
+    _ = farm.apply(feed(1, 11), Moment.epoch() + 24h * day, day)
+    expect farm.stock_of(1).rate() == rate
+  }
+}
+
 // ## Uncounted fish, against a plain record of where NOTES.md says that they are
 
 // The fish of one group that outlasted one estimate, and the pens that they may now be in.
