@@ -3,7 +3,7 @@ import keys
 import time
 import server/scenarios
 import ./event { Event }
-import ./events { feed, sorting, stocking }
+import ./events { deaths, feed, part_harvest, sorting, stocking }
 import ./scenes { add_hatchery, add_pen, manager, record, with_server }
 import ./units { PositiveKg }
 
@@ -59,5 +59,22 @@ test "a pen keeps its warning, however many tank loads brought its fish" {
     expect forecast(2) == ("0.82", 19)
     feed_daily(2, 40, "04-02", "04-06")
     expect forecast(2) == ("0.82", 14)
+  })
+}
+
+test "new fish don't take the rate of fry whose estimate ran out long ago" {
+  run_out = each(part_harvest(1, 10_000, 72), deaths(1, 10_000))
+  is_moved_in = each(false, true)
+  with_pens([1500, 1500], () => {
+    record_on("03-01", stocking(1, 10_000, 50))
+    feed_daily(1, 2.5, "03-01", "03-10")
+    record_on("03-11", run_out)
+    expect forecast(1) == ("3.88", none)
+
+    record_on("09-17", stocking(if is_moved_in { 2 } else { 1 }, 4000, 1000))
+    if is_moved_in { record_on("09-17", sorting([(2, 1, 4000)], [2])) }
+    expect forecast(1) == ("1.00", none)
+    expect manager().get("/proposal").body == `{"moves":[],"still_crowded":[]}`
+    expect manager().get("/pens/1").json_at("has_uncounted_fish") == "{is_moved_in}"
   })
 }
