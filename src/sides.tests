@@ -1,13 +1,17 @@
 // Growth rates, against a plain diary for each side that has joined a pen. A diary keeps every day,
 // and is never merged with another.
-import ./event { Event, Sorting }
-import ./events { feed }
-import ./farm { Farm }
+import ./event { Event, Move, Sorting }
+import ./events { counting, deaths, feed }
+import ./farm { Farm, Posting }
 import ./seasons { Few, Job, PenId }
 import ./units { to_mg }
 
+// A side that has run out becomes uncounted once a sorting names its pen.
+type Standing = estimated | run_out | uncounted
+
 data Side {
   stocked_on: Int,
+  standing: Standing = :estimated,
   gains: Map<Int, Int> = Map(),  // In millionths, for each day that it was fed.
   held: Int = 0,                 // Its rate without the latest fed day.
 }
@@ -24,8 +28,13 @@ data Diaries { pens: Map<Int, List<Side>> = Map() }
 
 fn Diaries.sides_in(self, pen_id: Int) -> List<Side> { @pens.get(pen_id) else [] }
 
+// Sides with no estimate only count where none has one.
 fn Diaries.rate_in(self, pen_id: Int) -> Int? {
-  @sides_in(pen_id).map(side => max(side.rate(), side.held)).max()
+  sides = @sides_in(pen_id)
+  estimated = sides.filter(side => side.standing is :estimated)
+  (if estimated.is_empty() { sides } else { estimated })
+    .map(side => max(side.rate(), side.held))
+    .max()
 }
 
 fn Diaries.add(edit self, pen_id: Int, side: Side) {
@@ -33,25 +42,77 @@ fn Diaries.add(edit self, pen_id: Int, side: Side) {
 }
 
 fn Diaries.feed(edit self, pen_id: Int, day: Int, millionths: Int) {
-  is_new_day = not @sides_in(pen_id).any(side => side.gains.has(day))
+  is_new_day =
+    not @sides_in(pen_id).any(side => side.standing is :estimated and side.gains.has(day))
   for edit side in @pens[pen_id] {
+    if side.standing is not :estimated { continue }
     if is_new_day { side.held = 0 }
     if not side.gains.has(day) { side.held = max(side.held, side.rate()) }
     side.gains.get_or_insert(day, 0) += millionths
   }
 }
 
-fn Diaries.sort(edit self, sorted: Sorting) {
-  arrivals = sorted.moves.map(move => (move.to_pen_id, @sides_in(move.from_pen_id)))
-  for pen_id in sorted.empties { @pens[pen_id] = [] }
+fn standing_as(standing: Standing, sides: [Side]) -> List<Side> {
+  sides.map(side => Side { ..side, standing })
+}
+
+fn counted_from(pen_id: Int, sorted: Sorting) -> Int {
+  sorted.moves
+    .filter(move => sorted.is_counted() and move.from_pen_id == pen_id)
+    .sum(move => Int(move.fish))
+}
+
+// The sides that a move takes with it.
+fn Diaries.sent(
+  self,
+  before: Farm,
+  sorted: Sorting,
+  move: Move,
+  postings: [Posting],
+) -> List<Side> {
+  from = move.from_pen_id
+  estimate = before.stock_of(from).fish()
+  own = @sides_in(from).filter(side => side.standing is not :uncounted)
+  uncounted = @sides_in(from).filter(side => side.standing is :uncounted)
+  if sorted.is_counted() {
+    return standing_as(
+      :estimated,
+      if counted_from(from, sorted) > estimate { own + uncounted } else { own },
+    )
+  }
+
+  if not sorted.empties.has(from) { return own }
+  if estimate == 0 { return standing_as(:uncounted, own + uncounted) }
+
+  // An emptied pen's moves are scaled to its estimate, so one may bring none of it.
+  has_fish = postings.any(posting => {
+    posting.pen_id == from and posting.to_pen_id == some(move.to_pen_id) and posting.fish > 0
+  })
+
+  standing_as(if has_fish { :estimated } else { :run_out }, own) + uncounted
+}
+
+fn Diaries.sort(edit self, before: Farm, sorted: Sorting, postings: [Posting]) {
+  arrivals = sorted.moves.map(move => (move.to_pen_id, @sent(before, sorted, move, postings)))
+  for pen_id in Event.sorting(sorted).pen_ids() {
+    if sorted.empties.has(pen_id) {
+      @pens[pen_id] = []
+    } else if before.stock_of(pen_id).fish() <= counted_from(pen_id, sorted) {
+      @pens[pen_id] = standing_as(:uncounted, @sides_in(pen_id))
+    }
+  }
+
   for (pen_id, sides) in arrivals {
     for side in sides { @add(pen_id, side) }
   }
 }
 
-fn Diaries.follow(edit self, before: Farm, event: Event, day: Int) {
+fn Diaries.follow(edit self, before: Farm, event: Event, day: Int, postings: [Posting]) {
   match event {
-    :stocking(new) => @add(new.pen_id, Side { stocked_on: day })
+    :stocking(new) => {
+      if before.stock_of(new.pen_id).fish() == 0 { @pens[new.pen_id] = [] }
+      @add(new.pen_id, Side { stocked_on: day })
+    }
     :feed(fed) => {
       mg = before.stock_of(fed.pen_id).mg()
       if mg > 0 {
@@ -59,8 +120,22 @@ fn Diaries.follow(edit self, before: Farm, event: Event, day: Int) {
       }
     }
     :harvest(taken) => if taken.empties_pen { @pens[taken.pen_id] = [] }
-    :sorting(sorted) => @sort(sorted)
+    :sorting(sorted) => @sort(before, sorted, postings)
     :deaths(_) | :sample(_) => {}
+  }
+}
+
+// A pen's sides run out with its estimate, and end if it gets another before they're uncounted.
+fn Diaries.settle(edit self, farm: Farm) {
+  for pen_id in @pens.keys() {
+    edit sides = @pens[pen_id]
+    if farm.stock_of(pen_id).fish() > 0 {
+      sides.retain(side => side.standing is not :run_out)
+    } else {
+      for edit side in sides {
+        if side.standing is :estimated { side.standing = :run_out }
+      }
+    }
   }
 }
 
@@ -68,7 +143,17 @@ fn Diaries.follow(edit self, before: Farm, event: Event, day: Int) {
 type Rations = [Few?; 3]
 type Run = Int where 1 <= it <= 16
 
-type Chore = job(Job) | feed(Rations) | feed_daily(Run, Rations) | next_day | wait(Run)
+type Spare = Int where 0 <= it <= 2
+
+type Chore =
+  | job(Job)
+  | feed(Rations)
+  | feed_daily(Run, Rations)
+  | next_day
+  | wait(Run)
+  | bury_all_but(PenId, Spare)
+  | count_all_and(PenId, PenId, Spare)
+
 type Chores = List<Chore> where it.size <= 40
 
 data Trial { farm: Farm = Farm {}, diaries: Diaries = Diaries {}, day: Int = 0, entries: Int = 0 }
@@ -76,8 +161,9 @@ data Trial { farm: Farm = Farm {}, diaries: Diaries = Diaries {}, day: Int = 0, 
 fn Trial.record(edit self, event: Event) {
   @entries += 1
   var after = copy @farm
-  _ = after.apply(event, Moment.epoch() + 24h * @day, @entries) catch _ { return }
-  @diaries.follow(@farm, event, @day)
+  postings = after.apply(event, Moment.epoch() + 24h * @day, @entries) catch _ { return }
+  @diaries.follow(@farm, event, @day, postings)
+  @diaries.settle(after)
   @farm = after
   for pen_id in 1..=3 {
     stock = @farm.stock_of(pen_id)
@@ -102,10 +188,14 @@ fn Trial.work(edit self, chore: Chore) {
     }
     :next_day => @day += 1
     :wait(days) => @day += days
+    :bury_all_but(pen_id, spare) =>
+      @record(deaths(pen_id, max(@farm.stock_of(pen_id).fish() - spare, 1)))
+    :count_all_and(from, to, spare) =>
+      @record(counting([(from, to, max(@farm.stock_of(from).fish() + spare, 1), 1)], [from]))
   }
 }
 
-test "after any work, a pen has the highest rate that any of its sides' own feedings give" (
+test "after any work, a pen has the highest rate that the feedings of its sides with an estimate give" (
   chores: Chores,
 ) {
   var trial = Trial {}
