@@ -24,6 +24,7 @@ The tickets are silent on this. It has the answer that the program gives today.
 9. With no `load`, or a `load` of 1, a proposal is just what it was before there were loads.
 10. Combined fish never get a lower rate than the feedings of any side with an estimate give, however
     many moves brought them.
+11. Fish that have no estimate never set the rate of fish that have one.
 
 ## Other rules
 ### Names
@@ -52,7 +53,8 @@ The tickets are silent on this. It has the answer that the program gives today.
   keep at least one fish, or it's refused as `too_few_fish`. So to move part of a pen that has no
   estimate, count the fish, or list the pen in `empties` with one move back to itself.
 - A sorting that overfills a pen is still recorded, since it has happened, and brings a warning.
-- Fish keep their growth rates, whether or not they're weighed or counted.
+- Fish keep their growth rates, whether or not they're weighed or counted. A move that brings none
+  of its pen's estimate gives no rate to fish that have one.
 
 ### Weighed moves
 - A move with `kg` brings its fish at that mean weight, even where `empties` changes their number.
@@ -86,6 +88,8 @@ The tickets are silent on this. It has the answer that the program gives today.
   than once has the sum of its parts, each counted once, however many moves have brought it.
 - While their pen has an estimate, their pen-mates are charged their feed, since feed goes by
   weight. Once it has none, the uncounted groups are charged all of it.
+- They keep their own growth rate, which only shows while their pen has no estimate. A counted
+  sorting that's beyond the pen's estimate gives that rate to each of its moves, beside the pen's own.
 
 ### Estimates
 - A group is one stocking, even once pens are combined. The hatchery comparison says how many groups

@@ -95,8 +95,10 @@ fn count_loads(edit source: Stock, moves: [Move], is_emptied: Bool) -> List<Load
   if is_emptied { _ = source.draw_all() }
   weights = share_weight(Amount { fish: sizes.sum(), mg: nominal_mg }, before, drawn)
   hands = shares.deal(drawn.map(lot => lot.fish), sizes)
+  growth = before.growth_of_count(sizes.sum())
   loads = List.filled_by(moves.size, at => {
-    Load { ..Load(moves[at], before), lots: only_counted(part_of(drawn, weights, hands[at])) }
+    lots = only_counted(part_of(drawn, weights, hands[at]))
+    Load { ..Load(moves[at], before), lots, growth }
   })
 
   prove every group_id: Int { carried(group_id, loads) == fish_of(group_id, drawn) } by {

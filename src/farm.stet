@@ -189,6 +189,7 @@ fn Farm.tidy(edit self, pen_id: Int, lots_before: [Lot], got_fish: Bool) -> List
   edit stock = @pen(pen_id)
   seen = Set.of(lots_before.map(lot => lot.group_id) + stock.lots.map(lot => lot.group_id))
   if got_fish { stock.remix() }
+  stock.note_run_out()
   if stock.lots.size > max_groups_in_pen { fail Refusal.too_many_groups(pen_id) }
   seen.keys()
     .filter(group_id => not stock.has_group(group_id))

@@ -185,7 +185,7 @@ test "after any jobs, an unweighed sorting keeps each group's weight, and any ke
   var farm = Farm {}
   for day, event in seasons.accepted(seasons.planned(jobs)) {
     before = copy farm
-    _ = farm.apply(event, today + 24h * day, day)
+    postings = farm.apply(event, today + 24h * day, day)
     :sorting(sorted) = event else continue
     if sorted.moves.all(move => move.kg is none) {
       for group_id in before.group_ids() { expect farm.mg_of(group_id) == before.mg_of(group_id) }
@@ -193,7 +193,15 @@ test "after any jobs, an unweighed sorting keeps each group's weight, and any ke
 
     for move in sorted.moves {
       receiver = farm.stock_of(move.to_pen_id)
-      expect receiver.rate() >= before.stock_of(move.from_pen_id).rate()
+      brings_estimate = postings.any(posting => {
+        (posting.pen_id, posting.to_pen_id) == (move.from_pen_id, move.to_pen_id)
+          and posting.fish > 0
+      })
+
+      if brings_estimate or receiver.has_run_out() {
+        expect receiver.rate() >= before.stock_of(move.from_pen_id).rate()
+      }
+
       expect receiver.has_uncounted_fish() or receiver.lots.all(lot => lot.fish > 0)
     }
   }

@@ -3,7 +3,7 @@ import keys
 import time
 import server/scenarios
 import ./event { Event }
-import ./events { deaths, feed, part_harvest, sorting, stocking }
+import ./events { counting, deaths, feed, part_harvest, sorting, stocking }
 import ./scenes { add_hatchery, add_pen, manager, record, with_server }
 import ./units { PositiveKg }
 
@@ -76,5 +76,20 @@ test "new fish don't take the rate of fry whose estimate ran out long ago" {
     expect forecast(1) == ("1.00", none)
     expect manager().get("/proposal").body == `{"moves":[],"still_crowded":[]}`
     expect manager().get("/pens/1").json_at("has_uncounted_fish") == "{is_moved_in}"
+  })
+}
+
+test "uncounted fish give no rate to the pen that they join, until a count finds them" {
+  with_pens([1500, 1500], () => {
+    record_on("03-01", stocking(1, 10_000, 50))
+    feed_daily(1, 2.5, "03-01", "03-10")
+    record_on("03-11", deaths(1, 10_000))
+    record_on("03-11", stocking(2, 4000, 20))
+    record_on("03-11", sorting([(1, 2, 500)], [1]))
+    expect forecast(2) == ("1.00", none)
+
+    (fish, rate) = each((units.PositiveFish(4000), "1.00"), (4500, "3.88"))
+    record_on("03-11", counting([(2, 2, fish, 24)], [2]))
+    expect forecast(2) == (rate, none)
   })
 }

@@ -65,6 +65,7 @@ pub type Growth {
   pub readonly fastest: Rate = rate_until_fed,
   // The same without the feedings of `fed_on`. That day may be only partly fed.
   floor: Rate = 0,
+  pub readonly has_estimate: Bool = true,
 }
 
 pub Growth is Json
@@ -102,8 +103,17 @@ fn Growth.pass_to(edit self, day: Int) {
   @day = day
 }
 
-// The growth of these fish and the `other` ones, once they're together.
+pub fn Growth.with_estimate(take self, has_estimate: Bool) -> Growth {
+  Growth { ..self, has_estimate }
+}
+
+// The growth of these fish and the `other` ones, once they're together. Fish that have no estimate
+// give no rate to fish that have one.
 pub fn Growth.joined(take self, take other: Growth) -> Growth {
+  if @has_estimate != other.has_estimate {
+    return if @has_estimate { self } else { other }
+  }
+
   day = max(@day, other.day)
   @pass_to(day)
   other.pass_to(day)
@@ -114,6 +124,7 @@ pub fn Growth.joined(take self, take other: Growth) -> Growth {
     fed_on,
     fastest: max(@fastest, other.fastest),
     floor: max(@rate_without(fed_on), other.rate_without(fed_on)),
+    has_estimate: @has_estimate,
   }
 }
 

@@ -9,9 +9,15 @@ pub data FloorV1 { day: Int = 0, rate: Rate = 0 }
 pub fn PaceV1.is_in_range(self) -> Bool { @gains.all(gain => 0 <= gain.millionths <= max_gain) }
 
 // It has the rate that was saved, and goes on from the same feedings.
-pub fn Growth.from_v1(pace: PaceV1, other_pace: PaceV1?, floor: FloorV1) -> Growth {
-  own = pace.growth(floor)
-  if other_pace is some(other) { own.joined(other.growth(floor)) } else { own }
+pub fn Growth.from_v1(
+  pace: PaceV1,
+  other_pace: PaceV1?,
+  floor: FloorV1,
+  has_estimate: Bool,
+) -> Growth {
+  var growth = pace.growth(floor)
+  if other_pace is some(other) { growth = growth.joined(other.growth(floor)) }
+  Growth { ..growth, has_estimate }
 }
 
 fn PaceV1.growth(self, floor: FloorV1) -> Growth {

@@ -7,6 +7,7 @@ data Load {
   to_pen_id: Int,
   lots: List<Lot>,
   growth: Growth,
+  uncounted_growth: Growth?,
   is_shared: Bool,
   weighed: Amount?,
 }
@@ -18,6 +19,7 @@ fn Load.new(move: Move, source: Stock) -> Load {
     to_pen_id: move.to_pen_id,
     lots: [],
     growth: source.growth,
+    uncounted_growth: source.uncounted_growth,
     is_shared: source.lots.size > 1,
     weighed: weight_of(move),
   }
@@ -148,7 +150,9 @@ fn Farm.deliver(edit self, loads: [Load]) {
       or identical(@pens.get(pen_id), (old @pens).get(pen_id))
   }
 
-  for load in loads { @pen(load.to_pen_id).receive(load.lots, load.growth) }
+  for load in loads {
+    @pen(load.to_pen_id).receive(load.lots, load.growth, load.uncounted_growth)
+  }
 }
 
 // The group is uncounted in the pen, or in a load that's bound for it.

@@ -40,6 +40,8 @@ pub type Stock {
   // with no fish, until the pen is emptied or gets more. Getting more doesn't end uncounted fish.
   pub readonly lots: List<Lot> = [],
   pub readonly growth: Growth = Growth(),
+  // That of the uncounted fish is kept apart, for when they're counted.
+  pub readonly uncounted_growth: Growth? = none,
   // Moves on at each count, so that a death a day isn't always charged to the same group.
   phase: Phase = 0,
 }
@@ -48,7 +50,8 @@ pub Stock is Json {
   is_saved = true
   version = 2
   fn upgrade(take old: StockV1) -> Stock {
-    growth = Growth.from_v1(old.pace, old.other_pace, old.floor)
+    has_estimate = old.lots.any(lot => lot.fish > 0)
+    growth = Growth.from_v1(old.pace, old.other_pace, old.floor, has_estimate)
     Stock { lots: old.lots, growth, phase: old.phase }
   }
 }
@@ -110,7 +113,33 @@ pub fn Stock.mean_mg(self) -> Size? {
   if @fish() == 0 { none } else { @mg() / @fish() }
 }
 
-pub fn Stock.rate(self) -> Rate { @growth.rate() }
+pub fn Stock.rate(self) -> Rate {
+  if @has_run_out() and @uncounted_growth is some(uncounted) {
+    max(@growth.rate(), uncounted.rate())
+  } else {
+    @growth.rate()
+  }
+}
+
+// The growth of the fish that a count of this many finds. Beyond the estimate, they may be any of
+// the pen's fish.
+pub fn Stock.growth_of_count(self, fish: Size) -> Growth {
+  var found = @growth.with_estimate(true)
+  if fish > @fish() and @uncounted_growth is some(uncounted) {
+    found = found.joined(uncounted.with_estimate(true))
+  }
+
+  found
+}
+
+// Call this after anything that may have used up the estimate.
+pub fn Stock.note_run_out(edit self) {
+  if @has_run_out() { @growth = @growth.with_estimate(false) }
+}
+
+fn Stock.add_uncounted_growth(edit self, growth: Growth) {
+  @uncounted_growth = if @uncounted_growth is some(own) { own.joined(growth) } else { growth }
+}
 
 // Counts have used up the estimate, but the pen hasn't been emptied.
 pub fn Stock.has_run_out(self) -> Bool { not @is_empty() and @fish() == 0 }
@@ -139,6 +168,8 @@ pub fn Stock.mark_uncounted(edit self, entry_id: Int, pen_id: Int) {
 
   if not @has_run_out() { return }
   @lots = @lots.map(lot => lot.as_uncounted(entry_id, pen_id))
+  @note_run_out()
+  @add_uncounted_growth(@growth)
 }
 
 fn Lot.as_uncounted(self, entry_id: Int, pen_id: Int) -> Lot {
@@ -148,7 +179,10 @@ fn Lot.as_uncounted(self, entry_id: Int, pen_id: Int) -> Lot {
   Lot { ..self, undrawn: none, uncounted: @uncounted.union(Set.of([remnant])) }
 }
 
-pub fn Stock.end_uncounted(edit self) { @lots = @lots.map(lot => lot.without_uncounted()) }
+pub fn Stock.end_uncounted(edit self) {
+  @lots = @lots.map(lot => lot.without_uncounted())
+  @uncounted_growth = none
+}
 
 // The mean weight of the heaviest group, rounded up. Fish that are drawn never average more.
 pub fn Stock.heaviest_mg(self) -> Size {
@@ -191,7 +225,8 @@ fn Stock.add(edit self, new: Lot) {
   }
 }
 
-pub fn Stock.receive(edit self, lots: [Lot], growth: Growth) {
+// `uncounted_growth` is for any of the lots' fish that are uncounted.
+pub fn Stock.receive(edit self, lots: [Lot], growth: Growth, uncounted_growth: Growth? = none) {
   claim every group_id: Int {
     fish_of(group_id, @lots) == fish_of(group_id, old @lots) + fish_of(group_id, lots)
   }
@@ -204,7 +239,18 @@ pub fn Stock.receive(edit self, lots: [Lot], growth: Growth) {
   claim total_fish(@lots) == total_fish(old @lots) + total_fish(lots)
   claim total_mg(@lots) == total_mg(old @lots) + total_mg(lots)
 
-  @growth = if @is_empty() { growth } else { @growth.joined(growth) }
+  arriving = growth.with_estimate(lots.any(lot => lot.fish > 0))
+  if @is_empty() {
+    @growth = arriving
+    @uncounted_growth = none
+  } else {
+    @growth = @growth.joined(arriving)
+  }
+
+  if lots.any(lot => lot.has_uncounted()) and uncounted_growth is some(more) {
+    @add_uncounted_growth(more)
+  }
+
   for lot in lots { @add(lot) }
 }
 

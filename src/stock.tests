@@ -1,5 +1,5 @@
 import ./event { Event, Sorting }
-import ./events { deaths, feed }
+import ./events { deaths, feed, stocking }
 import ./farm { Farm, Posting }
 import ./seasons { Job, PenId }
 import ./units { to_mg }
@@ -31,6 +31,18 @@ test "both paces and the floor that an earlier build saved still count" {
     _ = farm.apply(feed(1, 11), Moment.epoch() + 24h * day, day)
     expect farm.stock_of(1).rate() == rate
   }
+}
+
+test "a pen that an earlier build saved with no estimate gives no rate to new fish" {
+  saved = json.decode<Stock>(
+    `{"lots":[{"group_id":1,"fish":0,"mg":0}],"phase":0,`
+      + `"pace":{"stocked_on":0,"gains":[{"day":0,"millionths":40000}]}}`
+  )
+  expect saved.rate() == 40_000
+
+  var farm = Farm { pens: Map.of_pairs([(1, saved)]) }
+  _ = farm.apply(stocking(1, 4000, 1000), Moment.epoch() + 48h, 4)
+  expect farm.stock_of(1).rate() == 10_000
 }
 
 // ## Uncounted fish, against a plain record of where NOTES.md says that they are
