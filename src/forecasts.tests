@@ -93,3 +93,23 @@ test "uncounted fish give no rate to the pen that they join, until a count finds
     expect forecast(2) == (rate, none)
   })
 }
+
+test "fish that outlasted their estimate keep their rate and their warning once they're counted" {
+  to = each(2, 1)
+  with_pens([5000, 300], () => {
+    record_on("03-01", stocking(1, 10_000, 2000))
+    feed_daily(1, 24, "03-01", "03-20")
+    record_on("03-20", part_harvest(1, 10_000, 2400))
+    feed_daily(1, 2.8, "03-21", "04-09")
+    record_on("04-09", counting([(1, to, 900, 260)], [1]))
+
+    for (first, last, rate, days_left) in [
+      ("04-10", "04-10", "0.96", 15),
+      ("04-11", "04-11", "0.95", 14),
+      ("04-12", "04-14", "0.94", 11),
+    ] {
+      feed_daily(to, 2.8, first, last)
+      expect forecast(to) == (rate, if to == 2 { days_left } else { none })
+    }
+  })
+}
