@@ -12,14 +12,18 @@ type Standing = estimated | run_out | uncounted
 data Side {
   stocked_on: Int,
   standing: Standing = :estimated,
-  gains: Map<Int, Int> = Map(),  // In millionths, for each day that it was fed.
-  held: Int = 0,                 // Its rate without the latest fed day.
+  gains: Map<Int, Int> = Map(),    // In millionths, for each day that it was fed with an estimate.
+  days_without: Set<Int> = Set(),  // On these it was without an estimate, if only for a while.
+  held: Int = 0,                   // Its rate without the latest fed day.
 }
 
 fn Side.rate(self) -> Int {
   last = @gains.keys().max() else return 10_000
   var days = List<Int>()
-  for day in @stocked_on..=last { days.push(day) }
+  for day in @stocked_on..=last {
+    if @gains.has(day) or not @days_without.has(day) { days.push(day) }
+  }
+
   window = days.last_items(14)
   min(window.sum(day => @gains.get(day) else 0) / window.size, 100_000)
 }
@@ -139,6 +143,14 @@ fn Diaries.settle(edit self, farm: Farm) {
   }
 }
 
+fn Diaries.note_who_has_no_estimate(edit self, day: Int) {
+  for pen_id in @pens.keys() {
+    for edit side in @pens[pen_id] {
+      if side.standing is not :estimated { side.days_without.add(day) }
+    }
+  }
+}
+
 // Each pen is fed this many thousandths of its weight, if it's fed.
 type Rations = [Few?; 3]
 type Run = Int where 1 <= it <= 16
@@ -164,11 +176,17 @@ fn Trial.record(edit self, event: Event) {
   postings = after.apply(event, Moment.epoch() + 24h * @day, @entries) catch _ { return }
   @diaries.follow(@farm, event, @day, postings)
   @diaries.settle(after)
+  @diaries.note_who_has_no_estimate(@day)
   @farm = after
   for pen_id in 1..=3 {
     stock = @farm.stock_of(pen_id)
     expect @diaries.rate_in(pen_id) == if stock.is_empty() { none } else { Int(stock.rate()) }
   }
+}
+
+fn Trial.next_day(edit self) {
+  @day += 1
+  @diaries.note_who_has_no_estimate(@day)
 }
 
 fn Trial.feed(edit self, rations: Rations) {
@@ -183,11 +201,11 @@ fn Trial.work(edit self, chore: Chore) {
     :job(job) => @record(job.event())
     :feed(rations) => @feed(rations)
     :feed_daily(days, rations) => for _ in 0..days {
-      @day += 1
+      @next_day()
       @feed(rations)
     }
-    :next_day => @day += 1
-    :wait(days) => @day += days
+    :next_day => @next_day()
+    :wait(days) => for _ in 0..days { @next_day() }
     :bury_all_but(pen_id, spare) =>
       @record(deaths(pen_id, max(@farm.stock_of(pen_id).fish() - spare, 1)))
     :count_all_and(from, to, spare) =>
