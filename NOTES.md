@@ -100,8 +100,8 @@ The tickets are silent on this. It has the answer that the program gives today.
   estimate, they go by the parts that the groups had when the pen last got fish, unless some are
   uncounted.
 - A forecast starts today, at the average growth of the 14 days up to the last feeding, or since
-  the stocking. That's 1% a day before the first feeding, and never over 10%. Weight then goes by
-  the cube of a steadily growing length.
+  the stocking, less the days that README.md leaves out. That's 1% a day before the first feeding,
+  and never over 10%. Weight then goes by the cube of a steadily growing length.
 - Each stocking or move that joins a pen is a *side*. Its own feedings are carried on with the pen's
   later ones, and the pen has the highest of those rates, whatever each side weighs. A move takes
   all of its pen's sides with it.

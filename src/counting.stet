@@ -1,7 +1,7 @@
 // Takes fish out of their pens for a counted sorting.
 part of farm
 
-fn Farm.count_out(edit self, sorting: Sorting, entry_id: Int) -> List<Load> {
+fn Farm.count_out(edit self, sorting: Sorting, sorted_at: Moment, entry_id: Int) -> List<Load> {
   require sorting.is_counted()
   claim succeeds == has_the_fish(old self, sorting)
   claim if succeeds { @is_midway(result, old self, sorting) }
@@ -46,7 +46,7 @@ fn Farm.count_out(edit self, sorting: Sorting, entry_id: Int) -> List<Load> {
     prove moves.sum(move => move.fish) == asked_of(pen_id, sorting.moves)
     prove sorting.moves.has(moves[0]) and moves[0].from_pen_id == pen_id
     if @stock_of(pen_id).is_empty() { fail Refusal.pen_is_empty(pen_id) }
-    loads += count_loads(edit @pen(pen_id), moves, sorting.empties.has(pen_id))
+    loads += count_loads(edit @pen(pen_id), moves, sorting.empties.has(pen_id), sorted_at)
   }
 
   prove every pen_id: Int { @fish_in(pen_id) == kept(old self, sorting, pen_id) }
@@ -55,7 +55,7 @@ fn Farm.count_out(edit self, sorting: Sorting, entry_id: Int) -> List<Load> {
   }
 
   // This comes last, since a count may be what uses up an estimate.
-  @mark_uncounted(Event.sorting(sorting).pen_ids(), entry_id)
+  @mark_uncounted(Event.sorting(sorting).pen_ids(), sorted_at, entry_id)
   loads
 }
 
@@ -64,7 +64,12 @@ fn Farm.count_out(edit self, sorting: Sorting, entry_id: Int) -> List<Load> {
 const nominal_mg = 1_000_000_000_000_000
 
 // Draws all of a pen's moves as one harvest, and gives each the same mix of that.
-fn count_loads(edit source: Stock, moves: [Move], is_emptied: Bool) -> List<Load> {
+fn count_loads(
+  edit source: Stock,
+  moves: [Move],
+  is_emptied: Bool,
+  sorted_at: Moment,
+) -> List<Load> {
   require not source.is_empty(), not moves.is_empty()
   claim result.size == moves.size
   claim every at, load in result {
@@ -95,7 +100,7 @@ fn count_loads(edit source: Stock, moves: [Move], is_emptied: Bool) -> List<Load
   if is_emptied { _ = source.draw_all() }
   weights = share_weight(Amount { fish: sizes.sum(), mg: nominal_mg }, before, drawn)
   hands = shares.deal(drawn.map(lot => lot.fish), sizes)
-  growth = before.growth_of_count(sizes.sum())
+  growth = before.growth_of_count(sizes.sum(), sorted_at)
   loads = List.filled_by(moves.size, at => {
     lots = only_counted(part_of(drawn, weights, hands[at]))
     Load { ..Load(moves[at], before), lots, growth }

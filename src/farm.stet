@@ -145,7 +145,7 @@ pub fn Farm.apply(edit self, event: Event, at: Moment, entry_id: Int) -> List<Po
     :feed(feed) => feed_pen(edit @pen(feed.pen_id), feed, at)
     :deaths(deaths) => count_deaths(edit @pen(deaths.pen_id), deaths)
     :sample(sample) => weigh_pen(edit @pen(sample.pen_id), sample)
-    :sorting(sorting) => @sort(sorting, entry_id)
+    :sorting(sorting) => @sort(sorting, at, entry_id)
     :harvest(harvest) => count_harvest(edit @pen(harvest.pen_id), harvest)
   }
 
@@ -160,14 +160,20 @@ pub fn Farm.apply(edit self, event: Event, at: Moment, entry_id: Int) -> List<Po
       event.names(other) or identical(@pens.get(other), (old @pens).get(other))
     }
 
-    postings += @tidy(pen_id, lots, event.brings_fish_to(pen_id))
+    postings += @tidy(pen_id, lots, event.brings_fish_to(pen_id), at)
   }
 
   postings
 }
 
 // Returns a posting for each group that has left the pen since it held `lots_before`.
-fn Farm.tidy(edit self, pen_id: Int, lots_before: [Lot], got_fish: Bool) -> List<Posting> {
+fn Farm.tidy(
+  edit self,
+  pen_id: Int,
+  lots_before: [Lot],
+  got_fish: Bool,
+  at: Moment,
+) -> List<Posting> {
   claim every group_id: Int { @total(group_id) == (old self).total(group_id) }
   claim succeeds or fails :too_many_groups(_)
   claim if succeeds {
@@ -189,7 +195,7 @@ fn Farm.tidy(edit self, pen_id: Int, lots_before: [Lot], got_fish: Bool) -> List
   edit stock = @pen(pen_id)
   seen = Set.of(lots_before.map(lot => lot.group_id) + stock.lots.map(lot => lot.group_id))
   if got_fish { stock.remix() }
-  stock.note_run_out()
+  stock.note_run_out(at)
   if stock.lots.size > max_groups_in_pen { fail Refusal.too_many_groups(pen_id) }
   seen.keys()
     .filter(group_id => not stock.has_group(group_id))
@@ -212,7 +218,7 @@ fn stock_pen(edit stock: Stock, stocking: Stocking, at: Moment, group_id: Int) -
   // A stocking ends any fish that have outlasted the whole estimate.
   if stock.has_run_out() { stock.end_uncounted() }
   lot = Lot { group_id, fish: stocking.fish, mg: to_mg(stocking.kg) }
-  stock.receive([lot], Growth.starting(at))
+  stock.receive([lot], at, Growth.starting(at))
   Posting { kind: :stocked, group_id, pen_id: stocking.pen_id, fish: lot.fish, mg: lot.mg }
 }
 

@@ -211,6 +211,7 @@ test "a sample gives no weight to a group that has no fish, even if the others w
   var stock = Stock()
   stock.receive(
     [Lot { group_id: 1, fish: 0, mg: 0 }, Lot { group_id: 2, fish: 1, mg: 0 }],
+    today,
     Growth(),
   )
   stock.reweigh(1, 1000)

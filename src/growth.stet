@@ -25,27 +25,44 @@ const max_gain = max_rate * window_days
 
 type Totals = List<Gain> where 1 <= it.size <= window_days
 
-// How one side has been fed in the last two weeks, or since its stocking if that's later.
-// `totals[n]` is its gain over today and the `n` days before.
-data Pace { totals: Totals }
+// Nobody knows how fast fish grew while they had no estimate. So a day on which they were ever
+// without one is `left_out`, unless they're `fed` that day while they have one.
+type Today = unfed | fed | left_out
+
+// How one side has been fed in its last 14 days, or since its stocking if that's later. `totals[n]`
+// is its gain over today and the `n` days before, not counting earlier days that were left out.
+data Pace { totals: Totals, today: Today = :unfed }
 
 fn Pace.average(self) -> Rate { min(@totals[@totals.size - 1] / @totals.size, max_rate) }
 
-fn Pace.next_day(self) -> Pace {
-  Pace { totals: [Gain(0)] + copy @totals.first_items(window_days - 1) }
+// A day that was left out gives its place to the next.
+fn Pace.next_day(self, has_estimate: Bool) -> Pace {
+  Pace {
+    totals: if @today is :left_out {
+      @totals
+    } else {
+      [Gain(0)] + copy @totals.first_items(window_days - 1)
+    },
+    today: if has_estimate { :unfed } else { :left_out },
+  }
 }
 
 fn Pace.fed(self, gain: Gain) -> Pace {
-  Pace { totals: @totals.map(total => Gain(min(total + gain, max_gain))) }
+  Pace { totals: @totals.map(total => Gain(min(total + gain, max_gain))), today: :fed }
 }
 
-// Sides that are together get the same feedings from now on. So for those with as many days, only
+// From now on, the same days would count for both.
+fn Pace.is_in_step_with(self, other: Pace) -> Bool {
+  @totals.size == other.totals.size and @today == other.today
+}
+
+// Sides that are together get the same feedings from now on. So for those that are in step, only
 // the highest total over each span can ever set the rate, and one pace stands for them all. That
 // keeps the list short, however many sides there have been.
 fn merged(paces: [Pace]) -> List<Pace> {
   var kept = List<Pace>()
   for pace in paces {
-    if edit kept.first_where(other => other.totals.size == pace.totals.size) is some(alike) {
+    if edit kept.first_where(other => other.is_in_step_with(pace)) is some(alike) {
       for span, total in pace.totals { alike.totals[span] = max(alike.totals[span], total) }
     } else {
       kept.push(pace)
@@ -97,14 +114,21 @@ fn Growth.add_gain(edit self, day: Int, gain: Gain) {
 
 fn Growth.pass_to(edit self, day: Int) {
   for _ in 0..min(day.saturating_sub(@day), window_days) {
-    @paces = @paces.map(pace => pace.next_day())
+    @paces = @paces.map(pace => pace.next_day(@has_estimate))
   }
 
   @day = day
 }
 
-pub fn Growth.with_estimate(take self, has_estimate: Bool) -> Growth {
-  Growth { ..self, has_estimate }
+// The same fish, which from `at` on have an estimate, or have none.
+pub fn Growth.with_estimate(take self, has_estimate: Bool, at: Moment) -> Growth {
+  @pass_to(day_of(at))
+  @has_estimate = has_estimate
+  for edit pace in @paces {
+    if not has_estimate and pace.today is :unfed { pace.today = :left_out }
+  }
+
+  self
 }
 
 // The growth of these fish and the `other` ones, once they're together. Fish that have no estimate

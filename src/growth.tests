@@ -29,6 +29,21 @@ test "feed that's recorded once a week gives the same rate as daily feed" {
   }
 }
 
+test "a day without an estimate is left out, unless it was fed while there was one" {
+  var growth = Growth.starting(on_day(100))
+  growth.add_feeding(on_day(100), 2200, 100_000)
+
+  // Day 101 has an estimate and no feed, so it counts as no growth.
+  growth = growth.with_estimate(false, on_day(102)).with_estimate(true, on_day(150))
+  fed_on = each(150, 151)
+  growth.add_feeding(on_day(fed_on), 1100, 100_000)
+  expect growth.fastest == (20_000 + 10_000) / 3
+
+  growth = growth.with_estimate(false, on_day(fed_on)).with_estimate(true, on_day(fed_on))
+  growth.add_feeding(on_day(fed_on + 1), 1100, 100_000)
+  expect growth.fastest == (20_000 + 10_000 + 10_000) / 4
+}
+
 test "an absurd feeding gives the highest rate" {
   var growth = Growth.starting(on_day(0))
   for _ in 0..20 { growth.add_feeding(on_day(50), 1_000_000_000_000, 1) }
@@ -36,13 +51,16 @@ test "an absurd feeding gives the highest rate" {
 }
 
 // Each pen is saved after every entry, and these have up to 2^60 sides.
-test "pens that are mixed every day keep at most one pace for each age" (seed: u32) {
+test "pens that are mixed every day keep one pace for each age, and another if it's not yet fed" (
+  seed: u32,
+) {
   var rng = random.new(seed), pens = List.filled_by(8, _ => Growth.starting(on_day(0)))
   for day in 0..60 {
     for at in 0..pens.size {
       pens[at].add_feeding(on_day(day), 100 * rng.below(40), 100_000)
-      pens[at] = pens[at].joined(pens[rng.below(pens.size)]).joined(Growth.starting(on_day(day)))
       expect pens[at].paces.size <= window_days
+      pens[at] = pens[at].joined(pens[rng.below(pens.size)]).joined(Growth.starting(on_day(day)))
+      expect pens[at].paces.size <= 2 * window_days
     }
   }
 }

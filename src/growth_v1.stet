@@ -8,7 +8,8 @@ pub data FloorV1 { day: Int = 0, rate: Rate = 0 }
 // Those builds kept each day's gain within these bounds.
 pub fn PaceV1.is_in_range(self) -> Bool { @gains.all(gain => 0 <= gain.millionths <= max_gain) }
 
-// It has the rate that was saved, and goes on from the same feedings.
+// It has the rate that was saved, and goes on from the same feedings. It doesn't say when an
+// estimate ran out, so fish that have none are taken to have had none since their last feeding.
 pub fn Growth.from_v1(
   pace: PaceV1,
   other_pace: PaceV1?,

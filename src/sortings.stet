@@ -37,7 +37,7 @@ spec fn mg_bound_for(pen_id: Int, loads: [Load]) -> Int {
   loads.sum(load => if load.to_pen_id == pen_id { total_mg(load.lots) } else { 0 })
 }
 
-fn Farm.mark_uncounted(edit self, pen_ids: [Int], entry_id: Int) {
+fn Farm.mark_uncounted(edit self, pen_ids: [Int], sorted_at: Moment, entry_id: Int) {
   claim every group_id: Int { @total(group_id) == (old self).total(group_id) }
   claim every pen_id: Int {
     stock.is_same_estimate(@lots_in(pen_id), (old self).lots_in(pen_id))
@@ -67,11 +67,11 @@ fn Farm.mark_uncounted(edit self, pen_ids: [Int], entry_id: Int) {
       }
     }
 
-    if edit @pens.get(pen_id) is some(pen) { pen.mark_uncounted(entry_id, pen_id) }
+    if edit @pens.get(pen_id) is some(pen) { pen.mark_uncounted(sorted_at, entry_id, pen_id) }
   }
 }
 
-fn Farm.sort(edit self, sorting: Sorting, entry_id: Int) -> List<Posting> {
+fn Farm.sort(edit self, sorting: Sorting, sorted_at: Moment, entry_id: Int) -> List<Posting> {
   claim succeeds == has_the_fish(old self, sorting)
   claim if succeeds {
     every posting in result { posting.kind is :moved | :counted | :emptied }
@@ -109,9 +109,9 @@ fn Farm.sort(edit self, sorting: Sorting, entry_id: Int) -> List<Posting> {
 
   (weighed_pens, emptied) = (@weighed_pens(sorting.moves), @emptied_by(sorting))
   var loads = if sorting.is_counted() {
-    @count_out(sorting, entry_id)
+    @count_out(sorting, sorted_at, entry_id)
   } else {
-    @net_all(sorting, entry_id)
+    @net_all(sorting, sorted_at, entry_id)
   }
 
   spec netted = loads
@@ -122,12 +122,12 @@ fn Farm.sort(edit self, sorting: Sorting, entry_id: Int) -> List<Posting> {
 
   prove every group_id: Int { carried(group_id, loads) == carried(group_id, netted) }
   prove if is_plain(sorting) { weighed_pens.is_empty() }
-  @deliver(loads)
+  @deliver(loads, sorted_at)
   kind: PostingKind = if sorting.is_counted() { :counted } else { :moved }
   emptied + loads.flat_map(load => load.postings(kind))
 }
 
-fn Farm.deliver(edit self, loads: [Load]) {
+fn Farm.deliver(edit self, loads: [Load], sorted_at: Moment) {
   claim every pen_id: Int {
     @fish_in(pen_id) == (old self).fish_in(pen_id) + fish_bound_for(pen_id, loads)
       and @mg_in(pen_id) == (old self).mg_in(pen_id) + mg_bound_for(pen_id, loads)
@@ -151,7 +151,7 @@ fn Farm.deliver(edit self, loads: [Load]) {
   }
 
   for load in loads {
-    @pen(load.to_pen_id).receive(load.lots, load.growth, load.uncounted_growth)
+    @pen(load.to_pen_id).receive(load.lots, sorted_at, load.growth, load.uncounted_growth)
   }
 }
 
@@ -183,7 +183,7 @@ spec fn Farm.is_midway(self, loads: [Load], before: Farm, sorting: Sorting) -> B
 }
 
 // Takes fish out of their pens for a sorting that isn't counted.
-fn Farm.net_all(edit self, sorting: Sorting, entry_id: Int) -> List<Load> {
+fn Farm.net_all(edit self, sorting: Sorting, sorted_at: Moment, entry_id: Int) -> List<Load> {
   require not sorting.is_counted()
   claim succeeds == has_the_fish(old self, sorting)
   claim if succeeds { @is_midway(result, old self, sorting) }
@@ -198,7 +198,7 @@ fn Farm.net_all(edit self, sorting: Sorting, entry_id: Int) -> List<Load> {
     }
   }
 
-  @mark_uncounted(Event.sorting(sorting).pen_ids(), entry_id)
+  @mark_uncounted(Event.sorting(sorting).pen_ids(), sorted_at, entry_id)
   var loads = List<Load>()
   for at, move in sorting.moves {
     invariant loads.size == at

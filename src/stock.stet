@@ -123,18 +123,18 @@ pub fn Stock.rate(self) -> Rate {
 
 // The growth of the fish that a count of this many finds. Beyond the estimate, they may be any of
 // the pen's fish.
-pub fn Stock.growth_of_count(self, fish: Size) -> Growth {
-  var found = @growth.with_estimate(true)
+pub fn Stock.growth_of_count(self, fish: Size, at: Moment) -> Growth {
+  var found = @growth.with_estimate(true, at)
   if fish > @fish() and @uncounted_growth is some(uncounted) {
-    found = found.joined(uncounted.with_estimate(true))
+    found = found.joined(uncounted.with_estimate(true, at))
   }
 
   found
 }
 
 // Call this after anything that may have used up the estimate.
-pub fn Stock.note_run_out(edit self) {
-  if @has_run_out() { @growth = @growth.with_estimate(false) }
+pub fn Stock.note_run_out(edit self, at: Moment) {
+  if @has_run_out() { @growth = @growth.with_estimate(false, at) }
 }
 
 fn Stock.add_uncounted_growth(edit self, growth: Growth) {
@@ -159,7 +159,7 @@ fn Stock.parts_beyond(self) -> List<Amount> {
 }
 
 // If the estimate has run out, the pen's groups become uncounted, so that a sorting keeps them.
-pub fn Stock.mark_uncounted(edit self, entry_id: Int, pen_id: Int) {
+pub fn Stock.mark_uncounted(edit self, at: Moment, entry_id: Int, pen_id: Int) {
   claim every group_id: Int {
     is_uncounted(group_id, @lots) == has_outlasted(group_id, old @lots)
   }
@@ -168,7 +168,7 @@ pub fn Stock.mark_uncounted(edit self, entry_id: Int, pen_id: Int) {
 
   if not @has_run_out() { return }
   @lots = @lots.map(lot => lot.as_uncounted(entry_id, pen_id))
-  @note_run_out()
+  @note_run_out(at)
   @add_uncounted_growth(@growth)
 }
 
@@ -226,7 +226,13 @@ fn Stock.add(edit self, new: Lot) {
 }
 
 // `uncounted_growth` is for any of the lots' fish that are uncounted.
-pub fn Stock.receive(edit self, lots: [Lot], growth: Growth, uncounted_growth: Growth? = none) {
+pub fn Stock.receive(
+  edit self,
+  lots: [Lot],
+  at: Moment,
+  growth: Growth,
+  uncounted_growth: Growth? = none,
+) {
   claim every group_id: Int {
     fish_of(group_id, @lots) == fish_of(group_id, old @lots) + fish_of(group_id, lots)
   }
@@ -239,7 +245,7 @@ pub fn Stock.receive(edit self, lots: [Lot], growth: Growth, uncounted_growth: G
   claim total_fish(@lots) == total_fish(old @lots) + total_fish(lots)
   claim total_mg(@lots) == total_mg(old @lots) + total_mg(lots)
 
-  arriving = growth.with_estimate(lots.any(lot => lot.fish > 0))
+  arriving = growth.with_estimate(lots.any(lot => lot.fish > 0), at)
   if @is_empty() {
     @growth = arriving
     @uncounted_growth = none

@@ -1,5 +1,5 @@
 import ./event { Event, Sorting }
-import ./events { deaths, feed, stocking }
+import ./events { counting, deaths, feed, stocking }
 import ./farm { Farm, Posting }
 import ./seasons { Job, PenId }
 import ./units { to_mg }
@@ -33,7 +33,7 @@ test "both paces and the floor that an earlier build saved still count" {
   }
 }
 
-test "a pen that an earlier build saved with no estimate gives no rate to new fish" {
+test "a pen that an earlier build saved with no estimate keeps its rate for its own fish alone" {
   saved = json.decode<Stock>(
     `{"lots":[{"group_id":1,"fish":0,"mg":0}],"phase":0,`
       + `"pace":{"stocked_on":0,"gains":[{"day":0,"millionths":40000}]}}`
@@ -41,7 +41,14 @@ test "a pen that an earlier build saved with no estimate gives no rate to new fi
   expect saved.rate() == 40_000
 
   var farm = Farm { pens: Map.of_pairs([(1, saved)]) }
-  _ = farm.apply(stocking(1, 4000, 1000), Moment.epoch() + 48h, 4)
+  _ = farm.apply(counting([(1, 2, 100, 100)]), Moment.epoch() + 24h * 30, 3)
+  for day in 31..=32 {
+    _ = farm.apply(feed(2, 1.1), Moment.epoch() + 24h * day, day)
+  }
+
+  expect farm.stock_of(2).rate() == (40_000 + 10_000) / 2
+
+  _ = farm.apply(stocking(1, 4000, 1000), Moment.epoch() + 24h * 33, 33)
   expect farm.stock_of(1).rate() == 10_000
 }
 
