@@ -141,3 +141,31 @@ test "a load has to be a whole number from 1 to 10,000, and only a proposal read
     }
   })
 }
+
+// ## Urgency
+
+// Each pen is (limit in kg, fish, kg), and one with no fish is empty.
+fn with_pens(pens: [(Int, units.CountedFish, units.CountedKg)], scene: fn()) {
+  with_server(() => {
+    _ = add_hatchery("Clearwater")
+    for at, (limit_kg, fish, kg) in pens {
+      pen_id = add_pen("Pen {at + 1}", limit_kg)
+      if fish > 0 { _ = record(stocking(pen_id, fish, kg)) }
+    }
+
+    scene()
+  })
+}
+
+test "a pen at twice its limit chooses before one that's 1 kg over" {
+  with_pens([(3000, 30_000, 3001), (3000, 12_000, 6000), (4000, 0, 0)], () => {
+    expect warned_pens(0) == [2, 1]
+    expect proposal("days=0") == ([(2, 3, 6858)], [1])
+  })
+}
+
+test "pens with as many days left are listed by the part of their limit, and then as they were added" {
+  with_pens([(10_000, 22_000, 11_000), (300, 1200, 600), (600, 2400, 1200)], () => {
+    expect warned_pens(30) == [2, 3, 1]
+  })
+}
