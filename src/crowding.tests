@@ -169,3 +169,34 @@ test "pens with as many days left are listed by the part of their limit, and the
     expect warned_pens(30) == [2, 3, 1]
   })
 }
+
+// There are so few of these that pens often tie, in their days left or in their part of the limit.
+type Hundreds = Int where 1 <= it <= 4
+type Tenths = Int where 7 <= it <= 12
+
+test "no pen is listed, or chooses, before a more urgent one" (
+  pens: [(Hundreds, Tenths, Bool); 5],
+) {
+  stocked = pens.map(((limit, full, is_gram_more)) => {
+    kg = Kg.units(limit * full * 10_000 + if is_gram_more { 1 } else { 0 })
+    (100 * limit, units.CountedFish(limit * full * 100), units.CountedKg(kg))
+  })
+
+  with_pens(stocked + [(400, 0, 0)], () => {
+    warnings = manager().get("/warnings")
+    listed = warned_pens(30)
+    ranks = List.filled_by(listed.size, at => {
+      (limit_kg, _, kg) = stocked[listed[at] - 1]
+
+      // Every limit divides 1,200 kg.
+      (warnings.int_at("items.{at}.days_left"), -kg.units * (1200 / limit_kg), listed[at])
+    })
+
+    expect ranks.is_sorted()
+    (moves, still_crowded) = proposal("days=30")
+    choosers = Set.of(moves.map(((from, _, _)) => from)).keys()
+    expect choosers == listed.filter(pen_id => choosers.has(pen_id))
+    expect still_crowded == listed.filter(pen_id => still_crowded.has(pen_id))
+    expect choosers.first() == listed.first()
+  })
+}

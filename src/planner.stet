@@ -41,6 +41,9 @@ pub fn plan(farm: Farm, limits_mg: Limits, horizon: Days, load: TankLoad) -> Pla
   claim every move in result.moves { move.kg is none }
   claim is_in_loads(result.moves, load)
 
+  // No pen chooses before a more urgent one.
+  claim is_by_urgency(farm, limits_mg, horizon, result.moves.map(move => move.from_pen_id))
+
   var spaces = Map<Int, Space>(), made = Plan {}
   for pen_id, limit_mg in limits_mg {
     invariant is_within_limits(farm, limits_mg, spaces, [])
@@ -117,6 +120,25 @@ spec fn is_safe(farm: Farm, limits_mg: Limits, moves: [Move]) -> Bool {
 
 spec fn is_in_loads(moves: [Move], load: TankLoad) -> Bool {
   every move in moves { move.fish % load == 0 }
+}
+
+// Each pen has a warning, and none comes after one that's less urgent.
+spec fn is_by_urgency(farm: Farm, limits_mg: Limits, horizon: Days, pen_ids: [Int]) -> Bool {
+  every at in 0..pen_ids.size {
+    every earlier in 0..=at {
+      is_as_urgent(farm, limits_mg, horizon, pen_ids[earlier], pen_ids[at])
+    }
+  }
+}
+
+spec fn is_as_urgent(farm: Farm, limits_mg: Limits, horizon: Days, one: Int, other: Int) -> Bool {
+  limit = limits_mg.get(one) else return false
+  other_limit = limits_mg.get(other) else return false
+  days = PenNow { stock: farm.stock_of(one), limit_mg: limit }.days_left(horizon) else return false
+  other_days = PenNow { stock: farm.stock_of(other), limit_mg: other_limit }.days_left(horizon)
+    else return false
+  lead = farm.mg_in(one) * other_limit - farm.mg_in(other) * limit
+  days < other_days or (days == other_days and (lead > 0 or (lead == 0 and one <= other)))
 }
 
 spec fn is_within_limits(
