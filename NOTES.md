@@ -21,10 +21,11 @@ The tickets are silent on this. It has the answer that the program gives today.
 6. An entry counts once, and a late one gives the same figures as if it had been on time.
 7. The latest fed day never pulls a growth rate below what the earlier days give.
 8. Every proposed move is a whole number of loads.
-9. With no `load`, or a `load` of 1, a proposal is just what it was before there were loads.
+9. A `load` of 1 rounds nothing.
 10. Combined fish never get a lower rate than the feedings of any side with an estimate give, however
     many moves brought them.
 11. Fish that have no estimate never set the rate of fish that have one.
+12. No pen chooses before a more urgent one.
 
 ## Other rules
 ### Names

@@ -53,7 +53,7 @@ come in pages, by `?limit=` and `?after=`.
 | `POST /entries` | Records one of the entries below |
 | `GET /entries?pen_id=`, `GET /entries/:id` | The journal, or one entry with all that it said before |
 | `PUT /entries/:id`, `POST /entries/:id/void` (M) | Replaces an entry with another that also has a `reason`, or voids it with `{reason}` |
-| `GET /warnings?days=30` | The pens that will be over their limits within that time, up to 365 days |
+| `GET /warnings?days=30` | The pens that will be over their limits within that time, up to 365 days. The most urgent is first: the one with the fewest days left, then the one whose weight is the greatest part of its limit, and then the one that was added first |
 | `GET /proposal?days=30&load=1` | `moves` that relieve them, ready to record as a sorting, and the pens that are `still_crowded`. `load` is the number of fish in one tank load, from 1 to 10,000. Each move is rounded up to whole loads, or down if that would empty its pen or not fit the receiver |
 | `GET /groups`, `GET /groups/:id` | The groups, or one with each stay in a pen, as estimated and as corrected. Each item of `came_from` says whether it was `counted` |
 | `GET /hatcheries/comparison` | Survival and feed conversion of each hatchery's fully harvested groups |

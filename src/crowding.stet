@@ -9,7 +9,7 @@ import ./estimates
 import ./farm { Farm }
 import ./growth { Days }
 import ./pens { Pen }
-import ./planner { Plan, TankLoad }
+import ./planner { Limits, Plan, TankLoad }
 import ./units { Kg, to_kg, to_mg }
 
 pub fn add_routes(edit router: http.Router<Text>) {
@@ -24,10 +24,15 @@ const default_days = 30
 data Horizon is http.Query { days: Days = default_days }
 data ProposalQuery is http.Query { days: Days = default_days, load: TankLoad = 1 }
 
-fn load_farm(edit tx: Tx) -> (List<Pen>, Farm) {
-  pens = tx.all<Pen>("select * from {access.pens()} order by id")
-  farm = estimates.load(edit tx, pens.map(pen => pen.id.value))
+fn load_farm(edit tx: Tx) -> (Map<Int, Pen>, Farm) {
+  pens =
+    Map.of(tx.all<Pen>("select * from {access.pens()} order by id"), pen => (pen.id.value, pen))
+  farm = estimates.load(edit tx, pens.keys())
   (pens, farm)
+}
+
+fn limits_of(pens: Map<Int, Pen>) -> Limits {
+  Map.of(pens.values(), pen => (pen.id.value, to_mg(pen.limit_kg)))
 }
 
 data Warning is Json {
@@ -45,25 +50,19 @@ data Warnings is Json { items: List<Warning> }
 fn list_warnings(_: SignedIn<Text>, edit tx: Tx, horizon: Horizon) -> Warnings {
   (pens, farm) = load_farm(edit tx)
   today = time.date(Clock.now())
-  warnings = pens.filter_map(pen => {
-    stock = farm.stock_of(pen.id.value)
-    days_left =
-      try growth.days_until_over(stock.mg(), to_mg(pen.limit_kg), stock.rate(), horizon.days)
-    Warning {
-      pen_id: pen.id.value,
-      name: pen.name,
-      kg: to_kg(stock.mg()),
-      limit_kg: pen.limit_kg,
-      days_left,
-      over_limit_on: today.plus_days(days_left) else panic("next year is a date"),
-    }
-  })
-
-  Warnings { items: warnings.sorted_by(warning => warning.days_left) }
+  Warnings {
+    items: planner.by_urgency(farm, limits_of(pens), horizon.days).map(crowded => Warning {
+      pen_id: crowded.pen_id,
+      name: pens[crowded.pen_id].name,
+      kg: to_kg(crowded.mg),
+      limit_kg: pens[crowded.pen_id].limit_kg,
+      days_left: crowded.days_left,
+      over_limit_on: today.plus_days(crowded.days_left) else panic("next year is a date"),
+    }),
+  }
 }
 
 fn propose(_: SignedIn<Text>, edit tx: Tx, query: ProposalQuery) -> Plan {
   (pens, farm) = load_farm(edit tx)
-  limits_mg = Map.of(pens, pen => (pen.id.value, to_mg(pen.limit_kg)))
-  planner.plan(farm, limits_mg, query.days, query.load)
+  planner.plan(farm, limits_of(pens), query.days, query.load)
 }

@@ -51,14 +51,21 @@ pub fn plan(farm: Farm, limits_mg: Limits, horizon: Days, load: TankLoad) -> Pla
     spaces[pen_id] = space_in(PenNow { stock: farm.stock_of(pen_id), limit_mg }, horizon)
   }
 
-  for from in by_urgency(farm, limits_mg, horizon) {
+  choosers = by_urgency(farm, limits_mg, horizon).map(pen => pen.pen_id)
+  for turn, from in choosers {
     invariant is_within_limits(farm, limits_mg, spaces, made.moves)
     invariant is_in_loads(made.moves, load)
+    invariant is_by_urgency(farm, limits_mg, horizon, made.moves.map(move => move.from_pen_id))
+    invariant every move in made.moves { choosers[..turn].has(move.from_pen_id) }
 
     var pen = PenNow { stock: farm.stock_of(from), limit_mg: limits_mg[from] }
     cargo = cargo_of(pen.stock)
     var may_stay = fish_that_may_stay(pen, horizon), left = pen.stock.fish()
     while left > may_stay and made.moves.size < max_moves {
+      invariant is_within_limits(farm, limits_mg, spaces, made.moves)
+      invariant is_by_urgency(farm, limits_mg, horizon, made.moves.map(move => move.from_pen_id))
+      invariant every move in made.moves { choosers[..=turn].has(move.from_pen_id) }
+
       Offer { to, room } = best_receiver(spaces, cargo, horizon, load) else break
       wanted = min(room, fish_to_even_out(left, may_stay, room, spaces[to].mg / cargo.heaviest_mg))
       fish = in_whole_loads(wanted, load, most: min(room, left - 1))
@@ -132,6 +139,8 @@ spec fn is_by_urgency(farm: Farm, limits_mg: Limits, horizon: Days, pen_ids: [In
 }
 
 spec fn is_as_urgent(farm: Farm, limits_mg: Limits, horizon: Days, one: Int, other: Int) -> Bool {
+  opaque
+
   limit = limits_mg.get(one) else return false
   other_limit = limits_mg.get(other) else return false
   days = PenNow { stock: farm.stock_of(one), limit_mg: limit }.days_left(horizon) else return false
@@ -156,13 +165,60 @@ spec fn is_within_limits(
     }
 }
 
-// The pens that have a warning.
-fn by_urgency(farm: Farm, limits_mg: Limits, horizon: Days) -> List<Int> {
-  warned = limits_mg.filter_map((pen_id, limit_mg) => {
-    (try PenNow { stock: farm.stock_of(pen_id), limit_mg }.days_left(horizon), pen_id)
+// A pen that has a warning.
+pub data Crowded { pen_id: Int, days_left: Days, mg: Size, limit_mg: Size } where mg > 0
+
+// The fewest days left, then the greatest part of its limit, and then the first to be added.
+fn Crowded.is_more_urgent_than(self, other: Crowded) -> Bool {
+  (@days_left, i128(other.mg) * @limit_mg, @pen_id)
+    < (other.days_left, i128(@mg) * other.limit_mg, other.pen_id)
+}
+
+// Sorting needs this of any three pens.
+proof fn urgency_is_an_order(a: Crowded, b: Crowded, c: Crowded) {
+  claim not a.is_more_urgent_than(c) or a.is_more_urgent_than(b) or b.is_more_urgent_than(c)
+
+  prove (a.mg * c.limit_mg - c.mg * a.limit_mg) * b.mg
+    == (a.mg * b.limit_mg - b.mg * a.limit_mg) * c.mg
+      + (b.mg * c.limit_mg - c.mg * b.limit_mg) * a.mg
+}
+
+// Warnings are listed in this order, and pens choose in it.
+pub fn by_urgency(farm: Farm, limits_mg: Limits, horizon: Days) -> List<Crowded> {
+  claim is_by_urgency(farm, limits_mg, horizon, result.map(pen => pen.pen_id))
+
+  var warned = limits_mg.filter_map((pen_id, limit_mg) => {
+    pen = PenNow { stock: farm.stock_of(pen_id), limit_mg }
+    Crowded { pen_id, days_left: try pen.days_left(horizon), mg: pen.stock.mg(), limit_mg }
   })
 
-  warned.sorted().map(((_, pen_id)) => pen_id)
+  prove every a in warned {
+    every b in warned {
+      every c in warned {
+        not a.is_more_urgent_than(c) or a.is_more_urgent_than(b) or b.is_more_urgent_than(c)
+      }
+    }
+  } by {
+    urgency_is_an_order(a, b, c)
+  }
+
+  warned.sort_with((one, other) => one.is_more_urgent_than(other))
+  prove every at in 0..warned.size {
+    every earlier in 0..at { not warned[at].is_more_urgent_than(warned[earlier]) }
+  }
+
+  prove every pen in warned {
+    limits_mg.get(pen.pen_id) == some(pen.limit_mg)
+      and pen.mg == farm.mg_in(pen.pen_id)
+      and PenNow { stock: farm.stock_of(pen.pen_id), limit_mg: pen.limit_mg }.days_left(horizon)
+        == some(pen.days_left)
+  }
+
+  prove is_by_urgency(farm, limits_mg, horizon, warned.map(pen => pen.pen_id)) by {
+    unfold is_as_urgent
+  }
+
+  warned
 }
 
 fn PenNow.days_left(self, horizon: Days) -> Days? {

@@ -226,7 +226,7 @@ fn plain_rounding(wanted: Size, load: TankLoad, left: Size, room: Size) -> Size 
 fn plain_plan(farm: Farm, limits_mg: Limits, horizon: Days, load: TankLoad?) -> Plan {
   var spaces = limits_mg.map((pen_id, _) => space_in(pen_of(farm, limits_mg, pen_id), horizon))
   var made = Plan {}
-  for from in by_urgency(farm, limits_mg, horizon) {
+  for Crowded { pen_id: from, .. } in by_urgency(farm, limits_mg, horizon) {
     var pen = pen_of(farm, limits_mg, from), may_stay = fish_that_may_stay(pen, horizon)
     cargo = cargo_of(pen.stock)
     while pen.stock.fish() > may_stay and made.moves.size < 100 {
