@@ -22,6 +22,8 @@ pub fn Growth.from_v1(
 }
 
 fn PaceV1.growth(self, floor: FloorV1) -> Growth {
+  require @is_in_range()
+
   var growth = Growth.starting_on(@stocked_on)
   for gain in @gains { growth.add_gain(gain.day, gain.millionths) }
   Growth { ..growth, floor: floor.rate }

@@ -18,7 +18,9 @@ pub data Lot {
   fish: Size,
   mg: Size,
   undrawn: Amount? = none,
-  uncounted: Set<Remnant> = Set(),  // These add nothing to the number or the weight.
+  // These add nothing to the number or the weight, and each is listed once. It isn't a Set, since
+  // `reads_back` can't be proved of one in a type that has a version.
+  uncounted: List<Remnant> = [],
 }
 
 // Fish leave a pen in proportion, so this is still the group's part when the estimate has run out.
@@ -28,7 +30,7 @@ pub fn Lot.has_uncounted(self) -> Bool { not @uncounted.is_empty() }
 
 pub fn Lot.is_all_uncounted(self) -> Bool { @fish == 0 and @has_uncounted() }
 
-pub fn Lot.without_uncounted(self) -> Lot { Lot { ..self, uncounted: Set() } }
+pub fn Lot.without_uncounted(self) -> Lot { Lot { ..self, uncounted: [] } }
 
 fn Lot.uncounted_part(self) -> Amount {
   parts = @uncounted.map(remnant => remnant.part)
@@ -56,6 +58,7 @@ pub Stock is Json {
   }
 }
 
+// A pen as earlier builds saved it.
 data StockV1 {
   lots: List<Lot> = [],
   pace: PaceV1 = PaceV1 {},
@@ -176,7 +179,13 @@ fn Lot.as_uncounted(self, entry_id: Int, pen_id: Int) -> Lot {
   // A group that was only ever uncounted here has no new part.
   if @has_uncounted() and @part().fish == 0 { return self }
   remnant = Remnant { entry_id, pen_id, part: @part() }
-  Lot { ..self, undrawn: none, uncounted: @uncounted.union(Set.of([remnant])) }
+  Lot { ..self, undrawn: none, uncounted: @uncounted_with([remnant]) }
+}
+
+fn Lot.uncounted_with(self, more: [Remnant]) -> List<Remnant> {
+  claim result.is_empty() == (@uncounted.is_empty() and more.is_empty())
+
+  Set.of(@uncounted + more).keys()
 }
 
 pub fn Stock.end_uncounted(edit self) {
@@ -219,7 +228,7 @@ fn Stock.add(edit self, new: Lot) {
     lot.fish += new.fish
     lot.mg += new.mg
     lot.undrawn = new.undrawn
-    lot.uncounted.add_all(new.uncounted)
+    if new.has_uncounted() { lot.uncounted = lot.uncounted_with(new.uncounted) }
   } else {
     @lots.push(new)
   }
