@@ -585,3 +585,63 @@ test "retries that pile up behind a long replay count once" {
     expect ann.post("/entries", entry(deaths(1, 11))).text_at("code") == "key_reused"
   })
 }
+
+// Holds up `write` once it has saved its entry and its estimates, as a long replay would, and runs
+// `meanwhile` before it can commit. Returns its status, and what `meanwhile` gave.
+fn during_its_replay<T: Owned>(
+  write: concurrent fn() -> Reply,
+  meanwhile: concurrent fn() -> T,
+) -> (Int, T) {
+  var own = test_db.of_scene()
+  own.idle_transaction_timeout = none
+  with db.Pool = db.new_pool(), db.Db = own {
+    _ = db.execute("""
+      create function stall() returns trigger language plpgsql
+      as 'begin perform pg_advisory_xact_lock(7); return null; end'
+      """)
+    _ = db.execute("create trigger stall after insert on posting execute function stall()")
+    (_, status, answer) = tasks.all(
+      () => db.transaction_no_retry(tx => {
+        _ = tx.one<Int>("select 1::bigint from pg_advisory_xact_lock(7)")
+        scenarios.wait(20s)
+      }),
+      () => {
+        scenarios.wait(1s)
+        began = Clock.now()
+        reply = write()
+        expect Clock.now() - began > 15s
+        Int(reply.status())
+      },
+      () => {
+        scenarios.wait(2s)
+        meanwhile()
+      },
+    )
+
+    (status, answer)
+  }
+}
+
+test "a hand's token is replaced at once while their late entry is being worked out" {
+  with_farm(() => {
+    _ = record(stocking(1, 1000, 50), "2026-01-01")
+    _ = record(feed(1, 5), "2026-12-01")
+    ann = add_hand("ann").with_header("idempotency-key", "k")
+    late = entry(deaths(1, 10), "2026-04-01")
+    (status, renewed) = during_its_replay(
+      () => ann.post("/entries", late),
+      () => {
+        replaced = manager().with_timeout(1s).post("/accounts/2/token", "")
+        expect replaced.status() == 201
+        expect ann.get("/pens/1").status() == 401 and ann.post("/entries", late).status() == 401
+        with_new = with_token("ann", replaced.text_at("token"))
+        expect with_new.get("/pens/1").int_at("fish") == 1000
+        with_new
+      },
+    )
+
+    expect status == 201 and fish_in(1) == 990
+    retried = renewed.with_header("idempotency-key", "k").post("/entries", late)
+    expect retried.status() == 201 and fish_in(1) == 990
+  })
+}
