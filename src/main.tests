@@ -645,3 +645,43 @@ test "a hand's token is replaced at once while their late entry is being worked 
     expect retried.status() == 201 and fish_in(1) == 990
   })
 }
+
+// The write refers to its account and to every pen, so it has a lock on each of those rows.
+test "whichever write to the journal is under way, every other route answers at once" {
+  with_farm(() => {
+    expect manager().post("/accounts", `{"name":"max","role":"manager"}`).int_at("id") == 2
+    author = with_token("max", manager().post("/accounts/2/token", "").text_at("token"))
+    _ = record(stocking(1, 1000, 50), "2026-01-01")
+    died = record(deaths(1, 10), "2026-02-01")
+    _ = record(sorting([(1, 2, 100), (1, 3, 100)]), "2026-03-01")
+
+    kind = each(0..3)
+    (status, _) = during_its_replay(
+      () => match kind {
+        0 => author.post("/entries", entry(stocking(1, 10, 1), "2026-01-15"))
+        1 => author.put(
+          "/entries/{died}",
+          `{"reason":"a slip","kind":"deaths","pen_id":1,"fish":9}`,
+        )
+        else => author.post("/entries/{died}/void", `{"reason":"a slip"}`)
+      },
+      () => {
+        hurried = manager().with_timeout(1s)
+        for path in readable_paths + ["/accounts"] { expect hurried.get(path).status() == 200 }
+        for (path, body) in [
+          ("/accounts", `{"name":"bob","role":"hand"}`),
+          ("/hatcheries", `{"name":"Millbrook"}`),
+          ("/pens", `{"name":"East","limit_kg":100}`),
+          ("/accounts/2/token", `{}`),
+        ] {
+          expect hurried.post(path, body).status() == 201
+        }
+
+        expect hurried.put("/pens/1/limit", `{"limit_kg":900}`).status() == 200
+        expect author.with_timeout(1s).get("/pens").status() == 401
+      },
+    )
+
+    expect status == if kind == 0 { 201 } else { 200 }
+  })
+}
