@@ -32,6 +32,10 @@ The tickets are silent on this. It has the answer that the program gives today.
 - A pen's, a hatchery's or an account's name has up to 100 characters, and can't be empty or all
   white space. A blank one that's already stored still shows.
 
+### Tokens
+- A token is checked as its request arrives. So an entry that was already waiting, or being worked
+  out, still counts after its account gets a new token.
+
 ### Entries
 - Entries count in order of `at`, and then in the order that they were first recorded. `at` is from
   1970 to now. Days are in UTC.

@@ -116,5 +116,14 @@ pub Migrations is db.Schema {
         alter table account add check (id <> 1 or token_hash is null)
         """,
     ),
+    // Postgres takes a unique column for a key, whose change has to wait for any transaction that
+    // has referred to its row, as an entry does to its account. A partial index doesn't make a key.
+    db.step(
+      "token_is_not_a_key",
+      """
+        alter table account drop constraint account_token_hash_key;
+        create unique index account_by_token on account (token_hash) where token_hash is not null
+        """,
+    ),
   ]
 }
