@@ -5,7 +5,7 @@ import time
 import server/db
 import server/scenarios { Reply }
 import server/test_db
-import ./events { counting, deaths, grading, haul, last_harvest, sorting, stocking }
+import ./events { counting, deaths, grading, haul, last_harvest, sample, sorting, stocking }
 import ./scenes { add_hand, amend, entry, manager, record, send, void, with_two_hatcheries }
 import ./units { Kg }
 
@@ -229,5 +229,19 @@ test "a sorting that an earlier build stored reads as it did, and can be amended
     }
 
     expect void(2).status() == 200 and shown(1) == (1000, 500)
+  })
+}
+
+test "a sample that would make its pen too heavy to hold is refused, and changes nothing" {
+  with_two_hatcheries(() => {
+    _ = record(stocking(1, 1000, 100))
+    largest = (1, 2, units.PositiveFish(10_000_000), units.PositiveKg(1_000_000))
+    for _ in 0..2 { _ = record(counting(List.filled(100, largest))) }
+    expect shown(2) == (2_000_000_000, 200_000_000)
+
+    refused = send(sample(2, 1, 50))
+    expect refused.status() == 409 and refused.text_at("code") == "too_heavy"
+    expect shown(2) == (2_000_000_000, 200_000_000)
+    expect manager().get("/entries").int_at("items.size") == 3
   })
 }
