@@ -3,7 +3,8 @@ import ./events {
   counting, deaths, farm_after, feed, grading, haul, last_harvest, part_harvest, sample, sorting,
   stocking,
 }
-import ./seasons { Few, Job }
+import ./planner
+import ./seasons { Few, Job, PenId }
 
 const today = Moment.epoch()
 
@@ -676,4 +677,108 @@ test "after any jobs, each pen has the fish of a head count, and refuses just wh
 
 test "a head count goes on after a pen has refused one group too many" {
   expect_head_count(List.filled(100, Job.stock(1, 1)) + [Job.bury(1, 7)])
+}
+
+// ## However heavy a pen gets
+
+// README.md's limit, in mg.
+const heaviest_pen = 1 << 56
+
+type Hauls = Int where 1 <= it <= 100
+type Kilos = Int where 1 <= it <= 50
+
+// Each is as large as an entry can be. `fill` is a sample that takes a pen to just under the limit.
+type Feat =
+  | stock(PenId)
+  | feed(PenId)
+  | sample(PenId, Kilos)
+  | fill(PenId)
+  | bury(PenId)
+  | harvest(PenId)
+  | count(PenId, PenId, Hauls)
+  | pour(PenId, PenId)
+  | weigh_out(PenId, (PenId, Kilos), (PenId, Kilos?))
+
+type Feats = List<Feat> where it.size <= 16
+
+fn Feat.event(self, farm: Farm) -> Event {
+  (fish, kg) = (units.PositiveFish(10_000_000), units.PositiveKg(1_000_000))
+  match self {
+    :stock(pen) => stocking(pen, fish, kg)
+    :feed(pen) => feed(pen, kg)
+    :sample(pen, kilos) => sample(pen, 1, units.Kg.units(kilos * 1000))
+    :fill(pen) => {
+      grams = 20 * heaviest_pen / max(farm.stock_of(pen).fish(), 1)
+      sample(pen, 20_000, units.Kg.units(min(grams, kg.units)))
+    }
+    :bury(pen) => deaths(pen, fish)
+    :harvest(pen) => part_harvest(pen, fish, kg)
+    :count(from, to, hauls) => counting(List.filled(hauls, (Int(from), Int(to), fish, kg)))
+    :pour(from, to) => sorting([(from, to, 1)], [from])
+    :weigh_out(from, (left, kilos), (right, other)) => {
+      other_kg = other.map(each => units.PositiveKg(units.Kg.units(each * 1000)))
+      grading(
+        [haul(from, left, 1, units.Kg.units(kilos * 1000)), haul(from, right, 1, other_kg)],
+        [from],
+      )
+    }
+  }
+}
+
+// The most that any of the event's pens would weigh after it, if it adds weight.
+fn heaviest_after(farm: Farm, event: Event) -> F64 {
+  stock = farm.stock_of(event.pen_ids()[0])
+  match event {
+    :stocking(new) => F64(stock.mg() + to_mg(new.kg))
+    :feed(fed) => F64(stock.mg()) + F64(to_mg(fed.kg)) / 1.1
+    :sample(weighed) => F64(stock.fish()) * F64(to_mg(weighed.kg)) / F64(weighed.fish)
+    :deaths(_) | :harvest(_) => 0.0
+    :sorting(sorted) => {
+      var heads = HeadCount { pens: Map.of([1, 2, 3], id => (id, Int(farm.stock_of(id).fish()))) }
+      var most = 0.0
+      for _, mg in expected_mg(farm, sorted, heads.sort(sorted)) { most = max(most, mg) }
+      most
+    }
+  }
+}
+
+fn expect_to_hold(feats: [Feat]) {
+  first: List<Feat> = [:stock(3), :count(3, 1, 100), :count(3, 1, 100), :count(3, 2, 100)]
+  var farm = Farm {}
+  for at, feat in first + feats {
+    event = feat.event(farm)
+    var after = copy farm
+    _ = after.apply(event, today, at) catch refusal {
+      expect refusal is :pen_is_empty(_) or heaviest_after(farm, event) > F64(heaviest_pen - 1000)
+      continue
+    }
+
+    farm = after
+    for pen_id in 1..=3 {
+      expect farm.stock_of(pen_id).lots.sum(lot => Int(lot.mg)) <= heaviest_pen
+    }
+
+    _ = planner.plan(farm, Map.of([1, 2, 3, 4], id => (id, to_mg(1_000_000))), 30, 1)
+  }
+}
+
+test "the largest entries never crash, and are refused just when a pen would be too heavy" (
+  feats: Feats,
+) {
+  expect_to_hold(feats)
+}
+
+test "nothing more fits in a pen that's at the limit" {
+  expect_to_hold([:fill(1), each(Feat.stock(1), :feed(1), :count(2, 1, 1), :pour(2, 1))])
+}
+
+test "a sorting may move more weight in all than one pen can hold" {
+  expect_to_hold([:weigh_out(1, (1, 50), (3, 50))])
+}
+
+test "uncounted fish may have had more weight in all than one pen can hold" {
+  run_out: List<Feat> = [:sample(2, 50), :count(2, 3, 100)]
+  expect_to_hold(
+    run_out + [:count(1, 2, 100)] + run_out + [each(Feat.feed(2), :bury(2), :harvest(2))]
+  )
 }
