@@ -69,6 +69,9 @@ An entry has a `kind`, and may have an `at`, which is now if it's left out.
 | `sorting` | `moves`, each `{from_pen_id, to_pen_id, fish}` with `kg` if those fish were weighed, and `empties`, the pens that it leaves none behind in. With `counted: true` the numbers are exact, and each move needs `kg` |
 | `harvest` (M) | `pen_id`, `fish`, `kg`, `empties_pen` |
 
+The service can hold a pen of up to 72,057,594,037 kg, or exactly 2^56 mg. An entry that would make
+one heavier gets 409, with the code `too_heavy`.
+
 An entry in the past has every later one worked out again. On a farm of 50 pens that took 2 seconds
 for one that was 11 months late, so enter old records oldest first. Other entries wait meanwhile,
 and get 503 after five minutes, but the other routes don't wait.

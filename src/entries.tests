@@ -50,6 +50,7 @@ fn is_accepted(reply: Reply, lines: [Line], changed_id: Int) -> Bool {
         :pen_is_empty(_) => "pen_is_empty"
         :too_few_fish(_) => "too_few_fish"
         :too_many_groups(_) => "too_many_groups"
+        :too_heavy(_) => "too_heavy"
       }
     } else {
       expect reply.text_at("error").starts_with("That would break entry {broken.id}.")

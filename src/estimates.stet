@@ -97,6 +97,7 @@ fn explain(refusal: Refusal, entry_id: Int, changed_id: Int) -> error.Error {
     :too_few_fish(pen_id) =>
       ("too_few_fish", "That would leave no fish in pen {pen_id}, which isn't listed in empties.")
     :too_many_groups(pen_id) => ("too_many_groups", "Pen {pen_id} would hold too many groups.")
+    :too_heavy(pen_id) => ("too_heavy", "Pen {pen_id} would be too heavy for the service to hold.")
   }
 
   (code, reason) = own

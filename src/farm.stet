@@ -30,9 +30,20 @@ pub data Posting is Row {
   is_shared: Bool = false,  // The pen had other groups too, so this part is an estimate.
 }
 
-pub type Refusal = pen_is_empty(Int) | too_few_fish(Int) | too_many_groups(Int)
+pub type Refusal = pen_is_empty(Int) | too_few_fish(Int) | too_many_groups(Int) | too_heavy(Int)
 
 pub const max_groups_in_pen = 100
+
+// A pen's weight is kept in a Size, so this is the most that it can be.
+const max_mg_in_pen = 1 << 56
+
+// Call this before anything adds to a pen's weight, with what that would then be.
+fn check_weight(pen_id: Int, mg: i128) {
+  if mg > max_mg_in_pen { fail Refusal.too_heavy(pen_id) }
+}
+
+// What `fish` would weigh at the mean weight of `weighed`.
+fn mg_at_mean(fish: Size, weighed: Amount) -> i128 { i128(fish) * weighed.mg / weighed.fish }
 
 // A group's fish in all the pens.
 spec fn Farm.total(self, group_id: Int) -> Int {
@@ -126,9 +137,14 @@ pub fn Farm.apply(edit self, event: Event, at: Moment, entry_id: Int) -> List<Po
     if not event.names(pen_id) { identical(@pens.get(pen_id), (old @pens).get(pen_id)) }
   }
 
-  // A sorting is refused if it takes fish that aren't there, and otherwise only for a pen's groups.
+  // A sorting is refused if it takes fish that aren't there, and otherwise only for a pen's groups
+  // or its weight.
   claim if event is :sorting(sorting) {
-    if has_the_fish(old self, sorting) { succeeds or fails :too_many_groups(_) } else { fails }
+    if has_the_fish(old self, sorting) {
+      succeeds or fails :too_many_groups(_) or fails :too_heavy(_)
+    } else {
+      fails
+    }
   }
 
   // If nothing was weighed, a pen gains no more than if each fish that it's sent were one of the
@@ -212,8 +228,13 @@ pub fn Farm.group_ids(self) -> List<Int> {
 fn Farm.pen(edit self, pen_id: Int) -> edit Stock { @pens.get_or_insert(pen_id, Stock()) }
 
 fn stock_pen(edit stock: Stock, stocking: Stocking, at: Moment, group_id: Int) -> Posting {
-  claim posts_in_full(:stocking(stocking), [result])
-  claim total_fish(stock.lots) == total_fish((old stock).lots) + stocking.fish
+  claim fails == (total_mg((old stock).lots) + stocking.kg.units * 1000 > max_mg_in_pen)
+  claim if succeeds { posts_in_full(:stocking(stocking), [result]) }
+  claim if succeeds {
+    total_fish(stock.lots) == total_fish((old stock).lots) + stocking.fish
+  }
+
+  check_weight(stocking.pen_id, stock.mg() + to_mg(stocking.kg))
 
   // A stocking ends any fish that have outlasted the whole estimate.
   if stock.has_run_out() { stock.end_uncounted() }
@@ -227,6 +248,7 @@ fn feed_pen(edit stock: Stock, feed: Feed, fed_at: Moment) -> List<Posting> {
   claim total_fish(stock.lots) == total_fish((old stock).lots)
 
   if stock.is_empty() { fail Refusal.pen_is_empty(feed.pen_id) }
+  check_weight(feed.pen_id, stock.mg() + growth.gain_from(to_mg(feed.kg)))
   eaten = stock.feed(to_mg(feed.kg), fed_at)
   parts = List.filled_by(eaten.size, at => Lot { ..stock.lots[at], fish: 0, mg: eaten[at] })
   to_postings(:fed, feed.pen_id, parts)
@@ -234,11 +256,15 @@ fn feed_pen(edit stock: Stock, feed: Feed, fed_at: Moment) -> List<Posting> {
 
 fn weigh_pen(edit stock: Stock, sample: Sample) -> List<Posting> {
   claim if succeeds { result.is_empty() }
-  claim total_mg(stock.lots) == total_fish(stock.lots) * (sample.kg.units * 1000) / sample.fish
+  spec sampled_mg = total_fish((old stock).lots) * (sample.kg.units * 1000) / sample.fish
+  claim fails == ((old stock).is_empty() or sampled_mg > max_mg_in_pen)
+  claim if succeeds { total_mg(stock.lots) == sampled_mg }
   claim total_fish(stock.lots) == total_fish((old stock).lots)
 
   if stock.is_empty() { fail Refusal.pen_is_empty(sample.pen_id) }
-  stock.reweigh(sample.fish, to_mg(sample.kg))
+  weighed = Amount { fish: sample.fish, mg: to_mg(sample.kg) }
+  check_weight(sample.pen_id, mg_at_mean(stock.fish(), weighed))
+  stock.reweigh(weighed.fish, weighed.mg)
   []
 }
 

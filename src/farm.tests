@@ -749,7 +749,8 @@ fn expect_to_hold(feats: [Feat]) {
     event = feat.event(farm)
     var after = copy farm
     _ = after.apply(event, today, at) catch refusal {
-      expect refusal is :pen_is_empty(_) or heaviest_after(farm, event) > F64(heaviest_pen - 1000)
+      if refusal is :pen_is_empty(_) { continue }
+      expect refusal is :too_heavy(_) and heaviest_after(farm, event) > F64(heaviest_pen - 1000)
       continue
     }
 

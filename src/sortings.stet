@@ -72,7 +72,7 @@ fn Farm.mark_uncounted(edit self, pen_ids: [Int], sorted_at: Moment, entry_id: I
 }
 
 fn Farm.sort(edit self, sorting: Sorting, sorted_at: Moment, entry_id: Int) -> List<Posting> {
-  claim succeeds == has_the_fish(old self, sorting)
+  claim if has_the_fish(old self, sorting) { succeeds or fails :too_heavy(_) } else { fails }
   claim if succeeds {
     every posting in result { posting.kind is :moved | :counted | :emptied }
   }
@@ -128,18 +128,23 @@ fn Farm.sort(edit self, sorting: Sorting, sorted_at: Moment, entry_id: Int) -> L
 }
 
 fn Farm.deliver(edit self, loads: [Load], sorted_at: Moment) {
+  claim succeeds or fails :too_heavy(_)
   claim every pen_id: Int {
-    @fish_in(pen_id) == (old self).fish_in(pen_id) + fish_bound_for(pen_id, loads)
-      and @mg_in(pen_id) == (old self).mg_in(pen_id) + mg_bound_for(pen_id, loads)
+    if succeeds {
+      @fish_in(pen_id) == (old self).fish_in(pen_id) + fish_bound_for(pen_id, loads)
+        and @mg_in(pen_id) == (old self).mg_in(pen_id) + mg_bound_for(pen_id, loads)
+    }
   }
 
   claim every group_id: Int {
-    @total(group_id) == (old self).total(group_id) + carried(group_id, loads)
+    if succeeds {
+      @total(group_id) == (old self).total(group_id) + carried(group_id, loads)
+    }
   }
 
   claim every group_id: Int {
     every pen_id: Int {
-      if (old self).will_be_uncounted(loads, group_id, pen_id) {
+      if succeeds and (old self).will_be_uncounted(loads, group_id, pen_id) {
         is_uncounted(group_id, @lots_in(pen_id))
       }
     }
@@ -151,7 +156,9 @@ fn Farm.deliver(edit self, loads: [Load], sorted_at: Moment) {
   }
 
   for load in loads {
-    @pen(load.to_pen_id).receive(load.lots, sorted_at, load.growth, load.uncounted_growth)
+    edit pen = @pen(load.to_pen_id)
+    check_weight(load.to_pen_id, pen.mg() + load.lots.sum(lot => lot.mg))
+    pen.receive(load.lots, sorted_at, load.growth, load.uncounted_growth)
   }
 }
 

@@ -1,7 +1,7 @@
 // The estimate of what one pen holds.
 import json { Json }
 import ./growth { FloorV1, Growth, PaceV1, Rate }
-import ./shares { Phase, is_share }
+import ./shares { Phase, Weight, is_share }
 
 pub data Amount { fish: Size, mg: Size }
 
@@ -32,10 +32,7 @@ pub fn Lot.is_all_uncounted(self) -> Bool { @fish == 0 and @has_uncounted() }
 
 pub fn Lot.without_uncounted(self) -> Lot { Lot { ..self, uncounted: [] } }
 
-fn Lot.uncounted_part(self) -> Amount {
-  parts = @uncounted.map(remnant => remnant.part)
-  Amount { fish: parts.sum(part => part.fish), mg: parts.sum(part => part.mg) }
-}
+fn Lot.uncounted_part(self) -> Size { @uncounted.sum(remnant => remnant.part.fish) }
 
 pub type Stock {
   // There's one for each group, and none in an empty pen. A lot whose estimate is used up stays,
@@ -151,13 +148,22 @@ pub fn Stock.has_uncounted_group(self) -> Bool { @lots.any(lot => lot.has_uncoun
 
 pub fn Stock.has_uncounted_fish(self) -> Bool { @has_run_out() or @has_uncounted_group() }
 
-// Each lot's part of whatever is beyond the estimate. If some groups are uncounted, it's all
-// theirs.
-fn Stock.parts_beyond(self) -> List<Amount> {
+// Each lot's part of any fish that are beyond the estimate. If some groups are uncounted, they're
+// all theirs.
+fn Stock.parts_beyond(self) -> List<Size> {
   if @has_uncounted_group() {
     @lots.map(lot => lot.uncounted_part())
   } else {
-    @lots.map(lot => lot.part())
+    @lots.map(lot => lot.part().fish)
+  }
+}
+
+// The same by weight. A group's remnants may have had more in all than one pen can hold.
+fn Stock.weights_beyond(self) -> List<Weight> {
+  if @has_uncounted_group() {
+    @lots.map(lot => lot.uncounted.sum(remnant => Weight(remnant.part.mg)))
+  } else {
+    @lots.map(lot => Weight(lot.part().mg))
   }
 }
 
@@ -277,8 +283,8 @@ spec fn is_due(given: Int, fish: Int, lot: Lot, lots: [Lot]) -> Bool {
   if extra <= 0 {
     is_share(given, fish, lot.fish, total_fish(lots)) and given <= lot.fish
   } else if lots.any(other => other.has_uncounted()) {
-    whole = lots.sum(other => other.uncounted_part().fish)
-    is_share(given - lot.fish, extra, lot.uncounted_part().fish, whole) and given >= lot.fish
+    whole = lots.sum(other => other.uncounted_part())
+    is_share(given - lot.fish, extra, lot.uncounted_part(), whole) and given >= lot.fish
   } else {
     is_share(given - lot.fish, extra, lot.part().fish, lots.sum(other => other.part().fish))
       and given >= lot.fish
@@ -293,9 +299,9 @@ fn Stock.share_out(self, fish: Size) -> List<Size> {
     return shares.split(fish, @lots.map(lot => lot.fish), @phase)
   }
 
-  parts = @parts_beyond().map(part => part.fish)
+  parts = @parts_beyond()
   prove if @has_uncounted_group() {
-    parts.sum() == @lots.sum(other => other.uncounted_part().fish)
+    parts.sum() == @lots.sum(other => other.uncounted_part())
   } else {
     parts.sum() == @lots.sum(other => other.part().fish)
   }
@@ -384,9 +390,7 @@ pub fn Stock.feed(edit self, feed_mg: Size, fed_at: Moment) -> List<Size> {
   claim every at, lot in old @lots { is_share(result[at], feed_mg, lot.mg, total_mg(old @lots)) }
   claim total_fish(@lots) == total_fish(old @lots)
 
-  if @mg() == 0 {
-    return shares.split(feed_mg, @parts_beyond().map(part => part.mg))
-  }
+  if @mg() == 0 { return shares.split_wide(feed_mg, @weights_beyond()) }
 
   @growth.add_feeding(fed_at, feed_mg, @mg())
   eaten = shares.split(feed_mg, @lots.map(lot => lot.mg))

@@ -18,6 +18,7 @@ fn Farm.weighed_pens(self, moves: [Move]) -> Map<Int, Amount> {
 
 // `pens` is what `weighed_pens` gave before the loads came out.
 fn Farm.weigh(edit self, edit loads: List<Load>, pens: Map<Int, Amount>) {
+  claim succeeds or fails :too_heavy(_)
   claim if pens.is_empty() { identical(self, old self) and identical(loads, old loads) }
   claim is_same_cargo(loads, old loads)
   claim every pen_id: Int { is_same_fish(@lots_in(pen_id), (old self).lots_in(pen_id)) }
@@ -39,19 +40,23 @@ spec fn is_same_cargo(loads: [Load], others: [Load]) -> Bool {
 // The loads have come out of a pen that held `before`, or out of others. Those of its own that were
 // weighed get that mean weight, and its other fish share the rest.
 fn weigh_out(edit source: Stock, edit loads: List<Load>, pen_id: Int, before: Amount) {
+  claim succeeds or fails :too_heavy(_)
   claim is_same_cargo(loads, old loads) and is_same_fish(source.lots, (old source).lots)
 
-  var fish_out = Size(0), mg_out = Size(0)
+  // The loads may be bound for several pens, and weigh more in all than one could hold.
+  var fish_out = Size(0), mg_out = 0
   for edit load in loads {
     if load.from_pen_id == pen_id and load.weighed is some(weighed) {
+      fish = load.lots.sum(lot => lot.fish)
+      check_weight(load.to_pen_id, mg_at_mean(fish, weighed))
       reweigh_lots(edit load.lots, weighed.fish, weighed.mg)
-      fish_out += load.lots.sum(lot => lot.fish)
+      fish_out += fish
       mg_out += load.lots.sum(lot => lot.mg)
     }
   }
 
   if fish_out >= before.fish { return }
-  rest = rest_of(before, Amount { fish: fish_out, mg: mg_out })
+  rest = rest_of(before, fish_out, mg_out)
   for edit load in loads {
     if load.from_pen_id == pen_id and load.weighed is none {
       reweigh_lots(edit load.lots, rest.fish, rest.mg)
@@ -61,24 +66,24 @@ fn weigh_out(edit source: Stock, edit loads: List<Load>, pen_id: Int, before: Am
   if not source.is_empty() { source.reweigh(rest.fish, rest.mg) }
 }
 
-// What's left of a pen once `weighed` is out of it. The pen's weight was only an estimate, and all
-// of its error falls on these fish, so their mean is kept within half to twice what it was.
-fn rest_of(before: Amount, weighed: Amount) -> Amount {
-  require weighed.fish < before.fish
-  claim result.fish == before.fish - weighed.fish
+// What's left of a pen once its weighed fish are out. The pen's weight was only an estimate, and
+// all of its error falls on these fish, so their mean is kept within half to twice what it was.
+fn rest_of(before: Amount, fish_out: Size, mg_out: Int) -> Amount {
+  require fish_out < before.fish
+  claim result.fish == before.fish - fish_out
 
   // To the milligram, their mean is at least half of what it was, and at most twice.
   claim 2 * (result.mg + 1) * before.fish > before.mg * result.fish
   claim result.mg * before.fish <= 2 * before.mg * result.fish
 
   // Within those limits, they have all the rest of the weight.
-  spec rest = before.mg - weighed.mg
+  spec rest = before.mg - mg_out
   claim if before.mg * result.fish <= 2 * rest * before.fish <= 4 * before.mg * result.fish {
     result.mg == rest
   }
 
-  fish = before.fish - weighed.fish
+  fish = before.fish - fish_out
   least = i128(before.mg) * fish / before.fish / 2
   most = i128(before.mg) * fish * 2 / before.fish
-  Amount { fish, mg: Size(i128(before.mg - weighed.mg).clamp(least, most)) }
+  Amount { fish, mg: Size(i128(before.mg - mg_out).clamp(least, most)) }
 }
