@@ -149,6 +149,31 @@ def the_largest_counts_stand(hatchery):
     assert sum(counted) == 100 * most + 100 * (most - 100)
 
 
+def no_pen_gets_too_heavy_to_hold(hatchery):
+    source, heavy = add_pens("heavy", 2, 1_000_000)
+    record("stocking", pen_id=source, hatchery_id=hatchery, fish=1000, kg=100)
+    for _ in range(2):
+        record("sorting", counted=True, moves=[move(source, heavy, 10_000_000, kg=1_000_000)] * 100)
+    record("sample", pen_id=heavy, fish=20_000, kg=720_575.94)
+
+    for kind, fields in [
+        ("sample", {"pen_id": heavy, "fish": 1, "kg": 50}),
+        ("feed", {"pen_id": heavy, "kg": 42}),
+        ("stocking", {"pen_id": heavy, "hatchery_id": hatchery, "fish": 1, "kg": 38}),
+        ("sorting", {"counted": True, "moves": [move(source, heavy, 1, kg=38)]}),
+    ]:
+        try:
+            record(kind, **fields)
+            raise SystemExit(f"a {kind} made a pen too heavy")
+        except urllib.error.HTTPError as refusal:
+            assert (refusal.code, json.load(refusal)["code"]) == (409, "too_heavy")
+
+    record("stocking", pen_id=heavy, hatchery_id=hatchery, fish=1, kg=37)
+    assert call(f"/pens/{heavy}")["kg"] == 72_057_594_037
+    assert call("/warnings")["items"][0]["pen_id"] == heavy
+    assert call("/proposal")["still_crowded"] == [heavy]
+
+
 servers = [
     subprocess.Popen([os.environ["PROGRAM"]], env={**os.environ, "PORT": str(port), "ADMIN_TOKEN": TOKEN})
     for port in PORTS
@@ -161,6 +186,7 @@ try:
         racing_copies_lose_no_fish,
         the_largest_entries_add_up,
         uncounted_fish_from_every_pen_reach_every_pen,
+        no_pen_gets_too_heavy_to_hold,
     ]:
         check(call("/hatcheries", {"name": check.__name__})["id"])
 finally:
