@@ -3,10 +3,10 @@
 ## Open questions
 The tickets are silent on this. It has the answer that the program gives today.
 
-- **What if a move that's rounded up to whole loads doesn't fit the receiving pen?** It's rounded
-  down, to keep rule 4. The room is reckoned as for any move: over all the days that were asked for,
-  and at the weight of the crowded pen's heaviest group. A pen without room for one load is passed
-  over for the next choice, even if that mixes groups.
+- **Whose rate do counted fish get, if their pen also has uncounted ones?** A counted sorting within
+  the pen's estimate gives them the pen's own. One that's beyond it, even by a fish, may have found
+  any of the pen's fish. So each of its moves gets the uncounted ones' rate too, however old that
+  is, and the highest counts.
 
 ## Rules that must always hold
 1. Sorting never creates or loses a fish, and uncounted fish keep their group through it, unless it
@@ -93,8 +93,8 @@ The tickets are silent on this. It has the answer that the program gives today.
   than once has the sum of its parts, each counted once, however many moves have brought it.
 - While their pen has an estimate, their pen-mates are charged their feed, since feed goes by
   weight. Once it has none, the uncounted groups are charged all of it.
-- They keep their own growth rate, which only shows while their pen has no estimate. A counted
-  sorting that's beyond the pen's estimate gives that rate to each of its moves, beside the pen's own.
+- They keep their own growth rate for when they're counted. Until then it only shows while their pen
+  has no estimate.
 
 ### Estimates
 - A group is one stocking, even once pens are combined. The hatchery comparison says how many groups
@@ -115,11 +115,14 @@ The tickets are silent on this. It has the answer that the program gives today.
   A side that joins a pen keeps at least the rate that it came with until a new day is fed there.
 
 ### Proposals
-- The most urgent pen chooses first. It prefers a pen where groups wouldn't be mixed, and then the
-  one with the most room. A move leaves both about equally full, where there's room for that.
+- Pens choose in the order of their warnings. Each prefers a pen where groups wouldn't be mixed, and
+  then the one with the most room. A move leaves both about equally full, where there's room for it.
 - Each move is then rounded up to whole loads. It's rounded down instead if that would leave no fish
   in the crowded pen, or be more than the receiver has room for or than a move may have. A move that
   comes to no fish is left out, and one of several loads is still one move.
+- The receiver's room is reckoned as for any move: over all the days that were asked for, and at the
+  weight of the crowded pen's heaviest group. A pen without room for one load is passed over for the
+  next choice, even if that mixes groups.
 - Later moves, and `still_crowded`, are worked out from the rounded moves before them.
 - A receiver has to stay within its limit for all the days that were asked for. It can't have a
   warning, uncounted fish, or fish whose mean weight differs by over a quarter, counting those that

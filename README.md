@@ -93,7 +93,8 @@ and get 503 after five minutes, but the other routes don't wait.
 
 NOTES.md says how the estimates and corrections are made. A new build doesn't redo saved
 estimates. To redo them all, amend the oldest entry that isn't void, and change nothing in it.
-Corrections aren't saved, so they always follow the current rules.
+Corrections aren't saved, so they always follow the current rules. An older build can't read the
+estimates that this one saves, so stop the older copies before you start it.
 
 ## What's proved
 The proofs cover the calculations, and the numbers and weights in them are the service's estimates.
@@ -119,13 +120,14 @@ a calculation finishes without a crash, and that an entry other than a sorting i
   below zero, and keeps none if it's emptied.
 - **A sorting is refused if it takes fish that aren't there:** from an empty pen, or, unless it's
   counted, so many that a pen not in `empties` keeps none. The only other refusal by the estimates
-  is for too many groups in a pen.
+  is for too many groups or too much weight in a pen.
 - **Uncounted fish keep their group through a sorting,** as do fish whose pen's estimate has run
   out. They stay in their pen, or go to each pen that it's emptied into. This leaves out a pen that
   a counted sorting empties.
 
-Only tested: the weights after a sorting, which groups each move takes, and the limit on groups. So
-is all else about uncounted fish, such as when they start and end, and their part of a count.
+Only tested: the weights after a sorting, which groups each move takes, and the limits on groups and
+weight. So is all else about uncounted fish, such as when they start and end, and their part of a
+count.
 
 A move's `kg` isn't always booked in full. If a sorting empties a pen without counting, the moves
 are scaled to the pen's estimate, and so are their weights.
@@ -153,10 +155,12 @@ cut it into stretches, and when a group is fully harvested.
   That holds if some or all of its moves are the next entry, in any order, with nothing changed or
   added.
 - **Every proposed move is a whole number of loads.**
+- **The moves are in order of their pens' urgency,** given each pen's days left.
 
 Only tested: that there's room for growth as well, that the moves are accepted as a sorting, and
 that they relieve anything. So is which way a move is rounded, that it leaves a fish behind, and
-that no `load`, or a `load` of 1, rounds nothing.
+that no `load`, or a `load` of 1, rounds nothing. The days left are only tested too, as are the order
+of the warnings, and that an urgent pen isn't passed over.
 
 ## What's checked at run time, or only tested
 - **Measured counts are never overwritten by estimates.** The database refuses to delete an entry,
@@ -174,9 +178,14 @@ that no `load`, or a `load` of 1, rounds nothing.
   versions of the rules in NOTES.md.
 - That a mixed pen's groups get the same parts however many loads come out, and that fish which join
   a pen don't slow its forecast, are tested on drawn entries.
+- **Combined fish have the highest rate that the feedings of any side with an estimate give,** and
+  fish with no estimate never set it. That's tested on drawn entries, against a plain diary for each
+  side, which also checks the days that are left out.
 - **The latest fed day never pulls a growth rate below what the earlier days give.** That's
   tested on drawn entries, against the same journal without that day's feedings.
 - Proposals are tested through the routes, with and without a `load`, on pens that have had every
   kind of entry. Their rounding is tested on drawn farms, against a plain version of its rules.
+- That no entry makes a pen too heavy, or is refused when it would fit, is tested by drawing the
+  largest entries on pens that are near that limit.
 - Growth, warnings, roles, retries, and writes that race or wait are only tested. The growth model
   hasn't been checked against a real farm's records.
