@@ -177,10 +177,6 @@ fn Crowded.is_more_urgent_than(self, other: Crowded) -> Bool {
 // Sorting needs this of any three pens.
 proof fn urgency_is_an_order(a: Crowded, b: Crowded, c: Crowded) {
   claim not a.is_more_urgent_than(c) or a.is_more_urgent_than(b) or b.is_more_urgent_than(c)
-
-  prove (a.mg * c.limit_mg - c.mg * a.limit_mg) * b.mg
-    == (a.mg * b.limit_mg - b.mg * a.limit_mg) * c.mg
-      + (b.mg * c.limit_mg - c.mg * b.limit_mg) * a.mg
 }
 
 // Warnings are listed in this order, and pens choose in it.
