@@ -37,6 +37,16 @@ test "a token that an earlier build stored for the admin is ended" {
   })
 }
 
+test "the database refuses to give two accounts one token" {
+  with_server(() => {
+    for name in ["ann", "bob"] { _ = add_hand(name) }
+    with db.Db = test_db.of_scene() {
+      expect db.execute("update account set token_hash = 'a hash' where id = 2") == 1
+      expect db.execute("update account set token_hash = 'a hash' where id = 3") fails _
+    }
+  })
+}
+
 type AccountId = Int where 1 <= it <= 3
 type Requests = List<AccountId> where it.size <= 6
 
