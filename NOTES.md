@@ -22,8 +22,8 @@ The tickets are silent on this. It has the answer that the program gives today.
 7. The latest fed day never pulls a growth rate below what the earlier days give.
 8. Every proposed move is a whole number of loads.
 9. A `load` of 1 rounds nothing.
-10. Combined fish never get a lower rate than the feedings of any side with an estimate give, however
-    many moves brought them.
+10. Combined fish never get a lower rate than the feedings of any side with an estimate give,
+    however many moves brought them.
 11. Fish that have no estimate never set the rate of fish that have one.
 12. No pen chooses before a more urgent one.
 
@@ -112,7 +112,8 @@ The tickets are silent on this. It has the answer that the program gives today.
   all of its pen's sides with it.
 - The rate is also worked out as if the latest fed day's feedings hadn't been recorded. Pens,
   warnings and proposals use the higher of the two, so it's at least 1% until a second day is fed.
-  A side that joins a pen keeps at least the rate that it came with until a new day is fed there.
+  Fish that join a pen with an estimate of their own keep at least the rate that they came with,
+  until a new day is fed there.
 
 ### Proposals
 - Pens choose in the order of their warnings. Each prefers a pen where groups wouldn't be mixed, and

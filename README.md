@@ -159,8 +159,8 @@ cut it into stretches, and when a group is fully harvested.
 
 Only tested: that there's room for growth as well, that the moves are accepted as a sorting, and
 that they relieve anything. So is which way a move is rounded, that it leaves a fish behind, and
-that no `load`, or a `load` of 1, rounds nothing. The days left are only tested too, as are the order
-of the warnings, and that an urgent pen isn't passed over.
+that no `load`, or a `load` of 1, rounds nothing. The days left are only tested too, as are the
+order of the warnings, and that an urgent pen isn't passed over.
 
 ## What's checked at run time, or only tested
 - **Measured counts are never overwritten by estimates.** The database refuses to delete an entry,
