@@ -83,11 +83,11 @@ and get 503 after five minutes, but the other routes don't wait.
 - A count doesn't adjust the pens that the same fish were split from earlier.
 - Where counted and estimated fish of one group meet again, one stay may show a gain and another too
   large a loss.
-- Nobody knows how fast fish grew while they had no estimate. A day on which they were ever without
-  one is left out of their growth rate, unless they were fed that day while they had one. Earlier
-  days take its place among the 14 that are averaged.
-- Any other day with no recorded feed counts as no growth, so **a gap in the feed records can hide a
-  warning.**
+- A counted sorting that's beyond its pen's estimate, even by one fish, gives each of its moves the
+  rate of the pen's uncounted fish if that's higher, however old it is. That can bring a false
+  warning.
+- While fish have an estimate, a day with no recorded feed counts as no growth, so **a gap in the
+  feed records can hide a warning.**
 - **If a pen's feed isn't recorded and it isn't sampled, warnings and proposals go by an old
   weight.** Its fish don't grow in the estimate, and a part harvest's weight isn't used.
 
