@@ -4,10 +4,10 @@ import json
 import keys
 import server/scenarios
 import ./event { Event }
-import ./events { feed, last_harvest, sorting, stocking }
+import ./testing/events { feed, last_harvest, sorting, stocking }
 import ./farm { Farm, Posting }
-import ./scenes { manager, record, void, with_two_hatcheries }
-import ./seasons { Job }
+import ./testing/scenes { manager, record, void, with_two_hatcheries }
+import ./testing/seasons { Job }
 import ./units { to_mg }
 
 with scenarios, Keys, KeyChecks = scenes.fake_keys()

@@ -1,8 +1,10 @@
 import sim
 import tasks
-import ./events { counting, deaths, last_harvest, part_harvest, sorting, stays_after, stocking }
+import ./testing/events {
+  counting, deaths, last_harvest, part_harvest, sorting, stays_after, stocking,
+}
 import ./farm { Farm }
-import ./seasons { Job, season }
+import ./testing/seasons { Job, season }
 import ./units
 
 fn outline(stays: [Stay]) -> List<(Int, Int, Int)> {

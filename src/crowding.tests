@@ -2,11 +2,11 @@ import json
 import keys
 import server/scenarios
 import ./event { Sorting }
-import ./events { stocking }
-import ./scenes {
+import ./testing/events { stocking }
+import ./testing/scenes {
   add_hand, add_hatchery, add_pen, manager, record, with_server, with_two_hatcheries,
 }
-import ./seasons { Headroom, Job, PenId, SmallLoad }
+import ./testing/seasons { Headroom, Job, PenId, SmallLoad }
 
 with scenarios, Keys, keys.KeyChecks = scenes.fake_keys()
 

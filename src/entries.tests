@@ -7,10 +7,12 @@ import time
 import server/db
 import server/scenarios { Reply }
 import server/test_db
-import ./events { deaths, last_harvest, sorting, stocking }
+import ./testing/events { deaths, last_harvest, sorting, stocking }
 import ./farm { Farm, Refusal }
-import ./scenes { add_pen, amend, fish_in, manager, record, send, void, with_two_hatcheries }
-import ./seasons { Job }
+import ./testing/scenes {
+  add_pen, amend, fish_in, manager, record, send, void, with_two_hatcheries,
+}
+import ./testing/seasons { Job }
 import ./units { to_kg }
 
 with scenarios, Keys, KeyChecks = scenes.fake_keys()

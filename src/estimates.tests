@@ -1,8 +1,8 @@
 import keys
 import server/scenarios
 import server/test_db
-import ./events { deaths, stocking }
-import ./scenes { fish_in, record, with_farm }
+import ./testing/events { deaths, stocking }
+import ./testing/scenes { fish_in, record, with_farm }
 
 with scenarios, Keys, keys.KeyChecks = scenes.fake_keys()
 

@@ -1,10 +1,10 @@
 import json
-import ./events {
+import ./testing/events {
   counting, deaths, farm_after, feed, grading, haul, last_harvest, part_harvest, sample, sorting,
   stocking,
 }
 import ./planner
-import ./seasons { Few, Job, PenId }
+import ./testing/seasons { Few, Job, PenId }
 
 const today = Moment.epoch()
 

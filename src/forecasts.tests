@@ -3,8 +3,8 @@ import keys
 import time
 import server/scenarios
 import ./event { Event }
-import ./events { counting, deaths, feed, part_harvest, sorting, stocking }
-import ./scenes { add_hatchery, add_pen, manager, record, with_server }
+import ./testing/events { counting, deaths, feed, part_harvest, sorting, stocking }
+import ./testing/scenes { add_hatchery, add_pen, manager, record, with_server }
 import ./units { PositiveKg }
 
 with scenarios, Keys, keys.KeyChecks = scenes.fake_keys()

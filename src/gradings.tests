@@ -5,8 +5,8 @@ import time
 import server/db
 import server/scenarios { Reply }
 import server/test_db
-import ./events { counting, deaths, grading, haul, last_harvest, sample, sorting, stocking }
-import ./scenes { add_hand, amend, entry, manager, record, send, void, with_two_hatcheries }
+import ./testing/events { counting, deaths, grading, haul, last_harvest, sample, sorting, stocking }
+import ./testing/scenes { add_hand, amend, entry, manager, record, send, void, with_two_hatcheries }
 import ./units { Kg }
 
 with scenarios, Keys, keys.KeyChecks = scenes.fake_keys()

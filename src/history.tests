@@ -1,4 +1,4 @@
-import ./events { counting, deaths, last_harvest, sorting, stays_after, stocking }
+import ./testing/events { counting, deaths, last_harvest, sorting, stays_after, stocking }
 
 fn Stay.outline(self) -> (Int, Int, Int, Bool) { (@pen_id, @opening, @closing, @is_over) }
 

@@ -5,8 +5,8 @@ import tasks
 import server/scenarios { Reply, TestClient, anonymous, kill, start }
 import server/test_db
 import ./event { Event }
-import ./events { deaths, feed, last_harvest, part_harvest, sample, sorting, stocking }
-import ./scenes {
+import ./testing/events { deaths, feed, last_harvest, part_harvest, sample, sorting, stocking }
+import ./testing/scenes {
   add_hand, add_hatchery, amend, entry, fish_in, manager, record, send, void, with_farm,
   with_server, with_token,
 }

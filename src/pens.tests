@@ -1,8 +1,8 @@
 // What the routes show of fish that outlast their pen's estimate.
 import keys
 import server/scenarios
-import ./events { last_harvest, part_harvest, sorting, stocking }
-import ./scenes { manager, record, with_two_hatcheries }
+import ./testing/events { last_harvest, part_harvest, sorting, stocking }
+import ./testing/scenes { manager, record, with_two_hatcheries }
 
 with scenarios, Keys, keys.KeyChecks = scenes.fake_keys()
 

@@ -1,7 +1,7 @@
 import ./event { Event }
-import ./events { farm_after, feed, part_harvest, sorting, stocking }
+import ./testing/events { farm_after, feed, part_harvest, sorting, stocking }
 import ./farm { Farm }
-import ./seasons { Headroom, Job, SmallLoad }
+import ./testing/seasons { Headroom, Job, SmallLoad }
 import ./units
 
 const kg = 1_000_000

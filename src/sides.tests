@@ -1,9 +1,9 @@
 // Growth rates, against a plain diary for each side that has joined a pen. A diary keeps every day,
 // and is never merged with another.
 import ./event { Event, Move, Sorting }
-import ./events { counting, deaths, feed }
+import ./testing/events { counting, deaths, feed }
 import ./farm { Farm, Posting }
-import ./seasons { Few, Job, PenId }
+import ./testing/seasons { Few, Job, PenId }
 import ./units { to_mg }
 
 // A side that has run out becomes uncounted once a sorting names its pen.

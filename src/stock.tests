@@ -1,7 +1,7 @@
 import ./event { Event, Sorting }
-import ./events { counting, deaths, feed, stocking }
+import ./testing/events { counting, deaths, feed, stocking }
 import ./farm { Farm, Posting }
-import ./seasons { Job, PenId }
+import ./testing/seasons { Job, PenId }
 import ./units { to_mg }
 
 test "a pen that an earlier build saved keeps its figures, and goes on from them" {

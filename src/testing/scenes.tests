@@ -5,9 +5,9 @@ import keys { FakeKeys }
 import server/db { Schema }
 import server/scenarios { Reply, TestClient, as_user }
 import server/test_db
-import ./event { Event }
-import ./main
-import ./database
+import ../event { Event }
+import ../main
+import ../database
 
 const admin_token: Str = "the admin's token for tests"
 

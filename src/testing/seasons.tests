@@ -1,11 +1,11 @@
 // Work on a small farm, for tests to draw. There are few pens and few fish, so that groups mix,
 // estimates run out and many jobs are refused.
-import ./event { Event, Move, Sorting }
+import ../event { Event, Move, Sorting }
 import ./events {
   deaths, feed, grading, haul, last_harvest, part_harvest, sample, sorting, stocking,
 }
-import ./farm { Farm }
-import ./units
+import ../farm { Farm }
+import ../units
 
 pub type PenId = Int where 1 <= it <= 3
 pub type Few = Int where 1 <= it <= 40

@@ -1,8 +1,8 @@
 // Short ways to write events in tests.
-import ./event { Deaths, Event, Feed, Harvest, Move, Sample, Sorting, Stocking }
-import ./farm { Farm }
-import ./history { Origin, Stay, Step }
-import ./units { CountedFish, CountedKg, PositiveFish, PositiveKg }
+import ../event { Deaths, Event, Feed, Harvest, Move, Sample, Sorting, Stocking }
+import ../farm { Farm }
+import ../history { Origin, Stay, Step }
+import ../units { CountedFish, CountedKg, PositiveFish, PositiveKg }
 
 pub fn stocking(pen_id: Int, fish: PositiveFish, kg: PositiveKg, hatchery_id: Int = 1) -> Event {
   :stocking(Stocking { pen_id, hatchery_id, fish, kg })
