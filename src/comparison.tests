@@ -4,9 +4,9 @@ import json
 import keys
 import server/scenarios
 import ./event { Event }
-import ./testing/events { feed, last_harvest, sorting, stocking }
 import ./farm { Farm, Posting }
-import ./testing/scenes { manager, record, void, with_two_hatcheries }
+import ./testing/events { feed, last_harvest, sorting, stocking }
+import ./testing/scenes { manager, record, void, with_farm }
 import ./testing/seasons { Job }
 import ./units { to_mg }
 
@@ -108,7 +108,7 @@ type SomeJobs = List<Job> where it.size <= 14
 test "after any jobs, the comparison agrees with the histories, and counts everything once" (
   jobs: SomeJobs,
 ) {
-  with_two_hatcheries(() => {
+  with_farm(() => {
     var books = Books {}
     for event in seasons.planned(jobs) + [1, 2, 3].map(pen_id => feed(pen_id, 0.7)) {
       books.record(event)
@@ -130,7 +130,7 @@ test "after any jobs, the comparison agrees with the histories, and counts every
 }
 
 test "groups count as mixed even if a sorting has parted them again" {
-  with_two_hatcheries(() => {
+  with_farm(() => {
     split = each(sorting([(1, 2, 1)]), sorting([(1, 2, 1), (1, 1, 1)], empties: [1]))
     parted = [stocking(1, 1, 1), stocking(1, 1, 1), split]
     for event in parted[..] + [last_harvest(1, 1, 2), last_harvest(2, 1, 2)] { _ = record(event) }

@@ -1,9 +1,9 @@
 import sim
 import tasks
+import ./farm { Farm }
 import ./testing/events {
   counting, deaths, last_harvest, part_harvest, sorting, stays_after, stocking,
 }
-import ./farm { Farm }
 import ./testing/seasons { Job, season }
 import ./units
 

@@ -3,9 +3,7 @@ import keys
 import server/scenarios
 import ./event { Sorting }
 import ./testing/events { stocking }
-import ./testing/scenes {
-  add_hand, add_hatchery, add_pen, manager, record, with_server, with_two_hatcheries,
-}
+import ./testing/scenes { add_hand, add_pen, manager, record, with_farm }
 import ./testing/seasons { Headroom, Job, PenId, SmallLoad }
 
 with scenarios, Keys, keys.KeyChecks = scenes.fake_keys()
@@ -29,9 +27,9 @@ test "after any jobs, recording a proposal leaves each receiver within its limit
   load: SmallLoad,
 ) {
   query = each("days={days}", "days={days}&load={load}")
-  with_two_hatcheries(() => {
+  with_farm(() => {
     // A refused name uses up an id, so the pens' ids don't follow from their positions.
-    expect manager().post("/pens", `{"name":"North","limit_kg":1}`).status() == 409
+    expect manager().post("/pens", `{"name":"Pen 1","limit_kg":1}`).status() == 409
     pen_ids = [1, 2, 3, add_pen("East"), add_pen("West")]
     expect pen_ids[4] > 5
 
@@ -62,16 +60,6 @@ test "after any jobs, recording a proposal leaves each receiver within its limit
 
 // ## Tank loads
 
-// Pen 1 is stocked with 10,000 fish that weigh `kg`, and pen 2 is empty.
-fn with_two_pens(limits_kg: (Int, Int), kg: units.PositiveKg, scene: fn()) {
-  with_server(() => {
-    _ = add_hatchery("Clearwater")
-    _ = record(stocking(add_pen("P", limits_kg.0), 10_000, kg))
-    _ = add_pen("Q", limits_kg.1)
-    scene()
-  })
-}
-
 // The moves as (from, to, fish), and the pens that are still crowded.
 fn proposal(query: Str) -> (List<(Int, Int, Int)>, List<Int>) {
   made = json.decode_strict<Plan>(manager().get("/proposal?{query}").body)
@@ -79,7 +67,8 @@ fn proposal(query: Str) -> (List<(Int, Int, Int)>, List<Int>) {
 }
 
 test "a move is rounded up to whole loads, unless it's whole loads already" {
-  with_two_pens((3000, 2000), 3200, () => {
+  with_farm([3000, 2000], () => {
+    _ = record(stocking(1, 10_000, 3200))
     for query in ["days=0", "days=0&load=1", "days=0&load=500"] {
       expect proposal(query) == ([(1, 2, 4000)], [])
     }
@@ -89,7 +78,8 @@ test "a move is rounded up to whole loads, unless it's whole loads already" {
 }
 
 test "a hand asks for whole loads, and records the moves as they are" {
-  with_two_pens((3000, 2000), 3200, () => {
+  with_farm([3000, 2000], () => {
+    _ = record(stocking(1, 10_000, 3200))
     ann = add_hand("ann")
     reply = ann.get("/proposal?days=0&load=300")
     expect reply.body
@@ -103,7 +93,8 @@ test "a hand asks for whole loads, and records the moves as they are" {
 }
 
 test "a move is rounded down if it would leave no fish, and left out if it then has none" {
-  with_two_pens((3000, 10_000), 3200, () => {
+  with_farm([3000, 10_000], () => {
+    _ = record(stocking(1, 10_000, 3200))
     expect proposal("days=0") == ([(1, 2, 7693)], [])
     expect proposal("days=0&load=500") == ([(1, 2, 8000)], [])
     expect proposal("days=0&load=5000") == ([(1, 2, 5000)], [])
@@ -112,14 +103,16 @@ test "a move is rounded down if it would leave no fish, and left out if it then 
 }
 
 test "a pen is still crowded if its move was rounded down to too few" {
-  with_two_pens((1000, 10_000), 3200, () => {
+  with_farm([1000, 10_000], () => {
+    _ = record(stocking(1, 10_000, 3200))
     expect proposal("days=0") == ([(1, 2, 9091)], [])
     expect proposal("days=0&load=6000") == ([(1, 2, 6000)], [1])
   })
 }
 
 test "a later move is worked out from the rounded one before it" {
-  with_two_pens((3000, 10_000), 3200, () => {
+  with_farm([3000, 10_000], () => {
+    _ = record(stocking(1, 10_000, 3200))
     _ = record(stocking(add_pen("S", 3000), 10_000, 3200))
     expect proposal("days=0") == ([(1, 2, 7693), (3, 2, 5917)], [])
     expect proposal("days=0&load=450") == ([(1, 2, 8100), (3, 2, 5850)], [])
@@ -127,14 +120,16 @@ test "a later move is worked out from the rounded one before it" {
 }
 
 test "a load works with any days" {
-  with_two_pens((3000, 3000), 2500, () => {
+  with_farm([3000, 3000], () => {
+    _ = record(stocking(1, 10_000, 2500))
     expect proposal("load=400") == ([(1, 2, 5200)], [])
     expect proposal("days=7&load=400") == ([], [])
   })
 }
 
 test "a load has to be a whole number from 1 to 10,000, and only a proposal reads it" {
-  with_two_pens((3000, 2000), 3200, () => {
+  with_farm([3000, 2000], () => {
+    _ = record(stocking(1, 10_000, 3200))
     for load in ["0", "-1", "2.5", "many", "10001", ""] {
       expect manager().get("/proposal?days=0&load={load}").status() == 400
       expect manager().get("/warnings?load={load}").status() == 200
@@ -144,28 +139,20 @@ test "a load has to be a whole number from 1 to 10,000, and only a proposal read
 
 // ## Urgency
 
-// Each pen is (limit in kg, fish, kg), and one with no fish is empty.
-fn with_pens(pens: [(Int, units.CountedFish, units.CountedKg)], scene: fn()) {
-  with_server(() => {
-    _ = add_hatchery("Clearwater")
-    for at, (limit_kg, fish, kg) in pens {
-      pen_id = add_pen("Pen {at + 1}", limit_kg)
-      if fish > 0 { _ = record(stocking(pen_id, fish, kg)) }
-    }
-
-    scene()
-  })
-}
-
 test "a pen at twice its limit chooses before one that's 1 kg over" {
-  with_pens([(3000, 30_000, 3001), (3000, 12_000, 6000), (4000, 0, 0)], () => {
+  with_farm([3000, 3000, 4000], () => {
+    for event in [stocking(1, 30_000, 3001), stocking(2, 12_000, 6000)] { _ = record(event) }
     expect warned_pens(0) == [2, 1]
     expect proposal("days=0") == ([(2, 3, 6858)], [1])
   })
 }
 
 test "pens with as many days left are listed by the part of their limit, and then as they were added" {
-  with_pens([(10_000, 22_000, 11_000), (300, 1200, 600), (600, 2400, 1200)], () => {
+  with_farm([10_000, 300, 600], () => {
+    for event in [stocking(1, 22_000, 11_000), stocking(2, 1200, 600), stocking(3, 2400, 1200)] {
+      _ = record(event)
+    }
+
     expect warned_pens(30) == [2, 3, 1]
   })
 }
@@ -182,7 +169,8 @@ test "no pen is listed, or chooses, before a more urgent one" (
     (100 * limit, units.CountedFish(limit * full * 100), units.CountedKg(kg))
   })
 
-  with_pens(stocked + [(400, 0, 0)], () => {
+  with_farm(stocked.map(((limit_kg, _, _)) => limit_kg) + [400], () => {
+    for at, (_, fish, kg) in stocked { _ = record(stocking(at + 1, fish, kg)) }
     warnings = manager().get("/warnings")
     listed = warned_pens(30)
     ranks = List.filled_by(listed.size, at => {

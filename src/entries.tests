@@ -7,11 +7,9 @@ import time
 import server/db
 import server/scenarios { Reply }
 import server/test_db
-import ./testing/events { deaths, last_harvest, sorting, stocking }
 import ./farm { Farm, Refusal }
-import ./testing/scenes {
-  add_pen, amend, fish_in, manager, record, send, void, with_two_hatcheries,
-}
+import ./testing/events { deaths, last_harvest, sorting, stocking }
+import ./testing/scenes { add_pen, amend, fish_in, manager, record, send, void, with_farm }
 import ./testing/seasons { Job }
 import ./units { to_kg }
 
@@ -183,7 +181,7 @@ test "any mix of late, amended and voided entries gives the figures of that jour
   shortfall: Shortfall?,
 ) {
   var journal = Journal {}, out_of_order = List<Text>()
-  with_two_hatcheries(() => {
+  with_farm(() => {
     _ = add_pen("Padding")
     if shortfall is some(count) { journal.pad(count) }
     for event in seasons.planned([]) { journal.add(1, event) }
@@ -198,7 +196,7 @@ test "any mix of late, amended and voided entries gives the figures of that jour
     out_of_order = figures(journal.lines)
   })
 
-  with_two_hatcheries(() => {
+  with_farm(() => {
     for line in in_order(journal.lines).filter(line => not line.is_padding()) {
       // The figures name groups by id, so each entry gets the one that it had.
       with db.Db = test_db.of_scene() {
@@ -213,7 +211,7 @@ test "any mix of late, amended and voided entries gives the figures of that jour
 }
 
 test "entries of one time count in the order recorded, wherever the edge of a batch falls" {
-  with_two_hatcheries(() => {
+  with_farm(() => {
     _ = add_pen("Padding")
     var journal = Journal {}
     journal.pad(each(0..=5))
@@ -233,7 +231,7 @@ test "entries of one time count in the order recorded, wherever the edge of a ba
 }
 
 test "late entries and changes that race all count, and a reader never sees half a replay" {
-  with_two_hatcheries(() => {
+  with_farm(() => {
     stocked = record(stocking(1, 1000, 50), date(1))
     slip = record(deaths(1, 200), date(1))
     _ = record(sorting([(1, 2, 1), (1, 3, 1)], [1]), date(3))

@@ -1,9 +1,9 @@
 import json
+import ./planner
 import ./testing/events {
   counting, deaths, farm_after, feed, grading, haul, last_harvest, part_harvest, sample, sorting,
   stocking,
 }
-import ./planner
 import ./testing/seasons { Few, Job, PenId }
 
 const today = Moment.epoch()

@@ -4,19 +4,10 @@ import time
 import server/scenarios
 import ./event { Event }
 import ./testing/events { counting, deaths, feed, part_harvest, sorting, stocking }
-import ./testing/scenes { add_hatchery, add_pen, manager, record, with_server }
+import ./testing/scenes { manager, record, with_farm }
 import ./units { PositiveKg }
 
 with scenarios, Keys, keys.KeyChecks = scenes.fake_keys()
-
-// The pens are numbered from 1.
-fn with_pens(limits_kg: [Int], scene: fn()) {
-  with_server(() => {
-    _ = add_hatchery("Clearwater")
-    for at, limit_kg in limits_kg { _ = add_pen("Pen {at + 1}", limit_kg) }
-    scene()
-  })
-}
 
 // Days are written as "03-01", and are in 2026.
 fn record_on(day: Str, event: Event) { _ = record(event, "2026-{day}") }
@@ -48,7 +39,7 @@ test "a pen keeps its warning, however many tank loads brought its fish" {
     List.filled(4, sorting([(1, 2, 2000)])) + [sorting([(1, 2, 2000)], [1])],
   )
 
-  with_pens([5000, 5000], () => {
+  with_farm([5000, 5000], () => {
     record_on("03-01", stocking(1, 10_000, 2500))
     record_on("03-01", stocking(2, 3000, 800))
     feed_daily(2, 10, "03-01", "03-20")
@@ -65,7 +56,7 @@ test "a pen keeps its warning, however many tank loads brought its fish" {
 test "new fish don't take the rate of fry whose estimate ran out long ago" {
   run_out = each(part_harvest(1, 10_000, 72), deaths(1, 10_000))
   is_moved_in = each(false, true)
-  with_pens([1500, 1500], () => {
+  with_farm([1500, 1500], () => {
     record_on("03-01", stocking(1, 10_000, 50))
     feed_daily(1, 2.5, "03-01", "03-10")
     record_on("03-11", run_out)
@@ -80,7 +71,7 @@ test "new fish don't take the rate of fry whose estimate ran out long ago" {
 }
 
 test "uncounted fish give no rate to the pen that they join, until a count finds them" {
-  with_pens([1500, 1500], () => {
+  with_farm([1500, 1500], () => {
     record_on("03-01", stocking(1, 10_000, 50))
     feed_daily(1, 2.5, "03-01", "03-10")
     record_on("03-11", deaths(1, 10_000))
@@ -96,7 +87,7 @@ test "uncounted fish give no rate to the pen that they join, until a count finds
 
 test "fish that outlasted their estimate keep their rate and their warning once they're counted" {
   to = each(2, 1)
-  with_pens([5000, 300], () => {
+  with_farm([5000, 300], () => {
     record_on("03-01", stocking(1, 10_000, 2000))
     feed_daily(1, 24, "03-01", "03-20")
     record_on("03-20", part_harvest(1, 10_000, 2400))

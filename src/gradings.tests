@@ -6,7 +6,7 @@ import server/db
 import server/scenarios { Reply }
 import server/test_db
 import ./testing/events { counting, deaths, grading, haul, last_harvest, sample, sorting, stocking }
-import ./testing/scenes { add_hand, amend, entry, manager, record, send, void, with_two_hatcheries }
+import ./testing/scenes { add_hand, amend, entry, manager, record, send, void, with_farm }
 import ./units { Kg }
 
 with scenarios, Keys, keys.KeyChecks = scenes.fake_keys()
@@ -17,7 +17,7 @@ fn shown(pen_id: Int) -> (Int, Kg) {
 }
 
 test "after a weighed grading, the warning is for the pen that got the big fish" {
-  with_two_hatcheries(() => {
+  with_farm(() => {
     for pen_id in 2..=3 {
       expect manager().put("/pens/{pen_id}/limit", `{"limit_kg":1400}`).status() == 200
     }
@@ -37,7 +37,7 @@ test "after a weighed grading, the warning is for the pen that got the big fish"
 }
 
 test "the fish that weren't weighed share the rest of their pen's weight" {
-  with_two_hatcheries(() => {
+  with_farm(() => {
     _ = record(stocking(1, 10_000, 2500))
     _ = record(grading([haul(1, 2, 4000, 1480), haul(1, 3, 1000)]))
     expect shown(1) == (5000, 850) and shown(2) == (4000, 1480) and shown(3) == (1000, 170)
@@ -45,7 +45,7 @@ test "the fish that weren't weighed share the rest of their pen's weight" {
 }
 
 test "the fish that weren't weighed keep at least half of their mean weight" {
-  with_two_hatcheries(() => {
+  with_farm(() => {
     _ = record(stocking(1, 10_000, 2500))
     _ = record(grading([haul(1, 2, 4000, 2400)]))
     expect shown(1) == (6000, 750) and shown(2) == (4000, 2400)
@@ -53,7 +53,7 @@ test "the fish that weren't weighed keep at least half of their mean weight" {
 }
 
 test "the fish that weren't weighed get at most twice their mean weight" {
-  with_two_hatcheries(() => {
+  with_farm(() => {
     _ = record(stocking(1, 10_000, 2500))
     _ = record(grading([haul(1, 2, 9000, 900)]))
     expect shown(1) == (1000, 500) and shown(2) == (9000, 900)
@@ -61,7 +61,7 @@ test "the fish that weren't weighed get at most twice their mean weight" {
 }
 
 test "a move's weight has a stocking's limits" {
-  with_two_hatcheries(() => {
+  with_farm(() => {
     _ = record(stocking(1, 10_000, 2500))
     for (fish, kg, status) in [
       (1, "51", 400),
@@ -97,7 +97,7 @@ fn survivals() -> List<(Int, Text)> {
 }
 
 test "each move of a counted sorting needs a weight" {
-  with_two_hatcheries(() => {
+  with_farm(() => {
     _ = record(stocking(1, 10_000, 2500))
     moves =
       `[{"from_pen_id":1,"to_pen_id":2,"fish":10,"kg":5},{"from_pen_id":1,"to_pen_id":3,"fish":9}]`
@@ -109,7 +109,7 @@ test "each move of a counted sorting needs a weight" {
 }
 
 test "groups that are counted as they're combined keep their own survival" {
-  with_two_hatcheries(() => {
+  with_farm(() => {
     _ = record(stocking(1, 10_000, 5000), day(0))
     _ = record(stocking(2, 10_000, 5000, hatchery_id: 2), day(0))
     combined = counting([(1, 1, 9500, 4750), (2, 1, 8000, 4000)], [1, 2])
@@ -124,7 +124,7 @@ test "groups that are counted as they're combined keep their own survival" {
 }
 
 test "a count may be over the estimate, and a recount finds the fish that were uncounted" {
-  with_two_hatcheries(() => {
+  with_farm(() => {
     for event in [stocking(1, 1000, 400), stocking(2, 1000, 400, hatchery_id: 2)] {
       _ = record(event)
     }
@@ -148,7 +148,7 @@ fn corrections(group: Reply) -> List<Int> {
 }
 
 test "fish that were counted into two pens are charged each pen's own loss" {
-  with_two_hatcheries(() => {
+  with_farm(() => {
     _ = record(stocking(1, 10_000, 5000), day(0))
     _ = record(stocking(3, 5000, 2500, hatchery_id: 2), day(0))
     _ = record(counting([(1, 2, 6000, 3000), (1, 3, 4000, 2000)], [1]), day(100))
@@ -163,7 +163,7 @@ test "fish that were counted into two pens are charged each pen's own loss" {
 }
 
 test "fish that stay put are in the stretch that the counted ones have left" {
-  with_two_hatcheries(() => {
+  with_farm(() => {
     _ = record(stocking(1, 10_000, 5000), day(0))
     _ = record(counting([(1, 2, 6000, 3000)]), day(100))
     expect shown(1) == (4000, 2000)
@@ -179,7 +179,7 @@ test "fish that stay put are in the stretch that the counted ones have left" {
 }
 
 test "a recount keeps the losses before it apart from the loss or the surplus after it" {
-  with_two_hatcheries(() => {
+  with_farm(() => {
     _ = record(stocking(1, 10_000, 5000), day(0))
     _ = record(counting([(1, 1, 8000, 4000)], [1]), day(100))
     _ = record(sorting([(1, 2, 4000)]), day(200))
@@ -196,7 +196,7 @@ test "a recount keeps the losses before it apart from the loss or the surplus af
 }
 
 test "where counted and estimated fish meet, only the estimated ones are rescaled" {
-  with_two_hatcheries(() => {
+  with_farm(() => {
     _ = record(stocking(1, 10_000, 5000), day(0))
     _ = record(sorting([(1, 2, 5000)]), day(0))
     _ = record(counting([(1, 2, 6000, 3000)], [1]), day(100))
@@ -212,7 +212,7 @@ test "where counted and estimated fish meet, only the estimated ones are rescale
 }
 
 test "a sorting that an earlier build stored reads as it did, and can be amended or voided" {
-  with_two_hatcheries(() => {
+  with_farm(() => {
     _ = record(stocking(1, 1000, 500), day(0))
     stored = `{"kind":"sorting","moves":[{"from_pen_id":1,"to_pen_id":2,"fish":300}],"empties":[]}`
     with db.Db = test_db.of_scene() {
@@ -233,7 +233,7 @@ test "a sorting that an earlier build stored reads as it did, and can be amended
 }
 
 test "a sample that would make its pen too heavy to hold is refused, and changes nothing" {
-  with_two_hatcheries(() => {
+  with_farm(() => {
     _ = record(stocking(1, 1000, 100))
     largest = (1, 2, units.PositiveFish(10_000_000), units.PositiveKg(1_000_000))
     for _ in 0..2 { _ = record(counting(List.filled(100, largest))) }

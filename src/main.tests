@@ -5,12 +5,12 @@ import tasks
 import server/scenarios { Reply, TestClient, anonymous, kill, start }
 import server/test_db
 import ./event { Event }
+import ./estimates
 import ./testing/events { deaths, feed, last_harvest, part_harvest, sample, sorting, stocking }
 import ./testing/scenes {
   add_hand, add_hatchery, amend, entry, fish_in, manager, record, send, void, with_farm,
   with_server, with_token,
 }
-import ./estimates
 
 with scenarios, Keys, KeyChecks = scenes.fake_keys()
 
@@ -382,10 +382,9 @@ test "a group is corrected once its last pen is harvested, and again if that cou
 
 test "hatcheries are compared by their fully harvested groups, even after mixing" {
   with_farm(() => {
-    other = add_hatchery("Millbrook")
     for event in [
       stocking(1, 1000, 100),
-      stocking(2, 1000, 100, other),
+      stocking(2, 1000, 100, hatchery_id: 2),
       feed(1, 110),
       feed(2, 110),
       deaths(1, 200),
@@ -680,7 +679,7 @@ test "whichever write to the journal is under way, every other route answers at 
         for path in readable_paths + ["/accounts"] { expect hurried.get(path).status() == 200 }
         for (path, body) in [
           ("/accounts", `{"name":"bob","role":"hand"}`),
-          ("/hatcheries", `{"name":"Millbrook"}`),
+          ("/hatcheries", `{"name":"Stonebridge"}`),
           ("/pens", `{"name":"East","limit_kg":100}`),
           ("/accounts/2/token", `{}`),
         ] {

@@ -2,26 +2,22 @@
 import keys
 import server/scenarios
 import ./testing/events { last_harvest, part_harvest, sorting, stocking }
-import ./testing/scenes { manager, record, with_two_hatcheries }
+import ./testing/scenes { manager, record, with_farm }
 
 with scenarios, Keys, keys.KeyChecks = scenes.fake_keys()
 
-// Pen 1 has the last fish of group 1, but no estimate left. Pen 2 has 1,000 fish from the other
+// Pen 1 is left with the last fish of group 1, but no estimate. Pen 2 has 1,000 fish from the other
 // hatchery, and pen 3 is empty.
-fn with_used_up_pen(scene: fn()) {
-  with_two_hatcheries(() => {
-    for event in [
-      stocking(1, 2000, 800),
-      stocking(2, 1000, 400, hatchery_id: 2),
-      sorting([(1, 3, 1000)]),
-      last_harvest(3, 800, 400),
-      part_harvest(1, 1000, 500),
-    ] {
-      _ = record(event)
-    }
-
-    scene()
-  })
+fn use_up_first_pen() {
+  for event in [
+    stocking(1, 2000, 800),
+    stocking(2, 1000, 400, hatchery_id: 2),
+    sorting([(1, 3, 1000)]),
+    last_harvest(3, 800, 400),
+    part_harvest(1, 1000, 500),
+  ] {
+    _ = record(event)
+  }
 }
 
 // A pen's number and weight, and whether it has uncounted fish.
@@ -42,7 +38,8 @@ fn compared(field: Str) -> List<Text> {
 }
 
 test "fish that outlast their estimate keep their group when they're moved in with another" {
-  with_used_up_pen(() => {
+  with_farm(() => {
+    use_up_first_pen()
     _ = record(sorting([(1, 2, 200)], empties: [1]))
     expect shown(2) == (1000, 400, true)
     expect manager().get("/pens/2").json_at("groups.1") == `{"group_id":1,"fish":0,"kg":0.000}`
@@ -63,7 +60,8 @@ test "fish that outlast their estimate keep their group when they're moved in wi
 }
 
 test "uncounted fish make up for their pen-mates' losses before their group gets any credit" {
-  with_used_up_pen(() => {
+  with_farm(() => {
+    use_up_first_pen()
     _ = record(sorting([(1, 2, 200)], empties: [1]))
     _ = record(last_harvest(2, 950, 475))
     expect compared("survival_percent") == ["90.00", "95.00"]
@@ -71,7 +69,8 @@ test "uncounted fish make up for their pen-mates' losses before their group gets
 }
 
 test "fish that outlast their estimate keep their group when another is moved in with them" {
-  with_used_up_pen(() => {
+  with_farm(() => {
+    use_up_first_pen()
     _ = record(sorting([(2, 1, 1000)], empties: [2]))
     expect shown(1) == (1000, 400, true)
     _ = record(last_harvest(1, 1200, 600))
@@ -80,7 +79,8 @@ test "fish that outlast their estimate keep their group when another is moved in
 }
 
 test "no proposal sends fish to a pen that uncounted ones were moved to" {
-  with_used_up_pen(() => {
+  with_farm(() => {
+    use_up_first_pen()
     _ = record(sorting([(1, 2, 200)], empties: [1]))
     for pen_id in [1, 3] {
       expect manager().put("/pens/{pen_id}/limit", `{"limit_kg":0.001}`).status() == 200
@@ -92,7 +92,8 @@ test "no proposal sends fish to a pen that uncounted ones were moved to" {
 }
 
 test "uncounted fish stay behind when part of their pen is moved, and leave when it's emptied" {
-  with_used_up_pen(() => {
+  with_farm(() => {
+    use_up_first_pen()
     _ = record(sorting([(1, 2, 200)], empties: [1]))
     _ = record(sorting([(2, 3, 400)]))
     _ = record(sorting([(2, 1, 800)], empties: [2]))

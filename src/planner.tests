@@ -1,6 +1,6 @@
 import ./event { Event }
-import ./testing/events { farm_after, feed, part_harvest, sorting, stocking }
 import ./farm { Farm }
+import ./testing/events { farm_after, feed, part_harvest, sorting, stocking }
 import ./testing/seasons { Headroom, Job, SmallLoad }
 import ./units
 

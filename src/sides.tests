@@ -1,8 +1,8 @@
 // Growth rates, against a plain diary for each side that has joined a pen. A diary keeps every day,
 // and is never merged with another.
 import ./event { Event, Move, Sorting }
-import ./testing/events { counting, deaths, feed }
 import ./farm { Farm, Posting }
+import ./testing/events { counting, deaths, feed }
 import ./testing/seasons { Few, Job, PenId }
 import ./units { to_mg }
 

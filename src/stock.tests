@@ -1,6 +1,6 @@
 import ./event { Event, Sorting }
-import ./testing/events { counting, deaths, feed, stocking }
 import ./farm { Farm, Posting }
+import ./testing/events { counting, deaths, feed, stocking }
 import ./testing/seasons { Job, PenId }
 import ./units { to_mg }
 

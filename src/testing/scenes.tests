@@ -39,19 +39,11 @@ pub fn add_hatchery(name: Str) -> Int {
   manager().post("/hatcheries", json.object().text("name", name).finish()).int_at("id")
 }
 
-// The hatchery is number 1, and the pens are 1 to 3, each with a limit of 5,000 kg.
-pub fn with_farm(scene: fn()) {
+// The farm has the hatcheries 1 and 2, and an empty pen for each limit, numbered from 1.
+pub fn with_farm(limits_kg: [Int] = [5000, 5000, 5000], scene: fn()) {
   with_server(() => {
-    _ = add_hatchery("Clearwater")
-    for name in ["North", "Middle", "South"] { _ = add_pen(name) }
-    scene()
-  })
-}
-
-// Drawn jobs stock fish from a second hatchery too.
-pub fn with_two_hatcheries(scene: fn()) {
-  with_farm(() => {
-    _ = add_hatchery("Millbrook")
+    for name in ["Clearwater", "Millbrook"] { _ = add_hatchery(name) }
+    for at, limit_kg in limits_kg { _ = add_pen("Pen {at + 1}", limit_kg) }
     scene()
   })
 }
