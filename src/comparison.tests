@@ -1,11 +1,11 @@
 // The comparison adds up its own counts in SQL, so this checks it against the groups' histories and
 // against the entries.
-import json
 import keys
 import server/scenarios
 import ./event { Event }
 import ./farm { Farm, Posting }
 import ./testing/events { feed, last_harvest, sorting, stocking }
+import ./testing/replies { ShownGroup, shown_comparison, shown_group }
 import ./testing/scenes { manager, record, void, with_farm }
 import ./testing/seasons { Job }
 import ./units { to_mg }
@@ -27,47 +27,30 @@ fn Books.mg(self, kind: farm.PostingKind, group_ids: [Int]) -> Int {
   @postings.filter(part => part.kind == kind and group_ids.has(part.group_id)).sum(part => part.mg)
 }
 
-data StayRead is Json { died: Int, harvested: Int, correction: Int = 0 }
-
-data GroupRead is Json {
-  id: Int,
-  hatchery_id: Int,
-  stocked: Int,
-  is_fully_harvested: Bool,
-  history: List<StayRead>,
-}
-
-fn histories() -> List<GroupRead> {
+fn histories() -> List<ShownGroup> {
   listed = manager().get("/groups")
-  List.filled_by(listed.int_at("items.size"), at => {
-    json.decode<GroupRead>(manager().get("/groups/{listed.int_at("items.{at}.id")}").body)
-  })
-}
-
-fn compared() -> List<Outcome> {
-  json.decode<Comparison>(manager().get("/hatcheries/comparison").body).items
+  List.filled_by(listed.int_at("items.size"), at => shown_group(listed.int_at("items.{at}.id")))
 }
 
 fn Books.expect_comparison(self) {
   finished = histories().filter(group => group.is_fully_harvested)
-  outcomes = compared()
-  expect outcomes.map(item => item.counts.value.hatchery_id).sorted()
+  outcomes = shown_comparison()
+  expect outcomes.map(item => item.hatchery_id).sorted()
     == Set.of(finished.map(group => group.hatchery_id)).keys().sorted()
   expect outcomes.map(item => -item.survival_percent.units).is_sorted()
 
   for item in outcomes {
-    counts = item.counts.value
-    own = finished.filter(group => group.hatchery_id == counts.hatchery_id)
+    own = finished.filter(group => group.hatchery_id == item.hatchery_id)
     stays = own.flat_map(group => group.history)
-    expect (counts.groups, counts.stocked) == (own.size, own.sum(group => group.stocked))
-    expect counts.died == stays.sum(stay => stay.died)
-    expect counts.harvested == stays.sum(stay => stay.harvested)
-    expect item.difference == stays.sum(stay => stay.correction)
-    expect 2 * (item.survival_percent.units * counts.stocked - counts.harvested * 10_000).abs()
-      <= counts.stocked
+    expect (item.groups, item.stocked) == (own.size, own.sum(group => group.stocked))
+    expect item.died == stays.sum(stay => stay.died)
+    expect item.harvested == stays.sum(stay => stay.harvested)
+    expect item.difference == own.sum(group => group.corrections().sum())
+    expect 2 * (item.survival_percent.units * item.stocked - item.harvested * 10_000).abs()
+      <= item.stocked
 
     ids = own.map(group => group.id)
-    expect counts.mixed_groups
+    expect item.mixed_groups
       == ids.count(id => @postings.any(part => part.group_id == id and part.is_shared))
     expect item.feed_kg == to_kg(@mg(:fed, ids))
     expect item.gain_kg == to_kg(@mg(:harvested, ids) - @mg(:stocked, ids))
@@ -93,10 +76,10 @@ fn expect_everything_once(entries: [Event]) {
     }
   }
 
-  outcomes = compared()
-  expect outcomes.sum(item => item.counts.value.stocked) == stocked
-  expect outcomes.sum(item => item.counts.value.died) == died
-  expect outcomes.sum(item => item.counts.value.harvested) == harvested
+  outcomes = shown_comparison()
+  expect outcomes.sum(item => item.stocked) == stocked
+  expect outcomes.sum(item => item.died) == died
+  expect outcomes.sum(item => item.harvested) == harvested
 
   // Each of the two hatcheries' weights is rounded up to a gram.
   expect outcomes.sum(item => item.feed_kg.units) * 1000 - feed_mg is 0 | 1000
@@ -134,6 +117,6 @@ test "groups count as mixed even if a sorting has parted them again" {
     split = each(sorting([(1, 2, 1)]), sorting([(1, 2, 1), (1, 1, 1)], empties: [1]))
     parted = [stocking(1, 1, 1), stocking(1, 1, 1), split]
     for event in parted[..] + [last_harvest(1, 1, 2), last_harvest(2, 1, 2)] { _ = record(event) }
-    expect compared().map(item => item.counts.value.mixed_groups) == [2]
+    expect shown_comparison().map(item => item.mixed_groups) == [2]
   })
 }

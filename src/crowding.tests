@@ -3,21 +3,13 @@ import keys
 import server/scenarios
 import ./event { Sorting }
 import ./testing/events { stocking }
+import ./testing/replies { shown_pen, shown_proposal, shown_warnings }
 import ./testing/scenes { add_hand, add_pen, manager, record, with_farm }
 import ./testing/seasons { Headroom, Job, PenId, SmallLoad }
 
 with scenarios, Keys, keys.KeyChecks = scenes.fake_keys()
 
 type SomeJobs = List<Job> where it.size <= 12
-
-fn kg_in(pen_id: Int) -> Kg {
-  json.decode<Kg>(manager().get("/pens/{pen_id}").json_at("kg"))
-}
-
-fn warned_pens(days: Days) -> List<Int> {
-  warnings = manager().get("/warnings?days={days}")
-  List.filled_by(warnings.int_at("items.size"), at => warnings.int_at("items.{at}.pen_id"))
-}
 
 test "after any jobs, recording a proposal leaves each receiver within its limit, with no warning" (
   jobs: SomeJobs,
@@ -39,41 +31,35 @@ test "after any jobs, recording a proposal leaves each receiver within its limit
 
     var limits_kg = Map<Int, Kg>()
     for at, pen_id in pen_ids {
-      limit_kg = to_kg(seasons.limit_mg(to_mg(kg_in(pen_id)), headroom[at]))
+      limit_kg = to_kg(seasons.limit_mg(to_mg(shown_pen(pen_id).kg), headroom[at]))
       expect manager().put("/pens/{pen_id}/limit", "\{\"limit_kg\":{limit_kg}}").status() == 200
       limits_kg[pen_id] = limit_kg
     }
 
-    crowded = warned_pens(days)
+    crowded = shown_warnings(days).map(((pen_id, _)) => pen_id)
     proposed = json.decode<Plan>(manager().get("/proposal?{query}").body)
     if not proposed.moves.is_empty() { _ = record(:sorting(Sorting { moves: proposed.moves })) }
 
-    still_warned = warned_pens(days)
+    still_warned = shown_warnings(days).map(((pen_id, _)) => pen_id)
     expect still_warned.all(pen_id => proposed.still_crowded.has(pen_id))
     expect proposed.still_crowded.all(pen_id => crowded.has(pen_id))
     for move in proposed.moves {
       expect crowded.has(move.from_pen_id) and not still_warned.has(move.to_pen_id)
-      expect kg_in(move.to_pen_id) <= limits_kg[move.to_pen_id]
+      expect shown_pen(move.to_pen_id).kg <= limits_kg[move.to_pen_id]
     }
   })
 }
 
 // ## Tank loads
 
-// The moves as (from, to, fish), and the pens that are still crowded.
-fn proposal(query: Str) -> (List<(Int, Int, Int)>, List<Int>) {
-  made = json.decode_strict<Plan>(manager().get("/proposal?{query}").body)
-  (made.moves.map(move => (move.from_pen_id, move.to_pen_id, Int(move.fish))), made.still_crowded)
-}
-
 test "a move is rounded up to whole loads, unless it's whole loads already" {
   with_farm([3000, 2000], () => {
     _ = record(stocking(1, 10_000, 3200))
     for query in ["days=0", "days=0&load=1", "days=0&load=500"] {
-      expect proposal(query) == ([(1, 2, 4000)], [])
+      expect shown_proposal(query) == ([(1, 2, 4000)], [])
     }
 
-    expect proposal("days=0&load=1300") == ([(1, 2, 5200)], [])
+    expect shown_proposal("days=0&load=1300") == ([(1, 2, 5200)], [])
   })
 }
 
@@ -87,26 +73,26 @@ test "a hand asks for whole loads, and records the moves as they are" {
 
     body = `{"kind":"sorting","moves":` + reply.json_at("moves") + "}"
     expect ann.post("/entries", body).status() == 201
-    expect scenes.fish_in(1) == 5800 and kg_in(1) == 1856
-    expect scenes.fish_in(2) == 4200 and kg_in(2) == 1344
+    expect shown_pen(1).fish_and_kg() == (5800, 1856)
+    expect shown_pen(2).fish_and_kg() == (4200, 1344)
   })
 }
 
 test "a move is rounded down if it would leave no fish, and left out if it then has none" {
   with_farm([3000, 10_000], () => {
     _ = record(stocking(1, 10_000, 3200))
-    expect proposal("days=0") == ([(1, 2, 7693)], [])
-    expect proposal("days=0&load=500") == ([(1, 2, 8000)], [])
-    expect proposal("days=0&load=5000") == ([(1, 2, 5000)], [])
-    expect proposal("days=0&load=10000") == ([], [1])
+    expect shown_proposal("days=0") == ([(1, 2, 7693)], [])
+    expect shown_proposal("days=0&load=500") == ([(1, 2, 8000)], [])
+    expect shown_proposal("days=0&load=5000") == ([(1, 2, 5000)], [])
+    expect shown_proposal("days=0&load=10000") == ([], [1])
   })
 }
 
 test "a pen is still crowded if its move was rounded down to too few" {
   with_farm([1000, 10_000], () => {
     _ = record(stocking(1, 10_000, 3200))
-    expect proposal("days=0") == ([(1, 2, 9091)], [])
-    expect proposal("days=0&load=6000") == ([(1, 2, 6000)], [1])
+    expect shown_proposal("days=0") == ([(1, 2, 9091)], [])
+    expect shown_proposal("days=0&load=6000") == ([(1, 2, 6000)], [1])
   })
 }
 
@@ -114,16 +100,16 @@ test "a later move is worked out from the rounded one before it" {
   with_farm([3000, 10_000], () => {
     _ = record(stocking(1, 10_000, 3200))
     _ = record(stocking(add_pen("S", 3000), 10_000, 3200))
-    expect proposal("days=0") == ([(1, 2, 7693), (3, 2, 5917)], [])
-    expect proposal("days=0&load=450") == ([(1, 2, 8100), (3, 2, 5850)], [])
+    expect shown_proposal("days=0") == ([(1, 2, 7693), (3, 2, 5917)], [])
+    expect shown_proposal("days=0&load=450") == ([(1, 2, 8100), (3, 2, 5850)], [])
   })
 }
 
 test "a load works with any days" {
   with_farm([3000, 3000], () => {
     _ = record(stocking(1, 10_000, 2500))
-    expect proposal("load=400") == ([(1, 2, 5200)], [])
-    expect proposal("days=7&load=400") == ([], [])
+    expect shown_proposal("load=400") == ([(1, 2, 5200)], [])
+    expect shown_proposal("days=7&load=400") == ([], [])
   })
 }
 
@@ -142,8 +128,8 @@ test "a load has to be a whole number from 1 to 10,000, and only a proposal read
 test "a pen at twice its limit chooses before one that's 1 kg over" {
   with_farm([3000, 3000, 4000], () => {
     for event in [stocking(1, 30_000, 3001), stocking(2, 12_000, 6000)] { _ = record(event) }
-    expect warned_pens(0) == [2, 1]
-    expect proposal("days=0") == ([(2, 3, 6858)], [1])
+    expect shown_warnings(0) == [(2, 0), (1, 0)]
+    expect shown_proposal("days=0") == ([(2, 3, 6858)], [1])
   })
 }
 
@@ -153,7 +139,7 @@ test "pens with as many days left are listed by the part of their limit, and the
       _ = record(event)
     }
 
-    expect warned_pens(30) == [2, 3, 1]
+    expect shown_warnings(30) == [(2, 0), (3, 0), (1, 0)]
   })
 }
 
@@ -171,17 +157,17 @@ test "no pen is listed, or chooses, before a more urgent one" (
 
   with_farm(stocked.map(((limit_kg, _, _)) => limit_kg) + [400], () => {
     for at, (_, fish, kg) in stocked { _ = record(stocking(at + 1, fish, kg)) }
-    warnings = manager().get("/warnings")
-    listed = warned_pens(30)
-    ranks = List.filled_by(listed.size, at => {
-      (limit_kg, _, kg) = stocked[listed[at] - 1]
+    warnings = shown_warnings()
+    listed = warnings.map(((pen_id, _)) => pen_id)
+    ranks = warnings.map(((pen_id, days_left)) => {
+      (limit_kg, _, kg) = stocked[pen_id - 1]
 
       // Every limit divides 1,200 kg.
-      (warnings.int_at("items.{at}.days_left"), -kg.units * (1200 / limit_kg), listed[at])
+      (days_left, -kg.units * (1200 / limit_kg), pen_id)
     })
 
     expect ranks.is_sorted()
-    (moves, still_crowded) = proposal("days=30")
+    (moves, still_crowded) = shown_proposal("days=30")
     choosers = Set.of(moves.map(((from, _, _)) => from)).keys()
     expect choosers == listed.filter(pen_id => choosers.has(pen_id))
     expect still_crowded == listed.filter(pen_id => still_crowded.has(pen_id))

@@ -9,7 +9,8 @@ import server/scenarios { Reply }
 import server/test_db
 import ./farm { Farm, Refusal }
 import ./testing/events { deaths, last_harvest, sorting, stocking }
-import ./testing/scenes { add_pen, amend, fish_in, manager, record, send, void, with_farm }
+import ./testing/replies { shown_pen }
+import ./testing/scenes { add_pen, amend, manager, record, send, void, with_farm }
 import ./testing/seasons { Job }
 import ./units { to_kg }
 
@@ -226,7 +227,7 @@ test "entries of one time count in the order recorded, wherever the edge of a ba
     }
 
     journal.expect_pens()
-    expect [1, 2, 3].map(pen_id => fish_in(pen_id)) == [70, 0, 73]
+    expect [1, 2, 3].map(pen_id => shown_pen(pen_id).fish) == [70, 0, 73]
   })
 }
 
@@ -249,6 +250,6 @@ test "late entries and changes that race all count, and a reader never sees half
         and [800, 790, 1000, 990, 1800, 1790, 2000, 1990].has(halves.sum())
     }
 
-    expect [1, 2, 3].map(pen_id => fish_in(pen_id)) == [0, 995, 995]
+    expect [1, 2, 3].map(pen_id => shown_pen(pen_id).fish) == [0, 995, 995]
   })
 }

@@ -2,7 +2,8 @@ import keys
 import server/scenarios
 import server/test_db
 import ./testing/events { deaths, stocking }
-import ./testing/scenes { fish_in, record, with_farm }
+import ./testing/replies { shown_pen }
+import ./testing/scenes { record, with_farm }
 
 with scenarios, Keys, keys.KeyChecks = scenes.fake_keys()
 
@@ -36,6 +37,6 @@ test "a replay's reading grows with the entries, and not with their square" {
       expect count <= looked_at <= 5 * count
     }
 
-    expect fish_in(1) == 10_000 - count
+    expect shown_pen(1).fish == 10_000 - count
   })
 }

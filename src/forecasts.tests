@@ -4,8 +4,9 @@ import time
 import server/scenarios
 import ./event { Event }
 import ./testing/events { counting, deaths, feed, part_harvest, sorting, stocking }
+import ./testing/replies { shown_pen, shown_warnings }
 import ./testing/scenes { manager, record, with_farm }
-import ./units { PositiveKg }
+import ./units { Percent, PositiveKg }
 
 with scenarios, Keys, keys.KeyChecks = scenes.fake_keys()
 
@@ -21,15 +22,8 @@ fn feed_daily(pen_id: Int, kg: PositiveKg, first: Str, last: Str) {
 }
 
 // The pen's growth in percent, and the days left in its warning.
-fn forecast(pen_id: Int) -> (Text, Int?) {
-  warnings = manager().get("/warnings")
-  own = List
-    .filled_by(warnings.int_at("items.size"), at => "items.{at}")
-    .first_where(item => warnings.int_at("{item}.pen_id") == pen_id)
-  (
-    manager().get("/pens/{pen_id}").json_at("daily_growth_percent"),
-    own.map(item => warnings.int_at("{item}.days_left")),
-  )
+fn forecast(pen_id: Int) -> (Percent?, Int?) {
+  (shown_pen(pen_id).daily_growth_percent, Map.of_pairs(shown_warnings()).get(pen_id))
 }
 
 test "a pen keeps its warning, however many tank loads brought its fish" {
@@ -47,9 +41,9 @@ test "a pen keeps its warning, however many tank loads brought its fish" {
     for event in sortings { record_on("03-30", event) }
 
     feed_daily(2, 40, "03-31", "04-01")
-    expect forecast(2) == ("0.82", 19)
+    expect forecast(2) == (0.82, 19)
     feed_daily(2, 40, "04-02", "04-06")
-    expect forecast(2) == ("0.82", 14)
+    expect forecast(2) == (0.82, 14)
   })
 }
 
@@ -60,11 +54,11 @@ test "new fish don't take the rate of fry whose estimate ran out long ago" {
     record_on("03-01", stocking(1, 10_000, 50))
     feed_daily(1, 2.5, "03-01", "03-10")
     record_on("03-11", run_out)
-    expect forecast(1) == ("3.88", none)
+    expect forecast(1) == (3.88, none)
 
     record_on("09-17", stocking(if is_moved_in { 2 } else { 1 }, 4000, 1000))
     if is_moved_in { record_on("09-17", sorting([(2, 1, 4000)], [2])) }
-    expect forecast(1) == ("1.00", none)
+    expect forecast(1) == (1.00, none)
     expect manager().get("/proposal").body == `{"moves":[],"still_crowded":[]}`
     expect manager().get("/pens/1").json_at("has_uncounted_fish") == "{is_moved_in}"
   })
@@ -77,9 +71,9 @@ test "uncounted fish give no rate to the pen that they join, until a count finds
     record_on("03-11", deaths(1, 10_000))
     record_on("03-11", stocking(2, 4000, 20))
     record_on("03-11", sorting([(1, 2, 500)], [1]))
-    expect forecast(2) == ("1.00", none)
+    expect forecast(2) == (1.00, none)
 
-    (fish, rate) = each((units.PositiveFish(4000), "1.00"), (4500, "3.88"))
+    (fish, rate) = each((units.PositiveFish(4000), Percent(1.00)), (4500, 3.88))
     record_on("03-11", counting([(2, 2, fish, 24)], [2]))
     expect forecast(2) == (rate, none)
   })
@@ -95,9 +89,9 @@ test "fish that outlasted their estimate keep their rate and their warning once 
     record_on("04-09", counting([(1, to, 900, 260)], [1]))
 
     for (first, last, rate, days_left) in [
-      ("04-10", "04-10", "0.96", 15),
-      ("04-11", "04-11", "0.95", 14),
-      ("04-12", "04-14", "0.94", 11),
+      ("04-10", "04-10", Percent(0.96), 15),
+      ("04-11", "04-11", 0.95, 14),
+      ("04-12", "04-14", 0.94, 11),
     ] {
       feed_daily(to, 2.8, first, last)
       expect forecast(to) == (rate, if to == 2 { days_left } else { none })

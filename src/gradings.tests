@@ -1,20 +1,15 @@
 // What the routes show of sortings that were weighed or counted.
-import json
 import keys
 import time
 import server/db
 import server/scenarios { Reply }
 import server/test_db
 import ./testing/events { counting, deaths, grading, haul, last_harvest, sample, sorting, stocking }
+import ./testing/replies { shown_group, shown_pen, shown_survivals, shown_warnings }
 import ./testing/scenes { add_hand, amend, entry, manager, record, send, void, with_farm }
 import ./units { Kg }
 
 with scenarios, Keys, keys.KeyChecks = scenes.fake_keys()
-
-fn shown(pen_id: Int) -> (Int, Kg) {
-  pen = manager().get("/pens/{pen_id}")
-  (pen.int_at("fish"), json.decode<Kg>(pen.json_at("kg")))
-}
 
 test "after a weighed grading, the warning is for the pen that got the big fish" {
   with_farm(() => {
@@ -28,11 +23,8 @@ test "after a weighed grading, the warning is for the pen that got the big fish"
       grading([haul(1, 2, 2000, 740), haul(1, 3, 3000, 510)], [1]),
     )
     expect add_hand("ann").post("/entries", entry(graded)).status() == 201
-    expect shown(2) == (4000, 1480) and shown(3) == (6000, 1020)
-
-    warnings = manager().get("/warnings?days=30")
-    expect warnings.int_at("items.size") == 1
-    expect (warnings.int_at("items.0.pen_id"), warnings.int_at("items.0.days_left")) == (2, 0)
+    expect shown_pen(2).fish_and_kg() == (4000, 1480) and shown_pen(3).fish_and_kg() == (6000, 1020)
+    expect shown_warnings(30) == [(2, 0)]
   })
 }
 
@@ -40,7 +32,9 @@ test "the fish that weren't weighed share the rest of their pen's weight" {
   with_farm(() => {
     _ = record(stocking(1, 10_000, 2500))
     _ = record(grading([haul(1, 2, 4000, 1480), haul(1, 3, 1000)]))
-    expect shown(1) == (5000, 850) and shown(2) == (4000, 1480) and shown(3) == (1000, 170)
+    expect shown_pen(1).fish_and_kg() == (5000, 850)
+      and shown_pen(2).fish_and_kg() == (4000, 1480)
+      and shown_pen(3).fish_and_kg() == (1000, 170)
   })
 }
 
@@ -48,7 +42,7 @@ test "the fish that weren't weighed keep at least half of their mean weight" {
   with_farm(() => {
     _ = record(stocking(1, 10_000, 2500))
     _ = record(grading([haul(1, 2, 4000, 2400)]))
-    expect shown(1) == (6000, 750) and shown(2) == (4000, 2400)
+    expect shown_pen(1).fish_and_kg() == (6000, 750) and shown_pen(2).fish_and_kg() == (4000, 2400)
   })
 }
 
@@ -56,7 +50,7 @@ test "the fish that weren't weighed get at most twice their mean weight" {
   with_farm(() => {
     _ = record(stocking(1, 10_000, 2500))
     _ = record(grading([haul(1, 2, 9000, 900)]))
-    expect shown(1) == (1000, 500) and shown(2) == (9000, 900)
+    expect shown_pen(1).fish_and_kg() == (1000, 500) and shown_pen(2).fish_and_kg() == (9000, 900)
   })
 }
 
@@ -84,18 +78,6 @@ fn day(number: Int) -> Text {
   "{time.date(Moment.from_seconds(1_767_225_600) + 24h * number)}"
 }
 
-fn has_uncounted_fish(pen_id: Int) -> Bool {
-  manager().get("/pens/{pen_id}").json_at("has_uncounted_fish") == "true"
-}
-
-// Each hatchery's id and survival, best first.
-fn survivals() -> List<(Int, Text)> {
-  reply = manager().get("/hatcheries/comparison")
-  List.filled_by(reply.int_at("items.size"), at => {
-    (reply.int_at("items.{at}.hatchery_id"), reply.json_at("items.{at}.survival_percent"))
-  })
-}
-
 test "each move of a counted sorting needs a weight" {
   with_farm(() => {
     _ = record(stocking(1, 10_000, 2500))
@@ -114,12 +96,12 @@ test "groups that are counted as they're combined keep their own survival" {
     _ = record(stocking(2, 10_000, 5000, hatchery_id: 2), day(0))
     combined = counting([(1, 1, 9500, 4750), (2, 1, 8000, 4000)], [1, 2])
     expect add_hand("ann").post("/entries", entry(combined, day(290))).status() == 201
-    expect shown(1) == (17_500, 8750)
+    expect shown_pen(1).fish_and_kg() == (17_500, 8750)
     _ = record(deaths(2, 300), day(200))
-    expect shown(1) == (17_500, 8750)
+    expect shown_pen(1).fish_and_kg() == (17_500, 8750)
 
     _ = record(last_harvest(1, 17_500, 8750), day(300))
-    expect survivals() == [(1, "95.00"), (2, "80.00")]
+    expect shown_survivals() == [(1, 95), (2, 80)]
   })
 }
 
@@ -132,19 +114,15 @@ test "a count may be over the estimate, and a recount finds the fish that were u
     expect send(grading([haul(1, 3, 1100, 550)])).status() == 409
     expect send(counting([(3, 1, 10, 5)])).text_at("code") == "pen_is_empty"
     _ = record(counting([(1, 3, 1100, 550)]))
-    expect shown(3) == (1100, 550) and not has_uncounted_fish(3)
-    expect shown(1) == (0, 0) and has_uncounted_fish(1)
+    expect shown_pen(3).fish_and_kg() == (1100, 550) and not shown_pen(3).has_uncounted_fish
+    expect shown_pen(1).fish_and_kg() == (0, 0) and shown_pen(1).has_uncounted_fish
 
     _ = record(sorting([(1, 2, 50)], [1]))
     _ = record(counting([(2, 2, 1060, 530)], [2]))
     expect manager().get("/pens/2").json_at("groups")
       == `[{"group_id":2,"fish":1000,"kg":500.000},{"group_id":1,"fish":60,"kg":30.000}]`
-    expect not has_uncounted_fish(2)
+    expect not shown_pen(2).has_uncounted_fish
   })
-}
-
-fn corrections(group: Reply) -> List<Int> {
-  List.filled_by(group.int_at("history.size"), at => group.int_at("history.{at}.correction"))
 }
 
 test "fish that were counted into two pens are charged each pen's own loss" {
@@ -156,9 +134,9 @@ test "fish that were counted into two pens are charged each pen's own loss" {
     expect not manager().get("/groups/1").contains("correct")
 
     _ = record(last_harvest(3, 8550, 4275), day(300))
-    expect survivals() == [(1, "95.00"), (2, "95.00")]
+    expect shown_survivals() == [(1, 95), (2, 95)]
     group = manager().get("/groups/1")
-    expect corrections(group) == [0, -300, -200] and group.int_at("history.1.pen_id") == 2
+    expect shown_group(1).corrections() == [0, -300, -200] and group.int_at("history.1.pen_id") == 2
   })
 }
 
@@ -166,12 +144,12 @@ test "fish that stay put are in the stretch that the counted ones have left" {
   with_farm(() => {
     _ = record(stocking(1, 10_000, 5000), day(0))
     _ = record(counting([(1, 2, 6000, 3000)]), day(100))
-    expect shown(1) == (4000, 2000)
+    expect shown_pen(1).fish_and_kg() == (4000, 2000)
     _ = record(last_harvest(1, 3820, 1910), day(300))
     _ = record(last_harvest(2, 5000, 2500), day(300))
 
     group = manager().get("/groups/1")
-    expect corrections(group) == [-100, -80, -1000]
+    expect shown_group(1).corrections() == [-100, -80, -1000]
     expect group.int_at("history.1.corrected.opening") == 3900
     expect group.json_at("history.2.{each("estimated", "corrected")}.came_from")
       == `[{"pen_id":1,"fish":6000,"counted":true}]`
@@ -186,12 +164,12 @@ test "a recount keeps the losses before it apart from the loss or the surplus af
     _ = record(last_harvest(1, 4900, 2450), day(300))
     last = record(last_harvest(2, 2700, 1350), day(300))
     group = manager().get("/groups/1")
-    expect corrections(group) == [-2000, -200, -100, -100]
+    expect shown_group(1).corrections() == [-2000, -200, -100, -100]
     expect group.json_at("history.3.corrected.came_from")
       == `[{"pen_id":1,"fish":2800,"counted":false}]`
 
     expect amend(last, last_harvest(2, 3200, 1600)).status() == 200
-    expect corrections(manager().get("/groups/1")) == [-2000, 100, 0, 0]
+    expect shown_group(1).corrections() == [-2000, 100, 0, 0]
   })
 }
 
@@ -200,11 +178,11 @@ test "where counted and estimated fish meet, only the estimated ones are rescale
     _ = record(stocking(1, 10_000, 5000), day(0))
     _ = record(sorting([(1, 2, 5000)]), day(0))
     _ = record(counting([(1, 2, 6000, 3000)], [1]), day(100))
-    expect shown(2) == (11_000, 5500)
+    expect shown_pen(2).fish_and_kg() == (11_000, 5500)
     _ = record(last_harvest(2, 9580, 4790), day(200))
 
     group = manager().get("/groups/1")
-    expect corrections(group) == [0, -100, -100, -220]
+    expect shown_group(1).corrections() == [0, -100, -100, -220]
     expect group.json_at("history.3.corrected.came_from")
       == `[{"pen_id":1,"fish":6000,"counted":true},{"pen_id":2,"fish":3800,"counted":false}]`
     expect group.int_at("history.2.corrected.came_from.0.fish") == 3900
@@ -225,10 +203,11 @@ test "a sorting that an earlier build stored reads as it did, and can be amended
     read = manager().get("/entries/2")
     expect stored.contains(read.json_at("moves")) and not read.contains("counted")
     if each(false, true) {
-      expect amend(2, counting([(1, 2, 280, 150)])).status() == 200 and shown(2) == (280, 150)
+      expect amend(2, counting([(1, 2, 280, 150)])).status() == 200
+        and shown_pen(2).fish_and_kg() == (280, 150)
     }
 
-    expect void(2).status() == 200 and shown(1) == (1000, 500)
+    expect void(2).status() == 200 and shown_pen(1).fish_and_kg() == (1000, 500)
   })
 }
 
@@ -237,11 +216,11 @@ test "a sample that would make its pen too heavy to hold is refused, and changes
     _ = record(stocking(1, 1000, 100))
     largest = (1, 2, units.PositiveFish(10_000_000), units.PositiveKg(1_000_000))
     for _ in 0..2 { _ = record(counting(List.filled(100, largest))) }
-    expect shown(2) == (2_000_000_000, 200_000_000)
+    expect shown_pen(2).fish_and_kg() == (2_000_000_000, 200_000_000)
 
     refused = send(sample(2, 1, 50))
     expect refused.status() == 409 and refused.text_at("code") == "too_heavy"
-    expect shown(2) == (2_000_000_000, 200_000_000)
+    expect shown_pen(2).fish_and_kg() == (2_000_000_000, 200_000_000)
     expect manager().get("/entries").int_at("items.size") == 3
   })
 }

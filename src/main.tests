@@ -7,9 +7,10 @@ import server/test_db
 import ./event { Event }
 import ./estimates
 import ./testing/events { deaths, feed, last_harvest, part_harvest, sample, sorting, stocking }
+import ./testing/replies { shown_pen }
 import ./testing/scenes {
-  add_hand, add_hatchery, amend, entry, fish_in, manager, record, send, void, with_farm,
-  with_server, with_token,
+  add_hand, add_hatchery, amend, entry, manager, record, send, void, with_farm, with_server,
+  with_token,
 }
 
 with scenarios, Keys, KeyChecks = scenes.fake_keys()
@@ -179,11 +180,11 @@ test "a late entry takes its place in time, unless it would break a later one" {
     _ = record(last_harvest(1, 900, 90), "2027-02-01")
     _ = record(stocking(1, 500, 25), "2027-02-10")
     _ = record(deaths(1, 40), "2027-01-15")
-    expect fish_in(1) == 500
+    expect shown_pen(1).fish == 500
     expect send(deaths(1, 40), "2027-02-05").text_at("code") == "pen_is_empty"
     expect send(last_harvest(1, 900, 90), "2027-01-10").text_at("error")
       == "That would break entry 4. Pen 1 has no fish at that time."
-    expect fish_in(1) == 500
+    expect shown_pen(1).fish == 500
   })
 }
 
@@ -192,7 +193,7 @@ test "a late entry is worked through more later ones than fit in a batch" {
     _ = record(stocking(1, 1000, 50), "2027-01-01")
     for _ in 0..120 { _ = record(deaths(1, 1)) }
     _ = record(part_harvest(1, 300, 20), "2027-01-02")
-    expect fish_in(1) == 580
+    expect shown_pen(1).fish == 580
   })
 }
 
@@ -200,7 +201,7 @@ test "entries that are sent at once all count, and only one of them can empty a 
   with_farm(() => {
     _ = record(stocking(1, 1000, 50))
     _ = tasks.map_index(6, i => record(deaths(1, 10)))
-    expect fish_in(1) == 940
+    expect shown_pen(1).fish == 940
     statuses = tasks.map_index(3, i => send(last_harvest(1, 900, 90)).status())
     expect statuses.sorted() == [201, 409, 409]
   })
@@ -212,7 +213,7 @@ test "a retry doesn't count deaths twice, even if a reply is lost" {
     ann = add_hand("ann").with_header("idempotency-key", "k")
     _ = simulate(only: [:lost_reply], () => ann.post("/entries", entry(deaths(1, 10))))
     expect ann.post("/entries", entry(deaths(1, 10))).status() == 201
-    expect fish_in(1) == 990
+    expect shown_pen(1).fish == 990
   })
 }
 
@@ -235,7 +236,7 @@ test "a hand splits a pen, and late deaths from before that reach both halves" {
     expect ann.post("/entries", entry(sorting([(1, 2, 1000)]))).text_at("code") == "too_few_fish"
     expect ann.post("/entries", entry(sorting([(1, 2, 500), (1, 3, 500)], [1]))).status() == 201
     _ = record(deaths(1, 100), "2027-01-20")
-    expect [1, 2, 3].map(pen_id => fish_in(pen_id)) == [0, 450, 450]
+    expect [1, 2, 3].map(pen_id => shown_pen(pen_id).fish) == [0, 450, 450]
     expect ann.post("/entries", `{"kind":"sorting","moves":[]}`).status() == 400
   })
 }
@@ -245,7 +246,7 @@ test "sortings that race for the same fish neither create nor lose any" {
     _ = record(stocking(1, 1000, 50))
     statuses = tasks.map_index(4, i => send(sorting([(1, 2 + i % 2, 400)])).status())
     expect statuses.sorted() == [201, 201, 409, 409]
-    expect fish_in(1) == 200 and fish_in(2) + fish_in(3) == 800
+    expect shown_pen(1).fish == 200 and shown_pen(2).fish + shown_pen(3).fish == 800
   })
 }
 
@@ -301,7 +302,7 @@ test "a manager amends a slip, and what the entry said before is kept" {
     id = record(stocking(1, 100, 50), "2027-01-01")
     _ = record(sorting([(1, 2, 1), (1, 3, 1)], [1]), "2027-02-01")
     expect amend(id, stocking(1, 1000, 50)).text_at("at") == "2027-01-01T08:00:00.000Z"
-    expect fish_in(2) == 500 and fish_in(3) == 500
+    expect shown_pen(2).fish == 500 and shown_pen(3).fish == 500
 
     shown = add_hand("ann").get("/entries/{id}")
     expect (shown.int_at("fish"), shown.int_at("earlier.0.event.fish")) == (1000, 100)
@@ -319,9 +320,9 @@ test "a void entry counts for nothing, unless later ones depend on it" {
     expect ann.put("/entries/{died}", `{"reason":"oops","kind":"feed","pen_id":1,"kg":1}`).status()
       == 403
     expect void(stocked).text_at("code") == "breaks_entry"
-    expect void(died).json_at("is_void") == "true" and fish_in(1) == 1000
+    expect void(died).json_at("is_void") == "true" and shown_pen(1).fish == 1000
     expect void(died).text_at("code") == "already_void"
-    expect amend(died, deaths(1, 5)).status() == 200 and fish_in(1) == 995
+    expect amend(died, deaths(1, 5)).status() == 200 and shown_pen(1).fish == 995
   })
 }
 
@@ -506,7 +507,7 @@ test "a hand can't record a harvest, which is a firm count" {
       expect ann.post("/entries", entry(event)).status() == 403
     }
 
-    expect fish_in(1) == 1000
+    expect shown_pen(1).fish == 1000
   })
 }
 
@@ -543,7 +544,7 @@ test "warnings can be read while entries wait behind a long replay" {
       () => { expect manager().get("/warnings").status() == 200 },
     )
 
-    expect statuses == List.filled(30, 201) and fish_in(1) == 970
+    expect statuses == List.filled(30, 201) and shown_pen(1).fish == 970
   })
 }
 
@@ -590,7 +591,7 @@ test "retries that pile up behind a long replay count once" {
     _ = record(stocking(1, 1000, 50))
     ann = add_hand("ann").with_header("idempotency-key", "k")
     _ = behind_a_replay(_ => ann.post("/entries", entry(deaths(1, 10))), () => {})
-    expect ann.post("/entries", entry(deaths(1, 10))).int_at("id") == 2 and fish_in(1) == 990
+    expect ann.post("/entries", entry(deaths(1, 10))).int_at("id") == 2 and shown_pen(1).fish == 990
     expect ann.post("/entries", entry(deaths(1, 11))).text_at("code") == "key_reused"
   })
 }
@@ -649,9 +650,9 @@ test "a hand's token is replaced at once while their late entry is being worked 
       },
     )
 
-    expect status == 201 and fish_in(1) == 990
+    expect status == 201 and shown_pen(1).fish == 990
     retried = renewed.with_header("idempotency-key", "k").post("/entries", late)
-    expect retried.status() == 201 and fish_in(1) == 990
+    expect retried.status() == 201 and shown_pen(1).fish == 990
   })
 }
 

@@ -2,6 +2,7 @@
 import keys
 import server/scenarios
 import ./testing/events { last_harvest, part_harvest, sorting, stocking }
+import ./testing/replies { shown_comparison, shown_pen, shown_survivals }
 import ./testing/scenes { manager, record, with_farm }
 
 with scenarios, Keys, keys.KeyChecks = scenes.fake_keys()
@@ -20,36 +21,19 @@ fn use_up_first_pen() {
   }
 }
 
-// A pen's number and weight, and whether it has uncounted fish.
-fn shown(pen_id: Int) -> (Int, Kg, Bool) {
-  pen = manager().get("/pens/{pen_id}")
-  kg = json.decode<Kg>(pen.json_at("kg"))
-  (pen.int_at("fish"), kg, pen.json_at("has_uncounted_fish") == "true")
-}
-
-// A field of the comparison, in order of the hatcheries' ids.
-fn compared(field: Str) -> List<Text> {
-  reply = manager().get("/hatcheries/comparison")
-  items = List.filled_by(reply.int_at("items.size"), at => {
-    (reply.int_at("items.{at}.hatchery_id"), reply.json_at("items.{at}.{field}"))
-  })
-
-  items.sorted().map(((_, value)) => value)
-}
-
 test "fish that outlast their estimate keep their group when they're moved in with another" {
   with_farm(() => {
     use_up_first_pen()
     _ = record(sorting([(1, 2, 200)], empties: [1]))
-    expect shown(2) == (1000, 400, true)
+    expect shown_pen(2).fish_and_kg() == (1000, 400) and shown_pen(2).has_uncounted_fish
     expect manager().get("/pens/2").json_at("groups.1") == `{"group_id":1,"fish":0,"kg":0.000}`
     expect manager().get("/groups/1").json_at("is_fully_harvested") == "false"
-    expect compared("groups").is_empty()
+    expect shown_comparison().is_empty()
 
     _ = record(last_harvest(2, 1200, 600))
-    expect compared("survival_percent") == ["100.00", "100.00"]
-    expect compared("gain_kg") == ["200.000", "100.000"]
-    expect compared("mixed_groups") == ["1", "1"]
+    expect shown_survivals() == [(1, 100), (2, 100)]
+    expect shown_comparison().map(item => item.gain_kg) == [200, 100]
+    expect shown_comparison().map(item => item.mixed_groups) == [1, 1]
     group = manager().get("/groups/1")
     expect [2, 3].map(at => group.int_at("history.{at}.pen_id")) == [3, 2]
     expect group.json_at("history.2.corrected.came_from")
@@ -64,7 +48,7 @@ test "uncounted fish make up for their pen-mates' losses before their group gets
     use_up_first_pen()
     _ = record(sorting([(1, 2, 200)], empties: [1]))
     _ = record(last_harvest(2, 950, 475))
-    expect compared("survival_percent") == ["90.00", "95.00"]
+    expect shown_survivals() == [(2, 95), (1, 90)]
   })
 }
 
@@ -72,9 +56,9 @@ test "fish that outlast their estimate keep their group when another is moved in
   with_farm(() => {
     use_up_first_pen()
     _ = record(sorting([(2, 1, 1000)], empties: [2]))
-    expect shown(1) == (1000, 400, true)
+    expect shown_pen(1).fish_and_kg() == (1000, 400) and shown_pen(1).has_uncounted_fish
     _ = record(last_harvest(1, 1200, 600))
-    expect compared("survival_percent") == ["100.00", "100.00"]
+    expect shown_survivals() == [(1, 100), (2, 100)]
   })
 }
 
@@ -97,7 +81,9 @@ test "uncounted fish stay behind when part of their pen is moved, and leave when
     _ = record(sorting([(1, 2, 200)], empties: [1]))
     _ = record(sorting([(2, 3, 400)]))
     _ = record(sorting([(2, 1, 800)], empties: [2]))
-    expect shown(3) == (400, 160, false) and shown(1) == (600, 240, true)
-    expect shown(2) == (0, 0, false) and manager().get("/pens/2").json_at("groups") == "[]"
+    expect shown_pen(3).fish_and_kg() == (400, 160) and not shown_pen(3).has_uncounted_fish
+    expect shown_pen(1).fish_and_kg() == (600, 240) and shown_pen(1).has_uncounted_fish
+    expect shown_pen(2).fish_and_kg() == (0, 0) and not shown_pen(2).has_uncounted_fish
+    expect manager().get("/pens/2").json_at("groups") == "[]"
   })
 }

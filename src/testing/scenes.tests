@@ -71,5 +71,3 @@ pub fn amend(id: Int, event: Event, day: Str? = none) -> Reply {
 pub fn void(id: Int) -> Reply {
   manager().post("/entries/{id}/void", `{"reason":"entered twice"}`)
 }
-
-pub fn fish_in(pen_id: Int) -> Int { manager().get("/pens/{pen_id}").int_at("fish") }
