@@ -8,6 +8,7 @@ import ./testing/events { feed, last_harvest, sorting, stocking }
 import ./testing/replies { ShownGroup, shown_comparison, shown_group }
 import ./testing/scenes { manager, record, void, with_farm }
 import ./testing/seasons { Job }
+import ./testing/times { day }
 import ./units { to_mg }
 
 with scenarios, Keys, KeyChecks = scenes.fake_keys()
@@ -18,8 +19,8 @@ data Books { farm: Farm = Farm {}, entries: List<Event> = [], postings: List<Pos
 // Records the event, unless the farm would refuse it.
 fn Books.record(edit self, event: Event) {
   var trial = copy @farm
-  _ = trial.apply(event, Moment.epoch(), 0) catch _ { return }
-  @postings += @farm.apply(event, Moment.epoch(), record(event))
+  _ = trial.apply(event, day(0), 0) catch _ { return }
+  @postings += @farm.apply(event, day(0), record(event))
   @entries.push(event)
 }
 

@@ -5,6 +5,7 @@ import ./testing/events {
   counting, deaths, last_harvest, part_harvest, sorting, stays_after, stocking,
 }
 import ./testing/seasons { Job, season }
+import ./testing/times { day }
 import ./units
 
 fn outline(stays: [Stay]) -> List<(Int, Int, Int)> {
@@ -171,11 +172,11 @@ test "tracing and correcting keep up with a group, however its 50,000 moves are 
 test "after any season, the corrected histories hold just what was counted" (jobs: List<Job>) {
   days = season(jobs)
   var stocked = 0, died = 0, harvested = 0, corrections = 0, stays = List<Stay>()
-  for (day, happened) in days {
+  for (number, happened) in days {
     match happened {
       :stocking(new) => {
         stocked += new.fish
-        own = stays_after(day + 1, days)
+        own = stays_after(number + 1, days)
         expect correct(own)[0].opening == new.fish
         corrections += correct(own).sum(stay => stay.correction)
         stays += own
@@ -209,19 +210,17 @@ test "after any season, a stay is at risk for just the fish that its pen held ea
 ) {
   days = season(jobs)
   var farm = Farm {}, fish_days = List<(Int, Int, Int, Int)>()
-  for (day, happened) in days {
-    _ = farm.apply(happened, Moment.from_seconds(day * 86_400), day + 1)
+  for (number, happened) in days {
+    _ = farm.apply(happened, day(number), number + 1)
     for pen_id, stock in farm.pens {
-      for lot in stock.lots { fish_days.push((lot.group_id, pen_id, day, lot.fish)) }
+      for lot in stock.lots { fish_days.push((lot.group_id, pen_id, number, lot.fish)) }
     }
   }
 
   for group_id in 1..=days.size {
     for stay in stays_after(group_id, days) {
-      held = fish_days.filter(((group, pen_id, day, _)) => {
-        group == group_id
-          and pen_id == stay.pen_id
-          and stay.from <= Moment.from_seconds(day * 86_400) < stay.until
+      held = fish_days.filter(((group, pen_id, number, _)) => {
+        group == group_id and pen_id == stay.pen_id and stay.from <= day(number) < stay.until
       })
 
       expect stay.fish_seconds == held.sum(((_, _, _, fish)) => fish) * 86_400
@@ -285,8 +284,8 @@ test "after any season, each stretch is corrected by the rules, and every counte
 ) {
   days = season(jobs)
   var arrivals = List<(Moment, Int, Int, Int)>()
-  for (day, _) in days.filter(((_, happened)) => happened is :stocking(_)) {
-    stays = stays_after(day + 1, days)
+  for (number, _) in days.filter(((_, happened)) => happened is :stocking(_)) {
+    stays = stays_after(number + 1, days)
     expect_plain_rules(stays)
     for at, stay in correct(stays) {
       for source in stay.sources.filter(source => source.is_counted) {
@@ -295,10 +294,10 @@ test "after any season, each stretch is corrected by the rules, and every counte
     }
   }
 
-  for (day, happened) in days {
+  for (number, happened) in days {
     :sorting(sorted) = happened else continue
     for move in sorted.moves {
-      route = (Moment.from_seconds(day * 86_400), move.from_pen_id, move.to_pen_id)
+      route = (day(number), move.from_pen_id, move.to_pen_id)
       same =
         sorted.moves.filter(other => (other.from_pen_id, other.to_pen_id) == (route.1, route.2))
       expect arrivals.filter(((at, from, to, _)) => (at, from, to) == route).sum(came => came.3)

@@ -3,7 +3,6 @@
 import json
 import keys
 import tasks
-import time
 import server/db
 import server/scenarios { Reply }
 import server/test_db
@@ -12,6 +11,7 @@ import ./testing/events { deaths, last_harvest, sorting, stocking }
 import ./testing/replies { shown_pen }
 import ./testing/scenes { add_pen, amend, manager, record, send, void, with_farm }
 import ./testing/seasons { Job }
+import ./testing/times { day }
 import ./units { to_kg }
 
 with scenarios, Keys, KeyChecks = scenes.fake_keys()
@@ -19,24 +19,18 @@ with scenarios, Keys, KeyChecks = scenes.fake_keys()
 // With so few days, many entries have the same time.
 type Day = Int where 1 <= it <= 3
 
-fn date(day: Int) -> Text { "2027-01-0{day}" }
-
-fn moment(day: Int) -> Moment {
-  time.parse("{date(day)}T08:00:00Z") else panic("it's a time")
-}
-
-data Line { id: Int, day: Int, event: Event, is_void: Bool = false }
+data Line { id: Int, at: Moment, event: Event, is_void: Bool = false }
 data Broken { id: Int, refusal: Refusal }
 
 // The lines are in the order that they were first recorded, which the sort keeps for equal times.
 fn in_order(lines: [Line]) -> List<Line> {
-  lines.filter(line => not line.is_void).sorted_by(line => line.day)
+  lines.filter(line => not line.is_void).sorted_by(line => line.at)
 }
 
 fn farm_from(lines: [Line]) -> Farm {
   var farm = Farm {}
-  for Line { id, day, event, .. } in in_order(lines) {
-    _ = farm.apply(event, moment(day), id) catch refusal { fail Broken { id, refusal } }
+  for Line { id, at, event, .. } in in_order(lines) {
+    _ = farm.apply(event, at, id) catch refusal { fail Broken { id, refusal } }
   }
 
   farm
@@ -69,10 +63,10 @@ data Journal { lines: List<Line> = [], earlier: List<Line> = [] }
 
 const id_to_come = 1_000_000
 
-fn Journal.add(edit self, day: Int, event: Event) {
-  reply = send(event, date(day))
-  if is_accepted(reply, @lines + [Line { id: id_to_come, day, event }], id_to_come) {
-    @lines.push(Line { id: reply.int_at("id"), day, event })
+fn Journal.add(edit self, at: Moment, event: Event) {
+  reply = send(event, at)
+  if is_accepted(reply, @lines + [Line { id: id_to_come, at, event }], id_to_come) {
+    @lines.push(Line { id: reply.int_at("id"), at, event })
   }
 }
 
@@ -88,14 +82,15 @@ type Action = add(Day, Job) | amend(Pick, Job) | redate(Pick, Day) | void(Pick)
 
 fn Journal.act(edit self, action: Action) {
   match action {
-    :add(day, job) => @add(day, job.event())
+    :add(number, job) => @add(day(number), job.event())
     :amend(pick, job) => {
       (at, line) = @picked(pick)
       @change(at, Line { ..line, event: job.event(), is_void: false }, amend(line.id, job.event()))
     }
-    :redate(pick, day) => {
+    :redate(pick, number) => {
       (at, line) = @picked(pick)
-      @change(at, Line { ..line, day, is_void: false }, amend(line.id, line.event, date(day)))
+      redated = Line { ..line, at: day(number), is_void: false }
+      @change(at, redated, amend(line.id, line.event, redated.at))
     }
     :void(pick) => {
       (at, line) = @picked(pick)
@@ -127,15 +122,15 @@ fn Line.is_padding(self) -> Bool { @event.pen_ids() == [padded_pen] }
 // These are put straight into the table, since each would replay all the others. The next entry has
 // them worked out.
 fn Journal.pad(edit self, shortfall: Shortfall) {
-  @add(1, stocking(padded_pen, 1000, 10))
+  @add(day(1), stocking(padded_pen, 1000, 10))
   event = deaths(padded_pen, 1)
   with db.Db = test_db.of_scene() {
     ids = db.execute_all<Int>("""
       insert into entry (at, event, pen_ids, recorded_by, recorded_at)
-      select {moment(2)}, {json.AsText(event)}, {event.pen_ids()}::bigint[], 1, now()
+      select {day(2)}, {json.AsText(event)}, {event.pen_ids()}::bigint[], 1, now()
       from generate_series(1, {estimates.batch_size - shortfall}) returning id
       """)
-    @lines += ids.map(id => Line { id, day: 2, event })
+    @lines += ids.map(id => Line { id, at: day(2), event })
   }
 }
 
@@ -158,13 +153,10 @@ fn Journal.expect_entries(self) {
   for line in @lines.filter(line => not line.is_padding()) {
     shown = manager().get("/entries/{line.id}")
     expect json.decode<Event>(shown.body) == line.event
-    expect (shown.text_at("at"), shown.json_at("is_void"))
-      == ("{moment(line.day)}", "{line.is_void}")
+    expect (shown.text_at("at"), shown.json_at("is_void")) == ("{line.at}", "{line.is_void}")
     expect json.decode<List<Revision>>(shown.json_at("earlier"))
         .map(was => (was.at, was.event.value, was.is_void))
-      == @earlier
-        .filter(was => was.id == line.id)
-        .map(was => (moment(was.day), was.event, was.is_void))
+      == @earlier.filter(was => was.id == line.id).map(was => (was.at, was.event, was.is_void))
   }
 }
 
@@ -185,14 +177,14 @@ test "any mix of late, amended and voided entries gives the figures of that jour
   with_farm(() => {
     _ = add_pen("Padding")
     if shortfall is some(count) { journal.pad(count) }
-    for event in seasons.planned([]) { journal.add(1, event) }
+    for event in seasons.planned([]) { journal.add(day(1), event) }
     for action in actions {
       journal.act(action)
       journal.expect_pens()
     }
 
     // The third pen keeps its fish, so some groups are corrected and others aren't.
-    for pen_id in 1..=2 { journal.add(4, last_harvest(pen_id, 25, 1)) }
+    for pen_id in 1..=2 { journal.add(day(4), last_harvest(pen_id, 25, 1)) }
     journal.expect_entries()
     out_of_order = figures(journal.lines)
   })
@@ -204,7 +196,7 @@ test "any mix of late, amended and voided entries gives the figures of that jour
         _ = db.execute_one<Int>("select setval('entry_id_seq', {line.id}, false)")
       }
 
-      expect record(line.event, date(line.day)) == line.id
+      expect record(line.event, line.at) == line.id
     }
 
     expect figures(journal.lines) == out_of_order
@@ -223,7 +215,7 @@ test "entries of one time count in the order recorded, wherever the edge of a ba
       deaths(2, 7),
       sorting([(2, 3, 1)], [2]),
     ] {
-      journal.add(2, event)
+      journal.add(day(2), event)
     }
 
     journal.expect_pens()
@@ -233,13 +225,13 @@ test "entries of one time count in the order recorded, wherever the edge of a ba
 
 test "late entries and changes that race all count, and a reader never sees half a replay" {
   with_farm(() => {
-    stocked = record(stocking(1, 1000, 50), date(1))
-    slip = record(deaths(1, 200), date(1))
-    _ = record(sorting([(1, 2, 1), (1, 3, 1)], [1]), date(3))
+    stocked = record(stocking(1, 1000, 50), day(1))
+    slip = record(deaths(1, 200), day(1))
+    _ = record(sorting([(1, 2, 1), (1, 3, 1)], [1]), day(3))
     replies = simulate(only: [], () => tasks.map_index(6, i => match i {
       0 => amend(stocked, stocking(1, 2000, 100))
       1 => void(slip)
-      2 => send(deaths(1, 10), date(2))
+      2 => send(deaths(1, 10), day(2))
       else => manager().get("/pens")
     }))
 

@@ -4,6 +4,7 @@ import server/test_db
 import ./testing/events { deaths, stocking }
 import ./testing/replies { shown_pen }
 import ./testing/scenes { record, with_farm }
+import ./testing/times { on }
 
 with scenarios, Keys, keys.KeyChecks = scenes.fake_keys()
 
@@ -18,7 +19,7 @@ fn rows_read(edit tx: Tx) -> Int {
 test "a replay's reading grows with the entries, and not with their square" {
   with_farm(() => {
     (count, since) = (3000, Moment.epoch())
-    id = record(stocking(1, 10_000, 50), "2026-01-01")
+    id = record(stocking(1, 10_000, 50), on("2026-01-01"))
     with db.Pool = db.new_pool(), db.Db = test_db.of_scene() {
       _ = db.execute("""
         insert into entry (at, event, pen_ids, recorded_by, recorded_at)

@@ -5,8 +5,7 @@ import ./testing/events {
   stocking,
 }
 import ./testing/seasons { Few, Job, PenId }
-
-const today = Moment.epoch()
+import ./testing/times { day }
 
 fn Farm.fish_and_kg(self, pen_id: Int) -> (Int, Int) {
   (@stock_of(pen_id).fish(), @stock_of(pen_id).mg() / 1_000_000)
@@ -24,23 +23,23 @@ test "deaths and part harvests leave the rest at the same mean weight" {
 test "a last harvest empties the pen, however many were expected" {
   var farm = farm_after([stocking(1, 1000, 100)])
   counted = each(units.CountedFish(900), 1100)
-  expect farm.apply(last_harvest(1, counted, 300), today, 2) == [
+  expect farm.apply(last_harvest(1, counted, 300), day(0), 2) == [
     Posting { kind: :harvested, group_id: 1, pen_id: 1, fish: counted, mg: 300_000_000 },
     Posting { kind: :gone, group_id: 1, pen_id: 1 },
   ]
-  expect farm.apply(deaths(1, 1), today, 3) fails :pen_is_empty(1)
+  expect farm.apply(deaths(1, 1), day(0), 3) fails :pen_is_empty(1)
 }
 
 test "a count above the estimate stands, and the pen stays in use" {
   var farm = farm_after([stocking(1, 1000, 100)])
-  expect farm.apply(part_harvest(1, 1020, 300), today, 2).map(posting => posting.fish) == [1020]
+  expect farm.apply(part_harvest(1, 1020, 300), day(0), 2).map(posting => posting.fish) == [1020]
   expect farm.fish_by_group(1) == [(1, 0)]
-  expect farm.apply(last_harvest(1, 30, 9), today, 3)[0].fish == 30
+  expect farm.apply(last_harvest(1, 30, 9), day(0), 3)[0].fish == 30
 }
 
 test "a mixed pen's harvest is shared by number, and its weight by weight" {
   var farm = farm_after([stocking(1, 3000, 300), stocking(1, 1000, 200)])
-  parts = farm.apply(part_harvest(1, 400, 100), today, 3)
+  parts = farm.apply(part_harvest(1, 400, 100), day(0), 3)
   expect parts.map(part => (part.fish, part.mg)) == [(300, 60_000_000), (100, 40_000_000)]
   expect parts.all(part => part.is_shared)
 }
@@ -48,48 +47,48 @@ test "a mixed pen's harvest is shared by number, and its weight by weight" {
 test "a mixed pen's last load is shared like its first, though the estimate has run out" {
   var farm =
     farm_after([stocking(1, 9900, 980), stocking(1, 100, 20), part_harvest(1, 10_000, 1000)])
-  expect farm.apply(feed(1, 1), today, 4).map(part => part.mg) == [980_000, 20_000]
-  expect farm.apply(last_harvest(1, 400, 40), today, 5)[..2].map(part => (part.fish, part.mg))
+  expect farm.apply(feed(1, 1), day(0), 4).map(part => part.mg) == [980_000, 20_000]
+  expect farm.apply(last_harvest(1, 400, 40), day(0), 5)[..2].map(part => (part.fish, part.mg))
     == [(396, 39_200_000), (4, 800_000)]
 }
 
 test "a surplus doesn't all go to the group that has the estimate's last fish" {
   var farm =
     farm_after([stocking(1, 5000, 500), stocking(1, 5000, 500), part_harvest(1, 9999, 1000)])
-  expect farm.apply(last_harvest(1, 401, 40), today, 4).map(part => part.fish) == [201, 200, 0, 0]
+  expect farm.apply(last_harvest(1, 401, 40), day(0), 4).map(part => part.fish) == [201, 200, 0, 0]
 }
 
 test "a group whose estimate has run out stays in its pen until that gets more fish" {
   var farm = farm_after([stocking(1, 99, 99), stocking(1, 1, 1), deaths(1, 90)])
   expect farm.fish_by_group(1) == [(1, 10), (2, 0)]
-  expect farm.apply(stocking(1, 10, 10), today, 4)
+  expect farm.apply(stocking(1, 10, 10), day(0), 4)
     .has(Posting { kind: :gone, group_id: 2, pen_id: 1 })
-  expect farm.apply(part_harvest(1, 40, 40), today, 5).map(part => part.fish) == [20, 20]
+  expect farm.apply(part_harvest(1, 40, 40), day(0), 5).map(part => part.fish) == [20, 20]
 }
 
 test "a death a day in a mixed pen is shared fairly" {
   var farm = farm_after([stocking(1, 6000, 600), stocking(1, 4000, 400)])
-  for _ in 0..200 { _ = farm.apply(deaths(1, 1), today, 0) }
+  for _ in 0..200 { _ = farm.apply(deaths(1, 1), day(0), 0) }
   expect farm.fish_by_group(1) == [(1, 5880), (2, 3920)]
 }
 
 test "a pen holds up to 100 groups" {
   var farm = farm_after(List.filled(100, stocking(1, 10, 1)))
-  expect farm.apply(stocking(1, 10, 1), today, 101) fails :too_many_groups(1)
+  expect farm.apply(stocking(1, 10, 1), day(0), 101) fails :too_many_groups(1)
 }
 
 test "feed adds weight, and a sample replaces the estimate" {
   var farm = farm_after([stocking(1, 1000, 100), feed(1, 22)])
   expect farm.fish_and_kg(1) == (1000, 120)
-  _ = farm.apply(sample(1, 50, 6.5), today, 3)
+  _ = farm.apply(sample(1, 50, 6.5), day(0), 3)
   expect farm.fish_and_kg(1) == (1000, 130)
-  expect farm.apply(each(feed(2, 1), sample(2, 1, 1)), today, 4) fails :pen_is_empty(2)
+  expect farm.apply(each(feed(2, 1), sample(2, 1, 1)), day(0), 4) fails :pen_is_empty(2)
 }
 
 test "in a mixed pen, feed goes by weight, and a sample keeps the groups' relative sizes" {
   var farm = farm_after([stocking(1, 1000, 100), stocking(1, 1000, 300)])
-  expect farm.apply(feed(1, 44), today, 3).map(part => part.mg) == [11_000_000, 33_000_000]
-  _ = farm.apply(sample(1, 10, 4), today, 4)
+  expect farm.apply(feed(1, 44), day(0), 3).map(part => part.mg) == [11_000_000, 33_000_000]
+  _ = farm.apply(sample(1, 10, 4), day(0), 4)
   expect farm.stock_of(1).lots.map(lot => lot.mg) == [200_000_000, 600_000_000]
 }
 
@@ -123,8 +122,8 @@ test "two pens can trade fish in one sorting" {
 
 test "a sorting can't take fish that aren't there" {
   var farm = farm_after([stocking(1, 1000, 100)])
-  expect farm.apply(sorting([(2, 3, 1)]), today, 2) fails :pen_is_empty(2)
-  expect farm.apply(sorting([(1, 2, 600), (1, 3, 400)]), today, 2) fails :too_few_fish(1)
+  expect farm.apply(sorting([(2, 3, 1)]), day(0), 2) fails :pen_is_empty(2)
+  expect farm.apply(sorting([(1, 2, 600), (1, 3, 400)]), day(0), 2) fails :too_few_fish(1)
 }
 
 test "fish that outlast their estimate can still be split, and harvested from either pen" {
@@ -133,14 +132,14 @@ test "fish that outlast their estimate can still be split, and harvested from ei
     part_harvest(1, 1000, 100),
     sorting([(1, 2, 20), (1, 1, 10)], empties: [1]),
   ])
-  expect farm.apply(last_harvest(each(1, 2), 15, 2), today, 4)[0].fish == 15
+  expect farm.apply(last_harvest(each(1, 2), 15, 2), day(0), 4)[0].fish == 15
 }
 
 test "moved fish keep their pace, and combined fish take the faster one" {
   var farm =
     farm_after([stocking(1, 1000, 100), stocking(2, 1000, 100), feed(1, 2.2), feed(2, 0.55)])
   for event in [feed(2, 0.55), sorting([(2, 3, 100), (2, 1, 100), (1, 2, 100)])] {
-    _ = farm.apply(event, today + 24h, 0)
+    _ = farm.apply(event, day(1), 0)
   }
 
   expect [1, 2, 3].map(pen_id => farm.stock_of(pen_id).rate()) == [20_000, 20_000, 5000]
@@ -149,9 +148,9 @@ test "moved fish keep their pace, and combined fish take the faster one" {
 test "a first fed day can't take a rate below the assumed one, and no rate outlasts its fish" {
   var farm = farm_after([stocking(1, 1000, 100), feed(1, 0.55)])
   expect farm.stock_of(1).rate() == 10_000
-  _ = farm.apply(feed(1, 5), today, 3)
+  _ = farm.apply(feed(1, 5), day(0), 3)
   for event in [feed(1, 1), last_harvest(1, 1000, 100), stocking(1, 1000, 100)] {
-    _ = farm.apply(event, today + 24h, 4)
+    _ = farm.apply(event, day(1), 4)
   }
 
   expect farm.stock_of(1).rate() == 10_000
@@ -159,16 +158,16 @@ test "a first fed day can't take a rate below the assumed one, and no rate outla
 
 test "ten fish from a pen with no recorded feed don't wipe out a fed pen's growth" {
   var farm = farm_after([stocking(1, 10_000, 3500), stocking(2, 100, 35)])
-  for day in 1..=20 { _ = farm.apply(feed(1, 38), today + 24h * day, 0) }
-  for event in [sorting([(2, 1, 10)]), feed(1, 38)] { _ = farm.apply(event, today + 24h * 21, 0) }
+  for number in 1..=20 { _ = farm.apply(feed(1, 38), day(number), 0) }
+  for event in [sorting([(2, 1, 10)]), feed(1, 38)] { _ = farm.apply(event, day(21), 0) }
   expect plain_rate(farm.stock_of(1)) / 100 == 87
 
   // Without that day's feed, the ten have the assumed rate.
   expect farm.stock_of(1).rate() == 10_000
-  _ = farm.apply(feed(1, 38), today + 24h * 22, 0)
+  _ = farm.apply(feed(1, 38), day(22), 0)
   expect farm.stock_of(1).rate() / 100 == 87
 
-  for day in 23..=35 { _ = farm.apply(feed(1, 38), today + 24h * day, 0) }
+  for number in 23..=35 { _ = farm.apply(feed(1, 38), day(number), 0) }
   expect json.encode(farm.stock_of(1)).count("totals") == 1  // Only one pace is left to save.
 }
 
@@ -184,9 +183,9 @@ test "after any jobs, an unweighed sorting keeps each group's weight, and any ke
   jobs: List<Job>,
 ) {
   var farm = Farm {}
-  for day, event in seasons.accepted(seasons.planned(jobs)) {
+  for number, event in seasons.accepted(seasons.planned(jobs)) {
     before = copy farm
-    postings = farm.apply(event, today + 24h * day, day)
+    postings = farm.apply(event, day(number), number)
     :sorting(sorted) = event else continue
     if sorted.moves.all(move => move.kg is none) {
       for group_id in before.group_ids() { expect farm.mg_of(group_id) == before.mg_of(group_id) }
@@ -212,7 +211,7 @@ test "a sample gives no weight to a group that has no fish, even if the others w
   var stock = Stock()
   stock.receive(
     [Lot { group_id: 1, fish: 0, mg: 0 }, Lot { group_id: 2, fish: 1, mg: 0 }],
-    today,
+    day(0),
     Growth(),
   )
   stock.reweigh(1, 1000)
@@ -267,21 +266,21 @@ test "a stocking ends uncounted fish only if their pen has no estimate left" {
     == [(2, 1), (1, 0), (6, 50)]
 
   var farm = with_uncounted([deaths(2, 1000)])
-  expect farm.apply(stocking(2, 50, 5), today, 6)
+  expect farm.apply(stocking(2, 50, 5), day(0), 6)
     .has(Posting { kind: :gone, group_id: 1, pen_id: 2 })
   expect farm.fish_by_group(2) == [(6, 50)] and not farm.stock_of(2).has_uncounted_fish()
 }
 
 test "a move of part of a pen isn't in the history of its uncounted group" {
   var farm = with_uncounted([])
-  expect farm.apply(sorting([(2, 3, 400)]), today, 5).map(part => part.group_id) == [2]
+  expect farm.apply(sorting([(2, 3, 400)]), day(0), 5).map(part => part.group_id) == [2]
 }
 
 test "uncounted fish are charged feed only once their pen has no estimate" {
   var farm = with_uncounted([])
-  expect farm.apply(feed(2, 1), today, 5).map(part => part.mg) == [1_000_000, 0]
-  _ = farm.apply(deaths(2, 1000), today, 6)
-  expect farm.apply(feed(2, 1), today, 7).map(part => part.mg) == [0, 1_000_000]
+  expect farm.apply(feed(2, 1), day(0), 5).map(part => part.mg) == [1_000_000, 0]
+  _ = farm.apply(deaths(2, 1000), day(0), 6)
+  expect farm.apply(feed(2, 1), day(0), 7).map(part => part.mg) == [0, 1_000_000]
 }
 
 test "a group has a part for each estimate that ran out, however often it's split and rejoined" {
@@ -299,7 +298,7 @@ test "a group has a part for each estimate that ran out, however often it's spli
   var farm = farm_after(gathered[..] + rounds + [sorting([(3, 4, 5)], [3])])
 
   // A part is what the group had when its pen last got fish, so these are 300 + 100 against 100.
-  expect farm.apply(part_harvest(4, 40, 20), today, 0).map(part => (part.fish, part.mg))
+  expect farm.apply(part_harvest(4, 40, 20), day(0), 0).map(part => (part.fish, part.mg))
     == [(32, 16_000_000), (8, 4_000_000)]
 }
 
@@ -312,13 +311,13 @@ test "a group that's both estimated and uncounted in a pen gets its share and al
     sorting([(1, 2, 9)], [1]),
   ])
   expect farm.fish_by_group(2) == [(2, 100), (1, 100)]
-  expect farm.apply(part_harvest(2, 250, 50), today, 6).map(part => (part.fish, part.mg))
+  expect farm.apply(part_harvest(2, 250, 50), day(0), 6).map(part => (part.fish, part.mg))
     == [(100, 30_000_000), (150, 20_000_000)]
 }
 
 test "an uncounted group is one of a pen's 100" {
   var farm = with_uncounted(List.filled(98, stocking(2, 10, 1)))
-  expect farm.apply(stocking(2, 10, 1), today, 103) fails :too_many_groups(2)
+  expect farm.apply(stocking(2, 10, 1), day(0), 103) fails :too_many_groups(2)
 }
 
 // ## Counted sortings
@@ -344,7 +343,7 @@ test "what's counted beyond an estimate is spread over all the moves, and not ju
 test "a count within the estimate leaves uncounted fish behind, or ends them if it empties the pen" {
   expect with_uncounted([counting([(2, 3, 900, 90)])]).fish_by_group(2) == [(2, 100), (1, 0)]
   var farm = with_uncounted([])
-  expect farm.apply(counting([(2, 2, 900, 90)], [2]), today, 5)
+  expect farm.apply(counting([(2, 2, 900, 90)], [2]), day(0), 5)
     .has(Posting { kind: :gone, group_id: 1, pen_id: 2 })
   expect farm.fish_by_group(2) == [(2, 900)]
 }
@@ -408,7 +407,7 @@ test "after any jobs, weighed fish have their own mean, and a pen's others share
   var farm = Farm {}
   for at, event in seasons.accepted(seasons.planned(jobs)) {
     before = copy farm
-    _ = farm.apply(event, today, at)
+    _ = farm.apply(event, day(0), at)
     :sorting(sorted) = event else continue
 
     // A pen that has no weighed move sends whole fish of each group, at their own weights.
@@ -437,12 +436,12 @@ test "after any jobs, a pen's counted moves are shared among its groups as one h
   // Each move goes to a new pen, with fish of 20 g.
   sizes = ([first] + copy more.first_items(20)).map(fish => units.PositiveFish(fish))
   whole = sizes.sum()
-  parts = harvested.apply(part_harvest(pen_id, whole, units.Kg.units(20 * whole)), today, 0)
+  parts = harvested.apply(part_harvest(pen_id, whole, units.Kg.units(20 * whole)), day(0), 0)
   moves = List.filled_by(sizes.size, at => {
     (Int(pen_id), 4 + at, sizes[at], units.PositiveKg(units.Kg.units(20 * sizes[at])))
   })
 
-  _ = farm.apply(counting(moves), today, 0)
+  _ = farm.apply(counting(moves), day(0), 0)
   expect farm.fish_by_group(pen_id) == harvested.fish_by_group(pen_id)
   for part in parts {
     got = moves.map(move => farm.stock_of(move.1).lots.filter(lot => lot.group_id == part.group_id))
@@ -467,7 +466,7 @@ type Chores = List<(Pause, Chore)> where it.size <= 30
 
 // A million fish are in pen 1 or 3, and a hundred in pen 2. `alone` has only the million.
 test "a few fish that join many never slow their forecast, however each were fed" (chores: Chores) {
-  var alone = farm_after([stocking(1, 1_000_000, 100_000)]), home = 1, at = today
+  var alone = farm_after([stocking(1, 1_000_000, 100_000)]), home = 1, at = day(0)
   var farm = farm_after([stocking(1, 1_000_000, 100_000), stocking(2, 100, 10)])
   for id, (pause, chore) in chores {
     at += 24h * pause
@@ -511,7 +510,7 @@ fn Task.event(self) -> Event {
 
 fn farm_on(journal: [(Int, Event)]) -> Farm {
   var farm = farm_after([stocking(1, 10_000, 1000), stocking(2, 5000, 500)])
-  for at, (day, event) in journal { _ = farm.apply(event, today + 24h * day, at + 3) }
+  for at, (number, event) in journal { _ = farm.apply(event, day(number), at + 3) }
   farm
 }
 
@@ -521,13 +520,13 @@ fn plain_rate(stock: Stock) -> Int { stock.growth.fastest }
 test "a rate is the higher of those with and without the feedings of the latest fed day" (
   workdays: Workdays,
 ) {
-  var journal = List<(Int, Event)>(), day = 0, fed_on = 0, sorted_on = -1
+  var journal = List<(Int, Event)>(), today = 0, fed_on = 0, sorted_on = -1
   for (pause, tasks) in workdays {
-    day += pause
+    today += pause
     for task in tasks.first_items(4) {
-      journal.push((day, task.event()))
-      if task is :feed(_, _) { fed_on = day }
-      if task.event() is :sorting(_) { sorted_on = day }
+      journal.push((today, task.event()))
+      if task is :feed(_, _) { fed_on = today }
+      if task.event() is :sorting(_) { sorted_on = today }
       farm = farm_on(journal)
       unfed = farm_on(journal.filter(((on, event)) => not (on == fed_on and event is :feed(_))))
       for pen_id in 1..=2 {
@@ -536,7 +535,7 @@ test "a rate is the higher of those with and without the feedings of the latest 
         expect stock.rate() >= higher
 
         // Fish that came today may have brought a faster rate with them.
-        if task is :feed(fed, _) and fed == pen_id and sorted_on < day {
+        if task is :feed(fed, _) and fed == pen_id and sorted_on < today {
           expect stock.rate() == higher
         }
       }
@@ -570,7 +569,7 @@ test "each group gets its part of what comes out of a pen, to within a fish for 
   loads = [first.event(stocked.sum() - left)] + later.map(((way, fish)) => way.event(fish))
   var out = List<Posting>()
   for load in loads {
-    out += farm.apply(load, today, 0) catch :too_few_fish(_) { continue }
+    out += farm.apply(load, day(0), 0) catch :too_few_fish(_) { continue }
   }
 
   whole = stocked.sum()
@@ -645,7 +644,7 @@ fn expect_head_count(jobs: [Job]) {
     var next = copy counted
     next.apply(event) catch expected {
       var refused = copy farm
-      _ = refused.apply(event, today, at) catch refusal {
+      _ = refused.apply(event, day(0), at) catch refusal {
         expect refusal == expected
         continue
       }
@@ -655,7 +654,7 @@ fn expect_head_count(jobs: [Job]) {
 
     // A head count knows nothing of groups, so it can't foresee that a pen would have too many.
     var after = copy farm
-    _ = after.apply(event, today, at) catch refusal {
+    _ = after.apply(event, day(0), at) catch refusal {
       expect refusal is :too_many_groups(_) and groups_met(farm, event) > 100
       continue
     }
@@ -748,7 +747,7 @@ fn expect_to_hold(feats: [Feat]) {
   for at, feat in first + feats {
     event = feat.event(farm)
     var after = copy farm
-    _ = after.apply(event, today, at) catch refusal {
+    _ = after.apply(event, day(0), at) catch refusal {
       if refusal is :pen_is_empty(_) { continue }
       expect refusal is :too_heavy(_) and heaviest_after(farm, event) > F64(heaviest_pen - 1000)
       continue

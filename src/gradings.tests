@@ -1,12 +1,12 @@
 // What the routes show of sortings that were weighed or counted.
 import keys
-import time
 import server/db
 import server/scenarios { Reply }
 import server/test_db
 import ./testing/events { counting, deaths, grading, haul, last_harvest, sample, sorting, stocking }
 import ./testing/replies { shown_group, shown_pen, shown_survivals, shown_warnings }
 import ./testing/scenes { add_hand, amend, entry, manager, record, send, void, with_farm }
+import ./testing/times { day }
 import ./units { Kg }
 
 with scenarios, Keys, keys.KeyChecks = scenes.fake_keys()
@@ -73,10 +73,6 @@ test "a move's weight has a stocking's limits" {
 }
 
 // ## Counted sortings
-
-fn day(number: Int) -> Text {
-  "{time.date(Moment.from_seconds(1_767_225_600) + 24h * number)}"
-}
 
 test "each move of a counted sorting needs a weight" {
   with_farm(() => {

@@ -12,6 +12,7 @@ import ./testing/scenes {
   add_hand, add_hatchery, amend, entry, manager, record, send, void, with_farm, with_server,
   with_token,
 }
+import ./testing/times { on }
 
 with scenarios, Keys, KeyChecks = scenes.fake_keys()
 
@@ -156,8 +157,8 @@ test "an entry that makes no sense is refused, and leaves nothing behind" {
     expect send(deaths(1, 1)).text_at("code") == "pen_is_empty"
     expect send(deaths(9, 1)).text_at("code") == "no_such_pen"
     expect send(stocking(1, 10, 1, hatchery_id: 9)).text_at("code") == "no_such_hatchery"
-    for day in ["2027-03-02", "1969-12-31"] {
-      expect send(stocking(1, 10, 1), day).text_at("code") == "bad_time"
+    for date in ["2027-03-02", "1969-12-31"] {
+      expect send(stocking(1, 10, 1), on(date)).text_at("code") == "bad_time"
     }
 
     for body in [
@@ -176,13 +177,13 @@ test "an entry that makes no sense is refused, and leaves nothing behind" {
 
 test "a late entry takes its place in time, unless it would break a later one" {
   with_farm(() => {
-    _ = record(stocking(1, 1000, 50), "2027-01-01")
-    _ = record(last_harvest(1, 900, 90), "2027-02-01")
-    _ = record(stocking(1, 500, 25), "2027-02-10")
-    _ = record(deaths(1, 40), "2027-01-15")
+    _ = record(stocking(1, 1000, 50), on("2027-01-01"))
+    _ = record(last_harvest(1, 900, 90), on("2027-02-01"))
+    _ = record(stocking(1, 500, 25), on("2027-02-10"))
+    _ = record(deaths(1, 40), on("2027-01-15"))
     expect shown_pen(1).fish == 500
-    expect send(deaths(1, 40), "2027-02-05").text_at("code") == "pen_is_empty"
-    expect send(last_harvest(1, 900, 90), "2027-01-10").text_at("error")
+    expect send(deaths(1, 40), on("2027-02-05")).text_at("code") == "pen_is_empty"
+    expect send(last_harvest(1, 900, 90), on("2027-01-10")).text_at("error")
       == "That would break entry 4. Pen 1 has no fish at that time."
     expect shown_pen(1).fish == 500
   })
@@ -190,9 +191,9 @@ test "a late entry takes its place in time, unless it would break a later one" {
 
 test "a late entry is worked through more later ones than fit in a batch" {
   with_farm(() => {
-    _ = record(stocking(1, 1000, 50), "2027-01-01")
+    _ = record(stocking(1, 1000, 50), on("2027-01-01"))
     for _ in 0..120 { _ = record(deaths(1, 1)) }
-    _ = record(part_harvest(1, 300, 20), "2027-01-02")
+    _ = record(part_harvest(1, 300, 20), on("2027-01-02"))
     expect shown_pen(1).fish == 580
   })
 }
@@ -220,9 +221,9 @@ test "a retry doesn't count deaths twice, even if a reply is lost" {
 test "a sample covers the feed before it, even if that's entered late" {
   with_farm(() => {
     ann = add_hand("ann")
-    _ = record(stocking(1, 1000, 50), "2027-01-01")
-    expect ann.post("/entries", entry(sample(1, 20, 1.6), "2027-02-01")).status() == 201
-    expect ann.post("/entries", entry(feed(1, 33), "2027-01-20")).status() == 201
+    _ = record(stocking(1, 1000, 50), on("2027-01-01"))
+    expect ann.post("/entries", entry(sample(1, 20, 1.6), on("2027-02-01"))).status() == 201
+    expect ann.post("/entries", entry(feed(1, 33), on("2027-01-20"))).status() == 201
     expect ann.get("/pens/1").json_at("kg") == "80.000"
     _ = record(feed(1, 11))
     expect ann.get("/pens/1").json_at("kg") == "90.000"
@@ -231,11 +232,11 @@ test "a sample covers the feed before it, even if that's entered late" {
 
 test "a hand splits a pen, and late deaths from before that reach both halves" {
   with_farm(() => {
-    _ = record(stocking(1, 1000, 50), "2027-01-01")
+    _ = record(stocking(1, 1000, 50), on("2027-01-01"))
     ann = add_hand("ann")
     expect ann.post("/entries", entry(sorting([(1, 2, 1000)]))).text_at("code") == "too_few_fish"
     expect ann.post("/entries", entry(sorting([(1, 2, 500), (1, 3, 500)], [1]))).status() == 201
-    _ = record(deaths(1, 100), "2027-01-20")
+    _ = record(deaths(1, 100), on("2027-01-20"))
     expect [1, 2, 3].map(pen_id => shown_pen(pen_id).fish) == [0, 450, 450]
     expect ann.post("/entries", `{"kind":"sorting","moves":[]}`).status() == 400
   })
@@ -252,8 +253,8 @@ test "sortings that race for the same fish neither create nor lose any" {
 
 test "a warning says when growth will take a pen over its limit" {
   with_farm(() => {
-    _ = record(stocking(1, 10_000, 4000), "2027-02-28")
-    _ = record(feed(1, 66), "2027-02-28")
+    _ = record(stocking(1, 10_000, 4000), on("2027-02-28"))
+    _ = record(feed(1, 66), on("2027-02-28"))
     _ = record(stocking(2, 10_000, 5000.001))
     _ = record(stocking(3, 10_000, 1000))
     expect manager().get("/pens/1").json_at("daily_growth_percent") == "1.50"
@@ -272,7 +273,7 @@ test "recording the morning feed doesn't hide a warning" {
   with_farm(() => {
     pen_id = scenes.add_pen("East", 1300)
     for event in [stocking(pen_id, 10_000, 1000), feed(pen_id, 11)] {
-      _ = record(event, "2027-02-28")
+      _ = record(event, on("2027-02-28"))
     }
 
     _ = record(feed(pen_id, 2.75))
@@ -299,15 +300,15 @@ test "a manager lowers a pen's limit, which brings a warning" {
 
 test "a manager amends a slip, and what the entry said before is kept" {
   with_farm(() => {
-    id = record(stocking(1, 100, 50), "2027-01-01")
-    _ = record(sorting([(1, 2, 1), (1, 3, 1)], [1]), "2027-02-01")
+    id = record(stocking(1, 100, 50), on("2027-01-01"))
+    _ = record(sorting([(1, 2, 1), (1, 3, 1)], [1]), on("2027-02-01"))
     expect amend(id, stocking(1, 1000, 50)).text_at("at") == "2027-01-01T08:00:00.000Z"
     expect shown_pen(2).fish == 500 and shown_pen(3).fish == 500
 
     shown = add_hand("ann").get("/entries/{id}")
     expect (shown.int_at("fish"), shown.int_at("earlier.0.event.fish")) == (1000, 100)
     expect shown.text_at("earlier.0.reason") == "a slip"
-    expect amend(id, stocking(1, 1000, 50), "2027-02-02").text_at("code") == "breaks_entry"
+    expect amend(id, stocking(1, 1000, 50), on("2027-02-02")).text_at("code") == "breaks_entry"
     expect amend(99, deaths(1, 1)).status() == 404
   })
 }
@@ -347,9 +348,9 @@ test "the database refuses to overwrite or delete what was recorded" {
 
 test "a group's history follows it through a sorting" {
   with_farm(() => {
-    id = record(stocking(1, 1000, 50), "2027-01-01")
-    died = record(deaths(1, 100), "2027-01-11")
-    _ = record(sorting([(1, 2, 300)]), "2027-01-21")
+    id = record(stocking(1, 1000, 50), on("2027-01-01"))
+    died = record(deaths(1, 100), on("2027-01-11"))
+    _ = record(sorting([(1, 2, 300)]), on("2027-01-21"))
     expect void(record(stocking(3, 10, 1))).status() == 200
     expect manager().get("/groups").int_at("items.size") == 1
     expect manager().get("/groups/{died}").status() == 404
@@ -363,12 +364,12 @@ test "a group's history follows it through a sorting" {
 
 test "a group is corrected once its last pen is harvested, and again if that count is amended" {
   with_farm(() => {
-    id = record(stocking(1, 10_000, 100), "2026-01-01")
-    _ = record(sorting([(1, 2, 5000), (1, 3, 5000)], [1]), "2026-04-11")
-    _ = record(last_harvest(2, 5300, 2000), "2026-07-20")
+    id = record(stocking(1, 10_000, 100), on("2026-01-01"))
+    _ = record(sorting([(1, 2, 5000), (1, 3, 5000)], [1]), on("2026-04-11"))
+    _ = record(last_harvest(2, 5300, 2000), on("2026-07-20"))
     expect not manager().get("/groups/{id}").contains("correct")
 
-    last = record(last_harvest(3, 4500, 2000), "2026-07-20")
+    last = record(last_harvest(3, 4500, 2000), on("2026-07-20"))
     group = manager().get("/groups/{id}")
     expect group.int_at("difference") == -200
     expect [0, 1, 2].map(at => group.int_at("history.{at}.correction")) == [-100, -50, -50]
@@ -481,9 +482,9 @@ test "entries that come late and backward give the same figures as entries on ti
   ]
 
   var figures = List<Text>()
-  for order in [(firm + daily).sorted_by(((day, _)) => day), firm + daily.reversed()] {
+  for order in [(firm + daily).sorted_by(((date, _)) => date), firm + daily.reversed()] {
     with_farm(() => {
-      for (day, event) in order { _ = record(event, day) }
+      for (date, event) in order { _ = record(event, on(date)) }
       paths = ["/pens", "/groups/1", "/groups/2", "/hatcheries/comparison"]
       figures.push(paths.map(path => manager().get(path).body).join("\n"))
     })
@@ -634,10 +635,10 @@ fn during_its_replay<T: Owned>(
 
 test "a hand's token is replaced at once while their late entry is being worked out" {
   with_farm(() => {
-    _ = record(stocking(1, 1000, 50), "2026-01-01")
-    _ = record(feed(1, 5), "2026-12-01")
+    _ = record(stocking(1, 1000, 50), on("2026-01-01"))
+    _ = record(feed(1, 5), on("2026-12-01"))
     ann = add_hand("ann").with_header("idempotency-key", "k")
-    late = entry(deaths(1, 10), "2026-04-01")
+    late = entry(deaths(1, 10), on("2026-04-01"))
     (status, renewed) = during_its_replay(
       () => ann.post("/entries", late),
       () => {
@@ -661,14 +662,14 @@ test "whichever write to the journal is under way, every other route answers at 
   with_farm(() => {
     expect manager().post("/accounts", `{"name":"max","role":"manager"}`).int_at("id") == 2
     author = with_token("max", manager().post("/accounts/2/token", "").text_at("token"))
-    _ = record(stocking(1, 1000, 50), "2026-01-01")
-    died = record(deaths(1, 10), "2026-02-01")
-    _ = record(sorting([(1, 2, 100), (1, 3, 100)]), "2026-03-01")
+    _ = record(stocking(1, 1000, 50), on("2026-01-01"))
+    died = record(deaths(1, 10), on("2026-02-01"))
+    _ = record(sorting([(1, 2, 100), (1, 3, 100)]), on("2026-03-01"))
 
     kind = each(0..3)
     (status, _) = during_its_replay(
       () => match kind {
-        0 => author.post("/entries", entry(stocking(1, 10, 1), "2026-01-15"))
+        0 => author.post("/entries", entry(stocking(1, 10, 1), on("2026-01-15")))
         1 => author.put(
           "/entries/{died}",
           `{"reason":"a slip","kind":"deaths","pen_id":1,"fish":9}`,

@@ -2,6 +2,7 @@ import ./event { Event }
 import ./farm { Farm }
 import ./testing/events { farm_after, feed, part_harvest, sorting, stocking }
 import ./testing/seasons { Headroom, Job, SmallLoad }
+import ./testing/times { day }
 import ./units
 
 const kg = 1_000_000
@@ -86,8 +87,8 @@ test "any of a plan's moves can be made, and each receiver stays within its limi
 ) {
   var farm = Farm {}
   for at, (pen_id, fish, grams, is_fed) in stockings.first_items(100) {
-    _ = farm.apply(stocking(pen_id, fish, units.Kg.units(fish * grams + 1)), Moment.epoch(), at)
-    if is_fed { _ = farm.apply(feed(pen_id, 0.5), Moment.epoch(), 0) }
+    _ = farm.apply(stocking(pen_id, fish, units.Kg.units(fish * grams + 1)), day(0), at)
+    if is_fed { _ = farm.apply(feed(pen_id, 0.5), day(0), 0) }
   }
 
   limits_mg = limits_of(limits.map(limit => Int(limit)))
@@ -96,7 +97,7 @@ test "any of a plan's moves can be made, and each receiver stays within its limi
   if moves.is_empty() { return }
   _ = farm.apply(
     sorting(moves.map(move => (move.from_pen_id, move.to_pen_id, move.fish))),
-    Moment.epoch(),
+    day(0),
     0,
   )
   for move in moves {
@@ -125,7 +126,7 @@ test "after any jobs, a plan can be recorded, and only the pens that it gives up
   load: TankLoad = each(1, drawn_load)
   made = plan(farm, limits_mg, horizon, load)
   if not made.moves.is_empty() {
-    expect plan_and_record(edit farm, limits_mg, horizon, load, made.moves, Moment.epoch()) == made
+    expect plan_and_record(edit farm, limits_mg, horizon, load, made.moves, day(0)) == made
   }
 
   for pen_id, _ in limits_mg {
@@ -155,7 +156,7 @@ test "a pen isn't taken as relieved while rounding leaves it over its limit" {
   var farm = farm_after([stocking(0, 6, 1)])
   limits_mg = Map.of_pairs([(0, Size(500_000)), (1, 340_000), (2, 300_000), (3, 200_000)])
   made = plan(farm, limits_mg, 0, 1)
-  _ = plan_and_record(edit farm, limits_mg, 0, 1, made.moves, Moment.epoch())
+  _ = plan_and_record(edit farm, limits_mg, 0, 1, made.moves, day(0))
   expect made.still_crowded.is_empty() and farm.stock_of(0).mg() <= 500_000
 }
 

@@ -4,6 +4,7 @@ import ./event { Event, Move, Sorting }
 import ./farm { Farm, Posting }
 import ./testing/events { counting, deaths, feed }
 import ./testing/seasons { Few, Job, PenId }
+import ./testing/times
 import ./units { to_mg }
 
 // A side that has run out becomes uncounted once a sorting names its pen.
@@ -173,7 +174,7 @@ data Trial { farm: Farm = Farm {}, diaries: Diaries = Diaries {}, day: Int = 0, 
 fn Trial.record(edit self, event: Event) {
   @entries += 1
   var after = copy @farm
-  postings = after.apply(event, Moment.epoch() + 24h * @day, @entries) catch _ { return }
+  postings = after.apply(event, times.day(@day), @entries) catch _ { return }
   @diaries.follow(@farm, event, @day, postings)
   @diaries.settle(after)
   @diaries.note_who_has_no_estimate(@day)

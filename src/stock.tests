@@ -2,6 +2,7 @@ import ./event { Event, Sorting }
 import ./farm { Farm, Posting }
 import ./testing/events { counting, deaths, feed, stocking }
 import ./testing/seasons { Job, PenId }
+import ./testing/times { day }
 import ./units { to_mg }
 
 test "a pen that an earlier build saved keeps its figures, and goes on from them" {
@@ -12,7 +13,7 @@ test "a pen that an earlier build saved keeps its figures, and goes on from them
   expect (saved.fish(), saved.rate(), saved.has_uncounted_fish()) == (10_000, 6237, false)
 
   var farm = Farm { pens: Map.of_pairs([(1, saved)]) }
-  _ = farm.apply(feed(1, 1), Moment.epoch() + 48h, 4)
+  _ = farm.apply(feed(1, 1), day(2), 4)
   expect farm.stock_of(1).rate() == 6237
 }
 
@@ -27,8 +28,8 @@ test "both paces and the floor that an earlier build saved still count" {
 
   // Without the latest day's 1%, the other side has 3% in two days, and then 4% in four.
   var farm = Farm { pens: Map.of_pairs([(1, saved)]) }
-  for (day, rate) in [(21, 15_000), (22, 10_000)] {
-    _ = farm.apply(feed(1, 11), Moment.epoch() + 24h * day, day)
+  for (number, rate) in [(21, 15_000), (22, 10_000)] {
+    _ = farm.apply(feed(1, 11), day(number), number)
     expect farm.stock_of(1).rate() == rate
   }
 }
@@ -41,14 +42,12 @@ test "a pen that an earlier build saved with no estimate keeps its rate for its 
   expect saved.rate() == 40_000
 
   var farm = Farm { pens: Map.of_pairs([(1, saved)]) }
-  _ = farm.apply(counting([(1, 2, 100, 100)]), Moment.epoch() + 24h * 30, 3)
-  for day in 31..=32 {
-    _ = farm.apply(feed(2, 1.1), Moment.epoch() + 24h * day, day)
-  }
+  _ = farm.apply(counting([(1, 2, 100, 100)]), day(30), 3)
+  for number in 31..=32 { _ = farm.apply(feed(2, 1.1), day(number), number) }
 
   expect farm.stock_of(2).rate() == (40_000 + 10_000) / 2
 
-  _ = farm.apply(stocking(1, 4000, 1000), Moment.epoch() + 24h * 33, 33)
+  _ = farm.apply(stocking(1, 4000, 1000), day(33), 33)
   expect farm.stock_of(1).rate() == 10_000
 }
 
@@ -134,7 +133,7 @@ test "after any jobs, fish that outlast an estimate are where they were put, and
     for event in planned {
       entry_id += 1
       var after = copy farm
-      postings = after.apply(event, Moment.epoch(), entry_id) catch _ { continue }
+      postings = after.apply(event, day(0), entry_id) catch _ { continue }
       (stock, stragglers) = (farm.stock_of(event.pen_ids()[0]), watch.in_pen(event.pen_ids()[0]))
       if event is :deaths(dead) { expect_credit(stock, stragglers, dead.fish, none, postings) }
       if event is :harvest(taken) {

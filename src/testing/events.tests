@@ -3,6 +3,7 @@ import ../event { Deaths, Event, Feed, Harvest, Move, Sample, Sorting, Stocking 
 import ../farm { Farm }
 import ../history { Origin, Stay, Step }
 import ../units { CountedFish, CountedKg, PositiveFish, PositiveKg }
+import ./times { day }
 
 pub fn stocking(pen_id: Int, fish: PositiveFish, kg: PositiveKg, hatchery_id: Int = 1) -> Event {
   :stocking(Stocking { pen_id, hatchery_id, fish, kg })
@@ -49,7 +50,7 @@ pub fn last_harvest(pen_id: Int, fish: CountedFish, kg: CountedKg) -> Event {
 // A group's id is the position of its stocking, from 1.
 pub fn farm_after(events: [Event]) -> Farm {
   var farm = Farm {}
-  for at, event in events { _ = farm.apply(event, Moment.epoch(), at + 1) }
+  for at, event in events { _ = farm.apply(event, day(0), at + 1) }
   farm
 }
 
@@ -58,11 +59,11 @@ pub fn stays_after(group_id: Int, events: [(Int, Event)]) -> List<Stay> {
   (first_day, first) = events[group_id - 1]
   :stocking(Stocking { pen_id, fish, .. }) = first else return []
   var farm = Farm {}, steps = List<Step>()
-  for index, (day, event) in events {
-    at = Moment.from_seconds(day * 86_400)
+  for index, (number, event) in events {
+    at = day(number)
     postings = farm.apply(event, at, index + 1).filter(posting => posting.group_id == group_id)
     steps.push(Step { at, postings })
   }
 
-  history.trace_stays(Origin { pen_id, at: Moment.from_seconds(first_day * 86_400), fish }, steps)
+  history.trace_stays(Origin { pen_id, at: day(first_day), fish }, steps)
 }

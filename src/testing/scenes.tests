@@ -48,24 +48,24 @@ pub fn with_farm(limits_kg: [Int] = [5000, 5000, 5000], scene: fn()) {
   })
 }
 
-// The clock starts on 2027-03-01, so an entry's `day` has to be before that.
-pub fn entry(event: Event, day: Str? = none) -> Text {
+// The clock starts on 2027-03-01, so `at` has to be before that.
+pub fn entry(event: Event, at: Moment? = none) -> Text {
   fields = json.encode(event)
-  if day is some(date) { "\{\"at\":\"{date}T08:00:00Z\",{fields[1..]}" } else { fields }
+  if at is some(time) { "\{\"at\":\"{time}\",{fields[1..]}" } else { fields }
 }
 
-pub fn send(event: Event, day: Str? = none) -> Reply {
-  manager().post("/entries", entry(event, day))
+pub fn send(event: Event, at: Moment? = none) -> Reply {
+  manager().post("/entries", entry(event, at))
 }
 
-pub fn record(event: Event, day: Str? = none) -> Int {
-  reply = send(event, day)
+pub fn record(event: Event, at: Moment? = none) -> Int {
+  reply = send(event, at)
   expect reply.status() == 201
   reply.int_at("id")
 }
 
-pub fn amend(id: Int, event: Event, day: Str? = none) -> Reply {
-  manager().put("/entries/{id}", `{"reason":"a slip",` + entry(event, day)[1..])
+pub fn amend(id: Int, event: Event, at: Moment? = none) -> Reply {
+  manager().put("/entries/{id}", `{"reason":"a slip",` + entry(event, at)[1..])
 }
 
 pub fn void(id: Int) -> Reply {

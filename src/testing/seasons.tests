@@ -6,6 +6,7 @@ import ./events {
 }
 import ../farm { Farm }
 import ../units
+import ./times { day }
 
 pub type PenId = Int where 1 <= it <= 3
 pub type Few = Int where 1 <= it <= 40
@@ -76,7 +77,7 @@ pub fn accepted(wanted: [Event]) -> List<Event> {
   var farm = Farm {}, kept = List<Event>()
   for event in wanted {
     var next = copy farm
-    _ = next.apply(event, Moment.epoch(), kept.size + 1) catch _ { continue }
+    _ = next.apply(event, day(0), kept.size + 1) catch _ { continue }
     farm = next
     kept.push(event)
   }
