@@ -5,6 +5,7 @@ import server/scenarios
 import ./event { Event }
 import ./farm { Farm, Posting }
 import ./testing/events { feed, last_harvest, sorting, stocking }
+import ./testing/farms { tried }
 import ./testing/replies { ShownGroup, shown_comparison, shown_group }
 import ./testing/scenes { manager, record, void, with_farm }
 import ./testing/seasons { Job }
@@ -18,8 +19,7 @@ data Books { farm: Farm = Farm {}, entries: List<Event> = [], postings: List<Pos
 
 // Records the event, unless the farm would refuse it.
 fn Books.record(edit self, event: Event) {
-  var trial = copy @farm
-  _ = trial.apply(event, day(0), 0) catch _ { return }
+  _ = tried(@farm, event, day(0), 0) catch _ { return }
   @postings += @farm.apply(event, day(0), record(event))
   @entries.push(event)
 }

@@ -1,9 +1,8 @@
 import sim
 import tasks
 import ./farm { Farm }
-import ./testing/events {
-  counting, deaths, last_harvest, part_harvest, sorting, stays_after, stocking,
-}
+import ./testing/events { counting, deaths, last_harvest, part_harvest, sorting, stocking }
+import ./testing/farms { farm_after, stays_after }
 import ./testing/seasons { Job, season }
 import ./testing/times { day }
 import ./units
@@ -195,7 +194,7 @@ test "after any season, the corrected histories hold just what was counted" (job
 test "at any point in a season, the histories agree with the pens" (jobs: List<Job>) {
   days = season(jobs)
   so_far = days[..Sim.below(days.size) + 1]
-  farm = events.farm_after(so_far.map(((_, happened)) => happened))
+  farm = farm_after(so_far.map(((_, happened)) => happened))
   for group_id in 1..=so_far.size {
     traced = stays_after(group_id, so_far).filter(stay => not stay.is_over)
     for pen_id in 1..=3 {

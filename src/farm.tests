@@ -1,9 +1,9 @@
 import json
 import ./planner
 import ./testing/events {
-  counting, deaths, farm_after, feed, grading, haul, last_harvest, part_harvest, sample, sorting,
-  stocking,
+  counting, deaths, feed, grading, haul, last_harvest, part_harvest, sample, sorting, stocking,
 }
+import ./testing/farms { brings_estimate, farm_after, tried }
 import ./testing/seasons { Few, Job, PenId }
 import ./testing/times { day }
 
@@ -193,12 +193,7 @@ test "after any jobs, an unweighed sorting keeps each group's weight, and any ke
 
     for move in sorted.moves {
       receiver = farm.stock_of(move.to_pen_id)
-      brings_estimate = postings.any(posting => {
-        (posting.pen_id, posting.to_pen_id) == (move.from_pen_id, move.to_pen_id)
-          and posting.fish > 0
-      })
-
-      if brings_estimate or receiver.has_run_out() {
+      if brings_estimate(move, postings) or receiver.has_run_out() {
         expect receiver.rate() >= before.stock_of(move.from_pen_id).rate()
       }
 
@@ -643,8 +638,7 @@ fn expect_head_count(jobs: [Job]) {
   for at, event in seasons.planned(jobs) {
     var next = copy counted
     next.apply(event) catch expected {
-      var refused = copy farm
-      _ = refused.apply(event, day(0), at) catch refusal {
+      _ = tried(farm, event, day(0), at) catch refusal {
         expect refusal == expected
         continue
       }
@@ -653,8 +647,7 @@ fn expect_head_count(jobs: [Job]) {
     }
 
     // A head count knows nothing of groups, so it can't foresee that a pen would have too many.
-    var after = copy farm
-    _ = after.apply(event, day(0), at) catch refusal {
+    (after, _) = tried(farm, event, day(0), at) catch refusal {
       expect refusal is :too_many_groups(_) and groups_met(farm, event) > 100
       continue
     }
@@ -746,8 +739,7 @@ fn expect_to_hold(feats: [Feat]) {
   var farm = Farm {}
   for at, feat in first + feats {
     event = feat.event(farm)
-    var after = copy farm
-    _ = after.apply(event, day(0), at) catch refusal {
+    (after, _) = tried(farm, event, day(0), at) catch refusal {
       if refusal is :pen_is_empty(_) { continue }
       expect refusal is :too_heavy(_) and heaviest_after(farm, event) > F64(heaviest_pen - 1000)
       continue

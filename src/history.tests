@@ -1,4 +1,5 @@
-import ./testing/events { counting, deaths, last_harvest, sorting, stays_after, stocking }
+import ./testing/events { counting, deaths, last_harvest, sorting, stocking }
+import ./testing/farms { stays_after }
 
 fn Stay.outline(self) -> (Int, Int, Int, Bool) { (@pen_id, @opening, @closing, @is_over) }
 

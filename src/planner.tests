@@ -1,6 +1,7 @@
 import ./event { Event }
 import ./farm { Farm }
-import ./testing/events { farm_after, feed, part_harvest, sorting, stocking }
+import ./testing/events { feed, part_harvest, sorting, stocking }
+import ./testing/farms { farm_after }
 import ./testing/seasons { Headroom, Job, SmallLoad }
 import ./testing/times { day }
 import ./units

@@ -2,7 +2,8 @@
 // and is never merged with another.
 import ./event { Event, Move, Sorting }
 import ./farm { Farm, Posting }
-import ./testing/events { counting, deaths, feed }
+import ./testing/events { counted_from, counting, deaths, feed }
+import ./testing/farms { brings_estimate, tried }
 import ./testing/seasons { Few, Job, PenId }
 import ./testing/times
 import ./units { to_mg }
@@ -61,12 +62,6 @@ fn standing_as(standing: Standing, sides: [Side]) -> List<Side> {
   sides.map(side => Side { ..side, standing })
 }
 
-fn counted_from(pen_id: Int, sorted: Sorting) -> Int {
-  sorted.moves
-    .filter(move => sorted.is_counted() and move.from_pen_id == pen_id)
-    .sum(move => Int(move.fish))
-}
-
 // The sides that a move takes with it.
 fn Diaries.sent(
   self,
@@ -90,10 +85,7 @@ fn Diaries.sent(
   if estimate == 0 { return standing_as(:uncounted, own + uncounted) }
 
   // An emptied pen's moves are scaled to its estimate, so one may bring none of it.
-  has_fish = postings.any(posting => {
-    posting.pen_id == from and posting.to_pen_id == some(move.to_pen_id) and posting.fish > 0
-  })
-
+  has_fish = brings_estimate(move, postings)
   standing_as(if has_fish { :estimated } else { :run_out }, own) + uncounted
 }
 
@@ -173,8 +165,7 @@ data Trial { farm: Farm = Farm {}, diaries: Diaries = Diaries {}, day: Int = 0, 
 
 fn Trial.record(edit self, event: Event) {
   @entries += 1
-  var after = copy @farm
-  postings = after.apply(event, times.day(@day), @entries) catch _ { return }
+  (after, postings) = tried(@farm, event, times.day(@day), @entries) catch _ { return }
   @diaries.follow(@farm, event, @day, postings)
   @diaries.settle(after)
   @diaries.note_who_has_no_estimate(@day)

@@ -1,6 +1,7 @@
 import ./event { Event, Sorting }
 import ./farm { Farm, Posting }
-import ./testing/events { counting, deaths, feed, stocking }
+import ./testing/events { counted_from, counting, deaths, feed, stocking }
+import ./testing/farms { tried }
 import ./testing/seasons { Job, PenId }
 import ./testing/times { day }
 import ./units { to_mg }
@@ -72,7 +73,7 @@ fn Watch.follow(edit self, before: Farm, event: Event) {
     :harvest(taken) => if taken.empties_pen { @end_in(taken.pen_id) }
     :sorting(sorted) => {
       for pen_id in event.pen_ids()
-          .filter(id => before.stock_of(id).fish() <= counted(sorted, id)) {
+          .filter(id => before.stock_of(id).fish() <= counted_from(id, sorted)) {
         for lot in before.stock_of(pen_id).lots {
           @all.push(Stragglers { group_id: lot.group_id, part: lot.part().fish, pen_ids: [pen_id] })
         }
@@ -84,12 +85,6 @@ fn Watch.follow(edit self, before: Farm, event: Event) {
     }
     :feed(_) | :deaths(_) | :sample(_) => {}
   }
-}
-
-fn counted(sorted: Sorting, pen_id: Int) -> Int {
-  sorted.moves
-    .filter(move => sorted.is_counted() and move.from_pen_id == pen_id)
-    .sum(move => Int(move.fish))
 }
 
 fn ends_of(sorted: Sorting, pen_id: Int) -> List<Int> {
@@ -132,8 +127,7 @@ test "after any jobs, fish that outlast an estimate are where they were put, and
 
     for event in planned {
       entry_id += 1
-      var after = copy farm
-      postings = after.apply(event, day(0), entry_id) catch _ { continue }
+      (after, postings) = tried(farm, event, day(0), entry_id) catch _ { continue }
       (stock, stragglers) = (farm.stock_of(event.pen_ids()[0]), watch.in_pen(event.pen_ids()[0]))
       if event is :deaths(dead) { expect_credit(stock, stragglers, dead.fish, none, postings) }
       if event is :harvest(taken) {
@@ -143,7 +137,7 @@ test "after any jobs, fish that outlast an estimate are where they were put, and
       if event is :sorting(sorted) {
         for pen_id in event.pen_ids() {
           moved = postings.filter(posting => posting.pen_id == pen_id)
-          fish = counted(sorted, pen_id)
+          fish = counted_from(pen_id, sorted)
           expect_credit(farm.stock_of(pen_id), watch.in_pen(pen_id), fish, none, moved)
         }
       }

@@ -6,6 +6,7 @@ import ./events {
 }
 import ../farm { Farm }
 import ../units
+import ./farms { tried }
 import ./times { day }
 
 pub type PenId = Int where 1 <= it <= 3
@@ -76,9 +77,8 @@ pub fn planned(jobs: [Job]) -> List<Event> {
 pub fn accepted(wanted: [Event]) -> List<Event> {
   var farm = Farm {}, kept = List<Event>()
   for event in wanted {
-    var next = copy farm
-    _ = next.apply(event, day(0), kept.size + 1) catch _ { continue }
-    farm = next
+    (after, _) = tried(farm, event, day(0), kept.size + 1) catch _ { continue }
+    farm = after
     kept.push(event)
   }
 
