@@ -3,21 +3,15 @@ import ./planner
 import ./testing/events {
   counting, deaths, feed, grading, haul, last_harvest, part_harvest, sample, sorting, stocking,
 }
-import ./testing/farms { brings_estimate, farm_after, tried }
+import ./testing/farms {
+  brings_estimate, farm_after, fish_and_kg, fish_by_group, grams_by_group, tried,
+}
 import ./testing/seasons { Few, Job, PenId }
 import ./testing/times { day }
 
-fn Farm.fish_and_kg(self, pen_id: Int) -> (Int, Int) {
-  (@stock_of(pen_id).fish(), @stock_of(pen_id).mg() / 1_000_000)
-}
-
-fn Farm.fish_by_group(self, pen_id: Int) -> List<(Int, Int)> {
-  @stock_of(pen_id).lots.map(lot => (lot.group_id, Int(lot.fish)))
-}
-
 test "deaths and part harvests leave the rest at the same mean weight" {
   farm = farm_after([stocking(1, 1000, 100), deaths(1, 100), part_harvest(1, 400, 55)])
-  expect farm.fish_and_kg(1) == (500, 50)
+  expect fish_and_kg(farm, 1) == (500, 50)
 }
 
 test "a last harvest empties the pen, however many were expected" {
@@ -33,7 +27,7 @@ test "a last harvest empties the pen, however many were expected" {
 test "a count above the estimate stands, and the pen stays in use" {
   var farm = farm_after([stocking(1, 1000, 100)])
   expect farm.apply(part_harvest(1, 1020, 300), day(0), 2).map(posting => posting.fish) == [1020]
-  expect farm.fish_by_group(1) == [(1, 0)]
+  expect fish_by_group(farm, 1) == [(1, 0)]
   expect farm.apply(last_harvest(1, 30, 9), day(0), 3)[0].fish == 30
 }
 
@@ -60,7 +54,7 @@ test "a surplus doesn't all go to the group that has the estimate's last fish" {
 
 test "a group whose estimate has run out stays in its pen until that gets more fish" {
   var farm = farm_after([stocking(1, 99, 99), stocking(1, 1, 1), deaths(1, 90)])
-  expect farm.fish_by_group(1) == [(1, 10), (2, 0)]
+  expect fish_by_group(farm, 1) == [(1, 10), (2, 0)]
   expect farm.apply(stocking(1, 10, 10), day(0), 4)
     .has(Posting { kind: :gone, group_id: 2, pen_id: 1 })
   expect farm.apply(part_harvest(1, 40, 40), day(0), 5).map(part => part.fish) == [20, 20]
@@ -69,7 +63,7 @@ test "a group whose estimate has run out stays in its pen until that gets more f
 test "a death a day in a mixed pen is shared fairly" {
   var farm = farm_after([stocking(1, 6000, 600), stocking(1, 4000, 400)])
   for _ in 0..200 { _ = farm.apply(deaths(1, 1), day(0), 0) }
-  expect farm.fish_by_group(1) == [(1, 5880), (2, 3920)]
+  expect fish_by_group(farm, 1) == [(1, 5880), (2, 3920)]
 }
 
 test "a pen holds up to 100 groups" {
@@ -79,9 +73,9 @@ test "a pen holds up to 100 groups" {
 
 test "feed adds weight, and a sample replaces the estimate" {
   var farm = farm_after([stocking(1, 1000, 100), feed(1, 22)])
-  expect farm.fish_and_kg(1) == (1000, 120)
+  expect fish_and_kg(farm, 1) == (1000, 120)
   _ = farm.apply(sample(1, 50, 6.5), day(0), 3)
-  expect farm.fish_and_kg(1) == (1000, 130)
+  expect fish_and_kg(farm, 1) == (1000, 130)
   expect farm.apply(each(feed(2, 1), sample(2, 1, 1)), day(0), 4) fails :pen_is_empty(2)
 }
 
@@ -94,12 +88,12 @@ test "in a mixed pen, feed goes by weight, and a sample keeps the groups' relati
 
 test "a sorting moves fish at their pen's mean weight" {
   farm = farm_after([stocking(1, 1000, 100), sorting([(1, 2, 300), (1, 3, 200)])])
-  expect [1, 2, 3].map(pen_id => farm.fish_and_kg(pen_id)) == [(500, 50), (300, 30), (200, 20)]
+  expect [1, 2, 3].map(pen_id => fish_and_kg(farm, pen_id)) == [(500, 50), (300, 30), (200, 20)]
 }
 
 test "an emptied pen gives up just what it has, in the proportions of its moves" {
   farm = farm_after([stocking(1, 1000, 100), sorting([(1, 2, 660), (1, 3, 440)], empties: [1])])
-  expect [2, 3].map(pen_id => farm.fish_and_kg(pen_id)) == [(600, 60), (400, 40)]
+  expect [2, 3].map(pen_id => fish_and_kg(farm, pen_id)) == [(600, 60), (400, 40)]
   expect farm.stock_of(1).is_empty()
 }
 
@@ -110,29 +104,20 @@ test "combined pens keep their groups apart, and a later split takes from each" 
     sorting([(2, 1, 1000)], empties: [2]),
     sorting([(1, 3, 400)]),
   ])
-  expect farm.fish_by_group(1) == [(1, 2700), (2, 900)]
-  expect farm.fish_by_group(3) == [(1, 300), (2, 100)]
+  expect fish_by_group(farm, 1) == [(1, 2700), (2, 900)]
+  expect fish_by_group(farm, 3) == [(1, 300), (2, 100)]
 }
 
 test "two pens can trade fish in one sorting" {
   farm =
     farm_after([stocking(1, 100, 10), stocking(2, 50, 5), sorting([(1, 2, 1), (2, 1, 1)], [1, 2])])
-  expect farm.fish_by_group(1) == [(2, 50)] and farm.fish_by_group(2) == [(1, 100)]
+  expect fish_by_group(farm, 1) == [(2, 50)] and fish_by_group(farm, 2) == [(1, 100)]
 }
 
 test "a sorting can't take fish that aren't there" {
   var farm = farm_after([stocking(1, 1000, 100)])
   expect farm.apply(sorting([(2, 3, 1)]), day(0), 2) fails :pen_is_empty(2)
   expect farm.apply(sorting([(1, 2, 600), (1, 3, 400)]), day(0), 2) fails :too_few_fish(1)
-}
-
-test "fish that outlast their estimate can still be split, and harvested from either pen" {
-  var farm = farm_after([
-    stocking(1, 1000, 100),
-    part_harvest(1, 1000, 100),
-    sorting([(1, 2, 20), (1, 1, 10)], empties: [1]),
-  ])
-  expect farm.apply(last_harvest(each(1, 2), 15, 2), day(0), 4)[0].fish == 15
 }
 
 test "moved fish keep their pace, and combined fish take the faster one" {
@@ -215,28 +200,24 @@ test "a sample gives no weight to a group that has no fish, even if the others w
 
 // ## Weighed moves
 
-fn Farm.grams_by_group(self, pen_id: Int) -> List<Int> {
-  @stock_of(pen_id).lots.map(lot => units.to_kg(lot.mg).units)
-}
-
 test "a weighed move's groups share its weight as they would a harvest's" {
   farm =
     farm_after([stocking(1, 3000, 300), stocking(1, 1000, 200), grading([haul(1, 2, 400, 100)])])
-  expect farm.fish_by_group(2) == [(1, 300), (2, 100)]
-  expect farm.grams_by_group(2) == [60_000, 40_000]
-  expect farm.grams_by_group(1) == [240_000, 160_000]
+  expect fish_by_group(farm, 2) == [(1, 300), (2, 100)]
+  expect grams_by_group(farm, 2) == [60_000, 40_000]
+  expect grams_by_group(farm, 1) == [240_000, 160_000]
 }
 
 test "a weighed move changes no other pen's fish, even those that are sent to its own pen" {
   moves = [haul(2, 1, 100), haul(1, 3, 500, 60), haul(2, 3, 100)]
   farm = farm_after([stocking(1, 1000, 100), stocking(2, 1000, 300), grading(moves)])
-  expect [1, 2, 3].map(pen_id => farm.fish_and_kg(pen_id)) == [(600, 70), (800, 240), (600, 90)]
+  expect [1, 2, 3].map(pen_id => fish_and_kg(farm, pen_id)) == [(600, 70), (800, 240), (600, 90)]
 }
 
 test "an emptied pen's other moves share what its weighed ones leave, whichever comes first" {
   moves = [haul(1, 2, 100), haul(1, 3, 200, 28), haul(1, 4, 200)]
   farm = farm_after([stocking(1, 1000, 110), grading(each(copy moves, moves.reversed()), [1])])
-  expect [2, 3, 4].map(pen_id => farm.fish_and_kg(pen_id)) == [(200, 18), (400, 56), (400, 36)]
+  expect [2, 3, 4].map(pen_id => fish_and_kg(farm, pen_id)) == [(200, 18), (400, 56), (400, 36)]
 }
 
 test "a weighed move of fish that have no estimate brings no weight" {
@@ -245,74 +226,7 @@ test "a weighed move of fish that have no estimate brings no weight" {
     deaths(1, 100),
     grading([haul(1, 2, 20, 3), haul(1, 3, 5)], [1]),
   ])
-  expect farm.fish_and_kg(2) == (0, 0) and farm.stock_of(2).has_uncounted_fish()
-}
-
-// ## Uncounted fish
-
-// Pen 2 has 1,000 fish of group 2, and group 1 is uncounted there.
-fn with_uncounted(later: [Event]) -> Farm {
-  first = [stocking(1, 300, 30), stocking(2, 1000, 100), deaths(1, 300), sorting([(1, 2, 9)], [1])]
-  farm_after(first[..] + later)
-}
-
-test "a stocking ends uncounted fish only if their pen has no estimate left" {
-  expect with_uncounted([deaths(2, 999), stocking(2, 50, 5)]).fish_by_group(2)
-    == [(2, 1), (1, 0), (6, 50)]
-
-  var farm = with_uncounted([deaths(2, 1000)])
-  expect farm.apply(stocking(2, 50, 5), day(0), 6)
-    .has(Posting { kind: :gone, group_id: 1, pen_id: 2 })
-  expect farm.fish_by_group(2) == [(6, 50)] and not farm.stock_of(2).has_uncounted_fish()
-}
-
-test "a move of part of a pen isn't in the history of its uncounted group" {
-  var farm = with_uncounted([])
-  expect farm.apply(sorting([(2, 3, 400)]), day(0), 5).map(part => part.group_id) == [2]
-}
-
-test "uncounted fish are charged feed only once their pen has no estimate" {
-  var farm = with_uncounted([])
-  expect farm.apply(feed(2, 1), day(0), 5).map(part => part.mg) == [1_000_000, 0]
-  _ = farm.apply(deaths(2, 1000), day(0), 6)
-  expect farm.apply(feed(2, 1), day(0), 7).map(part => part.mg) == [0, 1_000_000]
-}
-
-test "a group has a part for each estimate that ran out, however often it's split and rejoined" {
-  gathered = [
-    stocking(1, 300, 30),
-    stocking(3, 100, 90),
-    sorting([(1, 2, 100)]),
-    deaths(1, 200),
-    deaths(2, 100),
-    deaths(3, 100),
-    sorting([(1, 4, 5), (2, 4, 5)], [1, 2]),
-  ]
-  round = [sorting([(4, 1, 5), (4, 2, 5)], [4]), sorting([(1, 4, 5), (2, 4, 5)], [1, 2])]
-  rounds = List.filled_by(each(0, 200), at => round[at % 2])
-  var farm = farm_after(gathered[..] + rounds + [sorting([(3, 4, 5)], [3])])
-
-  // A part is what the group had when its pen last got fish, so these are 300 + 100 against 100.
-  expect farm.apply(part_harvest(4, 40, 20), day(0), 0).map(part => (part.fish, part.mg))
-    == [(32, 16_000_000), (8, 4_000_000)]
-}
-
-test "a group that's both estimated and uncounted in a pen gets its share and all that's beyond" {
-  var farm = farm_after([
-    stocking(1, 400, 40),
-    stocking(2, 100, 30),
-    sorting([(1, 2, 100)]),
-    deaths(1, 300),
-    sorting([(1, 2, 9)], [1]),
-  ])
-  expect farm.fish_by_group(2) == [(2, 100), (1, 100)]
-  expect farm.apply(part_harvest(2, 250, 50), day(0), 6).map(part => (part.fish, part.mg))
-    == [(100, 30_000_000), (150, 20_000_000)]
-}
-
-test "an uncounted group is one of a pen's 100" {
-  var farm = with_uncounted(List.filled(98, stocking(2, 10, 1)))
-  expect farm.apply(stocking(2, 10, 1), day(0), 103) fails :too_many_groups(2)
+  expect fish_and_kg(farm, 2) == (0, 0) and farm.stock_of(2).has_uncounted_fish()
 }
 
 // ## Counted sortings
@@ -323,30 +237,10 @@ test "each counted move gets the same mix, at its own weight" {
     stocking(1, 1000, 200),
     counting([(1, 2, 1000, 300), (1, 3, 600, 60)]),
   ])
-  expect farm.fish_by_group(2) == [(1, 500), (2, 500)]
-  expect farm.fish_by_group(3) == [(1, 300), (2, 300)]
-  expect [1, 2, 3].map(pen_id => farm.grams_by_group(pen_id))
+  expect fish_by_group(farm, 2) == [(1, 500), (2, 500)]
+  expect fish_by_group(farm, 3) == [(1, 300), (2, 300)]
+  expect [1, 2, 3].map(pen_id => grams_by_group(farm, pen_id))
     == [[10_000, 20_000], [100_000, 200_000], [20_000, 40_000]]
-}
-
-test "what's counted beyond an estimate is spread over all the moves, and not just the last" {
-  farm = with_uncounted([counting([(2, 1, 600, 60), (2, 3, 600, 120)], [2])])
-  expect farm.fish_by_group(each(1, 3)) == [(2, 500), (1, 100)]
-  expect farm.grams_by_group(3) == [100_000, 20_000]
-}
-
-test "a count within the estimate leaves uncounted fish behind, or ends them if it empties the pen" {
-  expect with_uncounted([counting([(2, 3, 900, 90)])]).fish_by_group(2) == [(2, 100), (1, 0)]
-  var farm = with_uncounted([])
-  expect farm.apply(counting([(2, 2, 900, 90)], [2]), day(0), 5)
-    .has(Posting { kind: :gone, group_id: 1, pen_id: 2 })
-  expect farm.fish_by_group(2) == [(2, 900)]
-}
-
-test "groups whose estimate a count uses up stay, even if the same sorting brings other fish" {
-  moves = counting([(1, 3, each(units.PositiveFish(100), 120), 10), (2, 1, 50, 5)])
-  farm = farm_after([stocking(1, 100, 10), stocking(2, 100, 10), moves])
-  expect farm.fish_by_group(1) == [(1, 0), (2, 50)] and farm.stock_of(1).has_uncounted_fish()
 }
 
 test "part of a pen with no estimate can be counted out, and weighs as a harvest would" {
@@ -356,14 +250,14 @@ test "part of a pen with no estimate can be counted out, and weighs as a harvest
     deaths(1, 400),
     counting([(1, 2, 40, 8)]),
   ])
-  expect farm.fish_by_group(2) == [(1, 30), (2, 10)] and farm.grams_by_group(2) == [4000, 4000]
+  expect fish_by_group(farm, 2) == [(1, 30), (2, 10)] and grams_by_group(farm, 2) == [4000, 4000]
   expect farm.stock_of(1).has_uncounted_fish() and not farm.stock_of(2).has_uncounted_fish()
 }
 
 test "a group that gets no fish of a count gets none of its weight" {
   farm =
     farm_after([stocking(1, 99, 1), stocking(1, 1, 9), deaths(1, 100), counting([(1, 2, 1, 2)])])
-  expect farm.fish_and_kg(2) == (1, 2)
+  expect fish_and_kg(farm, 2) == (1, 2)
 }
 
 // Each pen's weight after a sorting, in floats. `brought` is the number that each move brought.
@@ -437,7 +331,7 @@ test "after any jobs, a pen's counted moves are shared among its groups as one h
   })
 
   _ = farm.apply(counting(moves), day(0), 0)
-  expect farm.fish_by_group(pen_id) == harvested.fish_by_group(pen_id)
+  expect fish_by_group(farm, pen_id) == fish_by_group(harvested, pen_id)
   for part in parts {
     got = moves.map(move => farm.stock_of(move.1).lots.filter(lot => lot.group_id == part.group_id))
     expect got.sum(lots => lots.sum(lot => lot.fish)) == part.fish

@@ -2,6 +2,7 @@
 import ../event { Event, Move, Stocking }
 import ../farm { Farm, Posting }
 import ../history { Origin, Stay, Step }
+import ../units { to_kg }
 import ./times { day }
 
 // Returns the farm as the event would leave it, and the event's postings, or fails with its
@@ -38,4 +39,16 @@ pub fn brings_estimate(move: Move, postings: [Posting]) -> Bool {
   postings.any(posting => {
     (posting.pen_id, posting.to_pen_id) == (move.from_pen_id, move.to_pen_id) and posting.fish > 0
   })
+}
+
+pub fn fish_and_kg(farm: Farm, pen_id: Int) -> (Int, Int) {
+  (farm.stock_of(pen_id).fish(), farm.stock_of(pen_id).mg() / 1_000_000)
+}
+
+pub fn fish_by_group(farm: Farm, pen_id: Int) -> List<(Int, Int)> {
+  farm.stock_of(pen_id).lots.map(lot => (lot.group_id, Int(lot.fish)))
+}
+
+pub fn grams_by_group(farm: Farm, pen_id: Int) -> List<Int> {
+  farm.stock_of(pen_id).lots.map(lot => to_kg(lot.mg).units)
 }
