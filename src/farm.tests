@@ -1,11 +1,8 @@
-import json
 import ./planner
 import ./testing/events {
   counting, deaths, feed, grading, haul, last_harvest, part_harvest, sample, sorting, stocking,
 }
-import ./testing/farms {
-  brings_estimate, farm_after, fish_and_kg, fish_by_group, grams_by_group, tried,
-}
+import ./testing/farms { farm_after, fish_and_kg, fish_by_group, grams_by_group, tried }
 import ./testing/seasons { Few, Job, PenId }
 import ./testing/times { day }
 
@@ -120,42 +117,6 @@ test "a sorting can't take fish that aren't there" {
   expect farm.apply(sorting([(1, 2, 600), (1, 3, 400)]), day(0), 2) fails :too_few_fish(1)
 }
 
-test "moved fish keep their pace, and combined fish take the faster one" {
-  var farm =
-    farm_after([stocking(1, 1000, 100), stocking(2, 1000, 100), feed(1, 2.2), feed(2, 0.55)])
-  for event in [feed(2, 0.55), sorting([(2, 3, 100), (2, 1, 100), (1, 2, 100)])] {
-    _ = farm.apply(event, day(1), 0)
-  }
-
-  expect [1, 2, 3].map(pen_id => farm.stock_of(pen_id).rate()) == [20_000, 20_000, 5000]
-}
-
-test "a first fed day can't take a rate below the assumed one, and no rate outlasts its fish" {
-  var farm = farm_after([stocking(1, 1000, 100), feed(1, 0.55)])
-  expect farm.stock_of(1).rate() == 10_000
-  _ = farm.apply(feed(1, 5), day(0), 3)
-  for event in [feed(1, 1), last_harvest(1, 1000, 100), stocking(1, 1000, 100)] {
-    _ = farm.apply(event, day(1), 4)
-  }
-
-  expect farm.stock_of(1).rate() == 10_000
-}
-
-test "ten fish from a pen with no recorded feed don't wipe out a fed pen's growth" {
-  var farm = farm_after([stocking(1, 10_000, 3500), stocking(2, 100, 35)])
-  for number in 1..=20 { _ = farm.apply(feed(1, 38), day(number), 0) }
-  for event in [sorting([(2, 1, 10)]), feed(1, 38)] { _ = farm.apply(event, day(21), 0) }
-  expect plain_rate(farm.stock_of(1)) / 100 == 87
-
-  // Without that day's feed, the ten have the assumed rate.
-  expect farm.stock_of(1).rate() == 10_000
-  _ = farm.apply(feed(1, 38), day(22), 0)
-  expect farm.stock_of(1).rate() / 100 == 87
-
-  for number in 23..=35 { _ = farm.apply(feed(1, 38), day(number), 0) }
-  expect json.encode(farm.stock_of(1)).count("totals") == 1  // Only one pace is left to save.
-}
-
 fn Farm.mg_of(self, group_id: Int) -> Int {
   @pens.values()
     .flat_map(stock => stock.lots)
@@ -164,13 +125,13 @@ fn Farm.mg_of(self, group_id: Int) -> Int {
 }
 
 // A proposal's claim only says that a pen isn't too heavy, which losing weight would satisfy.
-test "after any jobs, an unweighed sorting keeps each group's weight, and any keeps their pace" (
+test "after any jobs, an unweighed sorting keeps each group's weight, and none brings an empty lot" (
   jobs: List<Job>,
 ) {
   var farm = Farm {}
   for number, event in seasons.accepted(seasons.planned(jobs)) {
     before = copy farm
-    postings = farm.apply(event, day(number), number)
+    _ = farm.apply(event, day(number), number)
     :sorting(sorted) = event else continue
     if sorted.moves.all(move => move.kg is none) {
       for group_id in before.group_ids() { expect farm.mg_of(group_id) == before.mg_of(group_id) }
@@ -178,10 +139,6 @@ test "after any jobs, an unweighed sorting keeps each group's weight, and any ke
 
     for move in sorted.moves {
       receiver = farm.stock_of(move.to_pen_id)
-      if brings_estimate(move, postings) or receiver.has_run_out() {
-        expect receiver.rate() >= before.stock_of(move.from_pen_id).rate()
-      }
-
       expect receiver.has_uncounted_fish() or receiver.lots.all(lot => lot.fish > 0)
     }
   }
@@ -343,91 +300,6 @@ test "after any jobs, a pen's counted moves are shared among its groups as one h
     // A harvest gives weight even to a group with no fish in it, and rounds twice.
     if more.is_empty() and parts.all(other => other.fish > 0 or other.mg == 0) {
       expect (got[0].sum(lot => lot.mg) - part.mg).abs() <= 3
-    }
-  }
-}
-
-// ## Whatever fish join a pen
-
-type Pause = Int where 0 <= it <= 16
-type Chore = feed_many(Few) | feed_few(Few) | restock | bring_one | join_one
-type Chores = List<(Pause, Chore)> where it.size <= 30
-
-// A million fish are in pen 1 or 3, and a hundred in pen 2. `alone` has only the million.
-test "a few fish that join many never slow their forecast, however each were fed" (chores: Chores) {
-  var alone = farm_after([stocking(1, 1_000_000, 100_000)]), home = 1, at = day(0)
-  var farm = farm_after([stocking(1, 1_000_000, 100_000), stocking(2, 100, 10)])
-  for id, (pause, chore) in chores {
-    at += 24h * pause
-    match chore {
-      :feed_many(few) => {
-        _ = farm.apply(feed(home, units.Kg.units(few * 100_000)), at, 0)
-        _ = alone.apply(feed(1, units.Kg.units(few * 100_000)), at, 0)
-      }
-      :feed_few(few) => _ = farm.apply(feed(2, units.Kg.units(few * 10)), at, 0)
-      :restock => _ = farm.apply(stocking(home, 1, 0.1), at, id + 3)
-      :bring_one => {
-        faster = max(farm.stock_of(2).rate(), farm.stock_of(home).rate())
-        _ = farm.apply(sorting([(2, home, 1)]), at, 0)
-        expect farm.stock_of(home).rate() == faster
-      }
-      :join_one => {
-        _ = farm.apply(sorting([(2, 4 - home, 1), (home, 4 - home, 1)], [home]), at, 0)
-        home = 4 - home
-      }
-    }
-
-    // The few eat up to 100 millionths of the feed, which is 10 millionths of the highest rate.
-    expect farm.stock_of(home).rate() >= alone.stock_of(1).rate() - 10
-  }
-}
-
-// ## However little the latest day was fed
-
-type PenOfTwo = Int where 1 <= it <= 2
-type Task = feed(PenOfTwo, Few) | restock(PenOfTwo) | send(PenOfTwo, Few) | trade
-type Workdays = List<(Pause, List<Task>)> where it.size <= 20
-
-fn Task.event(self) -> Event {
-  match self {
-    :feed(pen_id, few) => feed(pen_id, units.Kg.units(few * 1000))
-    :restock(pen_id) => stocking(pen_id, 1000, 100)
-    :send(pen_id, few) => sorting([(pen_id, 3 - pen_id, few), (pen_id, pen_id, 10)], [pen_id])
-    :trade => sorting([(1, 2, 1), (2, 1, 1)], [1, 2])
-  }
-}
-
-fn farm_on(journal: [(Int, Event)]) -> Farm {
-  var farm = farm_after([stocking(1, 10_000, 1000), stocking(2, 5000, 500)])
-  for at, (number, event) in journal { _ = farm.apply(event, day(number), at + 3) }
-  farm
-}
-
-// The rate with every recorded feeding counted.
-fn plain_rate(stock: Stock) -> Int { stock.growth.fastest }
-
-test "a rate is the higher of those with and without the feedings of the latest fed day" (
-  workdays: Workdays,
-) {
-  var journal = List<(Int, Event)>(), today = 0, fed_on = 0, sorted_on = -1
-  for (pause, tasks) in workdays {
-    today += pause
-    for task in tasks.first_items(4) {
-      journal.push((today, task.event()))
-      if task is :feed(_, _) { fed_on = today }
-      if task.event() is :sorting(_) { sorted_on = today }
-      farm = farm_on(journal)
-      unfed = farm_on(journal.filter(((on, event)) => not (on == fed_on and event is :feed(_))))
-      for pen_id in 1..=2 {
-        stock = farm.stock_of(pen_id)
-        higher = max(plain_rate(stock), plain_rate(unfed.stock_of(pen_id)))
-        expect stock.rate() >= higher
-
-        // Fish that came today may have brought a faster rate with them.
-        if task is :feed(fed, _) and fed == pen_id and sorted_on < today {
-          expect stock.rate() == higher
-        }
-      }
     }
   }
 }

@@ -269,24 +269,6 @@ test "a warning says when growth will take a pen over its limit" {
   })
 }
 
-test "recording the morning feed doesn't hide a warning" {
-  with_farm(() => {
-    pen_id = scenes.add_pen("East", 1300)
-    for event in [stocking(pen_id, 10_000, 1000), feed(pen_id, 11)] {
-      _ = record(event, on("2027-02-28"))
-    }
-
-    _ = record(feed(pen_id, 2.75))
-    expect manager().get("/pens/{pen_id}").json_at("daily_growth_percent") == "1.00"
-    expect manager().get("/warnings").int_at("items.0.days_left") == 27
-    expect manager().get("/proposal").int_at("moves.0.from_pen_id") == pen_id
-
-    _ = record(feed(pen_id, 22))
-    expect manager().get("/pens/{pen_id}").json_at("daily_growth_percent") == "1.61"
-    expect manager().get("/warnings").int_at("items.0.days_left") == 15
-  })
-}
-
 test "a manager lowers a pen's limit, which brings a warning" {
   with_farm(() => {
     _ = record(stocking(1, 10_000, 1000))

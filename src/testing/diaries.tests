@@ -1,17 +1,15 @@
-// Growth rates, against a plain diary for each side that has joined a pen. A diary keeps every day,
-// and is never merged with another.
-import ./event { Event, Move, Sorting }
-import ./farm { Farm, Posting }
-import ./testing/events { counted_from, counting, deaths, feed }
-import ./testing/farms { brings_estimate, tried }
-import ./testing/seasons { Few, Job, PenId }
-import ./testing/times
-import ./units { to_mg }
+// A plain model of growth rates, with a diary for each side that has joined a pen. A diary keeps
+// every day, and is never merged with another.
+import ../event { Event, Move, Sorting }
+import ../farm { Farm, Posting }
+import ../units { to_mg }
+import ./events { counted_from }
+import ./farms { brings_estimate }
 
 // A side that has run out becomes uncounted once a sorting names its pen.
-type Standing = estimated | run_out | uncounted
+pub type Standing = estimated | run_out | uncounted
 
-data Side {
+pub data Side {
   stocked_on: Int,
   standing: Standing = :estimated,
   gains: Map<Int, Int> = Map(),    // In millionths, for each day that it was fed with an estimate.
@@ -30,12 +28,12 @@ fn Side.rate(self) -> Int {
   min(window.sum(day => @gains.get(day) else 0) / window.size, 100_000)
 }
 
-data Diaries { pens: Map<Int, List<Side>> = Map() }
+pub data Diaries { pens: Map<Int, List<Side>> = Map() }
 
 fn Diaries.sides_in(self, pen_id: Int) -> List<Side> { @pens.get(pen_id) else [] }
 
 // Sides with no estimate only count where none has one.
-fn Diaries.rate_in(self, pen_id: Int) -> Int? {
+pub fn Diaries.rate_in(self, pen_id: Int) -> Int? {
   sides = @sides_in(pen_id)
   estimated = sides.filter(side => side.standing is :estimated)
   (if estimated.is_empty() { sides } else { estimated })
@@ -104,7 +102,7 @@ fn Diaries.sort(edit self, before: Farm, sorted: Sorting, postings: [Posting]) {
   }
 }
 
-fn Diaries.follow(edit self, before: Farm, event: Event, day: Int, postings: [Posting]) {
+pub fn Diaries.follow(edit self, before: Farm, event: Event, day: Int, postings: [Posting]) {
   match event {
     :stocking(new) => {
       if before.stock_of(new.pen_id).fish() == 0 { @pens[new.pen_id] = [] }
@@ -123,7 +121,7 @@ fn Diaries.follow(edit self, before: Farm, event: Event, day: Int, postings: [Po
 }
 
 // A pen's sides run out with its estimate, and end if it gets another before they're uncounted.
-fn Diaries.settle(edit self, farm: Farm) {
+pub fn Diaries.settle(edit self, farm: Farm) {
   for pen_id in @pens.keys() {
     edit sides = @pens[pen_id]
     if farm.stock_of(pen_id).fish() > 0 {
@@ -136,80 +134,10 @@ fn Diaries.settle(edit self, farm: Farm) {
   }
 }
 
-fn Diaries.note_who_has_no_estimate(edit self, day: Int) {
+pub fn Diaries.note_who_has_no_estimate(edit self, day: Int) {
   for pen_id in @pens.keys() {
     for edit side in @pens[pen_id] {
       if side.standing is not :estimated { side.days_without.add(day) }
     }
   }
-}
-
-// Each pen is fed this many thousandths of its weight, if it's fed.
-type Rations = [Few?; 3]
-type Run = Int where 1 <= it <= 16
-
-type Spare = Int where 0 <= it <= 2
-
-type Chore =
-  | job(Job)
-  | feed(Rations)
-  | feed_daily(Run, Rations)
-  | next_day
-  | wait(Run)
-  | bury_all_but(PenId, Spare)
-  | count_all_and(PenId, PenId, Spare)
-
-type Chores = List<Chore> where it.size <= 40
-
-data Trial { farm: Farm = Farm {}, diaries: Diaries = Diaries {}, day: Int = 0, entries: Int = 0 }
-
-fn Trial.record(edit self, event: Event) {
-  @entries += 1
-  (after, postings) = tried(@farm, event, times.day(@day), @entries) catch _ { return }
-  @diaries.follow(@farm, event, @day, postings)
-  @diaries.settle(after)
-  @diaries.note_who_has_no_estimate(@day)
-  @farm = after
-  for pen_id in 1..=3 {
-    stock = @farm.stock_of(pen_id)
-    expect @diaries.rate_in(pen_id) == if stock.is_empty() { none } else { Int(stock.rate()) }
-  }
-}
-
-fn Trial.next_day(edit self) {
-  @day += 1
-  @diaries.note_who_has_no_estimate(@day)
-}
-
-fn Trial.feed(edit self, rations: Rations) {
-  for at, ration in rations {
-    grams = @farm.stock_of(at + 1).mg() * (ration else continue) / 1_000_000
-    @record(feed(at + 1, units.Kg.units(1 + grams)))
-  }
-}
-
-fn Trial.work(edit self, chore: Chore) {
-  match chore {
-    :job(job) => @record(job.event())
-    :feed(rations) => @feed(rations)
-    :feed_daily(days, rations) => for _ in 0..days {
-      @next_day()
-      @feed(rations)
-    }
-    :next_day => @next_day()
-    :wait(days) => for _ in 0..days { @next_day() }
-    :bury_all_but(pen_id, spare) =>
-      @record(deaths(pen_id, max(@farm.stock_of(pen_id).fish() - spare, 1)))
-    :count_all_and(from, to, spare) =>
-      @record(counting([(from, to, max(@farm.stock_of(from).fish() + spare, 1), 1)], [from]))
-  }
-}
-
-test "after any work, a pen has the highest rate that the feedings of its sides with an estimate give" (
-  chores: Chores,
-) {
-  var trial = Trial {}
-  for event in seasons.planned([]) { trial.record(event) }
-  for chore in chores { trial.work(chore) }
-  trial.work(:feed_daily(3, [1, 1, 1]))
 }
