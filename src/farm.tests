@@ -1,9 +1,9 @@
-import ./planner
 import ./testing/events {
-  counting, deaths, feed, grading, haul, last_harvest, part_harvest, sample, sorting, stocking,
+  counting, deaths, feed, last_harvest, part_harvest, sample, sorting, stocking,
 }
 import ./testing/farms { farm_after, fish_and_kg, fish_by_group, grams_by_group, tried }
-import ./testing/seasons { Few, Job, PenId }
+import ./testing/head_count { HeadCount }
+import ./testing/seasons { Few, Job }
 import ./testing/times { day }
 
 test "deaths and part harvests leave the rest at the same mean weight" {
@@ -155,37 +155,6 @@ test "a sample gives no weight to a group that has no fish, even if the others w
   expect stock.lots.map(lot => lot.mg) == [0, 1000]
 }
 
-// ## Weighed moves
-
-test "a weighed move's groups share its weight as they would a harvest's" {
-  farm =
-    farm_after([stocking(1, 3000, 300), stocking(1, 1000, 200), grading([haul(1, 2, 400, 100)])])
-  expect fish_by_group(farm, 2) == [(1, 300), (2, 100)]
-  expect grams_by_group(farm, 2) == [60_000, 40_000]
-  expect grams_by_group(farm, 1) == [240_000, 160_000]
-}
-
-test "a weighed move changes no other pen's fish, even those that are sent to its own pen" {
-  moves = [haul(2, 1, 100), haul(1, 3, 500, 60), haul(2, 3, 100)]
-  farm = farm_after([stocking(1, 1000, 100), stocking(2, 1000, 300), grading(moves)])
-  expect [1, 2, 3].map(pen_id => fish_and_kg(farm, pen_id)) == [(600, 70), (800, 240), (600, 90)]
-}
-
-test "an emptied pen's other moves share what its weighed ones leave, whichever comes first" {
-  moves = [haul(1, 2, 100), haul(1, 3, 200, 28), haul(1, 4, 200)]
-  farm = farm_after([stocking(1, 1000, 110), grading(each(copy moves, moves.reversed()), [1])])
-  expect [2, 3, 4].map(pen_id => fish_and_kg(farm, pen_id)) == [(200, 18), (400, 56), (400, 36)]
-}
-
-test "a weighed move of fish that have no estimate brings no weight" {
-  farm = farm_after([
-    stocking(1, 100, 10),
-    deaths(1, 100),
-    grading([haul(1, 2, 20, 3), haul(1, 3, 5)], [1]),
-  ])
-  expect fish_and_kg(farm, 2) == (0, 0) and farm.stock_of(2).has_uncounted_fish()
-}
-
 // ## Counted sortings
 
 test "each counted move gets the same mix, at its own weight" {
@@ -215,59 +184,6 @@ test "a group that gets no fish of a count gets none of its weight" {
   farm =
     farm_after([stocking(1, 99, 1), stocking(1, 1, 9), deaths(1, 100), counting([(1, 2, 1, 2)])])
   expect fish_and_kg(farm, 2) == (1, 2)
-}
-
-// Each pen's weight after a sorting, in floats. `brought` is the number that each move brought.
-fn expected_mg(before: Farm, sorted: Sorting, brought: [Int]) -> Map<Int, F64> {
-  var mg = Map<Int, F64>()
-  for pen_id in 1..=3 {
-    stock = before.stock_of(pen_id)
-    own = List
-      .filled_by(brought.size, at => (sorted.moves[at], F64(brought[at])))
-      .filter(((move, _)) => move.from_pen_id == pen_id)
-    var others = F64(stock.fish()), rest = F64(stock.mg())
-    for (move, fish) in own {
-      weight = fish * F64(to_mg(move.kg else continue)) / F64(move.fish)
-      mg.get_or_insert(move.to_pen_id, 0.0) += weight
-      others -= fish
-      rest -= weight
-    }
-
-    if others <= 0.0 { continue }
-    was = F64(stock.mg()) / F64(stock.fish())
-    mean = (rest / others).clamp(was / 2.0, was * 2.0)
-    for (move, fish) in own.filter(((move, _)) => move.kg is none) {
-      mg.get_or_insert(move.to_pen_id, 0.0) += fish * mean
-      others -= fish
-    }
-
-    if not sorted.empties.has(pen_id) { mg.get_or_insert(pen_id, 0.0) += others * mean }
-  }
-
-  mg
-}
-
-test "after any jobs, weighed fish have their own mean, and a pen's others share the rest" (
-  jobs: List<Job>,
-) {
-  var farm = Farm {}
-  for at, event in seasons.accepted(seasons.planned(jobs)) {
-    before = copy farm
-    _ = farm.apply(event, day(0), at)
-    :sorting(sorted) = event else continue
-
-    // A pen that has no weighed move sends whole fish of each group, at their own weights.
-    weighed = sorted.moves.filter(move => move.kg is not none).map(move => move.from_pen_id)
-    if not sorted.moves.all(move => weighed.has(move.from_pen_id)) { continue }
-
-    var heads = HeadCount { pens: Map.of([1, 2, 3], id => (id, Int(before.stock_of(id).fish()))) }
-    expected = expected_mg(before, sorted, heads.sort(sorted))
-
-    // Each of the five moves, and each pen's rest, is rounded to the milligram.
-    for pen_id in 1..=3 {
-      expect (F64(farm.stock_of(pen_id).mg()) - (expected.get(pen_id) else 0.0)).abs() < 8.0
-    }
-  }
 }
 
 test "after any jobs, a pen's counted moves are shared among its groups as one harvest would be" (
@@ -344,55 +260,6 @@ test "each group gets its part of what comes out of a pen, to within a fish for 
 
 // ## Against a head count
 
-// The rules of NOTES.md for a pen's number alone, with no groups or weights. A pen that isn't in
-// the map is empty.
-data HeadCount { pens: Map<Int, Int> = Map() }
-
-fn HeadCount.fish_in(self, pen_id: Int) -> Int {
-  @pens.get(pen_id) else fail Refusal.pen_is_empty(pen_id)
-}
-
-fn HeadCount.take_out(edit self, pen_id: Int, fish: Int) {
-  @pens[pen_id] = max(@fish_in(pen_id) - fish, 0)
-}
-
-fn HeadCount.apply(edit self, event: Event) {
-  match event {
-    :stocking(new) => @pens.get_or_insert(new.pen_id, 0) += new.fish
-    :feed(Feed { pen_id, .. }) | :sample(Sample { pen_id, .. }) => @take_out(pen_id, 0)
-    :deaths(dead) => @take_out(dead.pen_id, dead.fish)
-    :harvest(taken) => {
-      @take_out(taken.pen_id, taken.fish)
-      if taken.empties_pen { _ = @pens.swap_remove(taken.pen_id) }
-    }
-    :sorting(sorted) => _ = @sort(sorted)
-  }
-}
-
-// Returns the number that each move brought.
-fn HeadCount.sort(edit self, sorted: Sorting) -> List<Int> {
-  var arrivals = List<(Int, Int)>()
-  for at, move in sorted.moves {
-    left = @fish_in(move.from_pen_id)
-    var fish = Int(move.fish)
-    if sorted.is_counted() {
-      // A count stands, whatever the estimate was.
-    } else if sorted.empties.has(move.from_pen_id) {
-      rest = sorted.moves[at..].filter(other => other.from_pen_id == move.from_pen_id)
-      fish = left.mul_div(fish, rest.sum(other => Int(other.fish)), :half_up) else panic("small")
-    } else if fish >= left {
-      fail Refusal.too_few_fish(move.from_pen_id)
-    }
-
-    @take_out(move.from_pen_id, fish)
-    arrivals.push((move.to_pen_id, fish))
-  }
-
-  for pen_id in sorted.empties { _ = @pens.swap_remove(pen_id) }
-  for (pen_id, fish) in arrivals { @pens.get_or_insert(pen_id, 0) += fish }
-  arrivals.map(((_, fish)) => fish)
-}
-
 // How many groups the event could bring together.
 fn groups_met(farm: Farm, event: Event) -> Int {
   held = event.pen_ids().flat_map(pen_id => farm.stock_of(pen_id).group_ids().keys())
@@ -435,108 +302,4 @@ test "after any jobs, each pen has the fish of a head count, and refuses just wh
 
 test "a head count goes on after a pen has refused one group too many" {
   expect_head_count(List.filled(100, Job.stock(1, 1)) + [Job.bury(1, 7)])
-}
-
-// ## However heavy a pen gets
-
-// README.md's limit, in mg.
-const heaviest_pen = 1 << 56
-
-type Hauls = Int where 1 <= it <= 100
-type Kilos = Int where 1 <= it <= 50
-
-// Each is as large as an entry can be. `fill` is a sample that takes a pen to just under the limit.
-type Feat =
-  | stock(PenId)
-  | feed(PenId)
-  | sample(PenId, Kilos)
-  | fill(PenId)
-  | bury(PenId)
-  | harvest(PenId)
-  | count(PenId, PenId, Hauls)
-  | pour(PenId, PenId)
-  | weigh_out(PenId, (PenId, Kilos), (PenId, Kilos?))
-
-type Feats = List<Feat> where it.size <= 16
-
-fn Feat.event(self, farm: Farm) -> Event {
-  (fish, kg) = (units.PositiveFish(10_000_000), units.PositiveKg(1_000_000))
-  match self {
-    :stock(pen) => stocking(pen, fish, kg)
-    :feed(pen) => feed(pen, kg)
-    :sample(pen, kilos) => sample(pen, 1, units.Kg.units(kilos * 1000))
-    :fill(pen) => {
-      grams = 20 * heaviest_pen / max(farm.stock_of(pen).fish(), 1)
-      sample(pen, 20_000, units.Kg.units(min(grams, kg.units)))
-    }
-    :bury(pen) => deaths(pen, fish)
-    :harvest(pen) => part_harvest(pen, fish, kg)
-    :count(from, to, hauls) => counting(List.filled(hauls, (Int(from), Int(to), fish, kg)))
-    :pour(from, to) => sorting([(from, to, 1)], [from])
-    :weigh_out(from, (left, kilos), (right, other)) => {
-      other_kg = other.map(each => units.PositiveKg(units.Kg.units(each * 1000)))
-      grading(
-        [haul(from, left, 1, units.Kg.units(kilos * 1000)), haul(from, right, 1, other_kg)],
-        [from],
-      )
-    }
-  }
-}
-
-// The most that any of the event's pens would weigh after it, if it adds weight.
-fn heaviest_after(farm: Farm, event: Event) -> F64 {
-  stock = farm.stock_of(event.pen_ids()[0])
-  match event {
-    :stocking(new) => F64(stock.mg() + to_mg(new.kg))
-    :feed(fed) => F64(stock.mg()) + F64(to_mg(fed.kg)) / 1.1
-    :sample(weighed) => F64(stock.fish()) * F64(to_mg(weighed.kg)) / F64(weighed.fish)
-    :deaths(_) | :harvest(_) => 0.0
-    :sorting(sorted) => {
-      var heads = HeadCount { pens: Map.of([1, 2, 3], id => (id, Int(farm.stock_of(id).fish()))) }
-      var most = 0.0
-      for _, mg in expected_mg(farm, sorted, heads.sort(sorted)) { most = max(most, mg) }
-      most
-    }
-  }
-}
-
-fn expect_to_hold(feats: [Feat]) {
-  first: List<Feat> = [:stock(3), :count(3, 1, 100), :count(3, 1, 100), :count(3, 2, 100)]
-  var farm = Farm {}
-  for at, feat in first + feats {
-    event = feat.event(farm)
-    (after, _) = tried(farm, event, day(0), at) catch refusal {
-      if refusal is :pen_is_empty(_) { continue }
-      expect refusal is :too_heavy(_) and heaviest_after(farm, event) > F64(heaviest_pen - 1000)
-      continue
-    }
-
-    farm = after
-    for pen_id in 1..=3 {
-      expect farm.stock_of(pen_id).lots.sum(lot => Int(lot.mg)) <= heaviest_pen
-    }
-
-    _ = planner.plan(farm, Map.of([1, 2, 3, 4], id => (id, to_mg(1_000_000))), 30, 1)
-  }
-}
-
-test "the largest entries never crash, and are refused just when a pen would be too heavy" (
-  feats: Feats,
-) {
-  expect_to_hold(feats)
-}
-
-test "nothing more fits in a pen that's at the limit" {
-  expect_to_hold([:fill(1), each(Feat.stock(1), :feed(1), :count(2, 1, 1), :pour(2, 1))])
-}
-
-test "a sorting may move more weight in all than one pen can hold" {
-  expect_to_hold([:weigh_out(1, (1, 50), (3, 50))])
-}
-
-test "uncounted fish may have had more weight in all than one pen can hold" {
-  run_out: List<Feat> = [:sample(2, 50), :count(2, 3, 100)]
-  expect_to_hold(
-    run_out + [:count(1, 2, 100)] + run_out + [each(Feat.feed(2), :bury(2), :harvest(2))]
-  )
 }

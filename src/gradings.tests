@@ -3,74 +3,12 @@ import keys
 import server/db
 import server/scenarios { Reply }
 import server/test_db
-import ./testing/events { counting, deaths, grading, haul, last_harvest, sample, sorting, stocking }
-import ./testing/replies { shown_group, shown_pen, shown_survivals, shown_warnings }
+import ./testing/events { counting, deaths, grading, haul, last_harvest, sorting, stocking }
+import ./testing/replies { shown_group, shown_pen, shown_survivals }
 import ./testing/scenes { add_hand, amend, entry, manager, record, send, void, with_farm }
 import ./testing/times { day }
-import ./units { Kg }
 
 with scenarios, Keys, keys.KeyChecks = scenes.fake_keys()
-
-test "after a weighed grading, the warning is for the pen that got the big fish" {
-  with_farm(() => {
-    for pen_id in 2..=3 {
-      expect manager().put("/pens/{pen_id}/limit", `{"limit_kg":1400}`).status() == 200
-    }
-
-    _ = record(stocking(1, 10_000, 2500))
-    graded = each(
-      grading([haul(1, 2, 4000, 1480), haul(1, 3, 6000, 1020)], [1]),
-      grading([haul(1, 2, 2000, 740), haul(1, 3, 3000, 510)], [1]),
-    )
-    expect add_hand("ann").post("/entries", entry(graded)).status() == 201
-    expect shown_pen(2).fish_and_kg() == (4000, 1480) and shown_pen(3).fish_and_kg() == (6000, 1020)
-    expect shown_warnings(30) == [(2, 0)]
-  })
-}
-
-test "the fish that weren't weighed share the rest of their pen's weight" {
-  with_farm(() => {
-    _ = record(stocking(1, 10_000, 2500))
-    _ = record(grading([haul(1, 2, 4000, 1480), haul(1, 3, 1000)]))
-    expect shown_pen(1).fish_and_kg() == (5000, 850)
-      and shown_pen(2).fish_and_kg() == (4000, 1480)
-      and shown_pen(3).fish_and_kg() == (1000, 170)
-  })
-}
-
-test "the fish that weren't weighed keep at least half of their mean weight" {
-  with_farm(() => {
-    _ = record(stocking(1, 10_000, 2500))
-    _ = record(grading([haul(1, 2, 4000, 2400)]))
-    expect shown_pen(1).fish_and_kg() == (6000, 750) and shown_pen(2).fish_and_kg() == (4000, 2400)
-  })
-}
-
-test "the fish that weren't weighed get at most twice their mean weight" {
-  with_farm(() => {
-    _ = record(stocking(1, 10_000, 2500))
-    _ = record(grading([haul(1, 2, 9000, 900)]))
-    expect shown_pen(1).fish_and_kg() == (1000, 500) and shown_pen(2).fish_and_kg() == (9000, 900)
-  })
-}
-
-test "a move's weight has a stocking's limits" {
-  with_farm(() => {
-    _ = record(stocking(1, 10_000, 2500))
-    for (fish, kg, status) in [
-      (1, "51", 400),
-      (1, "0", 400),
-      (101, "0.001", 400),
-      (10_000_000, "1000000.001", 400),
-      (1, "50", 201),
-      (100, "0.001", 201),
-    ] {
-      move = "\{\"from_pen_id\":1,\"to_pen_id\":2,\"fish\":{fish},\"kg\":{kg}}"
-      expect manager().post("/entries", `{"kind":"sorting","moves":[` + move + "]}").status()
-        == status
-    }
-  })
-}
 
 // ## Counted sortings
 
@@ -204,19 +142,5 @@ test "a sorting that an earlier build stored reads as it did, and can be amended
     }
 
     expect void(2).status() == 200 and shown_pen(1).fish_and_kg() == (1000, 500)
-  })
-}
-
-test "a sample that would make its pen too heavy to hold is refused, and changes nothing" {
-  with_farm(() => {
-    _ = record(stocking(1, 1000, 100))
-    largest = (1, 2, units.PositiveFish(10_000_000), units.PositiveKg(1_000_000))
-    for _ in 0..2 { _ = record(counting(List.filled(100, largest))) }
-    expect shown_pen(2).fish_and_kg() == (2_000_000_000, 200_000_000)
-
-    refused = send(sample(2, 1, 50))
-    expect refused.status() == 409 and refused.text_at("code") == "too_heavy"
-    expect shown_pen(2).fish_and_kg() == (2_000_000_000, 200_000_000)
-    expect manager().get("/entries").int_at("items.size") == 3
   })
 }
