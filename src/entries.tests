@@ -7,7 +7,7 @@ import server/db
 import server/scenarios { Reply }
 import server/test_db
 import ./farm { Farm, Refusal }
-import ./testing/events { deaths, last_harvest, sorting, stocking }
+import ./testing/events { counting, deaths, last_harvest, sorting, stocking }
 import ./testing/replies { shown_pen }
 import ./testing/scenes { add_pen, amend, manager, record, send, void, with_farm }
 import ./testing/seasons { Job }
@@ -243,5 +243,27 @@ test "late entries and changes that race all count, and a reader never sees half
     }
 
     expect [1, 2, 3].map(pen_id => shown_pen(pen_id).fish) == [0, 995, 995]
+  })
+}
+
+test "a sorting that an earlier build stored reads as it did, and can be amended or voided" {
+  with_farm(() => {
+    _ = record(stocking(1, 1000, 500), day(0))
+    stored = `{"kind":"sorting","moves":[{"from_pen_id":1,"to_pen_id":2,"fish":300}],"empties":[]}`
+    with db.Db = test_db.of_scene() {
+      _ = db.execute("""
+        insert into entry (at, event, pen_ids, recorded_by, recorded_at)
+        values ('2026-02-01', {stored}::text::jsonb, array[1, 2], 1, now())
+        """)
+    }
+
+    read = manager().get("/entries/2")
+    expect stored.contains(read.json_at("moves")) and not read.contains("counted")
+    if each(false, true) {
+      expect amend(2, counting([(1, 2, 280, 150)])).status() == 200
+        and shown_pen(2).fish_and_kg() == (280, 150)
+    }
+
+    expect void(2).status() == 200 and shown_pen(1).fish_and_kg() == (1000, 500)
   })
 }

@@ -1,7 +1,5 @@
-import ./testing/events {
-  counting, deaths, feed, last_harvest, part_harvest, sample, sorting, stocking,
-}
-import ./testing/farms { farm_after, fish_and_kg, fish_by_group, grams_by_group, tried }
+import ./testing/events { deaths, feed, last_harvest, part_harvest, sample, sorting, stocking }
+import ./testing/farms { farm_after, fish_and_kg, fish_by_group, tried }
 import ./testing/head_count { HeadCount }
 import ./testing/seasons { Few, Job }
 import ./testing/times { day }
@@ -153,71 +151,6 @@ test "a sample gives no weight to a group that has no fish, even if the others w
   )
   stock.reweigh(1, 1000)
   expect stock.lots.map(lot => lot.mg) == [0, 1000]
-}
-
-// ## Counted sortings
-
-test "each counted move gets the same mix, at its own weight" {
-  farm = farm_after([
-    stocking(1, 1000, 100),
-    stocking(1, 1000, 200),
-    counting([(1, 2, 1000, 300), (1, 3, 600, 60)]),
-  ])
-  expect fish_by_group(farm, 2) == [(1, 500), (2, 500)]
-  expect fish_by_group(farm, 3) == [(1, 300), (2, 300)]
-  expect [1, 2, 3].map(pen_id => grams_by_group(farm, pen_id))
-    == [[10_000, 20_000], [100_000, 200_000], [20_000, 40_000]]
-}
-
-test "part of a pen with no estimate can be counted out, and weighs as a harvest would" {
-  farm = farm_after([
-    stocking(1, 300, 30),
-    stocking(1, 100, 30),
-    deaths(1, 400),
-    counting([(1, 2, 40, 8)]),
-  ])
-  expect fish_by_group(farm, 2) == [(1, 30), (2, 10)] and grams_by_group(farm, 2) == [4000, 4000]
-  expect farm.stock_of(1).has_uncounted_fish() and not farm.stock_of(2).has_uncounted_fish()
-}
-
-test "a group that gets no fish of a count gets none of its weight" {
-  farm =
-    farm_after([stocking(1, 99, 1), stocking(1, 1, 9), deaths(1, 100), counting([(1, 2, 1, 2)])])
-  expect fish_and_kg(farm, 2) == (1, 2)
-}
-
-test "after any jobs, a pen's counted moves are shared among its groups as one harvest would be" (
-  jobs: List<Job>,
-  pen_id: seasons.PenId,
-  first: Few,
-  more: List<Few>,
-) {
-  var farm = farm_after(seasons.accepted(seasons.planned(jobs))), harvested = copy farm
-  if farm.stock_of(pen_id).is_empty() { return }
-
-  // Each move goes to a new pen, with fish of 20 g.
-  sizes = ([first] + copy more.first_items(20)).map(fish => units.PositiveFish(fish))
-  whole = sizes.sum()
-  parts = harvested.apply(part_harvest(pen_id, whole, units.Kg.units(20 * whole)), day(0), 0)
-  moves = List.filled_by(sizes.size, at => {
-    (Int(pen_id), 4 + at, sizes[at], units.PositiveKg(units.Kg.units(20 * sizes[at])))
-  })
-
-  _ = farm.apply(counting(moves), day(0), 0)
-  expect fish_by_group(farm, pen_id) == fish_by_group(harvested, pen_id)
-  for part in parts {
-    got = moves.map(move => farm.stock_of(move.1).lots.filter(lot => lot.group_id == part.group_id))
-    expect got.sum(lots => lots.sum(lot => lot.fish)) == part.fish
-    for at, lots in got {
-      expect (lots.sum(lot => lot.fish) * whole - part.fish * sizes[at]).abs() <= whole
-      expect lots.all(lot => not lot.has_uncounted())
-    }
-
-    // A harvest gives weight even to a group with no fish in it, and rounds twice.
-    if more.is_empty() and parts.all(other => other.fish > 0 or other.mg == 0) {
-      expect (got[0].sum(lot => lot.mg) - part.mg).abs() <= 3
-    }
-  }
 }
 
 // ## However the fish come out

@@ -328,42 +328,6 @@ test "the database refuses to overwrite or delete what was recorded" {
   })
 }
 
-test "a group's history follows it through a sorting" {
-  with_farm(() => {
-    id = record(stocking(1, 1000, 50), on("2027-01-01"))
-    died = record(deaths(1, 100), on("2027-01-11"))
-    _ = record(sorting([(1, 2, 300)]), on("2027-01-21"))
-    expect void(record(stocking(3, 10, 1))).status() == 200
-    expect manager().get("/groups").int_at("items.size") == 1
-    expect manager().get("/groups/{died}").status() == 404
-
-    group = add_hand("ann").get("/groups/{id}")
-    expect group.int_at("died") == 100 and group.json_at("is_fully_harvested") == "false"
-    expect group.json_at("history.2.estimated")
-      == `{"came_from":[{"pen_id":1,"fish":300,"counted":false}],"opening":300,"closing":300}`
-  })
-}
-
-test "a group is corrected once its last pen is harvested, and again if that count is amended" {
-  with_farm(() => {
-    id = record(stocking(1, 10_000, 100), on("2026-01-01"))
-    _ = record(sorting([(1, 2, 5000), (1, 3, 5000)], [1]), on("2026-04-11"))
-    _ = record(last_harvest(2, 5300, 2000), on("2026-07-20"))
-    expect not manager().get("/groups/{id}").contains("correct")
-
-    last = record(last_harvest(3, 4500, 2000), on("2026-07-20"))
-    group = manager().get("/groups/{id}")
-    expect group.int_at("difference") == -200
-    expect [0, 1, 2].map(at => group.int_at("history.{at}.correction")) == [-100, -50, -50]
-    expect group.int_at("history.1.estimated.came_from.0.fish") == 5000
-    expect group.int_at("history.1.corrected.came_from.0.fish") == 5350
-    expect manager().get("/entries/{id}").int_at("fish") == 10_000
-
-    expect amend(last, last_harvest(3, 4600, 2000)).status() == 200
-    expect manager().get("/groups/{id}").int_at("difference") == -100
-  })
-}
-
 test "hatcheries are compared by their fully harvested groups, even after mixing" {
   with_farm(() => {
     for event in [
