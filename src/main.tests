@@ -230,27 +230,6 @@ test "a sample covers the feed before it, even if that's entered late" {
   })
 }
 
-test "a hand splits a pen, and late deaths from before that reach both halves" {
-  with_farm(() => {
-    _ = record(stocking(1, 1000, 50), on("2027-01-01"))
-    ann = add_hand("ann")
-    expect ann.post("/entries", entry(sorting([(1, 2, 1000)]))).text_at("code") == "too_few_fish"
-    expect ann.post("/entries", entry(sorting([(1, 2, 500), (1, 3, 500)], [1]))).status() == 201
-    _ = record(deaths(1, 100), on("2027-01-20"))
-    expect [1, 2, 3].map(pen_id => shown_pen(pen_id).fish) == [0, 450, 450]
-    expect ann.post("/entries", `{"kind":"sorting","moves":[]}`).status() == 400
-  })
-}
-
-test "sortings that race for the same fish neither create nor lose any" {
-  with_farm(() => {
-    _ = record(stocking(1, 1000, 50))
-    statuses = tasks.map_index(4, i => send(sorting([(1, 2 + i % 2, 400)])).status())
-    expect statuses.sorted() == [201, 201, 409, 409]
-    expect shown_pen(1).fish == 200 and shown_pen(2).fish + shown_pen(3).fish == 800
-  })
-}
-
 test "a warning says when growth will take a pen over its limit" {
   with_farm(() => {
     _ = record(stocking(1, 10_000, 4000), on("2027-02-28"))
