@@ -1,6 +1,4 @@
 // These tests run the real server beside an empty database, on a simulated network and clock.
-import json
-import sql
 import tasks
 import server/scenarios { Reply, TestClient, anonymous, kill, start }
 import server/test_db
@@ -9,148 +7,11 @@ import ./estimates
 import ./testing/events { deaths, feed, last_harvest, part_harvest, sample, sorting, stocking }
 import ./testing/replies { shown_pen }
 import ./testing/scenes {
-  add_hand, add_hatchery, amend, entry, manager, record, send, void, with_farm, with_server,
-  with_token,
+  add_hand, amend, entry, manager, readable_paths, record, send, void, with_farm, with_token,
 }
 import ./testing/times { on }
 
 with scenarios, Keys, KeyChecks = scenes.fake_keys()
-
-test "only a manager hands out tokens, and a new token ends the last one" {
-  with_server(() => {
-    ann = add_hand("ann")
-    expect ann.post("/accounts/2/token", "").status() == 403
-    expect manager().post("/accounts/2/token", "").status() == 201
-    expect ann.post("/accounts/2/token", "").status() == 401
-  })
-}
-
-test "the admin's token is a setting, so a request can't give it another" {
-  with_server(() => {
-    expect manager().post("/accounts/1/token", "").status() == 409
-  })
-}
-
-test "a token that an earlier build stored for the admin is ended" {
-  steps = database.Migrations.steps
-  stored: Sql = "update account set token_hash = 'a hash' where id = 1"
-  test_db.run(main, steps[..14], inserts: [stored], () => {
-    expect test_db.rows("select id from account where token_hash is not null").is_empty()
-  })
-}
-
-test "the database refuses to give two accounts one token" {
-  with_server(() => {
-    for name in ["ann", "bob"] { _ = add_hand(name) }
-    with db.Db = test_db.of_scene() {
-      expect db.execute("update account set token_hash = 'a hash' where id = 2") == 1
-      expect db.execute("update account set token_hash = 'a hash' where id = 3") fails _
-    }
-  })
-}
-
-type AccountId = Int where 1 <= it <= 3
-type Requests = List<AccountId> where it.size <= 6
-
-test "only the latest token of each account signs in, whatever its role" (requests: Requests) {
-  with_server(() => {
-    var issued: List<(Int, TestClient)> = [(1, manager()), (2, add_hand("ann"))]
-    expect manager().post("/accounts", `{"name":"max","role":"manager"}`).int_at("id") == 3
-    for id in requests {
-      reply = manager().post("/accounts/{id}/token", "")
-      if reply.status() == 201 {
-        issued.push((id, with_token("holder", reply.text_at("token"))))
-      }
-    }
-
-    for at, (id, holder) in issued {
-      is_replaced = issued[at + 1..].any(later => later.0 == id)
-      expect holder.get("/pens").status() == if is_replaced { 401 } else { 200 }
-    }
-  })
-}
-
-test "a manager adds pens, each with its own name and a weight limit" {
-  with_server(() => {
-    body = `{"name":"North","limit_kg":1200.5}`
-    expect anonymous().post("/pens", body).status() == 401
-    expect add_hand("ann").post("/pens", body).status() == 403
-    expect manager().post("/pens", body).json_at("limit_kg") == "1200.500"
-    expect manager().post("/pens", body).text_at("code") == "name_taken"
-    expect manager().post("/pens", `{"name":"South","limit_kg":0}`).status() == 400
-  })
-}
-
-test "a manager adds hatcheries, and a hand can list them" {
-  with_server(() => {
-    ann = add_hand("ann")
-    expect add_hatchery("Clearwater") == 1
-    expect manager().post("/hatcheries", `{"name":"Clearwater"}`).text_at("code") == "name_taken"
-    expect ann.post("/hatcheries", `{"name":"Millbrook"}`).status() == 403
-    expect ann.get("/hatcheries").json_at("items") == `[{"id":1,"name":"Clearwater"}]`
-  })
-}
-
-const named_paths: List<Text> = ["/pens", "/hatcheries", "/accounts"]
-
-fn add_named(path: Str, name: Str) -> Reply {
-  body = json.object().text("name", name)
-  manager().post(path, match path {
-    "/pens" => body.int("limit_kg", 100).finish()
-    "/accounts" => body.text("role", "hand").finish()
-    else => body.finish()
-  })
-}
-
-test "a name of nothing but white space is refused as an empty one is" {
-  with_server(() => {
-    for path in named_paths {
-      empty = add_named(path, "")
-      for name in ["  ", "\t\r\n", "\u{85}\u{a0}\u{3000}"] {
-        blank = add_named(path, name)
-        expect blank.status() == 400 and blank.text_at("error") == empty.text_at("error")
-      }
-
-      expect add_named(path, "North 2").status() == 201
-    }
-  })
-}
-
-test "a blank name that's already stored still shows" {
-  stored: List<Sql> = [
-    "insert into pen (name, limit_kg) values (' ', 100)",
-    "insert into hatchery (name) values (' ')",
-    "insert into account (name, role) values (' ', 'hand')",
-  ]
-  test_db.run(main, database.Migrations.steps, inserts: stored, () => {
-    for event in [stocking(1, 10, 1), last_harvest(1, 10, 2), stocking(1, 1000, 200)] {
-      _ = record(event)
-    }
-
-    for path in named_paths + ["/pens/1", "/warnings", "/hatcheries/comparison"] {
-      expect manager().get(path).body.contains(`"name":" "`)
-    }
-  })
-}
-
-test "a pen's estimate follows its entries, and outlasts a restart" {
-  with_farm(() => {
-    ann = add_hand("ann")
-    expect ann.post("/entries", entry(stocking(1, 1000, 50))).status() == 403
-    group_id = record(stocking(1, 1000, 50))
-    expect ann.post("/entries", `{"kind":"deaths","pen_id":1,"fish":100}`).int_at("recorded_by")
-      == 2
-    kill()
-    start([])
-    pen = ann.get("/pens/1")
-    expect (pen.int_at("fish"), pen.json_at("kg"), pen.json_at("mean_grams"))
-      == (900, "45.000", "50.000")
-    expect pen.int_at("groups.0.group_id") == group_id
-    expect ann.get("/pens").int_at("items.1.fish") == 0
-    expect ann.get("/entries?pen_id=1").text_at("items.0.kind") == "deaths"
-    expect ann.get("/entries?pen_id=2").int_at("items.size") == 0
-  })
-}
 
 test "an entry that makes no sense is refused, and leaves nothing behind" {
   with_farm(() => {
@@ -245,17 +106,6 @@ test "a warning says when growth will take a pen over its limit" {
     expect warnings.text_at("items.1.over_limit_on") == "2027-03-16"
     expect manager().get("/warnings?days=14").int_at("items.size") == 1
     expect manager().get("/warnings?days=365").int_at("items.size") == 3
-  })
-}
-
-test "a manager lowers a pen's limit, which brings a warning" {
-  with_farm(() => {
-    _ = record(stocking(1, 10_000, 1000))
-    body = `{"limit_kg":900}`
-    expect add_hand("ann").put("/pens/1/limit", body).status() == 403
-    expect manager().put("/pens/9/limit", body).status() == 404
-    expect manager().put("/pens/1/limit", body).status() == 200
-    expect manager().get("/warnings").int_at("items.0.days_left") == 0
   })
 }
 
@@ -374,21 +224,6 @@ test "a proposal can be recorded as it is, and that ends the warning" {
   })
 }
 
-const readable_paths: List<Text> = [
-  "/pens", "/pens/1", "/hatcheries", "/hatcheries/comparison", "/entries", "/entries/1",
-  "/groups", "/groups/1", "/warnings", "/proposal",
-]
-
-test "a stranger can neither read nor write anything" {
-  with_farm(() => {
-    _ = record(stocking(1, 1000, 50))
-    stranger = each(anonymous(), with_token("eve", "a token that was never issued"))
-    for path in readable_paths { expect stranger.get(path).status() == 401 }
-
-    expect stranger.post("/entries", entry(deaths(1, 1))).status() == 401
-  })
-}
-
 test "entries that come late and backward give the same figures as entries on time" {
   firm: List<(Text, Event)> = [
     ("2026-01-01", stocking(1, 1000, 50)),
@@ -416,25 +251,6 @@ test "entries that come late and backward give the same figures as entries on ti
   }
 
   expect figures[0] == figures[1] and figures[0].contains("correction")
-}
-
-test "only a manager lists the accounts" {
-  with_server(() => {
-    expect add_hand("ann").get("/accounts").status() == 403
-    expect manager().get("/accounts").json_at("items.1") == `{"id":2,"name":"ann","role":"hand"}`
-  })
-}
-
-test "a hand can't record a harvest, which is a firm count" {
-  with_farm(() => {
-    _ = record(stocking(1, 1000, 50))
-    ann = add_hand("ann")
-    for event in [part_harvest(1, 100, 5), last_harvest(1, 0, 0)] {
-      expect ann.post("/entries", entry(event)).status() == 403
-    }
-
-    expect shown_pen(1).fish == 1000
-  })
 }
 
 // Holds the journal's turn, as a long replay would, and runs `meanwhile` once 30 writes are

@@ -71,3 +71,9 @@ pub fn amend(id: Int, event: Event, at: Moment? = none) -> Reply {
 pub fn void(id: Int) -> Reply {
   manager().post("/entries/{id}/void", `{"reason":"entered twice"}`)
 }
+
+// Every route that a hand may read, for a farm that has a stocking.
+pub const readable_paths: List<Text> = [
+  "/pens", "/pens/1", "/hatcheries", "/hatcheries/comparison", "/entries", "/entries/1",
+  "/groups", "/groups/1", "/warnings", "/proposal",
+]
