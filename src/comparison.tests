@@ -4,10 +4,10 @@ import keys
 import server/scenarios
 import ./event { Event }
 import ./farm { Farm, Posting }
-import ./testing/events { feed, last_harvest, sorting, stocking }
+import ./testing/events { deaths, feed, last_harvest, sorting, stocking }
 import ./testing/farms { tried }
 import ./testing/replies { ShownGroup, shown_comparison, shown_group }
-import ./testing/scenes { manager, record, void, with_farm }
+import ./testing/scenes { add_hand, manager, record, void, with_farm }
 import ./testing/seasons { Job }
 import ./testing/times { day }
 import ./units { to_mg }
@@ -119,5 +119,54 @@ test "groups count as mixed even if a sorting has parted them again" {
     parted = [stocking(1, 1, 1), stocking(1, 1, 1), split]
     for event in parted[..] + [last_harvest(1, 1, 2), last_harvest(2, 1, 2)] { _ = record(event) }
     expect shown_comparison().map(item => item.mixed_groups) == [2]
+  })
+}
+
+test "hatcheries are compared by their fully harvested groups, even after mixing" {
+  with_farm(() => {
+    for event in [
+      stocking(1, 1000, 100),
+      stocking(2, 1000, 100, hatchery_id: 2),
+      feed(1, 110),
+      feed(2, 110),
+      deaths(1, 200),
+      sorting([(2, 1, 1000)], [2]),
+      feed(1, 360),
+    ] {
+      _ = record(event)
+    }
+
+    expect manager().get("/hatcheries/comparison").int_at("items.size") == 0
+
+    // The mixed pen had 800 and 1,000 fish of one size, and a tenth of them have gone missing.
+    _ = record(last_harvest(1, 1620, 720))
+    _ = record(stocking(1, 5000, 100))
+    compared = add_hand("ann").get("/hatcheries/comparison")
+    expect compared.json_at("items.0")
+      == `{"hatchery_id":2,"name":"Millbrook","groups":1,`
+        + `"mixed_groups":1,"stocked":1000,"died":0,"harvested":900,"difference":-100,`
+        + `"survival_percent":90.00,"feed_kg":310.000,"gain_kg":300.000,"feed_conversion":1.03}`
+    expect compared.json_at("items.1")
+      == `{"hatchery_id":1,"name":"Clearwater","groups":1,`
+        + `"mixed_groups":1,"stocked":1000,"died":200,"harvested":720,"difference":-80,`
+        + `"survival_percent":72.00,"feed_kg":270.000,"gain_kg":220.000,"feed_conversion":1.23}`
+  })
+}
+
+test "a group that's lost whole counts against its hatchery, with no feed conversion" {
+  with_farm(() => {
+    for event in [stocking(1, 1000, 100), feed(1, 5), last_harvest(1, 0, 0)] { _ = record(event) }
+    compared = manager().get("/hatcheries/comparison")
+    expect compared.json_at("items.0.survival_percent") == "0.00"
+    expect compared.int_at("items.0.mixed_groups") == 0 and not compared.contains("feed_conversion")
+  })
+}
+
+test "a hatchery with no recorded feed has no feed conversion, and not a perfect one" {
+  with_farm(() => {
+    for event in [stocking(1, 1000, 100), last_harvest(1, 900, 400)] { _ = record(event) }
+    compared = manager().get("/hatcheries/comparison")
+    expect compared.json_at("items.0.gain_kg") == "300.000"
+      and not compared.contains("feed_conversion")
   })
 }

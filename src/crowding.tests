@@ -2,12 +2,49 @@ import json
 import keys
 import server/scenarios
 import ./event { Sorting }
-import ./testing/events { stocking }
+import ./testing/events { feed, part_harvest, stocking }
 import ./testing/replies { shown_pen, shown_proposal, shown_warnings }
 import ./testing/scenes { add_hand, add_pen, manager, record, with_farm }
 import ./testing/seasons { Headroom, Job, PenId, SmallLoad }
+import ./testing/times { on }
 
 with scenarios, Keys, keys.KeyChecks = scenes.fake_keys()
+
+test "a warning says when growth will take a pen over its limit" {
+  with_farm(() => {
+    _ = record(stocking(1, 10_000, 4000), on("2027-02-28"))
+    _ = record(feed(1, 66), on("2027-02-28"))
+    _ = record(stocking(2, 10_000, 5000.001))
+    _ = record(stocking(3, 10_000, 1000))
+    expect manager().get("/pens/1").json_at("daily_growth_percent") == "1.50"
+
+    // 4,060 kg at 1.5% a day is 4,974 kg after 14 days, and 5,044 kg after 15.
+    warnings = add_hand("ann").get("/warnings")
+    expect warnings.int_at("items.size") == 2
+    expect (warnings.int_at("items.0.pen_id"), warnings.int_at("items.0.days_left")) == (2, 0)
+    expect warnings.text_at("items.1.over_limit_on") == "2027-03-16"
+    expect manager().get("/warnings?days=14").int_at("items.size") == 1
+    expect manager().get("/warnings?days=365").int_at("items.size") == 3
+  })
+}
+
+test "a proposal can be recorded as it is, and that ends the warning" {
+  with_farm(() => {
+    for event in [stocking(2, 10_000, 4500), stocking(1, 100, 45), part_harvest(1, 100, 45)] {
+      _ = record(event)
+    }
+
+    ann = add_hand("ann")
+    expect ann.get("/pens/1").json_at("has_uncounted_fish") == "true"
+    expect ann.get("/proposal?days=5").body == `{"moves":[],"still_crowded":[]}`
+    expect ann.get("/proposal?days=100").json_at("still_crowded") == "[2]"
+
+    moves = ann.get("/proposal").json_at("moves")
+    expect moves == `[{"from_pen_id":2,"to_pen_id":3,"fish":5000}]`
+    expect ann.post("/entries", `{"kind":"sorting","moves":` + moves + "}").status() == 201
+    expect ann.get("/warnings").int_at("items.size") == 0
+  })
+}
 
 type SomeJobs = List<Job> where it.size <= 12
 

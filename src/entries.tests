@@ -1,5 +1,4 @@
-// Late, amended and voided entries, against a plain journal that's worked out from its start each
-// time.
+// Recording, amending and voiding entries.
 import json
 import keys
 import tasks
@@ -9,12 +8,128 @@ import server/test_db
 import ./farm { Farm, Refusal }
 import ./testing/events { counting, deaths, last_harvest, sorting, stocking }
 import ./testing/replies { shown_pen }
-import ./testing/scenes { add_pen, amend, manager, record, send, void, with_farm }
+import ./testing/scenes { add_hand, add_pen, amend, entry, manager, record, send, void, with_farm }
 import ./testing/seasons { Job }
-import ./testing/times { day }
+import ./testing/times { day, on }
 import ./units { to_kg }
 
 with scenarios, Keys, KeyChecks = scenes.fake_keys()
+
+test "an entry that makes no sense is refused, and leaves nothing behind" {
+  with_farm(() => {
+    expect send(deaths(1, 1)).text_at("code") == "pen_is_empty"
+    expect send(deaths(9, 1)).text_at("code") == "no_such_pen"
+    expect send(stocking(1, 10, 1, hatchery_id: 9)).text_at("code") == "no_such_hatchery"
+    for date in ["2027-03-02", "1969-12-31"] {
+      expect send(stocking(1, 10, 1), on(date)).text_at("code") == "bad_time"
+    }
+
+    for body in [
+      `{"kind":"deaths","pen_id":1,"fish":1.5}`,
+      `{"kind":"deaths","pen_id":1,"fish":-1}`,
+      `{"kind":"deaths","pen_id":1,"fish":1,"when":"2027-01-01T00:00:00Z"}`,
+      `{"kind":"stocking","pen_id":1,"hatchery_id":1,"fish":10,"kg":5000}`,
+      `{"kind":"harvest","pen_id":1,"fish":10,"kg":5}`,
+    ] {
+      expect manager().post("/entries", body).status() == 400
+    }
+
+    expect manager().get("/entries").int_at("items.size") == 0
+  })
+}
+
+test "entries that are sent at once all count, and only one of them can empty a pen" {
+  with_farm(() => {
+    _ = record(stocking(1, 1000, 50))
+    _ = tasks.map_index(6, i => record(deaths(1, 10)))
+    expect shown_pen(1).fish == 940
+    statuses = tasks.map_index(3, i => send(last_harvest(1, 900, 90)).status())
+    expect statuses.sorted() == [201, 409, 409]
+  })
+}
+
+test "a retry doesn't count deaths twice, even if a reply is lost" {
+  with_farm(() => {
+    _ = record(stocking(1, 1000, 50))
+    ann = add_hand("ann").with_header("idempotency-key", "k")
+    _ = simulate(only: [:lost_reply], () => ann.post("/entries", entry(deaths(1, 10))))
+    expect ann.post("/entries", entry(deaths(1, 10))).status() == 201
+    expect shown_pen(1).fish == 990
+  })
+}
+
+test "a manager amends a slip, and what the entry said before is kept" {
+  with_farm(() => {
+    id = record(stocking(1, 100, 50), on("2027-01-01"))
+    _ = record(sorting([(1, 2, 1), (1, 3, 1)], [1]), on("2027-02-01"))
+    expect amend(id, stocking(1, 1000, 50)).text_at("at") == "2027-01-01T08:00:00.000Z"
+    expect shown_pen(2).fish == 500 and shown_pen(3).fish == 500
+
+    shown = add_hand("ann").get("/entries/{id}")
+    expect (shown.int_at("fish"), shown.int_at("earlier.0.event.fish")) == (1000, 100)
+    expect shown.text_at("earlier.0.reason") == "a slip"
+    expect amend(id, stocking(1, 1000, 50), on("2027-02-02")).text_at("code") == "breaks_entry"
+    expect amend(99, deaths(1, 1)).status() == 404
+  })
+}
+
+test "a void entry counts for nothing, unless later ones depend on it" {
+  with_farm(() => {
+    (stocked, died) = (record(stocking(1, 1000, 50)), record(deaths(1, 500)))
+    ann = add_hand("ann")
+    expect ann.post("/entries/{died}/void", `{"reason":"oops"}`).status() == 403
+    expect ann.put("/entries/{died}", `{"reason":"oops","kind":"feed","pen_id":1,"kg":1}`).status()
+      == 403
+    expect void(stocked).text_at("code") == "breaks_entry"
+    expect void(died).json_at("is_void") == "true" and shown_pen(1).fish == 1000
+    expect void(died).text_at("code") == "already_void"
+    expect amend(died, deaths(1, 5)).status() == 200 and shown_pen(1).fish == 995
+  })
+}
+
+test "the database refuses to overwrite or delete what was recorded" {
+  with_farm(() => {
+    _ = record(stocking(1, 1000, 50))
+    expect void(record(deaths(1, 5))).status() == 200
+    with db.Db = test_db.of_scene() {
+      expect db.execute(
+        "update entry set event = jsonb_set(event, '\{fish}', '7') where id = 1"
+      ) fails _
+      expect db.execute("update entry set revisions = 1 where id = 1") fails _
+      expect db.execute("update revision set reason = ''") fails _
+      expect db.execute("delete from revision") fails _
+      expect db.execute(
+        "with gone as (delete from posting), too as (delete from pen_state) delete from entry where id = 1"
+      ) fails _
+      expect db.execute("update pen set name = 'East' where id = 1") == 1
+    }
+  })
+}
+
+test "a sorting that an earlier build stored reads as it did, and can be amended or voided" {
+  with_farm(() => {
+    _ = record(stocking(1, 1000, 500), day(0))
+    stored = `{"kind":"sorting","moves":[{"from_pen_id":1,"to_pen_id":2,"fish":300}],"empties":[]}`
+    with db.Db = test_db.of_scene() {
+      _ = db.execute("""
+        insert into entry (at, event, pen_ids, recorded_by, recorded_at)
+        values ('2026-02-01', {stored}::text::jsonb, array[1, 2], 1, now())
+        """)
+    }
+
+    read = manager().get("/entries/2")
+    expect stored.contains(read.json_at("moves")) and not read.contains("counted")
+    if each(false, true) {
+      expect amend(2, counting([(1, 2, 280, 150)])).status() == 200
+        and shown_pen(2).fish_and_kg() == (280, 150)
+    }
+
+    expect void(2).status() == 200 and shown_pen(1).fish_and_kg() == (1000, 500)
+  })
+}
+
+// ## Against a plain journal
+// It's worked out from its start after each late, amended or voided entry.
 
 // With so few days, many entries have the same time.
 type Day = Int where 1 <= it <= 3
@@ -243,27 +358,5 @@ test "late entries and changes that race all count, and a reader never sees half
     }
 
     expect [1, 2, 3].map(pen_id => shown_pen(pen_id).fish) == [0, 995, 995]
-  })
-}
-
-test "a sorting that an earlier build stored reads as it did, and can be amended or voided" {
-  with_farm(() => {
-    _ = record(stocking(1, 1000, 500), day(0))
-    stored = `{"kind":"sorting","moves":[{"from_pen_id":1,"to_pen_id":2,"fish":300}],"empties":[]}`
-    with db.Db = test_db.of_scene() {
-      _ = db.execute("""
-        insert into entry (at, event, pen_ids, recorded_by, recorded_at)
-        values ('2026-02-01', {stored}::text::jsonb, array[1, 2], 1, now())
-        """)
-    }
-
-    read = manager().get("/entries/2")
-    expect stored.contains(read.json_at("moves")) and not read.contains("counted")
-    if each(false, true) {
-      expect amend(2, counting([(1, 2, 280, 150)])).status() == 200
-        and shown_pen(2).fish_and_kg() == (280, 150)
-    }
-
-    expect void(2).status() == 200 and shown_pen(1).fish_and_kg() == (1000, 500)
   })
 }
