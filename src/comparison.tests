@@ -6,10 +6,10 @@ import ./event { Event }
 import ./farm { Farm, Posting }
 import ./testing/events { deaths, feed, last_harvest, sorting, stocking }
 import ./testing/farms { tried }
-import ./testing/replies { ShownGroup, shown_comparison, shown_group }
-import ./testing/scenes { add_hand, manager, record, void, with_farm }
+import ./testing/replies { ShownGroup, shown_comparison, shown_group, shown_pen, shown_survivals }
+import ./testing/scenes { add_hand, amend, manager, record, void, with_farm }
 import ./testing/seasons { Job }
-import ./testing/times { day }
+import ./testing/times { day, on }
 import ./units { to_mg }
 
 with scenarios, Keys, KeyChecks = scenes.fake_keys()
@@ -168,5 +168,22 @@ test "a hatchery with no recorded feed has no feed conversion, and not a perfect
     compared = manager().get("/hatcheries/comparison")
     expect compared.json_at("items.0.gain_kg") == "300.000"
       and not compared.contains("feed_conversion")
+  })
+}
+
+test "the comparison follows a harvest that's voided and brought back, and an amended hatchery" {
+  with_farm(() => {
+    group_id = record(stocking(1, 1000, 100), on("2026-03-01"))
+    harvest_id = record(last_harvest(1, 900, 450), on("2026-06-08"))
+    expect void(harvest_id).status() == 200
+    expect shown_pen(1).fish_and_kg() == (1000, 100)
+    expect not shown_group(group_id).is_fully_harvested and shown_group(group_id).difference is none
+    expect shown_comparison().is_empty()
+
+    expect amend(harvest_id, last_harvest(1, 900, 450)).status() == 200
+    expect shown_group(group_id).difference == -100 and shown_survivals() == [(1, 90)]
+
+    expect amend(group_id, stocking(1, 1000, 100, hatchery_id: 2)).status() == 200
+    expect shown_survivals() == [(2, 90)]
   })
 }

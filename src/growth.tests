@@ -396,3 +396,42 @@ test "recording the morning feed doesn't hide a warning" with scenarios {
     expect manager().get("/warnings").int_at("items.0.days_left") == 15
   })
 }
+
+test "a count that's one fish beyond the estimate gives each move the uncounted fish's old rate"
+    with scenarios {
+  is_beyond = each(false, true)
+  with_farm([1500, 1500, 1500], () => {
+    _ = record(stocking(1, 10_000, 50), on("2026-03-01"))
+    feed_daily(1, 2.5, on("2026-03-01"), on("2026-03-10"))
+    _ = record(deaths(1, 10_000), on("2026-03-11"))
+    _ = record(stocking(2, 4000, 1000), on("2026-09-17"))
+    _ = record(sorting([(2, 1, 4000)], [2]), on("2026-09-17"))
+
+    to_third: units.PositiveFish = if is_beyond { 1001 } else { 1000 }
+    _ = record(counting([(1, 2, 3000, 750), (1, 3, to_third, 250)], [1]), on("2026-09-18"))
+    rate: Percent = if is_beyond { 3.88 } else { 1 }
+    for pen_id in 2..=3 { expect shown_pen(pen_id).daily_growth_percent == rate }
+    expect shown_warnings() == if is_beyond { [(2, 21)] } else { [] }
+  })
+}
+
+test "the days before the first recorded feed count as no growth, once a second day is fed"
+    with scenarios {
+  with_farm([3000], () => {
+    _ = record(stocking(1, 10_000, 2500), on("2026-03-01"))
+    _ = record(feed(1, 28), on("2026-04-10"))
+    expect forecast(1) == (1.00, 18)
+    _ = record(feed(1, 28), on("2026-04-11"))
+    expect forecast(1) == (0.14, none)
+  })
+}
+
+test "a feeding's day is its day in UTC, whatever offset it's written with" with scenarios {
+  (time, rate) = each(("18:30", Percent(3)), ("19:30", 2))
+  with_farm(() => {
+    for event in [stocking(1, 10_000, 1000), feed(1, 22)] { _ = record(event, on("2026-03-01")) }
+    body = `{"kind":"feed","pen_id":1,"kg":11.22,"at":"2026-03-01T` + time + `:00-05:00"}`
+    expect manager().post("/entries", body).status() == 201
+    expect shown_pen(1).kg == 1030.2 and shown_pen(1).daily_growth_percent == rate
+  })
+}

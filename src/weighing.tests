@@ -2,13 +2,13 @@
 import keys
 import server/scenarios
 import ./farm { Farm }
-import ./testing/events { deaths, grading, haul, stocking }
+import ./testing/events { counting, deaths, grading, haul, part_harvest, stocking }
 import ./testing/farms { farm_after, fish_and_kg, fish_by_group, grams_by_group }
 import ./testing/head_count { expected_mg }
 import ./testing/replies { shown_pen, shown_warnings }
 import ./testing/scenes { add_hand, entry, manager, record, with_farm }
 import ./testing/seasons { Job }
-import ./testing/times { day }
+import ./testing/times { day, on }
 
 with Keys, keys.KeyChecks = scenes.fake_keys()
 
@@ -123,5 +123,18 @@ test "a move's weight has a stocking's limits" with scenarios {
       expect manager().post("/entries", `{"kind":"sorting","moves":[` + move + "]}").status()
         == status
     }
+  })
+}
+
+test "a weighed move shrinks to what's left of its emptied pen's estimate, unless it's counted"
+    with scenarios {
+  is_counted = each(false, true)
+  with_farm(() => {
+    _ = record(stocking(1, 1000, 400), on("2026-03-01"))
+    _ = record(part_harvest(1, 990, 495), on("2026-03-02"))
+    (weighed, counted) = (grading([haul(1, 2, 800, 400)], [1]), counting([(1, 2, 800, 400)], [1]))
+    _ = record(if is_counted { counted } else { weighed }, on("2026-03-03"))
+    expect shown_pen(2).fish_and_kg() == if is_counted { (800, 400) } else { (10, 5) }
+    expect not shown_pen(2).has_uncounted_fish
   })
 }

@@ -12,7 +12,7 @@ import ./testing/head_count { expected_mg }
 import ./testing/replies { shown_pen }
 import ./testing/scenes { manager, record, send, with_farm }
 import ./testing/seasons { PenId }
-import ./testing/times { day }
+import ./testing/times { day, on }
 import ./units { to_mg }
 
 with Keys, keys.KeyChecks = scenes.fake_keys()
@@ -120,17 +120,37 @@ test "uncounted fish may have had more weight in all than one pen can hold" {
 
 // ## Through the routes
 
+// The most fish that one sorting can bring, from pen 1 to pen 2.
+fn largest_count() -> Event {
+  counting(List.filled(100, (1, 2, units.PositiveFish(10_000_000), units.PositiveKg(1_000_000))))
+}
+
 test "a sample that would make its pen too heavy to hold is refused, and changes nothing"
     with scenarios {
   with_farm(() => {
     _ = record(stocking(1, 1000, 100))
-    largest = (1, 2, units.PositiveFish(10_000_000), units.PositiveKg(1_000_000))
-    for _ in 0..2 { _ = record(counting(List.filled(100, largest))) }
+    for _ in 0..2 { _ = record(largest_count()) }
     expect shown_pen(2).fish_and_kg() == (2_000_000_000, 200_000_000)
 
     refused = send(sample(2, 1, 50))
     expect refused.status() == 409 and refused.text_at("code") == "too_heavy"
     expect shown_pen(2).fish_and_kg() == (2_000_000_000, 200_000_000)
     expect manager().get("/entries").int_at("items.size") == 3
+  })
+}
+
+test "a late sorting is refused if a later sample would then make its pen too heavy"
+    with scenarios {
+  with_farm(() => {
+    _ = record(stocking(1, 1000, 100), on("2026-03-01"))
+    _ = record(largest_count(), on("2026-03-02"))
+    sample_id = record(sample(2, 1, 50), on("2026-03-04"))
+    expect shown_pen(2).fish_and_kg() == (1_000_000_000, 50_000_000_000)
+
+    before = manager().get("/pens/2").body
+    refused = send(largest_count(), on("2026-03-03"))
+    expect refused.status() == 409 and refused.text_at("code") == "breaks_entry"
+    expect refused.text_at("error").starts_with("That would break entry {sample_id}.")
+    expect manager().get("/pens/2").body == before
   })
 }
