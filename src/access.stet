@@ -92,17 +92,17 @@ pub Entries is row_ids.Table {
 
 pub fn entries() -> sql.Rows<Entries> { Entries.rows().read_only() }
 
-// Only a manager records the firm counts.
+// Only a manager records a stocking or a harvest. A hand records the rest, even counted sortings.
 pub fn entries_to_record(
   user: MaybeStaff<Text>,
   event: Event,
 ) -> sql.Writable<Entries, sql.Everyone> {
-  is_firm_count = match event {
+  is_for_managers = match event {
     :stocking(_) | :harvest(_) => true
     :feed(_) | :deaths(_) | :sample(_) | :sorting(_) => false
   }
 
-  if is_firm_count and user.staff is none { fail error.forbidden() }
+  if is_for_managers and user.staff is none { fail error.forbidden() }
   Entries.rows()
 }
 

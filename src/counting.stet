@@ -1,7 +1,7 @@
 // Takes fish out of their pens for a counted sorting.
 part of farm
 
-fn Farm.count_out(edit self, sorting: Sorting, sorted_at: Moment, entry_id: Int) -> List<Load> {
+fn Farm.count_out(edit self, sorting: Sorting, sorted_at: Moment, entry_id: Int) -> List<Transfer> {
   require sorting.is_counted()
   claim succeeds == has_the_fish(old self, sorting)
   claim if succeeds { @is_midway(result, old self, sorting) }
@@ -9,7 +9,7 @@ fn Farm.count_out(edit self, sorting: Sorting, sorted_at: Moment, entry_id: Int)
     Event.sorting(sorting).names(pen_id) or identical(@pens.get(pen_id), (old @pens).get(pen_id))
   }
 
-  var loads = List<Load>()
+  var transfers = List<Transfer>()
   by_pen = sorting.moves.group_by(move => move.from_pen_id)
   for pen_id, moves in by_pen {
     invariant every other: Int {
@@ -20,9 +20,9 @@ fn Farm.count_out(edit self, sorting: Sorting, sorted_at: Moment, entry_id: Int)
       }
     }
 
-    invariant every load in loads { Event.sorting(sorting).names(load.to_pen_id) }
+    invariant every transfer in transfers { Event.sorting(sorting).names(transfer.to_pen_id) }
     invariant every to: Int {
-      fish_bound_for(to, loads)
+      fish_bound_for(to, transfers)
         == sorting.moves.sum(move => if move.to_pen_id == to and not _rest.has(move.from_pen_id) {
           move.fish
         } else {
@@ -32,7 +32,7 @@ fn Farm.count_out(edit self, sorting: Sorting, sorted_at: Moment, entry_id: Int)
 
     invariant every group_id: Int {
       if bears_out(old self, sorting) {
-        @total(group_id) + carried(group_id, loads) == (old self).total(group_id)
+        @total(group_id) + carried(group_id, transfers) == (old self).total(group_id)
       }
     }
 
@@ -46,17 +46,17 @@ fn Farm.count_out(edit self, sorting: Sorting, sorted_at: Moment, entry_id: Int)
     prove moves.sum(move => move.fish) == asked_of(pen_id, sorting.moves)
     prove sorting.moves.has(moves[0]) and moves[0].from_pen_id == pen_id
     if @stock_of(pen_id).is_empty() { fail Refusal.pen_is_empty(pen_id) }
-    loads += count_loads(edit @pen(pen_id), moves, sorting.empties.has(pen_id), sorted_at)
+    transfers += count_transfers(edit @pen(pen_id), moves, sorting.empties.has(pen_id), sorted_at)
   }
 
   prove every pen_id: Int { @fish_in(pen_id) == kept(old self, sorting, pen_id) }
   prove every pen_id: Int {
-    fish_bound_for(pen_id, loads) == sent_to(pen_id, sorting.moves)
+    fish_bound_for(pen_id, transfers) == sent_to(pen_id, sorting.moves)
   }
 
   // This comes last, since a count may be what uses up an estimate.
   @mark_uncounted(Event.sorting(sorting).pen_ids(), sorted_at, entry_id)
-  loads
+  transfers
 }
 
 // Each move has its own weight, so until it's weighed, only its groups' proportions matter. They're
@@ -64,16 +64,16 @@ fn Farm.count_out(edit self, sorting: Sorting, sorted_at: Moment, entry_id: Int)
 const nominal_mg = 1_000_000_000_000_000
 
 // Draws all of a pen's moves as one harvest, and gives each the same mix of that.
-fn count_loads(
+fn count_transfers(
   edit source: Stock,
   moves: [Move],
   is_emptied: Bool,
   sorted_at: Moment,
-) -> List<Load> {
+) -> List<Transfer> {
   require not source.is_empty(), not moves.is_empty()
   claim result.size == moves.size
-  claim every at, load in result {
-    load.to_pen_id == moves[at].to_pen_id and total_fish(load.lots) == moves[at].fish
+  claim every at, transfer in result {
+    transfer.to_pen_id == moves[at].to_pen_id and total_fish(transfer.lots) == moves[at].fish
   }
 
   claim every pen_id: Int { fish_bound_for(pen_id, result) == sent_to(pen_id, moves) }
@@ -101,21 +101,21 @@ fn count_loads(
   weights = share_weight(Amount { fish: sizes.sum(), mg: nominal_mg }, before, drawn)
   hands = shares.deal(drawn.map(lot => lot.fish), sizes)
   growth = before.growth_of_count(sizes.sum(), sorted_at)
-  loads = List.filled_by(moves.size, at => {
-    lots = only_counted(part_of(drawn, weights, hands[at]))
-    Load { ..Load(moves[at], before), lots, growth }
+  transfers = List.filled_by(moves.size, at => {
+    lots = only_with_estimate(part_of(drawn, weights, hands[at]))
+    Transfer { ..Transfer(moves[at], before), lots, growth }
   })
 
-  prove every group_id: Int { carried(group_id, loads) == fish_of(group_id, drawn) } by {
-    prove every at, load in loads {
-      fish_of(group_id, load.lots) == in_hand(group_id, drawn, hands[at])
+  prove every group_id: Int { carried(group_id, transfers) == fish_of(group_id, drawn) } by {
+    prove every at, transfer in transfers {
+      fish_of(group_id, transfer.lots) == in_hand(group_id, drawn, hands[at])
     }
 
-    prove carried(group_id, loads) == hands.sum(hand => in_hand(group_id, drawn, hand))
+    prove carried(group_id, transfers) == hands.sum(hand => in_hand(group_id, drawn, hand))
     hands_add_up(group_id, drawn, hands)
   }
 
-  loads
+  transfers
 }
 
 // A group's fish among these `counts` of each lot.

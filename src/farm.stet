@@ -34,6 +34,10 @@ pub type Refusal = pen_is_empty(Int) | too_few_fish(Int) | too_many_groups(Int) 
 
 pub const max_groups_in_pen = 100
 
+fn check_groups(pen_id: Int, stock: Stock) {
+  if stock.lots.size > max_groups_in_pen { fail Refusal.too_many_groups(pen_id) }
+}
+
 // A pen's weight is kept in a Size, so this is the most that it can be.
 const max_mg_in_pen = 1 << 56
 
@@ -165,10 +169,10 @@ pub fn Farm.apply(edit self, event: Event, at: Moment, entry_id: Int) -> List<Po
     :harvest(harvest) => count_harvest(edit @pen(harvest.pen_id), harvest)
   }
 
-  // Tidying changes no pen's number.
+  // Settling changes no pen's number.
   prove every pen_id: Int { @fish_in(pen_id) == fish_after(old self, event, pen_id) }
 
-  // Only the event's own pens are tidied.
+  // Only the event's own pens are settled.
   prove every i in 0..before.size { event.names(before[i].0) }
   for (pen_id, lots) in before {
     // So the others are still as they were.
@@ -176,14 +180,16 @@ pub fn Farm.apply(edit self, event: Event, at: Moment, entry_id: Int) -> List<Po
       event.names(other) or identical(@pens.get(other), (old @pens).get(other))
     }
 
-    postings += @tidy(pen_id, lots, event.brings_fish_to(pen_id), at)
+    postings += @settle(pen_id, lots, event.brings_fish_to(pen_id), at)
+    check_groups(pen_id, @pen(pen_id))
   }
 
   postings
 }
 
-// Returns a posting for each group that has left the pen since it held `lots_before`.
-fn Farm.tidy(
+// Works out the groups' parts again if the pen got fish. Returns a posting for each group that has
+// left it since it held `lots_before`.
+fn Farm.settle(
   edit self,
   pen_id: Int,
   lots_before: [Lot],
@@ -191,11 +197,7 @@ fn Farm.tidy(
   at: Moment,
 ) -> List<Posting> {
   claim every group_id: Int { @total(group_id) == (old self).total(group_id) }
-  claim succeeds or fails :too_many_groups(_)
-  claim if succeeds {
-    every posting in result { posting.kind is :gone }
-  }
-
+  claim every posting in result { posting.kind is :gone }
   claim every other: Int {
     if other != pen_id { identical(@pens.get(other), (old @pens).get(other)) }
   }
@@ -212,7 +214,6 @@ fn Farm.tidy(
   seen = Set.of(lots_before.map(lot => lot.group_id) + stock.lots.map(lot => lot.group_id))
   if got_fish { stock.remix() }
   stock.note_run_out(at)
-  if stock.lots.size > max_groups_in_pen { fail Refusal.too_many_groups(pen_id) }
   seen.keys()
     .filter(group_id => not stock.has_group(group_id))
     .map(group_id => Posting { kind: :gone, group_id, pen_id })

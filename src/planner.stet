@@ -1,4 +1,5 @@
-// Proposes moves that relieve the pens which growth would overcrowd.
+// Finds the pens that growth would overcrowd, puts their warnings in order of urgency, and proposes
+// moves that relieve them.
 import json { Json }
 import ./event { Move, Moves, Sorting, max_moves }
 import ./farm { Farm, added_mg, max_groups_in_pen }

@@ -76,11 +76,11 @@ test "a plan has no more moves than a sorting can" {
 type PenId = Int where 0 <= it <= 3
 type Few = Int where 1 <= it <= 300
 type Limit = Int where 1 <= it <= 400
-type Weight = Int where 700 <= it <= 1300
+type GramsEach = Int where 700 <= it <= 1300
 
 // This checks the plan against the farm's own estimates, once the moves have been recorded.
 test "any of a plan's moves can be made, and each receiver stays within its limit" (
-  stockings: List<(PenId, Few, Weight, Bool)>,
+  stockings: List<(PenId, Few, GramsEach, Bool)>,
   limits: [Limit; 5],
   horizon: Days,
   skipped: List<PenId>,
@@ -168,7 +168,7 @@ test "a pen isn't sent both bigger and smaller fish that don't suit each other" 
 }
 
 test "of all the fish that a plan brings together, none are over a quarter heavier than others" (
-  grams: [Weight; 5],
+  grams: [GramsEach; 5],
 ) {
   // The first four pens are crowded, the next has room, and the last has a little and is empty.
   events = List.filled_by(5, at => stocking(at, 1000, units.Kg.units(1000 * grams[at])))
@@ -223,8 +223,8 @@ fn plain_rounding(wanted: Size, load: TankLoad, left: Size, room: Size) -> Size 
   fish
 }
 
-// With no `load` nothing is rounded, as before there were loads. This shares the planner's
-// reckoning of urgency, room and evening out, which knows nothing of loads.
+// With no `load` nothing is rounded. This shares the planner's reckoning of urgency, room and
+// evening out, which knows nothing of loads.
 fn plain_plan(farm: Farm, limits_mg: Limits, horizon: Days, load: TankLoad?) -> Plan {
   var spaces = limits_mg.map((pen_id, _) => space_in(pen_of(farm, limits_mg, pen_id), horizon))
   var made = Plan {}
@@ -260,7 +260,7 @@ fn plain_plan(farm: Farm, limits_mg: Limits, horizon: Days, load: TankLoad?) -> 
   made
 }
 
-type SomeStockings = List<(PenId, Few, Weight)> where 1 <= it.size <= 6
+type SomeStockings = List<(PenId, Few, GramsEach)> where 1 <= it.size <= 6
 
 test "a plan follows the plain rules for loads, and a load of 1 rounds nothing" (
   stockings: SomeStockings,

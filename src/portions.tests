@@ -16,7 +16,7 @@ test "a mixed pen's harvest is shared by number, and its weight by weight" {
   expect parts.all(part => part.is_shared)
 }
 
-test "a mixed pen's last load is shared like its first, though the estimate has run out" {
+test "a mixed pen's last harvest is shared like its first, though the estimate has run out" {
   var farm =
     farm_after([stocking(1, 9900, 980), stocking(1, 100, 20), part_harvest(1, 10_000, 1000)])
   expect farm.apply(feed(1, 1), day(0), 4).map(part => part.mg) == [980_000, 20_000]
@@ -58,7 +58,7 @@ test "a sample gives no weight to a group that has no fish, even if the others w
 
 type Groups = List<Few> where 1 <= it.size <= 5
 type Way = buried | harvested | moved
-type Remnant = Int where 0 <= it <= 3
+type FishLeft = Int where 0 <= it <= 3
 
 fn Way.event(self, fish: units.PositiveFish) -> Event {
   match self {
@@ -68,26 +68,26 @@ fn Way.event(self, fish: units.PositiveFish) -> Event {
   }
 }
 
-// Each fish weighs a gram. The first load takes all of the estimate but `left`.
-test "each group gets its part of what comes out of a pen, to within a fish for each load" (
+// Each fish weighs a gram. The first entry takes all of the estimate but `left`.
+test "each group gets its part of what comes out of a pen, to within a fish for each entry" (
   groups: Groups,
   first: Way,
-  left: Remnant,
+  left: FishLeft,
   later: List<(Way, Few)>,
 ) {
   stocked = groups.map(few => few * 10)
   var farm = farm_after(stocked.map(fish => stocking(1, fish, units.Kg.units(fish))))
-  loads = [first.event(stocked.sum() - left)] + later.map(((way, fish)) => way.event(fish))
+  entries = [first.event(stocked.sum() - left)] + later.map(((way, fish)) => way.event(fish))
   var out = List<Posting>()
-  for load in loads {
-    out += farm.apply(load, day(0), 0) catch :too_few_fish(_) { continue }
+  for entry in entries {
+    out += farm.apply(entry, day(0), 0) catch :too_few_fish(_) { continue }
   }
 
   whole = stocked.sum()
   (fish_out, mg_out) = (out.sum(part => part.fish), out.sum(part => part.mg))
   for at, fish in stocked {
     own = out.filter(part => part.group_id == at + 1)
-    expect (own.sum(part => part.fish) * whole - fish_out * fish).abs() <= loads.size * whole
-    expect (own.sum(part => part.mg) * whole - mg_out * fish).abs() <= loads.size * whole * 1000
+    expect (own.sum(part => part.fish) * whole - fish_out * fish).abs() <= entries.size * whole
+    expect (own.sum(part => part.mg) * whole - mg_out * fish).abs() <= entries.size * whole * 1000
   }
 }

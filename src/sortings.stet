@@ -1,8 +1,8 @@
 // Moves fish between pens.
 part of farm
 
-// Fish that are on their way to another pen.
-data Load {
+// The fish of one move, once they've left their pen and before they've arrived.
+data Transfer {
   from_pen_id: Int,
   to_pen_id: Int,
   lots: List<Lot>,
@@ -12,9 +12,9 @@ data Load {
   weighed: Amount?,
 }
 
-// A load of no fish yet, which grows as the fish in `source` do.
-fn Load.new(move: Move, source: Stock) -> Load {
-  Load {
+// A transfer of no fish yet, which grows as the fish in `source` do.
+fn Transfer.new(move: Move, source: Stock) -> Transfer {
+  Transfer {
     from_pen_id: move.from_pen_id,
     to_pen_id: move.to_pen_id,
     lots: [],
@@ -25,16 +25,20 @@ fn Load.new(move: Move, source: Stock) -> Load {
   }
 }
 
-spec fn carried(group_id: Int, loads: [Load]) -> Int {
-  loads.sum(load => fish_of(group_id, load.lots))
+spec fn carried(group_id: Int, transfers: [Transfer]) -> Int {
+  transfers.sum(transfer => fish_of(group_id, transfer.lots))
 }
 
-spec fn fish_bound_for(pen_id: Int, loads: [Load]) -> Int {
-  loads.sum(load => if load.to_pen_id == pen_id { total_fish(load.lots) } else { 0 })
+spec fn fish_bound_for(pen_id: Int, transfers: [Transfer]) -> Int {
+  transfers.sum(transfer => if transfer.to_pen_id == pen_id {
+    total_fish(transfer.lots)
+  } else {
+    0
+  })
 }
 
-spec fn mg_bound_for(pen_id: Int, loads: [Load]) -> Int {
-  loads.sum(load => if load.to_pen_id == pen_id { total_mg(load.lots) } else { 0 })
+spec fn mg_bound_for(pen_id: Int, transfers: [Transfer]) -> Int {
+  transfers.sum(transfer => if transfer.to_pen_id == pen_id { total_mg(transfer.lots) } else { 0 })
 }
 
 fn Farm.mark_uncounted(edit self, pen_ids: [Int], sorted_at: Moment, entry_id: Int) {
@@ -108,89 +112,91 @@ fn Farm.sort(edit self, sorting: Sorting, sorted_at: Moment, entry_id: Int) -> L
   }
 
   (weighed_pens, emptied) = (@weighed_pens(sorting.moves), @emptied_by(sorting))
-  var loads = if sorting.is_counted() {
+  var transfers = if sorting.is_counted() {
     @count_out(sorting, sorted_at, entry_id)
   } else {
     @net_all(sorting, sorted_at, entry_id)
   }
 
-  spec netted = loads
-  @weigh(edit loads, weighed_pens)
+  spec netted = transfers
+  @weigh(edit transfers, weighed_pens)
   prove every pen_id: Int {
-    fish_bound_for(pen_id, loads) == fish_bound_for(pen_id, netted)
+    fish_bound_for(pen_id, transfers) == fish_bound_for(pen_id, netted)
   }
 
-  prove every group_id: Int { carried(group_id, loads) == carried(group_id, netted) }
+  prove every group_id: Int { carried(group_id, transfers) == carried(group_id, netted) }
   prove if is_plain(sorting) { weighed_pens.is_empty() }
-  @deliver(loads, sorted_at)
+  @deliver(transfers, sorted_at)
   kind: PostingKind = if sorting.is_counted() { :counted } else { :moved }
-  emptied + loads.flat_map(load => load.postings(kind))
+  emptied + transfers.flat_map(transfer => transfer.postings(kind))
 }
 
-fn Farm.deliver(edit self, loads: [Load], sorted_at: Moment) {
+fn Farm.deliver(edit self, transfers: [Transfer], sorted_at: Moment) {
   claim succeeds or fails :too_heavy(_)
   claim every pen_id: Int {
     if succeeds {
-      @fish_in(pen_id) == (old self).fish_in(pen_id) + fish_bound_for(pen_id, loads)
-        and @mg_in(pen_id) == (old self).mg_in(pen_id) + mg_bound_for(pen_id, loads)
+      @fish_in(pen_id) == (old self).fish_in(pen_id) + fish_bound_for(pen_id, transfers)
+        and @mg_in(pen_id) == (old self).mg_in(pen_id) + mg_bound_for(pen_id, transfers)
     }
   }
 
   claim every group_id: Int {
     if succeeds {
-      @total(group_id) == (old self).total(group_id) + carried(group_id, loads)
+      @total(group_id) == (old self).total(group_id) + carried(group_id, transfers)
     }
   }
 
   claim every group_id: Int {
     every pen_id: Int {
-      if succeeds and (old self).will_be_uncounted(loads, group_id, pen_id) {
+      if succeeds and (old self).will_be_uncounted(transfers, group_id, pen_id) {
         is_uncounted(group_id, @lots_in(pen_id))
       }
     }
   }
 
   claim every pen_id: Int {
-    loads.any(load => load.to_pen_id == pen_id)
+    transfers.any(transfer => transfer.to_pen_id == pen_id)
       or identical(@pens.get(pen_id), (old @pens).get(pen_id))
   }
 
-  for load in loads {
-    edit pen = @pen(load.to_pen_id)
-    check_weight(load.to_pen_id, pen.mg() + load.lots.sum(lot => lot.mg))
-    pen.receive(load.lots, sorted_at, load.growth, load.uncounted_growth)
+  for transfer in transfers {
+    edit pen = @pen(transfer.to_pen_id)
+    check_weight(transfer.to_pen_id, pen.mg() + transfer.lots.sum(lot => lot.mg))
+    pen.receive(transfer.lots, sorted_at, transfer.growth, transfer.uncounted_growth)
   }
 }
 
-// The group is uncounted in the pen, or in a load that's bound for it.
-spec fn Farm.will_be_uncounted(self, loads: [Load], group_id: Int, pen_id: Int) -> Bool {
+// The group is uncounted in the pen, or in a transfer that's bound for it.
+spec fn Farm.will_be_uncounted(self, transfers: [Transfer], group_id: Int, pen_id: Int) -> Bool {
   is_uncounted(group_id, @lots_in(pen_id))
-    or loads.any(load => load.to_pen_id == pen_id and is_uncounted(group_id, load.lots))
+    or transfers.any(
+      transfer => transfer.to_pen_id == pen_id and is_uncounted(group_id, transfer.lots)
+    )
 }
 
-// Delivering the loads would finish the sorting, which began with the farm `before`.
-spec fn Farm.is_midway(self, loads: [Load], before: Farm, sorting: Sorting) -> Bool {
-  (every load in loads { Event.sorting(sorting).names(load.to_pen_id) })
+// Delivering the transfers would finish the sorting, which began with the farm `before`.
+spec fn Farm.is_midway(self, transfers: [Transfer], before: Farm, sorting: Sorting) -> Bool {
+  (every transfer in transfers { Event.sorting(sorting).names(transfer.to_pen_id) })
     and (every pen_id: Int {
-      @fish_in(pen_id) + fish_bound_for(pen_id, loads)
+      @fish_in(pen_id) + fish_bound_for(pen_id, transfers)
         == fish_after(before, :sorting(sorting), pen_id)
     })
     and (every group_id: Int {
       if bears_out(before, sorting) {
-        @total(group_id) + carried(group_id, loads) == before.total(group_id)
+        @total(group_id) + carried(group_id, transfers) == before.total(group_id)
       }
     })
     and every group_id: Int {
       every pen_id: Int {
         if ends_uncounted(before, sorting, group_id, pen_id) {
-          @will_be_uncounted(loads, group_id, pen_id)
+          @will_be_uncounted(transfers, group_id, pen_id)
         }
       }
     }
 }
 
 // Takes fish out of their pens for a sorting that isn't counted.
-fn Farm.net_all(edit self, sorting: Sorting, sorted_at: Moment, entry_id: Int) -> List<Load> {
+fn Farm.net_all(edit self, sorting: Sorting, sorted_at: Moment, entry_id: Int) -> List<Transfer> {
   require not sorting.is_counted()
   claim succeeds == has_the_fish(old self, sorting)
   claim if succeeds { @is_midway(result, old self, sorting) }
@@ -206,9 +212,9 @@ fn Farm.net_all(edit self, sorting: Sorting, sorted_at: Moment, entry_id: Int) -
   }
 
   @mark_uncounted(Event.sorting(sorting).pen_ids(), sorted_at, entry_id)
-  var loads = List<Load>()
+  var transfers = List<Transfer>()
   for at, move in sorting.moves {
-    invariant loads.size == at
+    invariant transfers.size == at
     invariant every group_id: Int {
       every pen_id: Int {
         if keeps_uncounted(old self, sorting, group_id, pen_id) {
@@ -225,23 +231,23 @@ fn Farm.net_all(edit self, sorting: Sorting, sorted_at: Moment, entry_id: Int) -
       }
     }
 
-    invariant every i in 0..at { loads[i].to_pen_id == sorting.moves[i].to_pen_id }
+    invariant every i in 0..at { transfers[i].to_pen_id == sorting.moves[i].to_pen_id }
     invariant every group_id: Int {
       every i in 0..at {
         from = sorting.moves[i].from_pen_id
         if sorting.empties.has(from) and (old self).has_outlasted(group_id, from) {
-          is_uncounted(group_id, loads[i].lots)
+          is_uncounted(group_id, transfers[i].lots)
         }
       }
     }
 
     invariant every group_id: Int {
-      @total(group_id) + carried(group_id, loads) == (old self).total(group_id)
+      @total(group_id) + carried(group_id, transfers) == (old self).total(group_id)
     }
 
     invariant every pen_id: Int { @fish_in(pen_id) == left_in(old self, sorting, pen_id, at) }
     invariant every pen_id: Int {
-      fish_bound_for(pen_id, loads) == arrived(old self, sorting, pen_id, at)
+      fish_bound_for(pen_id, transfers) == arrived(old self, sorting, pen_id, at)
     }
 
     invariant every pen_id: Int {
@@ -263,28 +269,28 @@ fn Farm.net_all(edit self, sorting: Sorting, sorted_at: Moment, entry_id: Int) -
       Event.sorting(sorting).names(pen_id) or identical(@pens.get(pen_id), (old @pens).get(pen_id))
     }
 
-    invariant every load in loads { Event.sorting(sorting).names(load.to_pen_id) }
+    invariant every transfer in transfers { Event.sorting(sorting).names(transfer.to_pen_id) }
 
     invariant every pen_id: Int {
       if sorting.empties.is_empty() {
         averages_at_most(@lots_in(pen_id), (old self).heaviest_in(pen_id))
           and @mg_in(pen_id) <= (old self).mg_in(pen_id)
-          and mg_bound_for(pen_id, loads) <= added_mg(old self, sorting.moves[..at], pen_id)
+          and mg_bound_for(pen_id, transfers) <= added_mg(old self, sorting.moves[..at], pen_id)
       }
     }
 
-    loads.push(net_out(edit @pen(move.from_pen_id), sorting, at))
+    transfers.push(net_out(edit @pen(move.from_pen_id), sorting, at))
   }
 
   prove every pen_id: Int { @fish_in(pen_id) == kept(old self, sorting, pen_id) } by {
     left_is_kept(old self, sorting, pen_id, sorting.moves.size)
   }
 
-  loads
+  transfers
 }
 
 // Takes the fish for the sorting's move number `at` out of their pen.
-fn net_out(edit source: Stock, sorting: Sorting, at: Size) -> Load {
+fn net_out(edit source: Stock, sorting: Sorting, at: Size) -> Transfer {
   claim every group_id: Int {
     if succeeds {
       fish_of(group_id, source.lots) + fish_of(group_id, result.lots)
@@ -326,10 +332,10 @@ fn net_out(edit source: Stock, sorting: Sorting, at: Size) -> Load {
 
   Move { from_pen_id, fish, .. } = sorting.moves[at]
   if source.is_empty() { fail Refusal.pen_is_empty(from_pen_id) }
-  load = Load(sorting.moves[at], source)
+  transfer = Transfer(sorting.moves[at], source)
   if not sorting.empties.has(from_pen_id) {
     if fish >= source.fish() { fail Refusal.too_few_fish(from_pen_id) }
-    return Load { ..load, lots: only_counted(source.draw(fish)) }
+    return Transfer { ..transfer, lots: only_with_estimate(source.draw(fish)) }
   }
 
   // Any move out of an emptied pen may have its uncounted fish, so they go with each.
@@ -339,11 +345,11 @@ fn net_out(edit source: Stock, sorting: Sorting, at: Size) -> Load {
     source.draw_all()
   }
 
-  Load { ..load, lots }
+  Transfer { ..transfer, lots }
 }
 
 // Uncounted fish stay behind when part of their pen is moved, and none come through a count.
-fn only_counted(lots: [Lot]) -> List<Lot> {
+fn only_with_estimate(lots: [Lot]) -> List<Lot> {
   claim every group_id: Int { fish_of(group_id, result) == fish_of(group_id, lots) }
   claim total_fish(result) == total_fish(lots) and total_mg(result) <= total_mg(lots)
   claim every lot in result { not lot.has_uncounted() }
@@ -371,7 +377,7 @@ fn share_of(left: Size, sorting: Sorting, at: Size) -> Size? {
   if later == 0 { none } else { shares.split(left, [fish, later])[0] }
 }
 
-fn Load.postings(self, kind: PostingKind) -> List<Posting> {
+fn Transfer.postings(self, kind: PostingKind) -> List<Posting> {
   @lots.map(lot => Posting {
     kind,
     group_id: lot.group_id,

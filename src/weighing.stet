@@ -16,50 +16,53 @@ fn Farm.weighed_pens(self, moves: [Move]) -> Map<Int, Amount> {
   )
 }
 
-// `pens` is what `weighed_pens` gave before the loads came out.
-fn Farm.weigh(edit self, edit loads: List<Load>, pens: Map<Int, Amount>) {
+// `pens` is what `weighed_pens` gave before the transfers came out.
+fn Farm.weigh(edit self, edit transfers: List<Transfer>, pens: Map<Int, Amount>) {
   claim succeeds or fails :too_heavy(_)
-  claim if pens.is_empty() { identical(self, old self) and identical(loads, old loads) }
-  claim is_same_cargo(loads, old loads)
+  claim if pens.is_empty() {
+    identical(self, old self) and identical(transfers, old transfers)
+  }
+
+  claim is_same_cargo(transfers, old transfers)
   claim every pen_id: Int { is_same_fish(@lots_in(pen_id), (old self).lots_in(pen_id)) }
   claim every group_id: Int { @total(group_id) == (old self).total(group_id) }
   claim every pen_id: Int {
     pens.has(pen_id) or identical(@pens.get(pen_id), (old @pens).get(pen_id))
   }
 
-  for pen_id, before in pens { weigh_out(edit @pen(pen_id), edit loads, pen_id, before) }
+  for pen_id, before in pens { weigh_out(edit @pen(pen_id), edit transfers, pen_id, before) }
 }
 
 // The same fish are bound for the same pens.
-spec fn is_same_cargo(loads: [Load], others: [Load]) -> Bool {
-  loads.size == others.size and every at, load in loads {
-    load.to_pen_id == others[at].to_pen_id and is_same_fish(load.lots, others[at].lots)
+spec fn is_same_cargo(transfers: [Transfer], others: [Transfer]) -> Bool {
+  transfers.size == others.size and every at, transfer in transfers {
+    transfer.to_pen_id == others[at].to_pen_id and is_same_fish(transfer.lots, others[at].lots)
   }
 }
 
-// The loads have come out of a pen that held `before`, or out of others. Those of its own that were
-// weighed get that mean weight, and its other fish share the rest.
-fn weigh_out(edit source: Stock, edit loads: List<Load>, pen_id: Int, before: Amount) {
+// The transfers have come out of a pen that held `before`, or out of others. Those of its own that
+// were weighed get that mean weight, and its other fish share the rest.
+fn weigh_out(edit source: Stock, edit transfers: List<Transfer>, pen_id: Int, before: Amount) {
   claim succeeds or fails :too_heavy(_)
-  claim is_same_cargo(loads, old loads) and is_same_fish(source.lots, (old source).lots)
+  claim is_same_cargo(transfers, old transfers) and is_same_fish(source.lots, (old source).lots)
 
-  // The loads may be bound for several pens, and weigh more in all than one could hold.
+  // The transfers may be bound for several pens, and weigh more in all than one could hold.
   var fish_out = Size(0), mg_out = 0
-  for edit load in loads {
-    if load.from_pen_id == pen_id and load.weighed is some(weighed) {
-      fish = load.lots.sum(lot => lot.fish)
-      check_weight(load.to_pen_id, mg_at_mean(fish, weighed))
-      reweigh_lots(edit load.lots, weighed.fish, weighed.mg)
+  for edit transfer in transfers {
+    if transfer.from_pen_id == pen_id and transfer.weighed is some(weighed) {
+      fish = transfer.lots.sum(lot => lot.fish)
+      check_weight(transfer.to_pen_id, mg_at_mean(fish, weighed))
+      reweigh_lots(edit transfer.lots, weighed.fish, weighed.mg)
       fish_out += fish
-      mg_out += load.lots.sum(lot => lot.mg)
+      mg_out += transfer.lots.sum(lot => lot.mg)
     }
   }
 
   if fish_out >= before.fish { return }
   rest = rest_of(before, fish_out, mg_out)
-  for edit load in loads {
-    if load.from_pen_id == pen_id and load.weighed is none {
-      reweigh_lots(edit load.lots, rest.fish, rest.mg)
+  for edit transfer in transfers {
+    if transfer.from_pen_id == pen_id and transfer.weighed is none {
+      reweigh_lots(edit transfer.lots, rest.fish, rest.mg)
     }
   }
 
