@@ -1,6 +1,6 @@
 // Works a group's harvest counts backward through its sortings.
 import ./history { Source, Stay, is_traced }
-import ./shares { is_share }
+import ./shares { Weight, is_share }
 import ./stretches { counted_fish }
 
 // A stay's counts, once they agree with the stocking and the harvests.
@@ -211,8 +211,8 @@ fn rescale(sources: [Source], fish: Size) -> List<Source> {
   if sources.all(source => source.is_counted) { return sources }
   counted = sources.sum(source => if source.is_counted { source.fish } else { 0 })
   estimated = sources.sum(source => if source.is_counted { 0 } else { source.fish })
-  weights = sources.map(source => {
-    if source.is_counted { Size(0) } else if estimated == 0 { 1 } else { source.fish }
+  weights: List<Weight> = sources.map(source => {
+    if source.is_counted { 0 } else if estimated == 0 { 1 } else { source.fish }
   })
 
   parts = shares.split(max(fish - counted, 0), weights)

@@ -257,7 +257,7 @@ fn plain_charge(stays: [Stay], at: Int) -> Int {
       .filter(source => source.is_counted)
       .sum(source => source.fish)
   if out >= put_in { return 0 }
-  due = shares.split_wide(put_in - out, own.map(i => stays[i].fish_seconds))
+  due = shares.split(put_in - out, own.map(i => stays[i].fish_seconds))
   min(due[own.find(at) else panic("it's in its stretch")], stays[at].opening)
 }
 

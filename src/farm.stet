@@ -309,7 +309,7 @@ fn share_weight(harvest: Amount, before: Stock, drawn: [Lot]) -> List<Size> {
 
   // Uncounted fish get the harvest's mean weight.
   beyond_mg = Size(i128(mg) * beyond / harvest.fish)
-  extra = List.filled_by(drawn.size, at => Size(drawn[at].fish - before.lots[at].fish))
+  extra = List.filled_by(drawn.size, at => shares.Weight(drawn[at].fish - before.lots[at].fish))
   uncounted = shares.split(beyond_mg, extra)
   estimated = shares.split(mg - beyond_mg, drawn.map(lot => lot.mg))
   List.filled_by(drawn.size, at => estimated[at] + uncounted[at])

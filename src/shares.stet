@@ -6,6 +6,9 @@ const phases = 1_000_000
 // value.
 pub type Phase = Int where 0 <= it < phases
 
+// At this one, the first share is rounded to the nearest.
+const middle_phase = phases / 2
+
 // Steps by the golden ratio, which spreads any run of phases evenly.
 pub fn next_phase(phase: Phase) -> Phase { (phase + 618_033) % phases }
 
@@ -20,22 +23,19 @@ pub spec fn nearest(top: Int, bottom: Int) -> Int {
   if bottom <= 0 { 0 } else { (top + bottom / 2).floor_div(bottom) }
 }
 
+// What a share goes by. It may not fit in a Size.
+pub type Weight = i128 where it >= 0
+
 // Divides `amount` in proportion to `weights`, or equally if they're all zero.
-pub fn split(amount: Size, weights: [Size], phase: Phase = 500_000) -> List<Size> {
+pub fn split(amount: Size, weights: [Weight], phase: Phase = middle_phase) -> List<Size> {
   require weights.size > 0
   claim result.size == weights.size and result.sum() == amount
-
-  // Each share is less than one away from its exact value.
-  claim if weights.sum() > 0 {
-    every i in 0..weights.size {
-      (result[i] * weights.sum() - amount * weights[i]).abs() < weights.sum()
-    }
-  }
-
+  claim every i in 0..weights.size { is_share(result[i], amount, weights[i], weights.sum()) }
   claim if weights.sum() == 0 {
     every share in result { is_share(share, amount, 1, weights.size) }
   }
 
+  // Rounding never takes a share past its own weight.
   claim if amount <= weights.sum() {
     every i in 0..weights.size { result[i] <= weights[i] }
   }
@@ -44,51 +44,27 @@ pub fn split(amount: Size, weights: [Size], phase: Phase = 500_000) -> List<Size
     every i in 0..weights.size { result[i] >= weights[i] }
   }
 
-  // At the middle phase, the first share is rounded to the nearest.
-  claim if phase == 500_000 and weights.sum() > 0 {
+  claim if phase == middle_phase and weights.sum() > 0 {
     result[0] == nearest(amount * weights[0], weights.sum())
   }
 
-  split_wide(amount, weights.map(weight => Weight(weight)), phase)
-}
-
-pub type Weight = i128 where it >= 0
-
-// The same, for weights that may not fit in a Size.
-pub fn split_wide(amount: Size, weights: [Weight], phase: Phase = 500_000) -> List<Size> {
-  require weights.size > 0
-  claim result.size == weights.size and result.sum() == amount
-  claim every i in 0..weights.size { is_share(result[i], amount, weights[i], weights.sum()) }
-  claim if weights.sum() == 0 {
-    every share in result { is_share(share, amount, 1, weights.size) }
-  }
-
-  if weights.sum() == 0 {
-    return in_proportion(amount, List.filled(weights.size, Weight(1)), phase)
-  }
-
-  in_proportion(amount, weights, phase)
-}
-
-fn in_proportion(amount: Size, weights: [Weight], phase: Phase) -> List<Size> {
-  require weights.sum() > 0
-  claim result.size == weights.size and result.sum() == amount
-  claim every i in 0..weights.size {
-    (result[i] * weights.sum() - amount * weights[i]).abs() < weights.sum()
-  }
-
-  claim if phase == 500_000 { result[0] == nearest(amount * weights[0], weights.sum()) }
-
-  whole = weights.sum()
+  total = weights.sum()
+  whole = if total == 0 { i128(weights.size) } else { total }
   head_start = whole * phase / phases
   var shares = List<Size>(), carry = head_start
   for at, weight in weights {
     invariant 0 <= carry < whole and shares.size == at
-    invariant shares.sum() * whole + carry == amount * weights[..at].sum() + head_start
-    invariant every i in 0..at { (shares[i] * whole - amount * weights[i]).abs() < whole }
-    invariant if phase == 500_000 and at > 0 { shares[0] == nearest(amount * weights[0], whole) }
+    invariant shares.sum() * whole + carry
+      == amount * (if total == 0 { at } else { weights[..at].sum() }) + head_start
+    invariant every i in 0..at {
+      is_share(shares[i], amount, if total == 0 { 1 } else { weights[i] }, whole)
+    }
 
-    due = i128(amount) * weight + carry
+    invariant if phase == middle_phase and total > 0 and at > 0 {
+      shares[0] == nearest(amount * weights[0], whole)
+    }
+
+    due = i128(amount) * (if total == 0 { 1 } else { weight }) + carry
     shares.push(Size(due / whole))
     carry = due % whole
   }

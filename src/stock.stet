@@ -150,7 +150,7 @@ pub fn Stock.has_uncounted_fish(self) -> Bool { @has_run_out() or @has_uncounted
 
 // Each lot's part of any fish that are beyond the estimate. If some groups are uncounted, they're
 // all theirs.
-fn Stock.parts_beyond(self) -> List<Size> {
+fn Stock.parts_beyond(self) -> List<Weight> {
   if @has_uncounted_group() {
     @lots.map(lot => lot.uncounted_part())
   } else {
@@ -390,7 +390,7 @@ pub fn Stock.feed(edit self, feed_mg: Size, fed_at: Moment) -> List<Size> {
   claim every at, lot in old @lots { is_share(result[at], feed_mg, lot.mg, total_mg(old @lots)) }
   claim total_fish(@lots) == total_fish(old @lots)
 
-  if @mg() == 0 { return shares.split_wide(feed_mg, @weights_beyond()) }
+  if @mg() == 0 { return shares.split(feed_mg, @weights_beyond()) }
 
   @growth.add_feeding(fed_at, feed_mg, @mg())
   eaten = shares.split(feed_mg, @lots.map(lot => lot.mg))
@@ -419,7 +419,7 @@ pub fn reweigh_lots(edit lots: List<Lot>, sample_fish: Size, sample_mg: Size) {
   claim is_same_fish(lots, old lots)
 
   total = Size(i128(lots.sum(lot => lot.fish)) * sample_mg / sample_fish)
-  weights = if lots.any(lot => lot.mg > 0) {
+  weights: List<Weight> = if lots.any(lot => lot.mg > 0) {
     lots.map(lot => lot.mg)
   } else {
     lots.map(lot => lot.fish)

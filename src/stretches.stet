@@ -161,7 +161,7 @@ fn spread(lost: Size, stays: [Stay]) -> List<Size> {
 
   claim result.sum() == lost or stays.any(stay => loss.is_beyond(stay))
 
-  due = shares.split_wide(lost, stays.map(stay => stay.fish_seconds))
+  due = shares.split(lost, stays.map(stay => stay.fish_seconds))
 
   // Rounding never takes a share across a whole number.
   prove every at, stay in stays { is_share(due[at], lost, loss.risk(stay), loss.whole()) }
