@@ -20,30 +20,6 @@ spec fn taken_from(stay: Int, sources: [Source]) -> Int {
   sources.sum(source => if source.stay == stay { source.fish } else { 0 })
 }
 
-// This is for a history with no counted moves, which is one stretch.
-// A surplus is all in the first stay. Each stay gets its share of a loss, to within one fish, by
-// the fish that it held times how long it held them, or equally if no time passed at all. But one
-// whose share is over its opening number loses just that number, and the first stay gets the rest.
-spec fn is_spread_fairly(stays: [Stay], corrections: [Int]) -> Bool {
-  lost = stays[0].opening - stays.sum(stay => stay.harvested + stay.died)
-  at_risk = stays.sum(stay => stay.fish_seconds)
-  whole = if at_risk == 0 { stays.size } else { at_risk }
-  corrections.size == stays.size and every at, correction in corrections {
-    if lost < 0 {
-      correction == if at == 0 { -lost } else { 0 }
-    } else if at > 0 and lost * risk(stays[at], at_risk) > stays[at].opening * whole {
-      -correction == stays[at].opening
-    } else {
-      is_share(-correction, lost, risk(stays[at], at_risk), whole)
-        or (at == 0 and stays.any(stay => lost * risk(stay, at_risk) > stay.opening * whole))
-    }
-  }
-}
-
-spec fn risk(stay: Stay, at_risk: Int) -> Int {
-  if at_risk == 0 { 1 } else { stay.fish_seconds }
-}
-
 spec fn estimated_fish(sources: [Source]) -> Int {
   sources.sum(source => if source.is_counted { 0 } else { source.fish })
 }
@@ -115,10 +91,6 @@ pub fn correct(stays: [Stay]) -> List<Corrected> {
     result[at].opening == rescaled_total(stays[at].sources, out + stretches.charges(stays)[at])
   }
 
-  claim if history.is_all_estimated(stays) {
-    is_spread_fairly(stays, result.map(stay => stay.correction))
-  }
-
   // A counted move is never changed. A stay's other fish still come from the same stays, in the
   // proportions that were estimated.
   claim every at in 1..result.size { is_rescaled(stays[at].sources, result[at].sources) }
@@ -156,39 +128,7 @@ pub fn correct(stays: [Stay]) -> List<Corrected> {
 
   Stay { opening, died, harvested, .. } = stays[0]
   correction = closings[0] + died + harvested - opening
-  corrected =
-    [Corrected { correction, sources: [], opening, closing: closings[0] }] + done.reversed()
-
-  spec fixes = corrected.map(stay => stay.correction)
-  prove fixes.sum() == stays.sum(stay => stay.harvested + stay.died) - opening
-  prove if history.is_all_estimated(stays) {
-    every at in 1..stays.size {
-      counted_fish(stays[at].sources) == 0 and fixes[at] == -charges[at]
-    }
-  }
-
-  prove if history.is_all_estimated(stays) { is_spread_fairly(stays, fixes) } by {
-    first_takes_the_rest(stays, charges, fixes)
-  }
-
-  corrected
-}
-
-proof fn first_takes_the_rest(stays: [Stay], charges: [Size], fixes: [Int]) {
-  spec whole = stretches.whole_loss(stays)
-
-  require stays.size > 0, charges.size == stays.size, fixes.size == stays.size
-  require every at, stay in stays { whole.is_charged(stay, charges[at]) }
-  require charges.sum() == whole.fish or stays.any(stay => whole.is_beyond(stay))
-  require every at in 1..stays.size { fixes[at] == -charges[at] }
-  require fixes.sum() == stays.sum(stay => stay.harvested + stay.died) - stays[0].opening
-
-  claim is_spread_fairly(stays, fixes)
-
-  prove fixes[1..].sum() == -charges[1..].sum()
-  prove if whole.fish == 0 {
-    every at, stay in stays { not whole.is_beyond(stay) and charges[at] == 0 }
-  }
+  [Corrected { correction, sources: [], opening, closing: closings[0] }] + done.reversed()
 }
 
 // Adds each source's fish to the closing count of its stay, which is before the stay `at`.

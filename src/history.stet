@@ -37,12 +37,6 @@ pub spec fn is_traced(stays: [Stay]) -> Bool {
   }
 }
 
-pub spec fn is_all_estimated(stays: [Stay]) -> Bool {
-  every stay in stays {
-    every source in stay.sources { not source.is_counted }
-  }
-}
-
 // There's a source, and each is among the first `count` stays.
 spec fn come_from(sources: [Source], count: Int) -> Bool {
   sources.size > 0 and every source in sources { source.stay < count }

@@ -1,8 +1,11 @@
 // Counted moves cut a group's history into stretches. The fish that went into and out of each one
 // were counted, so its losses are its own.
 import graph { UnionFind }
-import ./history { Source, Stay, is_all_estimated, is_traced }
+import ./corrections
+import ./history { Source, Stay, is_traced }
 import ./shares { is_share }
+
+part one_stretch
 
 pub spec fn counted_fish(sources: [Source]) -> Int {
   sources.sum(source => if source.is_counted { source.fish } else { 0 })
@@ -23,7 +26,7 @@ spec fn balance(stays: [Stay], at: Int) -> Int {
 }
 
 // What some stays lost between them, how many they are, and the sum of their `fish_seconds`.
-pub spec data Loss { fish: Int, stays: Int, at_risk: Int }
+spec data Loss { fish: Int, stays: Int, at_risk: Int }
 
 spec fn Loss.whole(self) -> Int {
   if @at_risk == 0 { @stays } else { @at_risk }
@@ -33,12 +36,10 @@ spec fn Loss.risk(self, stay: Stay) -> Int {
   if @at_risk == 0 { 1 } else { stay.fish_seconds }
 }
 
-pub spec fn Loss.is_beyond(self, stay: Stay) -> Bool {
-  @fish * @risk(stay) > stay.opening * @whole()
-}
+spec fn Loss.is_beyond(self, stay: Stay) -> Bool { @fish * @risk(stay) > stay.opening * @whole() }
 
 // The stay is charged its share to within one fish, unless that's beyond its opening number.
-pub spec fn Loss.is_charged(self, stay: Stay, charge: Int) -> Bool {
+spec fn Loss.is_charged(self, stay: Stay, charge: Int) -> Bool {
   if @is_beyond(stay) {
     charge == stay.opening
   } else {
@@ -61,12 +62,16 @@ spec fn loss_of(stays: [Stay], firsts: [Size], first: Int) -> Loss {
   }
 }
 
-pub spec fn whole_loss(stays: [Stay]) -> Loss {
-  Loss {
-    fish: max((stays.first()?.opening else 0) - stays.sum(stay => stay.harvested + stay.died), 0),
-    stays: stays.size,
-    at_risk: stays.sum(stay => stay.fish_seconds),
-  }
+// The stretch that begins with the stay `first` is charged its whole loss, unless one stay's share
+// is beyond its opening number.
+spec fn adds_up(stays: [Stay], firsts: [Size], first: Int, charged: [Size]) -> Bool {
+  loss = loss_of(stays, firsts, first)
+  charged_to(firsts, first, charged) == loss.fish
+    or any at, stay in stays { firsts.get(at) == first and loss.is_beyond(stay) }
+}
+
+spec fn charged_to(firsts: [Size], first: Int, charged: [Size]) -> Int {
+  members(firsts, first, firsts.size).sum(at => charged.get(at) else 0)
 }
 
 // The missing fish that each stay is charged. A stretch's are shared among its stays by how many
@@ -79,12 +84,7 @@ pub fn charges(stays: [Stay]) -> List<Size> {
     loss_of(stays, first_stays(stays), first).is_charged(stays[at], result[at])
   }
 
-  // With no counted moves, there's just one stretch.
-  spec whole = whole_loss(stays)
-  claim if is_all_estimated(stays) {
-    (every at, stay in stays { whole.is_charged(stay, result[at]) })
-      and (result.sum() == whole.fish or stays.any(stay => whole.is_beyond(stay)))
-  }
+  claim every first in first_stays(stays) { adds_up(stays, first_stays(stays), first, result) }
 
   (firsts, balances) = (first_stays(stays), balances_of(stays))
   var charged = List.filled(stays.size, Size(0))
@@ -95,10 +95,7 @@ pub fn charges(stays: [Stay]) -> List<Size> {
       own >= first or loss_of(stays, firsts, own).is_charged(stays[at], charged[at])
     }
 
-    invariant if is_all_estimated(stays) and first > 0 {
-      (every at, stay in stays { whole.is_charged(stay, charged[at]) })
-        and (charged.sum() == whole.fish or stays.any(stay => whole.is_beyond(stay)))
-    }
+    invariant every own in firsts { own >= first or adds_up(stays, firsts, own, charged) }
 
     if stretch.is_empty() { continue }
     lost = max(stretch.sum(at => balances[at]), 0)
@@ -107,42 +104,49 @@ pub fn charges(stays: [Stay]) -> List<Size> {
 
     spec loss = loss_of(stays, firsts, first)
     prove loss.fish == lost and loss.stays == own.size
+    prove every at in stretch { at < stays.size }
+    prove loss.at_risk == stretch.sum(at => stays.get(at)?.fish_seconds else 0)
     prove loss.at_risk == own.sum(stay => stay.fish_seconds)
     prove every place, at in stretch {
       firsts[at] == first and loss.is_charged(stays[at], due[place])
     }
-
-    prove if is_all_estimated(stays) { stretch == range_list(0, stays.size) }
-    prove if is_all_estimated(stays) { own == stays and lost == whole.fish }
 
     spec before = charged
     for place, at in stretch {
       invariant charged.size == stays.size
       invariant every i, charge in charged { charge <= stays[i].opening }
       invariant every i in 0..stays.size { firsts[i] == first or charged[i] == before[i] }
-      invariant every i in stretch[..place] { loss.is_charged(stays[i], charged[i]) }
-      invariant if is_all_estimated(stays) {
-        every i in 0..place { charged[i] == due[i] }
-      }
+      invariant every i in 0..place { charged[stretch[i]] == due[i] }
 
       charged[at] = due[place]
     }
 
     prove every at in 0..stays.size { firsts[at] != first or stretch.has(at) }
-    prove if is_all_estimated(stays) { charged == due }
+    prove charged_to(firsts, first, charged) == due.sum()
+    prove every other in firsts {
+      other == first or charged_to(firsts, other, charged) == charged_to(firsts, other, before)
+    }
   }
 
   charged
+}
+
+spec fn is_rising(indexes: [Size]) -> Bool {
+  every at in 0..indexes.size {
+    every earlier in 0..at { indexes[earlier] < indexes[at] }
+  }
 }
 
 // The indexes of the stays in each stretch, listed at the index of its first.
 fn gather(firsts: [Size]) -> List<List<Size>> {
   claim result.size == firsts.size and every first in firsts { first < firsts.size }
   claim every first, stretch in result { stretch == members(firsts, first, firsts.size) }
+  claim every stretch in result { is_rising(stretch) }
 
   var stretches = List.filled(firsts.size, List<Size>())
   for at, own in firsts {
     invariant every first, stretch in stretches { stretch == members(firsts, first, at) }
+    invariant every stretch in stretches { is_rising(stretch) and stretch.all(index => index < at) }
 
     stretches[own].push(at)
   }
@@ -176,9 +180,6 @@ fn spread(lost: Size, stays: [Stay]) -> List<Size> {
 fn first_stays(stays: [Stay]) -> List<Size> {
   proved require is_traced(stays)
   claim result.size == stays.size
-  claim if is_all_estimated(stays) {
-    every first in result { first == 0 }
-  }
 
   // An estimated move, or fish that stayed put, never lead out of a stretch.
   claim every at, stay in stays {
@@ -187,22 +188,11 @@ fn first_stays(stays: [Stay]) -> List<Size> {
 
   var linked = UnionFind()
   for at, stay in stays {
-    invariant if is_all_estimated(stays) {
-      every i in 0..stays.size {
-        linked.smallest_in_set(i) == if i < at { 0 } else { i }
-      }
-    }
-
     invariant every i in 0..at { is_joined(linked, i, stays[i].sources) }
 
     for done, source in stay.sources {
       invariant every i in 0..at { is_joined(linked, i, stays[i].sources) }
       invariant is_joined(linked, at, stay.sources[..done])
-      invariant if is_all_estimated(stays) {
-        every i in 0..stays.size {
-          linked.smallest_in_set(i) == if i < at or (i == at and done > 0) { 0 } else { i }
-        }
-      }
 
       if not source.is_counted { _ = linked.union(at, source.stay) }
     }
@@ -220,9 +210,6 @@ spec fn is_joined(linked: UnionFind, at: Int, sources: [Source]) -> Bool {
 fn balances_of(stays: [Stay]) -> List<Int> {
   claim result.size == stays.size
   claim every at, own in result { own == balance(stays, at) }
-  claim if is_all_estimated(stays) {
-    result.sum() == stays[0].opening - stays.sum(stay => stay.harvested + stay.died)
-  }
 
   var balances = stays.map(stay => -Int(stay.died) - stay.harvested)
   balances[0] += stays[0].opening
