@@ -1,8 +1,6 @@
 // How fast fish grow, and how much room that will take.
 import json { Json }
 
-part growth_v1
-
 // The weight that fish put on from this much feed. It takes 1.1 kg of feed to grow 1 kg of trout.
 pub fn gain_from(feed_mg: Size) -> Size { feed_mg * 10 / 11 }
 
@@ -20,8 +18,8 @@ pub type Days = Int where 0 <= it <= 365
 fn day_of(at: Moment) -> Int { at.seconds().floor_div(86_400) }
 
 // What feed added to the weight, in millionths. More than this couldn't raise a rate any further.
-type Gain = Int where 0 <= it <= max_gain
-const max_gain = max_rate * window_days
+pub type Gain = Int where 0 <= it <= max_gain
+pub const max_gain = max_rate * window_days
 
 type Totals = List<Gain> where 1 <= it.size <= window_days
 
@@ -93,6 +91,13 @@ pub fn Growth.starting(at: Moment) -> Growth { Growth.starting_on(day_of(at)) }
 
 fn Growth.starting_on(day: Int) -> Growth { Growth { paces: [Pace { totals: [0] }], day } }
 
+// One side, from its stocking's day, the gain of each day that it was fed, and its `floor`.
+pub fn Growth.from_gains(stocked_on: Int, gains: [(Int, Gain)], floor: Rate) -> Growth {
+  var growth = Growth.starting_on(stocked_on)
+  for (day, gain) in gains { growth.add_gain(day, gain) }
+  Growth { ..growth, floor }
+}
+
 // It's the highest that any side has, so that a warning isn't late.
 pub fn Growth.rate(self) -> Rate { max(@fastest, @floor) }
 
@@ -130,6 +135,9 @@ pub fn Growth.with_estimate(take self, has_estimate: Bool, at: Moment) -> Growth
 
   self
 }
+
+// The same fish, which have had no estimate since the end of their latest day.
+pub fn Growth.run_out_overnight(take self) -> Growth { Growth { ..self, has_estimate: false } }
 
 // The growth of these fish and the `other` ones, once they're together. Fish that have no estimate
 // give no rate to fish that have one.

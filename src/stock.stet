@@ -1,7 +1,9 @@
 // The estimate of what one pen holds.
 import json { Json }
-import ./growth { FloorV1, Growth, PaceV1, Rate }
+import ./growth { Gain, Growth, Rate, max_gain }
 import ./shares { Phase, Weight, is_share }
+
+part saved_pens
 
 pub data Amount { fish: Size, mg: Size }
 
@@ -44,27 +46,6 @@ pub type Stock {
   // Moves on at each count, so that a death a day isn't always charged to the same group.
   phase: Phase = 0,
 }
-
-pub Stock is Json {
-  is_saved = true
-  version = 2
-  fn upgrade(take old: StockV1) -> Stock {
-    has_estimate = old.lots.any(lot => lot.fish > 0)
-    growth = Growth.from_v1(old.pace, old.other_pace, old.floor, has_estimate)
-    Stock { lots: old.lots, growth, phase: old.phase }
-  }
-}
-
-// A pen as earlier builds saved it.
-data StockV1 {
-  lots: List<Lot> = [],
-  pace: PaceV1 = PaceV1 {},
-  other_pace: PaceV1? = none,
-  floor: FloorV1 = FloorV1 {},
-  phase: Phase = 0,
-} where pace.is_in_range(), other_pace.map(other => other.is_in_range()) else true
-
-pub StockV1 is Json
 
 pub spec fn fish_of(group_id: Int, lots: [Lot]) -> Int {
   lots.sum(lot => if lot.group_id == group_id { lot.fish } else { 0 })
@@ -445,6 +426,3 @@ pub fn Stock.remix(edit self) {
 }
 
 pub fn Stock.draw_all(edit self) -> List<Lot> { replace(edit @lots, []) }
-
-// A replay goes on from a pen's saved state, so saving it mustn't lose anything.
-pub proof fn reads_back(stock: Stock) { claim json.try_decode<Stock>(json.encode(stock)) == stock }
