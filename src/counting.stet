@@ -89,8 +89,8 @@ fn count_transfers(
   }
 
   claim every group_id: Int {
-    if not is_emptied and stock.has_outlasted(group_id, (old source).lots) {
-      stock.has_outlasted(group_id, source.lots)
+    if not is_emptied and has_outlasted(group_id, (old source).lots) {
+      has_outlasted(group_id, source.lots)
     }
   }
 

@@ -2,11 +2,12 @@
 import sql { Row }
 import ./event { Deaths, Event, Feed, Harvest, Move, Sample, Sorting, Stocking }
 import ./growth { Growth }
-import ./shares
-import ./stock {
-  Amount, Lot, Stock, fish_of, total_fish, total_mg, averages_at_most, is_same_fish, is_uncounted,
-  reweigh_lots,
+import ./lots {
+  Amount, Lot, averages_at_most, fish_of, has_outlasted, is_same_estimate, is_same_fish,
+  is_uncounted, only_with_estimate, reweigh_lots, total_fish, total_mg,
 }
+import ./shares
+import ./stock { Stock }
 import ./units { to_mg }
 
 part sortings, counting, weighing, sorting_rules

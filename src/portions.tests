@@ -2,7 +2,8 @@
 import ./event { Event }
 import ./farm { Posting }
 import ./growth { Growth }
-import ./stock { Lot, Stock }
+import ./lots { Lot }
+import ./stock { Stock }
 import ./testing/events { deaths, feed, last_harvest, part_harvest, sample, sorting, stocking }
 import ./testing/farms { farm_after, fish_by_group }
 import ./testing/seasons { Few }

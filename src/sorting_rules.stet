@@ -87,7 +87,7 @@ proof fn left_is_kept(before: Farm, sorting: Sorting, pen_id: Int, done: Int) {
 
 // The group is uncounted in the pen already, or is there with no estimate left in the pen.
 spec fn Farm.has_outlasted(self, group_id: Int, pen_id: Int) -> Bool {
-  stock.has_outlasted(group_id, @lots_in(pen_id))
+  has_outlasted(group_id, @lots_in(pen_id))
 }
 
 // One of the first `done` moves empties a pen that has such fish, into the pen `pen_id`.

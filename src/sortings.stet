@@ -44,7 +44,7 @@ spec fn mg_bound_for(pen_id: Int, transfers: [Transfer]) -> Int {
 fn Farm.mark_uncounted(edit self, pen_ids: [Int], sorted_at: Moment, entry_id: Int) {
   claim every group_id: Int { @total(group_id) == (old self).total(group_id) }
   claim every pen_id: Int {
-    stock.is_same_estimate(@lots_in(pen_id), (old self).lots_in(pen_id))
+    is_same_estimate(@lots_in(pen_id), (old self).lots_in(pen_id))
   }
 
   claim every pen_id: Int {
@@ -346,15 +346,6 @@ fn net_out(edit source: Stock, sorting: Sorting, at: Size) -> Transfer {
   }
 
   Transfer { ..transfer, lots }
-}
-
-// Uncounted fish stay behind when part of their pen is moved, and none come through a count.
-fn only_with_estimate(lots: [Lot]) -> List<Lot> {
-  claim every group_id: Int { fish_of(group_id, result) == fish_of(group_id, lots) }
-  claim total_fish(result) == total_fish(lots) and total_mg(result) <= total_mg(lots)
-  claim every lot in result { not lot.has_uncounted() }
-
-  lots.filter(lot => not lot.is_all_uncounted()).map(lot => lot.without_uncounted())
 }
 
 // What the move number `at` gets of the fish that are left in a pen that's being emptied. It's none
