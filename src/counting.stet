@@ -98,7 +98,7 @@ fn count_transfers(
   sizes = moves.map(move => Size(move.fish))
   drawn = source.draw(sizes.sum())
   if is_emptied { _ = source.draw_all() }
-  weights = share_weight(Amount { fish: sizes.sum(), mg: nominal_mg }, before, drawn)
+  weights = share_weight(Amount { fish: sizes.sum(), mg: nominal_mg }, before.lots, drawn)
   hands = shares.deal(drawn.map(lot => lot.fish), sizes)
   growth = before.growth_of_count(sizes.sum(), sorted_at)
   transfers = List.filled_by(moves.size, at => {

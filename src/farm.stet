@@ -6,6 +6,7 @@ import ./lots {
   Amount, Lot, averages_at_most, fish_of, has_outlasted, is_same_estimate, is_same_fish,
   is_uncounted, only_with_estimate, reweigh_lots, total_fish, total_mg,
 }
+import ./portions { share_weight }
 import ./shares
 import ./stock { Stock }
 import ./units { to_mg }
@@ -288,7 +289,7 @@ fn count_harvest(edit stock: Stock, harvest: Harvest) -> List<Posting> {
     == if harvest.empties_pen { 0 } else { max(total_fish((old stock).lots) - harvest.fish, 0) }
 
   if stock.is_empty() { fail Refusal.pen_is_empty(harvest.pen_id) }
-  before = copy stock
+  before = copy stock.lots
   drawn = stock.draw(harvest.fish)
   if harvest.empties_pen { _ = stock.draw_all() }
   weighed = share_weight(Amount { fish: harvest.fish, mg: to_mg(harvest.kg) }, before, drawn)
@@ -297,23 +298,6 @@ fn count_harvest(edit stock: Stock, harvest: Harvest) -> List<Posting> {
   // The parts have the drawn fish, and the harvest's weight.
   prove total_fish(parts) == total_fish(drawn) and total_mg(parts) == weighed.sum()
   to_postings(:harvested, harvest.pen_id, parts)
-}
-
-// Each group's part of a harvest's weight. `drawn` is what the harvest took out of `before`.
-fn share_weight(harvest: Amount, before: Stock, drawn: [Lot]) -> List<Size> {
-  claim result.size == drawn.size and result.sum() == harvest.mg
-
-  mg = harvest.mg
-  beyond = harvest.fish - before.fish()
-  if beyond <= 0 { return shares.split(mg, drawn.map(lot => lot.mg)) }
-  if not before.has_uncounted_group() { return shares.split(mg, drawn.map(lot => lot.part().mg)) }
-
-  // Uncounted fish get the harvest's mean weight.
-  beyond_mg = Size(i128(mg) * beyond / harvest.fish)
-  extra = List.filled_by(drawn.size, at => shares.Weight(drawn[at].fish - before.lots[at].fish))
-  uncounted = shares.split(beyond_mg, extra)
-  estimated = shares.split(mg - beyond_mg, drawn.map(lot => lot.mg))
-  List.filled_by(drawn.size, at => estimated[at] + uncounted[at])
 }
 
 fn to_postings(kind: PostingKind, pen_id: Int, parts: [Lot]) -> List<Posting> {

@@ -5,6 +5,7 @@ import ./lots {
   Amount, Lot, add_lot, averages_at_most, fish_of, has_outlasted, is_same_estimate, is_same_fish,
   is_uncounted, reweigh_lots, total_fish, total_mg,
 }
+import ./portions
 import ./shares { Phase, Weight, is_share }
 
 part saved_pens
@@ -63,27 +64,8 @@ fn Stock.add_uncounted_growth(edit self, growth: Growth) {
 // Counts have used up the estimate, but the pen hasn't been emptied.
 pub fn Stock.has_run_out(self) -> Bool { not @is_empty() and @fish() == 0 }
 
-pub fn Stock.has_uncounted_group(self) -> Bool { @lots.any(lot => lot.has_uncounted()) }
-
-pub fn Stock.has_uncounted_fish(self) -> Bool { @has_run_out() or @has_uncounted_group() }
-
-// Each lot's part of any fish that are beyond the estimate. If some groups are uncounted, they're
-// all theirs.
-fn Stock.parts_beyond(self) -> List<Weight> {
-  if @has_uncounted_group() {
-    @lots.map(lot => lot.uncounted_part())
-  } else {
-    @lots.map(lot => lot.part().fish)
-  }
-}
-
-// The same by weight. A group's remnants may have had more in all than one pen can hold.
-fn Stock.weights_beyond(self) -> List<Weight> {
-  if @has_uncounted_group() {
-    @lots.map(lot => lot.uncounted.sum(remnant => Weight(remnant.part.mg)))
-  } else {
-    @lots.map(lot => Weight(lot.part().mg))
-  }
+pub fn Stock.has_uncounted_fish(self) -> Bool {
+  @has_run_out() or @lots.any(lot => lot.has_uncounted())
 }
 
 // If the estimate has run out, the pen's groups become uncounted, so that a sorting keeps them.
@@ -157,96 +139,9 @@ pub fn Stock.receive(
   for lot in lots { add_lot(edit @lots, lot) }
 }
 
-// A lot gives its share of a count, to within one fish. If the count is over the estimate, it gives
-// all that it has, and its share of the rest. Where there are uncounted groups, only they share
-// that.
-spec fn is_due(given: Int, fish: Int, lot: Lot, lots: [Lot]) -> Bool {
-  extra = fish - total_fish(lots)
-  if extra <= 0 {
-    is_share(given, fish, lot.fish, total_fish(lots)) and given <= lot.fish
-  } else if lots.any(other => other.has_uncounted()) {
-    whole = lots.sum(other => other.uncounted_part())
-    is_share(given - lot.fish, extra, lot.uncounted_part(), whole) and given >= lot.fish
-  } else {
-    is_share(given - lot.fish, extra, lot.part().fish, lots.sum(other => other.part().fish))
-      and given >= lot.fish
-  }
-}
-
-fn Stock.share_out(self, fish: Size) -> List<Size> {
-  claim result.size == @lots.size and result.sum() == fish
-  claim every at, lot in @lots { is_due(result[at], fish, lot, @lots) }
-
-  if fish <= @fish() {
-    return shares.split(fish, @lots.map(lot => lot.fish), @phase)
-  }
-
-  parts = @parts_beyond()
-  prove if @has_uncounted_group() {
-    parts.sum() == @lots.sum(other => other.uncounted_part())
-  } else {
-    parts.sum() == @lots.sum(other => other.part().fish)
-  }
-
-  extra = shares.split(fish - @fish(), parts, @phase)
-  List.filled_by(@lots.size, at => @lots[at].fish + extra[at])
-}
-
-// Takes out `fish`, from each group in proportion, and returns each group's part. A count may be
-// more than the estimate. The parts still add up to it, and they weigh what the pen had left.
+// Takes out `fish`, which may be more than the estimate, and returns each group's part.
 pub fn Stock.draw(edit self, fish: Size) -> List<Lot> {
-  require not @is_empty()
-  claim result.size == (old @lots).size and result.sum(lot => lot.fish) == fish
-  claim total_fish(@lots) == max(total_fish(old @lots) - fish, 0)
-  claim total_mg(@lots) + total_mg(result) == total_mg(old @lots)
-
-  claim every at, lot in old @lots {
-    result[at].group_id == lot.group_id and is_due(result[at].fish, fish, lot, old @lots)
-  }
-
-  claim every group_id: Int {
-    if fish <= total_fish(old @lots) {
-      fish_of(group_id, @lots) + fish_of(group_id, result) == fish_of(group_id, old @lots)
-    }
-  }
-
-  // Uncounted fish may be among those that are drawn, and among those that are left.
-  claim every group_id: Int {
-    is_uncounted(group_id, result) == is_uncounted(group_id, old @lots)
-      and is_uncounted(group_id, @lots) == is_uncounted(group_id, old @lots)
-  }
-
-  claim @lots.size == (old @lots).size
-    and every at, lot in old @lots { @lots[at].group_id == lot.group_id }
-
-  // If no group averages more than `each_mg`, nor do the fish that are drawn.
-  claim every each_mg: Int {
-    if fish <= total_fish(old @lots) and averages_at_most(old @lots, each_mg) {
-      result.sum(lot => lot.mg) <= fish * each_mg and averages_at_most(@lots, each_mg)
-    }
-  }
-
-  counts = @share_out(fish)
-  @phase = shares.next_phase(@phase)
-  var drawn = List<Lot>()
-  for at, count in counts {
-    invariant drawn.size == at and drawn.sum(lot => lot.fish) == counts[..at].sum()
-    invariant every i, lot in drawn {
-      lot.group_id == (old @lots)[i].group_id
-        and lot.has_uncounted() == (old @lots)[i].has_uncounted()
-    }
-
-    invariant every each_mg: Int {
-      if fish <= total_fish(old @lots) and averages_at_most(old @lots, each_mg) {
-        drawn.sum(lot => lot.mg) <= counts[..at].sum() * each_mg
-          and averages_at_most(@lots, each_mg)
-      }
-    }
-
-    drawn.push(@lots[at].draw(count))
-  }
-
-  drawn
+  portions.draw(edit @lots, fish, edit @phase)
 }
 
 // Shares the feed among the groups by weight, and grows them. Returns what each one ate.
@@ -256,10 +151,10 @@ pub fn Stock.feed(edit self, feed_mg: Size, fed_at: Moment) -> List<Size> {
   claim every at, lot in old @lots { is_share(result[at], feed_mg, lot.mg, total_mg(old @lots)) }
   claim total_fish(@lots) == total_fish(old @lots)
 
-  if @mg() == 0 { return shares.split(feed_mg, @weights_beyond()) }
+  eaten = portions.share_feed(@lots, feed_mg)
+  if @mg() == 0 { return eaten }
 
   @growth.add_feeding(fed_at, feed_mg, @mg())
-  eaten = shares.split(feed_mg, @lots.map(lot => lot.mg))
   for at, mg in eaten {
     if @lots[at].fish > 0 { @lots[at].mg += growth.gain_from(mg) }
   }
