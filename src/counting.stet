@@ -96,7 +96,7 @@ fn count_transfers(
 
   before = copy source
   sizes = moves.map(move => Size(move.fish))
-  drawn = source.draw(sizes.sum())
+  drawn = source.draw(sizes.sum(), sorted_at)
   if is_emptied { _ = source.draw_all() }
   weights = share_weight(Amount { fish: sizes.sum(), mg: nominal_mg }, before.lots, drawn)
   hands = shares.deal(drawn.map(lot => lot.fish), sizes)

@@ -165,10 +165,10 @@ pub fn Farm.apply(edit self, event: Event, at: Moment, entry_id: Int) -> List<Po
   var postings = match event {
     :stocking(stocking) => [stock_pen(edit @pen(stocking.pen_id), stocking, at, entry_id)]
     :feed(feed) => feed_pen(edit @pen(feed.pen_id), feed, at)
-    :deaths(deaths) => count_deaths(edit @pen(deaths.pen_id), deaths)
-    :sample(sample) => weigh_pen(edit @pen(sample.pen_id), sample)
+    :deaths(deaths) => count_deaths(edit @pen(deaths.pen_id), deaths, at)
+    :sample(sample) => weigh_pen(edit @pen(sample.pen_id), sample, at)
     :sorting(sorting) => @sort(sorting, at, entry_id)
-    :harvest(harvest) => count_harvest(edit @pen(harvest.pen_id), harvest)
+    :harvest(harvest) => count_harvest(edit @pen(harvest.pen_id), harvest, at)
   }
 
   // Settling changes no pen's number.
@@ -182,7 +182,7 @@ pub fn Farm.apply(edit self, event: Event, at: Moment, entry_id: Int) -> List<Po
       event.names(other) or identical(@pens.get(other), (old @pens).get(other))
     }
 
-    postings += @settle(pen_id, lots, event.brings_fish_to(pen_id), at)
+    postings += @settle(pen_id, lots, event.brings_fish_to(pen_id))
     check_groups(pen_id, @pen(pen_id))
   }
 
@@ -191,13 +191,7 @@ pub fn Farm.apply(edit self, event: Event, at: Moment, entry_id: Int) -> List<Po
 
 // Works out the groups' parts again if the pen got fish. Returns a posting for each group that has
 // left it since it held `lots_before`.
-fn Farm.settle(
-  edit self,
-  pen_id: Int,
-  lots_before: [Lot],
-  got_fish: Bool,
-  at: Moment,
-) -> List<Posting> {
+fn Farm.settle(edit self, pen_id: Int, lots_before: [Lot], got_fish: Bool) -> List<Posting> {
   claim every group_id: Int { @total(group_id) == (old self).total(group_id) }
   claim every posting in result { posting.kind is :gone }
   claim every other: Int {
@@ -215,7 +209,6 @@ fn Farm.settle(
   edit stock = @pen(pen_id)
   seen = Set.of(lots_before.map(lot => lot.group_id) + stock.lots.map(lot => lot.group_id))
   if got_fish { stock.remix() }
-  stock.note_run_out(at)
   seen.keys()
     .filter(group_id => not stock.has_group(group_id))
     .map(group_id => Posting { kind: :gone, group_id, pen_id })
@@ -257,7 +250,7 @@ fn feed_pen(edit stock: Stock, feed: Feed, fed_at: Moment) -> List<Posting> {
   to_postings(:fed, feed.pen_id, parts)
 }
 
-fn weigh_pen(edit stock: Stock, sample: Sample) -> List<Posting> {
+fn weigh_pen(edit stock: Stock, sample: Sample, at: Moment) -> List<Posting> {
   claim if succeeds { result.is_empty() }
   spec sampled_mg = total_fish((old stock).lots) * (sample.kg.units * 1000) / sample.fish
   claim fails == ((old stock).is_empty() or sampled_mg > max_mg_in_pen)
@@ -267,21 +260,21 @@ fn weigh_pen(edit stock: Stock, sample: Sample) -> List<Posting> {
   if stock.is_empty() { fail Refusal.pen_is_empty(sample.pen_id) }
   weighed = Amount { fish: sample.fish, mg: to_mg(sample.kg) }
   check_weight(sample.pen_id, mg_at_mean(stock.fish(), weighed))
-  stock.reweigh(weighed.fish, weighed.mg)
+  stock.sample(weighed, at)
   []
 }
 
-fn count_deaths(edit stock: Stock, deaths: Deaths) -> List<Posting> {
+fn count_deaths(edit stock: Stock, deaths: Deaths, at: Moment) -> List<Posting> {
   // The count stands, whatever the estimate was.
   claim fails == (old stock).is_empty()
   claim if succeeds { posts_in_full(:deaths(deaths), result) }
   claim total_fish(stock.lots) == max(total_fish((old stock).lots) - deaths.fish, 0)
 
   if stock.is_empty() { fail Refusal.pen_is_empty(deaths.pen_id) }
-  to_postings(:died, deaths.pen_id, stock.draw(deaths.fish))
+  to_postings(:died, deaths.pen_id, stock.draw(deaths.fish, at))
 }
 
-fn count_harvest(edit stock: Stock, harvest: Harvest) -> List<Posting> {
+fn count_harvest(edit stock: Stock, harvest: Harvest, harvested_at: Moment) -> List<Posting> {
   // The count stands, whatever the estimate was.
   claim fails == (old stock).is_empty()
   claim if succeeds { posts_in_full(:harvest(harvest), result) }
@@ -290,7 +283,7 @@ fn count_harvest(edit stock: Stock, harvest: Harvest) -> List<Posting> {
 
   if stock.is_empty() { fail Refusal.pen_is_empty(harvest.pen_id) }
   before = copy stock.lots
-  drawn = stock.draw(harvest.fish)
+  drawn = stock.draw(harvest.fish, harvested_at)
   if harvest.empties_pen { _ = stock.draw_all() }
   weighed = share_weight(Amount { fish: harvest.fish, mg: to_mg(harvest.kg) }, before, drawn)
   parts = List.filled_by(drawn.size, at => Lot { ..drawn[at], mg: weighed[at] })

@@ -24,6 +24,8 @@ pub data Lot {
 // Fish leave a pen in proportion, so this is still the group's part when the estimate has run out.
 pub fn Lot.part(self) -> Amount { @undrawn else Amount { fish: @fish, mg: @mg } }
 
+pub fn has_estimate(lots: [Lot]) -> Bool { lots.any(lot => lot.fish > 0) }
+
 pub fn Lot.has_uncounted(self) -> Bool { not @uncounted.is_empty() }
 
 pub fn Lot.is_all_uncounted(self) -> Bool { @fish == 0 and @has_uncounted() }

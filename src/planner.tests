@@ -248,7 +248,7 @@ fn plain_plan(farm: Farm, limits_mg: Limits, horizon: Days, load: TankLoad?) -> 
 
       spaces[to].receive(cargo, fish)
       made.moves.push(Move { from_pen_id: from, to_pen_id: to, fish })
-      _ = pen.stock.draw(fish)
+      _ = pen.stock.thin(fish)
       if pen.stock.fish() <= may_stay and pen.days_left(horizon) is not none {
         may_stay = fish_that_may_stay(pen, horizon)
       }

@@ -37,7 +37,7 @@ fn PaceV1.is_in_range(self) -> Bool { @gains.all(gain => 0 <= gain.millionths <=
 fn StockV1.growth(self) -> Growth {
   var growth = @pace.growth(@floor)
   if @other_pace is some(other) { growth = growth.joined(other.growth(@floor)) }
-  if @lots.any(lot => lot.fish > 0) { growth } else { growth.run_out_overnight() }
+  if has_estimate(@lots) { growth } else { growth.run_out_overnight() }
 }
 
 fn PaceV1.growth(self, floor: FloorV1) -> Growth {

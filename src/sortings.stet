@@ -279,7 +279,7 @@ fn Farm.net_all(edit self, sorting: Sorting, sorted_at: Moment, entry_id: Int) -
       }
     }
 
-    transfers.push(net_out(edit @pen(move.from_pen_id), sorting, at))
+    transfers.push(net_out(edit @pen(move.from_pen_id), sorting, at, sorted_at))
   }
 
   prove every pen_id: Int { @fish_in(pen_id) == kept(old self, sorting, pen_id) } by {
@@ -290,7 +290,7 @@ fn Farm.net_all(edit self, sorting: Sorting, sorted_at: Moment, entry_id: Int) -
 }
 
 // Takes the fish for the sorting's move number `at` out of their pen.
-fn net_out(edit source: Stock, sorting: Sorting, at: Size) -> Transfer {
+fn net_out(edit source: Stock, sorting: Sorting, at: Size, sorted_at: Moment) -> Transfer {
   claim every group_id: Int {
     if succeeds {
       fish_of(group_id, source.lots) + fish_of(group_id, result.lots)
@@ -335,12 +335,12 @@ fn net_out(edit source: Stock, sorting: Sorting, at: Size) -> Transfer {
   transfer = Transfer(sorting.moves[at], source)
   if not sorting.empties.has(from_pen_id) {
     if fish >= source.fish() { fail Refusal.too_few_fish(from_pen_id) }
-    return Transfer { ..transfer, lots: only_with_estimate(source.draw(fish)) }
+    return Transfer { ..transfer, lots: only_with_estimate(source.thin(fish)) }
   }
 
   // Any move out of an emptied pen may have its uncounted fish, so they go with each.
   lots = if share_of(source.fish(), sorting, at) is some(share) {
-    source.draw(share)
+    source.draw(share, sorted_at)
   } else {
     source.draw_all()
   }

@@ -2,13 +2,13 @@
 import json { Json }
 import ./growth { Gain, Growth, Rate, max_gain }
 import ./lots {
-  Amount, Lot, add_lot, averages_at_most, fish_of, has_outlasted, is_same_estimate, is_same_fish,
-  is_uncounted, reweigh_lots, total_fish, total_mg,
+  Amount, Lot, add_lot, averages_at_most, fish_of, has_estimate, has_outlasted, is_same_estimate,
+  is_same_fish, is_uncounted, reweigh_lots, total_fish, total_mg,
 }
 import ./portions
 import ./shares { Phase, Weight, is_share }
 
-part saved_pens
+part uncounted, saved_pens
 
 pub type Stock {
   // There's one for each group, and none in an empty pen. A lot whose estimate is used up stays,
@@ -20,6 +20,8 @@ pub type Stock {
   // Moves on at each count, so that a death a day isn't always charged to the same group.
   phase: Phase = 0,
 }
+  // The growth always knows whether the estimate has run out.
+  claim @lots.is_empty() or @growth.has_estimate == has_estimate(@lots)
 
 pub fn Stock.new() -> Stock { Stock {} }
 
@@ -31,60 +33,6 @@ pub fn Stock.amount(self) -> Amount { Amount { fish: @fish(), mg: @mg() } }
 
 pub fn Stock.mean_mg(self) -> Size? {
   if @fish() == 0 { none } else { @mg() / @fish() }
-}
-
-pub fn Stock.rate(self) -> Rate {
-  if @has_run_out() and @uncounted_growth is some(uncounted) {
-    max(@growth.rate(), uncounted.rate())
-  } else {
-    @growth.rate()
-  }
-}
-
-// The growth of the fish that a count of this many finds. Beyond the estimate, they may be any of
-// the pen's fish.
-pub fn Stock.growth_of_count(self, fish: Size, at: Moment) -> Growth {
-  var found = @growth.with_estimate(true, at)
-  if fish > @fish() and @uncounted_growth is some(uncounted) {
-    found = found.joined(uncounted.with_estimate(true, at))
-  }
-
-  found
-}
-
-// Call this after anything that may have used up the estimate.
-pub fn Stock.note_run_out(edit self, at: Moment) {
-  if @has_run_out() { @growth = @growth.with_estimate(false, at) }
-}
-
-fn Stock.add_uncounted_growth(edit self, growth: Growth) {
-  @uncounted_growth = if @uncounted_growth is some(own) { own.joined(growth) } else { growth }
-}
-
-// Counts have used up the estimate, but the pen hasn't been emptied.
-pub fn Stock.has_run_out(self) -> Bool { not @is_empty() and @fish() == 0 }
-
-pub fn Stock.has_uncounted_fish(self) -> Bool {
-  @has_run_out() or @lots.any(lot => lot.has_uncounted())
-}
-
-// If the estimate has run out, the pen's groups become uncounted, so that a sorting keeps them.
-pub fn Stock.mark_uncounted(edit self, at: Moment, entry_id: Int, pen_id: Int) {
-  claim every group_id: Int {
-    is_uncounted(group_id, @lots) == has_outlasted(group_id, old @lots)
-  }
-
-  claim is_same_estimate(@lots, old @lots)
-
-  if not @has_run_out() { return }
-  @lots = @lots.map(lot => lot.as_uncounted(entry_id, pen_id))
-  @note_run_out(at)
-  @add_uncounted_growth(@growth)
-}
-
-pub fn Stock.end_uncounted(edit self) {
-  @lots = @lots.map(lot => lot.without_uncounted())
-  @uncounted_growth = none
 }
 
 // The mean weight of the heaviest group, rounded up. Fish that are drawn never average more.
@@ -124,7 +72,7 @@ pub fn Stock.receive(
   claim total_fish(@lots) == total_fish(old @lots) + total_fish(lots)
   claim total_mg(@lots) == total_mg(old @lots) + total_mg(lots)
 
-  arriving = growth.with_estimate(lots.any(lot => lot.fish > 0), at)
+  arriving = growth.with_estimate(has_estimate(lots), at)
   if @is_empty() {
     @growth = arriving
     @uncounted_growth = none
@@ -132,15 +80,23 @@ pub fn Stock.receive(
     @growth = @growth.joined(arriving)
   }
 
+  for lot in lots { add_lot(edit @lots, lot) }
   if lots.any(lot => lot.has_uncounted()) and uncounted_growth is some(more) {
     @add_uncounted_growth(more)
   }
-
-  for lot in lots { add_lot(edit @lots, lot) }
 }
 
 // Takes out `fish`, which may be more than the estimate, and returns each group's part.
-pub fn Stock.draw(edit self, fish: Size) -> List<Lot> {
+pub fn Stock.draw(edit self, fish: Size, at: Moment) -> List<Lot> {
+  drawn = portions.draw(edit @lots, fish, edit @phase)
+  follow_estimate(edit @growth, @lots, at)
+  drawn
+}
+
+// The same, where some of the estimate is left, so that the time doesn't matter.
+pub fn Stock.thin(edit self, fish: Size) -> List<Lot> {
+  require fish < @fish()
+
   portions.draw(edit @lots, fish, edit @phase)
 }
 
@@ -151,6 +107,7 @@ pub fn Stock.feed(edit self, feed_mg: Size, fed_at: Moment) -> List<Size> {
   claim every at, lot in old @lots { is_share(result[at], feed_mg, lot.mg, total_mg(old @lots)) }
   claim total_fish(@lots) == total_fish(old @lots)
 
+  follow_estimate(edit @growth, @lots, fed_at)
   eaten = portions.share_feed(@lots, feed_mg)
   if @mg() == 0 { return eaten }
 
@@ -160,6 +117,11 @@ pub fn Stock.feed(edit self, feed_mg: Size, fed_at: Moment) -> List<Size> {
   }
 
   eaten
+}
+
+pub fn Stock.sample(edit self, weighed: Amount, at: Moment) {
+  follow_estimate(edit @growth, @lots, at)
+  @reweigh(weighed.fish, weighed.mg)
 }
 
 // Makes the mean weight that of a sample.
