@@ -31,7 +31,7 @@ pub fn load(edit tx: Tx, pen_ids: [Int]) -> Farm {
       select * from {access.pen_states()} where pen_id = wanted.id
       order by at desc, entry_id desc limit 1) latest
     """)
-  Farm { pens: Map.of(states, state => (state.pen_id, state.stock.value)) }
+  Farm { pens: Map.of(states, state => (state.pen_id, state.stock.value.without_stale_rates())) }
 }
 
 // What each entry did to the group's count, in order of time.

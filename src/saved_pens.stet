@@ -12,6 +12,11 @@ pub Stock is Json {
 // A replay goes on from a pen's saved state, so saving it mustn't lose anything.
 pub proof fn reads_back(stock: Stock) { claim json.try_decode<Stock>(json.encode(stock)) == stock }
 
+// Earlier builds saved an emptied pen with the rates of its last fish.
+pub fn Stock.without_stale_rates(take self) -> Stock {
+  if @is_empty() { Stock { phase: @phase } } else { self }
+}
+
 // ## Version 1
 // It had a pace for at most two sides.
 

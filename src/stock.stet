@@ -73,13 +73,7 @@ pub fn Stock.receive(
   claim total_mg(@lots) == total_mg(old @lots) + total_mg(lots)
 
   arriving = growth.with_estimate(has_estimate(lots), at)
-  if @is_empty() {
-    @growth = arriving
-    @uncounted_growth = none
-  } else {
-    @growth = @growth.joined(arriving)
-  }
-
+  @growth = if @is_empty() { arriving } else { @growth.joined(arriving) }
   for lot in lots { add_lot(edit @lots, lot) }
   if lots.any(lot => lot.has_uncounted()) and uncounted_growth is some(more) {
     @add_uncounted_growth(more)
@@ -150,4 +144,9 @@ pub fn Stock.remix(edit self) {
     .map(lot => Lot { ..lot, undrawn: none })
 }
 
-pub fn Stock.draw_all(edit self) -> List<Lot> { replace(edit @lots, []) }
+// Empties the pen. Its rates go with its fish.
+pub fn Stock.draw_all(edit self) -> List<Lot> {
+  @growth = Growth()
+  @uncounted_growth = none
+  replace(edit @lots, [])
+}
