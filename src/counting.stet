@@ -98,6 +98,14 @@ fn count_transfers(
   sizes = moves.map(move => Size(move.fish))
   drawn = source.draw(sizes.sum(), sorted_at)
   if is_emptied { _ = source.draw_all() }
+
+  // If the count bears out the estimate, emptying the pen has dropped no fish.
+  prove every group_id: Int {
+    if left == total_fish(source.lots) {
+      fish_of(group_id, source.lots) + fish_of(group_id, drawn) == fish_of(group_id, before.lots)
+    }
+  }
+
   weights = share_weight(Amount { fish: sizes.sum(), mg: nominal_mg }, before.lots, drawn)
   hands = shares.deal(drawn.map(lot => lot.fish), sizes)
   growth = before.growth_of_count(sizes.sum(), sorted_at)

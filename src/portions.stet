@@ -115,6 +115,7 @@ pub fn draw(edit lots: List<Lot>, fish: Size, edit phase: Phase) -> List<Lot> {
 
 // Each group's part of a harvest's weight. `drawn` is what the harvest took out of `before`.
 pub fn share_weight(harvest: Amount, before: [Lot], drawn: [Lot]) -> List<Size> {
+  require drawn.size == before.size
   claim result.size == drawn.size and result.sum() == harvest.mg
 
   mg = harvest.mg

@@ -20,8 +20,15 @@ pub type Stock {
   // Moves on at each count, so that a death a day isn't always charged to the same group.
   phase: Phase = 0,
 }
-  // The growth always knows whether the estimate has run out.
-  claim @lots.is_empty() or @growth.has_estimate == has_estimate(@lots)
+  claim every method {
+    if (old self).is_consistent() { @is_consistent() }
+  }
+
+// The growth knows whether the estimate has run out. This is claimed of each method, and not of
+// every value, since `reads_back` can't be proved of a type that has such a claim.
+spec fn Stock.is_consistent(self) -> Bool {
+  @lots.is_empty() or @growth.has_estimate == has_estimate(@lots)
+}
 
 pub fn Stock.new() -> Stock { Stock {} }
 
@@ -72,12 +79,13 @@ pub fn Stock.receive(
   claim total_fish(@lots) == total_fish(old @lots) + total_fish(lots)
   claim total_mg(@lots) == total_mg(old @lots) + total_mg(lots)
 
-  arriving = growth.with_estimate(has_estimate(lots), at)
-  @growth = if @is_empty() { arriving } else { @growth.joined(arriving) }
-  for lot in lots { add_lot(edit @lots, lot) }
   if lots.any(lot => lot.has_uncounted()) and uncounted_growth is some(more) {
     @add_uncounted_growth(more)
   }
+
+  arriving = growth.with_estimate(has_estimate(lots), at)
+  @growth = if @is_empty() { arriving } else { @growth.joined(arriving) }
+  for lot in lots { add_lot(edit @lots, lot) }
 }
 
 // Takes out `fish`, which may be more than the estimate, and returns each group's part.
