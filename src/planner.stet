@@ -76,6 +76,7 @@ pub fn plan(farm: Farm, limits_mg: Limits, horizon: Days, load: TankLoad) -> Pla
       left -= fish
 
       // Each move is rounded, so the fish that stay can be a little heavier than was reckoned.
+      // allow(slow-guard): taking the fish out goes through the pen's lots anyway.
       _ = pen.stock.thin(fish)
       if left <= may_stay and pen.days_left(horizon) is not none {
         may_stay = fish_that_may_stay(pen, horizon)
