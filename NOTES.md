@@ -101,7 +101,7 @@ README.md explains the words that these rules use.
 - Later moves, and `still_crowded`, are worked out from the rounded moves before them. A crowded pen
   that isn't in `still_crowded` has no warning once all the moves are recorded, in their order. A
   mixed pen may be listed although it just fits, by a few fish.
-- A proposal reserves nothing, so ask again after any new entry.
+- A proposal is neither weighed nor counted. It reserves nothing, so ask again after any new entry.
 
 ### Corrections and the comparison
 - A group leaves a pen when that's emptied, or when the pen gets more fish after the group's
@@ -117,5 +117,6 @@ README.md explains the words that these rules use.
   they show as a gain in the new stay, and as a loss before it.
 - A surplus, and any loss that the other stays couldn't be charged, goes to the stays that have no
   estimated arrivals, such as the first, or whose counted ones alone are too many.
-- Survival can be over 100%. Feed that went to fish that died counts against a feed conversion,
-  which is left out if no feed was recorded, or nothing was gained.
+- Survival goes by harvests alone, not by counted moves, and can be over 100%.
+- Feed that went to fish that died counts against a feed conversion, which is left out if no feed
+  was recorded, or nothing was gained.

@@ -1,42 +1,92 @@
 # Fish Nobody Can Count
 
-An HTTP service for one trout farm, on Postgres 14 or later. It estimates the number and weight of
-the fish in each pen, warns when growth will overcrowd one, and proposes moves. Once a group (the
-fish of one stocking) is fully harvested, it works the counts backward through the sortings to
-correct the group's history, and compares survival and feed use by hatchery.
+A trout farmer counts fish when they're stocked and when they're harvested, and in between has to
+guess. This HTTP service does the guessing for one farm. From what the hands record, it estimates
+the number and weight of the fish in each pen, warns when growth will overcrowd a pen, and proposes
+moves that make room. After the harvest, it works the counts backward to correct its earlier
+estimates, and compares the hatcheries that the fish came from. It keeps its data in Postgres 14 or
+later.
+
+## The words that it uses
+- An *entry* records one thing that happened: a stocking, a feeding, some deaths, a sample, a
+  sorting or a harvest. The *journal* is all the entries, and every figure is worked out from it.
+- A *group* is the fish of one stocking, wherever they go. A *mixed* pen holds several groups. A
+  group is *fully harvested* once no pen holds it.
+- A *sample* is a few fish that are weighed and put back. It sets their pen's mean weight.
+- A *sorting* splits or combines pens, by one or more *moves* from a pen to a pen. Its numbers are
+  the crew's estimates, unless it's *counted*, as when the fish go through a fish counter. To
+  *recount* a pen, record a counted sorting that empties it into itself.
+- A pen's estimate has *run out* when as many fish have died, been harvested or been counted out as
+  it was thought to have. If the pen wasn't emptied, it may still hold some, so it shows no fish and
+  `has_uncounted_fish`.
+- A sorting carries such fish along as *uncounted*. They keep their group, but add nothing to a
+  pen's number or weight, since nobody knows how many they are. Their pen lists the group, and also
+  shows `has_uncounted_fish`.
+- A *side* is the fish that one stocking or move brought to a pen. Each side has a growth rate,
+  which comes from its feedings, and a pen is forecast at the highest of them.
+- A *proposal* is a list of moves that would relieve the crowded pens. A *load* is the number of
+  fish that the farm's tank carries in one trip.
+- A *stay* is a group's time in one pen, up to its next sorting or its end there. Counted moves cut
+  a group's stays into *stretches*, and each stretch has its own missing fish.
+- A group's *harvest difference* is its harvested and dead fish, less those that were stocked. A
+  *correction* is one stay's share of that.
+- *Survival* is the fish harvested over the fish stocked. *Feed conversion* is the feed that was
+  used for each kg gained between stocking and harvest.
 
 ## Running it
+This example follows one group from its stocking to its harvest, on a new, empty database. It needs
+`stet`, Postgres and `curl` to be installed. Paste it into a shell in the project's folder.
 
     stet build
     export ADMIN_TOKEN=$(openssl rand -hex 16)
-    kit/bin/with-database tmp/main &
+    DATA=$(mktemp -d) kit/bin/with-database tmp/main > server.log 2>&1 &
+    curl -s -o /dev/null --retry 60 --retry-delay 1 --retry-connrefused 127.0.0.1:8080/healthz
 
-That serves http://127.0.0.1:8080 on a development database. For your own database, set
-`DATABASE_URL` and run the program by itself. `HOST` and `PORT` say where it listens, and `HOSTS`
-lists the names that it answers to. Several copies can share a database.
+    get() { curl -s "127.0.0.1:8080$1" -H "Authorization: Bearer $ADMIN_TOKEN"; echo; }
+    post() { curl -s "127.0.0.1:8080$1" -H "Authorization: Bearer $ADMIN_TOKEN" --json "$2"; echo; }
+    feed_daily() {  # Its arguments are the month, the pen, and the kg for each day.
+      for day in $(seq -w 1 30); do
+        post /entries '{"kind": "feed", "at": "'$1-$day'T09:00:00Z", "pen_id": '$2', "kg": '$3'}'
+      done > /dev/null
+    }
 
-    farm() { curl -s "127.0.0.1:8080$1" -H "Authorization: Bearer $ADMIN_TOKEN" ${2:+--json "$2"}; echo; }
-    farm /hatcheries '{"name": "Clearwater"}'
-    farm /pens '{"name": "North", "limit_kg": 3000}'
-    farm /pens '{"name": "South", "limit_kg": 3000}'
-    farm /entries '{"kind": "stocking", "at": "2026-03-01T08:00:00Z", "pen_id": 1, "hatchery_id": 1, "fish": 10000, "kg": 500}'
-    farm /entries '{"kind": "sample", "at": "2026-06-09T07:00:00Z", "pen_id": 1, "fish": 50, "kg": 12.5}'
-    farm /warnings     # North will be over its limit in 19 days.
-    farm /proposal     # Move 5,000 fish to South.
-    farm '/proposal?load=400'   # With a tank that takes 400, move 5,200 fish, which is 13 loads.
-    farm /entries '{"kind": "sorting", "at": "2026-06-09T08:00:00Z", "moves": [{"from_pen_id": 1, "to_pen_id": 2, "fish": 5000}]}'
-    farm /entries '{"kind": "harvest", "at": "2026-09-17T08:00:00Z", "pen_id": 1, "fish": 5300, "kg": 2650, "empties_pen": true}'
-    farm /entries '{"kind": "harvest", "at": "2026-09-17T08:00:00Z", "pen_id": 2, "fish": 4500, "kg": 2250, "empties_pen": true}'
-    farm /groups/1     # 200 fish went missing, and the sorting really moved 4,550.
-    farm /hatcheries/comparison
+    post /hatcheries '{"name": "Clearwater"}'
+    post /pens '{"name": "North", "limit_kg": 3000}'
+    post /pens '{"name": "South", "limit_kg": 3000}'
+    post /entries '{"kind": "stocking", "at": "2026-03-01T08:00:00Z", "pen_id": 1, "hatchery_id": 1, "fish": 10000, "kg": 2000}'
+    feed_daily 2026-03 1 22
+    post /entries '{"kind": "deaths", "at": "2026-03-31T07:00:00Z", "pen_id": 1, "fish": 100}'
+    post /entries '{"kind": "sample", "at": "2026-03-31T07:30:00Z", "pen_id": 1, "fish": 50, "kg": 13}'
+    get /warnings             # North will be over its limit in 20 days.
+    get /proposal             # Move 4,950 fish to South.
+    get '/proposal?load=400'  # With a tank that takes 400, move 5,200 fish, which is 13 loads.
 
-A grading that goes through a fish counter is a `counted` sorting, with each move's weight:
+    post /entries '{"kind": "sorting", "at": "2026-03-31T08:00:00Z", "moves": [{"from_pen_id": 1, "to_pen_id": 2, "fish": 4950}]}'
+    feed_daily 2026-04 1 12
+    feed_daily 2026-04 2 10
+    post /entries '{"kind": "harvest", "at": "2026-05-01T08:00:00Z", "pen_id": 1, "fish": 5200, "kg": 1700, "empties_pen": true}'
+    post /entries '{"kind": "harvest", "at": "2026-05-01T08:00:00Z", "pen_id": 2, "fish": 4500, "kg": 1470, "empties_pen": true}'
+    get /groups/1               # 200 fish went missing, and the sorting really moved 4,551.
+    get /hatcheries/comparison  # Clearwater has 97% survival, and a feed conversion of 1.13.
 
-    farm /entries '{"kind": "stocking", "at": "2026-09-18T08:00:00Z", "pen_id": 1, "hatchery_id": 1, "fish": 10000, "kg": 2500}'
-    farm /entries '{"kind": "sorting", "at": "2026-10-01T08:00:00Z", "counted": true, "empties": [1], "moves": [
+The next group is graded by size through a fish counter. That's a counted sorting, which needs each
+move's weight. The last line stops the server.
+
+    post /entries '{"kind": "stocking", "at": "2026-09-18T08:00:00Z", "pen_id": 1, "hatchery_id": 1, "fish": 10000, "kg": 2500}'
+    post /entries '{"kind": "sorting", "at": "2026-10-01T08:00:00Z", "counted": true, "empties": [1], "moves": [
       {"from_pen_id": 1, "to_pen_id": 2, "fish": 3800, "kg": 1480},
       {"from_pen_id": 1, "to_pen_id": 1, "fish": 5900, "kg": 1020}]}'
-    farm /pens         # North has 5,900 fish of 1,020 kg, and South has 3,800 of 1,480 kg.
+    get /pens  # North has 5,900 fish of 1,020 kg, and South has 3,800 of 1,480 kg.
+    kill $!
+
+For a real farm, set `DATABASE_URL` and `ADMIN_TOKEN`, and run the program by itself. `HOST` and
+`PORT` say where it listens, and `HOSTS` lists the names that it answers to. Several copies can
+share a database.
+
+A new build doesn't redo saved estimates. To redo them all, amend the oldest entry that isn't void,
+and change nothing in it. Corrections aren't saved, so they always follow the current rules. An
+older build may be unable to read the estimates that a newer one saves, so stop the older copies
+before you upgrade.
 
 ## Routes
 Every route but `/healthz` needs a bearer token. `ADMIN_TOKEN` is a manager's, and routes marked
@@ -69,37 +119,73 @@ An entry has a `kind`, and may have an `at`, which is now if it's left out.
 | `sorting` | `moves`, each `{from_pen_id, to_pen_id, fish}` with `kg` if those fish were weighed, and `empties`, the pens that it leaves none behind in. With `counted: true` the numbers are exact, and each move needs `kg` |
 | `harvest` (M) | `pen_id`, `fish`, `kg`, `empties_pen` |
 
-The service can hold a pen of up to 72,057,594,037 kg, or exactly 2^56 mg. An entry that would make
-one heavier gets 409, with the code `too_heavy`.
+## Limits
+NOTES.md has the rules by which the figures are made. These are the ways in which they can mislead.
 
-An entry in the past has every later one worked out again. On a farm of 50 pens that took 2 seconds
-for one that was 11 months late, so enter old records oldest first. Other entries wait meanwhile,
-and get 503 after five minutes, but the other routes don't wait.
+### What can hide a warning or overfill a pen
+- **A gap in the feed records counts as days of no growth.** A pen whose feed is first recorded 40
+  days after its stocking can fall from 1% a day to 0.14%, and lose its warning. Record every day's
+  feed, and enter any that was missed, with its date.
+- **A pen that's neither fed nor sampled in the journal keeps its old weight,** since a part
+  harvest's weight isn't used as a sample. It may get no warning, and be sent more fish though it's
+  full. Record its feed, or sample it before you ask for a proposal.
+- **Samples don't set the growth rate.** With no feed recorded it stays at 1% a day, so the warning
+  for faster fish is late. Record their feed.
+- **A sample is believed, however far it is from the estimate.** If a hand types one fish's weight
+  in place of the total, the pen's weight collapses and its warning goes. Look at the pen after each
+  sample, and have a manager amend a slip.
+- **A sorting that empties a pen without counting is scaled to that pen's estimate,** weights and
+  all. If the estimate is down to 10 fish, a move of 800 fish and 400 kg arrives as 10 fish of 5 kg,
+  and the receiver seems to have room. Count the fish instead.
+- **Fish with no estimate weigh nothing in the figures,** so they bring no warning, even in a pen
+  that's over its limit. Recount a pen that shows `has_uncounted_fish`.
+- **A count doesn't adjust the pens that the same fish were split from.** If one half of 10,000 fish
+  is counted as 3,500, the other still shows 5,000, though it may have 6,500. Recount that pen too.
 
-## Limits of the figures
-- Nobody knows how many fish outlast a pen's estimate, so a sorting carries them as *uncounted*.
-  Uncounted fish make up for their pen-mates' unseen losses before their own group gets any credit.
-- The harvests show how many fish went missing, but where a loss happened is still a guess.
-- A count doesn't adjust the pens that the same fish were split from earlier.
+### What can bring a false warning or block a move
+- A counted sorting that's beyond its pen's estimate, even by one fish, may have found the pen's
+  uncounted fish. So each of its moves gets their rate if that's higher, however old it is. That can
+  bring a false warning.
+- Feed isn't spread over the days since the last feeding, so totals for ten days or a month can give
+  too high a rate. Record feed daily.
+- If an estimate is down to a few fish, they're credited with all of the pen's feed, and may grow by
+  10% a day. Any pen that they join gets that rate. Recount a pen whose estimate is plainly too low.
+- A proposal reckons each fish that it moves at the weight of its pen's heaviest group. So a few big
+  fish can shrink or block a move that would fit. A smaller `load` may help.
+
+### What can skew a history or the comparison
+- The harvests show how many fish went missing, but where that happened is a guess. A pen that's
+  found empty isn't charged its own loss unless its fish were counted in, so the corrected history
+  may say that hardly any went there.
 - Where counted and estimated fish of one group meet again, one stay may show a gain and another too
   large a loss.
-- A counted sorting that's beyond its pen's estimate, even by one fish, gives each of its moves the
-  rate of the pen's uncounted fish if that's higher, however old it is. That can bring a false
-  warning.
-- While fish have an estimate, a day with no recorded feed counts as no growth, so **a gap in the
-  feed records can hide a warning.**
-- **If a pen's feed isn't recorded and it isn't sampled, warnings and proposals go by an old
-  weight.** Its fish don't grow in the estimate, and a part harvest's weight isn't used.
+- Each move from a mixed pen gets the same mix of groups, even if a grading by size has really
+  parted them. Their hatcheries then share each other's later losses.
+- If a pen's last harvest doesn't say `empties_pen`, its missing fish stay in the estimate, and take
+  a share of the next stocking's feed and harvest.
+- Stocking a pen whose estimate has run out ends the old groups there, so any of their fish that are
+  left are credited to the new one, which doesn't count as mixed.
+- Uncounted fish make up for their pen-mates' unseen losses before their own group gets any credit.
+- A group with no recorded feed still adds its gain to its hatchery's, which makes the feed
+  conversion look better than it was.
 
-NOTES.md says how the estimates and corrections are made. A new build doesn't redo saved
-estimates. To redo them all, amend the oldest entry that isn't void, and change nothing in it.
-Corrections aren't saved, so they always follow the current rules. An older build can't read the
-estimates that this one saves, so stop the older copies before you start it.
+### Size, speed and trust
+- An entry in the past has every later one worked out again, so enter old records oldest first. On
+  50 pens, one that was 11 months late took 3 seconds. With two years of records and up to 80 groups
+  in a pen, it took 68 seconds, and amending the oldest entry took 73.
+- Other entries wait meanwhile, but the other routes don't. Any entry gets 503 after five minutes,
+  so with seven years of such records, the oldest couldn't be amended.
+- With 100 pens of 100 uncounted groups each, the comparison gets 500, and so can `GET /pens`.
+- A pen can weigh up to 72,057,594,037 kg, or exactly 2^56 mg. An entry that would make one heavier
+  gets 409, with the code `too_heavy`.
+- A manager can get a new token for any account but the admin's, and act under that name. The
+  journal shows only the account whose token was used.
 
 ## What's proved
-The proofs cover the calculations, and the numbers and weights in them are the service's estimates.
-Reading a request, saving and loading the figures, and writing the reply are only tested. So is that
-a calculation finishes without a crash, and that an entry other than a sorting is accepted.
+`stet prove` shows that the statements in this section hold for every input. They cover the
+calculations, and the numbers and weights in them are the service's estimates. Reading a request,
+saving and loading the figures, and writing the reply are only tested. It's also only tested that a
+calculation finishes without a crash, and that an entry other than a sorting is accepted.
 
 ### Entries
 - **Stockings, feed, deaths and harvests are booked in full, whatever the estimate was.** The
@@ -125,17 +211,11 @@ a calculation finishes without a crash, and that an entry other than a sorting i
   out. They stay in their pen, or go to each pen that it's emptied into. This leaves out a pen that
   a counted sorting empties.
 
-Only tested: the weights after a sorting, which groups each move takes, and the limits on groups and
-weight. So is all else about uncounted fish, such as when they start and end, and their part of a
-count.
-
-A move's `kg` isn't always booked in full. If a sorting empties a pen without counting, the moves
-are scaled to the pen's estimate, and so are their weights.
+The weights after a sorting, the groups that each move takes, and the limits on groups and weight
+are only tested. So is all else about uncounted fish, such as when they start and end, and their
+part of a count.
 
 ### Corrections
-A *stay* is a group's time in one pen, up to its next sorting or its end there. Counted moves cut a
-group's stays into *stretches*, and each stretch has its own missing fish.
-
 - **Corrections are whole fish that add up to the harvest difference.**
 - **The corrected history adds up.** It starts from the count at stocking, has each death and
   harvest once, has no negative count, and puts into each sorting just what comes out.
@@ -146,7 +226,7 @@ group's stays into *stretches*, and each stretch has its own missing fish.
   stay never shows a gain, and loses more only if the fish counted into it are too many by
   themselves. Any other stay, such as the first, takes whatever loss or gain makes it add up.
 
-Only tested: tracing the history that's then corrected. That's which stay each count and move
+Tracing the history that's then corrected is only tested. That covers which stay each count and move
 belongs to, each stay's estimate and length, that counted moves are as they were recorded and do
 cut it into stretches, and when a group is fully harvested.
 
@@ -157,10 +237,10 @@ cut it into stretches, and when a group is fully harvested.
 - **Every proposed move is a whole number of loads.**
 - **The moves are in order of their pens' urgency,** given each pen's days left.
 
-Only tested: that there's room for growth as well, that the moves are accepted as a sorting, and
-that they relieve anything. So is which way a move is rounded, that it leaves a fish behind, and
-that no `load`, or a `load` of 1, rounds nothing. The days left are only tested too, as are the
-order of the warnings, and that an urgent pen isn't passed over.
+It's only tested that there's room for growth as well, that the moves are accepted as a sorting, and
+that they relieve anything. The same goes for which way a move is rounded, that it leaves a fish
+behind, and that a `load` of 1 rounds nothing. The days left are only tested too, as are the order
+of the warnings, and that an urgent pen isn't passed over.
 
 ## What's checked at run time, or only tested
 - **Measured counts are never overwritten by estimates.** The database refuses to delete an entry,
@@ -176,8 +256,8 @@ order of the warnings, and that an urgent pen isn't passed over.
   histories, and to count all the fish and all the feed once.
 - **Weighed moves, counted sortings and stretches** are tested on drawn entries, against plain
   versions of the rules in NOTES.md.
-- That a mixed pen's groups get the same parts however many loads come out, and that fish which join
-  a pen don't slow its forecast, are tested on drawn entries.
+- That a mixed pen's groups get the same parts however many entries take fish out, and that fish
+  which join a pen don't slow its forecast, are tested on drawn entries.
 - **Combined fish have the highest rate that the feedings of any side with an estimate give,** and
   fish with no estimate never set it. That's tested on drawn entries, against a plain diary for each
   side, which also checks the days that are left out.
@@ -189,3 +269,20 @@ order of the warnings, and that an urgent pen isn't passed over.
   largest entries on pens that are near that limit.
 - Growth, warnings, roles, retries, and writes that race or wait are only tested. The growth model
   hasn't been checked against a real farm's records.
+
+## Finding your way around
+A change has to pass `stet prove --thorough`, and then `stet test --thorough --scripts`.
+
+| In src/ | What's there |
+|-|-|
+| event, entries, estimates | The journal, and working out and saving the estimates from it |
+| farm, sortings, counting, weighing | What each kind of entry does to the pens |
+| stock, uncounted, saved_pens | One pen's estimate, its fish that have none, and how it's saved |
+| lots, portions, shares | One group's fish in a pen, and how groups share counts, weight and feed |
+| growth, planner, crowding | Growth rates, warnings and proposals |
+| history, stretches, corrections, groups, comparison | Stays, their corrections, and the hatcheries' results |
+| sorting_rules, one_stretch | Rules and lemmas that only the proofs use |
+
+Each .tests file has one subject. Where it tests both a calculation and its routes, the routes come
+last. The helpers and plain models that they share are in src/testing/, and test/farm.py sends the
+largest entries to the built server.
