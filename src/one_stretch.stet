@@ -66,5 +66,7 @@ proof fn is_one_stretch(stays: [Stay], firsts: [Size], count: Int) {
 
   if count == 1 { return }
   is_one_stretch(stays, firsts, count - 1)
+
+  // The last stay is in the stretch of its first source, which is an earlier one.
   prove firsts[count - 1] == firsts[stays[count - 1].sources[0].stay]
 }

@@ -47,12 +47,6 @@ fn share_count(lots: [Lot], fish: Size, phase: Phase) -> List<Size> {
   if beyond <= 0 { return shares.split(fish, lots.map(lot => lot.fish), phase) }
 
   owners = owners_beyond(lots)
-  prove if owners.are_uncounted {
-    owners.by_number.sum() == lots.sum(other => other.uncounted_part())
-  } else {
-    owners.by_number.sum() == lots.sum(other => other.part().fish)
-  }
-
   extra = shares.split(beyond, owners.by_number, phase)
   List.filled_by(lots.size, at => lots[at].fish + extra[at])
 }

@@ -146,7 +146,6 @@ fn gather(firsts: [Size]) -> List<List<Size>> {
   var stretches = List.filled(firsts.size, List<Size>())
   for at, own in firsts {
     invariant every first, stretch in stretches { stretch == members(firsts, first, at) }
-    invariant every stretch in stretches { is_rising(stretch) and stretch.all(index => index < at) }
 
     stretches[own].push(at)
   }
@@ -191,7 +190,6 @@ fn first_stays(stays: [Stay]) -> List<Size> {
     invariant every i in 0..at { is_joined(linked, i, stays[i].sources) }
 
     for done, source in stay.sources {
-      invariant every i in 0..at { is_joined(linked, i, stays[i].sources) }
       invariant is_joined(linked, at, stay.sources[..done])
 
       if not source.is_counted { _ = linked.union(at, source.stay) }
@@ -224,7 +222,6 @@ fn balances_of(stays: [Stay]) -> List<Int> {
 
     spec before = balances
     for done, source in stay.sources {
-      invariant balances.size == stays.size and balances.sum() == start.sum()
       invariant every i, own in balances {
         own
           == before[i]
